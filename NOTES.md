@@ -1,0 +1,15 @@
+# Notes
+
+## Open questions about the spec
+- **Which files?** The spec says "raw samples". That's taken to mean that only the samples count, and not their container. WAV, RF64 and headerless files are read. AIFF, CAF and FLAC have to be converted first.
+- **What if every block is silent or repeating, as in a test tone?** Such blocks may not settle alignment, yet added silence has to be reported as an exact offset. So the piece as a whole may settle it: if it's all there, with only silence around it, it fits at just one offset. Otherwise no offset is reported.
+- **Does silence added at the end pass?** The spec only names leading silence. Both pass, and both are reported.
+
+## Rules that must always hold
+1. A copy passes only if it holds every sample of the master, on the same channel and with the same polarity, and nothing else but silence before and after.
+2. Added leading silence alone is reported as an exact sample offset, and never as damage.
+3. A silent or repeating block that matches several offsets never settles alignment.
+4. Every master block is listed once, as matched, ambiguous or unmatched.
+5. Damage isn't hidden because the same silence or loop is intact somewhere else.
+6. Making a card never overwrites a file, and a damaged card is refused, so it can't be blamed on the copy.
+7. The time taken grows linearly with the length of the audio, even if it's all silence or loops.
