@@ -1,0 +1,42 @@
+fn decoded(encoding: Encoding, bytes: [u8]) -> Residue {
+  var out: List<Residue> = [0]
+  decode(encoding, concat([bytes, [u8(0xaa)]]), edit out)
+  out[0]
+}
+
+test "samples worked by hand" {
+  expect decoded(:u8, [128]) == 0 and decoded(:u8, [129]) == 1 << 24
+  expect decoded(:u8, [0]) == modulus - (1 << 31)
+  expect decoded(:s16, [0x34, 0x12]) == 0x1234_0000
+  expect decoded(:s24, [0xff, 0xff, 0xff]) == modulus - 256
+  expect decoded(:s32, [1, 0, 0, 0]) == 1
+  expect decoded(:f32, F32(0.5).bits().le_bytes()) == 1 << 30
+}
+
+test "a sample that's only widened keeps its value" (sample: i16) {
+  expected = decoded(:s16, u16.wrap(sample).le_bytes())
+  wide = u32.wrap(Int(sample) * 65536).le_bytes()
+  expect decoded(:s24, wide[1..]) == expected
+  expect decoded(:s32, wide) == expected
+  expect decoded(:f32, (F32(sample) / 32768.0).bits().le_bytes()) == expected
+  expect decoded(:f64, (F64(sample) / 32768.0).bits().le_bytes()) == expected
+}
+
+test "a float keeps its value as a double, and is negated by its sign" (bits: u32) {
+  single = F32.from_bits(bits)
+  value = decoded(:f32, bits.le_bytes())
+  expect decoded(:f32, (bits ^ (1 << 31)).le_bytes()) == sums.negate(value)
+  if single.is_finite() { expect decoded(:f64, F64(single).bits().le_bytes()) == value }
+}
+
+test "only zero is silent, whatever its sign" (bits: u64) {
+  expect (decoded(:f64, bits.le_bytes()) == 0) == (bits <<% 1 == 0)
+  expect decoded(:f32, [0, 0, 0, 0x80]) == 0
+  expect decoded(:f32, [1, 0, 0, 0]) != 0
+}
+
+test "flipping any one bit of a float changes its value" (bits: u32) {
+  for bit in 0..31 {
+    expect decoded(:f32, (bits ^ (u32(1) << bit)).le_bytes()) != decoded(:f32, bits.le_bytes())
+  }
+}
