@@ -1,0 +1,80 @@
+fn chunk(name: Str, body: [u8], size: u32? = none) -> List<u8> {
+  concat([name, (size else u32(body.size)).le_bytes(), body, List.filled(body.size % 2, u8(0))])
+}
+
+fn format_fields(tag: u16, channels: u16, bits: u16) -> List<u8> {
+  frame_size = channels * bits.ceil_div(8)
+  var fields = List<u8>()
+  fields.put_le16(tag)
+  fields.put_le16(channels)
+  fields.put_le32(48_000)
+  fields.put_le32(48_000 * u32(frame_size))
+  fields.put_le16(frame_size)
+  fields.put_le16(bits)
+  fields
+}
+
+fn zeros(size: Size) -> List<u8> { List.filled(size, u8(0)) }
+
+fn parse(chunks: [List<u8>], kind: Str = "RIFF", unread: Size = 0) -> Layout {
+  file = concat([kind, "....WAVE", chunks.flat_map(bytes => copy bytes)])
+  of_wav(file.size + unread, (at, size) => file.slice(at, at + size).map(bytes => copy bytes))
+}
+
+const stereo = Format { encoding: :s16, channels: 2, rate: 48_000 }
+
+fn stereo_chunk() -> List<u8> { chunk("fmt ", format_fields(1, 2, 16)) }
+
+test "other chunks are skipped, with their padding" {
+  expect parse([chunk("bext", "odd"), stereo_chunk(), chunk("data", zeros(12)), chunk("LIST", "x")])
+    == Layout { format: stereo, start: 56, frames: 3, is_cut_short: false }
+}
+
+test "each encoding, plain and extensible" {
+  (tag, bits, encoding) = each(
+    (1, 8, Encoding.u8),
+    (1, 16, Encoding.s16),
+    (1, 20, Encoding.s24),
+    (1, 24, Encoding.s24),
+    (1, 32, Encoding.s32),
+    (3, 32, Encoding.f32),
+    (3, 64, Encoding.f64),
+  )
+
+  plain = format_fields(u16(tag), 6, u16(bits))
+  extensible = concat([format_fields(0xfffe, 6, u16(bits)), zeros(8), [u8(tag)], zeros(15)])
+  for fields in [plain, extensible] {
+    expect parse([chunk("fmt ", fields), chunk("data", [])]).format
+      == Format { encoding, channels: 6, rate: 48_000 }
+  }
+}
+
+test "RF64 takes its length from ds64" {
+  sizes = chunk("ds64", concat([zeros(8), u64(8 << 30).le_bytes(), zeros(12)]))
+  samples = chunk("data", [], size: 0xffff_ffff)
+  layout = parse([sizes, stereo_chunk(), samples], "RF64", unread: 9 << 30)
+  expect layout.frames == 2 << 30 and not layout.is_cut_short
+  expect parse([stereo_chunk(), samples], "RF64") fails Problem.no_long_size
+}
+
+test "a streamed file runs to its end" {
+  layout = parse([stereo_chunk(), chunk("data", zeros(20), size: 0xffff_ffff)])
+  expect layout.frames == 5 and not layout.is_cut_short
+}
+
+test "a file that's cut short keeps its whole frames" {
+  layout = parse([stereo_chunk(), chunk("data", zeros(8), size: 400)])
+  expect layout.frames == 2 and layout.is_cut_short
+  expect of_raw(stereo, 10) == Layout { format: stereo, start: 0, frames: 2, is_cut_short: true }
+}
+
+test "headers that are refused" {
+  samples = chunk("data", zeros(4))
+  expect parse([], "FORM") fails Problem.not_wav
+  expect parse([stereo_chunk()]) fails Problem.no_samples
+  expect parse([stereo_chunk(), zeros(8), samples]) fails Problem.no_samples
+  expect parse([samples]) fails Problem.bad_format
+  expect parse([chunk("fmt ", format_fields(1, 0, 16)), samples]) fails Problem.bad_format
+  expect parse([chunk("fmt ", format_fields(7, 1, 8)), samples]) fails Problem.unsupported
+  expect parse([stereo_chunk(), samples], unread: 1 << 32) fails Problem.too_long
+}
