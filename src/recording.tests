@@ -1,0 +1,41 @@
+import system { FakeDisk }
+import ./takes { noise, recorded, silence }
+
+with Fs, Disk, FileInfo, FileControl = FakeDisk.new()
+
+test "frames outside the recording are silent" {
+  audio = recorded([[1, 2], [3, 4]])
+  var buffer = Buffer.new()
+  audio.read(Span { start: -1, end: 3 }, edit buffer)
+  expect buffer.samples.map(sample => sample >> 16) == [0, 0, 1, 3, 2, 4, 0, 0]
+  audio.read(Span { start: 5, end: 6 }, edit buffer)
+  expect buffer.samples == [0, 0]
+}
+
+test "a window that takes several pieces has the sum of its samples" {
+  channels = [noise(1, 40_000), noise(2, 40_000)]
+  starts = [0, 7, 5000]
+  found = recorded(channels).window_sums(starts, 35_000)
+  for i, start in starts {
+    for c, channel in channels {
+      var expected: List<Residue> = [0]
+      window = channel[start..start + 35_000]
+      sums.add_frames(edit expected, window.map(x => Residue((x * 65536).floor_mod(sums.modulus))))
+      expect found[i][c] == expected[0]
+    }
+  }
+}
+
+test "the sound runs from the first sample on any channel to the last" {
+  expect recorded([[0, 0, 5, 0, 0], [0, -1, 0, 1, 0]]).sound() == Span { start: 1, end: 4 }
+  expect recorded([silence(9)]).sound() is none
+  expect recorded([[]]).sound() is none
+  expect recorded([silence(40_000) + [1] + silence(40_000)]).sound()
+    == Span { start: 40_000, end: 40_001 }
+}
+
+test "a file that shrinks isn't taken for silence" {
+  audio = recorded([noise(1, 100)])
+  io.open_to_write("take").resize(10)
+  expect audio.window_sums([0], 100) fails io.Error { reason: :changed, .. }
+}
