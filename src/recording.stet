@@ -11,6 +11,15 @@ pub type Recording { file: io.File, pub readonly layout: Layout }
 pub data Span { start: Int, end: Int }
 
 pub fn Span.size(self) -> Int { @end - @start }
+pub fn Span.shifted(self, by: Int) -> Span { Span { start: @start + by, end: @end + by } }
+
+// Cuts the span into parts of this size, of which the last may be shorter.
+pub fn Span.divided(self, part_size: Int) -> List<Span> {
+  List.filled_by(@size().ceil_div(part_size), i => {
+    start = @start + i * part_size
+    Span { start, end: min(start + part_size, @end) }
+  })
+}
 
 // A piece of about this many samples stays in the processor's cache.
 const piece_samples = 1 << 15
@@ -47,11 +56,7 @@ pub fn Buffer.new() -> Buffer { Buffer {} }
 
 // Divides a span into pieces that suit a Buffer.
 pub fn Recording.pieces(self, span: Span) -> List<Span> {
-  step = piece_samples.ceil_div(@channels())
-  List.filled_by(span.size().ceil_div(step), i => {
-    start = span.start + i * step
-    Span { start, end: min(start + step, span.end) }
-  })
+  span.divided(piece_samples.ceil_div(@channels()))
 }
 
 // Reads interleaved frames. Those before the recording's start or after its end are silent.
