@@ -44,6 +44,9 @@ pub fn open(path: Path, raw: Format?) -> Recording {
 pub fn Recording.channels(self) -> Channels { @layout.format.channels }
 pub fn Recording.frames(self) -> Size { @layout.frames }
 
+// The failure for a file that didn't hold what it did a moment ago.
+pub fn Recording.changed(self) -> io.Error { @file.error(:changed) }
+
 // Runs `work`, and fails if the file changed meanwhile, as one that's still arriving would.
 pub fn Recording.while_unchanged<T: Owned, E>(self, work: fn() -> T fails E | io.Error) -> T {
   @file.fail_if_changed(work)
@@ -71,7 +74,7 @@ pub fn Recording.read(self, span: Span, edit buffer: Buffer) {
   size = stored.size() * format.frame_size()
   buffer.bytes.grow_to(size + samples.padding, 0)
   at = @layout.start + stored.start * format.frame_size()
-  if @file.read_at(at, edit buffer.bytes[..size]) < size { fail @file.error(:changed) }
+  if @file.read_at(at, edit buffer.bytes[..size]) < size { fail @changed() }
 
   first = (stored.start - span.start) * format.channels
   last = (stored.end - span.start) * format.channels
@@ -125,5 +128,5 @@ pub fn Recording.sound(self) -> Span? {
     }
   }
 
-  fail @file.error(:changed)
+  fail @changed()
 }
