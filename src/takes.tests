@@ -31,3 +31,16 @@ pub fn recorded(channels: [List<Int>], path: Path = "take") -> Recording {
   io.save(path, raw_bytes(channels), durable: false)
   recording.open(path, Format { encoding: :s16, channels: Channels(channels.size), rate: 1000 })
 }
+
+pub fn wav_bytes(channels: [List<Int>], rate: u32 = 1000) -> List<u8> {
+  samples = raw_bytes(channels)
+  var bytes = concat(["RIFF", u32(36 + samples.size).le_bytes(), "WAVEfmt "])
+  bytes.put_le32(16)
+  bytes.put_le16(1)
+  bytes.put_le16(u16(channels.size))
+  bytes.put_le32(rate)
+  bytes.put_le32(rate * u32(2 * channels.size))
+  bytes.put_le16(u16(2 * channels.size))
+  bytes.put_le16(16)
+  concat([bytes, "data", u32(samples.size).le_bytes(), samples])
+}

@@ -1,0 +1,75 @@
+// Recognizes a copy that has the whole piece with only silence around it. That takes no search,
+// since the piece can only fit where its first sound lines up with the copy's. So it works even if
+// every block is silent or repeating.
+import ./card { Card }
+import ./recording { Recording, Span }
+import ./routing { Route, straight }
+import ./sums { Residue }
+
+// `routes` has an item for each master channel.
+pub data Whole { offset: Int, routes: List<Route> }
+
+pub fn find(master: Card, audio: Recording, sound: Span?) -> Whole? {
+  if audio.channels() != master.channels { return none }
+  offset = try fitting_offset(master.blocks.frames, master.sound, audio.frames(), sound)
+  rows = audio.window_sums(master.blocks.starts(offset), master.blocks.size)
+  Whole { offset, routes: try match_channels(master, rows) }
+}
+
+// Returns the only offset at which the copy could be the master with silence around it. If both are
+// silent throughout, what was added counts as leading.
+fn fitting_offset(frames: Size, sound: Span?, copy_frames: Size, copy_sound: Span?) -> Int? {
+  // The master lies inside the copy, and all of the copy's sound lies inside the master.
+  claim if result is some(offset) { 0 <= offset <= copy_frames - frames }
+  claim if result is some(offset) and copy_sound is some(heard) and sound is some(made) {
+    heard.start == made.start + offset and heard.end == made.end + offset
+  }
+
+  claim if result is not none { (sound is none) == (copy_sound is none) }
+
+  // Leading silence of any length gives exactly that length.
+  spec added = copy_frames - frames
+  claim if added >= 0 and sound is none and copy_sound is none { result == added }
+  claim if added >= 0 and sound is some(made) and copy_sound is some(heard) {
+    if heard.start == made.start + added and heard.end == made.end + added { result == added }
+  }
+
+  offset = match (sound, copy_sound) {
+    (none, none) => copy_frames - frames
+    (some(made), some(heard)) if made.size() == heard.size() => heard.start - made.start
+    else => return none
+  }
+
+  if 0 <= offset <= copy_frames - frames { offset } else { none }
+}
+
+// Whether the route carries every block of a master channel. `rows` has the copy's sums by block.
+fn carries_all(master: Card, rows: [List<Residue>], channel: Size, route: Route) -> Bool {
+  for block, row in rows {
+    if not route.carries(master.cell(block, channel).sum, row) { return false }
+  }
+
+  true
+}
+
+// Gives each master channel a copy channel of its own that carries all of it.
+fn match_channels(master: Card, rows: [List<Residue>]) -> List<Route>? {
+  // A channel that's intact stays in its place, so that identical channels never look swapped.
+  is_intact = List.filled_by(master.channels, channel => {
+    carries_all(master, rows, channel, straight(channel))
+  })
+
+  var routes = List<Route>(), is_taken = copy is_intact
+  for channel, intact in is_intact {
+    route = if intact {
+      straight(channel)
+    } else {
+      try routing.first_free(is_taken, free => carries_all(master, rows, channel, free))
+    }
+
+    is_taken[route.channel] = true
+    routes.push(route)
+  }
+
+  routes
+}

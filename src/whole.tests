@@ -1,0 +1,49 @@
+import system { FakeDisk }
+import ./takes { inverted, looped, noise, recorded, silence }
+
+with Fs, Disk, FileInfo, FileControl = FakeDisk.new()
+
+fn find_in(master: [List<Int>], channels: [List<Int>]) -> Whole? {
+  audio = recorded(channels, "copy")
+  find(card.make(recorded(master), 8), audio, audio.sound())
+}
+
+fn flipped(channel: Size) -> Route { Route { channel, is_inverted: true } }
+
+// With so few values, most masters have silent, repeating or identical parts.
+type Level = Int where -1 <= it <= 1
+
+test "leading silence is an exact offset" (first: Level, rest: List<(Level, Level)>, added: u8) {
+  master: List<List<Int>> = [[Int(first)] + rest.map(x => Int(x.0)), [0] + rest.map(x => Int(x.1))]
+  expect find_in(master, master.map(channel => silence(added) + channel))
+    == Whole { offset: added, routes: [straight(0), straight(1)] }
+}
+
+test "silence alone, and a tone that fits its own blocks" {
+  expect find_in([silence(20)], [silence(27)])?.offset == 7
+  expect find_in([silence(20)], [silence(19)]) is none
+  tone = looped([0, 9, 0, -9], 40)
+  expect find_in([tone], [silence(4) + tone + silence(8)])?.offset == 4
+  expect find_in([tone], [looped([0, 9, 0, -9], 44)]) is none
+}
+
+test "swapped and inverted channels" {
+  (a, b, c) = (noise(1, 30), looped([1, 2], 30), silence(30))
+  expect find_in([a, b, c], [c, inverted(a), b])?.routes == [flipped(1), straight(2), straight(0)]
+  expect find_in([a, a], [inverted(a), a])?.routes == [flipped(0), straight(1)]
+}
+
+test "one good copy of a doubled channel doesn't stand in for both" {
+  expect find_in([noise(1, 30), noise(1, 30)], [noise(1, 30), silence(30)]) is none
+}
+
+test "a change to any one sample, or any sound around the piece, is noticed" {
+  master = [noise(1, 11) + silence(10), silence(21)]
+  for channel in 0..2 {
+    for frame in 0..27 {
+      var changed = master.map(samples => silence(3) + samples + silence(3))
+      changed[channel][frame] += 1
+      expect find_in(master, changed) is none
+    }
+  }
+}
