@@ -1,11 +1,14 @@
 // soundproof card MASTER -o CARD
+// soundproof verify CARD COPY
 import cli
 import io
 import system
 import ./card { Frames }
 import ./card_file
+import ./compare
 import ./layout { Channels, Format, Rate }
 import ./recording
+import ./report
 import ./samples { Encoding }
 
 // Checks that a copy of a piece is sample-exact, against a small card made from its master.
@@ -19,16 +22,22 @@ data Options {
     "--raw, --channels and --rate go together"
 
 type Command =
-  | card(master: cli.File, CardOptions)  // make a master's card
+  | card(master: cli.File, CardOptions)                     // make a master's card
+  | verify(card: cli.File, audio: cli.File, VerifyOptions)  // compare a copy with a card
 
 data CardOptions {
   out: cli.File,           // where to save the card, which mustn't exist yet
   block: Frames = 16_384,  // the frames in a block
 }
 
+data VerifyOptions {
+  each_block: Bool,  // list each block on a line of its own
+}
+
 Options is cli.Cli { command as "COMMAND", raw as "--raw" }
 CardOptions is cli.Cli { out as "-o --out CARD" }
 
+const exit_differs = 1
 const exit_trouble = 2
 
 fn Options.raw_format(self) -> Format? {
@@ -67,9 +76,30 @@ fn make_card(file: cli.File, raw: Format?, options: CardOptions) -> u8 {
   0
 }
 
+fn read_card(name: cli.File) -> card.Card {
+  var input = io.reader(name.path())
+
+  // Look at the start first, in case this is hours of audio.
+  _ = input.fill(card_file.magic.size)
+  bytes = if input.buffered().starts_with(card_file.magic) { input.read_all() } else { [] }
+  card_file.decode(bytes) catch bad { fail Unusable { name: "{name}", reason: bad.message } }
+}
+
+fn verify(card_name: cli.File, file: cli.File, raw: Format?, options: VerifyOptions) -> u8 {
+  claim never uses files except [files.read]
+
+  master = read_card(card_name)
+  audio = open_audio(file, raw)
+  found = audio.while_unchanged(() => compare.compare(master, audio))
+  io.write_stdout(report.text(master, audio.layout, found, options.each_block))
+  if report.passes(master, audio.layout, found) { 0 } else { exit_differs }
+}
+
 fn run(options: Options) -> u8 {
   match options.command {
     :card(master, card_options) => make_card(master, options.raw_format(), card_options)
+    :verify(card_name, audio, verify_options) =>
+      verify(card_name, audio, options.raw_format(), verify_options)
   }
 }
 

@@ -1,7 +1,7 @@
 // These tests run the real main on a simulated machine.
 import server/scenarios { CommandResult, check_all_or_nothing, check_concurrent }
 import server/scenarios { read_file_bytes, run_command, write_file }
-import ./takes { noise, raw_bytes, wav_bytes }
+import ./takes { inverted, noise, raw_bytes, silence, wav_bytes }
 
 fn stereo() -> List<List<Int>> { [noise(1, 100), noise(2, 100)] }
 
@@ -60,4 +60,74 @@ test "of two cards saved under one name at once, one is kept whole" with scenari
 
 test "whatever fails, the card is whole or absent" with scenarios {
   with_master(() => check_all_or_nothing("card master.wav -o a"))
+}
+
+// Verifies a copy against a card with blocks of 20 frames.
+fn verified(master: [List<Int>], copy_file: [u8], options: Str = "") -> CommandResult {
+  var outcome = CommandResult {}
+  scenarios.run(main, autostart: false, () => {
+    write_file("master.wav", wav_bytes(master))
+    write_file("copy.wav", copy_file)
+    expect run_command("card master.wav -o card --block 20").exit_code == 0
+    outcome = run_command("verify card copy.wav{options}")
+  })
+
+  outcome
+}
+
+fn differs(report: Str) -> CommandResult {
+  CommandResult { exit_code: 1, stdout: "verdict: differs\n{report}\n" }
+}
+
+test "leading silence passes, with its exact offset" with scenarios {
+  master = stereo().map(channel => channel + silence(30))
+  report = """
+    verdict: sample-exact
+    offset: +37
+    start: 37 frames of silence added
+    channel order: 1 2
+    polarity: unchanged
+    blocks: 5 matched, 2 ambiguous, 0 unmatched
+      1-5  matched    frames 0-99 (0:00.000-0:00.100)
+      6-7  ambiguous  frames 100-129 (0:00.100-0:00.130)
+    """
+
+  expect verified(master, wav_bytes(master.map(channel => silence(37) + channel)))
+    == CommandResult { stdout: "{report}\n" }
+}
+
+test "swapped and inverted channels, block by block" with scenarios {
+  (left, right) = (noise(1, 40), noise(2, 40))
+  report = """
+    offset: 0
+    channel order: 2 1 (changed)
+    polarity: inverted on channel 2
+    blocks: 2 matched, 0 ambiguous, 0 unmatched
+      1    matched    frames 0-19 (0:00.000-0:00.020)
+      2    matched    frames 20-39 (0:00.020-0:00.040)
+    """
+
+  expect verified([left, right], wav_bytes([inverted(right), left]), " --each-block")
+    == differs(report)
+}
+
+test "the right samples don't pass at the wrong rate, inverted or in a broken file" with scenarios {
+  (file, line) = each(
+    (wav_bytes(stereo(), rate: 1001), "sample rate: 1001 Hz, but the master has 1000 Hz"),
+    (wav_bytes(stereo().map(channel => inverted(channel))), "polarity: inverted on channels 1-2"),
+    (wav_bytes(stereo() + [silence(100)]), "channels: 3, but the master has 2"),
+    (copy wav_bytes(stereo().map(channel => channel + [0]))[..445], "file: cut short"),
+  )
+
+  outcome = verified(stereo(), file)
+  expect outcome.exit_code == 1 and outcome.stdout.lines().has(line)
+}
+
+test "a bad card is trouble, and isn't blamed on the copy" with scenarios {
+  with_master(() => {
+    expect run_command("card master.wav -o card").exit_code == 0
+    expect run_command("verify master.wav card") == trouble("master.wav: it isn't a card")
+    write_file("card", (read_file_bytes("card") else [])[..60])
+    expect run_command("verify card master.wav") == trouble("card: the card is damaged")
+  })
 }

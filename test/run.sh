@@ -23,6 +23,10 @@ head -c 400000 /dev/urandom > master.raw
 expect_exit 0 "$PROGRAM" card master.raw -o card $raw
 expect_text out '100,000 frames in 7 blocks'
 
+{ head -c 4004 /dev/zero; cat master.raw; } > copy.raw
+expect_exit 0 "$PROGRAM" verify card copy.raw $raw
+expect_text out 'offset: +1001'
+
 expect_exit 2 "$PROGRAM" card master.raw -o card $raw
 expect_text err 'already exists'
 

@@ -1,0 +1,144 @@
+// Gives the verdict on a comparison, and puts it into words. Channels and blocks are numbered from
+// 1, and frames from 0. Every position is the master's.
+import ./card { Card }
+import ./compare { Alignment, Comparison, Edge, Status }
+import ./layout { Layout }
+import ./recording { Span }
+import ./routing { straight }
+
+pub fn passes(master: Card, audio: Layout, found: Comparison) -> Bool {
+  alignment = found.alignment else return false
+  found.is_whole
+    and alignment.routes == List.filled_by(master.channels, channel => straight(channel))
+    and audio.format.rate == master.rate
+    and not audio.is_cut_short
+}
+
+pub fn text(master: Card, audio: Layout, found: Comparison, lists_each_block: Bool) -> Text {
+  var out = "verdict: {if passes(master, audio, found) { "sample-exact" } else { "differs" }}\n"
+  add_format(edit out, master, audio)
+  if found.alignment is some(alignment) {
+    add_alignment(edit out, alignment)
+  } else {
+    out.add("offset: not settled, since no distinctive block was found at just one offset\n")
+  }
+
+  add_blocks(edit out, master, found.blocks, lists_each_block)
+  out
+}
+
+fn add_format(edit out: Text, master: Card, audio: Layout) {
+  if audio.is_cut_short { out.add("file: cut short\n") }
+  if audio.format.rate != master.rate {
+    out.add("sample rate: {audio.format.rate} Hz, but the master has {master.rate} Hz\n")
+  }
+
+  if audio.format.channels != master.channels {
+    out.add("channels: {audio.format.channels}, but the master has {master.channels}\n")
+  }
+}
+
+fn add_alignment(edit out: Text, alignment: Alignment) {
+  out.add("offset: {signed(alignment.offset)}\n")
+  add_edge(edit out, "start", alignment.start)
+  add_edge(edit out, "end", alignment.end)
+
+  var order = List<Text>(), inverted = List<Size>(), is_in_order = true
+  for channel, route in alignment.routes {
+    order.push("{route.channel + 1}")
+    if route.channel != channel { is_in_order = false }
+    if route.is_inverted { inverted.push(channel) }
+  }
+
+  out.add("channel order: {order.join(" ")}{if is_in_order { "" } else { " (changed)" }}\n")
+  polarity = if inverted.is_empty() { "unchanged" } else { "inverted on {channel_list(inverted)}" }
+  out.add("polarity: {polarity}\n")
+}
+
+fn add_edge(edit out: Text, name: Str, edge: Edge) {
+  change = match edge {
+    :flush => return
+    :silence(count) => "{frames(count)} of silence added"
+    :sound(count) => "{frames(count)} added, with sound"
+    :missing(count) => "{frames(count)} missing"
+  }
+
+  out.add("{name}: {change}\n")
+}
+
+fn add_blocks(edit out: Text, master: Card, blocks: [Status], lists_each_block: Bool) {
+  matched = blocks.count(block => block is :matched)
+  ambiguous = blocks.count(block => block is :ambiguous)
+  unmatched = blocks.count(block => block is :unmatched(_))
+  out.add("blocks: {matched} matched, {ambiguous} ambiguous, {unmatched} unmatched\n")
+
+  width = 2 * "{blocks.size}".size + 1
+  for run in runs(blocks, lists_each_block) {
+    span = Span {
+      start: master.blocks.span(run.start).start,
+      end: master.blocks.span(run.end - 1).end,
+    }
+
+    (word, detail) = match blocks[run.start] {
+      :matched => ("matched  ", "")
+      :ambiguous => ("ambiguous", "")
+      :unmatched(channels) => ("unmatched", " on {channel_list(channels)}")
+    }
+
+    numbers = range(run.start + 1, run.end).pad_end(width)
+    out.add("  {numbers}  {word}  {stretch(span, master.rate)}{detail}\n")
+  }
+}
+
+// Divides the blocks into runs that each have one status.
+fn runs(blocks: [Status], lists_each_block: Bool) -> List<Span> {
+  var found = List<Span>(), start = 0
+  for end in 1..=blocks.size {
+    if end == blocks.size or lists_each_block or blocks[end] != blocks[start] {
+      found.push(Span { start, end })
+      start = end
+    }
+  }
+
+  found
+}
+
+fn signed(offset: Int) -> Text {
+  if offset > 0 { "+{offset}" } else { "{offset}" }
+}
+
+fn frames(count: Int) -> Text {
+  if count == 1 { "1 frame" } else { "{count} frames" }
+}
+
+fn range(first: Int, last: Int) -> Text {
+  if first == last { "{first}" } else { "{first}-{last}" }
+}
+
+fn stretch(span: Span, rate: Int) -> Text {
+  "frames {range(span.start, span.end - 1)} ({clock(span.start, rate)}-{clock(span.end, rate)})"
+}
+
+// Returns minutes, seconds and milliseconds.
+fn clock(frame: Int, rate: Int) -> Text {
+  seconds = frame / rate
+  "{seconds / 60}:{(seconds % 60).zero_pad(2)}.{(frame % rate * 1000 / rate).zero_pad(3)}"
+}
+
+// The channels have to be in order.
+fn channel_list(channels: [Size]) -> Text {
+  var ranges = List<Text>(), first = 0
+  for at, channel in channels {
+    if channels.get(at + 1) != channel + 1 {
+      ranges.push(range(channels[first] + 1, channel + 1))
+      first = at + 1
+    }
+  }
+
+  "{if channels.size == 1 { "channel" } else { "channels" }} {ranges.join(", ")}"
+}
+
+expect channel_list([1]) == "channel 2"
+  and channel_list([0, 1, 2, 4, 6, 7]) == "channels 1-3, 5, 7-8"
+
+expect clock(48_000 * 3725 + 47_999, 48_000) == "62:05.999"
