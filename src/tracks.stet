@@ -1,0 +1,113 @@
+// Follows the offset from block to block. It's settled only by anchors, which are blocks that fit
+// at just one offset, and is carried from them across silence, loops and damage.
+import ./card { Cell }
+import ./search { Sighting }
+
+// Returns the offset that one block of one channel settles, if it settles any. `start` is the
+// block's first frame in the master.
+pub fn anchor(cell: Cell, start: Int, sighting: Sighting?) -> Int? {
+  claim if cell.spread is :at_several_offsets { result is none }
+  claim if sighting is none or sighting is some(:at_several_offsets) { result is none }
+  claim if cell.spread is not :at_several_offsets and sighting is some(:once(window)) {
+    result == window.frame - start
+  }
+
+  if cell.spread is :at_several_offsets { return none }
+  (try sighting?.only_frame()) - start
+}
+
+// Channels that keep in step, so that one's anchors serve while another is silent. There's usually
+// just one track. A channel that slips by itself gets its own.
+pub data Track { channels: List<Size>, offsets: List<Int?> }
+
+// `anchors` has each channel's anchors, by block. Returns no tracks if there are no anchors.
+pub fn group(anchors: [List<Int?>]) -> List<Track> {
+  var tracks = List<Track>(), unanchored = List<Size>()
+  for channel, offsets in anchors {
+    if offsets.all(offset => offset is none) {
+      unanchored.push(channel)
+      continue
+    }
+
+    scores = tracks.map(track => track.agreement(offsets))
+    if scores.find_max_by(score => score else -1) is some(best) and scores[best] is not none {
+      tracks[best].join(channel, offsets)
+    } else {
+      tracks.push(Track { channels: [channel], offsets })
+    }
+  }
+
+  if tracks.find_max_by(track => track.channels.size) is some(largest) {
+    tracks[largest].channels.append(unanchored)
+    tracks[largest].channels.sort()
+  }
+
+  tracks
+}
+
+// Returns how many of these anchors have the offset that the track has reached by then, or none if
+// one of them contradicts the track's anchor in the same block.
+fn Track.agreement(self, offsets: [Int?]) -> Int? {
+  var count = 0, reached: Int? = @first().offset
+  for block, offset in offsets {
+    reached = @offsets[block] else reached
+    if offset is none { continue }
+    if offset == reached { count += 1 } else if @offsets[block] is not none { return none }
+  }
+
+  count
+}
+
+fn Track.join(edit self, channel: Size, offsets: [Int?]) {
+  @channels.push(channel)
+  for block, edit offset in @offsets { offset = offset else offsets[block] }
+}
+
+pub data Anchor { block: Size, offset: Int }
+
+pub fn Track.first(self) -> Anchor {
+  @anchor_in(@offsets.find_where(offset => offset is not none))
+}
+
+pub fn Track.last(self) -> Anchor {
+  @anchor_in(@offsets.find_last_where(offset => offset is not none))
+}
+
+fn Track.anchor_in(self, found: Int?) -> Anchor {
+  if found is some(block) and @offsets[block] is some(offset) { return Anchor { block, offset } }
+  panic("every track has an anchor")
+}
+
+// Returns what each block may be expected to have: its own value if that's known, and otherwise the
+// nearest known ones before and after it.
+pub fn carry<T: Plain + Equal>(known: [T?]) -> List<List<T>> {
+  var expected = List.filled(known.size, List<T>()), before: T? = none, after: T? = none
+  for block, value in known {
+    before = value else before
+    if before is some(nearest) { expected[block].push(nearest) }
+  }
+
+  for block, value in reverse known {
+    after = value else after
+    if after is some(nearest) { expected[block].push_unique(nearest) }
+  }
+
+  expected
+}
+
+// A value that was `from` in one block, and was `to` in the next block where it's known.
+pub data Change<T> { last_block: Size, next_block: Size, from: T, to: T }
+
+pub fn changes<T: Plain + Equal>(known: [T?]) -> List<Change<T>> {
+  var found = List<Change<T>>(), latest: (Size, T)? = none
+  for next_block, value in known {
+    to = value else continue
+    if latest is some((last_block, from)) and from != to {
+      found.push(Change { last_block, next_block, from, to })
+    }
+
+    latest = (next_block, to)
+  }
+
+  found
+}
