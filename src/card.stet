@@ -14,6 +14,8 @@ pub type Spread = once | on_several_channels | at_several_offsets
 // One block of one channel.
 pub data Cell { sum: Residue, spread: Spread }
 
+pub fn Cell.is_silent(self) -> Bool { @sum == 0 }
+
 // A rolling sum needs windows of one size, so the last block reaches back into the one before it.
 pub data Blocks { frames: Frames, size: Frames } where size <= frames
 
@@ -48,6 +50,13 @@ pub data Card {
 } where cells.size == blocks.count() * channels
 
 pub fn Card.cell(self, block: Size, channel: Size) -> Cell { @cells[block * @channels + channel] }
+
+// Returns a list for each channel, of what `f` makes of each block and its cell.
+pub fn Card.by_channel<T>(self, f: fn(Size, Cell) -> T) -> List<List<T>> {
+  List.filled_by(@channels, channel => {
+    List.filled_by(@blocks.count(), block => f(block, @cell(block, channel)))
+  })
+}
 
 pub table BadMaster | message: Str {
   empty             | "it has no samples"

@@ -1,11 +1,18 @@
 // Follows the offset from block to block. It's settled only by anchors, which are blocks that fit
 // at just one offset, and is carried from them across silence, loops and damage.
-import ./card { Cell }
-import ./search { Sighting }
+import ./card { Card, Cell }
+import ./search { Sighting, Sightings }
+
+// Returns each channel's anchors, by block.
+pub fn find_anchors(master: Card, sightings: Sightings) -> List<List<Int?>> {
+  master.by_channel((block, cell) => {
+    anchor(cell, master.blocks.span(block).start, sightings.of(cell.sum))
+  })
+}
 
 // Returns the offset that one block of one channel settles, if it settles any. `start` is the
 // block's first frame in the master.
-pub fn anchor(cell: Cell, start: Int, sighting: Sighting?) -> Int? {
+fn anchor(cell: Cell, start: Int, sighting: Sighting?) -> Int? {
   claim if cell.spread is :at_several_offsets { result is none }
   claim if sighting is none or sighting is some(:at_several_offsets) { result is none }
   claim if cell.spread is not :at_several_offsets and sighting is some(:once(window)) {

@@ -1,0 +1,184 @@
+// Finds which channel of the copy holds each block of each master channel, if any does. A block has
+// to be at the offset that its track has there, and has to have a channel of the copy to itself. So
+// silence, a loop or a doubled channel that's intact elsewhere can't hide damage.
+import ./card { Card, Cell }
+import ./recording { Recording }
+import ./routing { Route }
+import ./search { Sighting, Sightings }
+import ./sums { Residue }
+import ./tracks { Track }
+
+// Has an item for each block of one master channel.
+pub type Routes = List<Route?>
+
+// For each offset that a block may have, the sums of the copy's channels there.
+data Reading { rows: List<List<Residue>> = [] }
+
+data Evidence {
+  master: read Card,
+  copy_channels: Size,
+  anchors: [List<Int?>],
+  certain: List<Routes>,  // the blocks that occur just once, in both the master and the copy
+  readings: List<List<Reading>>,  // by track, and then by block
+  track_of: List<Size>,
+}
+
+// Returns the routes of each master channel. `anchors` is what the tracks were made from.
+pub fn place(
+  master: Card,
+  audio: Recording,
+  sightings: Sightings,
+  anchors: [List<Int?>],
+  all_tracks: [Track],
+) -> List<Routes> {
+  certain = master.by_channel((_, cell) => certain_route(cell, sightings.of(cell.sum)))
+  readings = all_tracks.map(track => read_track(master, audio, track, certain))
+  var track_of = List.filled(master.channels, Size(0))
+  for index, track in all_tracks {
+    for channel in track.channels { track_of[channel] = index }
+  }
+
+  evidence = Evidence {
+    master,
+    copy_channels: audio.channels(),
+    anchors,
+    certain,
+    readings,
+    track_of,
+  }
+
+  expected = evidence.expected_routes()
+  var placed = master.by_channel<Route?>((_, _) => none)
+  for block in 0..master.blocks.count() {
+    for channel, route in evidence.place_block(block, expected) { placed[channel][block] = route }
+  }
+
+  placed
+}
+
+fn certain_route(cell: Cell, sighting: Sighting?) -> Route? {
+  if cell.spread is :once and sighting is some(:once(window)) {
+    Route { channel: window.channel, is_inverted: window.sum != cell.sum }
+  } else {
+    none
+  }
+}
+
+// Sums the copy wherever the search left one of the track's channels in doubt.
+fn read_track(master: Card, audio: Recording, track: Track, certain: [Routes]) -> List<Reading> {
+  var blocks = List<Size>(), starts = List<Int>()
+  for block, offsets in tracks.carry(track.offsets) {
+    if track.channels.all(channel => certain[channel][block] is not none) { continue }
+    for offset in offsets {
+      window = master.blocks.span(block).shifted(offset)
+      if window.start >= 0 and window.end <= audio.frames() {
+        blocks.push(block)
+        starts.push(window.start)
+      }
+    }
+  }
+
+  var readings = List.filled(master.blocks.count(), Reading {})
+  for at, row in take audio.window_sums(starts, master.blocks.size) {
+    readings[blocks[at]].rows.push(row)
+  }
+
+  readings
+}
+
+fn Evidence.fits(self, block: Size, channel: Size, route: Route) -> Bool {
+  sum = @master.cell(block, channel).sum
+  @readings[@track_of[channel]][block].rows.any(row => route.carries(sum, row))
+}
+
+// Returns the routes to try for each block of each channel, which are carried from the nearest
+// certain ones. The channels that have none choose among what's left, the best supported first.
+fn Evidence.expected_routes(self) -> List<List<List<Route>>> {
+  var expected = @certain.map(routes => tracks.carry(routes))
+  var is_taken = List.filled(@copy_channels, false), doubtful = List<Size>()
+  for channel, by_block in expected {
+    if by_block[0].first() is some(route) {
+      is_taken[route.channel] = true
+    } else {
+      doubtful.push(channel)
+    }
+  }
+
+  var bids = doubtful.filter_map(channel => @best_bid(channel, is_taken))
+  bids.sort_by(bid => bid.rank())
+  for bid in reverse bids {
+    won = if is_taken[bid.route.channel] { @best_bid(bid.channel, is_taken) } else { some(bid) }
+    route = won?.route else continue
+    is_taken[route.channel] = true
+    for edit routes in expected[bid.channel] { routes.push(route) }
+  }
+
+  expected
+}
+
+// How many of a master channel's blocks fit on one route.
+data Bid { channel: Size, route: Route, sounding: Int, silent: Int }
+
+// Higher is better. Only sound can draw a channel from its own place, or a click in a silent
+// channel would look like a move to a spare one.
+fn Bid.rank(self) -> (Int, Bool, Int, Bool) {
+  (@sounding, @route.channel == @channel, @silent, not @route.is_inverted)
+}
+
+fn Evidence.bid(self, channel: Size, route: Route) -> Bid {
+  var bid = Bid { channel, route, sounding: 0, silent: 0 }
+  for block in 0..@master.blocks.count() {
+    if not @fits(block, channel, route) { continue }
+    if @master.cell(block, channel).is_silent() { bid.silent += 1 } else { bid.sounding += 1 }
+  }
+
+  bid
+}
+
+fn Evidence.best_bid(self, channel: Size, is_taken: [Bool]) -> Bid? {
+  var best: Bid? = none
+  if is_taken.get(channel) == false {
+    unmoved = @bid(channel, routing.straight(channel))
+    if unmoved.sounding + unmoved.silent == @master.blocks.count() { return unmoved }
+  }
+
+  for free, taken in is_taken {
+    if taken { continue }
+    for is_inverted in [false, true] {
+      bid = @bid(channel, Route { channel: free, is_inverted })
+      if not (best is some(leader) and leader.rank() >= bid.rank()) { best = bid }
+    }
+  }
+
+  best
+}
+
+// Returns a route for each master channel that's intact in this block.
+fn Evidence.place_block(self, block: Size, expected: [List<List<Route>>]) -> List<Route?> {
+  var placed = @certain.map(routes => routes[block]), is_taken = List.filled(@copy_channels, false)
+  for route in placed {
+    if route is some(found) { is_taken[found.channel] = true }
+  }
+
+  for channel, edit route in placed {
+    if route is not none { continue }
+    found = expected[channel][block].first_where(usual => {
+      not is_taken[usual.channel] and @fits(block, channel, usual)
+    }) else continue
+
+    is_taken[found.channel] = true
+    route = found
+  }
+
+  // A block may turn up on any channel if it's distinctive, or another has moved into its place.
+  for channel, edit route in placed {
+    if route is not none { continue }
+    is_displaced = expected[channel][block].first() is some(usual) and is_taken[usual.channel]
+    if @anchors[channel][block] is none and not is_displaced { continue }
+    found = routing.first_free(is_taken, free => @fits(block, channel, free)) else continue
+    is_taken[found.channel] = true
+    route = found
+  }
+
+  placed
+}
