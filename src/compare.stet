@@ -1,9 +1,11 @@
 // Compares a copy with its master's card.
 import ./card { Card }
+import ./placing { Routes }
 import ./recording { Recording, Span }
 import ./routing { Route }
-import ./search
-import ./whole
+import ./search { Sightings }
+import ./tracks { Change, Track }
+import ./whole { Whole }
 
 pub type Status =
   | matched    // Every channel is in its place, and at least one of them fits nowhere else.
@@ -13,11 +15,20 @@ pub type Status =
 // What the copy has beyond one end of the master, in frames.
 pub type Edge = flush | silence(Int) | sound(Int) | missing(Int)
 
+// Some channels' offset changed by `to - from`, somewhere within these frames of the master.
+pub data Slip { channels: List<Size>, within: Span, from: Int, to: Int }
+
+// A master channel moved to another channel of the copy, or changed its polarity.
+pub data Reroute { channel: Size, within: Span, to: Route }
+
 pub data Alignment {
-  offset: Int,
-  routes: List<Route>,  // for each master channel
+  offsets: List<Int>,    // each master channel's, before any slip
+  routes: List<Route?>,  // where each master channel is first heard
+  settled: Span,         // the blocks from the first that settled an offset to the last
   start: Edge,
   end: Edge,
+  slips: List<Slip> = [],
+  reroutes: List<Reroute> = [],
 }
 
 pub data Comparison {
@@ -31,26 +42,49 @@ pub fn compare(master: Card, audio: Recording) -> Comparison {
 
   sound = audio.sound()
   if whole.find(master, audio, sound) is some(found) {
-    alignment = Alignment {
-      offset: found.offset,
-      routes: found.routes,
-      start: start_edge(found.offset, sound),
-      end: end_edge(found.offset + master.blocks.frames, audio.frames(), sound),
-    }
-
-    blocks = statuses(
-      master,
-      (_, _) => true,
-      (block, channel) => {
-        master.cell(block, channel).spread is not :at_several_offsets
-      },
-    )
-
-    return Comparison { is_whole: true, alignment, blocks }
+    return of_whole(master, audio, sound, found)
   }
 
   starts = Span { start: 0, end: audio.frames() - master.blocks.size + 1 }
   sightings = search.find(audio, starts, master.blocks.size, master.cells.map(cell => cell.sum))
+  anchors = tracks.find_anchors(master, sightings)
+  all_tracks = tracks.group(anchors)
+  if all_tracks.is_empty() { return unaligned(master, sightings) }
+
+  placed = placing.place(master, audio, sightings, anchors, all_tracks)
+  blocks = statuses(
+    master,
+    (block, channel) => placed[channel][block] is not none,
+    (block, channel) => anchors[channel][block] is not none,
+  )
+
+  alignment = align(master, audio, sound, all_tracks, placed, blocks)
+  Comparison { is_whole: false, alignment, blocks }
+}
+
+// The copy has nothing that the master lacks, so a block repeats in it only if the card says so.
+fn of_whole(master: Card, audio: Recording, sound: Span?, found: Whole) -> Comparison {
+  alignment = Alignment {
+    offsets: List.filled(master.channels, found.offset),
+    routes: found.routes.map(route => some(route)),
+    settled: Span { start: 0, end: master.blocks.count() },
+    start: start_edge(found.offset, sound),
+    end: end_edge(found.offset + master.blocks.frames, audio.frames(), sound),
+  }
+
+  blocks = statuses(
+    master,
+    (_, _) => true,
+    (block, channel) => {
+      master.cell(block, channel).spread is not :at_several_offsets
+    },
+  )
+
+  Comparison { is_whole: true, alignment, blocks }
+}
+
+// With no offset to try a block at, all that can be said is whether it's anywhere in the copy.
+fn unaligned(master: Card, sightings: Sightings) -> Comparison {
   blocks = statuses(
     master,
     (block, channel) => sightings.of(master.cell(block, channel).sum) is not none,
@@ -58,6 +92,72 @@ pub fn compare(master: Card, audio: Recording) -> Comparison {
   )
 
   Comparison { is_whole: false, alignment: none, blocks }
+}
+
+fn align(
+  master: Card,
+  audio: Recording,
+  sound: Span?,
+  all_tracks: [Track],
+  placed: [Routes],
+  blocks: [Status],
+) -> Alignment {
+  var offsets = List.filled(master.channels, 0), slips = List<Slip>()
+  for track in all_tracks {
+    first_offset = track.first().offset
+    for channel in track.channels { offsets[channel] = first_offset }
+    for change in tracks.changes(track.offsets) {
+      within = between(master, blocks, change)
+      slips.push(Slip { channels: track.channels, within, from: change.from, to: change.to })
+    }
+  }
+
+  var routes = List<Route?>(), reroutes = List<Reroute>()
+  for channel, by_block in placed {
+    heard = heard_routes(master, channel, by_block)
+    routes.push(heard.first_where(route => route is not none) else none)
+    for change in tracks.changes(heard) {
+      reroutes.push(Reroute { channel, within: between(master, blocks, change), to: change.to })
+    }
+  }
+
+  slips.sort_by(slip => slip.within.start)
+  reroutes.sort_by(reroute => reroute.within.start)
+  first = all_tracks.map(track => track.first()).min_by(anchor => (anchor.block, anchor.offset))
+    else panic("there's a track")
+  last = all_tracks.map(track => track.last()).max_by(anchor => (anchor.block, anchor.offset))
+    else panic("there's a track")
+  Alignment {
+    offsets,
+    routes,
+    settled: Span { start: first.block, end: last.block + 1 },
+    start: start_edge(first.offset, sound),
+    end: end_edge(last.offset + master.blocks.frames, audio.frames(), sound),
+    slips,
+    reroutes,
+  }
+}
+
+// Leaves out the silent blocks, which say nothing about a route, unless the channel has no others.
+fn heard_routes(master: Card, channel: Size, routes: Routes) -> Routes {
+  is_silent = List.filled_by(routes.size, block => master.cell(block, channel).is_silent())
+  if not is_silent.has(false) {
+    return [routes.first_where(route => route is not none) else none]
+  }
+
+  List.filled_by(routes.size, block => if is_silent[block] { none } else { routes[block] })
+}
+
+// Returns the frames in which a change happened. An unmatched block at either side counts too,
+// since the channel that was found there may have been silent when the change came.
+fn between<T>(master: Card, blocks: [Status], change: Change<T>) -> Span {
+  last = master.blocks.span(change.last_block)
+  next = master.blocks.span(change.next_block)
+  start = if blocks[change.last_block] is :unmatched(_) { last.start } else { last.end }
+  end = if blocks[change.next_block] is :unmatched(_) { next.end } else { next.start }
+
+  // The master's last block overlaps the one before it.
+  Span { start: min(start, end), end: max(start, end) }
 }
 
 // Both functions take a block and a master channel.

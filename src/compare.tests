@@ -20,12 +20,16 @@ fn Comparison.chart(self) -> Text {
   letters.join("")
 }
 
+fn Comparison.aligned(self) -> Alignment { @alignment else panic("no offset was settled") }
+
+fn without(channel: [Int], frame: Size) -> List<Int> { channel[..frame] + channel[frame + 1..] }
+
 test "added silence is an offset, and silent blocks are ambiguous" {
   piece = silence(10) + noise(1, 20) + silence(15)
   found = compared([piece], [silence(33) + piece + silence(2)])
   expect found.is_whole and found.chart() == "?mm??"
-  expect found.alignment
-    == Alignment { offset: 33, routes: [straight(0)], start: :silence(33), end: :silence(2) }
+  expect found.aligned().offsets == [33] and found.aligned().routes == [some(straight(0))]
+  expect found.aligned().start == :silence(33) and found.aligned().end == :silence(2)
 }
 
 test "one distinctive channel is enough to match a block" {
@@ -42,4 +46,50 @@ test "a damaged tone has no alignment" {
 test "another piece, or an empty copy, matches nowhere" {
   found = compared([noise(1, 30)], [each(noise(2, 30), silence(0))])
   expect found.alignment is none and found.chart() == "XXX"
+}
+
+test "a dropped frame is one slip, placed by whichever channels are sounding" {
+  master = [noise(1, 10) + silence(50) + noise(2, 10), noise(3, 50) + silence(20), silence(70)]
+  found = compared(master, master.map(channel => without(channel, 33)))
+  expect found.chart() == "mmmXm?m"
+  expect found.aligned().slips
+    == [Slip { channels: [0, 1, 2], within: Span { start: 30, end: 40 }, from: 0, to: -1 }]
+}
+
+test "a slip in silence or in a loop is only placed between the blocks around it" {
+  piece = noise(1, 10) + each(silence(40), looped([1, 2, 3], 40)) + noise(2, 10)
+  found = compared([piece], [piece[..20] + piece[26..]])
+  expect found.chart() == "m????m"
+  expect found.aligned().slips
+    == [Slip { channels: [0], within: Span { start: 10, end: 50 }, from: 0, to: -6 }]
+}
+
+test "a slip may be in a block that one channel still matches" {
+  master = [noise(1, 12) + silence(8) + noise(2, 10), noise(3, 30)]
+  found = compared(master, master.map(channel => without(channel, 15)))
+  expect found.aligned().slips.map(slip => slip.within) == [Span { start: 10, end: 20 }]
+}
+
+test "a lost block isn't mistaken for its twin" {
+  motif = noise(1, 10)
+  rest = noise(3, 13) + motif + noise(4, 17)
+  found = compared([noise(2, 10) + motif + rest], [noise(2, 10) + silence(10) + rest])
+  expect found.chart() == "mXmmmm" and found.aligned().slips.is_empty()
+}
+
+test "a block that the copy repeats doesn't settle an offset" {
+  piece = noise(1, 40)
+  found = compared([piece], [piece + piece[10..20]])
+  expect found.chart() == "m?mm" and found.aligned().slips.is_empty()
+  expect found.aligned().end == :sound(10)
+}
+
+test "one channel is delayed, or slips alone" {
+  (left, right) = (noise(1, 40), noise(2, 40))
+  delayed = compared([left, right], [left + silence(3), silence(3) + right])
+  expect delayed.chart() == "mmmm" and delayed.aligned().offsets == [0, 3] and not delayed.is_whole
+  slipped = compared([left, right], [left, without(right, 15) + [0]])
+  expect slipped.blocks[1] == :unmatched([1])
+  expect slipped.aligned().slips
+    == [Slip { channels: [1], within: Span { start: 10, end: 20 }, from: 0, to: -1 }]
 }

@@ -131,3 +131,60 @@ test "a bad card is trouble, and isn't blamed on the copy" with scenarios {
     expect run_command("verify card master.wav") == trouble("card: the card is damaged")
   })
 }
+
+test "a slip and a dropout, after leading silence" with scenarios {
+  master = [noise(1, 140), noise(2, 140)]
+  var channels = master.map(channel => silence(5) + channel[..30] + channel[31..])
+  channels[1][90..110].fill(0)
+  report = """
+    offset: +5
+    start: 5 frames of silence added
+    channel order: 1 2
+    polarity: unchanged
+    slip: 1 frame dropped within frames 20-39 (0:00.020-0:00.040); the offset is then +4
+    blocks: 4 matched, 0 ambiguous, 3 unmatched
+      1    matched    frames 0-19 (0:00.000-0:00.020)
+      2    unmatched  frames 20-39 (0:00.020-0:00.040) on channels 1-2
+      3-4  matched    frames 40-79 (0:00.040-0:00.080)
+      5-6  unmatched  frames 80-119 (0:00.080-0:00.120) on channel 2
+      7    matched    frames 120-139 (0:00.120-0:00.140)
+    """
+
+  expect verified(master, wav_bytes(channels)) == differs(report)
+}
+
+test "one sample lost from the interleaved stream exchanges the channels" with scenarios {
+  bytes = wav_bytes(stereo())
+  report = """
+    file: cut short
+    offset: 0
+    channel order: 1 2
+    polarity: unchanged
+    slip: 1 frame dropped on channel 1 within frames 40-59 (0:00.040-0:00.060); the offset is then -1
+    reroute: channel 1 changes within frames 40-59 (0:00.040-0:00.060); it's then upright on the copy's channel 2
+    reroute: channel 2 changes within frames 40-59 (0:00.040-0:00.060); it's then upright on the copy's channel 1
+    blocks: 3 matched, 0 ambiguous, 2 unmatched
+      1-2  matched    frames 0-39 (0:00.000-0:00.040)
+      3    unmatched  frames 40-59 (0:00.040-0:00.060) on channels 1-2
+      4    matched    frames 60-79 (0:00.060-0:00.080)
+      5    unmatched  frames 80-99 (0:00.080-0:00.100) on channel 2
+    """
+
+  expect verified(stereo(), bytes[..244] + bytes[246..]) == differs(report)
+}
+
+test "a slip in the first block, and a channel that's lost" with scenarios {
+  left = noise(1, 40)
+  report = """
+    offset: -1
+    start: 1 frame missing before block 2
+    channel order: 1 ?
+    polarity: unchanged
+    blocks: 0 matched, 0 ambiguous, 2 unmatched
+      1    unmatched  frames 0-19 (0:00.000-0:00.020) on channels 1-2
+      2    unmatched  frames 20-39 (0:00.020-0:00.040) on channel 2
+    """
+
+  expect verified([left, noise(2, 40)], wav_bytes([left[..9] + left[10..], silence(39)]))
+    == differs(report)
+}

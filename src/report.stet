@@ -4,12 +4,12 @@ import ./card { Card }
 import ./compare { Alignment, Comparison, Edge, Status }
 import ./layout { Layout }
 import ./recording { Span }
-import ./routing { straight }
+import ./routing { Route, straight }
 
 pub fn passes(master: Card, audio: Layout, found: Comparison) -> Bool {
   alignment = found.alignment else return false
   found.is_whole
-    and alignment.routes == List.filled_by(master.channels, channel => straight(channel))
+    and alignment.routes == List.filled_by(master.channels, channel => some(straight(channel)))
     and audio.format.rate == master.rate
     and not audio.is_cut_short
 }
@@ -18,7 +18,9 @@ pub fn text(master: Card, audio: Layout, found: Comparison, lists_each_block: Bo
   var out = "verdict: {if passes(master, audio, found) { "sample-exact" } else { "differs" }}\n"
   add_format(edit out, master, audio)
   if found.alignment is some(alignment) {
-    add_alignment(edit out, alignment)
+    add_offsets(edit out, alignment, found.blocks)
+    add_routes(edit out, alignment.routes)
+    add_changes(edit out, alignment, master)
   } else {
     out.add("offset: not settled, since no distinctive block was found at just one offset\n")
   }
@@ -38,13 +40,43 @@ fn add_format(edit out: Text, master: Card, audio: Layout) {
   }
 }
 
-fn add_alignment(edit out: Text, alignment: Alignment) {
-  out.add("offset: {signed(alignment.offset)}\n")
-  add_edge(edit out, "start", alignment.start)
-  add_edge(edit out, "end", alignment.end)
+fn add_offsets(edit out: Text, alignment: Alignment, blocks: [Status]) {
+  var sharing = Map<Int, List<Size>>()
+  for channel, offset in alignment.offsets { sharing.get_or_insert(offset, []).push(channel) }
+  for offset, channels in sharing {
+    out.add("offset: {signed(offset)}{only_on(channels, alignment.offsets.size)}\n")
+  }
 
+  // What seems to be added or missing at an end may have slipped in an unmatched block there.
+  Span { start, end } = alignment.settled
+  is_start_unsure = blocks[..start].any(block => block is :unmatched(_))
+  is_end_unsure = blocks[end..].any(block => block is :unmatched(_))
+  if describe(alignment.start) is some(change) {
+    out.add("start: {change}{if is_start_unsure { " before block {start + 1}" } else { "" }}\n")
+  }
+
+  if describe(alignment.end) is some(change) {
+    out.add("end: {change}{if is_end_unsure { " after block {end}" } else { "" }}\n")
+  }
+}
+
+fn describe(edge: Edge) -> Text? {
+  match edge {
+    :flush => none
+    :silence(count) => "{frames(count)} of silence added"
+    :sound(count) => "{frames(count)} with sound added"
+    :missing(count) => "{frames(count)} missing"
+  }
+}
+
+fn add_routes(edit out: Text, routes: [Route?]) {
   var order = List<Text>(), inverted = List<Size>(), is_in_order = true
-  for channel, route in alignment.routes {
+  for channel, found in routes {
+    route = found else {
+      order.push("?")
+      continue
+    }
+
     order.push("{route.channel + 1}")
     if route.channel != channel { is_in_order = false }
     if route.is_inverted { inverted.push(channel) }
@@ -55,15 +87,20 @@ fn add_alignment(edit out: Text, alignment: Alignment) {
   out.add("polarity: {polarity}\n")
 }
 
-fn add_edge(edit out: Text, name: Str, edge: Edge) {
-  change = match edge {
-    :flush => return
-    :silence(count) => "{frames(count)} of silence added"
-    :sound(count) => "{frames(count)} added, with sound"
-    :missing(count) => "{frames(count)} missing"
+fn add_changes(edit out: Text, alignment: Alignment, master: Card) {
+  for slip in alignment.slips {
+    change = "{frames((slip.to - slip.from).abs())} {if slip.to > slip.from { "added" } else { "dropped" }}"
+    out.add("slip: {change}{only_on(slip.channels, master.channels)}")
+    out.add(" {somewhere(slip.within, master.rate)}; the offset is then {signed(slip.to)}\n")
   }
 
-  out.add("{name}: {change}\n")
+  for reroute in alignment.reroutes {
+    polarity = if reroute.to.is_inverted { "inverted" } else { "upright" }
+    out.add(
+      "reroute: channel {reroute.channel + 1} changes {somewhere(reroute.within, master.rate)}"
+    )
+    out.add("; it's then {polarity} on the copy's channel {reroute.to.channel + 1}\n")
+  }
 }
 
 fn add_blocks(edit out: Text, master: Card, blocks: [Status], lists_each_block: Bool) {
@@ -119,10 +156,19 @@ fn stretch(span: Span, rate: Int) -> Text {
   "frames {range(span.start, span.end - 1)} ({clock(span.start, rate)}-{clock(span.end, rate)})"
 }
 
+fn somewhere(span: Span, rate: Int) -> Text {
+  if span.size() > 0 { return "within {stretch(span, rate)}" }
+  "at frame {span.start} ({clock(span.start, rate)})"
+}
+
 // Returns minutes, seconds and milliseconds.
 fn clock(frame: Int, rate: Int) -> Text {
   seconds = frame / rate
   "{seconds / 60}:{(seconds % 60).zero_pad(2)}.{(frame % rate * 1000 / rate).zero_pad(3)}"
+}
+
+fn only_on(channels: [Size], total: Int) -> Text {
+  if channels.size == total { "" } else { " on {channel_list(channels)}" }
 }
 
 // The channels have to be in order.
