@@ -1,0 +1,246 @@
+// Checks whole comparisons against the samples themselves, with no sums, on generated transfers.
+import system { FakeDisk }
+import ./card
+import ./compare { Comparison }
+import ./report
+import ./routing { Route }
+import ./takes { inverted, looped, noise, recorded, silence }
+
+with Fs, Disk, FileInfo, FileControl = FakeDisk.new()
+
+const block = 8
+
+// Pieces are made of a few kinds of part, so that they often repeat within and across channels.
+type Part = quiet | tone | motif | click | fresh
+type Score = List<(Part, Part, Part)> where 1 <= it.size <= 8
+type Channel = Int where 0 <= it < 3
+
+fn played(part: Part, seed: Int) -> List<Int> {
+  match part {
+    :quiet => silence(13)
+    :tone => looped([0, 5, 0, -5], 12) + [0]
+    :motif => noise(0, 13)
+    :click => silence(12) + [1]
+    :fresh => noise(seed, 13)
+  }
+}
+
+fn perform(score: Score) -> List<List<Int>> {
+  var channels = List.filled(3, List<Int>())
+  for at, parts in score {
+    for c, part in [parts.0, parts.1, parts.2] { channels[c].append(played(part, 1 + 3 * at + c)) }
+  }
+
+  channels
+}
+
+type Fault =
+  | lead_in(u8)
+  | run_out(u8)
+  | exchange(Channel, Channel)
+  | invert(Channel)
+  | mute(Channel)
+  | nudge(Channel, u8)
+  | drop_frame(u8)
+  | repeat_frame(u8)
+  | drop_sample(Channel, u8)
+
+type Faults = List<Fault> where it.size <= 4
+
+fn transfer(take channels: List<List<Int>>, faults: [Fault]) -> List<List<Int>> {
+  for fault in faults {
+    frames = channels[0].size
+    match fault {
+      :lead_in(n) => channels = channels.map(samples => silence(n % 32) + samples)
+      :run_out(n) => channels = channels.map(samples => samples + silence(n % 32))
+      :exchange(a, b) => channels.swap(a, b)
+      :invert(c) => channels[c] = inverted(channels[c])
+      :mute(c) => channels[c] = silence(frames)
+      :nudge(c, at) => channels[c][Int(at) % frames] += 1
+      :drop_frame(at) => for edit samples in channels { _ = samples.remove(Int(at) % frames) }
+      :repeat_frame(at) => for edit samples in channels {
+        samples.insert(Int(at) % frames, samples[Int(at) % frames])
+      }
+      :drop_sample(c, at) => {
+        _ = channels[c].remove(Int(at) % frames)
+        channels[c].push(0)
+      }
+    }
+  }
+
+  channels
+}
+
+fn verify(master: [List<Int>], channels: [List<Int>]) -> (Bool, Comparison) {
+  made = card.make(recorded(master), block)
+  audio = recorded(channels, "copy")
+  found = compare.compare(made, audio)
+  (report.passes(made, audio.layout, found), found)
+}
+
+fn block_starts(frames: Size) -> List<Int> {
+  List.filled_by(frames.ceil_div(block), index => min(index * block, frames - block))
+}
+
+// Returns each frame at which any channel has this window, or its inverse.
+fn places(window: [Int], channels: [List<Int>]) -> List<Int> {
+  opposite = inverted(window)
+  List.filled_by(channels[0].size - block + 1, at => at).filter(at => {
+    channels.any(
+      samples => samples[at..at + block] == window or samples[at..at + block] == opposite
+    )
+  })
+}
+
+// Returns the offset of a block that's at just one, in both the master and the copy.
+fn sole_offset(window: [Int], start: Int, master: [List<Int>], channels: [List<Int>]) -> Int? {
+  padded = master.map(samples => silence(block) + samples + silence(block))
+  [at] = places(window, channels) else return none
+  if places(window, padded).size == 1 { at - start } else { none }
+}
+
+test "a copy passes exactly when only silence was put around it" (score: Score, faults: Faults) {
+  master = perform(score)
+  channels = transfer(master, faults)
+  added = channels[0].size - master[0].size
+  lead_ins = List.filled_by(max(added + 1, 0), lead => lead).filter(lead => {
+    channels == master.map(samples => silence(lead) + samples + silence(added - lead))
+  })
+
+  (passes, found) = verify(master, channels)
+  expect passes == not lead_ins.is_empty()
+  if lead_ins.last() is some(lead) {
+    expect found.alignment?.offsets == [lead, lead, lead]
+    expect not found.blocks.any(status => status is :unmatched(_))
+  }
+}
+
+test "only a block that fits at one offset is matched, or settles one" (
+  score: Score,
+  faults: Faults,
+) {
+  master = perform(score)
+  channels = transfer(master, faults)
+  (_, found) = verify(master, channels)
+  starts = block_starts(master[0].size)
+  expect found.blocks.size == starts.size
+
+  var settled = List<Int>()
+  for index, start in starts {
+    offsets = master.filter_map(samples => {
+      sole_offset(samples[start..start + block], start, master, channels)
+    })
+
+    settled.extend(offsets)
+    is_distinctive = not offsets.is_empty()
+    is_all_there = master.all(samples => places(samples[start..start + block], channels).size > 0)
+    match found.blocks[index] {
+      :matched => expect is_all_there and is_distinctive
+      :ambiguous => expect is_all_there and not is_distinctive
+      :unmatched(_) => expect not found.is_whole
+    }
+  }
+
+  if found.is_whole { return }
+  expect (found.alignment is none) == settled.is_empty()
+  alignment = found.alignment else return
+  expect alignment.offsets.all(offset => settled.has(offset))
+  expect alignment.slips.all(slip => settled.has(slip.from) and settled.has(slip.to))
+}
+
+// Gives each channel a distinctive start and end, so that there's only one right answer.
+fn framed(score: Score) -> List<List<Int>> {
+  master = perform(score)
+  List.filled_by(3, c => noise(-1 - c, 2 * block) + master[c] + noise(-4 - c, 2 * block))
+}
+
+type Clicks = List<(Channel, u8)> where it.size <= 4
+
+test "exactly the blocks with a changed sample are unmatched, however the channels were patched" (
+  score: Score,
+  clicks: Clicks,
+  lead: u8,
+  turn: Channel,
+  flipped: Channel,
+) {
+  master = framed(score)
+  frames = master[0].size
+  changed = clicks.map(((c, at)) => (Int(c), block + Int(at) % (frames - block)))
+  var damaged = copy master
+  for (c, frame) in changed { damaged[c][frame] += 100 }
+
+  routes = List.filled_by(3, c => Route { channel: (c + turn) % 3, is_inverted: c == flipped })
+  var channels = copy master
+  for c, route in routes {
+    channels[route.channel] = silence(lead)
+      + if route.is_inverted { inverted(damaged[c]) } else { damaged[c] }
+  }
+
+  (_, found) = verify(master, channels)
+  for index, start in block_starts(frames) {
+    hit = [Size(0), 1, 2].filter(
+      c => changed.any(((on, at)) => on == c and start <= at < start + block)
+    )
+    expect (if found.blocks[index] is :unmatched(lost) { lost } else { [] }) == hit
+  }
+
+  alignment = found.alignment else panic("the first block is intact")
+  expect alignment.offsets == [Int(lead), lead, lead]
+  expect alignment.routes == routes.map(route => some(route))
+  expect alignment.slips.is_empty() and alignment.reroutes.is_empty()
+}
+
+type Length = Int where 1 <= it <= 5
+
+test "a cut is reported as a slip of its length, in frames that would explain it" (
+  score: Score,
+  place: u8,
+  length: Length,
+) {
+  master = framed(score)
+  frames = master[0].size
+  cut = block + Int(place) % (frames - 2 * block - length)
+  channels = master.map(samples => samples[..cut] + samples[cut + length..])
+  alignment = verify(master, channels).1.alignment else panic("the first block is intact")
+
+  // A cut can leave something that passes for a distinctive block, at another offset or inverted.
+  has_look_alike = block_starts(frames).any(start => {
+    [0, 1, 2].any(c => {
+      window = master[c][start..start + block]
+      sole_offset(window, start, master, channels) is some(offset)
+        and not ([0, -length].has(offset) and channels[c][start + offset..][..block] == window)
+    })
+  })
+
+  for c, samples in master {
+    slips = alignment.slips.filter(slip => slip.channels.has(c))
+    expect slips.sum(slip => slip.to - slip.from) == -length
+    if has_look_alike { continue }  // The next tests have examples.
+
+    [slip] = slips else panic("channel {c} has {slips.size} slips")
+    expect (slip.from, slip.to) == (0, -length)
+
+    // In silence or a loop, several cuts give the same copy.
+    candidates = List.filled_by(slip.within.size() + 1, at => slip.within.start + at)
+    expect candidates.any(at => {
+      at + length <= frames and samples[..at] + samples[at + length..] == channels[c]
+    })
+  }
+}
+
+// The cut takes the tone's last sample, which is all that sounds in the fourth block. The tone then
+// ends on the same value a period earlier, and no card could tell that from the block itself.
+test "a cut that leaves a look-alike of the block it destroyed is reported as two slips" {
+  piece = noise(1, 13) + looped([0, 5, 0, -5], 12) + silence(15) + noise(2, 8)
+  (master, channels) = ([piece], [piece[..22] + piece[25..]])
+  expect sole_offset(piece[24..32], 24, master, channels) == -4
+  slips = verify(master, channels).1.alignment?.slips else []
+  expect slips.map(slip => (slip.from, slip.to)) == [(0, -4), (-4, -3)]
+}
+
+test "half a period cut from the start of a tone passes for an inverted block" {
+  piece = noise(1, 8) + silence(5) + looped([0, 5, 0, -5], 11) + noise(2, 8)
+  alignment = verify([piece], [piece[..13] + piece[15..]]).1.alignment else panic("unaligned")
+  expect alignment.reroutes.map(reroute => reroute.to.is_inverted) == [true, false]
+  expect alignment.slips.map(slip => slip.to) == [-2]
+}
