@@ -22,7 +22,7 @@ pub fn Span.divided(self, part_size: Int) -> List<Span> {
 }
 
 // A piece of about this many samples stays in the processor's cache.
-const piece_samples = 1 << 15
+const piece_samples = 1 << 13
 
 // A core takes about this many samples at a time, so that handing them out costs little.
 const job_samples = 1 << 21

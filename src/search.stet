@@ -43,22 +43,44 @@ fn Sightings.add(edit self, magnitude: Residue, sighting: Sighting) -> ignorable
   known
 }
 
-// The sums to look for. `filter` has a bit set for the low bits of each, and is sparse enough to
-// turn nearly every other window away with one load.
+// The sums to look for. Each sets three bits in one word of `filter`, which turns nearly every
+// other window away with one load, and is small enough to stay in the processor's cache.
 type Wanted { magnitudes: Set<Residue>, filter: List<u64> } where filter.size.is_power_of_two()
 
 fn Wanted.new(wanted: [Residue]) -> Wanted {
   magnitudes = Set.of(wanted.map(sum => sums.magnitude(sum)))
-  var filter = List.filled(1 << max(magnitudes.size.bit_width(), 10), u64(0))
+  var filter = List.filled(1 << max(magnitudes.size.bit_width() - 2, 10), u64(0))
   for magnitude in magnitudes {
-    filter[(magnitude >> 6) & (filter.size - 1)] |= u64(1) << (magnitude & 63)
+    filter[filter_word(magnitude, filter.size)] |= filter_bits(magnitude)
   }
 
   Wanted { magnitudes, filter }
 }
 
-inline fn Wanted.may_have(self, magnitude: Residue) -> Bool {
-  (@filter[(magnitude >> 6) & (@filter.size - 1)] >> (magnitude & 63)) & 1 == 1
+inline fn filter_word(magnitude: Residue, words: Size) -> Size { (magnitude >> 18) & (words - 1) }
+
+inline fn filter_bits(magnitude: Residue) -> u64 {
+  (u64(1) << (magnitude & 63))
+    | (u64(1) << ((magnitude >> 6) & 63))
+    | (u64(1) << ((magnitude >> 12) & 63))
+}
+
+// Fills the start of `passed` with the positions of the sums that get through the filter, and
+// returns how many did. It doesn't branch, so that many loads can be under way at once.
+simd fn Wanted.sift(self, rolled: [Residue], edit passed: [Size]) -> Size {
+  require passed.size == rolled.size
+
+  var count = 0
+  for at, sum in rolled {
+    invariant 0 <= count <= at
+
+    magnitude = sums.magnitude(sum)
+    bits = filter_bits(magnitude)
+    passed[count] = at
+    count += Int((@filter[filter_word(magnitude, @filter.size)] & bits) == bits)
+  }
+
+  count
 }
 
 // The search is divided into at most this many jobs. Each has to sum its first window afresh, so it
@@ -86,6 +108,7 @@ const repeat_slots = 1024
 
 fn find_in(audio: Recording, starts: Span, window_frames: Size, wanted: Wanted) -> Sightings {
   var found = Sightings {}, leaving = Buffer.new(), entering = Buffer.new()
+  var rolled = List<Residue>(), passed = List<Size>()
 
   // Silence and loops match again and again, so skip the sums that are already known to repeat.
   var repeats = [-1; repeat_slots]
@@ -96,38 +119,22 @@ fn find_in(audio: Recording, starts: Span, window_frames: Size, wanted: Wanted) 
   for piece in audio.pieces(starts) {
     audio.read(piece.shifted(-1), edit leaving)
     audio.read(piece.shifted(window_frames - 1), edit entering)
-    roll_frames(edit rolling, leaving.samples, entering.samples, factor, (at, channel, sum) => {
-      magnitude = sums.magnitude(sum)
-      if wanted.may_have(magnitude)
-          and repeats[magnitude % repeat_slots] != magnitude
-          and wanted.magnitudes.has(magnitude) {
-        window = Window { frame: piece.start + at / audio.channels(), channel, sum }
-        if found.add(magnitude, :once(window)) is :at_several_offsets {
-          repeats[magnitude % repeat_slots] = magnitude
-        }
+    size = entering.samples.size
+    rolled.grow_to(size, 0)
+    passed.grow_to(size, 0)
+    sums.roll_frames(edit rolling, leaving.samples, entering.samples, factor, edit rolled[..size])
+    count = wanted.sift(rolled[..size], edit passed[..size])
+    for at in passed[..count] {
+      magnitude = sums.magnitude(rolled[at])
+      if repeats[magnitude % repeat_slots] == magnitude { continue }
+      if not wanted.magnitudes.has(magnitude) { continue }
+      (frame, channel) = (piece.start + at / audio.channels(), at % audio.channels())
+      window = Window { frame, channel, sum: rolled[at] }
+      if found.add(magnitude, :once(window)) is :at_several_offsets {
+        repeats[magnitude % repeat_slots] = magnitude
       }
-    })
+    }
   }
 
   found
-}
-
-// Calls `visit` with each sample's position and channel, and the sum once that sample has entered.
-// The channels' sums don't depend on each other, so the processor overlaps their multiplications.
-inline fn roll_frames(
-  edit rolling: [Residue],
-  leaving: [Residue],
-  entering: [Residue],
-  factor: Residue,
-  visit: fn(Size, Size, Residue),
-) {
-  require rolling.size > 0, leaving.size == entering.size
-
-  var channel: Size = 0
-  for at, sample in entering {
-    sum = sums.roll(rolling[channel], leaving[at], sample, factor)
-    rolling[channel] = sum
-    visit(at, channel, sum)
-    channel = if channel + 1 == rolling.size { 0 } else { channel + 1 }
-  }
 }

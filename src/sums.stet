@@ -30,9 +30,15 @@ inline fn reduce(wide: i128) -> Residue {
   require 0 <= wide < i128(1) << 126
   claim result == wide % modulus
 
-  once = Int(wide & modulus) + Int((wide >> 61) & modulus) + Int(wide >> 122)
-  twice = (once & modulus) + (once >> 61)
-  if twice >= modulus { twice - modulus } else { twice }
+  reduce_word(Int(wide & modulus) + Int((wide >> 61) & modulus) + Int(wide >> 122))
+}
+
+inline fn reduce_word(word: Int) -> Residue {
+  require word >= 0
+  claim result == word % modulus
+
+  folded = (word & modulus) + (word >> 61)
+  if folded >= modulus { folded - modulus } else { folded }
 }
 
 pub inline fn negate(value: Residue) -> Residue {
@@ -63,11 +69,32 @@ fn weight(exponent: Size) -> Residue {
 // Returns the factor by which `roll` cancels the sample that leaves a window of this size.
 pub fn leaving_weight(window_frames: Size) -> Residue { negate(weight(window_frames)) }
 
-// Moves a window on by one sample.
-pub inline fn roll(sum: Residue, leaving: Residue, entering: Residue, factor: Residue) -> Residue {
+// Moves a window on by one sample. The products are small enough to fold just once.
+inline fn roll(sum: Residue, leaving: Residue, entering: Residue, factor: Residue) -> Residue {
   claim result == (sum * base + leaving * factor + entering) % modulus
 
-  reduce(i128(sum) * base + (i128(leaving) * factor + entering))
+  wide = i128(sum) * base + i128(leaving) * factor
+  reduce_word(Int(wide & modulus) + Int(wide >> 61) + entering)
+}
+
+// Rolls each channel's window over these interleaved frames, and sets each of `rolled` to its
+// channel's sum once that sample has entered. The channels' sums don't depend on each other, so the
+// processor overlaps their multiplications.
+pub fn roll_frames(
+  edit sums: [Residue],
+  leaving: [Residue],
+  entering: [Residue],
+  factor: Residue,
+  edit rolled: [Residue],
+) {
+  require sums.size > 0, leaving.size == rolled.size, entering.size == rolled.size
+
+  var channel: Size = 0
+  for at, edit sum in rolled {
+    sum = roll(sums[channel], leaving[at], entering[at], factor)
+    sums[channel] = sum
+    channel = if channel + 1 == sums.size { 0 } else { channel + 1 }
+  }
 }
 
 // Lengthens each channel's window by these interleaved frames.
