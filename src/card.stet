@@ -51,6 +51,11 @@ pub data Card {
 
 pub fn Card.cell(self, block: Size, channel: Size) -> Cell { @cells[block * @channels + channel] }
 
+// Returns whether each block of the channel is silent.
+pub fn Card.silent_blocks(self, channel: Size) -> List<Bool> {
+  List.filled_by(@blocks.count(), block => @cell(block, channel).is_silent())
+}
+
 // Returns a list for each channel, of what `f` makes of each block and its cell.
 pub fn Card.by_channel<T>(self, f: fn(Size, Cell) -> T) -> List<List<T>> {
   List.filled_by(@channels, channel => {

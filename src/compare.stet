@@ -140,7 +140,7 @@ fn align(
 
 // Leaves out the silent blocks, which say nothing about a route, unless the channel has no others.
 fn heard_routes(master: Card, channel: Size, routes: Routes) -> Routes {
-  is_silent = List.filled_by(routes.size, block => master.cell(block, channel).is_silent())
+  is_silent = master.silent_blocks(channel)
   if not is_silent.has(false) {
     return [routes.first_where(route => route is not none) else none]
   }

@@ -138,8 +138,11 @@ fn Evidence.bid(self, channel: Size, route: Route) -> Bid {
 fn Evidence.best_bid(self, channel: Size, is_taken: [Bool]) -> Bid? {
   var best: Bid? = none
   if is_taken.get(channel) == false {
+    // Nothing can outrank a channel whose sound is all in its own place.
     unmoved = @bid(channel, routing.straight(channel))
-    if unmoved.sounding + unmoved.silent == @master.blocks.count() { return unmoved }
+    if unmoved.sounding == @master.silent_blocks(channel).count(silent => not silent) {
+      return unmoved
+    }
   }
 
   for free, taken in is_taken {
