@@ -158,8 +158,8 @@ test "one sample lost from the interleaved stream exchanges the channels" with s
   report = """
     file: cut short
     offset: 0
-    channel order: 1 2
-    polarity: unchanged
+    channel order at first: 1 2
+    polarity at first: unchanged
     slip: 1 frame dropped on channel 1 within frames 40-59 (0:00.040-0:00.060); the offset is then -1
     reroute: channel 1 changes within frames 40-59 (0:00.040-0:00.060); it's then upright on the copy's channel 2
     reroute: channel 2 changes within frames 40-59 (0:00.040-0:00.060); it's then upright on the copy's channel 1

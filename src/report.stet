@@ -4,7 +4,7 @@ import ./card { Card }
 import ./compare { Alignment, Comparison, Edge, Status }
 import ./layout { Layout }
 import ./recording { Span }
-import ./routing { Route, straight }
+import ./routing { straight }
 
 pub fn passes(master: Card, audio: Layout, found: Comparison) -> Bool {
   alignment = found.alignment else return false
@@ -19,7 +19,7 @@ pub fn text(master: Card, audio: Layout, found: Comparison, lists_each_block: Bo
   add_format(edit out, master, audio)
   if found.alignment is some(alignment) {
     add_offsets(edit out, alignment, found.blocks)
-    add_routes(edit out, alignment.routes)
+    add_routes(edit out, alignment)
     add_changes(edit out, alignment, master)
   } else {
     out.add("offset: not settled, since no distinctive block was found at just one offset\n")
@@ -69,9 +69,9 @@ fn describe(edge: Edge) -> Text? {
   }
 }
 
-fn add_routes(edit out: Text, routes: [Route?]) {
+fn add_routes(edit out: Text, alignment: Alignment) {
   var order = List<Text>(), inverted = List<Size>(), is_in_order = true
-  for channel, found in routes {
+  for channel, found in alignment.routes {
     route = found else {
       order.push("?")
       continue
@@ -82,9 +82,10 @@ fn add_routes(edit out: Text, routes: [Route?]) {
     if route.is_inverted { inverted.push(channel) }
   }
 
-  out.add("channel order: {order.join(" ")}{if is_in_order { "" } else { " (changed)" }}\n")
+  when = if alignment.reroutes.is_empty() { "" } else { " at first" }
+  out.add("channel order{when}: {order.join(" ")}{if is_in_order { "" } else { " (changed)" }}\n")
   polarity = if inverted.is_empty() { "unchanged" } else { "inverted on {channel_list(inverted)}" }
-  out.add("polarity: {polarity}\n")
+  out.add("polarity{when}: {polarity}\n")
 }
 
 fn add_changes(edit out: Text, alignment: Alignment, master: Card) {
