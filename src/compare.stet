@@ -40,6 +40,11 @@ pub data Comparison {
 pub fn compare(master: Card, audio: Recording) -> Comparison {
   claim if succeeds { result.blocks.size == master.blocks.count() }
 
+  // A copy that has the whole piece shows no damage.
+  claim if succeeds and result.is_whole {
+    every block in result.blocks { block is not :unmatched(_) }
+  }
+
   sound = audio.sound()
   if whole.find(master, audio, sound) is some(found) {
     return of_whole(master, audio, sound, found)

@@ -7,6 +7,16 @@ import ./recording { Span }
 import ./routing { straight }
 
 pub fn passes(master: Card, audio: Layout, found: Comparison) -> Bool {
+  claim if result {
+    found.is_whole and audio.format.rate == master.rate and not audio.is_cut_short
+  }
+
+  claim if result and found.alignment is some(aligned) {
+    every c in 0..master.channels {
+      aligned.routes.get(c) is some(some(route)) and route.channel == c and not route.is_inverted
+    }
+  }
+
   alignment = found.alignment else return false
   found.is_whole
     and alignment.routes == List.filled_by(master.channels, channel => some(straight(channel)))
@@ -130,6 +140,17 @@ fn add_blocks(edit out: Text, master: Card, blocks: [Status], lists_each_block: 
 
 // Divides the blocks into runs that each have one status.
 fn runs(blocks: [Status], lists_each_block: Bool) -> List<Span> {
+  // The runs cover every block once, in order.
+  claim if blocks.size > 0 {
+    result.size > 0 and result[0].start == 0 and result[result.size - 1].end == blocks.size
+  }
+
+  claim every i in 1..result.size { result[i].start == result[i - 1].end }
+  claim every run in result {
+    0 <= run.start < run.end <= blocks.size
+      and every block in run.start..run.end { blocks[block] == blocks[run.start] }
+  }
+
   var found = List<Span>(), start = 0
   for end in 1..=blocks.size {
     if end == blocks.size or lists_each_block or blocks[end] != blocks[start] {

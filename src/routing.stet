@@ -20,6 +20,8 @@ pub fn Route.carries(self, sum: Residue, copy_sums: [Residue]) -> Bool {
 
 // Returns the first route that fits among the copy's channels that aren't taken.
 pub fn first_free(is_taken: [Bool], fits: fn(Route) -> Bool) -> Route? {
+  claim if result is some(route) { is_taken.get(route.channel) == false and fits(route) }
+
   for channel, taken in is_taken {
     if taken { continue }
     if fits(straight(channel)) { return straight(channel) }

@@ -77,6 +77,27 @@ inline fn roll(sum: Residue, leaving: Residue, entering: Residue, factor: Residu
   reduce_word(Int(wide & modulus) + Int(wide >> 61) + entering)
 }
 
+spec fn power(exponent: Int) -> Int {
+  if exponent <= 0 { 1 } else { base * power(exponent - 1) }
+}
+
+// The sum as it's defined above, before it's reduced.
+spec fn weighted(samples: [Int]) -> Int {
+  last = samples.last() else return 0
+  weighted(samples[..samples.size - 1]) * base + last
+}
+
+// This is why rolling works, for a window of any size.
+pub proof fn the_next_sum_follows(samples: [Int]) {
+  require samples.size > 0
+  claim weighted(samples[1..])
+    == weighted(samples[..samples.size - 1]) * base
+      - samples[0] * power(samples.size - 1)
+      + samples[samples.size - 1]
+
+  if samples.size > 1 { the_next_sum_follows(samples[..samples.size - 1]) }
+}
+
 // Rolls each channel's window over these interleaved frames, and sets each of `rolled` to its
 // channel's sum once that sample has entered. The channels' sums don't depend on each other, so the
 // processor overlaps their multiplications.

@@ -29,6 +29,13 @@ pub data Track { channels: List<Size>, offsets: List<Int?> }
 
 // `anchors` has each channel's anchors, by block. Returns no tracks if there are no anchors.
 pub fn group(anchors: [List<Int?>]) -> List<Track> {
+  // A track has no offset that some channel didn't settle in that block.
+  claim every track in result {
+    every block, offset in track.offsets {
+      offset is none or any settled in anchors { settled.get(block) == some(offset) }
+    }
+  }
+
   var tracks = List<Track>(), unanchored = List<Size>()
   for channel, offsets in anchors {
     if offsets.all(offset => offset is none) {
@@ -106,8 +113,17 @@ pub fn carry<T: Plain + Equal>(known: [T?]) -> List<List<T>> {
 pub data Change<T> { last_block: Size, next_block: Size, from: T, to: T }
 
 pub fn changes<T: Plain + Equal>(known: [T?]) -> List<Change<T>> {
+  // A change is only ever seen between two blocks whose values are known.
+  claim every change in result {
+    change.last_block < change.next_block < known.size
+      and known[change.last_block] == some(change.from)
+      and known[change.next_block] == some(change.to)
+  }
+
   var found = List<Change<T>>(), latest: (Size, T)? = none
   for next_block, value in known {
+    invariant if latest is some((block, seen)) { block < next_block and known[block] == some(seen) }
+
     to = value else continue
     if latest is some((last_block, from)) and from != to {
       found.push(Change { last_block, next_block, from, to })

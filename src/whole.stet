@@ -43,8 +43,18 @@ fn fitting_offset(frames: Size, sound: Span?, copy_frames: Size, copy_sound: Spa
   if 0 <= offset <= copy_frames - frames { offset } else { none }
 }
 
+spec fn holds(master: Card, rows: [List<Residue>], channel: Int, route: Route) -> Bool {
+  every block in 0..rows.size {
+    route.channel < rows[block].size
+      and master.cells.get(block * master.channels + channel) is some(cell)
+      and route.carries(cell.sum, rows[block])
+  }
+}
+
 // Whether the route carries every block of a master channel. `rows` has the copy's sums by block.
 fn carries_all(master: Card, rows: [List<Residue>], channel: Size, route: Route) -> Bool {
+  claim result == holds(master, rows, channel, route)
+
   for block, row in rows {
     if not route.carries(master.cell(block, channel).sum, row) { return false }
   }
@@ -54,6 +64,20 @@ fn carries_all(master: Card, rows: [List<Residue>], channel: Size, route: Route)
 
 // Gives each master channel a copy channel of its own that carries all of it.
 fn match_channels(master: Card, rows: [List<Residue>]) -> List<Route>? {
+  // Every block of every channel has its sum, and no channel of the copy stands in for two.
+  claim if result is some(found) {
+    found.size == master.channels
+      and every c in 0..found.size { holds(master, rows, c, found[c]) }
+      and every c in 0..found.size {
+        every d in 0..c { found[c].channel != found[d].channel }
+      }
+  }
+
+  // A copy with the master's own sums is accepted, with nothing moved or inverted.
+  claim if every c in 0..master.channels { holds(master, rows, c, straight(c)) } {
+    result is some(found) and every c in 0..found.size { found[c] == straight(c) }
+  }
+
   // A channel that's intact stays in its place, so that identical channels never look swapped.
   is_intact = List.filled_by(master.channels, channel => {
     carries_all(master, rows, channel, straight(channel))
@@ -61,6 +85,21 @@ fn match_channels(master: Card, rows: [List<Residue>]) -> List<Route>? {
 
   var routes = List<Route>(), is_taken = copy is_intact
   for channel, intact in is_intact {
+    invariant routes.size == channel and is_taken.size == is_intact.size
+    invariant every c in 0..is_intact.size {
+      if is_intact[c] { is_taken[c] }
+    }
+
+    invariant every c in 0..channel {
+      routes[c].channel < is_taken.size
+        and is_taken[routes[c].channel]
+        and if is_intact[c] { routes[c] == straight(c) } else { not is_intact[routes[c].channel] }
+    }
+
+    invariant every c in 0..channel {
+      every d in 0..c { routes[c].channel != routes[d].channel }
+    }
+
     route = if intact {
       straight(channel)
     } else {
