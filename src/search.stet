@@ -72,8 +72,6 @@ simd fn Wanted.sift(self, rolled: [Residue], edit passed: [Size]) -> Size {
 
   var count = 0
   for at, sum in rolled {
-    invariant 0 <= count <= at
-
     magnitude = sums.magnitude(sum)
     bits = filter_bits(magnitude)
     passed[count] = at

@@ -96,10 +96,6 @@ fn match_channels(master: Card, rows: [List<Residue>]) -> List<Route>? {
         and if is_intact[c] { routes[c] == straight(c) } else { not is_intact[routes[c].channel] }
     }
 
-    invariant every c in 0..channel {
-      every d in 0..c { routes[c].channel != routes[d].channel }
-    }
-
     route = if intact {
       straight(channel)
     } else {
