@@ -13,3 +13,16 @@
 5. Damage isn't hidden because the same silence or loop is intact somewhere else.
 6. Making a card never overwrites a file, and a damaged card is refused, so it can't be blamed on the copy.
 7. The time taken grows linearly with the length of the audio, even if it's all silence or loops.
+
+## Other rules
+- Samples count by their value, so a copy that was only widened, as from 16 bits to 24 or to float, passes. Negative zero is silence, and dither isn't.
+- A copy with another sample rate or number of channels differs, but is still compared. Metadata, including the speaker mask, is ignored.
+- A file that ends before its header says, or in the middle of a frame, is refused as a master. As a copy it's compared as far as it goes, and differs.
+- An empty master, a pipe, a file that changes while it's read, and a plain WAV over 4 GiB whose header claims to give its length are refused.
+- The last block overlaps the one before it, so damage in the overlap shows in both. A master that's shorter than a block is one block.
+- A block has to lie wholly inside the copy, so trimming silence from either end leaves that end's blocks unmatched.
+- If the master is silent throughout, all added silence counts as leading.
+- A block that repeats in the master never settles an offset, even if the copy has just one of it. The same sound on several channels at once does settle one.
+- Channels are taken to slip together unless one block shows them at different offsets.
+- Identical channels are taken to be in their own places, and so is a silent one, unless another channel has moved there.
+- With no settled offset, the channel order and polarity aren't reported.
