@@ -11,8 +11,8 @@ pub fn passes(master: Card, audio: Layout, found: Comparison) -> Bool {
     found.is_whole and audio.format.rate == master.rate and not audio.is_cut_short
   }
 
-  claim if result and found.alignment is some(aligned) {
-    every c in 0..master.channels {
+  claim if result {
+    found.alignment is some(aligned) and every c in 0..master.channels {
       aligned.routes.get(c) is some(some(route)) and route.channel == c and not route.is_inverted
     }
   }
