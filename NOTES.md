@@ -3,6 +3,7 @@
 ## Open questions about the spec
 - **Which files?** The spec says "raw samples". That's taken to mean that only the samples count, and not their container. WAV, RF64 and headerless files are read. AIFF, CAF and FLAC have to be converted first.
 - **What if every block is silent or repeating, as in a test tone?** Such blocks may not settle alignment, yet added silence has to be reported as an exact offset. So the piece as a whole may settle it: if it's all there, with only silence around it, it fits at just one offset. Otherwise no offset is reported.
+- **Where does a block belong if no offset is settled?** Damage mustn't be hidden, so every block is checked at one offset, with each channel on one route. That's 0, or where the first sounds line up, or the last if the copy's is later: the first of these that shows the least damage. Repeating blocks take part in that choice, so it isn't taken as settled, and isn't reported. If none of the three is right, as on one side of a slip, intact blocks are listed as unmatched.
 - **Does silence added at the end pass?** The spec only names leading silence. Both pass, and both are reported.
 
 ## Rules that must always hold

@@ -36,8 +36,10 @@ Positions and channel numbers are the master's. Frames count from 0, and blocks 
 | A block that's | means that |
 |-|-|
 | matched | every channel is intact, and the block fits at just one offset |
-| ambiguous | it's silent or repeating, so it settles nothing. It's intact at the offset of the blocks around it or, if no offset was settled, somewhere in the copy |
+| ambiguous | it's silent or repeating, so it settles nothing. It's intact at the offset of the blocks around it |
 | unmatched | the channels named aren't intact where the block belongs |
+
+If no offset is settled, as in a damaged test tone, all of the blocks are checked together at one offset, which isn't reported. They then show how much is damaged, but the same copy may have other explanations: a tone whose start is muted is also a tone that's late and has lost its end.
 
 `verify --each-block` gives each block its own line. Blocks have 16,384 frames. `card --block N` with a smaller N locates faults more closely, and makes a larger card.
 

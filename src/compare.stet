@@ -54,7 +54,7 @@ pub fn compare(master: Card, audio: Recording) -> Comparison {
   sightings = search.find(audio, starts, master.blocks.size, master.cells.map(cell => cell.sum))
   anchors = tracks.find_anchors(master, sightings)
   all_tracks = tracks.group(anchors)
-  if all_tracks.is_empty() { return unaligned(master, sightings) }
+  if all_tracks.is_empty() { return unaligned(master, audio, sound, sightings, anchors) }
 
   placed = placing.place(master, audio, sightings, anchors, all_tracks)
   blocks = statuses(
@@ -88,15 +88,36 @@ fn of_whole(master: Card, audio: Recording, sound: Span?, found: Whole) -> Compa
   Comparison { is_whole: true, alignment, blocks }
 }
 
-// With no offset to try a block at, all that can be said is whether it's anywhere in the copy.
-fn unaligned(master: Card, sightings: Sightings) -> Comparison {
-  blocks = statuses(
-    master,
-    (block, channel) => sightings.of(master.cell(block, channel).sum) is not none,
-    (_, _) => false,
-  )
+// With no settled offset, the blocks still have to be intact together, at one offset, or a loop
+// that survives anywhere would vouch for all of them. Of the few offsets that the ends of the sound
+// suggest, this takes the first that shows the least damage. It isn't settled, and isn't reported.
+fn unaligned(
+  master: Card,
+  audio: Recording,
+  sound: Span?,
+  sightings: Sightings,
+  anchors: [List<Int?>],
+) -> Comparison {
+  trials = trial_offsets(master.sound, sound).map(offset => {
+    placing.place(master, audio, sightings, anchors, [tracks.steady(master, offset)])
+  })
 
+  placed = trials.min_by(trial => trial.sum(routes => routes.count(route => route is none)))
+    else panic("there's a trial")
+  blocks = statuses(master, (block, channel) => placed[channel][block] is not none, (_, _) => false)
   Comparison { is_whole: false, alignment: none, blocks }
+}
+
+// Lines up the files' starts, their first sounds and their last sounds. The last is left out if it
+// would cut off the master's start, since a loop that's too short has more likely lost its end.
+fn trial_offsets(sound: Span?, copy_sound: Span?) -> List<Int> {
+  var offsets: List<Int> = [0]
+  if sound is some(made) and copy_sound is some(heard) {
+    offsets.push_unique(heard.start - made.start)
+    if heard.end > made.end { offsets.push_unique(heard.end - made.end) }
+  }
+
+  offsets
 }
 
 fn align(

@@ -1,6 +1,6 @@
 import system { FakeDisk }
 import ./routing { straight }
-import ./takes { looped, noise, recorded, silence }
+import ./takes { inverted, looped, noise, recorded, silence }
 
 with Fs, Disk, FileInfo, FileControl = FakeDisk.new()
 
@@ -37,10 +37,42 @@ test "one distinctive channel is enough to match a block" {
   expect compared(master, master).chart() == "m?m"
 }
 
+fn tone() -> List<Int> { looped([0, 9, 4, -7, 2], 40) }
+
+// Returns the chart of a copy that has to be left with no alignment.
+fn unsettled(master: [List<Int>], channels: [List<Int>]) -> Text {
+  found = compared(master, channels)
+  expect not found.is_whole and found.alignment is none
+  found.chart()
+}
+
 test "a damaged tone has no alignment" {
-  tone = looped([0, 9, 0, -9], 40)
-  found = compared([tone], [tone[..20] + tone[21..]])
-  expect not found.is_whole and found.alignment is none and found.chart() == "????"
+  sine = looped([0, 9, 0, -9], 40)
+  expect unsettled([sine], [sine[..20] + sine[21..]]) == "??XX"
+}
+
+test "the rest of a tone doesn't hide a dropout, or a lost end" {
+  expect unsettled([tone()], [tone()[..10] + silence(10) + tone()[20..]]) == "?X??"
+  expect unsettled([tone()], [silence(10) + tone()[10..]]) == "X???"
+  expect unsettled([tone()], [copy tone()[..25]]) == "??XX"
+  expect unsettled([silence(40)], [silence(15) + [1] + silence(24)]) == "?X??"
+}
+
+test "a damaged tone is tried at either end of its sound" {
+  expect unsettled([tone()], [silence(7) + tone()[..25]]) == "??XX"
+  expect unsettled([tone()], [[5, 0, 0] + tone()[..12] + [1] + tone()[13..]]) == "?X??"
+  expect unsettled([tone()], [tone() + tone()]) == "????"
+}
+
+test "a tone on one channel doesn't hide its loss from another" {
+  expect compared([tone(), tone()], [tone(), silence(40)]).blocks.all(b => b == :unmatched([1]))
+  expect compared([tone(), tone()], [silence(40), tone()]).blocks.all(b => b == :unmatched([0]))
+  expect compared([tone(), tone()], [tone()]).blocks.all(b => b == :unmatched([1]))
+}
+
+test "a damaged tone is followed to another channel" {
+  hum = looped([1, 2, 3], 40)
+  expect unsettled([tone(), hum], [inverted(hum), tone()[..30] + silence(10)]) == "???X"
 }
 
 test "another piece, or an empty copy, matches nowhere" {

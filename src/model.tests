@@ -1,7 +1,7 @@
 // Checks whole comparisons against the samples themselves, with no sums, on generated transfers.
 import system { FakeDisk }
 import ./card
-import ./compare { Comparison }
+import ./compare { Comparison, Status }
 import ./report
 import ./routing { Route }
 import ./takes { inverted, looped, noise, recorded, silence }
@@ -146,6 +146,56 @@ test "only a block that fits at one offset is matched, or settles one" (
   alignment = found.alignment else return
   expect alignment.offsets.all(offset => settled.has(offset))
   expect alignment.slips.all(slip => settled.has(slip.from) and settled.has(slip.to))
+}
+
+const orders: List<List<Size>> = [[0, 1, 2], [0, 2, 1], [1, 0, 2], [1, 2, 0], [2, 0, 1], [2, 1, 0]]
+
+fn is_lost(status: Status, channel: Size) -> Bool {
+  status is :unmatched(lost) and lost.has(channel)
+}
+
+// Whether the copy has this window at this frame, on this route.
+fn has_window(channels: [List<Int>], route: Route, at: Int, window: [Int]) -> Bool {
+  heard = channels[route.channel].slice(at, at + block) else return false
+  if route.is_inverted { inverted(heard) == window } else { heard == window }
+}
+
+// These repeat from start to end, so no block of theirs can settle an offset.
+type Drone = still | hum | buzz
+
+fn droned(drones: (Drone, Drone, Drone)) -> List<List<Int>> {
+  [drones.0, drones.1, drones.2].map(drone => match drone {
+    :still => silence(43)
+    :hum => looped([0, 5, 0, -5], 43)
+    :buzz => looped([3, 1, -2], 43)
+  })
+}
+
+test "with no settled offset, the blocks that aren't unmatched are all intact at once" (
+  drones: (Drone, Drone, Drone),
+  faults: Faults,
+) {
+  master = droned(drones)
+  channels = transfer(master, faults)
+  (_, found) = verify(master, channels)
+  expect found.is_whole or found.alignment is none
+  expect not found.blocks.has(:matched)
+
+  // There's one offset, one channel order and one polarity for each channel that explain them all.
+  offsets = List.filled_by(channels[0].size + 43, at => at - 43)
+  expect offsets.any(offset => orders.any(order => {
+    [Size(0), 1, 2].all(c => [false, true].any(is_inverted => {
+      for index, start in block_starts(43) {
+        if is_lost(found.blocks[index], c) { continue }
+        route = Route { channel: order[c], is_inverted }
+        if not has_window(channels, route, start + offset, master[c][start..][..block]) {
+          return false
+        }
+      }
+
+      true
+    }))
+  }))
 }
 
 // Gives each channel a distinctive start and end, so that there's only one right answer.

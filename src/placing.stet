@@ -19,6 +19,7 @@ data Evidence {
   copy_channels: Size,
   anchors: [List<Int?>],
   certain: List<Routes>,  // the blocks that occur just once, in both the master and the copy
+  is_seen: List<List<Bool>>,  // whether each block is anywhere in the copy
   readings: List<List<Reading>>,  // by track, and then by block
   track_of: List<Size>,
 }
@@ -32,7 +33,8 @@ pub fn place(
   all_tracks: [Track],
 ) -> List<Routes> {
   certain = master.by_channel((_, cell) => certain_route(cell, sightings.of(cell.sum)))
-  readings = all_tracks.map(track => read_track(master, audio, track, certain))
+  is_seen = master.by_channel((_, cell) => sightings.of(cell.sum) is not none)
+  readings = all_tracks.map(track => read_track(master, audio, track, certain, is_seen))
   var track_of = List.filled(master.channels, Size(0))
   for index, track in all_tracks {
     for channel in track.channels { track_of[channel] = index }
@@ -43,6 +45,7 @@ pub fn place(
     copy_channels: audio.channels(),
     anchors,
     certain,
+    is_seen,
     readings,
     track_of,
   }
@@ -65,10 +68,16 @@ fn certain_route(cell: Cell, sighting: Sighting?) -> Route? {
 }
 
 // Sums the copy wherever the search left one of the track's channels in doubt.
-fn read_track(master: Card, audio: Recording, track: Track, certain: [Routes]) -> List<Reading> {
+fn read_track(
+  master: Card,
+  audio: Recording,
+  track: Track,
+  certain: [Routes],
+  is_seen: [List<Bool>],
+) -> List<Reading> {
   var blocks = List<Size>(), starts = List<Int>()
   for block, offsets in tracks.carry(track.offsets) {
-    if track.channels.all(channel => certain[channel][block] is not none) { continue }
+    if not track.channels.any(c => is_seen[c][block] and certain[c][block] is none) { continue }
     for offset in offsets {
       window = master.blocks.span(block).shifted(offset)
       if window.start >= 0 and window.end <= audio.frames() {
@@ -138,11 +147,14 @@ fn Evidence.bid(self, channel: Size, route: Route) -> Bid {
 fn Evidence.best_bid(self, channel: Size, is_taken: [Bool]) -> Bid? {
   var best: Bid? = none
   if is_taken.get(channel) == false {
-    // Nothing can outrank a channel whose sound is all in its own place.
+    // Nothing can outrank a channel's own place if that has all of its sound that's left anywhere.
     unmoved = @bid(channel, routing.straight(channel))
-    if unmoved.sounding == @master.silent_blocks(channel).count(silent => not silent) {
-      return unmoved
+    var sounding = 0
+    for block, is_seen in @is_seen[channel] {
+      if is_seen and not @master.cell(block, channel).is_silent() { sounding += 1 }
     }
+
+    if unmoved.sounding == sounding { return unmoved }
   }
 
   for free, taken in is_taken {

@@ -27,6 +27,14 @@ fn anchor(cell: Cell, start: Int, sighting: Sighting?) -> Int? {
 // just one track. A channel that slips by itself gets its own.
 pub data Track { channels: List<Size>, offsets: List<Int?> }
 
+// Returns a track that has every channel at this offset throughout, for when none was settled.
+pub fn steady(master: Card, offset: Int) -> Track {
+  Track {
+    channels: List.filled_by(master.channels, channel => Size(channel)),
+    offsets: List.filled(master.blocks.count(), some(offset)),
+  }
+}
+
 // `anchors` has each channel's anchors, by block. Returns no tracks if there are no anchors.
 pub fn group(anchors: [List<Int?>]) -> List<Track> {
   // A track has no offset that some channel didn't settle in that block.

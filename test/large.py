@@ -70,6 +70,35 @@ expect_lines(
     "blocks: 3 matched, 1757 ambiguous, 1 unmatched",
 )
 
+# Test tones, in which no block can settle an offset.
+def tones(*pitches):
+    second = [round(20000 * math.sin(2 * math.pi * p * i / RATE)) for i in range(RATE) for p in pitches]
+    return array.array("h", second).tobytes()
+
+
+def expect_damage(name, master, damaged, *lines):
+    write_wav("tone.wav", 2, 2, master)
+    run(0, "card", "tone.wav", "-o", name)
+    write_wav("tone.wav", 2, 2, damaged)
+    expect_lines(run(1, "verify", name, "tone.wav"), "offset: not settled", *lines)
+
+
+second = tones(1000, 440)
+expect_damage(
+    "dropout.card", second * 5, second + bytes(len(second)) + second * 3,
+    "blocks: 0 matched, 11 ambiguous, 4 unmatched",
+    "  3-6    unmatched  frames 32768-98303 (0:00.682-0:02.048) on channels 1-2",
+)
+expect_damage(
+    "short.card", second * 5, second,
+    "blocks: 0 matched, 2 ambiguous, 13 unmatched",
+    "  3-15   unmatched  frames 32768-239999 (0:00.682-0:05.000) on channels 1-2",
+)
+expect_damage(
+    "muted.card", tones(1000, 1000) * 5, tones(1000, 0) * 5,
+    "  1-15   unmatched  frames 0-239999 (0:00.000-0:05.000) on channel 2",
+)
+
 # A 16-bit sweep, which is sent on as 32 bits with its channels exchanged.
 sweep = [round(30000 * math.sin(i * i / 7e6)) for i in range(5 * RATE)]
 pairs = list(zip(sweep, reversed(sweep)))
@@ -96,4 +125,12 @@ open("many.raw", "wb").write(many)
 expect_lines(
     run(1, "verify", "many.card", "many.raw", *raw),
     "  6    unmatched  frames 40-47 (0:00.040-0:00.048) on channels 2-65535",
+)
+
+# The same channels all sound, and the copy is another piece.
+open("many.raw", "wb").write(random.randbytes(channels * 64))
+run(0, "card", "many.raw", "-o", "noise.card", "--block", "8", *raw)
+open("many.raw", "wb").write(random.randbytes(channels * 64))
+expect_lines(
+    run(1, "verify", "noise.card", "many.raw", *raw), "blocks: 0 matched, 0 ambiguous, 8 unmatched"
 )
