@@ -3,7 +3,7 @@ import system { FakeDisk }
 import ./card
 import ./compare { Comparison, Status }
 import ./report
-import ./routing { Route }
+import ./routing { Route, straight }
 import ./takes { inverted, looped, noise, recorded, silence }
 
 with Fs, Disk, FileInfo, FileControl = FakeDisk.new()
@@ -196,6 +196,59 @@ test "with no settled offset, the blocks that aren't unmatched are all intact at
       true
     }))
   }))
+}
+
+fn expect_a_true_report(master: [List<Int>], channels: [List<Int>]) {
+  (_, found) = verify(master, channels)
+  alignment = found.alignment else return
+  if not (alignment.slips.is_empty() and alignment.reroutes.is_empty()) { return }
+  for index, start in block_starts(master[0].size) {
+    expect orders.any(order => [Size(0), 1, 2].all(c => {
+      if is_lost(found.blocks[index], c) { return true }
+      (window, at) = (master[c][start..][..block], start + alignment.offsets[c])
+
+      // The report gives a channel's route only where it sounds.
+      route = if window == silence(block) { some(straight(order[c])) } else { alignment.routes[c] }
+      route is some(taken) and taken.channel == order[c] and has_window(channels, taken, at, window)
+    }))
+  }
+}
+
+test "with no slip or reroute, what isn't unmatched is where the report says, on its own channel" (
+  score: Score,
+  faults: Faults,
+) {
+  master = perform(score)
+  expect_a_true_report(master, transfer(master, faults))
+}
+
+// The click passes for a block of the muted channel, so two channels are heard on the copy's third.
+test "that holds too if a click looks like a block that was lost from another channel" {
+  master = perform([
+    (:motif, :tone, :quiet),
+    (:click, :motif, :quiet),
+    (:click, :tone, :quiet),
+    (:fresh, :fresh, :click),
+    (:tone, :tone, :motif),
+  ])
+  channels = transfer(master, [:mute(0), :nudge(2, 1)])
+  expect verify(master, channels).1.alignment?.offsets == [-24, 0, 0]
+  expect_a_true_report(master, channels)
+}
+
+// The repeated frame leaves a look-alike of the muted channel's ninth block on the second channel.
+test "a look-alike can't have a channel that another block has" {
+  master = perform([
+    (:quiet, :motif, :quiet),
+    (:motif, :click, :motif),
+    (:quiet, :tone, :quiet),
+    (:motif, :click, :motif),
+    (:quiet, :click, :quiet),
+    (:quiet, :motif, :tone),
+  ])
+  channels = transfer(master, [:repeat_frame(26), :mute(2)])
+  expect verify(master, channels).1.blocks[8] == :unmatched([2])
+  expect_a_true_report(master, channels)
 }
 
 // Gives each channel a distinctive start and end, so that there's only one right answer.

@@ -3,7 +3,7 @@
 // silence, a loop or a doubled channel that's intact elsewhere can't hide damage.
 import ./card { Card, Cell }
 import ./recording { Recording }
-import ./routing { Route }
+import ./routing { Patch, Route }
 import ./search { Sighting, Sightings }
 import ./sums { Residue }
 import ./tracks { Track }
@@ -32,6 +32,20 @@ pub fn place(
   anchors: [List<Int?>],
   all_tracks: [Track],
 ) -> List<Routes> {
+  claim if succeeds {
+    result.size == master.channels
+      and every routes in result { routes.size == master.blocks.count() }
+  }
+
+  // In no block does one channel of the copy stand in for two of the master.
+  claim if succeeds {
+    every block in 0..master.blocks.count() {
+      every c in 0..master.channels {
+        every d in 0..c { not routing.collide(result[c][block], result[d][block]) }
+      }
+    }
+  }
+
   certain = master.by_channel((_, cell) => certain_route(cell, sightings.of(cell.sum)))
   is_seen = master.by_channel((_, cell) => sightings.of(cell.sum) is not none)
   readings = all_tracks.map(track => read_track(master, audio, track, certain, is_seen))
@@ -51,12 +65,8 @@ pub fn place(
   }
 
   expected = evidence.expected_routes()
-  var placed = master.by_channel<Route?>((_, _) => none)
-  for block in 0..master.blocks.count() {
-    for channel, route in evidence.place_block(block, expected) { placed[channel][block] = route }
-  }
-
-  placed
+  by_block = List.filled_by(master.blocks.count(), block => evidence.place_block(block, expected))
+  List.filled_by(master.channels, channel => by_block.map(routes => routes[channel]))
 }
 
 fn certain_route(cell: Cell, sighting: Sighting?) -> Route? {
@@ -170,30 +180,37 @@ fn Evidence.best_bid(self, channel: Size, is_taken: [Bool]) -> Bid? {
 
 // Returns a route for each master channel that's intact in this block.
 fn Evidence.place_block(self, block: Size, expected: [List<List<Route>>]) -> List<Route?> {
-  var placed = @certain.map(routes => routes[block]), is_taken = List.filled(@copy_channels, false)
-  for route in placed {
-    if route is some(found) { is_taken[found.channel] = true }
+  claim result.size == @master.channels and routing.are_apart(result)
+
+  var patch = Patch.new(@master.channels, @copy_channels)
+
+  // Two blocks may be certain on one channel, at different offsets. The one that belongs there
+  // wins.
+  for has_moved in [false, true] {
+    for channel, routes in @certain {
+      if routes[block] is some(route) and (route.channel != channel) == has_moved {
+        patch.connect(channel, route)
+      }
+    }
   }
 
-  for channel, edit route in placed {
-    if route is not none { continue }
+  for channel in 0..@master.channels {
+    if patch.routes[channel] is not none { continue }
     found = expected[channel][block].first_where(usual => {
-      not is_taken[usual.channel] and @fits(block, channel, usual)
+      not patch.is_taken[usual.channel] and @fits(block, channel, usual)
     }) else continue
 
-    is_taken[found.channel] = true
-    route = found
+    patch.connect(channel, found)
   }
 
   // A block may turn up on any channel if it's distinctive, or another has moved into its place.
-  for channel, edit route in placed {
-    if route is not none { continue }
-    is_displaced = expected[channel][block].first() is some(usual) and is_taken[usual.channel]
+  for channel in 0..@master.channels {
+    if patch.routes[channel] is not none { continue }
+    is_displaced = expected[channel][block].first() is some(usual) and patch.is_taken[usual.channel]
     if @anchors[channel][block] is none and not is_displaced { continue }
-    found = routing.first_free(is_taken, free => @fits(block, channel, free)) else continue
-    is_taken[found.channel] = true
-    route = found
+    found = routing.first_free(patch.is_taken, free => @fits(block, channel, free)) else continue
+    patch.connect(channel, found)
   }
 
-  placed
+  patch.routes
 }

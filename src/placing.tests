@@ -57,6 +57,12 @@ test "routes may change partway" {
   expect charts([piece, piece], [piece, piece[..30] + inverted(piece[30..])]) == ["aaaa", "bbbB"]
 }
 
+test "two blocks that turn up on one channel, at different offsets, don't both get it" {
+  (left, right) = (noise(1, 20), noise(2, 20))
+  expect charts([left, right], [left + right]) == ["aa", ".."]
+  expect charts([left, right], [silence(40), left + right]) == ["..", "bb"]
+}
+
 test "silence that the copy lacks isn't placed" {
   piece = silence(15) + noise(1, 10) + silence(15)
   expect charts([piece], [copy piece[1..39]]) == [".aa."]

@@ -30,3 +30,32 @@ pub fn first_free(is_taken: [Bool], fits: fn(Route) -> Bool) -> Route? {
 
   none
 }
+
+pub spec fn collide(a: Route?, b: Route?) -> Bool {
+  a is some(one) and b is some(other) and one.channel == other.channel
+}
+
+pub spec fn are_apart(routes: [Route?]) -> Bool {
+  every c in 0..routes.size {
+    every d in 0..c { not collide(routes[c], routes[d]) }
+  }
+}
+
+// The routes of one block, by master channel, and whether each channel of the copy has one.
+pub type Patch { pub readonly routes: List<Route?>, pub readonly is_taken: List<Bool> }
+  // No channel of the copy stands in for two of the master.
+  claim are_apart(@routes)
+  claim every found in @routes {
+    if found is some(route) { @is_taken.get(route.channel) == true }
+  }
+
+pub fn Patch.new(channels: Size, copy_channels: Size) -> Patch {
+  Patch { routes: List.filled(channels, none), is_taken: List.filled(copy_channels, false) }
+}
+
+// Does nothing if the route's channel is taken.
+pub fn Patch.connect(edit self, channel: Size, route: Route) {
+  if @is_taken[route.channel] { return }
+  @is_taken[route.channel] = true
+  @routes[channel] = route
+}
