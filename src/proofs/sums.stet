@@ -1,0 +1,157 @@
+// Why the batched and the rolling sums both equal the sum as it's defined.
+part of sums
+
+proof fn reducing_first(a: Int, b: Int, c: Int) {
+  require a >= 0, b >= 0, c >= 0
+  claim (a % modulus * b + c) % modulus == (a * b + c) % modulus
+
+  prove a * b + c == a / modulus * b * modulus + (a % modulus * b + c)
+}
+
+proof fn powers_add(m: Int, n: Int) {
+  require m >= 0, n >= 0
+  claim power(m + n) == power(m) * power(n)
+
+  if n > 0 { powers_add(m, n - 1) }
+}
+
+proof fn weights_multiply(m: Int, n: Int) {
+  require m >= 0, n >= 0
+  claim power(m) % modulus * (power(n) % modulus) % modulus == power(m + n) % modulus
+
+  powers_add(m, n)
+  reducing_first(power(m), power(n) % modulus, 0)
+  reducing_first(power(n), power(m), 0)
+}
+
+proof fn weighted_joins(a: [Residue], b: [Residue]) {
+  claim weighted(a + b) == weighted(a) * power(b.size) + weighted(b)
+
+  if b.size > 0 {
+    weighted_joins(a, b[..b.size - 1])
+    prove (a + b)[..a.size + b.size - 1] == a + b[..b.size - 1]
+  }
+}
+
+proof fn window_splits(samples: [Residue], channels: Int, first: Int, m: Int, n: Int) {
+  require m >= 0, n >= 0
+  claim window(samples, channels, first, m + n)
+    == window(samples, channels, first, m) + window(samples, channels, first + m * channels, n)
+
+  if n > 0 { window_splits(samples, channels, first, m, n - 1) }
+}
+
+// It makes no difference how a window is divided.
+pub proof fn windows_join(
+  sum: Residue,
+  samples: [Residue],
+  channels: Int,
+  first: Int,
+  m: Int,
+  n: Int,
+) {
+  require m >= 0, n >= 0
+  claim lengthened(sum, window(samples, channels, first, m + n)) == lengthened(
+    lengthened(sum, window(samples, channels, first, m)),
+    window(samples, channels, first + m * channels, n),
+  )
+
+  a = window(samples, channels, first, m)
+  b = window(samples, channels, first + m * channels, n)
+  window_splits(samples, channels, first, m, n)
+  weighted_joins(a, b)
+  powers_add(m, n)
+  reducing_first(sum * power(m) + weighted(a), power(n), weighted(b))
+}
+
+proof fn one_sample(sum: Residue, samples: [Residue], channels: Int, first: Int) {
+  claim lengthened(sum, window(samples, channels, first, 1))
+    == (sum * base + sample_at(samples, first)) % modulus
+}
+
+proof fn batch_step(total: Int, start: Int, done: [Residue], sample: Residue, i: Int) {
+  require 0 <= i < batch_frames, total >= 0, start >= 0
+  require total % modulus == (start + weighted(done) * power(batch_frames - i)) % modulus
+  claim (total + sample * batch_weights[i]) % modulus
+    == (start + weighted(done + [sample]) * power(batch_frames - i - 1)) % modulus
+
+  prove batch_weights[i] == power(batch_frames - 1 - i) % modulus by { cases i }
+
+  reducing_first(power(batch_frames - 1 - i), sample, total)
+  prove weighted(done + [sample]) == weighted(done) * base + sample
+  prove power(batch_frames - i) == base * power(batch_frames - i - 1)
+  prove weighted(done + [sample]) * power(batch_frames - i - 1)
+    == weighted(done) * power(batch_frames - i) + sample * power(batch_frames - i - 1)
+}
+
+// This is why rolling works, for a window of any size.
+pub proof fn the_next_sum_follows(samples: [Residue]) {
+  require samples.size > 0
+  claim weighted(samples[1..])
+    == weighted(samples[..samples.size - 1]) * base
+      - samples[0] * power(samples.size - 1)
+      + samples[samples.size - 1]
+
+  if samples.size > 1 { the_next_sum_follows(samples[..samples.size - 1]) }
+}
+
+proof fn one_roll(samples: [Residue], channels: Int, first: Int, frames: Int, factor: Residue) {
+  require frames >= 0, cancels(factor, frames)
+  claim window_sum(samples, channels, first + channels, frames)
+    == (
+      window_sum(samples, channels, first, frames) * base + sample_at(samples, first) * factor
+        + sample_at(samples, first + frames * channels)
+    ) % modulus
+
+  both = window(samples, channels, first, frames + 1)
+  (before, after) =
+    (window(samples, channels, first, frames), window(samples, channels, first + channels, frames))
+  (leaving, entering) = (sample_at(samples, first), sample_at(samples, first + frames * channels))
+  window_splits(samples, channels, first, 1, frames)
+  prove both == [leaving] + after
+  prove both == before + [entering]
+  the_next_sum_follows(both)
+  prove weighted(after) == weighted(before) * base - leaving * power(frames) + entering
+  reducing_first(weighted(before), base, leaving * factor + entering)
+  reducing_first(factor + power(frames), leaving, weighted(after))
+}
+
+// If `roll_frames` starts with the sums of the windows at `first`, and is given the samples that
+// leave and enter them, then each sum that it gives is the next window's.
+pub proof fn rolling_gives_each_sum(
+  samples: [Residue],
+  first: Int,
+  frames: Int,
+  before: [Residue],
+  leaving: [Residue],
+  entering: [Residue],
+  factor: Residue,
+  rolled: [Residue],
+) {
+  require frames >= 0, before.size > 0, cancels(factor, frames)
+  require is_rolled(before, leaving, entering, factor, rolled)
+  require every c, sum in before { sum == window_sum(samples, before.size, first + c, frames) }
+  require every at in 0..rolled.size {
+    sample_at(leaving, at) == sample_at(samples, first + at)
+      and sample_at(entering, at) == sample_at(samples, first + at + frames * before.size)
+  }
+
+  claim every at, sum in rolled {
+    sum == window_sum(samples, before.size, first + before.size + at, frames)
+  }
+
+  if rolled.size > 0 {
+    last = rolled.size - 1
+    rolling_gives_each_sum(
+      samples,
+      first,
+      frames,
+      before,
+      leaving,
+      entering,
+      factor,
+      rolled[..last],
+    )
+    one_roll(samples, before.size, first + last, frames, factor)
+  }
+}
