@@ -16,6 +16,45 @@ pub table Encoding | size: Size {
 // `decode` may load this many bytes past the last sample.
 pub const padding = 1
 
+// What the stored sample that starts at this byte counts as.
+pub spec fn value_at(encoding: Encoding, bytes: [u8], at: Int) -> Residue {
+  opaque
+
+  stored = bytes.slice(at, at + encoding.size) else return 0
+  bits = little_endian(stored)
+  match encoding {
+    :u8 => ((bits - 128) * (1 << 24)).floor_mod(modulus)
+    :s16 => (signed(bits, 1 << 16) * (1 << 16)).floor_mod(modulus)
+    :s24 => (signed(bits, 1 << 24) * (1 << 8)).floor_mod(modulus)
+    :s32 => signed(bits, 1 << 32).floor_mod(modulus)
+    :f32 => from_float(u64(bits), 8, 23)
+    :f64 => from_float(u64(bits), 11, 52)
+  }
+}
+
+spec fn signed(bits: Int, range: Int) -> Int {
+  if 2 * bits >= range { bits - range } else { bits }
+}
+
+// It makes no difference which part of the file the bytes were read into.
+pub proof fn values_agree(
+  encoding: Encoding,
+  part: [u8],
+  size: Int,
+  file: [u8],
+  from: Int,
+  at: Int,
+) {
+  require 0 <= from,
+    0 <= size <= part.size,
+    from + size <= file.size,
+    part[..size] == file[from..from + size]
+  require 0 <= at, at + encoding.size <= size
+  claim value_at(encoding, part, at) == value_at(encoding, file, from + at)
+
+  prove part[at..at + encoding.size] == file[from + at..from + at + encoding.size]
+}
+
 inline fn from_integer(sample: i32) -> Residue {
   claim result == Int(sample).floor_mod(modulus)
 
@@ -27,18 +66,29 @@ inline fn from_integer(sample: i32) -> Residue {
 inline fn from_float(bits: u64, exponent_bits: Int, fraction_bits: Int) -> Residue {
   require 8 <= exponent_bits <= 11, 23 <= fraction_bits <= 52
 
+  // No float but zero is taken for silence.
+  claim (result == 0) == (bits & ((1 << (exponent_bits + fraction_bits)) - 1) == 0)
+
   exponent = Int((bits >> fraction_bits) & ((1 << exponent_bits) - 1))
   fraction = bits & ((1 << fraction_bits) - 1)
   whole = if exponent == 0 { fraction } else { fraction + (1 << fraction_bits) }
   bias = (1 << (exponent_bits - 1)) - 1
   turn = (max(exponent, 1) - bias - fraction_bits + 31).floor_mod(61)
-  size = Residue(Int(((whole <<% turn) & modulus) | (whole >> (61 - turn))))
+  size = rotate(whole, turn)
   if (bits >> (exponent_bits + fraction_bits)) & 1 == 1 { sums.negate(size) } else { size }
+}
+
+inline fn rotate(whole: u64, turn: Int) -> Residue {
+  require whole < 1 << 53, 0 <= turn < 61
+  claim (result == 0) == (whole == 0) by bits
+
+  Residue(Int(((whole <<% turn) & modulus) | (whole >> (61 - turn))))
 }
 
 // Fills `out` with the first samples in `bytes`.
 pub simd fn decode(encoding: Encoding, bytes: [u8], edit out: [Residue]) {
   require bytes.size >= out.size * encoding.size + padding
+  claim every i, sample in out { sample == value_at(encoding, bytes, i * encoding.size) }
 
   match encoding {
     :u8 => for i, edit sample in out { sample = from_integer((i32(bytes[i]) - 128) * (1 << 24)) }

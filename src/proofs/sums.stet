@@ -155,3 +155,22 @@ pub proof fn rolling_gives_each_sum(
     one_roll(samples, before.size, first + last, frames, factor)
   }
 }
+
+// A window depends on nothing but the samples from its first to its last.
+pub proof fn windows_agree(
+  a: [Residue],
+  from_a: Int,
+  b: [Residue],
+  from_b: Int,
+  channels: Int,
+  frames: Int,
+) {
+  require channels > 0
+  require every at in from_a..from_a + (frames - 1) * channels + 1 {
+    sample_at(a, at) == sample_at(b, at - from_a + from_b)
+  }
+
+  claim window(a, channels, from_a, frames) == window(b, channels, from_b, frames)
+
+  if frames > 0 { windows_agree(a, from_a, b, from_b, channels, frames - 1) }
+}

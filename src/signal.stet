@@ -1,0 +1,43 @@
+// What a file's samples are, for the claims to speak of. None of this runs.
+import ./layout { Layout }
+import ./recording { Span }
+import ./samples
+import ./sums { Residue, sample_at }
+
+// `contents` is all of the file's bytes.
+pub data Signal { layout: Layout, contents: List<u8> }
+
+pub spec fn Signal.channels(self) -> Int { @layout.format.channels }
+
+// The samples of all channels, interleaved.
+pub spec fn Signal.samples(self) -> [Residue] {
+  encoding = @layout.format.encoding
+  range_list(0, @layout.frames * @channels()).map(at => {
+    samples.value_at(encoding, @contents, @layout.start + at * encoding.size)
+  })
+}
+
+// One channel's sum over the window that starts at this frame.
+pub spec fn Signal.sum(self, start: Int, channel: Int, frames: Int) -> Residue {
+  sums.window_sum(@samples(), @channels(), start * @channels() + channel, frames)
+}
+
+// Whether the row has each channel's sum over the window that starts at this frame.
+pub spec fn Signal.has_sums(self, start: Int, frames: Int, row: [Residue]) -> Bool {
+  row.size == @channels() and every channel, sum in row { sum == @sum(start, channel, frames) }
+}
+
+// Whether every sample is 0, on every channel, from the frame `start` to the one before `end`.
+pub spec fn Signal.is_silent(self, start: Int, end: Int) -> Bool {
+  every at in start * @channels()..end * @channels() { sample_at(@samples(), at) == 0 }
+}
+
+// Whether the span runs from the first frame that isn't silent to the last, or is none if all are.
+pub spec fn Signal.has_sound(self, sound: Span?) -> Bool {
+  heard = sound else return @is_silent(0, @layout.frames)
+  0 <= heard.start < heard.end <= @layout.frames
+    and @is_silent(0, heard.start)
+    and not @is_silent(heard.start, heard.start + 1)
+    and not @is_silent(heard.end - 1, heard.end)
+    and @is_silent(heard.end, @layout.frames)
+}
