@@ -2,7 +2,9 @@
 // channel, and whether that sum is distinctive.
 import ./layout { Channels, Rate }
 import ./recording { Recording, Span }
+import ./routing { Route, straight }
 import ./search
+import ./signal { Signal }
 import ./sums { Residue }
 
 pub type Frames = Int where 1 <= it <= 1 << 56
@@ -21,8 +23,11 @@ pub data Blocks { frames: Frames, size: Frames } where size <= frames
 
 pub fn Blocks.count(self) -> Size { @frames.ceil_div(@size) }
 
+pub spec fn Blocks.start(self, block: Int) -> Int { min(block * @size, @frames - @size) }
+
 pub fn Blocks.span(self, block: Size) -> Span {
   require block < @count()
+  claim result.start == @start(block)
   claim 0 <= result.start and result.end <= @frames and result.size() == @size
 
   start = min(block * @size, @frames - @size)
@@ -38,6 +43,8 @@ pub proof fn every_frame_is_in_a_block(blocks: Blocks, frame: Size) {
 
 // Returns the frame at which each block starts in a copy with this offset.
 pub fn Blocks.starts(self, offset: Int) -> List<Int> {
+  claim result.size == @count() and every block, start in result { start == @start(block) + offset }
+
   List.filled_by(@count(), block => @span(block).start + offset)
 }
 
@@ -47,9 +54,71 @@ pub data Card {
   blocks: Blocks,
   sound: Span?,       // from the first frame that isn't silent to the last
   cells: List<Cell>,  // block by block
-} where cells.size == blocks.count() * channels
+}
+  where cells.size == blocks.count() * channels,
+    if sound is some(made) { 0 <= made.start < made.end <= blocks.frames }
 
 pub fn Card.cell(self, block: Size, channel: Size) -> Cell { @cells[block * @channels + channel] }
+
+// Whether the signal has one block of one master channel on this route, at this offset.
+pub spec fn Card.has_block_in(
+  self,
+  signal: Signal,
+  block: Int,
+  channel: Int,
+  route: Route,
+  offset: Int,
+) -> Bool {
+  start = @blocks.start(block) + offset
+  0 <= start <= signal.layout.frames - @blocks.size
+    and route.channel < signal.channels()
+    and @cells.get(block * @channels + channel) is some(cell)
+    and route.turns(cell.sum, signal.sum(start, route.channel, @blocks.size))
+}
+
+// The same, of all of the channel's blocks.
+pub spec fn Card.has_channel_in(
+  self,
+  signal: Signal,
+  channel: Int,
+  route: Route,
+  offset: Int,
+) -> Bool {
+  every block in 0..@blocks.count() { @has_block_in(signal, block, channel, route, offset) }
+}
+
+// Whether the signal has as many channels, room for the master at this offset, and silence around
+// it.
+pub spec fn Card.has_room_in(self, signal: Signal, offset: Int) -> Bool {
+  signal.channels() == @channels
+    and 0 <= offset <= signal.layout.frames - @blocks.frames
+    and signal.is_silent(0, offset)
+    and signal.is_silent(offset + @blocks.frames, signal.layout.frames)
+}
+
+// Whether the signal is the master at this offset, as far as a card can tell: each block has its
+// sum on its own channel, the sound starts and ends where it should, and there's only silence
+// around it.
+pub spec fn Card.is_exactly_in(self, signal: Signal, offset: Int) -> Bool {
+  @has_room_in(signal, offset)
+    and signal.has_sound_at(@sound, offset)
+    and every channel in 0..@channels {
+      @has_channel_in(signal, channel, straight(Size(channel)), offset)
+    }
+}
+
+// A master that's silent throughout is in a longer silence at every offset, and the last one
+// counts.
+pub spec fn Card.counts_as_leading(self, signal: Signal, offset: Int) -> Bool {
+  @sound is not none or offset == signal.layout.frames - @blocks.frames
+}
+
+// Whether this is a card of that master.
+pub spec fn Card.describes(self, master: Signal) -> Bool {
+  @blocks.frames == master.layout.frames
+    and @rate == master.layout.format.rate
+    and @is_exactly_in(master, 0)
+}
 
 // Returns whether each block of the channel is silent.
 pub fn Card.silent_blocks(self, channel: Size) -> List<Bool> {
@@ -69,10 +138,22 @@ pub table BadMaster | message: Str {
 }
 
 pub fn make(master: Recording, block_frames: Frames) -> Card {
+  claim never uses files except [files.read]
+  claim every signal: Signal {
+    if succeeds and master.holds(signal) { result.describes(signal) }
+  }
+
   if master.layout.is_cut_short { fail BadMaster.cut_short }
   frames = Frames.of(master.frames()) else fail BadMaster.empty
   blocks = Blocks { frames, size: min(block_frames, frames) }
-  block_sums = master.window_sums(blocks.starts(0), blocks.size).flat_map(row => copy row)
+  rows = master.window_sums(blocks.starts(0), blocks.size)
+  channels = master.channels()
+  block_sums = List.filled_by(rows.size * channels, at => rows[at / channels][at % channels])
+  prove every block, row in rows {
+    every c, sum in row { block_sums.get(block * channels + c) == sum }
+  } by {
+    index_splits(block, c, channels)
+  }
 
   // The search runs on into silence at both ends, since a transfer may add some.
   everywhere = Span { start: -blocks.size, end: frames + 1 }

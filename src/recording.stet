@@ -266,6 +266,7 @@ fn Recording.job_sums(self, starts: [Int], window_frames: Size) -> List<List<Res
 
 // Returns the span from the first frame that isn't silent to the last, or none if all are silent.
 pub fn Recording.sound(self) -> Span? {
+  claim if succeeds and result is some(heard) { 0 <= heard.start < heard.end <= @frames() }
   claim every signal: Signal {
     if succeeds and @holds(signal) { signal.has_sound(result) }
   }
@@ -300,7 +301,9 @@ pub fn Recording.sound(self) -> Span? {
 
     @read(piece, edit buffer)
     if buffer.samples.find_last_where(sample => sample != 0) is some(at) {
-      return Span { start: first, end: piece.start + at / @channels() + 1 }
+      end = piece.start + at / @channels() + 1
+      if end <= first { fail @changed() }
+      return Span { start: first, end }
     }
   }
 

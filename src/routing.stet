@@ -5,15 +5,15 @@ pub data Route { channel: Size, is_inverted: Bool }
 
 pub fn straight(channel: Size) -> Route { Route { channel, is_inverted: false } }
 
+// Whether this route turns a master block's sum into the one that's heard.
+pub spec fn Route.turns(self, sum: Residue, heard: Residue) -> Bool {
+  if @is_inverted { (heard + sum) % sums.modulus == 0 } else { heard == sum }
+}
+
 // Whether a master block with this sum is on this route, given the sums of the copy's channels.
 pub fn Route.carries(self, sum: Residue, copy_sums: [Residue]) -> Bool {
   require @channel < copy_sums.size
-  claim result
-    == if @is_inverted {
-      (copy_sums[@channel] + sum) % sums.modulus == 0
-    } else {
-      copy_sums[@channel] == sum
-    }
+  claim result == @turns(sum, copy_sums[@channel])
 
   copy_sums[@channel] == if @is_inverted { sums.negate(sum) } else { sum }
 }

@@ -33,11 +33,24 @@ pub spec fn Signal.is_silent(self, start: Int, end: Int) -> Bool {
 }
 
 // Whether the span runs from the first frame that isn't silent to the last, or is none if all are.
-pub spec fn Signal.has_sound(self, sound: Span?) -> Bool {
+pub spec fn Signal.has_sound(self, sound: Span?) -> Bool { @has_sound_at(sound, 0) }
+
+// The same, once the span is shifted by this offset.
+pub spec fn Signal.has_sound_at(self, sound: Span?, offset: Int) -> Bool {
   heard = sound else return @is_silent(0, @layout.frames)
-  0 <= heard.start < heard.end <= @layout.frames
-    and @is_silent(0, heard.start)
-    and not @is_silent(heard.start, heard.start + 1)
-    and not @is_silent(heard.end - 1, heard.end)
-    and @is_silent(heard.end, @layout.frames)
+  (start, end) = (heard.start + offset, heard.end + offset)
+  0 <= start < end <= @layout.frames
+    and @is_silent(0, start)
+    and not @is_silent(start, start + 1)
+    and not @is_silent(end - 1, end)
+    and @is_silent(end, @layout.frames)
+}
+
+// The sound starts and ends in just one place.
+pub proof fn there_is_one_sound(signal: Signal, sound: Span?, offset: Int, other: Span?) {
+  require signal.has_sound_at(sound, offset), signal.has_sound(other)
+  claim (sound is none) == (other is none)
+  claim if sound is some(a) and other is some(b) {
+    b.start == a.start + offset and b.end == a.end + offset
+  }
 }

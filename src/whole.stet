@@ -4,12 +4,59 @@
 import ./card { Card }
 import ./recording { Recording, Span }
 import ./routing { Route, straight }
+import ./signal { Signal }
 import ./sums { Residue }
 
 // `routes` has an item for each master channel.
 pub data Whole { offset: Int, routes: List<Route> }
 
+// Whether the signal has every block of every channel, each channel on one of its own, with its
+// sound where the master's is, and only silence around it.
+pub spec fn Whole.is_in(self, signal: Signal, master: Card) -> Bool {
+  master.has_room_in(signal, @offset)
+    and signal.has_sound_at(master.sound, @offset)
+    and @routes.size == master.channels
+    and every c, route in @routes {
+      master.has_channel_in(signal, c, route, @offset)
+        and every d in 0..c { @routes[d].channel != route.channel }
+    }
+}
+
+// `sound` is the copy's.
 pub fn find(master: Card, audio: Recording, sound: Span?) -> Whole? {
+  claim if succeeds and result is some(found) { found.routes.size == master.channels }
+  claim every signal: Signal {
+    if succeeds and audio.holds(signal) and signal.has_sound(sound) and result is some(found) {
+      found.is_in(signal, master)
+    }
+  }
+
+  // An exact copy is always found, at its offset, with nothing moved or inverted.
+  claim every signal: Signal {
+    every offset: Int {
+      if succeeds
+          and audio.holds(signal)
+          and signal.has_sound(sound)
+          and master.is_exactly_in(signal, offset)
+          and master.counts_as_leading(signal, offset) {
+        result is some(found)
+          and found.offset == offset
+          and every c, route in found.routes { route == straight(c) }
+      }
+    }
+  }
+
+  prove every signal: Signal {
+    every offset: Int {
+      if signal.has_sound(sound) and signal.has_sound_at(master.sound, offset) {
+        (master.sound is none) == (sound is none)
+          and if master.sound is some(a) and sound is some(b) {
+            b.start == a.start + offset and b.end == a.end + offset
+          }
+      }
+    }
+  }
+
   if audio.channels() != master.channels { return none }
   offset = try fitting_offset(master.blocks.frames, master.sound, audio.frames(), sound)
   rows = audio.window_sums(master.blocks.starts(offset), master.blocks.size)
@@ -28,6 +75,13 @@ fn fitting_offset(frames: Size, sound: Span?, copy_frames: Size, copy_sound: Spa
   claim if result is not none { (sound is none) == (copy_sound is none) }
 
   // Leading silence of any length gives exactly that length.
+  claim if sound is some(made) and copy_sound is some(heard) {
+    if 0 <= heard.start - made.start <= copy_frames - frames
+        and heard.start - made.start == heard.end - made.end {
+      result is not none
+    }
+  }
+
   spec added = copy_frames - frames
   claim if added >= 0 and sound is none and copy_sound is none { result == added }
   claim if added >= 0 and sound is some(made) and copy_sound is some(heard) {
