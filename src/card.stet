@@ -1,5 +1,7 @@
 // A card is all that's known about a master when a copy is verified: a sum for each block of each
 // channel, and whether that sum is distinctive.
+part proofs/card
+
 import ./layout { Channels, Rate }
 import ./recording { Recording, Span }
 import ./routing { Route, straight }

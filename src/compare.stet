@@ -2,8 +2,9 @@
 import ./card { Card }
 import ./placing { Routes }
 import ./recording { Recording, Span }
-import ./routing { Route }
+import ./routing { Route, straight }
 import ./search { Sightings }
+import ./signal { Signal }
 import ./tracks { Change, Track }
 import ./whole { Whole }
 
@@ -37,12 +38,54 @@ pub data Comparison {
   blocks: List<Status>,
 }
 
+// Whether it's whole, with no channel moved or inverted.
+pub spec fn Comparison.is_exact(self, master: Card) -> Bool {
+  @is_whole
+    and @alignment is some(aligned)
+    and aligned.routes.size == master.channels
+    and every c, route in aligned.routes { route == some(straight(c)) }
+}
+
+// Whether it gives this offset for every channel, as silence that was added, and shows no damage.
+pub spec fn Comparison.shows_only(self, offset: Int) -> Bool {
+  @alignment is some(aligned)
+    and aligned.offsets.size == aligned.routes.size
+    and (every found in aligned.offsets { found == offset })
+    and (if offset == 0 { aligned.start is :flush } else { aligned.start == :silence(offset) })
+    and aligned.end is :flush | :silence(_)
+    and aligned.slips.is_empty()
+    and aligned.reroutes.is_empty()
+    and every block in @blocks { block is not :unmatched(_) }
+}
+
 pub fn compare(master: Card, audio: Recording) -> Comparison {
   claim if succeeds { result.blocks.size == master.blocks.count() }
 
   // A copy that has the whole piece shows no damage.
   claim if succeeds and result.is_whole {
     every block in result.blocks { block is not :unmatched(_) }
+  }
+
+  // A copy is only called exact if it has the master at the offset given, with silence around it.
+  claim every signal: Signal {
+    if succeeds and audio.holds(signal) and result.is_exact(master) {
+      result.alignment is some(aligned)
+        and aligned.offsets.first() is some(offset)
+        and master.is_exactly_in(signal, offset)
+        and master.counts_as_leading(signal, offset)
+    }
+  }
+
+  // One that does is always called exact, with that offset and no damage.
+  claim every signal: Signal {
+    every offset: Int {
+      if succeeds
+          and audio.holds(signal)
+          and master.is_exactly_in(signal, offset)
+          and master.counts_as_leading(signal, offset) {
+        result.is_exact(master) and result.shows_only(offset)
+      }
+    }
   }
 
   sound = audio.sound()

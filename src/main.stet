@@ -10,6 +10,7 @@ import ./layout { Channels, Format, Rate }
 import ./recording
 import ./report
 import ./samples { Encoding }
+import ./signal { Signal }
 
 // Checks that a copy of a piece is sample-exact, against a small card made from its master.
 data Options {
@@ -57,6 +58,15 @@ fn make_card(file: cli.File, raw: Format?, options: CardOptions) -> u8 {
   // No existing file can be replaced.
   claim never uses files except [files.read, io.save_new]
 
+  // What's saved is the card that was made from the master.
+  claim before io.save_new(_, saved, _) {
+    any open_audio(opened, _) returned master {
+      opened == file and any card.make(from, _) returned made {
+        identical(from, master) and saved == card_file.encode(made)
+      }
+    }
+  }
+
   // Saving checks this too, but only after all the work.
   if io.exists(options.out.path()) { fail io.error(options.out.path(), :exists) }
 
@@ -85,8 +95,36 @@ fn read_card(name: cli.File) -> card.Card {
   card_file.decode(bytes) catch bad { fail Unusable { name: "{name}", reason: bad.message } }
 }
 
+// Whether the verdict on this copy has to be that it's sample-exact, with this offset.
+spec fn is_sample_exact(master: card.Card, signal: Signal, offset: Int) -> Bool {
+  master.is_exactly_in(signal, offset)
+    and master.counts_as_leading(signal, offset)
+    and signal.layout.format.rate == master.rate
+    and not signal.layout.is_cut_short
+}
+
 fn verify(card_name: cli.File, file: cli.File, raw: Format?, options: VerifyOptions) -> u8 {
   claim never uses files except [files.read]
+
+  // It gives 0 exactly when the copy has the card's master, with at most silence around it.
+  claim if succeeds {
+    any read_card(name) returned master {
+      name == card_name and any open_audio(opened, _) returned audio {
+        opened == file and every signal: Signal {
+          if audio.holds(signal) {
+            (result == 0) == any offset: Int { is_sample_exact(master, signal, offset) }
+          }
+        }
+      }
+    }
+  }
+
+  // What it prints is the report of that comparison.
+  claim if succeeds {
+    any compare.compare(master, audio) returned found {
+      io.printed() == report.text(master, audio.layout, found, options.each_block).bytes
+    }
+  }
 
   master = read_card(card_name)
   audio = open_audio(file, raw)
@@ -104,6 +142,10 @@ fn run(options: Options) -> u8 {
 }
 
 fn main() -> u8 {
+  // The verdict is the exit code, and a command that fails never looks like a verdict.
+  claim every verify returned code { result == code }
+  claim if verify failed _ or make_card failed _ { result == exit_trouble }
+
   options = cli.read<Options>("soundproof") catch e { return cli.report(e) }
   run(options) catch failure {
     message = match failure {

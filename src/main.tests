@@ -1,7 +1,7 @@
 // These tests run the real main on a simulated machine.
 import server/scenarios { CommandResult, check_all_or_nothing, check_concurrent }
 import server/scenarios { read_file_bytes, run_command, write_file }
-import ./takes { inverted, noise, raw_bytes, silence, wav_bytes }
+import ./takes { inverted, looped, noise, raw_bytes, silence, wav_bytes }
 
 fn stereo() -> List<List<Int>> { [noise(1, 100), noise(2, 100)] }
 
@@ -94,6 +94,24 @@ test "leading silence passes, with its exact offset" with scenarios {
 
   expect verified(master, wav_bytes(master.map(channel => silence(37) + channel)))
     == CommandResult { stdout: "{report}\n" }
+}
+
+test "it does so for silence, a tone and a piece shorter than a block" with scenarios {
+  piece = each(silence(50), looped([0, 9, 0, -9], 50), noise(1, 7))
+  added = each(2, 4, 20)
+  outcome = verified([piece, piece], wav_bytes([silence(added) + piece, silence(added) + piece]))
+  expect outcome.exit_code == 0 and outcome.stdout.contains(", 0 unmatched\n")
+  expect outcome.stdout.starts_with(
+    "verdict: sample-exact\noffset: +{added}\nstart: {added} frames of silence added\n"
+  )
+}
+
+test "channels at different offsets each get a line" with scenarios {
+  [left, right] = stereo() else panic("it has two channels")
+  outcome = verified(stereo(), wav_bytes([left + silence(3), silence(3) + right]))
+  expect outcome.stdout.starts_with(
+    "verdict: differs\noffset: 0 on channel 1\noffset: +3 on channel 2\n"
+  )
 }
 
 test "swapped and inverted channels, block by block" with scenarios {

@@ -7,6 +7,8 @@ import ./recording { Span }
 import ./routing { straight }
 
 pub fn passes(master: Card, audio: Layout, found: Comparison) -> Bool {
+  claim result
+    == (found.is_exact(master) and audio.format.rate == master.rate and not audio.is_cut_short)
   claim if result {
     found.is_whole and audio.format.rate == master.rate and not audio.is_cut_short
   }
@@ -25,6 +27,20 @@ pub fn passes(master: Card, audio: Layout, found: Comparison) -> Bool {
 }
 
 pub fn text(master: Card, audio: Layout, found: Comparison, lists_each_block: Bool) -> Text {
+  claim result.starts_with(
+    if passes(master, audio, found) { "verdict: sample-exact\n" } else { "verdict: differs\n" }
+  )
+
+  // A pass goes on to give the offset.
+  claim every offset: Int {
+    if passes(master, audio, found)
+        and audio.format.channels == master.channels
+        and offset > 0
+        and found.shows_only(offset) {
+      result.starts_with("verdict: sample-exact\noffset: +{offset}\n")
+    }
+  }
+
   var out = "verdict: {if passes(master, audio, found) { "sample-exact" } else { "differs" }}\n"
   add_format(edit out, master, audio)
   if found.alignment is some(alignment) {
@@ -51,11 +67,13 @@ fn add_format(edit out: Text, master: Card, audio: Layout) {
 }
 
 fn add_offsets(edit out: Text, alignment: Alignment, blocks: [Status]) {
-  var sharing = Map<Int, List<Size>>()
-  for channel, offset in alignment.offsets { sharing.get_or_insert(offset, []).push(channel) }
-  for offset, channels in sharing {
-    out.add("offset: {signed(offset)}{only_on(channels, alignment.offsets.size)}\n")
+  claim out.starts_with(old out)
+  claim if alignment.offsets.first() is some(first)
+      and every offset in alignment.offsets { offset == first } {
+    out.starts_with(old out + "offset: {signed(first)}\n")
   }
+
+  out.add(offset_lines(alignment.offsets))
 
   // What seems to be added or missing at an end may have slipped in an unmatched block there.
   Span { start, end } = alignment.settled
@@ -70,6 +88,22 @@ fn add_offsets(edit out: Text, alignment: Alignment, blocks: [Status]) {
   }
 }
 
+// Gives each offset a line, which names its channels unless it has them all.
+fn offset_lines(offsets: [Int]) -> Text {
+  claim if offsets.first() is some(first) and every offset in offsets { offset == first } {
+    result == "offset: {signed(first)}\n"
+  }
+
+  if offsets.all(offset => offset == offsets[0]) { return "offset: {signed(offsets[0])}\n" }
+  var sharing = Map<Int, List<Size>>(), lines = ""
+  for channel, offset in offsets { sharing.get_or_insert(offset, []).push(channel) }
+  for offset, channels in sharing {
+    lines.add("offset: {signed(offset)} on {channel_list(channels)}\n")
+  }
+
+  lines
+}
+
 fn describe(edge: Edge) -> Text? {
   match edge {
     :flush => none
@@ -80,6 +114,8 @@ fn describe(edge: Edge) -> Text? {
 }
 
 fn add_routes(edit out: Text, alignment: Alignment) {
+  claim out.starts_with(old out)
+
   var order = List<Text>(), inverted = List<Size>(), is_in_order = true
   for channel, found in alignment.routes {
     route = found else {
@@ -99,6 +135,8 @@ fn add_routes(edit out: Text, alignment: Alignment) {
 }
 
 fn add_changes(edit out: Text, alignment: Alignment, master: Card) {
+  claim out.starts_with(old out)
+
   for slip in alignment.slips {
     change = "{frames((slip.to - slip.from).abs())} {if slip.to > slip.from { "added" } else { "dropped" }}"
     out.add("slip: {change}{only_on(slip.channels, master.channels)}")
@@ -115,6 +153,8 @@ fn add_changes(edit out: Text, alignment: Alignment, master: Card) {
 }
 
 fn add_blocks(edit out: Text, master: Card, blocks: [Status], lists_each_block: Bool) {
+  claim out.starts_with(old out)
+
   matched = blocks.count(block => block is :matched)
   ambiguous = blocks.count(block => block is :ambiguous)
   unmatched = blocks.count(block => block is :unmatched(_))

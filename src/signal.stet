@@ -46,6 +46,15 @@ pub spec fn Signal.has_sound_at(self, sound: Span?, offset: Int) -> Bool {
     and @is_silent(end, @layout.frames)
 }
 
+// Whether this has the other's samples, with that many frames of silence before and after them.
+pub spec fn Signal.is_padded(self, other: Signal, before: Int, after: Int) -> Bool {
+  @channels() == other.channels()
+    and @layout.frames == before + other.layout.frames + after
+    and every at, sample in @samples() {
+      sample == sample_at(other.samples(), at - before * @channels())
+    }
+}
+
 // The sound starts and ends in just one place.
 pub proof fn there_is_one_sound(signal: Signal, sound: Span?, offset: Int, other: Span?) {
   require signal.has_sound_at(sound, offset), signal.has_sound(other)

@@ -15,6 +15,7 @@ pub data Whole { offset: Int, routes: List<Route> }
 pub spec fn Whole.is_in(self, signal: Signal, master: Card) -> Bool {
   master.has_room_in(signal, @offset)
     and signal.has_sound_at(master.sound, @offset)
+    and master.counts_as_leading(signal, @offset)
     and @routes.size == master.channels
     and every c, route in @routes {
       master.has_channel_in(signal, c, route, @offset)
