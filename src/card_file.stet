@@ -26,20 +26,55 @@ pub table BadCard | message: Str {
   damaged         | "the card is damaged"
 }
 
+// Whether these bytes are the card's file, as it's laid out above.
+pub spec fn spells(bytes: [u8], master: Card) -> Bool {
+  bytes.size >= 4
+    and has_fields(bytes[..bytes.size - 4], master)
+    and bytes.le32(bytes.size - 4) == crc.crc32_of(0, bytes[..bytes.size - 4])
+}
+
+spec fn has_fields(contents: [u8], master: Card) -> Bool {
+  has_header(contents, master)
+    and contents.size == header_size + 8 * master.cells.size
+    and every i, cell in master.cells { contents.load_le64(header_size + 8 * i) == word_of(cell) }
+}
+
+spec fn has_header(bytes: [u8], master: Card) -> Bool {
+  bytes.size >= header_size
+    and bytes.starts_with(magic)
+    and bytes.load_le16(8) == version
+    and bytes.load_le16(10) == master.channels
+    and bytes.load_le32(12) == master.rate
+    and bytes.load_le64(16) == master.blocks.frames
+    and bytes.load_le64(24) == master.blocks.size
+    and bytes.load_le64(32) == (master.sound?.start else 0)
+    and bytes.load_le64(40) == (master.sound?.end else 0)
+}
+
+spec fn word_of(cell: Cell) -> Int { cell.sum + Int(cell.spread) * (1 << sum_bits) }
+
 pub fn encode(master: Card) -> List<u8> {
+  claim spells(result, master)
+
   var bytes = copy magic.bytes
   bytes.put_le16(version)
   bytes.put_le16(u16(master.channels))
   bytes.put_le32(u32(master.rate))
   sound = master.sound else Span { start: 0, end: 0 }
-  for number in [Int(master.blocks.frames), master.blocks.size, sound.start, sound.end] {
-    bytes.put_le64(u64(number))
-  }
+  bytes.put_le64(u64(master.blocks.frames))
+  bytes.put_le64(u64(master.blocks.size))
+  bytes.put_le64(u64(sound.start))
+  bytes.put_le64(u64(sound.end))
+  for done, cell in master.cells {
+    invariant has_header(bytes, master) and bytes.size == header_size + 8 * done
+    invariant every i in 0..done {
+      bytes.load_le64(header_size + 8 * i) == word_of(master.cells[i])
+    }
 
-  for cell in master.cells {
     bytes.put_le64(u64(cell.sum) | (u64(Int(cell.spread)) << sum_bits))
   }
 
+  prove has_fields(bytes, master)
   bytes.put_le32(crc.crc32(0, bytes))
   bytes
 }
@@ -48,6 +83,11 @@ pub fn decode(bytes: [u8]) -> Card {
   claim never panics
   claim if succeeds {
     bytes.size >= 4 and bytes.le32(bytes.size - 4) == crc.crc32(0, bytes[..bytes.size - 4])
+  }
+
+  // A card that was saved always reads back the same.
+  claim every master: Card {
+    if spells(bytes, master) { succeeds and result == master }
   }
 
   if not bytes.starts_with(magic) { fail BadCard.not_a_card }
@@ -60,6 +100,9 @@ pub fn decode(bytes: [u8]) -> Card {
 
 fn parse(contents: [u8]) -> Card? {
   require contents.size >= header_size
+  claim every master: Card {
+    if has_fields(contents, master) { result == master }
+  }
 
   channels = try Channels.of(contents.load_le16(10))
   rate = try Rate.of(contents.load_le32(12))
@@ -72,8 +115,13 @@ fn parse(contents: [u8]) -> Card? {
   blocks = Blocks { frames, size }
   if contents.size % 8 != 0 { return none }
   var cells = List<Cell>()
-  for at in header_size..=contents.size - 8 by 8 {
-    word = contents.load_le64(at)
+  for i in 0..(contents.size - header_size) / 8 {
+    invariant cells.size == i
+    invariant every master: Card {
+      if has_fields(contents, master) { cells == master.cells[..i] }
+    }
+
+    word = contents.load_le64(header_size + 8 * i)
     sum = try Residue.of(word & ((1 << sum_bits) - 1))
     cells.push(Cell { sum, spread: try Spread.all.get(Int(word >> sum_bits)) })
   }

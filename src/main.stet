@@ -62,7 +62,7 @@ fn make_card(file: cli.File, raw: Format?, options: CardOptions) -> u8 {
   claim before io.save_new(_, saved, _) {
     any open_audio(opened, _) returned master {
       opened == file and any card.make(from, _) returned made {
-        identical(from, master) and saved == card_file.encode(made)
+        identical(from, master) and card_file.spells(saved, made)
       }
     }
   }
