@@ -122,6 +122,19 @@ pub spec fn Card.describes(self, master: Signal) -> Bool {
     and @is_exactly_in(master, 0)
 }
 
+// The windows that are searched run on into the silence that a transfer may add at either end.
+pub spec fn Card.marks_repeats_in(self, master: Signal) -> Bool {
+  every cell in @cells {
+    (cell.spread is :at_several_offsets) == search.is_heard_twice(
+      master,
+      -@blocks.size,
+      @blocks.frames + 1,
+      @blocks.size,
+      sums.magnitude(cell.sum),
+    )
+  }
+}
+
 // Returns whether each block of the channel is silent.
 pub fn Card.silent_blocks(self, channel: Size) -> List<Bool> {
   List.filled_by(@blocks.count(), block => @cell(block, channel).is_silent())
@@ -145,6 +158,21 @@ pub fn make(master: Recording, block_frames: Frames) -> Card {
     if succeeds and master.holds(signal) { result.describes(signal) }
   }
 
+  // A block is marked as repeating exactly if it, or its inverse, is at another offset in the
+  // master.
+  claim every signal: Signal {
+    if succeeds and master.holds(signal) { result.marks_repeats_in(signal) }
+  }
+
+  // Silence always is.
+  claim every signal: Signal {
+    if succeeds and master.holds(signal) {
+      every cell in result.cells {
+        if cell.is_silent() { cell.spread is :at_several_offsets }
+      }
+    }
+  }
+
   if master.layout.is_cut_short { fail BadMaster.cut_short }
   frames = Frames.of(master.frames()) else fail BadMaster.empty
   blocks = Blocks { frames, size: min(block_frames, frames) }
@@ -160,6 +188,13 @@ pub fn make(master: Recording, block_frames: Frames) -> Card {
   // The search runs on into silence at both ends, since a transfer may add some.
   everywhere = Span { start: -blocks.size, end: frames + 1 }
   sightings = search.find(master, everywhere, blocks.size, block_sums)
+  prove every signal: Signal {
+    search.is_heard(signal, blocks.size, 0, -blocks.size)
+      and search.is_heard(signal, blocks.size, 0, signal.layout.frames)
+  } by {
+    silence_is_at_both_ends(signal, blocks.size)
+  }
+
   cells = block_sums.map(sum => {
     spread: Spread = match sightings.of(sum) {
       some(:once(_)) => :once

@@ -31,3 +31,11 @@ pub proof fn added_silence_is_exact(
     )
   }
 }
+
+proof fn silence_is_at_both_ends(master: Signal, frames: Size) {
+  claim master.sum(-frames, 0, frames) == 0 and master.sum(master.layout.frames, 0, frames) == 0
+
+  channels = master.channels()
+  sums.silence_sums_to_zero(master.samples(), channels, -frames * channels, frames)
+  sums.silence_sums_to_zero(master.samples(), channels, master.layout.frames * channels, frames)
+}

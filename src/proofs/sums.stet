@@ -174,3 +174,11 @@ pub proof fn windows_agree(
 
   if frames > 0 { windows_agree(a, from_a, b, from_b, channels, frames - 1) }
 }
+
+pub proof fn silence_sums_to_zero(samples: [Residue], channels: Int, first: Int, frames: Int) {
+  require channels > 0
+  require every at in first..first + (frames - 1) * channels + 1 { sample_at(samples, at) == 0 }
+  claim weighted(window(samples, channels, first, frames)) == 0
+
+  if frames > 0 { silence_sums_to_zero(samples, channels, first, frames - 1) }
+}
