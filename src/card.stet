@@ -135,9 +135,20 @@ pub spec fn Card.marks_repeats_in(self, master: Signal) -> Bool {
   }
 }
 
+pub spec fn Card.is_distinctive(self, block: Int) -> Bool {
+  any channel in 0..@channels {
+    @cells.get(block * @channels + channel) is some(cell) and cell.spread is not :at_several_offsets
+  }
+}
+
 // Returns whether each block of the channel is silent.
 pub fn Card.silent_blocks(self, channel: Size) -> List<Bool> {
   List.filled_by(@blocks.count(), block => @cell(block, channel).is_silent())
+}
+
+// Whether there's a list for each channel, with an item for each block.
+pub spec fn Card.has_shape<T: Exact>(self, lists: [List<T>]) -> Bool {
+  lists.size == @channels and every items in lists { items.size == @blocks.count() }
 }
 
 // Returns a list for each channel, of what `f` makes of each block and its cell.

@@ -13,6 +13,10 @@ pub type Status =
   | ambiguous  // Every channel was found, but none of them says where the block is.
   | unmatched(channels: List<Size>)
 
+pub spec fn Status.has_lost(self, channel: Int) -> Bool {
+  self is :unmatched(channels) and any lost in channels { lost == channel }
+}
+
 // What the copy has beyond one end of the master, in frames.
 pub type Edge = flush | silence(Int) | sound(Int) | missing(Int)
 
@@ -58,6 +62,15 @@ pub spec fn Comparison.shows_only(self, offset: Int) -> Bool {
     and every block in @blocks { block is not :unmatched(_) }
 }
 
+// Whether some channel of the block settles this offset.
+spec fn is_settled_by(signal: Signal, master: Card, block: Int, offset: Int) -> Bool {
+  any channel in 0..master.channels { tracks.settles(signal, master, block, channel, offset) }
+}
+
+spec fn is_settled(signal: Signal, master: Card, offset: Int) -> Bool {
+  any block in 0..master.blocks.count() { is_settled_by(signal, master, block, offset) }
+}
+
 pub fn compare(master: Card, audio: Recording) -> Comparison {
   claim if succeeds { result.blocks.size == master.blocks.count() }
 
@@ -88,6 +101,39 @@ pub fn compare(master: Card, audio: Recording) -> Comparison {
     }
   }
 
+  // In a whole copy, a block is matched unless the card marks all of its channels as repeating.
+  claim if succeeds and result.is_whole {
+    every block, status in result.blocks { (status is :matched) == master.is_distinctive(block) }
+  }
+
+  // In any other, an intact block is matched if it settles an offset, and is ambiguous if it
+  // doesn't.
+  claim every signal: Signal {
+    if succeeds and audio.holds(signal) and not result.is_whole {
+      every block, status in result.blocks {
+        status is :unmatched(_)
+          or (status is :matched)
+            == any offset: Int { is_settled_by(signal, master, block, offset) }
+      }
+    }
+  }
+
+  // There's an alignment exactly if a block settles an offset, and it has no offset that none
+  // settles.
+  claim every signal: Signal {
+    if succeeds and audio.holds(signal) and not result.is_whole {
+      if result.alignment is some(aligned) {
+        aligned.offsets.size == master.channels
+          and (every offset in aligned.offsets { is_settled(signal, master, offset) })
+          and every slip in aligned.slips {
+            is_settled(signal, master, slip.from) and is_settled(signal, master, slip.to)
+          }
+      } else {
+        every offset: Int { not is_settled(signal, master, offset) }
+      }
+    }
+  }
+
   sound = audio.sound()
   if whole.find(master, audio, sound) is some(found) {
     return of_whole(master, audio, sound, found)
@@ -95,8 +141,20 @@ pub fn compare(master: Card, audio: Recording) -> Comparison {
 
   starts = Span { start: 0, end: audio.frames() - master.blocks.size + 1 }
   sightings = search.find(audio, starts, master.blocks.size, master.cells.map(cell => cell.sum))
+  prove every signal: Signal {
+    if audio.holds(signal) { tracks.are_sightings_in(signal, master, sightings) }
+  }
+
   anchors = tracks.find_anchors(master, sightings)
   all_tracks = tracks.group(anchors)
+  prove every signal: Signal {
+    if audio.holds(signal) {
+      every offset: Int {
+        if tracks.have_offset(all_tracks, offset) { is_settled(signal, master, offset) }
+      }
+    }
+  }
+
   if all_tracks.is_empty() { return unaligned(master, audio, sound, sightings, anchors) }
 
   placed = placing.place(master, audio, sightings, anchors, all_tracks)
@@ -171,8 +229,19 @@ fn align(
   placed: [Routes],
   blocks: [Status],
 ) -> Alignment {
+  proved require every channel in 0..master.channels { tracks.have_channel(all_tracks, channel) }
+  claim result.offsets.size == master.channels
+  claim every offset in result.offsets { tracks.have_offset(all_tracks, offset) }
+  claim every slip in result.slips {
+    tracks.have_offset(all_tracks, slip.from) and tracks.have_offset(all_tracks, slip.to)
+  }
+
   var offsets = List.filled(master.channels, 0), slips = List<Slip>()
-  for track in all_tracks {
+  for done, track in all_tracks {
+    invariant every channel, offset in offsets {
+      if tracks.have_channel(all_tracks[..done], channel) { tracks.have_offset(all_tracks, offset) }
+    }
+
     first_offset = track.first().offset
     for channel in track.channels { offsets[channel] = first_offset }
     for change in tracks.changes(track.offsets) {
@@ -235,6 +304,18 @@ fn statuses(
   is_found: fn(Size, Size) -> Bool,
   settles: fn(Size, Size) -> Bool,
 ) -> List<Status> {
+  claim result.size == master.blocks.count()
+  claim every block, found in result {
+    (every channel in 0..master.channels {
+      found.has_lost(channel) == not is_found(block, channel)
+    })
+      and if found is :unmatched(lost) {
+        lost.size > 0 and every channel in lost { channel < master.channels }
+      } else {
+        (found is :matched) == any channel in 0..master.channels { settles(block, channel) }
+      }
+  }
+
   channels = List.filled_by(master.channels, channel => Size(channel))
   List.filled_by(master.blocks.count(), block => {
     lost = channels.filter(channel => not is_found(block, channel))

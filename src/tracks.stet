@@ -1,10 +1,64 @@
 // Follows the offset from block to block. It's settled only by anchors, which are blocks that fit
 // at just one offset, and is carried from them across silence, loops and damage.
 import ./card { Card, Cell }
+import ./recording { Span }
 import ./search { Sighting, Sightings }
+import ./signal { Signal }
+import ./sums
+
+// The frames at which a block could start, and lie wholly inside the copy.
+pub spec fn starts_in(signal: Signal, master: Card) -> Span {
+  Span { start: 0, end: signal.layout.frames - master.blocks.size + 1 }
+}
+
+// Whether one block of one channel may settle this offset. The card mustn't mark it as repeating,
+// and the copy has to have it, or its inverse, at this offset and at no other.
+pub spec fn settles(signal: Signal, master: Card, block: Int, channel: Int, offset: Int) -> Bool {
+  cell = master.cells.get(block * master.channels + channel) else return false
+  (size, magnitude) = (master.blocks.size, sums.magnitude(cell.sum))
+  (frame, end) = (master.blocks.start(block) + offset, starts_in(signal, master).end)
+  cell.spread is not :at_several_offsets
+    and 0 <= frame < end
+    and search.is_heard(signal, size, magnitude, frame)
+    and not search.is_heard_twice(signal, 0, end, size, magnitude)
+}
+
+// Whether these are the results of searching all of the copy for all of the card's sums.
+pub spec fn are_sightings_in(signal: Signal, master: Card, sightings: Sightings) -> Bool {
+  starts = starts_in(signal, master)
+  sightings.are_true(signal, starts, master.blocks.size) and every cell in master.cells {
+    sightings.miss_none(signal, starts, master.blocks.size, sums.magnitude(cell.sum))
+  }
+}
+
+// Whether each block of each channel has the offset that it settles, or none if it settles none.
+pub spec fn are_anchors_in(signal: Signal, master: Card, anchors: [List<Int?>]) -> Bool {
+  every channel, offsets in anchors {
+    every block, found in offsets {
+      (if found is some(offset) { settles(signal, master, block, channel, offset) })
+        and every offset: Int {
+          if settles(signal, master, block, channel, offset) { found is not none }
+        }
+    }
+  }
+}
 
 // Returns each channel's anchors, by block.
 pub fn find_anchors(master: Card, sightings: Sightings) -> List<List<Int?>> {
+  claim master.has_shape(result)
+  claim every channel, offsets in result {
+    every block, found in offsets {
+      if master.cell(block, channel).spread is :once
+          and sightings.of(master.cell(block, channel).sum) is some(:once(window)) {
+        found is some(offset) and offset == window.frame - master.blocks.start(block)
+      }
+    }
+  }
+
+  claim every signal: Signal {
+    if are_sightings_in(signal, master, sightings) { are_anchors_in(signal, master, result) }
+  }
+
   master.by_channel((block, cell) => {
     anchor(cell, master.blocks.span(block).start, sightings.of(cell.sum))
   })
@@ -27,8 +81,31 @@ fn anchor(cell: Cell, start: Int, sighting: Sighting?) -> Int? {
 // just one track. A channel that slips by itself gets its own.
 pub data Track { channels: List<Size>, offsets: List<Int?> }
 
+pub spec fn have_offset(tracks: [Track], offset: Int) -> Bool {
+  any track in tracks { track.offsets.has(offset) }
+}
+
+pub spec fn have_channel(tracks: [Track], channel: Int) -> Bool {
+  any track in tracks {
+    any member in track.channels { member == channel }
+  }
+}
+
+// Whether the block's value is known to be this, or it isn't known, and this is the nearest known
+// value before or after it.
+pub spec fn is_nearest<T: Exact + Equal>(known: [T?], block: Int, value: T) -> Bool {
+  any at in 0..known.size {
+    known[at] == some(value) and every other in 0..known.size {
+      if at < other <= block or block <= other < at { known[other] is none }
+    }
+  }
+}
+
 // Returns a track that has every channel at this offset throughout, for when none was settled.
 pub fn steady(master: Card, offset: Int) -> Track {
+  claim every channel in 0..master.channels { result.channels.get(channel) == channel }
+  claim every found in result.offsets { found == some(offset) }
+
   Track {
     channels: List.filled_by(master.channels, channel => Size(channel)),
     offsets: List.filled(master.blocks.count(), some(offset)),
@@ -44,8 +121,19 @@ pub fn group(anchors: [List<Int?>]) -> List<Track> {
     }
   }
 
+  // There are tracks if any block settled an offset, and then every channel is in one.
+  claim result.is_empty() == every offsets in anchors {
+    every offset in offsets { offset is none }
+  }
+
+  claim if not result.is_empty() {
+    every channel in 0..anchors.size { have_channel(result, channel) }
+  }
+
   var tracks = List<Track>(), unanchored = List<Size>()
   for channel, offsets in anchors {
+    invariant every c in 0..channel { unanchored.has(c) or have_channel(tracks, c) }
+
     if offsets.all(offset => offset is none) {
       unanchored.push(channel)
       continue
@@ -103,13 +191,43 @@ fn Track.anchor_in(self, found: Int?) -> Anchor {
 // Returns what each block may be expected to have: its own value if that's known, and otherwise the
 // nearest known ones before and after it.
 pub fn carry<T: Plain + Equal>(known: [T?]) -> List<List<T>> {
+  claim result.size == known.size
+  claim every block, values in result {
+    every value in values { is_nearest(known, block, value) }
+  }
+
   var expected = List.filled(known.size, List<T>()), before: T? = none, after: T? = none
+  spec var at = 0
   for block, value in known {
+    invariant expected.size == known.size
+    invariant every b, values in expected {
+      every found in values { is_nearest(known, b, found) }
+    }
+
+    invariant if before is not none {
+      0 <= at < block
+        and known[at] == before
+        and every other in at + 1..block { known[other] is none }
+    }
+
+    spec at = if value is none { at } else { block }
     before = value else before
     if before is some(nearest) { expected[block].push(nearest) }
   }
 
   for block, value in reverse known {
+    invariant expected.size == known.size
+    invariant every b, values in expected {
+      every found in values { is_nearest(known, b, found) }
+    }
+
+    invariant if after is not none {
+      block <= at < known.size
+        and known[at] == after
+        and every other in block..at { known[other] is none }
+    }
+
+    spec at = if value is none { at } else { block }
     after = value else after
     if after is some(nearest) { expected[block].push_unique(nearest) }
   }
