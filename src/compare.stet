@@ -40,6 +40,7 @@ pub data Comparison {
   is_whole: Bool,  // Every sample is there, at one offset, and only silence was added.
   alignment: Alignment?,
   blocks: List<Status>,
+  placed: ProofOnly<List<Routes>>,  // where each channel's intact blocks are
 }
 
 // Whether it's whole, with no channel moved or inverted.
@@ -69,6 +70,39 @@ spec fn is_settled_by(signal: Signal, master: Card, block: Int, offset: Int) -> 
 
 spec fn is_settled(signal: Signal, master: Card, offset: Int) -> Bool {
   any block in 0..master.blocks.count() { is_settled_by(signal, master, block, offset) }
+}
+
+// Whether the copy has every block that's placed, on its route, at this offset.
+spec fn Comparison.is_intact_at(self, signal: Signal, master: Card, offset: Int) -> Bool {
+  every channel, routes in @placed {
+    every block, found in routes {
+      if found is some(route) { master.has_block_in(signal, block, channel, route, offset) }
+    }
+  }
+}
+
+spec fn Comparison.is_intact_where_settled(self, signal: Signal, master: Card) -> Bool {
+  every channel, routes in @placed {
+    every block, found in routes {
+      if found is some(route) {
+        any offset: Int {
+          is_settled(signal, master, offset)
+            and master.has_block_in(signal, block, channel, route, offset)
+        }
+      }
+    }
+  }
+}
+
+// Whether the unmatched channels of each block are the ones that have no route of their own there.
+spec fn Comparison.lists_what_is_lost(self, master: Card) -> Bool {
+  placing.are_apart(master, @placed)
+    and @blocks.size == master.blocks.count()
+    and every block, status in @blocks {
+      every channel in 0..master.channels {
+        status.has_lost(channel) == (@placed[channel][block] is none)
+      }
+    }
 }
 
 pub fn compare(master: Card, audio: Recording) -> Comparison {
@@ -134,6 +168,19 @@ pub fn compare(master: Card, audio: Recording) -> Comparison {
     }
   }
 
+  // Damage isn't hidden. What isn't unmatched is intact on a channel of its own, at an offset that
+  // a block settled or, failing that, at one offset for the whole piece.
+  claim if succeeds { result.lists_what_is_lost(master) }
+  claim every signal: Signal {
+    if succeeds and audio.holds(signal) {
+      if result.alignment is not none and not result.is_whole {
+        result.is_intact_where_settled(signal, master)
+      } else {
+        any offset: Int { result.is_intact_at(signal, master, offset) }
+      }
+    }
+  }
+
   sound = audio.sound()
   if whole.find(master, audio, sound) is some(found) {
     return of_whole(master, audio, sound, found)
@@ -165,7 +212,7 @@ pub fn compare(master: Card, audio: Recording) -> Comparison {
   )
 
   alignment = align(master, audio, sound, all_tracks, placed, blocks)
-  Comparison { is_whole: false, alignment, blocks }
+  Comparison { is_whole: false, alignment, blocks, placed: proof_only(placed) }
 }
 
 // The copy has nothing that the master lacks, so a block repeats in it only if the card says so.
@@ -186,7 +233,8 @@ fn of_whole(master: Card, audio: Recording, sound: Span?, found: Whole) -> Compa
     },
   )
 
-  Comparison { is_whole: true, alignment, blocks }
+  spec placed = found.routes.map(route => range_list(0, blocks.size).map(_ => some(route)))
+  Comparison { is_whole: true, alignment, blocks, placed: proof_only(placed) }
 }
 
 // With no settled offset, the blocks still have to be intact together, at one offset, or a loop
@@ -199,14 +247,70 @@ fn unaligned(
   sightings: Sightings,
   anchors: [List<Int?>],
 ) -> Comparison {
-  trials = trial_offsets(master.sound, sound).map(offset => {
-    placing.place(master, audio, sightings, anchors, [tracks.steady(master, offset)])
-  })
+  proved require tracks.are_anchors_of(master, sightings, anchors)
+  proved require every offsets in anchors {
+    every offset in offsets { offset is none }
+  }
 
-  placed = trials.min_by(trial => trial.sum(routes => routes.count(route => route is none)))
-    else panic("there's a trial")
+  claim if succeeds { result.is_unsettled(master) }
+  claim every signal: Signal {
+    if succeeds and audio.holds(signal) and tracks.are_sightings_in(signal, master, sightings) {
+      any offset: Int { result.is_intact_at(signal, master, offset) }
+    }
+  }
+
+  offsets = trial_offsets(master.sound, sound)
+  var best = tried_at(master, audio, sightings, anchors, offsets[0])
+  spec var best_offset = offsets[0]
+  for offset in offsets[1..] {
+    invariant best.is_unsettled(master)
+    invariant every signal: Signal {
+      if audio.holds(signal) and tracks.are_sightings_in(signal, master, sightings) {
+        best.is_intact_at(signal, master, best_offset)
+      }
+    }
+
+    trial = tried_at(master, audio, sightings, anchors, offset)
+    if trial.damage() < best.damage() {
+      best = trial
+      spec best_offset = offset
+    }
+  }
+
+  best
+}
+
+spec fn Comparison.is_unsettled(self, master: Card) -> Bool {
+  not @is_whole and @alignment is none and not @blocks.has(:matched) and @lists_what_is_lost(master)
+}
+
+fn tried_at(
+  master: Card,
+  audio: Recording,
+  sightings: Sightings,
+  anchors: [List<Int?>],
+  offset: Int,
+) -> Comparison {
+  proved require tracks.are_anchors_of(master, sightings, anchors)
+  proved require every offsets in anchors {
+    every found in offsets { found is none }
+  }
+
+  claim if succeeds { result.is_unsettled(master) }
+  claim every signal: Signal {
+    if succeeds and audio.holds(signal) and tracks.are_sightings_in(signal, master, sightings) {
+      result.is_intact_at(signal, master, offset)
+    }
+  }
+
+  placed = placing.place(master, audio, sightings, anchors, [tracks.steady(master, offset)])
   blocks = statuses(master, (block, channel) => placed[channel][block] is not none, (_, _) => false)
-  Comparison { is_whole: false, alignment: none, blocks }
+  Comparison { is_whole: false, alignment: none, blocks, placed: proof_only(placed) }
+}
+
+// Counts each block once for each channel that it has lost.
+fn Comparison.damage(self) -> Int {
+  @blocks.sum(block => if block is :unmatched(lost) { lost.size } else { 0 })
 }
 
 // Lines up the files' starts, their first sounds and their last sounds. The last is left out if it

@@ -5,6 +5,7 @@ import ./card { Card, Cell }
 import ./recording { Recording }
 import ./routing { Patch, Route }
 import ./search { Sighting, Sightings }
+import ./signal { Signal }
 import ./sums { Residue }
 import ./tracks { Track }
 
@@ -24,6 +25,31 @@ data Evidence {
   track_of: List<Size>,
 }
 
+// Whether no channel of the copy stands in for two of the master, in any block.
+pub spec fn are_apart(master: Card, placed: [Routes]) -> Bool {
+  master.has_shape(placed) and every block in 0..master.blocks.count() {
+    every c in 0..master.channels {
+      every d in 0..c { not routing.collide(placed[c][block], placed[d][block]) }
+    }
+  }
+}
+
+// Whether the block settled this offset itself, or its channel's track has it nearest to the block.
+pub spec fn belongs_at(
+  anchors: [List<Int?>],
+  all_tracks: [Track],
+  block: Int,
+  channel: Int,
+  offset: Int,
+) -> Bool {
+  (anchors.get(channel) is some(settled)
+      and settled.get(block) is some(some(own))
+      and own == offset)
+    or any track in all_tracks {
+      track.has(channel) and tracks.is_nearest(track.offsets, block, offset)
+    }
+}
+
 // Returns the routes of each master channel. `anchors` is what the tracks were made from.
 pub fn place(
   master: Card,
@@ -32,16 +58,34 @@ pub fn place(
   anchors: [List<Int?>],
   all_tracks: [Track],
 ) -> List<Routes> {
-  claim if succeeds {
-    result.size == master.channels
-      and every routes in result { routes.size == master.blocks.count() }
+  proved require every channel in 0..master.channels { tracks.have_channel(all_tracks, channel) }
+  proved require tracks.are_anchors_of(master, sightings, anchors)
+  claim if succeeds { are_apart(master, result) }
+
+  // A block is only placed on a route that has its sum, at an offset where it belongs.
+  claim every signal: Signal {
+    if succeeds and audio.holds(signal) and tracks.are_sightings_in(signal, master, sightings) {
+      every channel, routes in result {
+        every block, found in routes {
+          if found is some(route) {
+            any offset: Int {
+              belongs_at(anchors, all_tracks, block, channel, offset)
+                and master.has_block_in(signal, block, channel, route, offset)
+            }
+          }
+        }
+      }
+    }
   }
 
-  // In no block does one channel of the copy stand in for two of the master.
+  // One that occurs just once is always placed, unless another has that channel of the copy.
   claim if succeeds {
-    every block in 0..master.blocks.count() {
-      every c in 0..master.channels {
-        every d in 0..c { not routing.collide(result[c][block], result[d][block]) }
+    every channel, routes in result {
+      every block, found in routes {
+        cell = master.cell(block, channel)
+        if cell.spread is :once and sightings.of(cell.sum) is some(:once(window)) {
+          found is not none or any others in result { others[block]?.channel == window.channel }
+        }
       }
     }
   }
@@ -49,11 +93,7 @@ pub fn place(
   certain = master.by_channel((_, cell) => certain_route(cell, sightings.of(cell.sum)))
   is_seen = master.by_channel((_, cell) => sightings.of(cell.sum) is not none)
   readings = all_tracks.map(track => read_track(master, audio, track, certain, is_seen))
-  var track_of = List.filled(master.channels, Size(0))
-  for index, track in all_tracks {
-    for channel in track.channels { track_of[channel] = index }
-  }
-
+  track_of = tracks.index_by_channel(all_tracks, master.channels)
   evidence = Evidence {
     master,
     copy_channels: audio.channels(),
@@ -62,6 +102,33 @@ pub fn place(
     is_seen,
     readings,
     track_of,
+  }
+
+  prove every signal: Signal {
+    if audio.holds(signal) {
+      every at, track in all_tracks {
+        are_readings_in(signal, master, track, evidence.readings[at])
+      }
+    }
+  }
+
+  prove every signal: Signal {
+    every channel in 0..master.channels {
+      every block in 0..master.blocks.count() {
+        every route: Route {
+          if audio.holds(signal)
+              and tracks.are_sightings_in(signal, master, sightings)
+              and evidence.supports(block, channel, route) {
+            any offset: Int {
+              belongs_at(anchors, all_tracks, block, channel, offset)
+                and master.has_block_in(signal, block, channel, route, offset)
+            }
+          }
+        }
+      }
+    }
+  } by {
+    support_is_true(signal, evidence, sightings, all_tracks, block, channel, route)
   }
 
   expected = evidence.expected_routes()
@@ -77,6 +144,24 @@ fn certain_route(cell: Cell, sighting: Sighting?) -> Route? {
   }
 }
 
+// Whether each row has the copy's sums at one of the offsets that the track has nearest to its
+// block.
+spec fn are_readings_in(signal: Signal, master: Card, track: Track, readings: [Reading]) -> Bool {
+  every block, reading in readings {
+    every row in reading.rows {
+      any offset: Int {
+        tracks.is_nearest(track.offsets, block, offset)
+          and is_row_at(signal, master, master.blocks.start(block) + offset, row)
+      }
+    }
+  }
+}
+
+spec fn is_row_at(signal: Signal, master: Card, start: Int, row: [Residue]) -> Bool {
+  0 <= start <= signal.layout.frames - master.blocks.size
+    and signal.has_sums(start, master.blocks.size, row)
+}
+
 // Sums the copy wherever the search left one of the track's channels in doubt.
 fn read_track(
   master: Card,
@@ -85,27 +170,98 @@ fn read_track(
   certain: [Routes],
   is_seen: [List<Bool>],
 ) -> List<Reading> {
+  claim every signal: Signal {
+    if succeeds and audio.holds(signal) { are_readings_in(signal, master, track, result) }
+  }
+
   var blocks = List<Size>(), starts = List<Int>()
+  spec var tried = List<Int>()
   for block, offsets in tracks.carry(track.offsets) {
+    invariant are_windows(master, audio.frames(), track, blocks, starts, tried)
+
     if not track.channels.any(c => is_seen[c][block] and certain[c][block] is none) { continue }
     for offset in offsets {
+      invariant are_windows(master, audio.frames(), track, blocks, starts, tried)
+
       window = master.blocks.span(block).shifted(offset)
       if window.start >= 0 and window.end <= audio.frames() {
         blocks.push(block)
         starts.push(window.start)
+        spec tried = tried + [offset]
       }
     }
   }
 
   var readings = List.filled(master.blocks.count(), Reading {})
   for at, row in take audio.window_sums(starts, master.blocks.size) {
+    invariant every signal: Signal {
+      if audio.holds(signal) { are_readings_in(signal, master, track, readings) }
+    }
+
     readings[blocks[at]].rows.push(row)
   }
 
   readings
 }
 
+spec fn are_windows(
+  master: Card,
+  frames: Int,
+  track: Track,
+  blocks: [Size],
+  starts: [Int],
+  offsets: [Int],
+) -> Bool {
+  blocks.size == starts.size and blocks.size == offsets.size and every at, block in blocks {
+    tracks.is_nearest(track.offsets, block, offsets[at])
+      and starts[at] == master.blocks.start(block) + offsets[at]
+      and 0 <= starts[at] <= frames - master.blocks.size
+  }
+}
+
+// Whether the search or a reading shows the block on this route.
+spec fn Evidence.supports(self, block: Int, channel: Int, route: Route) -> Bool {
+  @certain.get(channel)?.get(block) == some(some(route)) or @was_read(block, channel, route)
+}
+
+spec fn Evidence.was_read(self, block: Int, channel: Int, route: Route) -> Bool {
+  @master.cells.get(block * @master.channels + channel) is some(cell)
+    and @track_of.get(channel) is some(track)
+    and @readings.get(track)?.get(block) is some(reading)
+    and any row in reading.rows {
+      row.get(route.channel) is some(heard) and route.turns(cell.sum, heard)
+    }
+}
+
+proof fn support_is_true(
+  signal: Signal,
+  evidence: Evidence,
+  sightings: Sightings,
+  all_tracks: [Track],
+  block: Int,
+  channel: Int,
+  route: Route,
+) {
+  require 0 <= channel < evidence.master.channels, 0 <= block < evidence.master.blocks.count()
+  require tracks.are_sightings_in(signal, evidence.master, sightings)
+  require tracks.are_anchors_of(evidence.master, sightings, evidence.anchors)
+  require evidence.master.has_shape(evidence.certain), evidence.readings.size == all_tracks.size
+  require evidence.master.cells.get(block * evidence.master.channels + channel) is some(cell)
+    and evidence.certain[channel][block] == certain_route(cell, sightings.of(cell.sum))
+  require evidence.track_of.get(channel) is some(at)
+    and at < all_tracks.size
+    and all_tracks[at].has(channel)
+    and are_readings_in(signal, evidence.master, all_tracks[at], evidence.readings[at])
+  require evidence.supports(block, channel, route)
+  claim any offset: Int {
+    belongs_at(evidence.anchors, all_tracks, block, channel, offset)
+      and evidence.master.has_block_in(signal, block, channel, route, offset)
+  }
+}
+
 fn Evidence.fits(self, block: Size, channel: Size, route: Route) -> Bool {
+  claim if result { @was_read(block, channel, route) }
+
   sum = @master.cell(block, channel).sum
   @readings[@track_of[channel]][block].rows.any(row => route.carries(sum, row))
 }
@@ -178,23 +334,48 @@ fn Evidence.best_bid(self, channel: Size, is_taken: [Bool]) -> Bid? {
   best
 }
 
+// Whether the channels of the copy are taken on which the first few of the master's are certain.
+spec fn Evidence.has_taken(self, block: Int, count: Int, is_taken: [Bool]) -> Bool {
+  every channel in 0..count {
+    if @certain.get(channel)?.get(block) is some(some(route)) {
+      is_taken.get(route.channel) == true
+    }
+  }
+}
+
 // Returns a route for each master channel that's intact in this block.
 fn Evidence.place_block(self, block: Size, expected: [List<List<Route>>]) -> List<Route?> {
   claim result.size == @master.channels and routing.are_apart(result)
+  claim every channel, found in result {
+    if found is some(route) { @supports(block, channel, route) }
+  }
+
+  claim every routes in @certain {
+    if routes.get(block) is some(some(route)) {
+      any found in result { found?.channel == route.channel }
+    }
+  }
 
   var patch = Patch.new(@master.channels, @copy_channels)
 
   // Two blocks may be certain on one channel, at different offsets. The one that belongs there
   // wins.
-  for has_moved in [false, true] {
-    for channel, routes in @certain {
-      if routes[block] is some(route) and (route.channel != channel) == has_moved {
-        patch.connect(channel, route)
-      }
+  for channel, routes in @certain {
+    if routes[block] is some(route) and route.channel == channel { patch.connect(channel, route) }
+  }
+
+  for channel, routes in @certain {
+    invariant @has_taken(block, channel, patch.is_taken)
+    invariant every c in channel..@certain.size {
+      patch.routes.get(c) is not some(some(_)) or @certain[c].get(block) == some(patch.routes[c])
     }
+
+    if routes[block] is some(route) { patch.connect(channel, route) }
   }
 
   for channel in 0..@master.channels {
+    invariant @has_taken(block, @certain.size, patch.is_taken)
+
     if patch.routes[channel] is not none { continue }
     found = expected[channel][block].first_where(usual => {
       not patch.is_taken[usual.channel] and @fits(block, channel, usual)
@@ -205,6 +386,8 @@ fn Evidence.place_block(self, block: Size, expected: [List<List<Route>>]) -> Lis
 
   // A block may turn up on any channel if it's distinctive, or another has moved into its place.
   for channel in 0..@master.channels {
+    invariant @has_taken(block, @certain.size, patch.is_taken)
+
     if patch.routes[channel] is not none { continue }
     is_displaced = expected[channel][block].first() is some(usual) and patch.is_taken[usual.channel]
     if @anchors[channel][block] is none and not is_displaced { continue }

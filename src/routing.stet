@@ -48,14 +48,19 @@ pub type Patch { pub readonly routes: List<Route?>, pub readonly is_taken: List<
   claim every found in @routes {
     if found is some(route) { @is_taken.get(route.channel) == true }
   }
+  claim every channel, taken in @is_taken {
+    if taken {
+      any found in @routes { found?.channel == channel }
+    }
+  }
 
 pub fn Patch.new(channels: Size, copy_channels: Size) -> Patch {
   Patch { routes: List.filled(channels, none), is_taken: List.filled(copy_channels, false) }
 }
 
-// Does nothing if the route's channel is taken.
+// Does nothing if either channel is connected already.
 pub fn Patch.connect(edit self, channel: Size, route: Route) {
-  if @is_taken[route.channel] { return }
+  if @routes[channel] is not none or @is_taken[route.channel] { return }
   @is_taken[route.channel] = true
   @routes[channel] = route
 }

@@ -43,18 +43,22 @@ pub spec fn are_anchors_in(signal: Signal, master: Card, anchors: [List<Int?>]) 
   }
 }
 
-// Returns each channel's anchors, by block.
-pub fn find_anchors(master: Card, sightings: Sightings) -> List<List<Int?>> {
-  claim master.has_shape(result)
-  claim every channel, offsets in result {
+// Whether each block that occurs just once, in both the master and the copy, has its offset.
+pub spec fn are_anchors_of(master: Card, sightings: Sightings, anchors: [List<Int?>]) -> Bool {
+  master.has_shape(anchors) and every channel, offsets in anchors {
     every block, found in offsets {
-      if master.cell(block, channel).spread is :once
-          and sightings.of(master.cell(block, channel).sum) is some(:once(window)) {
+      if master.cells.get(block * master.channels + channel) is some(cell)
+          and cell.spread is :once
+          and sightings.of(cell.sum) is some(:once(window)) {
         found is some(offset) and offset == window.frame - master.blocks.start(block)
       }
     }
   }
+}
 
+// Returns each channel's anchors, by block.
+pub fn find_anchors(master: Card, sightings: Sightings) -> List<List<Int?>> {
+  claim are_anchors_of(master, sightings, result)
   claim every signal: Signal {
     if are_sightings_in(signal, master, sightings) { are_anchors_in(signal, master, result) }
   }
@@ -85,10 +89,39 @@ pub spec fn have_offset(tracks: [Track], offset: Int) -> Bool {
   any track in tracks { track.offsets.has(offset) }
 }
 
+pub spec fn Track.has(self, channel: Int) -> Bool {
+  any member in @channels { member == channel }
+}
+
 pub spec fn have_channel(tracks: [Track], channel: Int) -> Bool {
-  any track in tracks {
-    any member in track.channels { member == channel }
+  any track in tracks { track.has(channel) }
+}
+
+// Returns the position of each channel's track.
+pub fn index_by_channel(tracks: [Track], channels: Size) -> List<Size> {
+  claim result.size == channels
+  claim every channel, at in result {
+    if have_channel(tracks, channel) { at < tracks.size and tracks[at].has(channel) }
   }
+
+  var track_of = List.filled(channels, Size(0))
+  for index, track in tracks {
+    invariant every channel, at in track_of {
+      if have_channel(tracks[..index], channel) { at < tracks.size and tracks[at].has(channel) }
+    }
+
+    for done, member in track.channels {
+      invariant every channel, at in track_of {
+        if have_channel(tracks[..index], channel) or track.channels[..done].has(Size(channel)) {
+          at < tracks.size and tracks[at].has(channel)
+        }
+      }
+
+      track_of[member] = index
+    }
+  }
+
+  track_of
 }
 
 // Whether the block's value is known to be this, or it isn't known, and this is the nearest known
