@@ -7,7 +7,7 @@ import ./recording { Recording, Span }
 import ./routing { Route, straight }
 import ./search
 import ./signal { Signal }
-import ./sums { Residue }
+import ./sums { Residue, sample_at }
 
 pub type Frames = Int where 1 <= it <= 1 << 56
 

@@ -32,6 +32,44 @@ pub proof fn added_silence_is_exact(
   }
 }
 
+// A copy with one sample changed is never exact. That doesn't depend on chance.
+pub proof fn one_changed_sample_is_noticed(
+  made: Card,
+  master: Signal,
+  transfer: Signal,
+  frame: Size,
+  channel: Size,
+  offset: Int,
+) {
+  require made.describes(master), transfer.layout.frames == master.layout.frames
+  require frame < master.layout.frames, channel < master.channels()
+  require every at in 0..master.samples().size {
+    (sample_at(transfer.samples(), at) != master.samples()[at])
+      == (at == frame * master.channels() + channel)
+  }
+
+  claim not made.is_exactly_in(transfer, offset)
+
+  if transfer.channels() == made.channels {
+    every_frame_is_in_a_block(made.blocks, frame)
+    block = frame / made.blocks.size
+    start = made.blocks.start(block)
+    prove made.has_block_in(master, block, channel, straight(channel), 0)
+    prove transfer.samples().size == master.samples().size
+    prove start * made.channels + channel + (frame - start) * made.channels
+      == frame * master.channels() + channel
+    sums.one_change_shows(
+      transfer.samples(),
+      master.samples(),
+      made.channels,
+      start * made.channels + channel,
+      made.blocks.size,
+      frame - start,
+    )
+    prove not made.has_block_in(transfer, block, channel, straight(channel), 0)
+  }
+}
+
 proof fn silence_is_at_both_ends(master: Signal, frames: Size) {
   claim master.sum(-frames, 0, frames) == 0 and master.sum(master.layout.frames, 0, frames) == 0
 

@@ -182,3 +182,40 @@ pub proof fn silence_sums_to_zero(samples: [Residue], channels: Int, first: Int,
 
   if frames > 0 { silence_sums_to_zero(samples, channels, first, frames - 1) }
 }
+
+// Multiplying by the base loses nothing, since this undoes it.
+const inverse_base = 0x07ab_1503_c5e0_85ee
+
+proof fn a_step_can_be_undone(sum: Residue, sample: Residue) {
+  claim ((sum * base + sample) % modulus + modulus - sample) * inverse_base % modulus == sum
+
+  reducing_first(sum * base + sample, inverse_base, (modulus - sample) * inverse_base)
+  reducing_first(base * inverse_base, sum, modulus * inverse_base)
+}
+
+// Two windows that differ in just one sample never have the same sum.
+pub proof fn one_change_shows(
+  a: [Residue],
+  b: [Residue],
+  channels: Int,
+  first: Int,
+  frames: Int,
+  changed: Int,
+) {
+  require channels > 0, frames >= 0, changed >= 0
+  require every at in first..first + frames * channels {
+    (sample_at(a, at) != sample_at(b, at)) == (at == first + changed * channels)
+  }
+
+  claim (window_sum(a, channels, first, frames) != window_sum(b, channels, first, frames))
+    == (changed < frames)
+
+  if frames > 0 {
+    one_change_shows(a, b, channels, first, frames - 1, changed)
+    last = first + (frames - 1) * channels
+    reducing_first(weighted(window(a, channels, first, frames - 1)), base, sample_at(a, last))
+    reducing_first(weighted(window(b, channels, first, frames - 1)), base, sample_at(b, last))
+    a_step_can_be_undone(window_sum(a, channels, first, frames - 1), sample_at(a, last))
+    a_step_can_be_undone(window_sum(b, channels, first, frames - 1), sample_at(b, last))
+  }
+}
