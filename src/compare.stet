@@ -263,13 +263,6 @@ fn unaligned(
   var best = tried_at(master, audio, sightings, anchors, offsets[0])
   spec var best_offset = offsets[0]
   for offset in offsets[1..] {
-    invariant best.is_unsettled(master)
-    invariant every signal: Signal {
-      if audio.holds(signal) and tracks.are_sightings_in(signal, master, sightings) {
-        best.is_intact_at(signal, master, best_offset)
-      }
-    }
-
     trial = tried_at(master, audio, sightings, anchors, offset)
     if trial.damage() < best.damage() {
       best = trial

@@ -194,10 +194,6 @@ fn read_track(
 
   var readings = List.filled(master.blocks.count(), Reading {})
   for at, row in take audio.window_sums(starts, master.blocks.size) {
-    invariant every signal: Signal {
-      if audio.holds(signal) { are_readings_in(signal, master, track, readings) }
-    }
-
     readings[blocks[at]].rows.push(row)
   }
 
@@ -334,15 +330,6 @@ fn Evidence.best_bid(self, channel: Size, is_taken: [Bool]) -> Bid? {
   best
 }
 
-// Whether the channels of the copy are taken on which the first few of the master's are certain.
-spec fn Evidence.has_taken(self, block: Int, count: Int, is_taken: [Bool]) -> Bool {
-  every channel in 0..count {
-    if @certain.get(channel)?.get(block) is some(some(route)) {
-      is_taken.get(route.channel) == true
-    }
-  }
-}
-
 // Returns a route for each master channel that's intact in this block.
 fn Evidence.place_block(self, block: Size, expected: [List<List<Route>>]) -> List<Route?> {
   claim result.size == @master.channels and routing.are_apart(result)
@@ -365,7 +352,6 @@ fn Evidence.place_block(self, block: Size, expected: [List<List<Route>>]) -> Lis
   }
 
   for channel, routes in @certain {
-    invariant @has_taken(block, channel, patch.is_taken)
     invariant every c in channel..@certain.size {
       patch.routes.get(c) is not some(some(_)) or @certain[c].get(block) == some(patch.routes[c])
     }
@@ -374,8 +360,6 @@ fn Evidence.place_block(self, block: Size, expected: [List<List<Route>>]) -> Lis
   }
 
   for channel in 0..@master.channels {
-    invariant @has_taken(block, @certain.size, patch.is_taken)
-
     if patch.routes[channel] is not none { continue }
     found = expected[channel][block].first_where(usual => {
       not patch.is_taken[usual.channel] and @fits(block, channel, usual)
@@ -386,8 +370,6 @@ fn Evidence.place_block(self, block: Size, expected: [List<List<Route>>]) -> Lis
 
   // A block may turn up on any channel if it's distinctive, or another has moved into its place.
   for channel in 0..@master.channels {
-    invariant @has_taken(block, @certain.size, patch.is_taken)
-
     if patch.routes[channel] is not none { continue }
     is_displaced = expected[channel][block].first() is some(usual) and patch.is_taken[usual.channel]
     if @anchors[channel][block] is none and not is_displaced { continue }

@@ -135,15 +135,6 @@ pub fn Recording.read(self, span: Span, edit buffer: Buffer) {
         (i - first) * format.encoding.size,
       )
       prove 0 <= span.start * format.channels + i < @frames() * format.channels
-      prove at + (i - first) * format.encoding.size
-        == @layout.start + (span.start * format.channels + i) * format.encoding.size
-    }
-  }
-
-  prove every i in 0..buffer.samples.size {
-    if not (first <= i < last) {
-      buffer.samples[i] == 0
-        and not (0 <= span.start * format.channels + i < @frames() * format.channels)
     }
   }
 }
@@ -220,7 +211,6 @@ pub fn Recording.window_sums(self, starts: [Int], window_frames: Size) -> List<L
   all = Span { start: 0, end: starts.size }
   jobs = all.divided(windows_per_job)
   parts = cores.map(jobs, job => @job_sums(starts[job.start..job.end], window_frames))
-  prove parts.size == jobs.size
   prove every j, job in jobs {
     parts[j].size == job.size() and every row in parts[j] { row.size == @channels() }
   }
@@ -236,7 +226,6 @@ pub fn Recording.window_sums(self, starts: [Int], window_frames: Size) -> List<L
   var rows = List<List<Residue>>()
   for done, part in take parts {
     invariant rows.size == all.reached(jobs, done)
-    invariant every row in rows { row.size == @channels() }
     invariant every signal: Signal {
       if @holds(signal) {
         every i, row in rows { signal.has_sums(starts[i], window_frames, row) }

@@ -51,8 +51,6 @@ pub proof fn values_agree(
     part[..size] == file[from..from + size]
   require 0 <= at, at + encoding.size <= size
   claim value_at(encoding, part, at) == value_at(encoding, file, from + at)
-
-  prove part[at..at + encoding.size] == file[from + at..from + at + encoding.size]
 }
 
 inline fn from_integer(sample: i32) -> Residue {

@@ -208,9 +208,6 @@ simd fn Wanted.sift(self, rolled: [Residue], edit passed: [Size]) -> Size {
   var count = 0
   for at, sum in rolled {
     invariant 0 <= count <= at
-    invariant every i in 0..at {
-      if @magnitudes.has(sums.magnitude(rolled[i])) { passed[..count].has(i) }
-    }
 
     magnitude = sums.magnitude(sum)
     bits = filter_bits(magnitude)

@@ -103,7 +103,6 @@ fn weight(exponent: Size) -> Residue {
 
     proof weights_multiply(done, step)
     proof weights_multiply(step, step)
-    prove step * rest == step * (rest % 2) + 2 * step * (rest / 2)
     spec done += if rest % 2 == 1 { step } else { 0 }
     spec step += step
     if rest % 2 == 1 { product = reduce(i128(product) * square) }
@@ -166,7 +165,6 @@ pub fn roll_frames(
   var channel: Size = 0
   for at, edit sum in rolled {
     invariant channel == at % sums.size
-    invariant is_rolled(before, leaving, entering, factor, rolled[..at])
     invariant every c in 0..sums.size {
       sums[c] == (before + rolled)[at + c - channel + if c < channel { sums.size } else { 0 }]
     }
@@ -191,9 +189,6 @@ pub fn add_frames(edit sums: [Residue], samples: [Residue]) {
   var at = 0
   while at + batch_size <= samples.size {
     invariant frames >= 0 and at == frames * channels and at <= samples.size
-    invariant every c in 0..channels {
-      sums[c] == lengthened(before[c], window(samples, channels, c, frames))
-    }
 
     for channel, edit sum in sums {
       invariant every c in 0..channels {
@@ -213,11 +208,7 @@ pub fn add_frames(edit sums: [Residue], samples: [Residue]) {
 
   while at < samples.size {
     invariant frames >= 0 and at == frames * channels and at <= samples.size
-    invariant every c in 0..channels {
-      sums[c] == lengthened(before[c], window(samples, channels, c, frames))
-    }
 
-    prove at + channels <= samples.size
     for channel, edit sum in sums {
       invariant every c in 0..channels {
         sums[c] == lengthened(
@@ -245,7 +236,6 @@ inline fn add_batch(sum: Residue, samples: [Residue], channels: Size, first: Siz
   for i in 0..batch_frames {
     spec done = window(samples, channels, first, i)
 
-    invariant total >= 0
     invariant total % modulus
       == (sum * power(batch_frames) + weighted(done) * power(batch_frames - i)) % modulus
 

@@ -106,10 +106,6 @@ pub fn index_by_channel(tracks: [Track], channels: Size) -> List<Size> {
 
   var track_of = List.filled(channels, Size(0))
   for index, track in tracks {
-    invariant every channel, at in track_of {
-      if have_channel(tracks[..index], channel) { at < tracks.size and tracks[at].has(channel) }
-    }
-
     for done, member in track.channels {
       invariant every channel, at in track_of {
         if have_channel(tracks[..index], channel) or track.channels[..done].has(Size(channel)) {
@@ -232,11 +228,6 @@ pub fn carry<T: Plain + Equal>(known: [T?]) -> List<List<T>> {
   var expected = List.filled(known.size, List<T>()), before: T? = none, after: T? = none
   spec var at = 0
   for block, value in known {
-    invariant expected.size == known.size
-    invariant every b, values in expected {
-      every found in values { is_nearest(known, b, found) }
-    }
-
     invariant if before is not none {
       0 <= at < block
         and known[at] == before
@@ -249,11 +240,6 @@ pub fn carry<T: Plain + Equal>(known: [T?]) -> List<List<T>> {
   }
 
   for block, value in reverse known {
-    invariant expected.size == known.size
-    invariant every b, values in expected {
-      every found in values { is_nearest(known, b, found) }
-    }
-
     invariant if after is not none {
       block <= at < known.size
         and known[at] == after

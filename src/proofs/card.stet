@@ -66,7 +66,6 @@ pub proof fn one_changed_sample_is_noticed(
       made.blocks.size,
       frame - start,
     )
-    prove not made.has_block_in(transfer, block, channel, straight(channel), 0)
   }
 }
 
@@ -74,6 +73,8 @@ proof fn silence_is_at_both_ends(master: Signal, frames: Size) {
   claim master.sum(-frames, 0, frames) == 0 and master.sum(master.layout.frames, 0, frames) == 0
 
   channels = master.channels()
+
+  // One window lies wholly before the master, and the other wholly after it.
   sums.silence_sums_to_zero(master.samples(), channels, -frames * channels, frames)
   sums.silence_sums_to_zero(master.samples(), channels, master.layout.frames * channels, frames)
 }

@@ -4,8 +4,6 @@ part of sums
 proof fn reducing_first(a: Int, b: Int, c: Int) {
   require a >= 0, b >= 0, c >= 0
   claim (a % modulus * b + c) % modulus == (a * b + c) % modulus
-
-  prove a * b + c == a / modulus * b * modulus + (a % modulus * b + c)
 }
 
 proof fn powers_add(m: Int, n: Int) {
@@ -18,19 +16,12 @@ proof fn powers_add(m: Int, n: Int) {
 proof fn weights_multiply(m: Int, n: Int) {
   require m >= 0, n >= 0
   claim power(m) % modulus * (power(n) % modulus) % modulus == power(m + n) % modulus
-
-  powers_add(m, n)
-  reducing_first(power(m), power(n) % modulus, 0)
-  reducing_first(power(n), power(m), 0)
 }
 
 proof fn weighted_joins(a: [Residue], b: [Residue]) {
   claim weighted(a + b) == weighted(a) * power(b.size) + weighted(b)
 
-  if b.size > 0 {
-    weighted_joins(a, b[..b.size - 1])
-    prove (a + b)[..a.size + b.size - 1] == a + b[..b.size - 1]
-  }
+  if b.size > 0 { weighted_joins(a, b[..b.size - 1]) }
 }
 
 proof fn window_splits(samples: [Residue], channels: Int, first: Int, m: Int, n: Int) {
@@ -61,7 +52,6 @@ pub proof fn windows_join(
   window_splits(samples, channels, first, m, n)
   weighted_joins(a, b)
   powers_add(m, n)
-  reducing_first(sum * power(m) + weighted(a), power(n), weighted(b))
 }
 
 proof fn one_sample(sum: Residue, samples: [Residue], channels: Int, first: Int) {
@@ -75,13 +65,9 @@ proof fn batch_step(total: Int, start: Int, done: [Residue], sample: Residue, i:
   claim (total + sample * batch_weights[i]) % modulus
     == (start + weighted(done + [sample]) * power(batch_frames - i - 1)) % modulus
 
-  prove batch_weights[i] == power(batch_frames - 1 - i) % modulus by { cases i }
+  prove batch_weights[i] == power(batch_frames - 1 - i) % modulus
 
-  reducing_first(power(batch_frames - 1 - i), sample, total)
   prove weighted(done + [sample]) == weighted(done) * base + sample
-  prove power(batch_frames - i) == base * power(batch_frames - i - 1)
-  prove weighted(done + [sample]) * power(batch_frames - i - 1)
-    == weighted(done) * power(batch_frames - i) + sample * power(batch_frames - i - 1)
 }
 
 // This is why rolling works, for a window of any size.
@@ -108,12 +94,11 @@ proof fn one_roll(samples: [Residue], channels: Int, first: Int, frames: Int, fa
     (window(samples, channels, first, frames), window(samples, channels, first + channels, frames))
   (leaving, entering) = (sample_at(samples, first), sample_at(samples, first + frames * channels))
   window_splits(samples, channels, first, 1, frames)
-  prove both == [leaving] + after
-  prove both == before + [entering]
+
+  // The two windows differ only in the sample that leaves and the one that enters.
+  prove both == [leaving] + after and both == before + [entering]
   the_next_sum_follows(both)
   prove weighted(after) == weighted(before) * base - leaving * power(frames) + entering
-  reducing_first(weighted(before), base, leaving * factor + entering)
-  reducing_first(factor + power(frames), leaving, weighted(after))
 }
 
 // If `roll_frames` starts with the sums of the windows at `first`, and is given the samples that
@@ -188,9 +173,6 @@ const inverse_base = 0x07ab_1503_c5e0_85ee
 
 proof fn a_step_can_be_undone(sum: Residue, sample: Residue) {
   claim ((sum * base + sample) % modulus + modulus - sample) * inverse_base % modulus == sum
-
-  reducing_first(sum * base + sample, inverse_base, (modulus - sample) * inverse_base)
-  reducing_first(base * inverse_base, sum, modulus * inverse_base)
 }
 
 // Two windows that differ in just one sample never have the same sum.
