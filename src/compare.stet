@@ -10,7 +10,7 @@ import ./whole { Whole }
 
 pub type Status =
   | matched    // Every channel is in its place, and at least one of them fits nowhere else.
-  | ambiguous  // Every channel was found, but none of them says where the block is.
+  | ambiguous  // Every channel is intact where it was tried, but none says where the block is.
   | unmatched(channels: List<Size>)
 
 pub spec fn Status.has_lost(self, channel: Int) -> Bool {

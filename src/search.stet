@@ -1,5 +1,7 @@
 // Rolls a window over every offset of every channel, and notes where the wanted sums turn up. Each
 // sample takes a fixed amount of work, however often it matches.
+part proofs/search
+
 import cores
 import ./layout { Channels }
 import ./recording { Buffer, Recording, Span }
@@ -166,12 +168,6 @@ fn Sightings.add_all(edit self, part: Sightings) {
 type Wanted { magnitudes: Set<Residue>, filter: List<u64> } where filter.size.is_power_of_two()
   // The filter never turns a wanted sum away.
   claim every magnitude in @magnitudes { gets_through(@filter, magnitude) }
-
-spec fn gets_through(filter: [u64], magnitude: Residue) -> Bool {
-  filter.size > 0
-    and filter.get(filter_word(magnitude, filter.size)) is some(word)
-    and (word & filter_bits(magnitude)) == filter_bits(magnitude)
-}
 
 fn Wanted.new(wanted: [Residue]) -> Wanted {
   claim every sum in wanted { result.magnitudes.has(sums.magnitude(sum)) }
@@ -368,22 +364,6 @@ fn find_in(audio: Recording, starts: Span, window_frames: Size, wanted: Wanted) 
   }
 
   found
-}
-
-// Whether these are the sums of the windows that start in this piece, interleaved.
-spec fn are_sums(signal: Signal, piece: Span, frames: Int, rolled: [Residue]) -> Bool {
-  channels = signal.channels()
-  rolled.size == (piece.end - piece.start) * channels and every at, sum in rolled {
-    sum == sums.window_sum(signal.samples(), channels, piece.start * channels + at, frames)
-  }
-}
-
-spec fn Sightings.has_repeats(self, repeats: [Int]) -> Bool {
-  every known in repeats {
-    known == -1
-      or (Residue.of(known) is some(magnitude)
-        and @by_magnitude.get(magnitude) is some(:at_several_offsets))
-  }
 }
 
 // Adds the wanted ones among a piece's sums. `passed` has the positions that got through the
