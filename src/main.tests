@@ -206,3 +206,47 @@ test "a slip in the first block, and a channel that's lost" with scenarios {
   expect verified([left, noise(2, 40)], wav_bytes([left[..9] + left[10..], silence(39)]))
     == differs(report)
 }
+
+test "a dropout in a tone is listed, with no offset" with scenarios {
+  tone = looped([0, 9, 0, -9], 80)
+  report = """
+    offset: not settled, since no distinctive block was found at just one offset
+    blocks: 0 matched, 3 ambiguous, 1 unmatched
+      1    ambiguous  frames 0-19 (0:00.000-0:00.020)
+      2    unmatched  frames 20-39 (0:00.020-0:00.040) on channel 2
+      3-4  ambiguous  frames 40-79 (0:00.040-0:00.080)
+    """
+
+  expect verified([tone, tone], wav_bytes([tone, tone[..20] + silence(20) + tone[40..]]))
+    == differs(report)
+}
+
+test "an added frame, and sound after the end" with scenarios {
+  piece = noise(1, 60)
+  report = """
+    offset: 0
+    end: 2 frames with sound added
+    channel order: 1
+    polarity: unchanged
+    slip: 1 frame added within frames 20-39 (0:00.020-0:00.040); the offset is then +1
+    blocks: 2 matched, 0 ambiguous, 1 unmatched
+      1    matched    frames 0-19 (0:00.000-0:00.020)
+      2    unmatched  frames 20-39 (0:00.020-0:00.040) on channel 1
+      3    matched    frames 40-59 (0:00.040-0:00.060)
+    """
+
+  expect verified([piece], wav_bytes([piece[..30] + [7] + piece[30..] + [0, 1]])) == differs(report)
+}
+
+test "silence after the end passes, and is reported" with scenarios {
+  outcome = verified(stereo(), wav_bytes(stereo().map(channel => channel + silence(3))))
+  expect outcome.exit_code == 0 and outcome.stdout.lines().has("end: 3 frames of silence added")
+}
+
+test "a fmt chunk that's too short, has no rate or has the wrong frame size is refused"
+    with scenarios {
+  (at, bytes) = each((16, [u8(14), 0]), (24, [u8(0), 0]), (32, [u8(6), 0]))
+  file = wav_bytes(stereo())
+  expect verified(stereo(), concat([file[..at], bytes, file[at + 2..]]))
+    == trouble("copy.wav: its fmt chunk is missing or damaged")
+}

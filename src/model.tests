@@ -293,6 +293,25 @@ test "exactly the blocks with a changed sample are unmatched, however the channe
   expect alignment.slips.is_empty() and alignment.reroutes.is_empty()
 }
 
+test "clicks in a drone are listed, and as no more damage than they did" (
+  others: (Drone, Drone),
+  clicks: Clicks,
+  lead: u8,
+) {
+  master = droned((:buzz, others.0, others.1))
+  changed = clicks.map(((c, at)) => (Int(c), Int(at) % 43))
+  var damaged = copy master
+  for (c, frame) in changed { damaged[c][frame] += 100 }
+
+  (_, found) = verify(master, damaged.map(samples => silence(lead) + samples))
+  hits = block_starts(43).sum(start => {
+    [0, 1, 2].count(c => changed.any(((on, at)) => on == c and start <= at < start + block))
+  })
+
+  listed = found.blocks.sum(status => if status is :unmatched(lost) { lost.size } else { 0 })
+  expect listed <= hits and (listed > 0) == (hits > 0)
+}
+
 type Length = Int where 1 <= it <= 5
 
 test "a cut is reported as a slip of its length, in frames that would explain it" (
