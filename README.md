@@ -36,7 +36,7 @@ Positions and channel numbers are the master's. Frames count from 0, and blocks 
 | A block that's | means that |
 |-|-|
 | matched | every channel is intact, and the block fits at just one offset |
-| ambiguous | it's silent or repeating, so it settles nothing. It's intact at the offset of the blocks around it |
+| ambiguous | it's silent or repeating, so it settles nothing. It's intact at the offset of the blocks around it, or at the one that's tried if none was settled |
 | unmatched | the channels named aren't intact where the block belongs |
 
 If no offset is settled, as in a damaged test tone, all of the blocks are checked together at one offset, which isn't reported. They then show how much is damaged, but the same copy may have other explanations: a tone whose start is muted is also a tone that's late and has lost its end.
@@ -51,20 +51,28 @@ Each block of each channel has a position-weighted sum modulo 2^61 - 1, which ta
 For an hour of 8 channels at 24 bits and 48 kHz (4.1 GB, already in memory), the card is 675 KB. On four cores it takes about 2 s to make the card or to search a damaged copy, and under 1 s to pass a good one, in about 20 MB.
 
 ## What's proved
-- Every frame of the master is in a block, every block gets a status, and the runs that are listed cover each block once.
-- Channels are accepted as whole only if each block of each has its sum, on a copy channel of its own. A copy with the master's own sums is always accepted, with nothing moved or inverted.
-- A copy passes only if it was found whole, with no channel moved or inverted, at the same rate, in a file that isn't cut short.
-- If all of the sound comes later by the length that was added, that length is the offset tried. A copy that's found whole has no unmatched block.
-- A block that the card or the search marks as being at several offsets settles none. Tracks take their offsets only from blocks that settled one, and a slip is only seen between two such blocks.
-- The formula for rolling a sum is right for any block size, and one step of it is reduced exactly.
-- No WAV header or card can crash its parser, and a card with a wrong CRC is refused.
-- `verify` only reads files, and `card` only writes by a call that refuses an existing name.
+These hold for the samples that a file's bytes stand for, provided that the command finishes and the file doesn't change while it's read. A copy "has" a block if it has a window with that block's sum, since that's all that a card can tell.
+
+- **Sums.** The batched sum and the rolling sum both equal the sum as it's defined, for any block size and number of channels. Integer samples are decoded to their values, and no float but zero counts as silence.
+- **Cards.** Every frame of the master is in a block. A card has each block's sum, and where the sound starts and ends. It marks a block as repeating exactly if its sum, or the inverse, is at another offset in the master or the silence around it. So it marks every silent block. A card reads back as it was saved.
+- **Passing.** `verify` exits with 0 exactly when the copy has every block at one offset, each on its own channel and upright, with its sound starting and ending where the master's does and only silence around it, at the same rate, in a file that isn't cut short. The verdict that's printed agrees. A copy with just one sample changed never passes.
+- **Leading silence.** A copy that only adds leading silence passes, its report gives that length as the offset, and it has no unmatched block, slip or reroute.
+- **Alignment.** The search misses no window that has one of the card's sums, and reports none that isn't there. A block settles an offset exactly if the card doesn't mark it as repeating, and the copy has it at just that offset. Unless the whole piece is there with only silence around it, every offset and slip comes from such a block, and there's no offset if there's no such block.
+- **Blocks.** Every block gets a status, and the runs that are listed cover each block once. One that isn't unmatched is matched exactly if it settles an offset or, when the whole piece is there, if the card doesn't mark all of its channels as repeating.
+- **Damage.** If a block isn't unmatched on a channel, the copy has it there, on a channel that serves no other in that block. It's at an offset that was settled or, if none was, at one offset for the whole piece. Blocks are only tried at their own offset, or at the nearest settled ones before and after them.
+- **Files.** No WAV header or card can crash its parser, and a card with a wrong CRC is refused. `verify` only reads files, and `card` only writes by a call that refuses an existing name.
 
 ## What's only tested
-Decoding samples, summing blocks, finding where the sound starts and ends, the search and its marking of repeats, placing blocks on channels, the report's words, and the code that joins the proved steps. Whole comparisons are tested against a model that compares the samples themselves, on generated transfers. Linear time is tested on long silence and loops.
+- That a header is read rightly. The proofs take its format and the position of the samples as given. So too the values of floats other than zero, and reading a card's bytes from its file.
+- That intact blocks of a damaged copy are found. The proofs show that damage isn't hidden, and that a block which occurs just once is found unless its channel is taken. They would allow a silent or repeating block to be listed as unmatched when it's intact.
+- In a damaged copy: the channel order, polarity and reroutes that are reported, which channels slip together, that no slip is left out, and the frames that a slip is put in. With no settled offset: which offset is tried, and that each channel keeps one route.
+- The report's words, after its verdict and a passing copy's leading silence.
+- Linear time, on long silence and loops.
+
+Whole comparisons are tested against a model that compares the samples themselves, on generated transfers. That a file doesn't change while it's read is checked on each run, by its size and its time of modification.
 
 ## What a card can't do
 - It guards against accidents, and not forgery. Two different blocks have the same sum by chance about once in 10^18, and a float that's multiplied by exactly 2^61 counts as unchanged.
 - A change of gain, dither or resampling leaves nothing that matches. Inverting the most negative integer sample can't be exact either, so its block is unmatched.
 - Slips with no distinctive block between them are reported as their total. One in the first or last block shows as an unmatched block and a different start or end.
-- Damage can leave an exact look-alike of a nearly silent block that it destroyed. That adds a pair of slips or reroutes to the report of a copy that differs anyway.
+- Damage can leave an exact look-alike of a nearly silent block that it destroyed. That adds a pair of slips or reroutes, or a stray offset for a lost channel, to the report of a copy that differs anyway.
