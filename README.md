@@ -59,14 +59,14 @@ These hold for the samples that a file's bytes stand for, provided that the comm
 - **Leading silence.** A copy that only adds leading silence passes, its report gives that length as the offset, and it has no unmatched block, slip or reroute.
 - **Alignment.** The search misses no window that has one of the card's sums, and reports none that isn't there. A block settles an offset exactly if the card doesn't mark it as repeating, and the copy has it at just that offset. Unless the whole piece is there with only silence around it, every offset and slip comes from such a block, and there's no offset if there's no such block.
 - **Blocks.** Every block gets a status, and the runs that are listed cover each block once. One that isn't unmatched is matched exactly if it settles an offset or, when the whole piece is there, if the card doesn't mark all of its channels as repeating.
-- **Damage.** If a block isn't unmatched on a channel, the copy has it there, on a channel that serves no other in that block. It's at an offset that was settled or, if none was, at one offset for the whole piece. Blocks are only tried at their own offset, or at the nearest settled ones before and after them.
+- **Damage.** If a block isn't unmatched on a channel, the copy has that sound, upright or inverted, on a channel that serves no other in that block. It's at an offset that was settled or, if none was, at one offset for the whole piece. A settled offset only counts if it's the block's own, or the nearest before or after it among the channels that are taken to slip together.
 - **Files.** No WAV header or card can crash its parser, and a card with a wrong CRC is refused. `verify` only reads files, and `card` only writes by a call that refuses an existing name.
 
 ## What's only tested
 - That a header is read rightly. The proofs take its format and the position of the samples as given. So too the values of floats other than zero, and reading a card's bytes from its file.
 - That intact blocks of a damaged copy are found. The proofs show that damage isn't hidden, and that a block which occurs just once is found unless its channel is taken. They would allow a silent or repeating block to be listed as unmatched when it's intact.
 - In a damaged copy: the channel order, polarity and reroutes that are reported, which channels slip together, that no slip is left out, and the frames that a slip is put in. With no settled offset: which offset is tried, and that each channel keeps one route.
-- The report's words, after its verdict and a passing copy's leading silence.
+- The report's words, apart from its verdict and the offset of a copy that passes with leading silence.
 - Linear time, on long silence and loops.
 
 Whole comparisons are tested against a model that compares the samples themselves, on generated transfers. That a file doesn't change while it's read is checked on each run, by its size and its time of modification.

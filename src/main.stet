@@ -119,10 +119,11 @@ fn verify(card_name: cli.File, file: cli.File, raw: Format?, options: VerifyOpti
     }
   }
 
-  // What it prints is the report of that comparison.
+  // What it prints is the report of the comparison that gave the verdict.
   claim if succeeds {
     any compare.compare(master, audio) returned found {
       io.printed() == report.text(master, audio.layout, found, options.each_block).bytes
+        and (result == 0) == report.passes(master, audio.layout, found)
     }
   }
 
