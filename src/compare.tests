@@ -96,6 +96,12 @@ test "a slip in silence or in a loop is only placed between the blocks around it
     == [Slip { channels: [0], within: Span { start: 10, end: 50 }, from: 0, to: -6 }]
 }
 
+test "a cut doesn't hide other damage in the same silence or loop" {
+  piece = noise(1, 10) + each(silence(120), looped([1, 2, 3], 120)) + noise(2, 10)
+  damaged = piece[..40] + noise(3, 10) + piece[50..65] + piece[95..]
+  expect compared([piece], [damaged]).chart() == "m???X????????m"
+}
+
 test "a slip may be in a block that one channel still matches" {
   master = [noise(1, 12) + silence(8) + noise(2, 10), noise(3, 30)]
   found = compared(master, master.map(channel => without(channel, 15)))
