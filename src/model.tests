@@ -154,6 +154,10 @@ fn is_lost(status: Status, channel: Size) -> Bool {
   status is :unmatched(lost) and lost.has(channel)
 }
 
+fn listed_damage(found: Comparison) -> Int {
+  found.blocks.sum(status => if status is :unmatched(lost) { lost.size } else { 0 })
+}
+
 // Whether the copy has this window at this frame, on this route.
 fn has_window(channels: [List<Int>], route: Route, at: Int, window: [Int]) -> Bool {
   heard = channels[route.channel].slice(at, at + block) else return false
@@ -252,8 +256,7 @@ test "a look-alike can't have a channel that another block has" {
 }
 
 // Gives each channel a distinctive start and end, so that there's only one right answer.
-fn framed(score: Score) -> List<List<Int>> {
-  master = perform(score)
+fn framed(master: [List<Int>]) -> List<List<Int>> {
   List.filled_by(3, c => noise(-1 - c, 2 * block) + master[c] + noise(-4 - c, 2 * block))
 }
 
@@ -266,7 +269,7 @@ test "exactly the blocks with a changed sample are unmatched, however the channe
   turn: Channel,
   flipped: Channel,
 ) {
-  master = framed(score)
+  master = framed(perform(score))
   frames = master[0].size
   changed = clicks.map(((c, at)) => (Int(c), block + Int(at) % (frames - block)))
   var damaged = copy master
@@ -308,8 +311,46 @@ test "clicks in a drone are listed, and as no more damage than they did" (
     [0, 1, 2].count(c => changed.any(((on, at)) => on == c and start <= at < start + block))
   })
 
-  listed = found.blocks.sum(status => if status is :unmatched(lost) { lost.size } else { 0 })
+  listed = listed_damage(found)
   expect listed <= hits and (listed > 0) == (hits > 0)
+}
+
+type Shift = Int where -24 <= it <= 24
+
+test "one slip explains all of a drone's blocks that aren't unmatched, with no damage overstated" (
+  drones: (Drone, Drone, Drone),
+  clicks: Clicks,
+  place: u8,
+  shift: Shift,
+) {
+  master = framed(droned(drones))
+  starts = block_starts(master[0].size)
+  changed = clicks.map(((c, at)) => (Int(c), 2 * block + Int(at) % 43))
+  var damaged = copy master
+  for (c, frame) in changed { damaged[c][frame] += 100 }
+
+  cut = 2 * block + Int(place) % (43 - shift.abs())
+  resumed = cut + max(-shift, 0)
+  channels = damaged.map(samples => samples[..cut + max(shift, 0)] + samples[resumed..])
+  (_, found) = verify(master, channels)
+  expect starts.any(slipped => {
+    for index, start in starts {
+      at = if start < slipped { start } else { start + shift }
+      for c, samples in master {
+        if is_lost(found.blocks[index], c) { continue }
+        if not has_window(channels, straight(c), at, samples[start..][..block]) { return false }
+      }
+    }
+
+    true
+  })
+
+  hits = starts.sum(start => [0, 1, 2].count(c => {
+    (start < resumed and cut < start + block)
+      or changed.any(((on, at)) => on == c and start <= at < start + block)
+  }))
+
+  expect listed_damage(found) <= hits
 }
 
 type Length = Int where 1 <= it <= 5
@@ -319,7 +360,7 @@ test "a cut is reported as a slip of its length, in frames that would explain it
   place: u8,
   length: Length,
 ) {
-  master = framed(score)
+  master = framed(perform(score))
   frames = master[0].size
   cut = block + Int(place) % (frames - 2 * block - length)
   channels = master.map(samples => samples[..cut] + samples[cut + length..])
