@@ -65,7 +65,7 @@ These hold for the samples that a file's bytes stand for, provided that the comm
 ## What's only tested
 - That a header is read rightly. The proofs take its format and the position of the samples as given. So too the values of floats other than zero, and reading a card's bytes from its file.
 - That intact blocks of a damaged copy are found. The proofs show that damage isn't hidden, and that a block which occurs just once is found unless its channel is taken. They would allow a silent or repeating block to be listed as unmatched when it's intact.
-- In a damaged copy: the channel order, polarity and reroutes that are reported, which channels slip together, that no slip is left out, and the frames that a slip is put in. With no settled offset: which offset is tried, and that each channel keeps one route.
+- In a damaged copy: the channel order, polarity and reroutes that are reported, which channels slip together, that no slip is left out, the frames that a slip is put in, and that the blocks in those frames change offset just once. With no settled offset: which offset is tried, and that each channel keeps one route.
 - The report's words, apart from its verdict and the offset of a copy that passes with leading silence.
 - Linear time, on long silence and loops.
 

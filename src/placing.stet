@@ -14,8 +14,10 @@ import ./tracks { Track }
 // Has an item for each block of one master channel.
 pub type Routes = List<Route?>
 
-// For each offset that a block may have, the sums of the copy's channels there.
-data Reading { rows: List<List<Residue>> = [] }
+// The sums of the copy's channels, at one of the offsets that a block may have.
+data Row { offset: Int, sums: List<Residue> }
+
+data Reading { rows: List<Row> = [] }
 
 data Evidence {
   master: read Card,
@@ -134,7 +136,11 @@ pub fn place(
   }
 
   expected = evidence.expected_routes()
-  by_block = List.filled_by(master.blocks.count(), block => evidence.place_block(block, expected))
+  courses = List.filled_by(all_tracks.size, at => evidence.course(at, all_tracks[at], expected))
+  by_block = List.filled_by(master.blocks.count(), block => {
+    evidence.place_block(block, expected, courses.map(course => some(course[block])))
+  })
+
   List.filled_by(master.channels, channel => by_block.map(routes => routes[channel]))
 }
 
@@ -158,8 +164,7 @@ fn read_track(
     if succeeds and audio.holds(signal) { are_readings_in(signal, master, track, result) }
   }
 
-  var blocks = List<Size>(), starts = List<Int>()
-  spec var tried = List<Int>()
+  var blocks = List<Size>(), starts = List<Int>(), tried = List<Int>()
   for block, offsets in tracks.carry(track.offsets) {
     invariant are_windows(master, audio.frames(), track, blocks, starts, tried)
 
@@ -171,24 +176,27 @@ fn read_track(
       if window.start >= 0 and window.end <= audio.frames() {
         blocks.push(block)
         starts.push(window.start)
-        spec tried = tried + [offset]
+        tried.push(offset)
       }
     }
   }
 
   var readings = List.filled(master.blocks.count(), Reading {})
   for at, row in take audio.window_sums(starts, master.blocks.size) {
-    readings[blocks[at]].rows.push(row)
+    readings[blocks[at]].rows.push(Row { offset: tried[at], sums: row })
   }
 
   readings
 }
 
-fn Evidence.fits(self, block: Size, channel: Size, route: Route) -> Bool {
+// With no offset, any that the block may have will do.
+fn Evidence.fits(self, block: Size, channel: Size, route: Route, offset: Int? = none) -> Bool {
   claim if result { @was_read(block, channel, route) }
 
   sum = @master.cell(block, channel).sum
-  @readings[@track_of[channel]][block].rows.any(row => route.carries(sum, row))
+  @readings[@track_of[channel]][block].rows.any(row => {
+    (offset is none or offset == row.offset) and route.carries(sum, row.sums)
+  })
 }
 
 // Returns the routes to try for each block of each channel, which are carried from the nearest
@@ -259,8 +267,23 @@ fn Evidence.best_bid(self, channel: Size, is_taken: [Bool]) -> Bid? {
   best
 }
 
-// Returns a route for each master channel that's intact in this block.
-fn Evidence.place_block(self, block: Size, expected: [List<List<Route>>]) -> List<Route?> {
+// Returns the offset at which to check each block of the track that's at this index.
+fn Evidence.course(self, index: Size, track: Track, expected: [List<List<Route>>]) -> List<Int> {
+  track.course((block, offset) => {
+    offsets = List.filled_by(@readings.size, at => if at == index { some(offset) } else { none })
+    routes = @place_block(block, expected, offsets)
+    track.channels.count(channel => routes[channel] is none)
+  })
+}
+
+// Returns a route for each master channel that's intact in this block. `offsets` has each track's,
+// or none to allow any that it may have.
+fn Evidence.place_block(
+  self,
+  block: Size,
+  expected: [List<List<Route>>],
+  offsets: [Int?],
+) -> List<Route?> {
   claim result.size == @master.channels and routing.are_apart(result)
   claim every channel, found in result {
     if found is some(route) { @supports(block, channel, route) }
@@ -291,7 +314,8 @@ fn Evidence.place_block(self, block: Size, expected: [List<List<Route>>]) -> Lis
   for channel in 0..@master.channels {
     if patch.routes[channel] is not none { continue }
     found = expected[channel][block].first_where(usual => {
-      not patch.is_taken[usual.channel] and @fits(block, channel, usual)
+      not patch.is_taken[usual.channel]
+        and @fits(block, channel, usual, offsets[@track_of[channel]])
     }) else continue
 
     patch.connect(channel, found)
@@ -302,7 +326,9 @@ fn Evidence.place_block(self, block: Size, expected: [List<List<Route>>]) -> Lis
     if patch.routes[channel] is not none { continue }
     is_displaced = expected[channel][block].first() is some(usual) and patch.is_taken[usual.channel]
     if @anchors[channel][block] is none and not is_displaced { continue }
-    found = routing.first_free(patch.is_taken, free => @fits(block, channel, free)) else continue
+    offset = offsets[@track_of[channel]]
+    found =
+      routing.first_free(patch.is_taken, free => @fits(block, channel, free, offset)) else continue
     patch.connect(channel, found)
   }
 

@@ -254,6 +254,27 @@ pub fn carry<T: Plain + Equal>(known: [T?]) -> List<List<T>> {
   expected
 }
 
+// Returns one offset for each block. Between two anchors it changes at most once, or blocks could
+// step around damage by going back and forth. It changes where that leaves the least damage, and as
+// late as it can. `damage` takes a block and an offset.
+pub fn Track.course(self, damage: fn(Size, Int) -> Int) -> List<Int> {
+  var course = carry(@offsets).map(nearest => nearest[0])
+  for change in changes(@offsets) {
+    var first_slipped = change.next_block, spared = 0, most_spared = 0
+    for block in reverse change.last_block + 1..change.next_block {
+      spared += damage(block, change.from) - damage(block, change.to)
+      if spared > most_spared {
+        first_slipped = block
+        most_spared = spared
+      }
+    }
+
+    course[first_slipped..change.next_block].fill(change.to)
+  }
+
+  course
+}
+
 // A value that was `from` in one block, and was `to` in the next block where it's known.
 pub data Change<T> { last_block: Size, next_block: Size, from: T, to: T }
 

@@ -6,10 +6,8 @@ part of placing
 spec fn are_readings_in(signal: Signal, master: Card, track: Track, readings: [Reading]) -> Bool {
   every block, reading in readings {
     every row in reading.rows {
-      any offset: Int {
-        tracks.is_nearest(track.offsets, block, offset)
-          and is_row_at(signal, master, master.blocks.start(block) + offset, row)
-      }
+      tracks.is_nearest(track.offsets, block, row.offset)
+        and is_row_at(signal, master, master.blocks.start(block) + row.offset, row.sums)
     }
   }
 }
@@ -44,7 +42,7 @@ spec fn Evidence.was_read(self, block: Int, channel: Int, route: Route) -> Bool 
     and @track_of.get(channel) is some(track)
     and @readings.get(track)?.get(block) is some(reading)
     and any row in reading.rows {
-      row.get(route.channel) is some(heard) and route.turns(cell.sum, heard)
+      row.sums.get(route.channel) is some(heard) and route.turns(cell.sum, heard)
     }
 }
 
