@@ -221,6 +221,21 @@ test "a dropout in a tone is listed, with no offset" with scenarios {
     == differs(report)
 }
 
+test "tones that were exchanged, inverted and made longer are reported so" with scenarios {
+  (tone, hum) = (looped([0, 9, 4, -7], 48), looped([1, 2, 3], 48))
+  report = """
+    offset: not settled, since no distinctive block was found at just one offset
+    length: 48 frames, but the master has 40
+    channel order as tried: 2 1 (changed)
+    polarity as tried: inverted on channel 1
+    blocks: 0 matched, 2 ambiguous, 0 unmatched
+      1-2  ambiguous  frames 0-39 (0:00.000-0:00.040)
+    """
+
+  expect verified([copy tone[..40], copy hum[..40]], wav_bytes([hum, inverted(tone)]))
+    == differs(report)
+}
+
 test "an added frame, and sound after the end" with scenarios {
   piece = noise(1, 60)
   report = """
