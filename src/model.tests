@@ -164,6 +164,25 @@ fn has_window(channels: [List<Int>], route: Route, at: Int, window: [Int]) -> Bo
   if route.is_inverted { inverted(heard) == window } else { heard == window }
 }
 
+// Whether all that isn't unmatched is upright on its own channel. `offset_at` takes a block's
+// start.
+fn is_intact_along(
+  master: [List<Int>],
+  channels: [List<Int>],
+  found: Comparison,
+  offset_at: fn(Int) -> Int,
+) -> Bool {
+  for index, start in block_starts(master[0].size) {
+    at = start + offset_at(start)
+    for c, samples in master {
+      if is_lost(found.blocks[index], c) { continue }
+      if not has_window(channels, straight(c), at, samples[start..][..block]) { return false }
+    }
+  }
+
+  true
+}
+
 // These repeat from start to end, so no block of theirs can settle an offset.
 type Drone = still | hum | buzz
 
@@ -200,6 +219,25 @@ test "with no settled offset, the blocks that aren't unmatched are all intact at
       true
     }))
   }))
+}
+
+test "a drone's report says how it differs, and if its blocks were found on other routes" (
+  drones: (Drone, Drone, Drone),
+  faults: Faults,
+) {
+  master = droned(drones)
+  channels = transfer(master, faults)
+  made = card.make(recorded(master), block)
+  audio = recorded(channels, "copy")
+  found = compare.compare(made, audio)
+  text = report.text(made, audio.layout, found, false)
+  is_rewired = text.contains("(changed)") or text.contains("inverted on")
+  is_damaged = text.contains("unmatched  frames") or text.contains("but the master has")
+  expect text.starts_with("verdict: differs") == (is_rewired or is_damaged)
+  if is_rewired { return }
+
+  offsets = List.filled_by(channels[0].size + 43, at => at - 43)
+  expect offsets.any(offset => is_intact_along(master, channels, found, _ => offset))
 }
 
 fn expect_a_true_report(master: [List<Int>], channels: [List<Int>]) {
@@ -334,15 +372,7 @@ test "one slip explains all of a drone's blocks that aren't unmatched, with no d
   channels = damaged.map(samples => samples[..cut + max(shift, 0)] + samples[resumed..])
   (_, found) = verify(master, channels)
   expect starts.any(slipped => {
-    for index, start in starts {
-      at = if start < slipped { start } else { start + shift }
-      for c, samples in master {
-        if is_lost(found.blocks[index], c) { continue }
-        if not has_window(channels, straight(c), at, samples[start..][..block]) { return false }
-      }
-    }
-
-    true
+    is_intact_along(master, channels, found, start => if start < slipped { 0 } else { shift })
   })
 
   hits = starts.sum(start => [0, 1, 2].count(c => {
