@@ -28,4 +28,3 @@
 - Channels are taken to slip together unless one block shows them at different offsets.
 - Identical channels are taken to be in their own places, and so is a silent one, unless another channel has moved there.
 - In each block, a channel of the copy serves just one of the master, even if two turn up on it at different offsets. One that's in its own place comes first, and the other is unmatched.
-- With no settled offset, the channel order and polarity aren't reported.

@@ -39,7 +39,7 @@ Positions and channel numbers are the master's. Frames count from 0, and blocks 
 | ambiguous | it's silent or repeating, so it settles nothing. It's intact at the offset of the blocks around it, or at the one that's tried if none was settled |
 | unmatched | the channels named aren't intact where the block belongs |
 
-If no offset is settled, as in a damaged test tone, all of the blocks are checked together at one offset, which isn't reported. They then show how much is damaged, but the same copy may have other explanations: a tone whose start is muted is also a tone that's late and has lost its end.
+If no offset is settled, as in a damaged test tone, all of the blocks are checked together at one offset, which isn't reported. They then show how much is damaged, but the same copy may have other explanations: a tone whose start is muted is also a tone that's late and has lost its end. The report then gives the copy's length if that differs, and the channel order and polarity `as tried` if the blocks were found moved or inverted. A tone that's half a period late can look inverted.
 
 `verify --each-block` gives each block its own line. Blocks have 16,384 frames. `card --block N` with a smaller N locates faults more closely, and makes a larger card.
 

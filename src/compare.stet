@@ -27,9 +27,8 @@ pub data Slip { channels: List<Size>, within: Span, from: Int, to: Int }
 pub data Reroute { channel: Size, within: Span, to: Route }
 
 pub data Alignment {
-  offsets: List<Int>,    // each master channel's, before any slip
-  routes: List<Route?>,  // where each master channel is first heard
-  settled: Span,         // the blocks from the first that settled an offset to the last
+  offsets: List<Int>,  // each master channel's, before any slip
+  settled: Span,       // the blocks from the first that settled an offset to the last
   start: Edge,
   end: Edge,
   slips: List<Slip> = [],
@@ -39,6 +38,7 @@ pub data Alignment {
 pub data Comparison {
   is_whole: Bool,  // Every sample is there, at one offset, and only silence was added.
   alignment: Alignment?,
+  routes: List<Route?>,  // where each master channel is first heard
   blocks: List<Status>,
   placed: ProofOnly<List<Routes>>,  // where each channel's intact blocks are
 }
@@ -46,15 +46,15 @@ pub data Comparison {
 // Whether it's whole, with no channel moved or inverted.
 pub spec fn Comparison.is_exact(self, master: Card) -> Bool {
   @is_whole
-    and @alignment is some(aligned)
-    and aligned.routes.size == master.channels
-    and every c, route in aligned.routes { route == some(straight(c)) }
+    and @alignment is not none
+    and @routes.size == master.channels
+    and every c, route in @routes { route == some(straight(c)) }
 }
 
 // Whether it gives this offset for every channel, as silence that was added, and shows no damage.
 pub spec fn Comparison.shows_only(self, offset: Int) -> Bool {
   @alignment is some(aligned)
-    and aligned.offsets.size == aligned.routes.size
+    and aligned.offsets.size == @routes.size
     and (every found in aligned.offsets { found == offset })
     and (if offset == 0 { aligned.start is :flush } else { aligned.start == :silence(offset) })
     and aligned.end is :flush | :silence(_)
@@ -212,14 +212,14 @@ pub fn compare(master: Card, audio: Recording) -> Comparison {
   )
 
   alignment = align(master, audio, sound, all_tracks, placed, blocks)
-  Comparison { is_whole: false, alignment, blocks, placed: proof_only(placed) }
+  routes = first_routes(master, placed)
+  Comparison { is_whole: false, alignment, routes, blocks, placed: proof_only(placed) }
 }
 
 // The copy has nothing that the master lacks, so a block repeats in it only if the card says so.
 fn of_whole(master: Card, audio: Recording, sound: Span?, found: Whole) -> Comparison {
   alignment = Alignment {
     offsets: List.filled(master.channels, found.offset),
-    routes: found.routes.map(route => some(route)),
     settled: Span { start: 0, end: master.blocks.count() },
     start: start_edge(found.offset, sound),
     end: end_edge(found.offset + master.blocks.frames, audio.frames(), sound),
@@ -233,8 +233,9 @@ fn of_whole(master: Card, audio: Recording, sound: Span?, found: Whole) -> Compa
     },
   )
 
+  routes = found.routes.map(route => some(route))
   spec placed = found.routes.map(route => range_list(0, blocks.size).map(_ => some(route)))
-  Comparison { is_whole: true, alignment, blocks, placed: proof_only(placed) }
+  Comparison { is_whole: true, alignment, routes, blocks, placed: proof_only(placed) }
 }
 
 // With no settled offset, the blocks still have to be intact together, at one offset, or a loop
@@ -298,7 +299,8 @@ fn tried_at(
 
   placed = placing.place(master, audio, sightings, anchors, [tracks.steady(master, offset)])
   blocks = statuses(master, (block, channel) => placed[channel][block] is not none, (_, _) => false)
-  Comparison { is_whole: false, alignment: none, blocks, placed: proof_only(placed) }
+  routes = first_routes(master, placed)
+  Comparison { is_whole: false, alignment: none, routes, blocks, placed: proof_only(placed) }
 }
 
 // Counts each block once for each channel that it has lost.
@@ -347,11 +349,9 @@ fn align(
     }
   }
 
-  var routes = List<Route?>(), reroutes = List<Reroute>()
+  var reroutes = List<Reroute>()
   for channel, by_block in placed {
-    heard = heard_routes(master, channel, by_block)
-    routes.push(heard.first_where(route => route is not none) else none)
-    for change in tracks.changes(heard) {
+    for change in tracks.changes(heard_routes(master, channel, by_block)) {
       reroutes.push(Reroute { channel, within: between(master, blocks, change), to: change.to })
     }
   }
@@ -364,13 +364,18 @@ fn align(
     else panic("there's a track")
   Alignment {
     offsets,
-    routes,
     settled: Span { start: first.block, end: last.block + 1 },
     start: start_edge(first.offset, sound),
     end: end_edge(last.offset + master.blocks.frames, audio.frames(), sound),
     slips,
     reroutes,
   }
+}
+
+fn first_routes(master: Card, placed: [Routes]) -> List<Route?> {
+  List.filled_by(placed.size, channel => {
+    heard_routes(master, channel, placed[channel]).first_where(route => route is not none) else none
+  })
 }
 
 // Leaves out the silent blocks, which say nothing about a route, unless the channel has no others.

@@ -28,7 +28,7 @@ test "added silence is an offset, and silent blocks are ambiguous" {
   piece = silence(10) + noise(1, 20) + silence(15)
   found = compared([piece], [silence(33) + piece + silence(2)])
   expect found.is_whole and found.chart() == "?mm??"
-  expect found.aligned().offsets == [33] and found.aligned().routes == [some(straight(0))]
+  expect found.aligned().offsets == [33] and found.routes == [some(straight(0))]
   expect found.aligned().start == :silence(33) and found.aligned().end == :silence(2)
 }
 

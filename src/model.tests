@@ -250,7 +250,7 @@ fn expect_a_true_report(master: [List<Int>], channels: [List<Int>]) {
       (window, at) = (master[c][start..][..block], start + alignment.offsets[c])
 
       // The report gives a channel's route only where it sounds.
-      route = if window == silence(block) { some(straight(order[c])) } else { alignment.routes[c] }
+      route = if window == silence(block) { some(straight(order[c])) } else { found.routes[c] }
       route is some(taken) and taken.channel == order[c] and has_window(channels, taken, at, window)
     }))
   }
@@ -330,7 +330,7 @@ test "exactly the blocks with a changed sample are unmatched, however the channe
 
   alignment = found.alignment else panic("the first block is intact")
   expect alignment.offsets == [Int(lead), lead, lead]
-  expect alignment.routes == routes.map(route => some(route))
+  expect found.routes == routes.map(route => some(route))
   expect alignment.slips.is_empty() and alignment.reroutes.is_empty()
 }
 

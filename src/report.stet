@@ -4,7 +4,7 @@ import ./card { Card }
 import ./compare { Alignment, Comparison, Edge, Status }
 import ./layout { Layout }
 import ./recording { Span }
-import ./routing { straight }
+import ./routing { Route, straight }
 
 pub fn passes(master: Card, audio: Layout, found: Comparison) -> Bool {
   claim result
@@ -14,14 +14,14 @@ pub fn passes(master: Card, audio: Layout, found: Comparison) -> Bool {
   }
 
   claim if result {
-    found.alignment is some(aligned) and every c in 0..master.channels {
-      aligned.routes.get(c) is some(some(route)) and route.channel == c and not route.is_inverted
+    found.alignment is not none and every c in 0..master.channels {
+      found.routes.get(c) is some(some(route)) and route.channel == c and not route.is_inverted
     }
   }
 
-  alignment = found.alignment else return false
   found.is_whole
-    and alignment.routes == List.filled_by(master.channels, channel => some(straight(channel)))
+    and found.alignment is not none
+    and found.routes == List.filled_by(master.channels, channel => some(straight(channel)))
     and audio.format.rate == master.rate
     and not audio.is_cut_short
 }
@@ -45,10 +45,10 @@ pub fn text(master: Card, audio: Layout, found: Comparison, lists_each_block: Bo
   add_format(edit out, master, audio)
   if found.alignment is some(alignment) {
     add_offsets(edit out, alignment, found.blocks)
-    add_routes(edit out, alignment)
+    add_routes(edit out, found.routes, if alignment.reroutes.is_empty() { "" } else { " at first" })
     add_changes(edit out, alignment, master)
   } else {
-    out.add("offset: not settled, since no distinctive block was found at just one offset\n")
+    add_unsettled(edit out, master, audio, found.routes)
   }
 
   add_blocks(edit out, master, found.blocks, lists_each_block)
@@ -64,6 +64,26 @@ fn add_format(edit out: Text, master: Card, audio: Layout) {
   if audio.format.channels != master.channels {
     out.add("channels: {audio.format.channels}, but the master has {master.channels}\n")
   }
+}
+
+// Half a period's shift can look like an inversion, so the routes only hold at the offset tried.
+fn add_unsettled(edit out: Text, master: Card, audio: Layout, routes: [Route?]) {
+  claim out.starts_with(old out)
+
+  out.add("offset: not settled, since no distinctive block was found at just one offset\n")
+  if audio.frames != master.blocks.frames {
+    out.add("length: {frames(audio.frames)}, but the master has {master.blocks.frames}\n")
+  }
+
+  if is_rewired(routes) { add_routes(edit out, routes, " as tried") }
+}
+
+fn is_rewired(routes: [Route?]) -> Bool {
+  for channel, found in routes {
+    if found is some(route) and route != straight(channel) { return true }
+  }
+
+  false
 }
 
 fn add_offsets(edit out: Text, alignment: Alignment, blocks: [Status]) {
@@ -113,11 +133,11 @@ fn describe(edge: Edge) -> Text? {
   }
 }
 
-fn add_routes(edit out: Text, alignment: Alignment) {
+fn add_routes(edit out: Text, routes: [Route?], when: Str) {
   claim out.starts_with(old out)
 
   var order = List<Text>(), inverted = List<Size>(), is_in_order = true
-  for channel, found in alignment.routes {
+  for channel, found in routes {
     route = found else {
       order.push("?")
       continue
@@ -128,7 +148,6 @@ fn add_routes(edit out: Text, alignment: Alignment) {
     if route.is_inverted { inverted.push(channel) }
   }
 
-  when = if alignment.reroutes.is_empty() { "" } else { " at first" }
   out.add("channel order{when}: {order.join(" ")}{if is_in_order { "" } else { " (changed)" }}\n")
   polarity = if inverted.is_empty() { "unchanged" } else { "inverted on {channel_list(inverted)}" }
   out.add("polarity{when}: {polarity}\n")
