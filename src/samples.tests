@@ -29,6 +29,17 @@ test "a float keeps its value as a double, and is negated by its sign" (bits: u3
   if single.is_finite() { expect decoded(:f64, F64(single).bits().le_bytes()) == value }
 }
 
+test "a 64-bit infinity or NaN isn't taken for a quiet 16-bit sample" {
+  expect decoded(:f64, F64.infinity().bits().le_bytes()) != decoded(:s16, [4, 0])
+  expect decoded(:f64, u64(0x7ff8 << 48).le_bytes()) != decoded(:s16, [6, 0])
+}
+
+test "an infinity or a NaN keeps its value as a double" {
+  expect decoded(:f32, [0, 0, 0x80, 0x7f]) == 1 << 37
+  expect decoded(:f64, F64.infinity().bits().le_bytes()) == 1 << 37
+  expect decoded(:f64, u64(0x7ff8 << 48).le_bytes()) == decoded(:f32, [0, 0, 0xc0, 0x7f])
+}
+
 test "only zero is silent, whatever its sign" (bits: u64) {
   expect (decoded(:f64, bits.le_bytes()) == 0) == (bits <<% 1 == 0)
   expect decoded(:f32, [0, 0, 0, 0x80]) == 0
