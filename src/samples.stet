@@ -67,6 +67,12 @@ inline fn from_float(bits: u64, exponent_bits: Int, fraction_bits: Int) -> Resid
   // No float but zero is taken for silence.
   claim (result == 0) == (bits & ((1 << (exponent_bits + fraction_bits)) - 1) == 0)
 
+  // No infinity or NaN is taken for a sample that an integer file could hold.
+  spec exponent_mask = (1 << exponent_bits) - 1
+  claim if (bits >> fraction_bits) & exponent_mask == exponent_mask {
+    sums.magnitude(result) > 1 << 31
+  }
+
   exponent = Int((bits >> fraction_bits) & ((1 << exponent_bits) - 1))
   fraction = bits & ((1 << fraction_bits) - 1)
   whole = if exponent == 0 { fraction } else { fraction + (1 << fraction_bits) }
