@@ -59,8 +59,12 @@ inline fn from_integer(sample: i32) -> Residue {
   if sample < 0 { modulus + sample } else { sample }
 }
 
+// Infinities and NaNs of both widths count as having this power of two, which is a 32-bit float's.
+// A 64-bit float's own, 1024, would give them the values of quiet 16-bit samples.
+const non_finite_scale = 128
+
 // A float is a whole number times a power of two. Since 2^61 is 1 modulo the prime, multiplying by
-// that power is a rotation of 61 bits. Infinities and NaNs count as very large numbers.
+// that power is a rotation of 61 bits.
 inline fn from_float(bits: u64, exponent_bits: Int, fraction_bits: Int) -> Residue {
   require 8 <= exponent_bits <= 11, 23 <= fraction_bits <= 52
 
@@ -77,7 +81,9 @@ inline fn from_float(bits: u64, exponent_bits: Int, fraction_bits: Int) -> Resid
   fraction = bits & ((1 << fraction_bits) - 1)
   whole = if exponent == 0 { fraction } else { fraction + (1 << fraction_bits) }
   bias = (1 << (exponent_bits - 1)) - 1
-  turn = (max(exponent, 1) - bias - fraction_bits + 31).floor_mod(61)
+  is_finite = exponent != (1 << exponent_bits) - 1
+  scale = if is_finite { max(exponent, 1) - bias } else { non_finite_scale }
+  turn = (scale - fraction_bits + 31).floor_mod(61)
   size = rotate(whole, turn)
   if (bits >> (exponent_bits + fraction_bits)) & 1 == 1 { sums.negate(size) } else { size }
 }
