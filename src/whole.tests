@@ -33,6 +33,13 @@ test "swapped and inverted channels" {
   expect find_in([a, a], [inverted(a), a])?.routes == [flipped(0), straight(1)]
 }
 
+test "a doubled channel isn't moved, or inverted, without need" {
+  (a, b, c) = (noise(1, 30), noise(2, 30), noise(3, 30))
+  expect find_in([a, a, b], [b, inverted(a), a])?.routes == [straight(2), flipped(1), straight(0)]
+  expect find_in([a, inverted(a), b, c], [c, b, inverted(a), a])?.routes
+    == [straight(3), straight(2), straight(1), straight(0)]
+}
+
 test "one good copy of a doubled channel doesn't stand in for both" {
   expect find_in([noise(1, 30), noise(1, 30)], [noise(1, 30), silence(30)]) is none
 }
