@@ -40,6 +40,37 @@ test "a doubled channel isn't moved, or inverted, without need" {
     == [straight(3), straight(2), straight(1), straight(0)]
 }
 
+type Voice = lead | opposite | other | rest
+type Jack = Int where 0 <= it < 4
+
+// Counts the channels that are moved, and then those that are inverted.
+fn rewiring(routes: [Route]) -> (Int, Int) {
+  ([0, 1, 2, 3].count(c => routes[c].channel != c), routes.count(route => route.is_inverted))
+}
+
+test "no more rewiring is found than was done" (
+  voices: [Voice; 4],
+  swaps: List<(Jack, Jack)>,
+  flips: [Bool; 4],
+) {
+  master = voices.map(voice => match voice {
+    :lead => noise(1, 9)
+    :opposite => inverted(noise(1, 9))
+    :other => noise(2, 9)
+    :rest => silence(9)
+  })
+
+  var done = List.filled_by(4, c => Route { channel: c, is_inverted: flips[c] })
+  for (a, b) in swaps { done.swap(a, b) }
+  var channels = copy master
+  for c, route in done {
+    channels[route.channel] = if route.is_inverted { inverted(master[c]) } else { master[c] }
+  }
+
+  found = find_in(master, channels) else panic("the whole piece is there")
+  expect rewiring(found.routes) <= rewiring(done)
+}
+
 test "one good copy of a doubled channel doesn't stand in for both" {
   expect find_in([noise(1, 30), noise(1, 30)], [noise(1, 30), silence(30)]) is none
 }
