@@ -18,14 +18,16 @@ pub fn Route.carries(self, sum: Residue, copy_sums: [Residue]) -> Bool {
   copy_sums[@channel] == if @is_inverted { sums.negate(sum) } else { sum }
 }
 
-// Returns the first route that fits among the copy's channels that aren't taken.
+// Returns the first route that fits among the copy's channels that aren't taken. An upright one
+// comes before any that's inverted.
 pub fn first_free(is_taken: [Bool], fits: fn(Route) -> Bool) -> Route? {
   claim if result is some(route) { is_taken.get(route.channel) == false and fits(route) }
 
-  for channel, taken in is_taken {
-    if taken { continue }
-    if fits(straight(channel)) { return straight(channel) }
-    if fits(Route { channel, is_inverted: true }) { return Route { channel, is_inverted: true } }
+  for is_inverted in [false, true] {
+    for channel, taken in is_taken {
+      route = Route { channel, is_inverted }
+      if not taken and fits(route) { return route }
+    }
   }
 
   none

@@ -117,6 +117,13 @@ fn carries_all(master: Card, rows: [List<Residue>], channel: Size, route: Route)
   true
 }
 
+// Returns the route that leaves a channel in its place, upright or inverted, if that carries it.
+fn own_route(master: Card, rows: [List<Residue>], channel: Size) -> Route? {
+  if carries_all(master, rows, channel, straight(channel)) { return straight(channel) }
+  inverse = Route { channel, is_inverted: true }
+  if carries_all(master, rows, channel, inverse) { inverse } else { none }
+}
+
 // Gives each master channel a copy channel of its own that carries all of it.
 fn match_channels(master: Card, rows: [List<Residue>]) -> List<Route>? {
   // Every block of every channel has its sum, and no channel of the copy stands in for two.
@@ -134,12 +141,10 @@ fn match_channels(master: Card, rows: [List<Residue>]) -> List<Route>? {
   }
 
   // A channel that's intact stays in its place, so that identical channels never look swapped.
-  is_intact = List.filled_by(master.channels, channel => {
-    carries_all(master, rows, channel, straight(channel))
-  })
-
+  unmoved = List.filled_by(master.channels, channel => own_route(master, rows, channel))
+  is_intact = unmoved.map(route => route is not none)
   var routes = List<Route>(), is_taken = copy is_intact
-  for channel, intact in is_intact {
+  for channel, own in unmoved {
     invariant routes.size == channel and is_taken.size == is_intact.size
     invariant every c in 0..is_intact.size {
       if is_intact[c] { is_taken[c] }
@@ -148,15 +153,11 @@ fn match_channels(master: Card, rows: [List<Residue>]) -> List<Route>? {
     invariant every c in 0..channel {
       routes[c].channel < is_taken.size
         and is_taken[routes[c].channel]
-        and if is_intact[c] { routes[c] == straight(c) } else { not is_intact[routes[c].channel] }
+        and if is_intact[c] { unmoved[c] == routes[c] } else { not is_intact[routes[c].channel] }
     }
 
-    route = if intact {
-      straight(channel)
-    } else {
-      try routing.first_free(is_taken, free => carries_all(master, rows, channel, free))
-    }
-
+    route =
+      own else try routing.first_free(is_taken, free => carries_all(master, rows, channel, free))
     is_taken[route.channel] = true
     routes.push(route)
   }
