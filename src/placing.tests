@@ -57,6 +57,12 @@ test "routes may change partway" {
   expect charts([piece, piece], [piece, piece[..30] + inverted(piece[30..])]) == ["aaaa", "bbbB"]
 }
 
+test "channels that are rotated partway are followed, whichever comes first" {
+  (piece, quiet, tone) = (noise(1, 40), silence(40), looped([1, 2, 4], 40))
+  channels = [piece[..20] + quiet[20..], quiet[..20] + tone[20..], tone[..20] + piece[20..]]
+  expect charts([piece, quiet, tone], channels) == ["aacc", "bbaa", "ccbb"]
+}
+
 test "two blocks that turn up on one channel, at different offsets, don't both get it" {
   (left, right) = (noise(1, 20), noise(2, 20))
   expect charts([left, right], [left + right]) == ["aa", ".."]
