@@ -353,6 +353,20 @@ test "clicks in a drone are listed, and as no more damage than they did" (
   expect listed <= hits and (listed > 0) == (hits > 0)
 }
 
+type Turn = Int where 1 <= it < 7
+
+test "channels that are rotated partway lose no block, however they're numbered" (
+  drones: (Drone, Drone, Drone),
+  others: (Drone, Drone, Drone),
+  soloist: u8,
+  turn: Turn,
+) {
+  var master = droned(drones) + droned(others)
+  master.insert(soloist % 7, noise(1, 43))
+  channels = List.filled_by(7, c => master[c][..2 * block] + master[(c + turn) % 7][2 * block..])
+  expect listed_damage(verify(master, channels).1) == 0
+}
+
 type Shift = Int where -24 <= it <= 24
 
 test "one slip explains all of a drone's blocks that aren't unmatched, with no damage overstated" (
