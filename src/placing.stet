@@ -24,6 +24,7 @@ data Evidence {
   copy_channels: Size,
   anchors: [List<Int?>],
   certain: List<Routes>,  // the blocks that occur just once, in both the master and the copy
+  is_rerouted: Bool,  // whether some channel has those on more than one route
   is_seen: List<List<Bool>>,  // whether each block is anywhere in the copy
   readings: List<List<Reading>>,  // by track, and then by block
   track_of: List<Size>,
@@ -103,6 +104,7 @@ pub fn place(
     copy_channels: audio.channels(),
     anchors,
     certain,
+    is_rerouted: certain.any(routes => not tracks.changes(routes).is_empty()),
     is_seen,
     readings,
     track_of,
@@ -322,15 +324,51 @@ fn Evidence.place_block(
   }
 
   // A block may turn up on any channel if it's distinctive, or another has moved into its place.
-  for channel in 0..@master.channels {
-    if patch.routes[channel] is not none { continue }
-    is_displaced = expected[channel][block].first() is some(usual) and patch.is_taken[usual.channel]
-    if @anchors[channel][block] is none and not is_displaced { continue }
-    offset = offsets[@track_of[channel]]
-    found =
-      routing.first_free(patch.is_taken, free => @fits(block, channel, free, offset)) else continue
-    patch.connect(channel, found)
+  for channel, settled in @anchors {
+    if settled[block] is not none { @seek(block, channel, offsets, edit patch) }
+  }
+
+  for channel in @displaced(block, expected, offsets, patch) {
+    @seek(block, channel, offsets, edit patch)
   }
 
   patch.routes
+}
+
+// Gives a channel that has no route yet any free one that it fits on.
+fn Evidence.seek(self, block: Size, channel: Size, offsets: [Int?], edit patch: Patch) {
+  if patch.routes[channel] is not none { return }
+  offset = offsets[@track_of[channel]]
+  found =
+    routing.first_free(patch.is_taken, free => @fits(block, channel, free, offset)) else return
+  patch.connect(channel, found)
+}
+
+// Returns the channels with no route yet whose usual place holds another. Silence and loops can't
+// show a move by themselves, so there are none unless a distinctive channel has shown one, by
+// changing its route or by taking one of those places.
+fn Evidence.displaced(
+  self,
+  block: Size,
+  expected: [List<List<Route>>],
+  offsets: [Int?],
+  patch: Patch,
+) -> List<Size> {
+  var waiting = List<(Size, Size)>()
+  for channel, route in patch.routes {
+    if route is none and expected[channel][block].first() is some(usual) {
+      waiting.push((channel, usual.channel))
+    }
+  }
+
+  if not (@is_rerouted or waiting.any(((_, home)) => patch.is_taken[home])) { return [] }
+  ousted = waiting.filter(
+    ((_, home)) => patch.is_taken[home] or waiting.any(((other, _)) => {
+      [false, true].any(is_inverted => {
+        @fits(block, other, Route { channel: home, is_inverted }, offsets[@track_of[other]])
+      })
+    })
+  )
+
+  ousted.map(((channel, _)) => channel)
 }

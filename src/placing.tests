@@ -63,6 +63,17 @@ test "channels that are rotated partway are followed, whichever comes first" {
   expect charts([piece, quiet, tone], channels) == ["aacc", "bbaa", "ccbb"]
 }
 
+test "a muted channel doesn't hide a click in a silent one, even while others move" {
+  (piece, other, quiet) = (noise(1, 20), noise(2, 20), silence(20))
+  channels = [
+    piece[..10] + quiet[10..],
+    quiet[..10] + piece[10..],
+    clicked(quiet, 15),
+    other[..10] + quiet[10..],
+  ]
+  expect charts([piece, quiet, quiet, other], channels) == ["ab", "ba", "c.", "d."]
+}
+
 test "two blocks that turn up on one channel, at different offsets, don't both get it" {
   (left, right) = (noise(1, 20), noise(2, 20))
   expect charts([left, right], [left + right]) == ["aa", ".."]
