@@ -108,6 +108,18 @@ test "a slip may be in a block that one channel still matches" {
   expect found.aligned().slips.map(slip => slip.within) == [Span { start: 10, end: 20 }]
 }
 
+test "a frame dropped as one channel hands over to another is one slip of both" {
+  master = [
+    noise(1, 13) + silence(17) + looped([1, 2, 3], 20),
+    noise(2, 9) + silence(8) + noise(3, 33),
+  ]
+
+  found = compared(master, master.map(channel => without(channel, 15)))
+  expect found.aligned().slips
+    == [Slip { channels: [0, 1], within: Span { start: 10, end: 20 }, from: 0, to: -1 }]
+  expect found.chart() == "mmmmm"
+}
+
 test "a lost block isn't mistaken for its twin" {
   motif = noise(1, 10)
   rest = noise(3, 13) + motif + noise(4, 17)
