@@ -435,6 +435,24 @@ test "a cut is reported as a slip of its length, in frames that would explain it
   }
 }
 
+type Onset = Int where 0 <= it <= block - 2
+
+test "a frame that's dropped or repeated among grains is one slip of every channel" (
+  onsets: [Onset; 15],
+  place: u8,
+  is_dropped: Bool,
+) {
+  master = List.filled_by(3, c => [0, 1, 2, 3, 4].flat_map(index => {
+    onset = onsets[5 * c + index]
+    silence(onset) + noise(5 * c + index, 2) + silence(block - 2 - onset)
+  }))
+
+  frame = block + place % (3 * block)
+  fault: Fault = if is_dropped { :drop_frame(frame) } else { :repeat_frame(frame) }
+  slips = verify(master, transfer(master, [fault])).1.alignment?.slips else []
+  expect slips.map(slip => (slip.channels.size, slip.to)) == [(3, if is_dropped { -1 } else { 1 })]
+}
+
 // The cut takes the tone's last sample, which is all that sounds in the fourth block. The tone then
 // ends on the same value a period earlier, and no card could tell that from the block itself.
 test "a cut that leaves a look-alike of the block it destroyed is reported as two slips" {
