@@ -193,7 +193,9 @@ pub fn compare(master: Card, audio: Recording) -> Comparison {
   }
 
   anchors = tracks.find_anchors(master, sightings)
-  all_tracks = tracks.group(anchors)
+  is_heard = master.cells.chunks(master.channels)
+    .map(cells => cells.all(cell => sightings.of(cell.sum) is not none))
+  all_tracks = tracks.find(anchors, is_heard)
   prove every signal: Signal {
     if audio.holds(signal) {
       every offset: Int {

@@ -317,7 +317,7 @@ fn Evidence.place_block(
     if patch.routes[channel] is not none { continue }
     found = expected[channel][block].first_where(usual => {
       not patch.is_taken[usual.channel]
-        and @fits(block, channel, usual, offsets[@track_of[channel]])
+        and @fits(block, channel, usual, @offset_of(block, channel, offsets))
     }) else continue
 
     patch.connect(channel, found)
@@ -335,10 +335,15 @@ fn Evidence.place_block(
   patch.routes
 }
 
+// In a block that has a slip in it, a channel may settle another offset than its track has.
+fn Evidence.offset_of(self, block: Size, channel: Size, offsets: [Int?]) -> Int? {
+  @anchors[channel][block] else offsets[@track_of[channel]]
+}
+
 // Gives a channel that has no route yet any free one that it fits on.
 fn Evidence.seek(self, block: Size, channel: Size, offsets: [Int?], edit patch: Patch) {
   if patch.routes[channel] is not none { return }
-  offset = offsets[@track_of[channel]]
+  offset = @offset_of(block, channel, offsets)
   found =
     routing.first_free(patch.is_taken, free => @fits(block, channel, free, offset)) else return
   patch.connect(channel, found)
@@ -365,7 +370,7 @@ fn Evidence.displaced(
   ousted = waiting.filter(
     ((_, home)) => patch.is_taken[home] or waiting.any(((other, _)) => {
       [false, true].any(is_inverted => {
-        @fits(block, other, Route { channel: home, is_inverted }, offsets[@track_of[other]])
+        @fits(block, other, Route { channel: home, is_inverted }, @offset_of(block, other, offsets))
       })
     })
   )

@@ -141,6 +141,42 @@ pub fn steady(master: Card, offset: Int) -> Track {
   }
 }
 
+// Divides the channels into tracks. A slip can leave its block intact, at the old offset on a
+// channel that only sounds before it, and at the new one on a channel that only sounds after it. If
+// the channels disagree nowhere else, they haven't parted. `is_heard` says whether the copy has
+// each block somewhere, on all of its channels.
+pub fn find(anchors: [List<Int?>], is_heard: [Bool]) -> List<Track> {
+  apart = group(anchors)
+  if apart.size <= 1 { return apart }
+  together = group(without_slipped_blocks(anchors, is_heard))
+  if together.size == 1 { together } else { apart }
+}
+
+// Leaves out each block that has both the offset before it and the one after it, unless another
+// was lost there, in which a channel more likely slipped alone.
+fn without_slipped_blocks(anchors: [List<Int?>], is_heard: [Bool]) -> List<List<Int?>> {
+  claim result.size == anchors.size
+  claim every channel, offsets in result {
+    every block, offset in offsets {
+      offset is none or anchors[channel].get(block) == some(offset)
+    }
+  }
+
+  blocks = List.filled_by(is_heard.size, block => Size(block))
+  settled = blocks.map(block => Set.of(anchors.filter_map(offsets => offsets[block])))
+  anchored = blocks.filter(block => settled[block].size > 0)
+  var kept = copy anchors
+  for at in 1..anchored.size - 1 {
+    (last, block, next) = (anchored[at - 1], anchored[at], anchored[at + 1])
+    if (settled[last].size, settled[block].size, settled[next].size) != (1, 2, 1) { continue }
+    if settled[block] != settled[last].union(settled[next]) { continue }
+    if is_heard[last..block].has(false) or is_heard[block + 1..next + 1].has(false) { continue }
+    for edit offsets in kept { offsets[block] = none }
+  }
+
+  kept
+}
+
 // `anchors` has each channel's anchors, by block. Returns no tracks if there are no anchors.
 pub fn group(anchors: [List<Int?>]) -> List<Track> {
   // A track has no offset that some channel didn't settle in that block.

@@ -29,6 +29,21 @@ test "a channel joins the track that it agrees with" {
   expect grouped(["55.5", "77.7", "..7."]) == [[0], [1, 2]]
 }
 
+test "a block is only taken to have a slip in it if those around it agree, and are intact" {
+  anchors = [anchors_of("55.4"), anchors_of("54..")]
+  expect without_slipped_blocks(anchors, [true, false, true, true])
+    == [anchors_of("5..4"), anchors_of("5...")]
+  expect without_slipped_blocks(anchors, each([false, true, true, true], [true, true, false, true]))
+    == anchors
+  parted = [anchors_of("5555"), anchors_of(each("544.", "54..", "5455"))]
+  expect without_slipped_blocks(parted, [true; 4]) == parted
+}
+
+test "channels that have parted elsewhere keep the anchors of such a block" {
+  anchors = [anchors_of(".4.."), anchors_of("55.5"), anchors_of("..44")]
+  expect find(anchors, [true; 4]) == group(anchors)
+}
+
 test "an offset is carried from both sides" {
   expect carry(anchors_of(".5.5..4.")) == [[5], [5], [5], [5], [5, 4], [5, 4], [4], [4]]
   expect carry(anchors_of("..")) == [[], []]
