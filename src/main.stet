@@ -67,6 +67,9 @@ fn make_card(file: cli.File, raw: Format?, options: CardOptions) -> u8 {
     }
   }
 
+  // It only succeeds once the card is saved.
+  claim if succeeds { io.save_new returned _ }
+
   // Saving checks this too, but only after all the work.
   if io.exists(options.out.path()) { fail io.error(options.out.path(), :exists) }
 
@@ -146,6 +149,11 @@ fn main() -> u8 {
   // The verdict is the exit code, and a command that fails never looks like a verdict.
   claim every verify returned code { result == code }
   claim if verify failed _ or make_card failed _ { result == exit_trouble }
+
+  // Only a pass, a card that was made, or a request such as --help gives 0.
+  claim if result == 0 {
+    verify returned 0 or make_card returned _ or cli.read failed _
+  }
 
   options = cli.read<Options>("soundproof") catch e { return cli.report(e) }
   run(options) catch failure {
