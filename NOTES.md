@@ -4,6 +4,9 @@
 - **Which files?** The spec says "raw samples". That's taken to mean that only the samples count, and not their container. WAV, RF64 and headerless files are read. AIFF, CAF and FLAC have to be converted first.
 - **What if every block is silent or repeating, as in a test tone?** Such blocks may not settle alignment, yet added silence has to be reported as an exact offset. So the piece as a whole may settle it: if it's all there, with only silence around it, it fits at just one offset. Otherwise no offset is reported.
 - **Where does a block belong if no offset is settled?** Damage mustn't be hidden, so every block is checked at one offset, with each channel on one route. That's 0, or where the first sounds line up, or the last if the copy's is later: the first of these that shows the least damage. Repeating blocks take part in that choice, so it isn't taken as settled, and isn't reported. If none of the three is right, as on one side of a slip, intact blocks are listed as unmatched.
+- **Whose slip is it, if a channel has no distinctive block near it?** Silent and repeating blocks may not settle alignment, so such a channel is taken to keep in step with others. If one channel slips or is delayed alone, the slip can then be put on channels that didn't slip, and their intact blocks listed as unmatched. Channels that take turns, at different delays, look like a series of slips. Of two identical channels, one that slips alone is only listed as unmatched. The alternative is to let repeating blocks choose among the offsets that others have settled.
+- **Is a WAV header's length to be trusted?** It is, and whatever follows the data chunk is ignored. So if a recorder left too small a length, the card covers only that much, and the count of frames that `card` prints is the only sign. A streamed file counts as cut short if its length is too large and isn't 0xffffffff, or if it ends in a pad byte that isn't a whole frame. The alternative is to refuse a file with anything but chunks after its data, which would also refuse some that have tags appended.
+- **Must every float count as different?** Floats are reduced modulo 2^61 - 1, so a few that differ greatly count as the same, such as 0.5 and 2^60. That's an exception to rule 1. Telling them apart would take a new version of the card.
 - **Does silence added at the end pass?** The spec only names leading silence. Both pass, and both are reported.
 
 ## Rules that must always hold
@@ -13,7 +16,7 @@
 4. Every master block is listed once, as matched, ambiguous or unmatched.
 5. Damage isn't hidden because the same silence or loop is intact somewhere else.
 6. Making a card never overwrites a file, and a damaged card is refused, so it can't be blamed on the copy.
-7. The time taken grows linearly with the length of the audio, even if it's all silence or loops.
+7. The time taken grows linearly with the length of the audio, even if it's all silence or loops. It needn't with the number of channels.
 
 ## Other rules
 - Samples count by their value, so a copy that was only widened, as from 16 bits to 24 or to float, passes. Negative zero is silence, and dither isn't.
@@ -26,6 +29,7 @@
 - A block that repeats in the master never settles an offset, even if the copy has just one of it. The same sound on several channels at once does settle one.
 - Between two settled offsets, the blocks are checked at the first up to some point, and at the second from there on. That's the latest point that shows the least damage, and it isn't reported. So damage there may be listed as far from its true place as the slip is long. Silence or a loop that was cut out may show only in the slip's line, as may damage that could lie in added frames.
 - Channels are taken to slip together unless one block shows them at different offsets. That doesn't count if they're the offsets just before and after a slip that could be in that block, no block beside it is lost, and the channels disagree nowhere else.
+- If channels are at different offsets, `start` and `end` go by one of them. Sound that's added just before or after another may not be mentioned.
 - Channels that are identical, or opposite, are taken to be in their own places, and so is a silent one, unless another channel has moved there. One that has moved is taken to be upright if it can be.
 - A silent or repeating channel is only followed through a move partway if a distinctive one has moved too, and another channel is intact in its old place. Otherwise it's unmatched on one side of the move.
 - In each block, a channel of the copy serves just one of the master, even if two turn up on it at different offsets. One that's in its own place comes first, and the other is unmatched.

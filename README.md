@@ -50,29 +50,31 @@ Each block of each channel has a position-weighted sum modulo 2^61 - 1, which ta
 
 For an hour of 8 channels at 24 bits and 48 kHz (4.1 GB, already in memory), the card is 675 KB. On four cores it takes about 2 s to make the card or to search a damaged copy, and under 1 s to pass a good one, in about 20 MB.
 
+With very many channels, a copy that differs can take time that grows with the square of their number. It may be read once more for each group of channels that's at its own offset: five seconds of 128 channels, each delayed differently, take about 1 s. Routing 16,000 damaged tones takes about 10 s, however short they are.
+
 ## What's proved
 These hold for the samples that a file's bytes stand for, provided that the command finishes and the file doesn't change while it's read. A copy "has" a block if it has a window with that block's sum, since that's all that a card can tell.
 
-- **Sums.** The batched sum and the rolling sum both equal the sum as it's defined, for any block size and number of channels. Integer samples are decoded to their values, and no float but zero counts as silence.
+- **Sums.** The batched sum and the rolling sum both equal the sum as it's defined, for any block size and number of channels. Integer samples are decoded to their values, no float but zero counts as silence, and no infinity or NaN counts as an integer sample.
 - **Cards.** Every frame of the master is in a block. A card has each block's sum, and where the sound starts and ends. It marks a block as repeating exactly if its sum, or the inverse, is at another offset in the master or the silence around it. So it marks every silent block. A card reads back as it was saved.
-- **Passing.** `verify` exits with 0 exactly when the copy has every block at one offset, each on its own channel and upright, with its sound starting and ending where the master's does and only silence around it, at the same rate, in a file that isn't cut short. The verdict that's printed agrees. A copy with just one sample changed never passes.
+- **Passing.** `verify` exits with 0 exactly when the copy has every block at one offset, each on its own channel and upright, with its sound starting and ending where the master's does and only silence around it, at the same rate, in a file that isn't cut short. The verdict that's printed agrees. A copy with just one sample changed never passes, unless it's to or from a float that counts as the same (see below).
 - **Leading silence.** A copy that only adds leading silence passes, its report gives that length as the offset, and it has no unmatched block, slip or reroute.
 - **Alignment.** The search misses no window that has one of the card's sums, and reports none that isn't there. A block settles an offset exactly if the card doesn't mark it as repeating, and the copy has it at just that offset. Unless the whole piece is there with only silence around it, every offset and slip comes from such a block, and there's no offset if there's no such block.
 - **Blocks.** Every block gets a status, and the runs that are listed cover each block once. One that isn't unmatched is matched exactly if it settles an offset or, when the whole piece is there, if the card doesn't mark all of its channels as repeating.
 - **Damage.** If a block isn't unmatched on a channel, the copy has that sound, upright or inverted, on a channel that serves no other in that block. It's at an offset that was settled or, if none was, at one offset for the whole piece. A settled offset only counts if it's the block's own, or the nearest before or after it among the channels that are taken to slip together.
-- **Files.** No WAV header or card can crash its parser, and a card with a wrong CRC is refused. `verify` only reads files, and `card` only writes by a call that refuses an existing name.
+- **Files.** No WAV header or card can crash its parser, and a card with a wrong CRC is refused. `verify` only reads files, and `card` only writes by a call that refuses an existing name, and only succeeds if that call did.
 
 ## What's only tested
 - That a header is read rightly. The proofs take its format and the position of the samples as given. So too the values of floats other than zero, and reading a card's bytes from its file.
 - That intact blocks of a damaged copy are found. The proofs show that damage isn't hidden, and that a block which occurs just once is found unless its channel is taken. They would allow a silent or repeating block to be listed as unmatched when it's intact.
-- In a damaged copy: the channel order, polarity and reroutes that are reported, which channels slip together, that no slip is left out, the frames that a slip is put in, and that the blocks in those frames change offset just once. With no settled offset: which offset is tried, and that each channel keeps one route.
+- In a damaged copy: the channel order, polarity and reroutes that are reported, which channels slip together, that no slip is left out, the frames that a slip is put in, and that the blocks in those frames change offset just once. With no settled offset: which offset is tried, and that each channel keeps one route. In a whole copy with channels that are alike: that no more are called moved or inverted than need be.
 - The report's words, apart from its verdict and the offset of a copy that passes with leading silence.
 - Linear time, on long silence and loops.
 
 Whole comparisons are tested against a model that compares the samples themselves, on generated transfers. That a file doesn't change while it's read is checked on each run, by its size and its time of modification.
 
 ## What a card can't do
-- It guards against accidents, and not forgery. Two different blocks have the same sum by chance about once in 10^18, and a float that's multiplied by exactly 2^61 counts as unchanged.
+- It guards against accidents, and not forgery. Two different blocks have the same sum by chance about once in 10^18. A float that's multiplied by a power of 2^61 counts as unchanged, an infinity counts as 2^128, and a 64-bit float may have a few other such twins.
 - A change of gain, dither or resampling leaves nothing that matches. Inverting the most negative integer sample can't be exact either, so its block is unmatched.
 - Slips with no distinctive block between them are reported as their total. One in the first or last block shows as an unmatched block and a different start or end.
-- Damage can leave an exact look-alike of a nearly silent block that it destroyed. That adds a pair of slips or reroutes, or a stray offset for a lost channel, to the report of a copy that differs anyway.
+- Damage can leave an exact look-alike of a block that it destroyed, if that was nearly silent or at the edge of a loop. That adds a pair of slips or reroutes, or a stray offset for a lost channel, to the report of a copy that differs anyway.
