@@ -265,3 +265,44 @@ test "a fmt chunk that's too short, has no rate or has the wrong frame size is r
   expect verified(stereo(), concat([file[..at], bytes, file[at + 2..]]))
     == trouble("copy.wav: its fmt chunk is missing or damaged")
 }
+
+test "a float that one changed byte made huge is unmatched, and a widened copy passes"
+    with scenarios {
+  master = "KKP:Ysp:yAy:IBP:cBa:CHx:aCp:ZaX:"
+  var wide = List<u8>()
+  for bytes in master.bytes.chunks(4) {
+    wide.put_le64(F64(F32.from_bits(bytes.load_le32(0))).bits())
+  }
+
+  loud_report = """
+    offset: 0
+    channel order: 1
+    polarity: unchanged
+    blocks: 1 matched, 0 ambiguous, 1 unmatched
+      1    matched    frames 0-3 (0:00.000-0:00.004)
+      2    unmatched  frames 4-7 (0:00.004-0:00.008) on channel 1
+    """
+
+  wide_report = """
+    verdict: sample-exact
+    offset: 0
+    channel order: 1
+    polarity: unchanged
+    blocks: 2 matched, 0 ambiguous, 0 unmatched
+      1-2  matched    frames 0-7 (0:00.000-0:00.008)
+    """
+
+  scenarios.run(main, autostart: false, () => {
+    write_file("master.raw", master)
+    write_file("loud.raw", master.replace("CHx:", "CHxw"))
+    write_file("wide.raw", wide)
+    mono = "--channels 1 --rate 1000"
+    expect run_command("card master.raw -o card --block 4 --raw f32 {mono}") == CommandResult {
+      stdout: "1 channel at 1000 Hz, 8 frames in 2 blocks: the card is 68 bytes\n",
+    }
+
+    expect run_command("verify card loud.raw --raw f32 {mono}") == differs(loud_report)
+    expect run_command("verify card wide.raw --raw f64 {mono}")
+      == CommandResult { stdout: "{wide_report}\n" }
+  })
+}
