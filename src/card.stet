@@ -6,7 +6,7 @@ import ./layout { Channels, Rate }
 import ./recording { Recording, Span }
 import ./routing { Route, straight }
 import ./search
-import ./signal { Signal }
+import ./signal { Signal, only_equal_levels_count_as_equal }
 import ./sums { Residue, sample_at }
 
 pub type Frames = Int where 1 <= it <= 1 << 56

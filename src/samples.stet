@@ -36,6 +36,64 @@ spec fn signed(bits: Int, range: Int) -> Int {
   if 2 * bits >= range { bits - range } else { bits }
 }
 
+// A sample's true value, in binary scientific notation, so that each is written in just one way.
+// `digits` has 53 bits, of which the first is 1 and is worth 2^octave. Silence has none.
+pub spec data Level { is_negative: Bool, digits: Int, octave: Int }
+
+pub spec fn level_at(encoding: Encoding, bytes: [u8], at: Int) -> Level {
+  opaque
+
+  stored = bytes.slice(at, at + encoding.size) else return integer_level(0)
+  bits = little_endian(stored)
+  match encoding {
+    :u8 => integer_level(i32((bits - 128) * (1 << 24)))
+    :s16 => integer_level(i32(signed(bits, 1 << 16) * (1 << 16)))
+    :s24 => integer_level(i32(signed(bits, 1 << 24) * (1 << 8)))
+    :s32 => integer_level(i32(signed(bits, 1 << 32)))
+    :f32 => float_level(u64(bits), 8, 23)
+    :f64 => float_level(u64(bits), 11, 52)
+  }
+}
+
+spec fn integer_level(sample: i32) -> Level { level_of(sample < 0, u64(Int(sample).abs()), 0) }
+
+// This is as in IEEE 754, with infinities and NaNs above every finite float.
+spec fn float_level(bits: u64, exponent_bits: Int, fraction_bits: Int) -> Level {
+  require 8 <= exponent_bits <= 11, 23 <= fraction_bits <= 52
+
+  (unit, exponents) = (1 << fraction_bits, 1 << exponent_bits)
+  (fraction, exponent) = (Int(bits) % unit, Int(bits) / unit % exponents)
+  whole = if exponent == 0 { fraction } else { unit + fraction }
+  scale = if exponent == exponents - 1 { 1024 } else { max(exponent, 1) - (exponents / 2 - 1) }
+  level_of(bits >= unit * exponents, u64(whole), scale - fraction_bits + 31)
+}
+
+// The level whose size is `whole` times 2^power.
+spec fn level_of(is_negative: Bool, whole: u64, power: Int) -> Level {
+  require whole < 1 << 53
+
+  if whole == 0 { return Level { is_negative: false, digits: 0, octave: 0 } }
+  shift = whole.leading_zeros() - 11
+  Level { is_negative, digits: whole <<% shift, octave: power + 52 - shift }
+}
+
+// Two samples count as the same exactly if they are, unless one is a 64-bit float. Even then it
+// holds if they have the same digits, as when one was widened, inverted or scaled by a power of
+// two.
+pub proof fn only_equal_samples_count_as_equal(
+  a: Encoding,
+  a_bytes: [u8],
+  a_at: Int,
+  b: Encoding,
+  b_bytes: [u8],
+  b_at: Int,
+) {
+  require (a is not :f64 and b is not :f64)
+    or level_at(a, a_bytes, a_at).digits == level_at(b, b_bytes, b_at).digits
+  claim (value_at(a, a_bytes, a_at) == value_at(b, b_bytes, b_at))
+    == (level_at(a, a_bytes, a_at) == level_at(b, b_bytes, b_at))
+}
+
 // It makes no difference which part of the file the bytes were read into.
 pub proof fn values_agree(
   encoding: Encoding,

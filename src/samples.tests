@@ -51,3 +51,21 @@ test "flipping any one bit of a float changes its value" (bits: u32) {
     expect decoded(:f32, (bits ^ (u32(1) << bit)).le_bytes()) != decoded(:f32, bits.le_bytes())
   }
 }
+
+test "so does changing any one byte of a 64-bit float" (bits: u64, byte: u8) {
+  for at in 0..8 {
+    var changed = bits.le_bytes()
+    changed[at] = byte
+    is_same = changed == bits.le_bytes() or (changed.load_le64(0) | bits) <<% 1 == 0
+    expect (decoded(:f64, changed) == decoded(:f64, bits.le_bytes())) == is_same
+  }
+}
+
+test "a 64-bit float has another size each time that it's halved, down to zero" (fraction: u64) {
+  var sample = F64.from_bits((0x7fe << 52) | (fraction >> 12)), sizes = Set<Int>()
+  while sample > 0.0 {
+    is_new = sizes.add(sums.magnitude(decoded(:f64, sample.bits().le_bytes())))
+    expect is_new
+    sample /= 2.0
+  }
+}

@@ -17,6 +17,12 @@ pub spec fn Signal.samples(self) -> [Residue] {
   })
 }
 
+// The true value of one of those samples.
+pub spec fn Signal.level(self, at: Int) -> samples.Level {
+  encoding = @layout.format.encoding
+  samples.level_at(encoding, @contents, @layout.start + at * encoding.size)
+}
+
 // One channel's sum over the window that starts at this frame.
 pub spec fn Signal.sum(self, start: Int, channel: Int, frames: Int) -> Residue {
   sums.window_sum(@samples(), @channels(), start * @channels() + channel, frames)
@@ -62,4 +68,14 @@ pub proof fn there_is_one_sound(signal: Signal, sound: Span?, offset: Int, other
   claim if sound is some(a) and other is some(b) {
     b.start == a.start + offset and b.end == a.end + offset
   }
+}
+
+pub proof fn only_equal_levels_count_as_equal(a: Signal, b: Signal, at: Int) {
+  require a.layout.format.encoding is not :f64, b.layout.format.encoding is not :f64
+  require 0 <= at < a.samples().size, at < b.samples().size
+  claim (a.samples()[at] == b.samples()[at]) == (a.level(at) == b.level(at))
+
+  (from, to) = (a.layout.format.encoding, b.layout.format.encoding)
+  (a_at, b_at) = (a.layout.start + at * from.size, b.layout.start + at * to.size)
+  samples.only_equal_samples_count_as_equal(from, a.contents, a_at, to, b.contents, b_at)
 }

@@ -69,6 +69,37 @@ pub proof fn one_changed_sample_is_noticed(
   }
 }
 
+// With integers and 32-bit floats, that goes for any change to the sample's true value.
+pub proof fn one_changed_level_is_noticed(
+  made: Card,
+  master: Signal,
+  transfer: Signal,
+  frame: Size,
+  channel: Size,
+  offset: Int,
+) {
+  require master.layout.format.encoding is not :f64, transfer.layout.format.encoding is not :f64
+  require made.describes(master), transfer.layout.frames == master.layout.frames
+  require frame < master.layout.frames, channel < master.channels()
+  require every at in 0..master.samples().size {
+    (transfer.level(at) != master.level(at)) == (at == frame * master.channels() + channel)
+  }
+
+  claim not made.is_exactly_in(transfer, offset)
+
+  if transfer.channels() == made.channels {
+    prove transfer.samples().size == master.samples().size
+    prove every at in 0..master.samples().size {
+      (sample_at(transfer.samples(), at) != master.samples()[at])
+        == (at == frame * master.channels() + channel)
+    } by {
+      only_equal_levels_count_as_equal(master, transfer, at)
+    }
+
+    one_changed_sample_is_noticed(made, master, transfer, frame, channel, offset)
+  }
+}
+
 proof fn silence_is_at_both_ends(master: Signal, frames: Size) {
   claim master.sum(-frames, 0, frames) == 0 and master.sum(master.layout.frames, 0, frames) == 0
 
