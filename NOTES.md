@@ -6,20 +6,22 @@
 - **Where does a block belong if no offset is settled?** Damage mustn't be hidden, so every block is checked at one offset, with each channel on one route. That's 0, or where the first sounds line up, or the last if the copy's is later: the first of these that shows the least damage. Repeating blocks take part in that choice, so it isn't taken as settled, and isn't reported. If none of the three is right, as on one side of a slip, intact blocks are listed as unmatched.
 - **Whose slip is it, if a channel has no distinctive block near it?** Silent and repeating blocks may not settle alignment, so such a channel is taken to keep in step with others. If one channel slips or is delayed alone, the slip can then be put on channels that didn't slip, and their intact blocks listed as unmatched. Channels that take turns, at different delays, look like a series of slips. Of two identical channels, one that slips alone is only listed as unmatched. The alternative is to let repeating blocks choose among the offsets that others have settled.
 - **Is a WAV header's length to be trusted?** It is, and whatever follows the data chunk is ignored. So if a recorder left too small a length, the card covers only that much, and the count of frames that `card` prints is the only sign. A streamed file counts as cut short if its length is too large and isn't 0xffffffff, or if it ends in a pad byte that isn't a whole frame. The alternative is to refuse a file with anything but chunks after its data, which would also refuse some that have tags appended.
-- **Must every float count as different?** Floats are reduced modulo 2^61 - 1, so a few that differ greatly count as the same, such as 0.5 and 2^60. That's an exception to rule 1. Telling them apart would take a new version of the card.
 - **Does silence added at the end pass?** The spec only names leading silence. Both pass, and both are reported.
 
 ## Rules that must always hold
-1. A copy passes only if it holds every sample of the master, on the same channel and with the same polarity, and nothing else but silence before and after.
+1. A copy passes only if it holds every sample of the master, on the same channel and with the same polarity, and nothing else but silence before and after. README.md gives the limits of a checksum.
 2. Added leading silence alone is reported as an exact sample offset, and never as damage.
 3. A silent or repeating block that matches several offsets never settles alignment.
 4. Every master block is listed once, as matched, ambiguous or unmatched.
 5. Damage isn't hidden because the same silence or loop is intact somewhere else.
 6. Making a card never overwrites a file, and a damaged card is refused, so it can't be blamed on the copy.
 7. The time taken grows linearly with the length of the audio, even if it's all silence or loops. It needn't with the number of channels.
+8. With integers or 32-bit floats, a copy with one sample changed in value never passes.
 
 ## Other rules
 - Samples count by their value, so a copy that was only widened, as from 16 bits to 24 or to float, passes. Negative zero is silence, and dither isn't.
+- An infinity or a NaN counts by its sign and its payload, at either width, and never as a finite sample.
+- Cards have version 2. One of any other version is refused, with exit code 2.
 - A copy with another sample rate or number of channels differs, but is still compared. Metadata, including the speaker mask, is ignored.
 - A file that ends before its header says, or in the middle of a frame, is refused as a master. As a copy it's compared as far as it goes, and differs.
 - An empty master, a pipe, a file that changes while it's read, and a plain WAV over 4 GiB whose header claims to give its length are refused.

@@ -1,7 +1,7 @@
 // The card's file format. Every number is little-endian.
 //
 //   8 bytes   "SNDPROOF"
-//   2         the format's version, which is 1
+//   2         the format's version, which is 2
 //   2         channels
 //   4         sample rate
 //   8         frames
@@ -16,7 +16,7 @@ import ./recording { Span }
 import ./sums { Residue }
 
 pub const magic = "SNDPROOF"
-const version = 1
+const version = 2
 const header_size = 48
 const sum_bits = 61
 

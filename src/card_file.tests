@@ -16,8 +16,14 @@ test "a card reads back the same" {
 // Cards are kept for years, so these bytes must never change. They were worked out separately.
 test "the format" {
   expect codec.hex(encode(card.make(recorded([[0, 1, -2], [0, 0, 0]]), 3)))
-    == "534e4450524f4f4601000200e803000003000000000000000300000000000000"
-      + "0100000000000000030000000000000054ca6fe05a30700500000000000000402745e859"
+    == "534e4450524f4f4602000200e803000003000000000000000300000000000000"
+      + "0100000000000000030000000000000054ca6fe05a30700500000000000000405e71577f"
+}
+
+test "a card of the first version is refused" {
+  hex = "534e4450524f4f4601000200e803000003000000000000000300000000000000"
+    + "0100000000000000030000000000000054ca6fe05a30700500000000000000402745e859"
+  expect decode(codec.from_hex(hex) else []) fails BadCard.other_version
 }
 
 test "a card with any bit flipped, or cut anywhere, is refused" {
@@ -41,7 +47,7 @@ fn with_byte(at: Size, byte: u8) -> List<u8> {
 }
 
 test "a right CRC doesn't excuse impossible fields" {
-  expect decode(with_byte(8, 2)) fails BadCard.other_version
+  expect decode(with_byte(8, 3)) fails BadCard.other_version
   expect decode(with_byte(10, 3)) fails BadCard.damaged  // There are too few cells for 3 channels.
   expect decode(with_byte(24, 0)) fails BadCard.damaged  // The blocks are empty.
   expect decode(with_byte(40, 26)) fails BadCard.damaged  // The sound outlasts the master.

@@ -1,6 +1,8 @@
 // Turns stored samples into residues, by their value and not by their bytes. Full scale is 2^31 in
 // every encoding, so a copy that was only widened, as from 16 bits to 24 or to float, has the same
 // sums as its master.
+part proofs/samples
+
 import ./sums { Residue, modulus }
 
 // All of these are little-endian.
@@ -92,6 +94,10 @@ pub proof fn only_equal_samples_count_as_equal(
     or level_at(a, a_bytes, a_at).digits == level_at(b, b_bytes, b_at).digits
   claim (value_at(a, a_bytes, a_at) == value_at(b, b_bytes, b_at))
     == (level_at(a, a_bytes, a_at) == level_at(b, b_bytes, b_at))
+
+  the_level_gives_the_value(a, a_bytes, a_at)
+  the_level_gives_the_value(b, b_bytes, b_at)
+  levels_stay_apart(level_at(a, a_bytes, a_at), level_at(b, b_bytes, b_at))
 }
 
 // It makes no difference which part of the file the bytes were read into.
@@ -117,12 +123,10 @@ inline fn from_integer(sample: i32) -> Residue {
   if sample < 0 { modulus + sample } else { sample }
 }
 
-// Infinities and NaNs of both widths count as having this power of two, which is a 32-bit float's.
-// A 64-bit float's own, 1024, would give them the values of quiet 16-bit samples.
-const non_finite_scale = 128
+// Infinities and NaNs of both widths count as having this power of two, which no finite float has.
+const non_finite_scale = 1024
 
-// A float is a whole number times a power of two. Since 2^61 is 1 modulo the prime, multiplying by
-// that power is a rotation of 61 bits.
+// A float is a whole number times a power of two.
 inline fn from_float(bits: u64, exponent_bits: Int, fraction_bits: Int) -> Residue {
   require 8 <= exponent_bits <= 11, 23 <= fraction_bits <= 52
 
@@ -138,20 +142,43 @@ inline fn from_float(bits: u64, exponent_bits: Int, fraction_bits: Int) -> Resid
   exponent = Int((bits >> fraction_bits) & ((1 << exponent_bits) - 1))
   fraction = bits & ((1 << fraction_bits) - 1)
   whole = if exponent == 0 { fraction } else { fraction + (1 << fraction_bits) }
+  proof fields_are_all_of_the_size(bits, exponent_bits, fraction_bits)
+  if whole == 0 { return 0 }
+
   bias = (1 << (exponent_bits - 1)) - 1
   is_finite = exponent != (1 << exponent_bits) - 1
   scale = if is_finite { max(exponent, 1) - bias } else { non_finite_scale }
-  turn = (scale - fraction_bits + 31).floor_mod(61)
-  size = rotate(whole, turn)
+
+  // Counting in 32 bits lets the loop over 32-bit floats use vectors.
+  shift = if fraction_bits < 32 {
+    u32(whole).leading_zeros() + 21
+  } else {
+    whole.leading_zeros() - 11
+  }
+
+  size = from_digits(Int(whole <<% shift), scale - fraction_bits + 31 + 52 - shift)
   if (bits >> (exponent_bits + fraction_bits)) & 1 == 1 { sums.negate(size) } else { size }
 }
 
-inline fn rotate(whole: u64, turn: Int) -> Residue {
-  require whole < 1 << 53, 0 <= turn < 61
-  claim (result == 0) == (whole == 0) by bits
+// This is the smallest 64-bit float's.
+const lowest_octave = 31 - 1074
 
-  Residue(Int(((whole <<% turn) & modulus) | (whole >> (61 - turn))))
+// It's odd, so that folding loses nothing of a float with few digits. It has no pattern, so that
+// twins differ in many bits. Cards depend on its value.
+const fold_factor = 0x9e37_79b9
+
+// Returns what a positive level counts as. One that an integer file could hold counts as that
+// integer. Any other keeps its octave in the top bits, and has its 53 digits folded into the 48
+// below. That stays under half of the modulus, so it's never what a negative level counts as.
+inline fn from_digits(digits: Int, octave: Int) -> Residue {
+  require 1 << 52 <= digits < 1 << 53, lowest_octave <= octave <= 31 + non_finite_scale
+  claim 0 < result < 1 << 60
+
+  if 0 <= octave <= 31 and u64(digits) <<% (12 + octave) == 0 { return digits >> (52 - octave) }
+  ((octave - lowest_octave + 1) << 48) + fold(digits)
 }
+
+inline fn fold(digits: Size) -> Int { (digits + (digits >> 48) * fold_factor) & ((1 << 48) - 1) }
 
 // Fills `out` with the first samples in `bytes`.
 pub simd fn decode(encoding: Encoding, bytes: [u8], edit out: [Residue]) {

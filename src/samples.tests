@@ -13,6 +13,15 @@ test "samples worked by hand" {
   expect decoded(:f32, F32(0.5).bits().le_bytes()) == 1 << 30
 }
 
+// Cards depend on these, which were worked out separately.
+test "floats that no integer file could hold" {
+  expect decoded(:f32, F32(0.001).bits().le_bytes()) == 0x0429_6257_c377_9b90
+  expect decoded(:f32, F32(2.0).bits().le_bytes()) == 0x0434_0009_e377_9b90
+  expect decoded(:f32, [1, 0, 0, 0]) == 0x039e_0009_e377_9b90
+  expect decoded(:f64, F64(0.001).bits().le_bytes()) == 0x0429_6257_b669_458c
+  expect decoded(:f64, u64(1).le_bytes()) == 0x0001_0009_e377_9b90
+}
+
 test "a sample that's only widened keeps its value" (sample: i16) {
   expected = decoded(:s16, u16.wrap(sample).le_bytes())
   wide = u32.wrap(Int(sample) * 65536).le_bytes()
@@ -35,8 +44,8 @@ test "a 64-bit infinity or NaN isn't taken for a quiet 16-bit sample" {
 }
 
 test "an infinity or a NaN keeps its value as a double" {
-  expect decoded(:f32, [0, 0, 0x80, 0x7f]) == 1 << 37
-  expect decoded(:f64, F64.infinity().bits().le_bytes()) == 1 << 37
+  expect decoded(:f32, [0, 0, 0x80, 0x7f]) == 0x0833_0009_e377_9b90
+  expect decoded(:f64, F64.infinity().bits().le_bytes()) == 0x0833_0009_e377_9b90
   expect decoded(:f64, u64(0x7ff8 << 48).le_bytes()) == decoded(:f32, [0, 0, 0xc0, 0x7f])
 }
 
