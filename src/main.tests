@@ -306,3 +306,52 @@ test "a float that one changed byte made huge is unmatched, and a widened copy p
       == CommandResult { stdout: "{wide_report}\n" }
   })
 }
+
+// Returns a file of 8-bit mono samples, which ends with the last of them.
+fn bare_wav(samples: [u8], is_rf64: Bool = false) -> List<u8> {
+  rate = u32(8000).le_bytes()
+  format = concat(["fmt ", [u8(16), 0, 0, 0, 1, 0, 1, 0], rate, rate, [u8(1), 0, 8, 0]])
+  if not is_rf64 {
+    size = u32(samples.size)
+    return concat([
+      "RIFF",
+      (36 + size).le_bytes(),
+      "WAVE",
+      format,
+      "data",
+      size.le_bytes(),
+      samples,
+    ])
+  }
+
+  (unknown, size) = ([u8(0xff); 4], u64(samples.size).le_bytes())
+  sizes = concat(["ds64", u32(28).le_bytes(), [u8(0); 8], size, size, [u8(0); 4]])
+  concat(["RF64", unknown, "WAVE", sizes, format, "data", unknown, samples])
+}
+
+const stray_message = "it has stray bytes after its samples, so it can't serve as a master"
+
+test "sound beyond the header's length gets no card and doesn't pass, but tags do" with scenarios {
+  start = bare_wav("ABCDEFGHIJKLMNOP")
+  tags = concat(["LIST", u32(4).le_bytes(), "INFOID3", [u8(4), 0, 0, 0, 0, 0, 4, 0, 0, 0, 0]])
+  report = """
+    file: stray bytes after its samples
+    offset: 0
+    channel order: 1
+    polarity: unchanged
+    blocks: 2 matched, 0 ambiguous, 0 unmatched
+      1-2  matched    frames 0-15 (0:00.000-0:00.002)
+    """
+
+  scenarios.run(main, autostart: false, () => {
+    write_file("long.wav", concat([start, "QRSTUVWXYZabcdef"]))
+    write_file("tagged.wav", start + tags)
+    expect run_command("card long.wav -o card --block 8") == trouble("long.wav: {stray_message}")
+    expect read_file_bytes("card") is none
+    expect run_command("card tagged.wav -o card --block 8") == CommandResult {
+      stdout: "1 channel at 8000 Hz, 16 frames in 2 blocks: the card is 68 bytes\n",
+    }
+
+    expect run_command("verify card long.wav") == differs(report)
+  })
+}
