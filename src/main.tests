@@ -355,3 +355,74 @@ test "sound beyond the header's length gets no card and doesn't pass, but tags d
     expect run_command("verify card long.wav") == differs(report)
   })
 }
+
+type Printable = u8 where 0x20 <= it <= 0x7e
+type Chunks = List<([Printable; 4], List<u8>)> where it.size <= 3
+
+// What a file may end with, after its last whole chunk.
+table Ending     | is_stray: Bool {
+  nothing        | false
+  zeros          | false
+  id3            | false
+  tag            | false
+  sound          | true
+  sound_in_zeros | true
+  part_of_header | true
+  part_of_chunk  | true
+  bad_name       | true
+}
+
+fn Ending.bytes(self, size: u8) -> List<u8> {
+  (zeros, sound) = (List.filled(size, u8(0)), List.filled(Int(size) + 1, u8(0x85)))
+  match self {
+    :nothing => []
+    :zeros => zeros
+    :id3 => concat(["ID3", sound])
+    :tag => concat(["TAG", sound])
+    :sound => sound
+    :sound_in_zeros => concat([zeros, [u8(1)], zeros])
+    :part_of_header => copy concat(["LIST", [u8(0); 4]])[..1 + size % 7]
+    :part_of_chunk => concat(["LIST", (u32(size) + 1).le_bytes(), zeros])
+    :bad_name => {
+      var chunk = concat(["LIST", u32(size).le_bytes(), zeros])
+      chunk[size % 4] = if size % 8 < 4 { 0x1f } else { 0x7f }
+      chunk
+    }
+  }
+}
+
+test "a WAV gets a card, and passes, exactly if nothing after its samples is stray" (
+  is_rf64: Bool,
+  is_odd: Bool,
+  chunks: Chunks,
+  has_last_pad: Bool,
+  ending: Ending,
+  size: u8,
+) with scenarios {
+  bare = bare_wav(if is_odd { "ABCDE" } else { "ABCDEF" }, is_rf64)
+  var file = copy bare
+  for (name, body) in chunks {
+    file.grow_to(file.size.round_up(2), 0)
+    file.append(concat([name, u32(body.size).le_bytes(), body]))
+  }
+
+  // Without the pad byte, the first stray one would be taken for it.
+  if has_last_pad or ending.is_stray { file.grow_to(file.size.round_up(2), 0) }
+  file.append(ending.bytes(size))
+  scenarios.run(main, autostart: false, () => {
+    write_file("bare.wav", bare)
+    write_file("take.wav", file)
+    expect run_command("card bare.wav -o bare.card").exit_code == 0
+    made = run_command("card take.wav -o take.card")
+    passed = run_command("verify bare.card bare.wav")
+    outcome = run_command("verify bare.card take.wav")
+    if ending.is_stray {
+      expect made == trouble("take.wav: {stray_message}") and read_file_bytes("take.card") is none
+      rest = passed.stdout.trim_prefix("verdict: sample-exact\n").trim_end()
+      expect outcome == differs("file: stray bytes after its samples\n{rest}")
+    } else {
+      expect made.exit_code == 0 and read_file_bytes("take.card") == read_file_bytes("bare.card")
+      expect outcome.exit_code == 0 and outcome == passed
+    }
+  })
+}
