@@ -5,7 +5,6 @@
 - **What if every block is silent or repeating, as in a test tone?** Such blocks may not settle alignment, yet added silence has to be reported as an exact offset. So the piece as a whole may settle it: if it's all there, with only silence around it, it fits at just one offset. Otherwise no offset is reported.
 - **Where does a block belong if no offset is settled?** Damage mustn't be hidden, so every block is checked at one offset, with each channel on one route. That's 0, or where the first sounds line up, or the last if the copy's is later: the first of these that shows the least damage. Repeating blocks take part in that choice, so it isn't taken as settled, and isn't reported. If none of the three is right, as on one side of a slip, intact blocks are listed as unmatched.
 - **Whose slip is it, if a channel has no distinctive block near it?** Silent and repeating blocks may not settle alignment, so such a channel is taken to keep in step with others. If one channel slips or is delayed alone, the slip can then be put on channels that didn't slip, and their intact blocks listed as unmatched. Channels that take turns, at different delays, look like a series of slips. Of two identical channels, one that slips alone is only listed as unmatched. The alternative is to let repeating blocks choose among the offsets that others have settled.
-- **Is a WAV header's length to be trusted?** It is, and whatever follows the data chunk is ignored. So if a recorder left too small a length, the card covers only that much, and the count of frames that `card` prints is the only sign. A streamed file counts as cut short if its length is too large and isn't 0xffffffff, or if it ends in a pad byte that isn't a whole frame. The alternative is to refuse a file with anything but chunks after its data, which would also refuse some that have tags appended.
 - **Does silence added at the end pass?** The spec only names leading silence. Both pass, and both are reported.
 
 ## Rules that must always hold
@@ -17,6 +16,7 @@
 6. Making a card never overwrites a file, and a damaged card is refused, so it can't be blamed on the copy.
 7. The time taken grows linearly with the length of the audio, even if it's all silence or loops. It needn't with the number of channels.
 8. With integers or 32-bit floats, a copy with one sample changed in value never passes.
+9. A WAV with stray bytes after its samples never gets a card, and never passes.
 
 ## Other rules
 - Samples count by their value, so a copy that was only widened, as from 16 bits to 24 or to float, passes. Negative zero is silence, and dither isn't.
@@ -24,6 +24,9 @@
 - Cards have version 2. One of any other version is refused, with exit code 2.
 - A copy with another sample rate or number of channels differs, but is still compared. Metadata, including the speaker mask, is ignored.
 - A file that ends before its header says, or in the middle of a frame, is refused as a master. As a copy it's compared as far as it goes, and differs.
+- A plain WAV whose data length is 0xffffffff runs to its end. It counts as cut short if it ends in a pad byte that isn't a whole frame, and so does one with any other length that's too large. A length of 0 is no placeholder.
+- After the samples, whatever reads as a whole chunk is one, even if its name begins `ID3` or `TAG`, so what follows it is checked too. But a last 128 bytes that begin `TAG` are a tag. A tag may stand in place of the last pad byte.
+- A master with stray bytes is refused for those, even if it's also cut short or empty.
 - An empty master, a pipe, a file that changes while it's read, and a plain WAV over 4 GiB whose header claims to give its length are refused.
 - The last block overlaps the one before it, so damage in the overlap shows in both. A master that's shorter than a block is one block.
 - A block has to lie wholly inside the copy, so trimming silence from either end leaves that end's blocks unmatched.

@@ -9,6 +9,8 @@ Build it with `stet release -o out/soundproof`, and put `out` on your PATH.
 
 It reads WAV and RF64 files with 8 to 32-bit integer samples, or 32 or 64-bit floats. For headerless samples, give `--raw`, `--channels` and `--rate`. `verify` exits with 0 if the copy is the master with at most silence around it, 1 if it differs, and 2 if it couldn't tell, as when the card is damaged.
 
+After a WAV's samples there may be whole chunks, each with a name of four printable characters and a length that fits in the file. What's then left has to be nothing, all zero bytes, or a tag that begins `ID3` or `TAG`. Anything else is stray, and may be sound that the header left out. `card` refuses such a master. Such a copy is compared as far as its header says, and differs.
+
 ## An example
 This makes ten seconds of noise, and a copy with 1000 frames of leading silence and one frame dropped. A frame is one sample of each channel.
 
@@ -57,8 +59,8 @@ These hold for the samples that a file's bytes stand for, provided that the comm
 
 - **Sums.** The batched sum and the rolling sum both equal the sum as it's defined, for any block size and number of channels.
 - **Samples.** Two samples count as the same exactly if they have the same value, provided that each is an integer or a 32-bit float. Widening one to a 64-bit float never changes what it counts as, and scaling any but zero by a power of two always does. No float but zero counts as silence, and no infinity or NaN counts as an integer sample.
-- **Cards.** Every frame of the master is in a block. A card has each block's sum, and where the sound starts and ends. It marks a block as repeating exactly if its sum, or the inverse, is at another offset in the master or the silence around it. So it marks every silent block. A card reads back as it was saved.
-- **Passing.** `verify` exits with 0 exactly when the copy has every block at one offset, each on its own channel and upright, with its sound starting and ending where the master's does and only silence around it, at the same rate, in a file that isn't cut short. The verdict that's printed agrees. With integers or 32-bit floats, a copy with just one sample changed in value never passes. Nor does it with 64-bit floats, unless the two are twins (see below).
+- **Cards.** Every frame of the master is in a block. A card has each block's sum, and where the sound starts and ends. It marks a block as repeating exactly if its sum, or the inverse, is at another offset in the master or the silence around it. So it marks every silent block. A card reads back as it was saved. None is saved for a master that was found to have stray bytes.
+- **Passing.** `verify` exits with 0 exactly when the copy has every block at one offset, each on its own channel and upright, with its sound starting and ending where the master's does and only silence around it, at the same rate, in a file that wasn't found to be cut short or to have stray bytes. The verdict that's printed agrees. With integers or 32-bit floats, a copy with just one sample changed in value never passes. Nor does it with 64-bit floats, unless the two are twins (see below).
 - **Leading silence.** A copy that only adds leading silence passes, its report gives that length as the offset, and it has no unmatched block, slip or reroute.
 - **Alignment.** The search misses no window that has one of the card's sums, and reports none that isn't there. A block settles an offset exactly if the card doesn't mark it as repeating, and the copy has it at just that offset. Unless the whole piece is there with only silence around it, every offset and slip comes from such a block, and there's no offset if there's no such block.
 - **Blocks.** Every block gets a status, and the runs that are listed cover each block once. One that isn't unmatched is matched exactly if it settles an offset or, when the whole piece is there, if the card doesn't mark all of its channels as repeating.
@@ -66,7 +68,7 @@ These hold for the samples that a file's bytes stand for, provided that the comm
 - **Files.** No WAV header or card can crash its parser, and a card with a wrong CRC is refused. `verify` only reads files, and `card` only writes by a call that refuses an existing name, and only succeeds if that call did.
 
 ## What's only tested
-- That a header is read rightly. The proofs take its format and the position of the samples as given. So too reading a card's bytes from its file.
+- That a header is read rightly, and that stray bytes are found. The proofs take those, the format and the position of the samples as given. So too reading a card's bytes from its file.
 - That an inverted float counts as the opposite of the upright one.
 - That intact blocks of a damaged copy are found. The proofs show that damage isn't hidden, and that a block which occurs just once is found unless its channel is taken. They would allow a silent or repeating block to be listed as unmatched when it's intact.
 - In a damaged copy: the channel order, polarity and reroutes that are reported, which channels slip together, that no slip is left out, the frames that a slip is put in, and that the blocks in those frames change offset just once. With no settled offset: which offset is tried, and that each channel keeps one route. In a whole copy with channels that are alike: that no more are called moved or inverted than need be.
@@ -78,6 +80,7 @@ Whole comparisons are tested against a model that compares the samples themselve
 ## What a card can't do
 - It guards against accidents, and not forgery. Two different blocks have the same sum by chance about once in 10^18.
 - A 64-bit float has more bits than a sum does, so it has up to 15 twins that count as the same. They have its sign and are less than a factor of two from it, and it takes a change to several bytes to reach one.
+- A header that understates its length goes unnoticed if the sound beyond it is all zero bytes, is just one byte in place of the pad, or happens to read as whole chunks or to begin like a tag. Nothing inside a later chunk, or after the start of a tag, is checked. Nor can the rule tell sound from other leftovers, so a broken chunk or another kind of tag is stray too.
 - A change of gain, dither or resampling leaves nothing that matches. Inverting the most negative integer sample can't be exact either, so its block is unmatched.
 - Slips with no distinctive block between them are reported as their total. One in the first or last block shows as an unmatched block and a different start or end.
 - Damage can leave an exact look-alike of a block that it destroyed, if that was nearly silent or at the edge of a loop. That adds a pair of slips or reroutes, or a stray offset for a lost channel, to the report of a copy that differs anyway.

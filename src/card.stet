@@ -161,10 +161,12 @@ pub fn Card.by_channel<T>(self, f: fn(Size, Cell) -> T) -> List<List<T>> {
 pub table BadMaster | message: Str {
   empty             | "it has no samples"
   cut_short         | "it's cut short, so it can't serve as a master"
+  stray_bytes       | "it has stray bytes after its samples, so it can't serve as a master"
 }
 
 pub fn make(master: Recording, block_frames: Frames) -> Card {
   claim never uses files except [files.read]
+  claim if master.layout.has_stray_bytes { fails BadMaster }
   claim every signal: Signal {
     if succeeds and master.holds(signal) { result.describes(signal) }
   }
@@ -184,6 +186,7 @@ pub fn make(master: Recording, block_frames: Frames) -> Card {
     }
   }
 
+  if master.layout.has_stray_bytes { fail BadMaster.stray_bytes }
   if master.layout.is_cut_short { fail BadMaster.cut_short }
   frames = Frames.of(master.frames()) else fail BadMaster.empty
   blocks = Blocks { frames, size: min(block_frames, frames) }

@@ -9,9 +9,10 @@ pub data Format { encoding: Encoding, channels: Channels, rate: Rate }
 
 pub data Layout {
   format: Format,
-  start: Size,         // in bytes
-  frames: Size,        // whole frames that the file really has
+  start: Size,  // in bytes
+  frames: Size,  // whole frames that the file really has
   is_cut_short: Bool,  // It ends in the middle of a frame, or before its header says it does.
+  has_stray_bytes: Bool = false,  // What follows the samples may be sound that its header left out.
 }
 
 pub table Problem | message: Str {
@@ -25,6 +26,12 @@ pub table Problem | message: Str {
 
 // RF64 puts this in place of a size, and so does a writer that can't go back to fill one in.
 const unknown_size = 0xffff_ffff
+
+// An ID3v1 tag, which begins TAG, always has this size.
+const old_tag_size = 128
+
+// This many bytes are read at a time, to see if they're all zero.
+const piece_size = 1 << 16
 
 const extensible_tag = 0xfffe
 const extensible_format_size = 40
@@ -80,7 +87,12 @@ pub fn of_wav<E>(file_size: Size, read: fn(Int, Int) -> List<u8>? fails E) -> La
         u64(available)
       }
 
-      return of_span(format else fail Problem.bad_format, body, declared, available)
+      found = of_span(format else fail Problem.bad_format, body, declared, available)
+      if declared >= available { return found }
+      return Layout {
+        ..found,
+        has_stray_bytes: not ends_cleanly(file_size, body + Size(declared), read),
+      }
     } else if chunk.le32(0) == 0 {
       break  // Don't walk through gigabytes that were reserved and never written.
     }
@@ -89,6 +101,50 @@ pub fn of_wav<E>(file_size: Size, read: fn(Int, Int) -> List<u8>? fails E) -> La
   }
 
   fail Problem.no_samples
+}
+
+// Whether the data chunk is followed by whole chunks, and then by nothing but zeros or a tag.
+// Chunks start at even positions, so one that ends at an odd one has a pad byte, unless it's the
+// last.
+fn ends_cleanly<E>(
+  file_size: Size,
+  data_end: Size,
+  read: fn(Int, Int) -> List<u8>? fails E,
+) -> Bool {
+  var end = data_end
+  while end + end % 2 < file_size {
+    at = end + end % 2
+    unpadded = read(end, min(at + 8, file_size) - end) else return false
+    next = unpadded[at - end..]
+
+    // With a very short title, such a tag would start like a chunk.
+    if file_size - at == old_tag_size and next.starts_with("TAG") { return true }
+    if file_size - end == old_tag_size and unpadded.starts_with("TAG") { return true }
+
+    size = chunk_size(next, file_size - at)
+      else return is_tag(next) or is_tag(unpadded) or are_zeros(at, file_size, read)
+
+    end = at + 8 + size
+  }
+
+  true
+}
+
+// Returns the size that this header gives, if it's that of a whole chunk in this many bytes.
+fn chunk_size(header: [u8], available: Size) -> u32? {
+  size = try header.le32(4)
+  if header[..4].all(byte => byte is ' '..='~') and size <= available - 8 { size } else { none }
+}
+
+fn is_tag(bytes: [u8]) -> Bool { bytes.starts_with("ID3") or bytes.starts_with("TAG") }
+
+fn are_zeros<E>(start: Size, end: Size, read: fn(Int, Int) -> List<u8>? fails E) -> Bool {
+  for at in start..end by piece_size {
+    piece = read(at, min(piece_size, end - at)) else return false
+    if piece.any(byte => byte != 0) { return false }
+  }
+
+  true
 }
 
 fn parse_format(fields: [u8]) -> Format {

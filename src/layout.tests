@@ -78,3 +78,36 @@ test "headers that are refused" {
   expect parse([chunk("fmt ", format_fields(7, 1, 8)), samples]) fails Problem.unsupported
   expect parse([stereo_chunk(), samples], unread: 1 << 32) fails Problem.too_long
 }
+
+fn is_stray(ending: [u8]) -> Bool {
+  parse([stereo_chunk(), chunk("data", zeros(4)), copy ending]).has_stray_bytes
+}
+
+test "one byte of sound is found anywhere in a long run of zeros" {
+  var ending = zeros(2 * piece_size + 1)
+  expect not is_stray(ending)
+  ending[each(0, piece_size - 1, piece_size, 2 * piece_size)] = 1
+  expect is_stray(ending)
+}
+
+test "a chunk that's named like a tag doesn't excuse what follows it" {
+  named = chunk(each("ID3 ", "TAGS"), "text")
+  expect not is_stray(named) and is_stray(concat([named, "sound"]))
+}
+
+test "a tag that starts like a chunk isn't stray" {
+  var tag = concat(["TAG", each("", "I", "II", "III", "IIII")])
+  tag.grow_to(127, 0)
+  tag.push(0xff)
+  odd = chunk("LIST", "odd")
+  expect not is_stray(tag) and not is_stray(odd + tag) and not is_stray(odd[..11] + tag)
+}
+
+test "only the last pad byte may be missing" {
+  expect is_stray(chunk("LIST", "odd")[..11] + chunk("LIST", "even"))
+}
+
+test "a length of 0 with sound after it is no placeholder" {
+  expect parse([stereo_chunk(), chunk("data", "loud", size: 0)]).has_stray_bytes
+  expect not parse([stereo_chunk(), chunk("data", "loud", size: 0xffff_ffff)]).has_stray_bytes
+}

@@ -67,6 +67,11 @@ fn make_card(file: cli.File, raw: Format?, options: CardOptions) -> u8 {
     }
   }
 
+  // A master with stray bytes never gets one.
+  claim before io.save_new(_, _, _) {
+    every open_audio(_, _) returned master { not master.layout.has_stray_bytes }
+  }
+
   // It only succeeds once the card is saved.
   claim if succeeds { io.save_new returned _ }
 
@@ -104,6 +109,7 @@ spec fn is_sample_exact(master: card.Card, signal: Signal, offset: Int) -> Bool 
     and master.counts_as_leading(signal, offset)
     and signal.layout.format.rate == master.rate
     and not signal.layout.is_cut_short
+    and not signal.layout.has_stray_bytes
 }
 
 fn verify(card_name: cli.File, file: cli.File, raw: Format?, options: VerifyOptions) -> u8 {

@@ -356,6 +356,19 @@ test "sound beyond the header's length gets no card and doesn't pass, but tags d
   })
 }
 
+test "a length that ends in the middle of a frame leaves a file cut short, with stray bytes"
+    with scenarios {
+  var file = wav_bytes(stereo())
+  file[40] -= 6
+  expect verified(stereo(), file).stdout.starts_with(
+    "verdict: differs\nfile: cut short\nfile: stray bytes after its samples\noffset: 0\n"
+  )
+  with_master(() => {
+    write_file("long.wav", file)
+    expect run_command("card long.wav -o a") == trouble("long.wav: {stray_message}")
+  })
+}
+
 type Printable = u8 where 0x20 <= it <= 0x7e
 type Chunks = List<([Printable; 4], List<u8>)> where it.size <= 3
 

@@ -51,7 +51,7 @@ pub fn open(path: Path, raw: Format?) -> Recording {
   found = if raw is some(format) {
     layout.of_raw(format, file.size())
   } else {
-    layout.of_wav(file.size(), (at, size) => file.read_exact(at, size))
+    file.fail_if_changed(() => layout.of_wav(file.size(), (at, size) => file.read_exact(at, size)))
   }
 
   Recording { file, layout: found }

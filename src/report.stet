@@ -8,7 +8,10 @@ import ./routing { Route, straight }
 
 pub fn passes(master: Card, audio: Layout, found: Comparison) -> Bool {
   claim result
-    == (found.is_exact(master) and audio.format.rate == master.rate and not audio.is_cut_short)
+    == (found.is_exact(master)
+      and audio.format.rate == master.rate
+      and not audio.is_cut_short
+      and not audio.has_stray_bytes)
   claim if result {
     found.is_whole and audio.format.rate == master.rate and not audio.is_cut_short
   }
@@ -24,6 +27,7 @@ pub fn passes(master: Card, audio: Layout, found: Comparison) -> Bool {
     and found.routes == List.filled_by(master.channels, channel => some(straight(channel)))
     and audio.format.rate == master.rate
     and not audio.is_cut_short
+    and not audio.has_stray_bytes
 }
 
 pub fn text(master: Card, audio: Layout, found: Comparison, lists_each_block: Bool) -> Text {
@@ -57,6 +61,7 @@ pub fn text(master: Card, audio: Layout, found: Comparison, lists_each_block: Bo
 
 fn add_format(edit out: Text, master: Card, audio: Layout) {
   if audio.is_cut_short { out.add("file: cut short\n") }
+  if audio.has_stray_bytes { out.add("file: stray bytes after its samples\n") }
   if audio.format.rate != master.rate {
     out.add("sample rate: {audio.format.rate} Hz, but the master has {master.rate} Hz\n")
   }

@@ -55,6 +55,17 @@ expect_lines(
     "blocks: 7 matched, 11419 ambiguous, 0 unmatched",
 )
 
+# The same length, under a header that only gives one second of it.
+for name, sounds in (("zeros.wav", [(0, first)]), ("stray.wav", [(0, first), (frames - RATE, last)])):
+    write_rf64(name, frames, sounds)
+    with open(name, "r+b") as out:
+        out.seek(28)
+        out.write(struct.pack("<Q", 24 * RATE))
+
+run(0, "card", "zeros.wav", "-o", "second.card")
+run(2, "card", "stray.wav", "-o", "stray.card")
+expect_lines(run(1, "verify", "second.card", "stray.wav"), "file: stray bytes after its samples")
+
 # Ten minutes of a loop, in which almost every offset matches some block.
 loop = random.randbytes(4 * 1501)
 piece = random.randbytes(4 * RATE) + loop * (600 * RATE // 1501)
