@@ -191,6 +191,34 @@ test "one sample lost from the interleaved stream exchanges the channels" with s
   expect verified(stereo(), bytes[..244] + bytes[246..]) == differs(report)
 }
 
+test "a slip of one channel isn't blamed on a loop that didn't change" with scenarios {
+  master = "A0x0a0B0y0b0C0z0c0D0x0d0E0y0e0F0z0f0G0x0g0H0y0h0"
+    + "I0z0i0J0x0j0K0y0k0L0z0l0M0x0m0N0y0n0O0z0o0P0x0p0"
+  slipped = "A0x0a0B0y0b0C0z0c0D0x0d0E0y0e0G0z0f0H0x0g0I0y0h0"
+    + "J0z0i0K0x0j0L0y0k0M0z0l0N0x0m0O0y0n0P0z0o0\0\0x0p0"
+  report = """
+    offset: 0
+    channel order: 1 2 3
+    polarity: unchanged
+    slip: 1 frame dropped on channel 1 within frames 4-7 (0:00.004-0:00.008); the offset is then -1
+    blocks: 3 matched, 0 ambiguous, 1 unmatched
+      1    matched    frames 0-3 (0:00.000-0:00.004)
+      2    unmatched  frames 4-7 (0:00.004-0:00.008) on channel 1
+      3-4  matched    frames 8-15 (0:00.008-0:00.016)
+    """
+
+  scenarios.run(main, autostart: false, () => {
+    write_file("master.raw", master)
+    write_file("copy.raw", slipped)
+    raw = "--raw s16 --channels 3 --rate 1000"
+    expect run_command("card master.raw -o card --block 4 {raw}") == CommandResult {
+      stdout: "3 channels at 1000 Hz, 16 frames in 4 blocks: the card is 148 bytes\n",
+    }
+
+    expect run_command("verify card copy.raw {raw}") == differs(report)
+  })
+}
+
 test "a slip in the first block, and a channel that's lost" with scenarios {
   left = noise(1, 40)
   report = """
