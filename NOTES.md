@@ -1,11 +1,7 @@
 # Notes
 
 ## Open questions about the spec
-- **Which files?** The spec says "raw samples". That's taken to mean that only the samples count, and not their container. WAV, RF64 and headerless files are read. AIFF, CAF and FLAC have to be converted first.
-- **What if every block is silent or repeating, as in a test tone?** Such blocks may not settle alignment, yet added silence has to be reported as an exact offset. So the piece as a whole may settle it: if it's all there, with only silence around it, it fits at just one offset. Otherwise no offset is reported.
-- **Where does a block belong if no offset is settled?** Damage mustn't be hidden, so every block is checked at one offset, with each channel on one route. That's 0, or where the first sounds line up, or the last if the copy's is later: the first of these that shows the least damage. Repeating blocks take part in that choice, so it isn't taken as settled, and isn't reported. If none of the three is right, as on one side of a slip, intact blocks are listed as unmatched.
-- **Whose slip is it, if a channel has no distinctive block near it?** Silent and repeating blocks may not settle alignment, so such a channel is taken to keep in step with others. If one channel slips or is delayed alone, the slip can then be put on channels that didn't slip, and their intact blocks listed as unmatched. Channels that take turns, at different delays, look like a series of slips. Of two identical channels, one that slips alone is only listed as unmatched. The alternative is to let repeating blocks choose among the offsets that others have settled.
-- **Does silence added at the end pass?** The spec only names leading silence. Both pass, and both are reported.
+- **Is a whole chunk whose name begins `ID3` or `TAG` a chunk or a tag?** It's taken as a chunk, so what follows it is checked too. But a last 128 bytes that begin `TAG` are always a tag, since one with a very short title reads like a chunk.
 
 ## Rules that must always hold
 1. A copy passes only if it holds every sample of the master, on the same channel and with the same polarity, and nothing else but silence before and after. README.md gives the limits of a checksum.
@@ -17,15 +13,20 @@
 7. The time taken grows linearly with the length of the audio, even if it's all silence or loops. It needn't with the number of channels.
 8. With integers or 32-bit floats, a copy with one sample changed in value never passes.
 9. A WAV with stray bytes after its samples never gets a card, and never passes.
+10. Every offset that's reported for a damaged copy was settled by a distinctive block.
 
 ## Other rules
+- Only the samples count, and not their container. WAV, RF64 and headerless files are read. AIFF, CAF and FLAC have to be converted first.
+- Silence that's added at the end passes, and is reported, as leading silence is.
+- If every block is silent or repeating, as in a test tone, the piece as a whole may settle the offset: if it's all there, with only silence around it, it fits at just one. Such a copy doesn't count as damaged in rule 10, even if it differs by its routes, its rate or its file. Otherwise no offset is reported.
+- If no offset is settled, every block is checked at one offset, with each channel on one route. That's 0, or where the first sounds line up, or the last if the copy's is later: the first of these that shows the least damage. It isn't reported. If none of the three is right, as on one side of a slip, intact blocks are listed as unmatched.
 - Samples count by their value, so a copy that was only widened, as from 16 bits to 24 or to float, passes. Negative zero is silence, and dither isn't.
 - An infinity or a NaN counts by its sign and its payload, at either width, and never as a finite sample.
 - Cards have version 2. One of any other version is refused, with exit code 2.
 - A copy with another sample rate or number of channels differs, but is still compared. Metadata, including the speaker mask, is ignored.
 - A file that ends before its header says, or in the middle of a frame, is refused as a master. As a copy it's compared as far as it goes, and differs.
 - A plain WAV whose data length is 0xffffffff runs to its end. It counts as cut short if it ends in a pad byte that isn't a whole frame, and so does one with any other length that's too large. A length of 0 is no placeholder.
-- After the samples, whatever reads as a whole chunk is one, even if its name begins `ID3` or `TAG`, so what follows it is checked too. But a last 128 bytes that begin `TAG` are a tag. A tag may stand in place of the last pad byte.
+- A tag may follow a WAV's last chunk with no pad byte between them.
 - A master with stray bytes is refused for those, even if it's also cut short or empty.
 - An empty master, a pipe, a file that changes while it's read, and a plain WAV over 4 GiB whose header claims to give its length are refused.
 - The last block overlaps the one before it, so damage in the overlap shows in both. A master that's shorter than a block is one block.
@@ -34,6 +35,7 @@
 - A block that repeats in the master never settles an offset, even if the copy has just one of it. The same sound on several channels at once does settle one.
 - Between two settled offsets, the blocks are checked at the first up to some point, and at the second from there on. That's the latest point that shows the least damage, and it isn't reported. So damage there may be listed as far from its true place as the slip is long. Silence or a loop that was cut out may show only in the slip's line, as may damage that could lie in added frames.
 - Channels are taken to slip together unless one block shows them at different offsets. That doesn't count if they're the offsets just before and after a slip that could be in that block, no block beside it is lost, and the channels disagree nowhere else.
+- When channels have parted into groups, one that settles no offset anywhere goes with the group whose offsets leave the fewest of its blocks unmatched. A tie goes to the group with the most channels that do settle one, or the first such. If that group isn't in the tie, one that could have the channel in its own place comes first, and then the larger.
 - If channels are at different offsets, `start` and `end` go by one of them. Sound that's added just before or after another may not be mentioned.
 - Channels that are identical, or opposite, are taken to be in their own places, and so is a silent one, unless another channel has moved there. One that has moved is taken to be upright if it can be.
 - A silent or repeating channel is only followed through a move partway if a distinctive one has moved too, and another channel is intact in its old place. Otherwise it's unmatched on one side of the move.

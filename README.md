@@ -52,7 +52,7 @@ Each block of each channel has a position-weighted sum modulo 2^61 - 1, which ta
 
 For an hour of 8 channels at 24 bits and 48 kHz (4.1 GB, already in memory), the card is 675 KB. On four cores it takes about 2 s to make the card or to search a damaged copy, and under 1 s to pass a good one, in about 20 MB.
 
-With very many channels, a copy that differs can take time that grows with the square of their number. It may be read once more for each group of channels that's at its own offset: five seconds of 128 channels, each delayed differently, take about 1 s. Routing 16,000 damaged tones takes about 10 s, however short they are.
+With very many channels, a copy that differs can take time that grows with the square of their number. It may be read once more for each group of channels that's at its own offset: five seconds of 128 channels, each delayed differently, take about 1 s. Routing 16,000 damaged tones takes about 10 s, however short they are. One case grows faster: hundreds of groups, together with hundreds of channels that hold the same loop and are damaged or moved. With 256 of each, that adds about 0.5 s for each block.
 
 ## What's proved
 These hold for the samples that a file's bytes stand for, provided that the command finishes and the file doesn't change while it's read. A copy "has" a block if it has a window with that block's sum, since that's all that a card can tell.
@@ -71,7 +71,7 @@ These hold for the samples that a file's bytes stand for, provided that the comm
 - That a header is read rightly, and that stray bytes are found. The proofs take those, the format and the position of the samples as given. So too reading a card's bytes from its file.
 - That an inverted float counts as the opposite of the upright one.
 - That intact blocks of a damaged copy are found. The proofs show that damage isn't hidden, and that a block which occurs just once is found unless its channel is taken. They would allow a silent or repeating block to be listed as unmatched when it's intact.
-- In a damaged copy: the channel order, polarity and reroutes that are reported, which channels slip together, that no slip is left out, the frames that a slip is put in, and that the blocks in those frames change offset just once. With no settled offset: which offset is tried, and that each channel keeps one route. In a whole copy with channels that are alike: that no more are called moved or inverted than need be.
+- In a damaged copy: the channel order, polarity and reroutes that are reported, which channels slip together, which group a silent or repeating channel goes with, that no slip is left out, the frames that a slip is put in, and that the blocks in those frames change offset just once. With no settled offset: which offset is tried, and that each channel keeps one route. In a whole copy with channels that are alike: that no more are called moved or inverted than need be.
 - The report's words, apart from its verdict and the offset of a copy that passes with leading silence.
 - Linear time, on long silence and loops.
 
@@ -83,4 +83,6 @@ Whole comparisons are tested against a model that compares the samples themselve
 - A header that understates its length goes unnoticed if the sound beyond it is all zero bytes, is just one byte in place of the pad, or happens to read as whole chunks or to begin like a tag. Nothing inside a later chunk, or after the start of a tag, is checked. Nor can the rule tell sound from other leftovers, so a broken chunk or another kind of tag is stray too.
 - A change of gain, dither or resampling leaves nothing that matches. Inverting the most negative integer sample can't be exact either, so its block is unmatched.
 - Slips with no distinctive block between them are reported as their total. One in the first or last block shows as an unmatched block and a different start or end.
+- A channel with no distinctive block near a slip is taken to keep in step with others. One that has none anywhere goes with the group of channels whose offsets leave the fewest of its blocks unmatched. It never has an offset of its own, so if no distinctive channel kept in step with it, it shares the offset and slips of one that didn't, and its intact blocks may be listed as unmatched. The same can happen to a channel that has distinctive blocks, but none that shows it apart from one that slipped or was delayed alone.
+- Channels that take turns, at different delays, look like a series of slips. Of two identical channels, one that slips alone is only listed as unmatched. Channels that hold the same loop, and were both moved and parted, can be taken for each other, and then show more damage than they have.
 - Damage can leave an exact look-alike of a block that it destroyed, if that was nearly silent or at the edge of a loop. That adds a pair of slips or reroutes, or a stray offset for a lost channel, to the report of a copy that differs anyway.

@@ -81,8 +81,8 @@ spec fn Comparison.is_intact_at(self, signal: Signal, master: Card, offset: Int)
   }
 }
 
-spec fn Comparison.is_intact_where_settled(self, signal: Signal, master: Card) -> Bool {
-  every channel, routes in @placed {
+spec fn is_intact_where_settled(signal: Signal, master: Card, placed: [Routes]) -> Bool {
+  every channel, routes in placed {
     every block, found in routes {
       if found is some(route) {
         any offset: Int {
@@ -92,6 +92,22 @@ spec fn Comparison.is_intact_where_settled(self, signal: Signal, master: Card) -
       }
     }
   }
+}
+
+proof fn blocks_belong_where_settled(
+  signal: Signal,
+  master: Card,
+  anchors: [List<Int?>],
+  all_tracks: [Track],
+  placed: [Routes],
+) {
+  require master.has_shape(anchors), tracks.are_anchors_in(signal, master, anchors)
+  require placing.are_intact_in(signal, master, anchors, all_tracks, placed)
+  require every offset: Int {
+    if tracks.have_offset(all_tracks, offset) { is_settled(signal, master, offset) }
+  }
+
+  claim is_intact_where_settled(signal, master, placed)
 }
 
 // Whether the unmatched channels of each block are the ones that have no route of their own there.
@@ -174,7 +190,7 @@ pub fn compare(master: Card, audio: Recording) -> Comparison {
   claim every signal: Signal {
     if succeeds and audio.holds(signal) {
       if result.alignment is not none and not result.is_whole {
-        result.is_intact_where_settled(signal, master)
+        is_intact_where_settled(signal, master, result.placed)
       } else {
         any offset: Int { result.is_intact_at(signal, master, offset) }
       }
@@ -206,14 +222,20 @@ pub fn compare(master: Card, audio: Recording) -> Comparison {
 
   if all_tracks.is_empty() { return unaligned(master, audio, sound, sightings, anchors) }
 
-  placed = placing.place(master, audio, sightings, anchors, all_tracks)
+  (regrouped, placed) = placing.regroup(master, audio, sightings, anchors, all_tracks)
+  prove every signal: Signal {
+    if audio.holds(signal) { is_intact_where_settled(signal, master, placed) }
+  } by {
+    blocks_belong_where_settled(signal, master, anchors, regrouped, placed)
+  }
+
   blocks = statuses(
     master,
     (block, channel) => placed[channel][block] is not none,
     (block, channel) => anchors[channel][block] is not none,
   )
 
-  alignment = align(master, audio, sound, all_tracks, placed, blocks)
+  alignment = align(master, audio, sound, regrouped, placed, blocks)
   routes = first_routes(master, placed)
   Comparison { is_whole: false, alignment, routes, blocks, placed: proof_only(placed) }
 }

@@ -1,7 +1,7 @@
 // Finds which channel of the copy holds each block of each master channel, if any does. A block has
 // to be at the offset that its track has there, and has to have a channel of the copy to itself. So
 // silence, a loop or a doubled channel that's intact elsewhere can't hide damage.
-part proofs/placing
+part following, proofs/placing
 
 import ./card { Card, Cell }
 import ./recording { Recording }
@@ -55,6 +55,26 @@ pub spec fn belongs_at(
     }
 }
 
+// Whether each block that's placed has its sum on that route, at an offset where it belongs.
+pub spec fn are_intact_in(
+  signal: Signal,
+  master: Card,
+  anchors: [List<Int?>],
+  all_tracks: [Track],
+  placed: [Routes],
+) -> Bool {
+  every channel, routes in placed {
+    every block, found in routes {
+      if found is some(route) {
+        any offset: Int {
+          belongs_at(anchors, all_tracks, block, channel, offset)
+            and master.has_block_in(signal, block, channel, route, offset)
+        }
+      }
+    }
+  }
+}
+
 // Returns the routes of each master channel. `anchors` is what the tracks were made from.
 pub fn place(
   master: Card,
@@ -70,16 +90,7 @@ pub fn place(
   // A block is only placed on a route that has its sum, at an offset where it belongs.
   claim every signal: Signal {
     if succeeds and audio.holds(signal) and tracks.are_sightings_in(signal, master, sightings) {
-      every channel, routes in result {
-        every block, found in routes {
-          if found is some(route) {
-            any offset: Int {
-              belongs_at(anchors, all_tracks, block, channel, offset)
-                and master.has_block_in(signal, block, channel, route, offset)
-            }
-          }
-        }
-      }
+      are_intact_in(signal, master, anchors, all_tracks, result)
     }
   }
 
@@ -95,21 +106,7 @@ pub fn place(
     }
   }
 
-  certain = master.by_channel((_, cell) => certain_route(cell, sightings.of(cell.sum)))
-  is_seen = master.by_channel((_, cell) => sightings.of(cell.sum) is not none)
-  readings = all_tracks.map(track => read_track(master, audio, track, certain, is_seen))
-  track_of = tracks.index_by_channel(all_tracks, master.channels)
-  evidence = Evidence {
-    master,
-    copy_channels: audio.channels(),
-    anchors,
-    certain,
-    is_rerouted: certain.any(routes => not tracks.changes(routes).is_empty()),
-    is_seen,
-    readings,
-    track_of,
-  }
-
+  evidence = gather(master, audio, sightings, anchors, all_tracks)
   prove every signal: Signal {
     if audio.holds(signal) {
       every at, track in all_tracks {
@@ -144,6 +141,29 @@ pub fn place(
   })
 
   List.filled_by(master.channels, channel => by_block.map(routes => routes[channel]))
+}
+
+fn gather(
+  master: Card,
+  audio: Recording,
+  sightings: Sightings,
+  anchors: [List<Int?>],
+  all_tracks: [Track],
+) -> Evidence {
+  certain = master.by_channel((_, cell) => certain_route(cell, sightings.of(cell.sum)))
+  is_seen = master.by_channel((_, cell) => sightings.of(cell.sum) is not none)
+  readings = all_tracks.map(track => read_track(master, audio, track, certain, is_seen))
+  track_of = tracks.index_by_channel(all_tracks, master.channels)
+  Evidence {
+    master,
+    copy_channels: audio.channels(),
+    anchors,
+    certain,
+    is_rerouted: certain.any(routes => not tracks.changes(routes).is_empty()),
+    is_seen,
+    readings,
+    track_of,
+  }
 }
 
 fn certain_route(cell: Cell, sighting: Sighting?) -> Route? {

@@ -120,6 +120,29 @@ pub fn index_by_channel(tracks: [Track], channels: Size) -> List<Size> {
   track_of
 }
 
+// Returns the channels whose track is at this position.
+pub fn members(track_of: [Size], at: Size) -> List<Size> {
+  claim every channel, track in track_of {
+    if track == at { result.has(Size(channel)) }
+  }
+
+  List.filled_by(track_of.size, channel => Size(channel)).filter(channel => track_of[channel] == at)
+}
+
+// Returns the same tracks, with each channel in the one at the position given.
+pub fn reassigned(tracks: [Track], channels: Size, track_of: [Size]) -> List<Track> {
+  require track_of.size == channels, track_of.all(at => at < tracks.size)
+  claim every offset: Int { have_offset(result, offset) == have_offset(tracks, offset) }
+  claim every channel in 0..channels { have_channel(result, channel) }
+
+  moved = List.filled_by(tracks.size, at => Track { ..tracks[at], channels: members(track_of, at) })
+  prove every channel in 0..channels { have_channel(moved, channel) } by {
+    prove moved[track_of[channel]].has(channel)
+  }
+
+  moved
+}
+
 // Whether the block's value is known to be this, or it isn't known, and this is the nearest known
 // value before or after it.
 pub spec fn is_nearest<T: Exact + Equal>(known: [T?], block: Int, value: T) -> Bool {
@@ -212,6 +235,7 @@ pub fn group(anchors: [List<Int?>]) -> List<Track> {
     }
   }
 
+  // Channels with no anchor start in the largest. `placing.regroup` moves those that fit another.
   if tracks.find_max_by(track => track.channels.size) is some(largest) {
     tracks[largest].channels.append(unanchored)
     tracks[largest].channels.sort()
