@@ -30,6 +30,15 @@ expect_text out 'offset: +1001'
 expect_exit 2 "$PROGRAM" card master.raw -o card $raw
 expect_text err 'already exists'
 
+# Output that can't be written is trouble, but the card stays.
+to_full_disk() { "$@" > /dev/full; }
+expect_exit 2 to_full_disk "$PROGRAM" verify card copy.raw $raw
+expect_text err 'soundproof: '
+mv err verify.err
+expect_exit 2 to_full_disk "$PROGRAM" card master.raw -o kept $raw
+cmp err verify.err
+cmp kept card
+
 mkfifo pipe
 expect_exit 2 "$PROGRAM" card pipe -o other $raw
 
