@@ -144,6 +144,10 @@ fn verify(card_name: cli.File, file: cli.File, raw: Format?, options: VerifyOpti
 }
 
 fn run(options: Options) -> u8 {
+  // Output that's lost always makes the command fail. A plain print would end it with 101 instead.
+  claim never uses Stdout except [io.write_stdout]
+  claim if succeeds { io.write_stdout never failed }
+
   match options.command {
     :card(master, card_options) => make_card(master, options.raw_format(), card_options)
     :verify(card_name, audio, verify_options) =>
