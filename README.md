@@ -65,7 +65,7 @@ These hold for the samples that a file's bytes stand for, provided that the comm
 - **Alignment.** The search misses no window that has one of the card's sums, and reports none that isn't there. A block settles an offset exactly if the card doesn't mark it as repeating, and the copy has it at just that offset. Unless the whole piece is there with only silence around it, every offset and slip comes from such a block, and there's no offset if there's no such block.
 - **Blocks.** Every block gets a status, and the runs that are listed cover each block once. One that isn't unmatched is matched exactly if it settles an offset or, when the whole piece is there, if the card doesn't mark all of its channels as repeating.
 - **Damage.** If a block isn't unmatched on a channel, the copy has that sound, upright or inverted, on a channel that serves no other in that block. It's at an offset that was settled or, if none was, at one offset for the whole piece. A settled offset only counts if it's the block's own, or the nearest before or after it among the channels that are taken to slip together.
-- **Files.** No WAV header or card can crash its parser, and a card with a wrong CRC is refused. `verify` only reads files, and `card` only writes by a call that refuses an existing name, and only succeeds if that call did.
+- **Files.** No WAV header or card can crash its parser, and a card with a wrong CRC is refused. `verify` only reads files, and `card` only writes by a call that refuses an existing name, and only succeeds if that call did. Neither succeeds if printing its result fails.
 
 ## What's only tested
 - That a header is read rightly, and that stray bytes are found. The proofs take those, the format and the position of the samples as given. So too reading a card's bytes from its file.

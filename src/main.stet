@@ -85,10 +85,10 @@ fn make_card(file: cli.File, raw: Format?, options: CardOptions) -> u8 {
 
   bytes = card_file.encode(made)
   io.save_new(options.out.path(), bytes)
-  Console.print(
+  io.write_stdout(
     "{made.channels.with_noun("channel", "channels")} at {made.rate} Hz, "
       + "{made.blocks.frames.with_noun("frame", "frames")} in "
-      + "{made.blocks.count().with_noun("block", "blocks")}: the card is {bytes.size} bytes"
+      + "{made.blocks.count().with_noun("block", "blocks")}: the card is {bytes.size} bytes\n"
   )
 
   0
