@@ -55,16 +55,6 @@ expect_lines(
     "blocks: 7 matched, 11419 ambiguous, 0 unmatched",
 )
 
-# The master again, under a header that only gives its first second, and then with the rest wiped.
-with open("long.wav", "r+b", buffering=0) as out:
-    out.seek(28)
-    out.write(struct.pack("<Q", 24 * RATE))
-    run(2, "card", "long.wav", "-o", "second.card")
-    expect_lines(run(1, "verify", "long.card", "long.wav"), "file: stray bytes after its samples")
-    out.seek(-len(last), os.SEEK_END)
-    out.write(bytes(len(last)))
-    run(0, "card", "long.wav", "-o", "second.card")
-
 # Ten minutes of a loop, in which almost every offset matches some block.
 loop = random.randbytes(4 * 1501)
 piece = random.randbytes(4 * RATE) + loop * (600 * RATE // 1501)

@@ -39,6 +39,19 @@ expect_exit 2 to_full_disk "$PROGRAM" card master.raw -o kept $raw
 cmp err verify.err
 cmp kept card
 
+# A header that gives 16 samples, then 4 GiB of zeros, which is as long as a plain WAV can be.
+{
+  printf 'RIFF\0\0\0\0WAVEfmt \20\0\0\0\1\0\1\0@\37\0\0@\37\0\0\1\0\10\0'
+  printf 'data\20\0\0\0ABCDEFGHIJKLMNOP'
+} > long.wav
+truncate -s 4G long.wav
+expect_exit 0 "$PROGRAM" card long.wav -o long.card
+printf Q >> long.wav
+expect_exit 2 "$PROGRAM" card long.wav -o other
+expect_text err 'stray bytes after its samples'
+expect_exit 1 "$PROGRAM" verify long.card long.wav
+expect_text out 'file: stray bytes after its samples'
+
 mkfifo pipe
 expect_exit 2 "$PROGRAM" card pipe -o other $raw
 
