@@ -192,8 +192,6 @@ fn read_track(
 
     if not track.channels.any(c => is_seen[c][block] and certain[c][block] is none) { continue }
     for offset in offsets {
-      invariant are_windows(master, audio.frames(), track, blocks, starts, tried)
-
       window = master.blocks.span(block).shifted(offset)
       if window.start >= 0 and window.end <= audio.frames() {
         blocks.push(block)

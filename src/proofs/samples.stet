@@ -78,6 +78,7 @@ proof fn levels_stay_apart(a: Level, b: Level) {
   require a.is_possible(), b.is_possible(), (a.is_short() and b.is_short()) or a.digits == b.digits
   claim (a.residue() == b.residue()) == (a == b)
 
+  // Equal residues show the same octave, and digits that are the same or fold alike.
   if a.digits != 0 and b.digits != 0 {
     what_a_residue_shows(a.digits, a.octave)
     what_a_residue_shows(b.digits, b.octave)
