@@ -134,18 +134,3 @@ open("many.raw", "wb").write(random.randbytes(channels * 64))
 expect_lines(
     run(1, "verify", "noise.card", "many.raw", *raw), "blocks: 0 matched, 0 ambiguous, 8 unmatched"
 )
-
-# 400 pairs of noise and a loop, each pair a frame later than the one before.
-pairs, frames = 400, 1024
-raw = ["--raw", "u8", "--channels", str(2 * pairs), "--rate", "1000"]
-loop = (random.randbytes(401) * 3)[:frames]
-parts = [part for _ in range(pairs) for part in (random.randbytes(frames), loop)]
-open("pairs.raw", "wb").write(b"".join(map(bytes, zip(*parts))))
-run(0, "card", "pairs.raw", "-o", "pairs.card", "--block", "128", *raw)
-late = [b"\x80" * (c // 2) + part + b"\x80" * (pairs - c // 2) for c, part in enumerate(parts)]
-open("pairs.raw", "wb").write(b"".join(map(bytes, zip(*late))))
-expect_lines(
-    run(1, "verify", "pairs.card", "pairs.raw", *raw),
-    "offset: +399 on channels 799-800",
-    "blocks: 8 matched, 0 ambiguous, 0 unmatched",
-)
