@@ -58,7 +58,7 @@ With very many channels, a copy that differs can take time that grows with the s
 These hold for the samples that a file's bytes stand for, provided that the command finishes and the file doesn't change while it's read. A copy "has" a block if it has a window with that block's sum, since that's all that a card can tell.
 
 - **Sums.** The batched sum and the rolling sum both equal the sum as it's defined, for any block size and number of channels.
-- **Samples.** Two samples count as the same exactly if they have the same value, provided that each is an integer or a 32-bit float. Widening one to a 64-bit float never changes what it counts as, and scaling any but zero by a power of two always does. No float but zero counts as silence, and no infinity or NaN counts as an integer sample.
+- **Samples.** Two samples count as the same exactly if they have the same value, provided that each is an integer or a 32-bit float. Widening one to a 64-bit float never changes what it counts as. At any width, two samples that differ by a factor that's a power of two never count as the same. No float but zero counts as silence, and no infinity or NaN counts as an integer sample.
 - **Cards.** Every frame of the master is in a block. A card has each block's sum, and where the sound starts and ends. It marks a block as repeating exactly if its sum, or the inverse, is at another offset in the master or the silence around it. So it marks every silent block. A card reads back as it was saved. None is saved for a master that was found to have stray bytes.
 - **Passing.** `verify` exits with 0 exactly when the copy has every block at one offset, each on its own channel and upright, with its sound starting and ending where the master's does and only silence around it, at the same rate, in a file that wasn't found to be cut short or to have stray bytes. The verdict that's printed agrees. With integers or 32-bit floats, a copy with just one sample changed in value never passes. Nor does it with 64-bit floats, unless the two are twins (see below).
 - **Leading silence.** A copy that only adds leading silence passes, its report gives that length as the offset, and it has no unmatched block, slip or reroute.
