@@ -1,7 +1,8 @@
 # Notes
 
 ## Open questions about the spec
-- **Is a whole chunk whose name begins `ID3` or `TAG` a chunk or a tag?** It's taken as a chunk, so what follows it is checked too. But a last 128 bytes that begin `TAG` are always a tag, since one with a very short title reads like a chunk.
+- **May a link in a folder lead out of it?** The command may only read what its arguments name, so such a link is refused, with its name. Giving the files themselves as arguments works.
+- **Does a set that's silent throughout pass if its files differ in length?** It doesn't. All added silence counts as leading there, so the piece ends where the longest file does, and the others end early.
 
 ## Rules that must always hold
 1. A copy passes only if it holds every sample of the master, on the same channel and with the same polarity, and nothing else but silence before and after. README.md gives the limits of a checksum.
@@ -14,6 +15,8 @@
 8. With integers or 32-bit floats, a copy with one sample changed in value never passes.
 9. A WAV with stray bytes after its samples never gets a card, and never passes.
 10. Every offset that's reported for a damaged copy was settled by a distinctive block.
+11. A set gets the same card, byte for byte, as one file that has the same channels.
+12. A set passes only if its files hold every sample of the master, all at one offset. The silence that's supplied after a shorter file never makes up for frames of the master.
 
 ## Other rules
 - Only the samples count, and not their container. WAV, RF64 and headerless files are read. AIFF, CAF and FLAC have to be converted first.
@@ -26,6 +29,7 @@
 - A copy with another sample rate or number of channels differs, but is still compared. Metadata, including the speaker mask, is ignored.
 - A file that ends before its header says, or in the middle of a frame, is refused as a master. As a copy it's compared as far as it goes, and differs.
 - A plain WAV whose data length is 0xffffffff runs to its end. It counts as cut short if it ends in a pad byte that isn't a whole frame, and so does one with any other length that's too large. A length of 0 is no placeholder.
+- A whole chunk whose name begins `ID3` or `TAG` is a chunk, so what follows it is checked too. But a last 128 bytes that begin `TAG` are always a tag, since one with a very short title reads like a chunk.
 - A tag may follow a WAV's last chunk with no pad byte between them.
 - A master with stray bytes is refused for those, even if it's also cut short or empty.
 - An empty master, a pipe, a file that changes while it's read, and a plain WAV over 4 GiB whose header claims to give its length are refused.
@@ -41,3 +45,13 @@
 - Channels that are identical, or opposite, are taken to be in their own places, and so is a silent one, unless another channel has moved there. One that has moved is taken to be upright if it can be.
 - A silent or repeating channel is only followed through a move partway if a distinctive one has moved too, and another channel is intact in its old place. Otherwise it's unmatched on one side of the move.
 - In each block, a channel of the copy serves just one of the master, even if two turn up on it at different offsets. One that's in its own place comes first, and the other is unmatched.
+
+### Sets
+- Several files, or a folder, are a set, even if the folder has one file. Files and folders may be mixed. The set's channels are its files', in order, and all start together. Files may differ in channel count and sample format, and `--raw`, `--channels` and `--rate` describe each.
+- A folder stands for the files directly in it whose names end `.wav`, in any case, and don't begin with a dot. A folder with such a name is left out, but a pipe or a broken link is refused, so that no stem goes missing unnoticed.
+- Those names are sorted byte by byte, except that where both have a run of digits, the smaller number comes first, however long it is. Names that tie from start to end go by bytes alone, so the order is `01a`, `1a`, `01b`.
+- These are refused by name, with exit code 2: a file that would be refused on its own, a folder with no such files, any folder with `--raw`, the same file twice by whatever name, the file that takes a set past 65,535 channels, and a master's first file whose rate or number of frames isn't the first file's. That last is only looked for if there's none of the others.
+- A copy's files may differ in length. The set gets the report of the one file that has the same channels, with silence after the shorter ones, and then a list of its files. That list also follows `card`'s summary.
+- In that report, `file: NAME:` lines replace the `file:` and `sample rate:` lines, and each makes the copy differ. They go file by file: cut short, stray bytes, another rate, and ends early.
+- A file is only said to end early if that one file would have the whole piece, on any routes, with just silence around it. A set with another number of channels never does.
+- NAME is as it was given, or else the folder, one slash and the name. It's escaped as in an error message, so that it stays on one line.
