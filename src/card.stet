@@ -2,11 +2,12 @@
 // channel, and whether that sum is distinctive.
 part proofs/card
 
-import ./layout { Channels, Rate }
+import ./layout { Channels, Layout, Rate }
 import ./recording { Recording, Span }
 import ./routing { Route, straight }
 import ./search
 import ./signal { Signal, only_equal_levels_count_as_equal }
+import ./stems { Stems, Unusable }
 import ./sums { Residue, sample_at }
 
 pub type Frames = Int where 1 <= it <= 1 << 56
@@ -118,7 +119,9 @@ pub spec fn Card.counts_as_leading(self, signal: Signal, offset: Int) -> Bool {
 // Whether this is a card of that master.
 pub spec fn Card.describes(self, master: Signal) -> Bool {
   @blocks.frames == master.layout.frames
-    and @rate == master.layout.format.rate
+    and (every stem in master.layout.all {
+      stem.layout.frames == @blocks.frames and stem.layout.format.rate == @rate
+    })
     and @is_exactly_in(master, 0)
 }
 
@@ -158,15 +161,43 @@ pub fn Card.by_channel<T>(self, f: fn(Size, Cell) -> T) -> List<List<T>> {
   })
 }
 
-pub table BadMaster | message: Str {
-  empty             | "it has no samples"
-  cut_short         | "it's cut short, so it can't serve as a master"
-  stray_bytes       | "it has stray bytes after its samples, so it can't serve as a master"
+// Returns why a file couldn't be a master on its own.
+fn flaw_of(file: Layout) -> Text? {
+  if file.has_stray_bytes {
+    return "it has stray bytes after its samples, so it can't serve as a master"
+  }
+
+  if file.is_cut_short { return "it's cut short, so it can't serve as a master" }
+  if file.frames == 0 { "it has no samples" } else { none }
+}
+
+// Returns why a file can't be in the same master as the first.
+fn mismatch_of(file: Layout, first: Layout) -> Text? {
+  if file.format.rate != first.format.rate {
+    return "its rate is {file.format.rate} Hz, but the first file's is {first.format.rate} Hz"
+  }
+
+  if file.frames == first.frames { return none }
+  "it has {file.frames} {if file.frames == 1 { "frame" } else { "frames" }}, "
+    + "but the first file has {first.frames}"
+}
+
+// A file that's cut short has another length too, so flaws come first.
+fn refuse_unfit(master: Stems) {
+  for stem in master.all {
+    if flaw_of(stem.layout) is some(reason) { fail Unusable { name: stem.name, reason } }
+  }
+
+  for stem in master.all {
+    if mismatch_of(stem.layout, master.all[0].layout) is some(reason) {
+      fail Unusable { name: stem.name, reason }
+    }
+  }
 }
 
 pub fn make(master: Recording, block_frames: Frames) -> Card {
   claim never uses files except [files.read]
-  claim if master.layout.has_stray_bytes { fails BadMaster }
+  claim if any stem in master.layout.all { stem.layout.has_stray_bytes } { fails Unusable }
   claim every signal: Signal {
     if succeeds and master.holds(signal) { result.describes(signal) }
   }
@@ -186,9 +217,8 @@ pub fn make(master: Recording, block_frames: Frames) -> Card {
     }
   }
 
-  if master.layout.has_stray_bytes { fail BadMaster.stray_bytes }
-  if master.layout.is_cut_short { fail BadMaster.cut_short }
-  frames = Frames.of(master.frames()) else fail BadMaster.empty
+  refuse_unfit(master.layout)
+  frames = Frames(master.frames())
   blocks = Blocks { frames, size: min(block_frames, frames) }
   rows = master.window_sums(blocks.starts(0), blocks.size)
   channels = master.channels()
@@ -220,6 +250,6 @@ pub fn make(master: Recording, block_frames: Frames) -> Card {
     Cell { sum, spread }
   })
 
-  format = master.layout.format
-  Card { channels: format.channels, rate: format.rate, blocks, sound: master.sound(), cells }
+  rate = master.layout.all[0].layout.format.rate
+  Card { channels, rate, blocks, sound: master.sound(), cells }
 }

@@ -1,5 +1,5 @@
 import system { FakeDisk }
-import ./takes { inverted, looped, noise, recorded, silence }
+import ./takes { inverted, looped, noise, recorded, recorded_set, silence }
 
 with Fs, Disk, FileInfo, FileControl = FakeDisk.new()
 
@@ -32,4 +32,14 @@ test "identical channels still have one offset" {
   expect spreads([noise(1, 10), noise(1, 10)]) == [:on_several_channels, :on_several_channels]
 }
 
-test "an empty master is refused" { expect make(recorded([[]]), 10) fails BadMaster.empty }
+test "an empty master is refused" {
+  expect make(recorded([[]]), 10) fails Unusable { name: "take", reason: "it has no samples" }
+}
+
+test "the first file of another length than the first is refused" {
+  master = recorded_set([[noise(1, 9)], [noise(2, 9)], [noise(3, 1)], [noise(4, 12)]])
+  expect make(master, 10) fails Unusable {
+    name: "3.wav",
+    reason: "it has 1 frame, but the first file has 9",
+  }
+}

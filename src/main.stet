@@ -11,6 +11,7 @@ import ./recording
 import ./report
 import ./samples { Encoding }
 import ./signal { Signal }
+import ./stems { Unusable }
 
 // Checks that a copy of a piece is sample-exact, against a small card made from its master.
 data Options {
@@ -45,13 +46,8 @@ fn Options.raw_format(self) -> Format? {
   Format { encoding: try @raw, channels: try @channels, rate: try @rate }
 }
 
-// A file that could be read, but can't be used.
-type Unusable { name: Text, reason: Text }
-
 fn open_audio(file: cli.File, raw: Format?) -> recording.Recording {
-  recording.open(file.path(), raw) catch layout.Problem(problem) {
-    fail Unusable { name: "{file}", reason: problem.message }
-  }
+  recording.open([recording.Source { name: file.text(), path: file.path() }], raw)
 }
 
 fn make_card(file: cli.File, raw: Format?, options: CardOptions) -> u8 {
@@ -69,7 +65,9 @@ fn make_card(file: cli.File, raw: Format?, options: CardOptions) -> u8 {
 
   // A master with stray bytes never gets one.
   claim before io.save_new(_, _, _) {
-    every open_audio(_, _) returned master { not master.layout.has_stray_bytes }
+    every open_audio(_, _) returned master {
+      every stem in master.layout.all { not stem.layout.has_stray_bytes }
+    }
   }
 
   // It only succeeds once the card is saved.
@@ -79,10 +77,7 @@ fn make_card(file: cli.File, raw: Format?, options: CardOptions) -> u8 {
   if io.exists(options.out.path()) { fail io.error(options.out.path(), :exists) }
 
   master = open_audio(file, raw)
-  made = master.while_unchanged(() => card.make(master, options.block)) catch card.BadMaster(bad) {
-    fail Unusable { name: "{file}", reason: bad.message }
-  }
-
+  made = master.while_unchanged(() => card.make(master, options.block))
   bytes = card_file.encode(made)
   io.save_new(options.out.path(), bytes)
   io.write_stdout(
@@ -107,9 +102,11 @@ fn read_card(name: cli.File) -> card.Card {
 spec fn is_sample_exact(master: card.Card, signal: Signal, offset: Int) -> Bool {
   master.is_exactly_in(signal, offset)
     and master.counts_as_leading(signal, offset)
-    and signal.layout.format.rate == master.rate
-    and not signal.layout.is_cut_short
-    and not signal.layout.has_stray_bytes
+    and every stem in signal.layout.all {
+      stem.layout.format.rate == master.rate
+        and not stem.layout.is_cut_short
+        and not stem.layout.has_stray_bytes
+    }
 }
 
 fn verify(card_name: cli.File, file: cli.File, raw: Format?, options: VerifyOptions) -> u8 {
@@ -131,16 +128,17 @@ fn verify(card_name: cli.File, file: cli.File, raw: Format?, options: VerifyOpti
   // What it prints is the report of the comparison that gave the verdict.
   claim if succeeds {
     any compare.compare(master, audio) returned found {
-      io.printed() == report.text(master, audio.layout, found, options.each_block).bytes
-        and (result == 0) == report.passes(master, audio.layout, found)
+      io.printed()
+          == report.text(master, audio.layout.all[0].layout, found, options.each_block).bytes
+        and (result == 0) == report.passes(master, audio.layout.all[0].layout, found)
     }
   }
 
   master = read_card(card_name)
   audio = open_audio(file, raw)
   found = audio.while_unchanged(() => compare.compare(master, audio))
-  io.write_stdout(report.text(master, audio.layout, found, options.each_block))
-  if report.passes(master, audio.layout, found) { 0 } else { exit_differs }
+  io.write_stdout(report.text(master, audio.layout.all[0].layout, found, options.each_block))
+  if report.passes(master, audio.layout.all[0].layout, found) { 0 } else { exit_differs }
 }
 
 fn run(options: Options) -> u8 {

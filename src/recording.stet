@@ -1,12 +1,21 @@
-// Reads a file's frames a piece at a time, so that memory doesn't grow with its length.
+// Reads the frames of one file, or of several as if they were one. It takes a piece at a time, so
+// that memory doesn't grow with their length.
 import cores
 import io
 import ./layout { Channels, Format, Layout }
 import ./samples
-import ./signal { Signal }
+import ./signal { FileSignal, Signal }
+import ./stems { Stem, Stems, Unusable }
 import ./sums { Residue, sample_at }
 
-pub type Recording { file: io.File, pub readonly layout: Layout }
+pub type Recording { files: List<OpenFile>, pub readonly layout: Stems }
+  where files.size == layout.all.size
+
+// `opened` is from before any of the file was read.
+type OpenFile { file: io.File, opened: io.Stat }
+
+// A file to open, and what to call it.
+pub data Source { name: Text, path: Path }
 
 // A range of frames, without its end.
 pub data Span { start: Int, end: Int }
@@ -43,39 +52,69 @@ const piece_samples = 1 << 13
 // A core takes about this many samples at a time, so that handing them out costs little.
 const job_samples = 1 << 21
 
-// Opens a WAV file, or a headerless one if its format is given.
-pub fn open(path: Path, raw: Format?) -> Recording {
-  file = io.open(path)
-  stat = file.stat()
-  if stat.kind is not :file { fail file.error(:not_file) }
-  found = if raw is some(format) {
-    layout.of_raw(format, file.size())
-  } else {
-    file.fail_if_changed(() => layout.of_wav(file.size(), (at, size) => file.read_exact(at, size)))
+// Opens WAV files, or headerless ones if their format is given.
+pub fn open(sources: [Source], raw: Format?) -> Recording {
+  require sources.size > 0
+
+  var files = List<OpenFile>(), layouts = List<(Text, Layout)>()
+  for source in sources {
+    file = io.open(source.path)
+    opened = file.stat()
+    if opened.kind is not :file { fail file.error(:not_file) }
+    found = read_layout(file, raw) catch layout.Problem(problem) {
+      fail Unusable { name: source.name, reason: problem.message }
+    }
+
+    layouts.push((source.name, found))
+    files.push(OpenFile { file, opened })
   }
 
-  Recording { file, layout: found }
+  Recording { files, layout: Stems(layouts) }
 }
 
-pub fn Recording.channels(self) -> Channels { @layout.format.channels }
+fn read_layout(file: io.File, raw: Format?) -> Layout {
+  if raw is some(format) { return layout.of_raw(format, file.size()) }
+  file.fail_if_changed(() => layout.of_wav(file.size(), (at, size) => file.read_exact(at, size)))
+}
+
+pub fn Recording.channels(self) -> Channels { @layout.channels }
 pub fn Recording.frames(self) -> Size { @layout.frames }
 
-// Whether every read of the file so far has agreed with this signal. A proof can't know that no
-// other program writes the file, so each claim about samples has this as its condition.
+// Whether every read of the files so far has agreed with this signal. A proof can't know that no
+// other program writes them, so each claim about samples has this as its condition.
 pub spec fn Recording.holds(self, signal: Signal) -> Bool {
-  signal.layout == @layout and io.holds(@file.name, signal.contents)
+  signal.layout == @layout
+    and every i, open_file in @files { io.holds(open_file.file.name, signal.contents[i]) }
 }
 
-// The failure for a file that didn't hold what it did a moment ago.
-pub fn Recording.changed(self) -> io.Error { @file.error(:changed) }
+// The failure for samples that weren't what they were a moment ago. It names the first file that
+// shows a change, or else the first of all.
+pub fn Recording.changed(self) -> io.Error {
+  @fail_if_changed() catch e { return e }
+  @files[0].file.error(:changed)
+}
 
-// Runs `work`, and fails if the file changed meanwhile, as one that's still arriving would.
+// Runs `work`, and fails if a file has changed since it was opened, as one that's still arriving
+// would.
 pub fn Recording.while_unchanged<T: Owned, E>(self, work: fn() -> T fails E | io.Error) -> T {
-  @file.fail_if_changed(work)
+  done = work()
+  @fail_if_changed()
+  done
+}
+
+fn Recording.fail_if_changed(self) {
+  for OpenFile { file, opened } in @files {
+    now = file.stat()
+    if now.size != opened.size or now.modified != opened.modified { fail file.error(:changed) }
+  }
 }
 
 // Holds one piece of a recording, and is reused for the next.
-pub type Buffer { bytes: List<u8> = [], pub readonly samples: List<Residue> = [] }
+pub type Buffer {
+  bytes: List<u8> = [],
+  part: List<Residue> = [],  // one file's samples, on their way to their places among the others
+  pub readonly samples: List<Residue> = [],
+}
 
 pub fn Buffer.new() -> Buffer { Buffer {} }
 
@@ -97,44 +136,81 @@ pub fn Recording.read(self, span: Span, edit buffer: Buffer) {
     }
   }
 
-  format = @layout.format
-  buffer.samples.grow_to(span.size() * format.channels, 0)
-  buffer.samples.truncate(span.size() * format.channels)
-  stored = Span { start: max(span.start, 0), end: min(span.end, @frames()) }
-  if stored != span { buffer.samples.fill(0) }
+  buffer.samples.grow_to(span.size() * @channels(), 0)
+  buffer.samples.truncate(span.size() * @channels())
+  if @files.size == 1 {
+    return read_file(
+      @files[0].file,
+      @layout.all[0].layout,
+      span,
+      edit buffer.bytes,
+      edit buffer.samples,
+    )
+  }
+
+  for i, stem in @layout.all {
+    size = span.size() * stem.channels()
+    buffer.part.grow_to(size, 0)
+    read_file(@files[i].file, stem.layout, span, edit buffer.bytes, edit buffer.part[..size])
+    interleave(buffer.part[..size], stem, @channels(), edit buffer.samples)
+  }
+}
+
+// Puts one file's frames on its own channels of `all`.
+fn interleave(part: [Residue], stem: Stem, channels: Channels, edit all: [Residue]) {
+  width = stem.channels()
+  for frame in 0..all.size / channels {
+    for c in 0..width {
+      all[frame * channels + stem.first_channel + c] = part[frame * width + c]
+    }
+  }
+}
+
+// Fills `out` with one file's frames. Those before its start or after its end are silent.
+fn read_file(file: io.File, within: Layout, span: Span, edit bytes: List<u8>, edit out: [Residue]) {
+  proved require out.size == (span.end - span.start) * within.format.channels
+  claim every signal: FileSignal {
+    if succeeds and signal.layout == within and io.holds(file.name, signal.contents) {
+      every at, sample in out {
+        sample == sample_at(signal.samples(), span.start * signal.channels() + at)
+      }
+    }
+  }
+
+  format = within.format
+  stored = Span { start: max(span.start, 0), end: min(span.end, within.frames) }
+  if stored != span { out.fill(0) }
   if stored.size() <= 0 { return }
 
   size = stored.size() * format.frame_size()
-  buffer.bytes.grow_to(size + samples.padding, 0)
-  at = @layout.start + stored.start * format.frame_size()
-  if @file.read_at(at, edit buffer.bytes[..size]) < size { fail @changed() }
+  bytes.grow_to(size + samples.padding, 0)
+  at = within.start + stored.start * format.frame_size()
+  if file.read_at(at, edit bytes[..size]) < size { fail file.error(:changed) }
 
   first = (stored.start - span.start) * format.channels
   last = (stored.end - span.start) * format.channels
-  samples.decode(format.encoding, buffer.bytes, edit buffer.samples[first..last])
-  prove every signal: Signal {
-    if @holds(signal) {
+  samples.decode(format.encoding, bytes, edit out[first..last])
+  prove every signal: FileSignal {
+    if signal.layout == within and io.holds(file.name, signal.contents) {
       every i in first..last {
-        buffer.samples[i] == sample_at(signal.samples(), span.start * format.channels + i)
+        out[i] == sample_at(signal.samples(), span.start * format.channels + i)
       }
     }
   } by {
-    prove at + size <= signal.contents.size
-      and buffer.bytes[..size] == signal.contents[at..at + size]
+    prove at + size <= signal.contents.size and bytes[..size] == signal.contents[at..at + size]
     prove every i in first..last {
-      buffer.samples[i] == sample_at(signal.samples(), span.start * format.channels + i)
+      out[i] == sample_at(signal.samples(), span.start * format.channels + i)
     } by {
-      prove buffer.samples[i]
-        == samples.value_at(format.encoding, buffer.bytes, (i - first) * format.encoding.size)
+      prove out[i] == samples.value_at(format.encoding, bytes, (i - first) * format.encoding.size)
       samples.values_agree(
         format.encoding,
-        buffer.bytes,
+        bytes,
         size,
         signal.contents,
         at,
         (i - first) * format.encoding.size,
       )
-      prove 0 <= span.start * format.channels + i < @frames() * format.channels
+      prove 0 <= span.start * format.channels + i < within.frames * format.channels
     }
   }
 }

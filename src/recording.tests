@@ -1,5 +1,5 @@
 import system { FakeDisk }
-import ./takes { noise, recorded, silence }
+import ./takes { noise, recorded, recorded_set, silence }
 
 with Fs, Disk, FileInfo, FileControl = FakeDisk.new()
 
@@ -38,4 +38,24 @@ test "a file that shrinks isn't taken for silence" {
   audio = recorded([noise(1, 100)])
   io.open_to_write("take").resize(10)
   expect audio.window_sums([0], 100) fails io.Error { reason: :changed, .. }
+}
+
+test "a set has its files' channels in order, with silence after the shorter ones" {
+  audio = recorded_set([[[1, 2], [3, 4]], [[5, 6, 7]], [[]]])
+  var buffer = Buffer.new()
+  audio.read(Span { start: -1, end: 3 }, edit buffer)
+  expect audio.frames() == 3 and audio.channels() == 4
+  expect buffer.samples.map(sample => sample >> 16)
+    == [0, 0, 0, 0, 1, 3, 5, 0, 2, 4, 6, 0, 0, 0, 7, 0]
+}
+
+test "a change to any file of a set is noticed, and that file is named" {
+  audio = recorded_set([[noise(1, 100)], [noise(2, 100)], [noise(3, 100)]])
+  name = each("1.wav", "2.wav", "3.wav")
+  expect audio.while_unchanged(() => io.open_to_write("./{name}").add("more")) fails io.Error {
+    reason: :changed,
+    ..,
+  }
+
+  expect audio.changed().path.ends_with(name)
 }

@@ -1,26 +1,65 @@
-// What a file's samples are, for the claims to speak of. None of this runs.
+// What a recording's samples are, for the claims to speak of. None of this runs.
 import ./layout { Layout }
 import ./recording { Span }
 import ./samples
+import ./stems { Stems }
 import ./sums { Residue, sample_at }
 
 // `contents` is all of the file's bytes.
-pub data Signal { layout: Layout, contents: List<u8> }
+pub data FileSignal { layout: Layout, contents: List<u8> }
 
-pub spec fn Signal.channels(self) -> Int { @layout.format.channels }
+pub spec fn FileSignal.channels(self) -> Int { @layout.format.channels }
 
-// The samples of all channels, interleaved.
-pub spec fn Signal.samples(self) -> [Residue] {
+// The samples of all of its channels, interleaved.
+pub spec fn FileSignal.samples(self) -> [Residue] {
   encoding = @layout.format.encoding
   range_list(0, @layout.frames * @channels()).map(at => {
     samples.value_at(encoding, @contents, @layout.start + at * encoding.size)
   })
 }
 
-// The true value of one of those samples.
-pub spec fn Signal.level(self, at: Int) -> samples.Level {
+// The true value of one of those samples, or of the silence around them.
+pub spec fn FileSignal.level(self, at: Int) -> samples.Level {
+  if not (0 <= at < @samples().size) { return samples.integer_level(0) }
   encoding = @layout.format.encoding
   samples.level_at(encoding, @contents, @layout.start + at * encoding.size)
+}
+
+// One file or several, with the bytes of each.
+pub data Signal { layout: Stems, contents: List<List<u8>> } where contents.size == layout.all.size
+
+pub spec fn Signal.channels(self) -> Int { @layout.channels }
+
+pub spec fn Signal.file(self, index: Int) -> FileSignal {
+  require 0 <= index < @contents.size
+
+  FileSignal { layout: @layout.all[index].layout, contents: @contents[index] }
+}
+
+// Returns the file that has one of the interleaved samples, and the sample's position in that file.
+pub spec fn Signal.source(self, at: Int) -> (FileSignal, Int) {
+  (frame, channel) = (at / @channels(), at % @channels())
+  index = @layout.owner(channel)
+  stem = @layout.all[index]
+  (@file(index), frame * stem.channels() + channel - stem.first_channel)
+}
+
+// The samples of all channels of all files, interleaved, with silence after a shorter file.
+pub spec fn Signal.samples(self) -> [Residue] {
+  range_list(0, @layout.frames * @channels()).map(at => {
+    (file, position) = @source(at)
+    sample_at(file.samples(), position)
+  })
+}
+
+// The true value of one of those samples.
+pub spec fn Signal.level(self, at: Int) -> samples.Level {
+  (file, position) = @source(at)
+  file.level(position)
+}
+
+pub spec fn Signal.has_no_doubles(self) -> Bool {
+  every stem in @layout.all { stem.layout.format.encoding is not :f64 }
 }
 
 // One channel's sum over the window that starts at this frame.
@@ -71,11 +110,17 @@ pub proof fn there_is_one_sound(signal: Signal, sound: Span?, offset: Int, other
 }
 
 pub proof fn only_equal_levels_count_as_equal(a: Signal, b: Signal, at: Int) {
-  require a.layout.format.encoding is not :f64, b.layout.format.encoding is not :f64
+  require a.has_no_doubles(), b.has_no_doubles()
   require 0 <= at < a.samples().size, at < b.samples().size
   claim (a.samples()[at] == b.samples()[at]) == (a.level(at) == b.level(at))
 
-  (from, to) = (a.layout.format.encoding, b.layout.format.encoding)
-  (a_at, b_at) = (a.layout.start + at * from.size, b.layout.start + at * to.size)
-  samples.only_equal_samples_count_as_equal(from, a.contents, a_at, to, b.contents, b_at)
+  ((from, a_at), (to, b_at)) = (a.source(at), b.source(at))
+  samples.only_equal_samples_count_as_equal(
+    from.layout.format.encoding,
+    from.contents,
+    from.layout.start + a_at * from.layout.format.encoding.size,
+    to.layout.format.encoding,
+    to.contents,
+    to.layout.start + b_at * to.layout.format.encoding.size,
+  )
 }

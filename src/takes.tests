@@ -2,7 +2,7 @@
 import io
 import random
 import ./layout { Channels, Format }
-import ./recording { Recording }
+import ./recording { Recording, Source }
 
 pub fn noise(seed: Int, frames: Size) -> List<Int> {
   var rng = random.new(seed)
@@ -29,7 +29,19 @@ pub fn raw_bytes(channels: [List<Int>]) -> List<u8> {
 // Saves the channels to the test's disk, and opens them.
 pub fn recorded(channels: [List<Int>], path: Path = "take") -> Recording {
   io.save(path, raw_bytes(channels), durable: false)
-  recording.open(path, Format { encoding: :s16, channels: Channels(channels.size), rate: 1000 })
+  format = Format { encoding: :s16, channels: Channels(channels.size), rate: 1000 }
+  recording.open([Source { name: path.display(), path }], format)
+}
+
+// Saves each group of channels as a file of its own, from 1.wav on, and opens them together.
+pub fn recorded_set(files: [List<List<Int>>]) -> Recording {
+  sources = List.filled_by(files.size, i => {
+    name = "{i + 1}.wav"
+    Source { name, path: "./{name}" }
+  })
+
+  for i, source in sources { io.save(source.path, wav_bytes(files[i]), durable: false) }
+  recording.open(sources, none)
 }
 
 pub fn wav_bytes(channels: [List<Int>], rate: u32 = 1000) -> List<u8> {

@@ -78,7 +78,7 @@ pub proof fn one_changed_level_is_noticed(
   channel: Size,
   offset: Int,
 ) {
-  require master.layout.format.encoding is not :f64, transfer.layout.format.encoding is not :f64
+  require master.has_no_doubles(), transfer.has_no_doubles()
   require made.describes(master), transfer.layout.frames == master.layout.frames
   require frame < master.layout.frames, channel < master.channels()
   require every at in 0..master.samples().size {
