@@ -1,4 +1,4 @@
-// soundproof card MASTER -o CARD
+// soundproof card MASTER... -o CARD
 // soundproof verify CARD COPY
 import cli
 import io
@@ -24,8 +24,10 @@ data Options {
     "--raw, --channels and --rate go together"
 
 type Command =
-  | card(master: cli.File, CardOptions)                     // make a master's card
+  | card(master: Audio, CardOptions)                        // make a master's card
   | verify(card: cli.File, audio: cli.File, VerifyOptions)  // compare a copy with a card
+
+type Audio = List<cli.File> where it.size > 0
 
 data CardOptions {
   out: cli.File,           // where to save the card, which mustn't exist yet
@@ -46,18 +48,19 @@ fn Options.raw_format(self) -> Format? {
   Format { encoding: try @raw, channels: try @channels, rate: try @rate }
 }
 
-fn open_audio(file: cli.File, raw: Format?) -> recording.Recording {
-  recording.open([recording.Source { name: file.text(), path: file.path() }], raw)
+fn open_audio(given: Audio, raw: Format?) -> recording.Recording {
+  sources = given.map(file => recording.Source { name: file.text(), path: file.path() })
+  recording.open(sources, given.size > 1, raw)
 }
 
-fn make_card(file: cli.File, raw: Format?, options: CardOptions) -> u8 {
+fn make_card(given: Audio, raw: Format?, options: CardOptions) -> u8 {
   // No existing file can be replaced.
   claim never uses files except [files.read, io.save_new]
 
   // What's saved is the card that was made from the master.
   claim before io.save_new(_, saved, _) {
     any open_audio(opened, _) returned master {
-      opened == file and any card.make(from, _) returned made {
+      opened == given and any card.make(from, _) returned made {
         identical(from, master) and card_file.spells(saved, made)
       }
     }
@@ -76,7 +79,7 @@ fn make_card(file: cli.File, raw: Format?, options: CardOptions) -> u8 {
   // Saving checks this too, but only after all the work.
   if io.exists(options.out.path()) { fail io.error(options.out.path(), :exists) }
 
-  master = open_audio(file, raw)
+  master = open_audio(given, raw)
   made = master.while_unchanged(() => card.make(master, options.block))
   bytes = card_file.encode(made)
   io.save_new(options.out.path(), bytes)
@@ -84,6 +87,7 @@ fn make_card(file: cli.File, raw: Format?, options: CardOptions) -> u8 {
     "{made.channels.with_noun("channel", "channels")} at {made.rate} Hz, "
       + "{made.blocks.frames.with_noun("frame", "frames")} in "
       + "{made.blocks.count().with_noun("block", "blocks")}: the card is {bytes.size} bytes\n"
+      + report.file_list(master.layout)
   )
 
   0
@@ -116,7 +120,7 @@ fn verify(card_name: cli.File, file: cli.File, raw: Format?, options: VerifyOpti
   claim if succeeds {
     any read_card(name) returned master {
       name == card_name and any open_audio(opened, _) returned audio {
-        opened == file and every signal: Signal {
+        opened == [file] and every signal: Signal {
           if audio.holds(signal) {
             (result == 0) == any offset: Int { is_sample_exact(master, signal, offset) }
           }
@@ -135,7 +139,7 @@ fn verify(card_name: cli.File, file: cli.File, raw: Format?, options: VerifyOpti
   }
 
   master = read_card(card_name)
-  audio = open_audio(file, raw)
+  audio = open_audio([file], raw)
   found = audio.while_unchanged(() => compare.compare(master, audio))
   io.write_stdout(report.text(master, audio.layout.all[0].layout, found, options.each_block))
   if report.passes(master, audio.layout.all[0].layout, found) { 0 } else { exit_differs }

@@ -1,7 +1,7 @@
 // These tests run the real main on a simulated machine.
 import server/scenarios { CommandResult, check_all_or_nothing, check_concurrent }
 import server/scenarios { read_file_bytes, run_command, write_file }
-import ./takes { inverted, looped, noise, raw_bytes, silence, wav_bytes }
+import ./takes { inverted, looped, noise, raw_bytes, silence, wav_bytes, wav_of }
 
 fn stereo() -> List<List<Int>> { [noise(1, 100), noise(2, 100)] }
 
@@ -465,5 +465,108 @@ test "a WAV gets a card, and passes, exactly if nothing after its samples is str
       expect made.exit_code == 0 and read_file_bytes("take.card") == read_file_bytes("bare.card")
       expect outcome.exit_code == 0 and outcome == passed
     }
+  })
+}
+
+// The rest are about sets. These are the channels of a short piece, at 16 bits.
+const front = "A0Q0C0Z0E0M0G0T0I0W0K0B0"
+const back = "h0b0x0d0o0f0u0a0z0j0m0l0"
+const centre = "30901070500080206040\0\0\0\0"
+
+fn stem_wav(samples: [u8], channels: u16 = 1, bits: u16 = 16, rate: u32 = 4096) -> List<u8> {
+  wav_of(samples, channels, bits, rate)
+}
+
+fn with_stems(scene: fn()) {
+  scenarios.run(main, autostart: false, () => {
+    write_file("stems/1.wav", stem_wav(front))
+    write_file("stems/2.wav", stem_wav(back))
+    write_file("stems/10.WAV", stem_wav(centre))
+    write_file("trimmed.wav", stem_wav(centre[..20]))
+    write_file("fast.wav", stem_wav(front, rate: 8192))
+    write_file("stray.wav", stem_wav(back) + [1, 2, 3])
+    write_file("cut.wav", stem_wav(centre)[..67])
+    scene()
+  })
+}
+
+test "a set's summary lists its files, each on one line and with no commas" with scenarios {
+  with_master(() => {
+    write_file("front.wav", wav_bytes([noise(1, 1200), noise(2, 1200)]))
+    write_file("a\nb.wav", wav_bytes([noise(3, 1200)]))
+    summary = """
+      3 channels at 1000 Hz, 1,200 frames in 1 block: the card is 76 bytes
+      files: 2
+        front.wav: channels 1-2, 1200 frames
+        a\\x0ab.wav: channel 3, 1200 frames
+      """
+
+    expect run_command("card front.wav 'a\nb.wav' -o a") == CommandResult { stdout: "{summary}\n" }
+  })
+}
+
+test "a set that can't be a master is refused, by the file's name" with scenarios {
+  (file, reason) = each(
+    ("trimmed.wav", "it has 10 frames, but the first file has 12"),
+    ("fast.wav", "its rate is 8192 Hz, but the first file's is 4096 Hz"),
+    ("cut.wav", "it's cut short, so it can't serve as a master"),
+    ("stray.wav", stray_message),
+    ("empty.wav", "it has no samples"),
+    ("text", "it isn't a WAV file (for headerless samples, use --raw)"),
+    ("missing.wav", "no such file or folder"),
+    ("./stems/1.wav", "it's already in the set, as stems/1.wav"),
+  )
+
+  with_stems(() => {
+    write_file("empty.wav", stem_wav(""))
+    write_file("text", "hello")
+    expect run_command("card stems/1.wav stems/2.wav {file} -o a") == trouble("{file}: {reason}")
+    expect read_file_bytes("a") is none
+  })
+}
+
+test "a set may have 65,535 channels, and no more" with scenarios {
+  scenarios.run(main, autostart: false, () => {
+    for name in ["a", "b", "c", "d", "e"] { write_file(name, "") }
+    raw = "--raw u8 --channels 21845 --rate 1000"
+    expect run_command("card a b c -o card {raw}") == trouble("a: it has no samples")
+    expect run_command("card a b c d e -o card {raw}")
+      == trouble("d: it takes the set past 65,535 channels")
+  })
+}
+
+// How a channel is stored, and whether it starts another file.
+type Stored { starts_file: Bool, is_wide: Bool, loop_frames: u8, is_doubled: Bool }
+type Storage = List<Stored> where 1 <= it.size <= 6
+
+fn Stored.samples(self, index: Int) -> List<Int> {
+  looped(noise(if @is_doubled { -1 } else { index }, 1 + @loop_frames % 40), 30)
+}
+
+// Saves the channels as files of 16 or 24 bits, and returns their names.
+fn write_set(storage: Storage, channels: [List<Int>]) -> Text {
+  var names = List<Text>(), first = 0
+  for end in 1..=storage.size {
+    if end < storage.size and not storage[end].starts_file { continue }
+    narrow = raw_bytes(channels[first..end])
+    wide = narrow.chunks(2).list().flat_map(sample => concat([[u8(0)], sample]))
+    (samples, bits) = if storage[first].is_wide { (wide, u16(24)) } else { (narrow, u16(16)) }
+    names.push("{first}.wav")
+    write_file("{first}.wav", wav_of(samples, u16(end - first), bits, 1000))
+    first = end
+  }
+
+  names.join(" ")
+}
+
+test "a set gets the same card as one file with its channels" (storage: Storage, block: u8)
+    with scenarios {
+  channels = List.filled_by(storage.size, c => storage[c].samples(c))
+  scenarios.run(main, autostart: false, () => {
+    write_file("one.wav", wav_bytes(channels))
+    option = "--block {1 + block % 32}"
+    expect run_command("card one.wav -o a {option}").exit_code == 0
+    expect run_command("card {write_set(storage, channels)} -o b {option}").exit_code == 0
+    expect read_file_bytes("a") == read_file_bytes("b")
   })
 }

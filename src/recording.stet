@@ -53,14 +53,20 @@ const piece_samples = 1 << 13
 const job_samples = 1 << 21
 
 // Opens WAV files, or headerless ones if their format is given.
-pub fn open(sources: [Source], raw: Format?) -> Recording {
+pub fn open(sources: [Source], is_set: Bool, raw: Format?) -> Recording {
   require sources.size > 0
 
   var files = List<OpenFile>(), layouts = List<(Text, Layout)>()
+  var names = Map<(Int, Int), Text>()
   for source in sources {
     file = io.open(source.path)
     opened = file.stat()
     if opened.kind is not :file { fail file.error(:not_file) }
+    if names.get((opened.device, opened.inode)) is some(earlier) {
+      fail Unusable { name: source.name, reason: "it's already in the set, as {earlier}" }
+    }
+
+    names[(opened.device, opened.inode)] = source.name
     found = read_layout(file, raw) catch layout.Problem(problem) {
       fail Unusable { name: source.name, reason: problem.message }
     }
@@ -69,7 +75,7 @@ pub fn open(sources: [Source], raw: Format?) -> Recording {
     files.push(OpenFile { file, opened })
   }
 
-  Recording { files, layout: Stems(layouts) }
+  Recording { files, layout: Stems(layouts, is_set) }
 }
 
 fn read_layout(file: io.File, raw: Format?) -> Layout {

@@ -1,10 +1,12 @@
 // Gives the verdict on a comparison, and puts it into words. Channels and blocks are numbered from
 // 1, and frames from 0. Every position is the master's.
+import system
 import ./card { Card }
 import ./compare { Alignment, Comparison, Edge, Status }
 import ./layout { Layout }
 import ./recording { Span }
 import ./routing { Route, straight }
+import ./stems { Stem, Stems }
 
 pub fn passes(master: Card, audio: Layout, found: Comparison) -> Bool {
   claim result
@@ -225,6 +227,20 @@ fn runs(blocks: [Status], lists_each_block: Bool) -> List<Span> {
 
   found
 }
+
+// Lists a set's files, with the set's own channel numbers. One file alone gets no list.
+pub fn file_list(audio: Stems) -> Text {
+  if not audio.is_set { return "" }
+  var lines = "files: {audio.all.size}\n"
+  for stem in audio.all {
+    channels = List.filled_by(stem.channels(), c => Size(stem.first_channel + c))
+    lines.add("  {name_of(stem)}: {channel_list(channels)}, {frames(stem.layout.frames)}\n")
+  }
+
+  lines
+}
+
+fn name_of(stem: Stem) -> Text { system.unquoted_line(stem.name).unquoted() }
 
 fn signed(offset: Int) -> Text {
   if offset > 0 { "+{offset}" } else { "{offset}" }

@@ -11,14 +11,15 @@ pub fn Stem.end_channel(self) -> Int { @first_channel + @channels() }
 pub type Stems {
   pub readonly all: List<Stem>,
   pub readonly channels: Channels,
-  pub readonly frames: Size,
+  pub readonly frames: Size,  // the longest file's
+  pub readonly is_set: Bool,  // It wasn't given as just one file, so reports name each.
 } where all.size > 0
 
 // A file that could be read, but can't be used.
 pub data Unusable { name: Text, reason: Text }
 
 // Takes each file's name and layout.
-pub fn Stems.new(files: [(Text, Layout)]) -> Stems {
+pub fn Stems.new(files: [(Text, Layout)], is_set: Bool) -> Stems {
   require files.size > 0
 
   var all = List<Stem>(), channels: Size = 0, frames: Size = 0
@@ -29,7 +30,7 @@ pub fn Stems.new(files: [(Text, Layout)]) -> Stems {
     frames = max(frames, layout.frames)
   }
 
-  Stems { all, channels: Channels(channels), frames }
+  Stems { all, channels: Channels(channels), frames, is_set }
 }
 
 // The position of the file that has this channel.

@@ -30,7 +30,7 @@ pub fn raw_bytes(channels: [List<Int>]) -> List<u8> {
 pub fn recorded(channels: [List<Int>], path: Path = "take") -> Recording {
   io.save(path, raw_bytes(channels), durable: false)
   format = Format { encoding: :s16, channels: Channels(channels.size), rate: 1000 }
-  recording.open([Source { name: path.display(), path }], format)
+  recording.open([Source { name: path.display(), path }], false, format)
 }
 
 // Saves each group of channels as a file of its own, from 1.wav on, and opens them together.
@@ -41,18 +41,22 @@ pub fn recorded_set(files: [List<List<Int>>]) -> Recording {
   })
 
   for i, source in sources { io.save(source.path, wav_bytes(files[i]), durable: false) }
-  recording.open(sources, none)
+  recording.open(sources, true, none)
 }
 
 pub fn wav_bytes(channels: [List<Int>], rate: u32 = 1000) -> List<u8> {
-  samples = raw_bytes(channels)
+  wav_of(raw_bytes(channels), u16(channels.size), 16, rate)
+}
+
+pub fn wav_of(samples: [u8], channels: u16, bits: u16, rate: u32) -> List<u8> {
+  frame_size = channels * bits / 8
   var bytes = concat(["RIFF", u32(36 + samples.size).le_bytes(), "WAVEfmt "])
   bytes.put_le32(16)
   bytes.put_le16(1)
-  bytes.put_le16(u16(channels.size))
+  bytes.put_le16(channels)
   bytes.put_le32(rate)
-  bytes.put_le32(rate * u32(2 * channels.size))
-  bytes.put_le16(u16(2 * channels.size))
-  bytes.put_le16(16)
+  bytes.put_le32(rate * frame_size)
+  bytes.put_le16(frame_size)
+  bytes.put_le16(bits)
   concat([bytes, "data", u32(samples.size).le_bytes(), samples])
 }
