@@ -1,5 +1,5 @@
 // soundproof card MASTER... -o CARD
-// soundproof verify CARD COPY
+// soundproof verify CARD AUDIO...
 import cli
 import io
 import system
@@ -24,8 +24,8 @@ data Options {
     "--raw, --channels and --rate go together"
 
 type Command =
-  | card(master: Audio, CardOptions)                        // make a master's card
-  | verify(card: cli.File, audio: cli.File, VerifyOptions)  // compare a copy with a card
+  | card(master: Audio, CardOptions)                     // make a master's card
+  | verify(card: cli.File, audio: Audio, VerifyOptions)  // compare a copy with a card
 
 type Audio = List<cli.File> where it.size > 0
 
@@ -110,17 +110,18 @@ spec fn is_sample_exact(master: card.Card, signal: Signal, offset: Int) -> Bool 
       stem.layout.format.rate == master.rate
         and not stem.layout.is_cut_short
         and not stem.layout.has_stray_bytes
+        and offset + master.blocks.frames <= stem.layout.frames
     }
 }
 
-fn verify(card_name: cli.File, file: cli.File, raw: Format?, options: VerifyOptions) -> u8 {
+fn verify(card_name: cli.File, given: Audio, raw: Format?, options: VerifyOptions) -> u8 {
   claim never uses files except [files.read]
 
   // It gives 0 exactly when the copy has the card's master, with at most silence around it.
   claim if succeeds {
     any read_card(name) returned master {
       name == card_name and any open_audio(opened, _) returned audio {
-        opened == [file] and every signal: Signal {
+        opened == given and every signal: Signal {
           if audio.holds(signal) {
             (result == 0) == any offset: Int { is_sample_exact(master, signal, offset) }
           }
@@ -132,17 +133,16 @@ fn verify(card_name: cli.File, file: cli.File, raw: Format?, options: VerifyOpti
   // What it prints is the report of the comparison that gave the verdict.
   claim if succeeds {
     any compare.compare(master, audio) returned found {
-      io.printed()
-          == report.text(master, audio.layout.all[0].layout, found, options.each_block).bytes
-        and (result == 0) == report.passes(master, audio.layout.all[0].layout, found)
+      io.printed() == report.text(master, audio.layout, found, options.each_block).bytes
+        and (result == 0) == report.passes(master, audio.layout, found)
     }
   }
 
   master = read_card(card_name)
-  audio = open_audio([file], raw)
+  audio = open_audio(given, raw)
   found = audio.while_unchanged(() => compare.compare(master, audio))
-  io.write_stdout(report.text(master, audio.layout.all[0].layout, found, options.each_block))
-  if report.passes(master, audio.layout.all[0].layout, found) { 0 } else { exit_differs }
+  io.write_stdout(report.text(master, audio.layout, found, options.each_block))
+  if report.passes(master, audio.layout, found) { 0 } else { exit_differs }
 }
 
 fn run(options: Options) -> u8 {

@@ -477,6 +477,11 @@ fn stem_wav(samples: [u8], channels: u16 = 1, bits: u16 = 16, rate: u32 = 4096) 
   wav_of(samples, channels, bits, rate)
 }
 
+// Turns samples of 16 bits into 24.
+fn widened(samples: [u8]) -> List<u8> {
+  samples.chunks(2).list().flat_map(sample => concat([[u8(0)], sample]))
+}
+
 fn with_stems(scene: fn()) {
   scenarios.run(main, autostart: false, () => {
     write_file("stems/1.wav", stem_wav(front))
@@ -549,8 +554,12 @@ fn write_set(storage: Storage, channels: [List<Int>]) -> Text {
   for end in 1..=storage.size {
     if end < storage.size and not storage[end].starts_file { continue }
     narrow = raw_bytes(channels[first..end])
-    wide = narrow.chunks(2).list().flat_map(sample => concat([[u8(0)], sample]))
-    (samples, bits) = if storage[first].is_wide { (wide, u16(24)) } else { (narrow, u16(16)) }
+    (samples, bits) = if storage[first].is_wide {
+      (widened(narrow), u16(24))
+    } else {
+      (narrow, u16(16))
+    }
+
     names.push("{first}.wav")
     write_file("{first}.wav", wav_of(samples, u16(end - first), bits, 1000))
     first = end
@@ -568,5 +577,198 @@ test "a set gets the same card as one file with its channels" (storage: Storage,
     expect run_command("card one.wav -o a {option}").exit_code == 0
     expect run_command("card {write_set(storage, channels)} -o b {option}").exit_code == 0
     expect read_file_bytes("a") == read_file_bytes("b")
+  })
+}
+
+// Verifies these files against a card of the three stems, with blocks of 4 frames.
+fn verified_set(files: Str) -> CommandResult {
+  var outcome = CommandResult {}
+  with_stems(() => {
+    one = "\0\0\0\0\0\0\0\0\0\0\0\0A0h030Q0b090C0x010Z0d070E0o050M0f000G0u080T0a020I0z060W0j040"
+      + "K0m0\0\0B0l0\0\0"
+    pair = "\0\0\0\0\0\0\0\0A0h0Q0b0C0x0Z0d0E0o0M0f0G0u0T0a0I0z0W0j0K0m0B0l0"
+    write_file("one.wav", stem_wav(one, channels: 3))
+    write_file("pair.wav", stem_wav(pair, channels: 2))
+    write_file("wide.wav", stem_wav(widened("\0\0\0\0{centre}\0\0\0\0"), bits: 24))
+    write_file("slipped.wav", stem_wav(front.replace("M0", "")))
+    write_file("late.wav", stem_wav("\0\0\0\0{back}"))
+    expect run_command("card stems/1.wav stems/2.wav stems/10.WAV -o card --block 4").exit_code == 0
+    outcome = run_command("verify card {files}")
+  })
+
+  outcome
+}
+
+test "a set's card checks one file" with scenarios {
+  report = """
+    verdict: sample-exact
+    offset: +2
+    start: 2 frames of silence added
+    channel order: 1 2 3
+    polarity: unchanged
+    blocks: 3 matched, 0 ambiguous, 0 unmatched
+      1-3  matched    frames 0-11 (0:00.000-0:00.002)
+    """
+
+  expect verified_set("one.wav") == CommandResult { stdout: "{report}\n" }
+}
+
+test "a set passes, whatever its files' channel counts, formats and trailing silence"
+    with scenarios {
+  report = """
+    verdict: sample-exact
+    offset: +2
+    start: 2 frames of silence added
+    end: 2 frames of silence added
+    channel order: 1 2 3
+    polarity: unchanged
+    blocks: 3 matched, 0 ambiguous, 0 unmatched
+      1-3  matched    frames 0-11 (0:00.000-0:00.002)
+    files: 2
+      pair.wav: channels 1-2, 14 frames
+      wide.wav: channel 3, 16 frames
+    """
+
+  expect verified_set("pair.wav wide.wav") == CommandResult { stdout: "{report}\n" }
+}
+
+test "swapped stems are followed, though one has dropped a frame" with scenarios {
+  report = """
+    offset: 0
+    channel order: 2 1 3 (changed)
+    polarity: unchanged
+    slip: 1 frame dropped on channel 1 within frames 4-7 (0:00.000-0:00.001); the offset is then -1
+    blocks: 2 matched, 0 ambiguous, 1 unmatched
+      1    matched    frames 0-3 (0:00.000-0:00.000)
+      2    unmatched  frames 4-7 (0:00.000-0:00.001) on channel 1
+      3    matched    frames 8-11 (0:00.001-0:00.002)
+    files: 3
+      stems/2.wav: channel 1, 12 frames
+      slipped.wav: channel 2, 11 frames
+      stems/10.WAV: channel 3, 12 frames
+    """
+
+  expect verified_set("stems/2.wav slipped.wav stems/10.WAV") == differs(report)
+}
+
+test "a stem that's late on its own doesn't pass" with scenarios {
+  report = """
+    offset: 0 on channels 1, 3
+    offset: +2 on channel 2
+    channel order: 1 2 3
+    polarity: unchanged
+    blocks: 3 matched, 0 ambiguous, 0 unmatched
+      1-3  matched    frames 0-11 (0:00.000-0:00.002)
+    files: 3
+      stems/1.wav: channel 1, 12 frames
+      late.wav: channel 2, 14 frames
+      stems/10.WAV: channel 3, 12 frames
+    """
+
+  expect verified_set("stems/1.wav late.wav stems/10.WAV") == differs(report)
+}
+
+test "supplied silence doesn't make up for the master's" with scenarios {
+  report = """
+    file: trimmed.wav: ends 2 frames early
+    offset: 0
+    channel order: 1 2 3
+    polarity: unchanged
+    blocks: 3 matched, 0 ambiguous, 0 unmatched
+      1-3  matched    frames 0-11 (0:00.000-0:00.002)
+    files: 3
+      stems/1.wav: channel 1, 12 frames
+      stems/2.wav: channel 2, 12 frames
+      trimmed.wav: channel 3, 10 frames
+    """
+
+  expect verified_set("stems/1.wav stems/2.wav trimmed.wav") == differs(report)
+}
+
+test "a set's faults are given file by file" with scenarios {
+  report = """
+    file: fast.wav: 8192 Hz, but the master has 4096 Hz
+    file: stray.wav: stray bytes after its samples
+    file: cut.wav: cut short
+    file: cut.wav: ends 1 frame early
+    offset: 0
+    channel order: 1 2 3
+    polarity: unchanged
+    blocks: 3 matched, 0 ambiguous, 0 unmatched
+      1-3  matched    frames 0-11 (0:00.000-0:00.002)
+    files: 3
+      fast.wav: channel 1, 12 frames
+      stray.wav: channel 2, 12 frames
+      cut.wav: channel 3, 11 frames
+    """
+
+  expect verified_set("fast.wav stray.wav cut.wav") == differs(report)
+}
+
+test "a file ends early on any route, but only if the whole piece is there" with scenarios {
+  (files, start) = each(
+    ("trimmed.wav stems/2.wav stems/1.wav", "file: trimmed.wav: ends 2 frames early\noffset: 0\n"),
+    ("slipped.wav stems/2.wav trimmed.wav", "offset: 0\n"),
+    ("stems/1.wav cut.wav", "file: cut.wav: cut short\nchannels: 2, but the master has 3\n"),
+  )
+
+  expect verified_set(files).stdout.starts_with("verdict: differs\n{start}")
+}
+
+test "a copy can't use one file twice" with scenarios {
+  expect verified_set("stems/1.wav stems/2.wav stems/1.wav")
+    == trouble("stems/1.wav: it's already in the set, as stems/1.wav")
+}
+
+// What a transfer does to one file of a set.
+type Mishap = late(Small) | longer(Small) | shorter(Small) | dropped(u8) | flipped
+type Small = Int where 1 <= it <= 4
+type Mishaps = List<(u8, Mishap)> where it.size <= 3
+
+fn Mishap.befall(self, samples: [Int]) -> List<Int> {
+  match self {
+    :late(frames) => silence(frames) + samples
+    :longer(frames) => samples + silence(frames)
+    :shorter(frames) => copy samples[..samples.size - frames]
+    :dropped(at) => samples[..Int(at) % samples.size] + samples[Int(at) % samples.size + 1..]
+    :flipped => inverted(samples)
+  }
+}
+
+test "a set passes exactly if each file has all of its channels, and is reported as one file is" (
+  storage: Storage,
+  lead: Small,
+  mishaps: Mishaps,
+) with scenarios {
+  master = List.filled_by(storage.size, c => storage[c].samples(c) + silence(5))
+  owners = List.filled_by(storage.size, c => storage[1..c + 1].count(stored => stored.starts_file))
+  var channels = master.map(samples => silence(lead - 1) + samples)
+  for (pick, mishap) in mishaps {
+    for c, owner in owners {
+      if owner == owners[Int(pick) % owners.size] { channels[c] = mishap.befall(channels[c]) }
+    }
+  }
+
+  longest = channels.map(samples => samples.size).max() else panic("there's a channel")
+  is_all_there = List.filled_by(longest, at => at).any(offset => {
+    List.filled_by(master.size, c => c).all(c => {
+      rest = channels[c].size - offset - master[c].size
+      rest >= 0 and channels[c] == silence(offset) + master[c] + silence(rest)
+    })
+  })
+
+  scenarios.run(main, autostart: false, () => {
+    write_file("master.wav", wav_bytes(master))
+    write_file(
+      "one.wav",
+      wav_bytes(channels.map(samples => samples + silence(longest - samples.size))),
+    )
+    expect run_command("card master.wav -o card --block 8").exit_code == 0
+    set = run_command("verify card {write_set(storage, channels)}")
+    expect set.exit_code == if is_all_there { 0 } else { 1 }
+
+    shared = set.stdout.cut_text("files: ").0.lines()[1..]
+    expect shared.filter(line => not line.ends_with(" early"))
+      == run_command("verify card one.wav").stdout.lines()[1..]
   })
 }

@@ -3,19 +3,23 @@
 import system
 import ./card { Card }
 import ./compare { Alignment, Comparison, Edge, Status }
-import ./layout { Layout }
 import ./recording { Span }
 import ./routing { Route, straight }
 import ./stems { Stem, Stems }
 
-pub fn passes(master: Card, audio: Layout, found: Comparison) -> Bool {
+pub fn passes(master: Card, audio: Stems, found: Comparison) -> Bool {
   claim result
-    == (found.is_exact(master)
-      and audio.format.rate == master.rate
-      and not audio.is_cut_short
-      and not audio.has_stray_bytes)
+    == (found.is_exact(master) and every stem in audio.all {
+      stem.layout.format.rate == master.rate
+        and not stem.layout.is_cut_short
+        and not stem.layout.has_stray_bytes
+        and frames_early(master, stem, found) == 0
+    })
+
   claim if result {
-    found.is_whole and audio.format.rate == master.rate and not audio.is_cut_short
+    found.is_whole and every stem in audio.all {
+      stem.layout.format.rate == master.rate and not stem.layout.is_cut_short
+    }
   }
 
   claim if result {
@@ -27,12 +31,23 @@ pub fn passes(master: Card, audio: Layout, found: Comparison) -> Bool {
   found.is_whole
     and found.alignment is not none
     and found.routes == List.filled_by(master.channels, channel => some(straight(channel)))
-    and audio.format.rate == master.rate
-    and not audio.is_cut_short
-    and not audio.has_stray_bytes
+    and audio.all.all(stem => {
+      stem.layout.format.rate == master.rate
+        and not stem.layout.is_cut_short
+        and not stem.layout.has_stray_bytes
+        and frames_early(master, stem, found) == 0
+    })
 }
 
-pub fn text(master: Card, audio: Layout, found: Comparison, lists_each_block: Bool) -> Text {
+// Returns how long before the end of a whole piece this file ends. The comparison can't see that,
+// since it's given silence after a shorter file, and the master may be silent there too.
+fn frames_early(master: Card, stem: Stem, found: Comparison) -> Int {
+  if not found.is_whole { return 0 }
+  offset = found.alignment?.offsets.first() else panic("a whole piece has an offset")
+  max(offset + master.blocks.frames - stem.layout.frames, 0)
+}
+
+pub fn text(master: Card, audio: Stems, found: Comparison, lists_each_block: Bool) -> Text {
   claim result.starts_with(
     if passes(master, audio, found) { "verdict: sample-exact\n" } else { "verdict: differs\n" }
   )
@@ -40,7 +55,7 @@ pub fn text(master: Card, audio: Layout, found: Comparison, lists_each_block: Bo
   // A pass goes on to give the offset.
   claim every offset: Int {
     if passes(master, audio, found)
-        and audio.format.channels == master.channels
+        and audio.channels == master.channels
         and offset > 0
         and found.shows_only(offset) {
       result.starts_with("verdict: sample-exact\noffset: +{offset}\n")
@@ -48,7 +63,7 @@ pub fn text(master: Card, audio: Layout, found: Comparison, lists_each_block: Bo
   }
 
   var out = "verdict: {if passes(master, audio, found) { "sample-exact" } else { "differs" }}\n"
-  add_format(edit out, master, audio)
+  add_format(edit out, master, audio, found)
   if found.alignment is some(alignment) {
     add_offsets(edit out, alignment, found.blocks)
     add_routes(edit out, found.routes, if alignment.reroutes.is_empty() { "" } else { " at first" })
@@ -58,23 +73,31 @@ pub fn text(master: Card, audio: Layout, found: Comparison, lists_each_block: Bo
   }
 
   add_blocks(edit out, master, found.blocks, lists_each_block)
+  out.add(file_list(audio))
   out
 }
 
-fn add_format(edit out: Text, master: Card, audio: Layout) {
-  if audio.is_cut_short { out.add("file: cut short\n") }
-  if audio.has_stray_bytes { out.add("file: stray bytes after its samples\n") }
-  if audio.format.rate != master.rate {
-    out.add("sample rate: {audio.format.rate} Hz, but the master has {master.rate} Hz\n")
+fn add_format(edit out: Text, master: Card, audio: Stems, found: Comparison) {
+  for stem in audio.all {
+    file = if audio.is_set { "file: {name_of(stem)}" } else { "file" }
+    if stem.layout.is_cut_short { out.add("{file}: cut short\n") }
+    if stem.layout.has_stray_bytes { out.add("{file}: stray bytes after its samples\n") }
+    if stem.layout.format.rate != master.rate {
+      out.add(if audio.is_set { file } else { "sample rate" })
+      out.add(": {stem.layout.format.rate} Hz, but the master has {master.rate} Hz\n")
+    }
+
+    early = frames_early(master, stem, found)
+    if early > 0 { out.add("{file}: ends {frames(early)} early\n") }
   }
 
-  if audio.format.channels != master.channels {
-    out.add("channels: {audio.format.channels}, but the master has {master.channels}\n")
+  if audio.channels != master.channels {
+    out.add("channels: {audio.channels}, but the master has {master.channels}\n")
   }
 }
 
 // Half a period's shift can look like an inversion, so the routes only hold at the offset tried.
-fn add_unsettled(edit out: Text, master: Card, audio: Layout, routes: [Route?]) {
+fn add_unsettled(edit out: Text, master: Card, audio: Stems, routes: [Route?]) {
   claim out.starts_with(old out)
 
   out.add("offset: not settled, since no distinctive block was found at just one offset\n")
