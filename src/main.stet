@@ -6,14 +6,16 @@ import system
 import ./card { Frames }
 import ./card_file
 import ./compare
+import ./folders
 import ./layout { Channels, Format, Rate }
-import ./recording
+import ./recording { Source }
 import ./report
 import ./samples { Encoding }
 import ./signal { Signal }
 import ./stems { Unusable }
 
-// Checks that a copy of a piece is sample-exact, against a small card made from its master.
+// Checks that a copy of a piece is sample-exact, against a small card made from its master. Either
+// may be one file, several files or a folder of WAV files.
 data Options {
   command: Command,
   raw: Encoding?,       // the audio has no header, and these little-endian samples
@@ -49,8 +51,20 @@ fn Options.raw_format(self) -> Format? {
 }
 
 fn open_audio(given: Audio, raw: Format?) -> recording.Recording {
-  sources = given.map(file => recording.Source { name: file.text(), path: file.path() })
-  recording.open(sources, given.size > 1, raw)
+  var sources = List<Source>(), is_set = given.size > 1
+  for file in given {
+    source = Source { name: file.text(), path: file.path() }
+    if not folders.is_folder(source.path) {
+      sources.push(source)
+    } else if raw is none {
+      sources.append(folders.wav_files(source))
+      is_set = true
+    } else {
+      fail Unusable { name: source.name, reason: "it's a folder, so it can't be read with --raw" }
+    }
+  }
+
+  recording.open(sources, is_set, raw)
 }
 
 fn make_card(given: Audio, raw: Format?, options: CardOptions) -> u8 {

@@ -487,6 +487,9 @@ fn with_stems(scene: fn()) {
     write_file("stems/1.wav", stem_wav(front))
     write_file("stems/2.wav", stem_wav(back))
     write_file("stems/10.WAV", stem_wav(centre))
+    write_file("stems/._1.wav", "junk")
+    write_file("stems/notes.txt", "front, back, centre\n")
+    write_file("stems/old/3.wav", stem_wav(front))
     write_file("trimmed.wav", stem_wav(centre[..20]))
     write_file("fast.wav", stem_wav(front, rate: 8192))
     write_file("stray.wav", stem_wav(back) + [1, 2, 3])
@@ -592,7 +595,7 @@ fn verified_set(files: Str) -> CommandResult {
     write_file("wide.wav", stem_wav(widened("\0\0\0\0{centre}\0\0\0\0"), bits: 24))
     write_file("slipped.wav", stem_wav(front.replace("M0", "")))
     write_file("late.wav", stem_wav("\0\0\0\0{back}"))
-    expect run_command("card stems/1.wav stems/2.wav stems/10.WAV -o card --block 4").exit_code == 0
+    expect run_command("card stems -o card --block 4").exit_code == 0
     outcome = run_command("verify card {files}")
   })
 
@@ -770,5 +773,49 @@ test "a set passes exactly if each file has all of its channels, and is reported
     shared = set.stdout.cut_text("files: ").0.lines()[1..]
     expect shared.filter(line => not line.ends_with(" early"))
       == run_command("verify card one.wav").stdout.lines()[1..]
+  })
+}
+
+test "a folder stands for its WAV files, in the order of their numbers" with scenarios {
+  summary = """
+    3 channels at 4096 Hz, 12 frames in 3 blocks: the card is 124 bytes
+    files: 3
+      stems/1.wav: channel 1, 12 frames
+      stems/2.wav: channel 2, 12 frames
+      stems/10.WAV: channel 3, 12 frames
+    """
+
+  folder = each("stems", "stems/", "stems//")
+  with_stems(() => {
+    write_file("stems/takes.wav/4.wav", stem_wav(front))
+    expect run_command("card {folder} -o card --block 4") == CommandResult { stdout: "{summary}\n" }
+    expect run_command("verify card {folder}").exit_code == 0
+  })
+}
+
+test "a folder with one file is still a set, and folders mix with files" with scenarios {
+  expect verified_set("stems/old").stdout
+    .ends_with("\nfiles: 1\n  stems/old/3.wav: channel 1, 12 frames\n")
+
+  expect verified_set("stems/old stems/2.wav stems/10.WAV").exit_code == 0
+}
+
+test "folders that are refused" with scenarios {
+  command = each("card -o other", "verify card")
+  (given, message) = each(
+    ("bare", "bare: it has no .wav files"),
+    (
+      "stems --raw s16 --channels 1 --rate 1",
+      "stems: it's a folder, so it can't be read with --raw",
+    ),
+    ("stems/2.wav stems/", "stems/2.wav: it's already in the set, as stems/2.wav"),
+    ("bad/", "bad/1.wav: it isn't a WAV file (for headerless samples, use --raw)"),
+  )
+
+  with_stems(() => {
+    for name in ["bare/.1.wav", "bare/old.wav/1.wav", "bad/1.wav"] { write_file(name, "junk") }
+    expect run_command("card stems -o card").exit_code == 0
+    expect run_command("{command} {given}") == trouble(message)
+    expect read_file_bytes("other") is none
   })
 }
