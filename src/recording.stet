@@ -3,9 +3,9 @@
 import cores
 import io
 import ./layout { Channels, Format, Layout }
-import ./samples
-import ./signal { FileSignal, Signal }
-import ./stems { Stem, Stems, Unusable }
+import ./page { Page }
+import ./signal { Signal }
+import ./stems { Stems, Unusable }
 import ./sums { Residue, sample_at }
 
 pub type Recording { files: List<OpenFile>, pub readonly layout: Stems }
@@ -48,6 +48,9 @@ pub spec fn Span.reached(self, parts: [Span], count: Int) -> Int {
 
 // A piece of about this many samples stays in the processor's cache.
 const piece_samples = 1 << 13
+
+// It has at least about this many for each file, since turning to another takes time.
+const part_samples = 32
 
 // A core takes about this many samples at a time, so that handing them out costs little.
 const job_samples = 1 << 21
@@ -115,28 +118,40 @@ fn Recording.fail_if_changed(self) {
   }
 }
 
-// Holds one piece of a recording, and is reused for the next.
+// Holds one piece of a recording, and is reused for the next piece of the same one.
 pub type Buffer {
-  bytes: List<u8> = [],
-  part: List<Residue> = [],  // one file's samples, on their way to their places among the others
+  pages: List<Page> = [],
+  parts: List<Residue> = [],  // the piece's samples, one file after another
+  lanes: List<Lane> = [],
   pub readonly samples: List<Residue> = [],
 }
 
+// Where one channel's samples are among the parts.
+data Lane { first: Size, step: Channels }
+
 pub fn Buffer.new() -> Buffer { Buffer {} }
+
+// Whether what it has read ahead is from this signal.
+pub spec fn Buffer.is_from(self, signal: Signal) -> Bool {
+  every i, page in @pages { i >= signal.contents.size or page.is_from(signal.file(i)) }
+}
 
 // Divides a span into pieces that suit a Buffer.
 pub fn Recording.pieces(self, span: Span) -> List<Span> {
   claim if span.start <= span.end { span.is_divided_into(result) }
 
-  span.divided(piece_samples.ceil_div(@channels()))
+  frames = max(piece_samples, part_samples * @files.size).ceil_div(@channels())
+
+  // An odd number keeps the files' parts from competing for the same places in the cache.
+  span.divided(if @files.size == 1 { frames } else { frames | 1 })
 }
 
-// Reads interleaved frames. Those before the recording's start or after its end are silent.
+// Reads interleaved frames. Those before a file's start or after its end are silent.
 pub fn Recording.read(self, span: Span, edit buffer: Buffer) {
   claim if succeeds { buffer.samples.size == (span.end - span.start) * @channels() }
   claim every signal: Signal {
-    if succeeds and @holds(signal) {
-      every at, sample in buffer.samples {
+    if succeeds and @holds(signal) and (old buffer).is_from(signal) {
+      buffer.is_from(signal) and every at, sample in buffer.samples {
         sample == sample_at(signal.samples(), span.start * @channels() + at)
       }
     }
@@ -144,80 +159,30 @@ pub fn Recording.read(self, span: Span, edit buffer: Buffer) {
 
   buffer.samples.grow_to(span.size() * @channels(), 0)
   buffer.samples.truncate(span.size() * @channels())
+  buffer.pages.grow_to(@files.size, Page.new())
   if @files.size == 1 {
-    return read_file(
-      @files[0].file,
-      @layout.all[0].layout,
-      span,
-      edit buffer.bytes,
-      edit buffer.samples,
-    )
+    buffer.pages[0].read(@files[0].file, @layout.all[0].layout, span, edit buffer.samples)
+    return
   }
 
+  buffer.parts.grow_to(buffer.samples.size, 0)
+  buffer.lanes.clear()
   for i, stem in @layout.all {
-    size = span.size() * stem.channels()
-    buffer.part.grow_to(size, 0)
-    read_file(@files[i].file, stem.layout, span, edit buffer.bytes, edit buffer.part[..size])
-    interleave(buffer.part[..size], stem, @channels(), edit buffer.samples)
+    (first, end) = (stem.first_channel * span.size(), stem.end_channel() * span.size())
+    buffer.pages[i].read(@files[i].file, stem.layout, span, edit buffer.parts[first..end])
+    for c in 0..stem.channels() {
+      buffer.lanes.push(Lane { first: first + c, step: stem.channels() })
+    }
   }
+
+  interleave(buffer.parts, buffer.lanes, edit buffer.samples)
 }
 
-// Puts one file's frames on its own channels of `all`.
-fn interleave(part: [Residue], stem: Stem, channels: Channels, edit all: [Residue]) {
-  width = stem.channels()
-  for frame in 0..all.size / channels {
-    for c in 0..width {
-      all[frame * channels + stem.first_channel + c] = part[frame * width + c]
-    }
-  }
-}
-
-// Fills `out` with one file's frames. Those before its start or after its end are silent.
-fn read_file(file: io.File, within: Layout, span: Span, edit bytes: List<u8>, edit out: [Residue]) {
-  proved require out.size == (span.end - span.start) * within.format.channels
-  claim every signal: FileSignal {
-    if succeeds and signal.layout == within and io.holds(file.name, signal.contents) {
-      every at, sample in out {
-        sample == sample_at(signal.samples(), span.start * signal.channels() + at)
-      }
-    }
-  }
-
-  format = within.format
-  stored = Span { start: max(span.start, 0), end: min(span.end, within.frames) }
-  if stored != span { out.fill(0) }
-  if stored.size() <= 0 { return }
-
-  size = stored.size() * format.frame_size()
-  bytes.grow_to(size + samples.padding, 0)
-  at = within.start + stored.start * format.frame_size()
-  if file.read_at(at, edit bytes[..size]) < size { fail file.error(:changed) }
-
-  first = (stored.start - span.start) * format.channels
-  last = (stored.end - span.start) * format.channels
-  samples.decode(format.encoding, bytes, edit out[first..last])
-  prove every signal: FileSignal {
-    if signal.layout == within and io.holds(file.name, signal.contents) {
-      every i in first..last {
-        out[i] == sample_at(signal.samples(), span.start * format.channels + i)
-      }
-    }
-  } by {
-    prove at + size <= signal.contents.size and bytes[..size] == signal.contents[at..at + size]
-    prove every i in first..last {
-      out[i] == sample_at(signal.samples(), span.start * format.channels + i)
-    } by {
-      prove out[i] == samples.value_at(format.encoding, bytes, (i - first) * format.encoding.size)
-      samples.values_agree(
-        format.encoding,
-        bytes,
-        size,
-        signal.contents,
-        at,
-        (i - first) * format.encoding.size,
-      )
-      prove 0 <= span.start * format.channels + i < within.frames * format.channels
-    }
+// Writing in order is much faster than scattering each file's samples.
+fn interleave(parts: [Residue], lanes: [Lane], edit out: [Residue]) {
+  for frame in 0..out.size / lanes.size {
+    edit row = out[frame * lanes.size..][..lanes.size]
+    for c, lane in lanes { row[c] = parts[lane.first + frame * lane.step] }
   }
 }
 
@@ -226,7 +191,9 @@ pub fn Recording.sums_of(self, span: Span, edit buffer: Buffer) -> List<Residue>
   require span.size() >= 0
   claim if succeeds { result.size == @channels() }
   claim every signal: Signal {
-    if succeeds and @holds(signal) { signal.has_sums(span.start, span.end - span.start, result) }
+    if succeeds and @holds(signal) and (old buffer).is_from(signal) {
+      buffer.is_from(signal) and signal.has_sums(span.start, span.end - span.start, result)
+    }
   }
 
   var totals = List.filled(@channels(), Residue(0))
@@ -234,14 +201,15 @@ pub fn Recording.sums_of(self, span: Span, edit buffer: Buffer) -> List<Residue>
   for done, piece in pieces {
     invariant totals.size == @channels()
     invariant every signal: Signal {
-      if @holds(signal) {
-        signal.has_sums(span.start, span.reached(pieces, done) - span.start, totals)
+      if @holds(signal) and (old buffer).is_from(signal) {
+        buffer.is_from(signal)
+          and signal.has_sums(span.start, span.reached(pieces, done) - span.start, totals)
       }
     }
 
     @read(piece, edit buffer)
     prove every signal: Signal {
-      if @holds(signal) {
+      if @holds(signal) and (old buffer).is_from(signal) {
         every c, sum in totals {
           sums.lengthened(sum, sums.window(buffer.samples, @channels(), c, piece.size()))
             == signal.sum(span.start, c, piece.end - span.start)
@@ -348,7 +316,9 @@ pub fn Recording.sound(self) -> Span? {
   for done, piece in pieces {
     invariant start is none
     invariant every signal: Signal {
-      if @holds(signal) { signal.is_silent(0, all.reached(pieces, done)) }
+      if @holds(signal) {
+        buffer.is_from(signal) and signal.is_silent(0, all.reached(pieces, done))
+      }
     }
 
     @read(piece, edit buffer)
@@ -367,7 +337,9 @@ pub fn Recording.sound(self) -> Span? {
 
   for left, piece in reverse pieces {
     invariant every signal: Signal {
-      if @holds(signal) { signal.is_silent(all.reached(pieces, left), all.end) }
+      if @holds(signal) {
+        buffer.is_from(signal) and signal.is_silent(all.reached(pieces, left), all.end)
+      }
     }
 
     @read(piece, edit buffer)

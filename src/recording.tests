@@ -59,3 +59,19 @@ test "a change to any file of a set is noticed, and that file is named" {
 
   expect audio.changed().path.ends_with(name)
 }
+
+type Spans = List<(u16, u8)> where it.size <= 12
+
+test "reading ahead changes nothing, wherever the reads go" (spans: Spans) {
+  files: List<List<List<Int>>> = [[noise(1, 2500), noise(2, 2500)], [noise(3, 2200)]]
+  channels = files.flat_map(file => copy file)
+  audio = recorded_set(files)
+  var buffer = Buffer.new()
+  for (place, size) in spans {
+    start = Int(place) % 2700 - 100
+    audio.read(Span { start, end: start + size }, edit buffer)
+    expect buffer.samples == List.filled_by(3 * Int(size), at => {
+      Residue(((channels[at % 3].get(start + at / 3) else 0) * 65536).floor_mod(sums.modulus))
+    })
+  }
+}

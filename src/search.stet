@@ -319,7 +319,9 @@ fn find_in(audio: Recording, starts: Span, window_frames: Size, wanted: Wanted) 
     invariant rolling.size == channels and found.has_repeats(repeats)
     invariant every signal: Signal {
       if audio.holds(signal) {
-        signal.has_sums(reached - 1, window_frames, rolling)
+        leaving.is_from(signal)
+          and entering.is_from(signal)
+          and signal.has_sums(reached - 1, window_frames, rolling)
           and found.are_true(signal, starts, window_frames)
           and every magnitude in wanted.magnitudes {
             found.miss_none(
