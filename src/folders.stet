@@ -14,9 +14,12 @@ pub fn wav_files(folder: Source) -> List<Source> {
   var prefix = folder.name[..]
   while prefix.strip_suffix("/") is some(shorter) { prefix = shorter }
   names = in_order(io.list_names(folder.path).filter(name => is_wav_name(name)))
-  files = names
-    .map(name => Source { name: "{prefix}/{name}", path: "{folder.path}/{name}" })
-    .filter(file => not is_folder(file.path))
+  listed = names.map(name => {
+    path = folder.path.inside(name) else panic("a listed name is one name")
+    Source { name: "{prefix}/{name}", path }
+  })
+
+  files = listed.filter(file => not is_folder(file.path))
   if files.is_empty() {
     fail Unusable { name: folder.name, reason: "it has no .wav files" }
   }
