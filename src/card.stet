@@ -184,6 +184,14 @@ fn mismatch_of(file: Layout, first: Layout) -> Text? {
 
 // A file that's cut short has another length too, so flaws come first.
 fn refuse_unfit(master: Stems) {
+  claim succeeds == every stem in master.all {
+    not stem.layout.has_stray_bytes
+      and not stem.layout.is_cut_short
+      and stem.layout.frames > 0
+      and stem.layout.frames == master.frames
+      and stem.layout.format.rate == master.all[0].layout.format.rate
+  }
+
   for stem in master.all {
     if flaw_of(stem.layout) is some(reason) { fail Unusable { name: stem.name, reason } }
   }
@@ -229,6 +237,19 @@ pub fn make(master: Recording, block_frames: Frames) -> Card {
     index_splits(block, c, channels)
   }
 
+  prove every signal: Signal {
+    every block in 0..blocks.count() {
+      every c in 0..channels {
+        if master.holds(signal) {
+          block_sums.get(block * channels + c) == signal.sum(blocks.start(block), c, blocks.size)
+        }
+      }
+    }
+  } by {
+    prove signal.has_sums(blocks.start(block), blocks.size, rows[block])
+    prove block_sums.get(block * channels + c) == rows[block][c]
+  }
+
   // The search runs on into silence at both ends, since a transfer may add some.
   everywhere = Span { start: -blocks.size, end: frames + 1 }
   sightings = search.find(master, everywhere, blocks.size, block_sums)
@@ -249,6 +270,28 @@ pub fn make(master: Recording, block_frames: Frames) -> Card {
 
     Cell { sum, spread }
   })
+
+  prove cells.size == block_sums.size and every at, cell in cells {
+    cell.sum == block_sums[at]
+      and sightings.of(cell.sum) is some(sighting)
+      and (cell.spread is :at_several_offsets) == (sighting is :at_several_offsets)
+  }
+
+  prove every signal: Signal {
+    every at, cell in cells {
+      if master.holds(signal) {
+        (cell.spread is :at_several_offsets) == search.is_heard_twice(
+          signal,
+          everywhere.start,
+          everywhere.end,
+          blocks.size,
+          sums.magnitude(cell.sum),
+        )
+      }
+    }
+  } by {
+    repeats_are_seen(signal, sightings, everywhere, blocks.size, block_sums[at])
+  }
 
   rate = master.layout.all[0].layout.format.rate
   Card { channels, rate, blocks, sound: master.sound(), cells }

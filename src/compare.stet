@@ -94,6 +94,25 @@ spec fn is_intact_where_settled(signal: Signal, master: Card, placed: [Routes]) 
   }
 }
 
+proof fn offsets_are_settled(
+  signal: Signal,
+  master: Card,
+  anchors: [List<Int?>],
+  all_tracks: [Track],
+) {
+  require master.has_shape(anchors), tracks.are_anchors_in(signal, master, anchors)
+  require tracks.come_from(all_tracks, anchors)
+  claim every offset: Int {
+    if tracks.have_offset(all_tracks, offset) { is_settled(signal, master, offset) }
+  }
+
+  prove every offsets in anchors {
+    every found in offsets {
+      if found is some(offset) { is_settled(signal, master, offset) }
+    }
+  }
+}
+
 proof fn blocks_belong_where_settled(
   signal: Signal,
   master: Card,
@@ -212,12 +231,15 @@ pub fn compare(master: Card, audio: Recording) -> Comparison {
   is_heard = master.cells.chunks(master.channels)
     .map(cells => cells.all(cell => sightings.of(cell.sum) is not none))
   all_tracks = tracks.find(anchors, is_heard)
+  prove tracks.come_from(all_tracks, anchors)
   prove every signal: Signal {
     if audio.holds(signal) {
       every offset: Int {
         if tracks.have_offset(all_tracks, offset) { is_settled(signal, master, offset) }
       }
     }
+  } by {
+    offsets_are_settled(signal, master, anchors, all_tracks)
   }
 
   if all_tracks.is_empty() { return unaligned(master, audio, sound, sightings, anchors) }

@@ -58,7 +58,17 @@ pub fn Page.read(edit self, file: io.File, within: Layout, span: Span, edit out:
       }
     }
   } by {
-    prove at + size <= signal.contents.size and bytes[..size] == signal.contents[at..at + size]
+    skipped = (stored.start - @span.start) * format.frame_size()
+    page_at = within.start + @span.start * format.frame_size()
+    held = (@span.end - @span.start) * format.frame_size()
+    prove 0 <= skipped and 0 <= size and skipped + size <= held and at == page_at + skipped
+    prove @bytes[..held] == signal.contents[page_at..page_at + held]
+    prove at + size <= signal.contents.size and size <= bytes.size
+    prove every k in 0..size { bytes[k] == signal.contents[at + k] } by {
+      prove @bytes[..held][skipped + k] == signal.contents[page_at..page_at + held][skipped + k]
+    }
+
+    prove bytes[..size] == signal.contents[at..at + size]
     prove every i in first..last {
       out[i] == sample_at(signal.samples(), span.start * format.channels + i)
     } by {

@@ -140,7 +140,24 @@ pub fn place(
     evidence.place_block(block, expected, courses.map(course => some(course[block])))
   })
 
-  List.filled_by(master.channels, channel => by_block.map(routes => routes[channel]))
+  prove every channel in 0..master.channels {
+    every block, routes in by_block {
+      cell = master.cell(block, channel)
+      if cell.spread is :once and sightings.of(cell.sum) is some(:once(window)) {
+        any other in 0..master.channels { routes[other]?.channel == window.channel }
+      }
+    }
+  } by {
+    prove evidence.certain[channel][block]
+      == certain_route(master.cell(block, channel), sightings.of(master.cell(block, channel).sum))
+  }
+
+  placed = List.filled_by(master.channels, channel => by_block.map(routes => routes[channel]))
+  prove every block, routes in by_block {
+    every channel, found in routes { placed[channel][block] == found }
+  }
+
+  placed
 }
 
 fn gather(

@@ -1,10 +1,12 @@
 // Reads the frames of one file, or of several as if they were one. It takes a piece at a time, so
 // that memory doesn't grow with their length.
+part proofs/recording
+
 import cores
 import io
 import ./layout { Channels, Format, Layout }
 import ./page { Page }
-import ./signal { Signal }
+import ./signal { Signal, a_channel_is_its_files }
 import ./stems { Stems, Unusable }
 import ./sums { Residue, sample_at }
 
@@ -168,19 +170,45 @@ pub fn Recording.read(self, span: Span, edit buffer: Buffer) {
   buffer.parts.grow_to(buffer.samples.size, 0)
   buffer.lanes.clear()
   for i, stem in @layout.all {
+    invariant buffer.pages.size >= @files.size and buffer.parts.size >= buffer.samples.size
+    invariant buffer.lanes.size == stems.channels_before(@layout.all, i)
+    invariant every signal: Signal {
+      if @holds(signal) and (old buffer).is_from(signal) {
+        buffer.is_from(signal) and are_lanes_of(signal, span, buffer.parts, buffer.lanes)
+      }
+    }
+
     (first, end) = (stem.first_channel * span.size(), stem.end_channel() * span.size())
     buffer.pages[i].read(@files[i].file, stem.layout, span, edit buffer.parts[first..end])
-    for c in 0..stem.channels() {
-      buffer.lanes.push(Lane { first: first + c, step: stem.channels() })
+    spec earlier = buffer.lanes
+    add_lanes(edit buffer.lanes, first, stem.channels())
+    prove every signal: Signal {
+      if @holds(signal) and (old buffer).is_from(signal) {
+        are_lanes_of(signal, span, buffer.parts, buffer.lanes)
+      }
+    } by {
+      prove are_lanes_of(signal, span, buffer.parts, earlier)
+      a_file_adds_its_lanes(signal, span, i, buffer.parts, earlier, buffer.lanes)
     }
   }
 
   interleave(buffer.parts, buffer.lanes, edit buffer.samples)
 }
 
+fn add_lanes(edit lanes: List<Lane>, first: Size, channels: Channels) {
+  claim are_added(old lanes, lanes, first, channels)
+
+  for c in 0..channels { lanes.push(Lane { first: first + c, step: channels }) }
+}
+
 // Writing in order is much faster than scattering each file's samples.
 fn interleave(parts: [Residue], lanes: [Lane], edit out: [Residue]) {
+  require lanes.size > 0, out.size % lanes.size == 0
+  claim every at, sample in out { sample == lane_sample(parts, lanes, at) }
+
   for frame in 0..out.size / lanes.size {
+    invariant every at in 0..frame * lanes.size { out[at] == lane_sample(parts, lanes, at) }
+
     edit row = out[frame * lanes.size..][..lanes.size]
     for c, lane in lanes { row[c] = parts[lane.first + frame * lane.step] }
   }
@@ -299,8 +327,20 @@ fn Recording.job_sums(self, starts: [Int], window_frames: Size) -> List<List<Res
     }
   }
 
-  var buffer = Buffer.new()
-  starts.map(start => @sums_of(Span { start, end: start + window_frames }, edit buffer))
+  var buffer = Buffer.new(), rows = List<List<Residue>>()
+  for done, start in starts {
+    invariant rows.size == done and every row in rows { row.size == @channels() }
+    invariant every signal: Signal {
+      if @holds(signal) {
+        buffer.is_from(signal)
+          and every i, row in rows { signal.has_sums(starts[i], window_frames, row) }
+      }
+    }
+
+    rows.push(@sums_of(Span { start, end: start + window_frames }, edit buffer))
+  }
+
+  rows
 }
 
 // Returns the span from the first frame that isn't silent to the last, or none if all are silent.

@@ -78,6 +78,9 @@ pub fn text(master: Card, audio: Stems, found: Comparison, lists_each_block: Boo
 }
 
 fn add_format(edit out: Text, master: Card, audio: Stems, found: Comparison) {
+  claim out.starts_with(old out)
+  claim if passes(master, audio, found) and audio.channels == master.channels { out == old out }
+
   for stem in audio.all {
     file = if audio.is_set { "file: {name_of(stem)}" } else { "file" }
     if stem.layout.is_cut_short { out.add("{file}: cut short\n") }

@@ -57,7 +57,7 @@ pub spec fn level_at(encoding: Encoding, bytes: [u8], at: Int) -> Level {
   }
 }
 
-pub spec fn integer_level(sample: i32) -> Level { level_of(sample < 0, u64(Int(sample).abs()), 0) }
+spec fn integer_level(sample: i32) -> Level { level_of(sample < 0, u64(Int(sample).abs()), 0) }
 
 // This is as in IEEE 754, with infinities and NaNs above every finite float.
 spec fn float_level(bits: u64, exponent_bits: Int, fraction_bits: Int) -> Level {

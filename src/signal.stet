@@ -20,9 +20,18 @@ pub spec fn FileSignal.samples(self) -> [Residue] {
 
 // The true value of one of those samples, or of the silence around them.
 pub spec fn FileSignal.level(self, at: Int) -> samples.Level {
-  if not (0 <= at < @samples().size) { return samples.integer_level(0) }
-  encoding = @layout.format.encoding
-  samples.level_at(encoding, @contents, @layout.start + at * encoding.size)
+  samples.level_at(@layout.format.encoding, @contents, @place(at))
+}
+
+// The byte at which a sample starts. Silence is placed at the file's end, where there's none.
+spec fn FileSignal.place(self, at: Int) -> Int {
+  claim samples.value_at(@layout.format.encoding, @contents, result) == sample_at(@samples(), at)
+
+  if 0 <= at < @samples().size {
+    @layout.start + at * @layout.format.encoding.size
+  } else {
+    @contents.size
+  }
 }
 
 // One file or several, with the bytes of each.
@@ -46,6 +55,10 @@ pub spec fn Signal.source(self, at: Int) -> (FileSignal, Int) {
 
 // The samples of all channels of all files, interleaved, with silence after a shorter file.
 pub spec fn Signal.samples(self) -> [Residue] {
+  opaque
+
+  claim result.size == @layout.frames * @channels()
+
   range_list(0, @layout.frames * @channels()).map(at => {
     (file, position) = @source(at)
     sample_at(file.samples(), position)
@@ -109,18 +122,56 @@ pub proof fn there_is_one_sound(signal: Signal, sound: Span?, offset: Int, other
   }
 }
 
+// A channel of a set has its own file's samples, with silence around them.
+pub proof fn a_channel_is_its_files(signal: Signal, index: Int, frame: Int, channel: Int) {
+  require 0 <= index < signal.contents.size, 0 <= channel < signal.file(index).channels()
+
+  spec stem = signal.layout.all[index]
+  spec at = frame * signal.channels() + stem.first_channel + channel
+  claim sample_at(signal.samples(), at)
+    == sample_at(signal.file(index).samples(), frame * stem.channels() + channel)
+
+  if 0 <= frame < signal.layout.frames {
+    prove 0 <= at < signal.samples().size
+    prove at / signal.channels() == frame and at % signal.channels() == stem.first_channel + channel
+    prove signal.source(at) == (signal.file(index), frame * stem.channels() + channel)
+    a_sample_has_its_source(signal, at)
+  } else if frame < 0 {
+    prove at < 0 and frame * stem.channels() + channel < 0
+  } else {
+    prove at >= signal.samples().size
+    prove frame * stem.channels() + channel >= stem.layout.frames * stem.channels()
+  }
+}
+
+proof fn a_sample_has_its_source(signal: Signal, at: Int) {
+  require 0 <= at < signal.samples().size
+  claim signal.samples()[at] == sample_at(signal.source(at).0.samples(), signal.source(at).1)
+}
+
 pub proof fn only_equal_levels_count_as_equal(a: Signal, b: Signal, at: Int) {
   require a.has_no_doubles(), b.has_no_doubles()
   require 0 <= at < a.samples().size, at < b.samples().size
   claim (a.samples()[at] == b.samples()[at]) == (a.level(at) == b.level(at))
 
   ((from, a_at), (to, b_at)) = (a.source(at), b.source(at))
+  prove a.samples()[at] == sample_at(from.samples(), a_at)
+  prove b.samples()[at] == sample_at(to.samples(), b_at)
+  prove from.layout.format.encoding is not :f64 and to.layout.format.encoding is not :f64
+  files_agree_on_levels(from, a_at, to, b_at)
+}
+
+proof fn files_agree_on_levels(a: FileSignal, a_at: Int, b: FileSignal, b_at: Int) {
+  require a.layout.format.encoding is not :f64, b.layout.format.encoding is not :f64
+  claim (sample_at(a.samples(), a_at) == sample_at(b.samples(), b_at))
+    == (a.level(a_at) == b.level(b_at))
+
   samples.only_equal_samples_count_as_equal(
-    from.layout.format.encoding,
-    from.contents,
-    from.layout.start + a_at * from.layout.format.encoding.size,
-    to.layout.format.encoding,
-    to.contents,
-    to.layout.start + b_at * to.layout.format.encoding.size,
+    a.layout.format.encoding,
+    a.contents,
+    a.place(a_at),
+    b.layout.format.encoding,
+    b.contents,
+    b.place(b_at),
   )
 }

@@ -14,6 +14,22 @@ pub type Stems {
   pub readonly frames: Size,  // the longest file's
   pub readonly is_set: Bool,  // It wasn't given as just one file, so reports name each.
 } where all.size > 0
+  // Each channel is in just one file, and the files keep their order.
+  claim are_in_a_row(@all, @channels)
+  claim every stem in @all { stem.layout.frames <= @frames }
+  claim any stem in @all { stem.layout.frames == @frames }
+
+pub spec fn are_in_a_row(all: [Stem], channels: Int) -> Bool {
+  channels == channels_before(all, all.size) and every i, stem in all {
+    stem.first_channel == channels_before(all, i)
+      and stem.end_channel() <= channels
+      and every j in 0..i { all[j].end_channel() <= stem.first_channel }
+  }
+}
+
+pub spec fn channels_before(all: [Stem], count: Int) -> Int {
+  all.get(count - 1)?.end_channel() else 0
+}
 
 // A file that could be read, but can't be used.
 pub data Unusable { name: Text, reason: Text }
@@ -21,9 +37,24 @@ pub data Unusable { name: Text, reason: Text }
 // Takes each file's name and layout.
 pub fn Stems.new(files: [(Text, Layout)], is_set: Bool) -> Stems {
   require files.size > 0
+  claim if succeeds {
+    result.all.size == files.size
+      and every i, stem in result.all { (stem.name, stem.layout) == files[i] }
+  }
 
   var all = List<Stem>(), channels: Size = 0, frames: Size = 0
-  for (name, layout) in files {
+  for done, (name, layout) in files {
+    invariant all.size == done and are_in_a_row(all, channels)
+    invariant every i, stem in all {
+      (stem.name, stem.layout) == files[i] and stem.layout.frames <= frames
+    }
+
+    invariant if done == 0 {
+      frames == 0
+    } else {
+      any stem in all { stem.layout.frames == frames }
+    }
+
     all.push(Stem { name, layout, first_channel: channels })
     channels = Channels.of(channels + layout.format.channels)
       else fail Unusable { name, reason: "it takes the set past 65,535 channels" }
@@ -35,5 +66,10 @@ pub fn Stems.new(files: [(Text, Layout)], is_set: Bool) -> Stems {
 
 // The position of the file that has this channel.
 pub spec fn Stems.owner(self, channel: Int) -> Int {
+  claim 0 <= result < @all.size
+  claim every i, stem in @all {
+    if stem.first_channel <= channel < stem.end_channel() { result == i }
+  }
+
   @all.find_where(stem => channel < stem.end_channel()) else 0
 }

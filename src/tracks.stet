@@ -89,6 +89,15 @@ pub spec fn have_offset(tracks: [Track], offset: Int) -> Bool {
   any track in tracks { track.offsets.has(offset) }
 }
 
+// Whether the tracks have no offset that isn't an anchor's.
+pub spec fn come_from(tracks: [Track], anchors: [List<Int?>]) -> Bool {
+  every offset: Int {
+    if have_offset(tracks, offset) {
+      any offsets in anchors { offsets.has(offset) }
+    }
+  }
+}
+
 pub spec fn Track.has(self, channel: Int) -> Bool {
   any member in @channels { member == channel }
 }

@@ -109,3 +109,16 @@ proof fn silence_is_at_both_ends(master: Signal, frames: Size) {
   sums.silence_sums_to_zero(master.samples(), channels, -frames * channels, frames)
   sums.silence_sums_to_zero(master.samples(), channels, master.layout.frames * channels, frames)
 }
+
+proof fn repeats_are_seen(
+  master: Signal,
+  sightings: search.Sightings,
+  starts: Span,
+  frames: Size,
+  sum: Residue,
+) {
+  require sightings.are_true(master, starts, frames)
+  require sightings.miss_none(master, starts, frames, sums.magnitude(sum))
+  claim (sightings.of(sum) is some(:at_several_offsets))
+    == search.is_heard_twice(master, starts.start, starts.end, frames, sums.magnitude(sum))
+}
