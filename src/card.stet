@@ -6,7 +6,9 @@ import ./layout { Channels, Layout, Rate }
 import ./recording { Recording, Span }
 import ./routing { Route, straight }
 import ./search
-import ./signal { Signal, only_equal_levels_count_as_equal }
+import ./signal {
+  Signal, a_window_is_its_files, only_equal_levels_count_as_equal, there_is_one_sound,
+}
 import ./stems { Stems, Unusable }
 import ./sums { Residue, sample_at }
 
@@ -108,6 +110,34 @@ pub spec fn Card.is_exactly_in(self, signal: Signal, offset: Int) -> Bool {
     and every channel in 0..@channels {
       @has_channel_in(signal, channel, straight(Size(channel)), offset)
     }
+}
+
+// Whether one of the signal's files has a block of its channel at this offset, in its own frames.
+// No silence that's supplied after a shorter file counts here.
+pub spec fn Card.has_block_in_file(
+  self,
+  signal: Signal,
+  index: Int,
+  block: Int,
+  channel: Int,
+  offset: Int,
+) -> Bool {
+  stem = signal.layout.all.get(index) else return false
+  start = @blocks.start(block) + offset
+  0 <= start <= stem.layout.frames - @blocks.size
+    and @cells.get(block * @channels + stem.first_channel + channel) is some(cell)
+    and cell.sum == signal.file(index).sum(start, channel, @blocks.size)
+}
+
+// The same, of every block of every channel of every file.
+pub spec fn Card.is_in_files(self, signal: Signal, offset: Int) -> Bool {
+  signal.channels() == @channels and every index, stem in signal.layout.all {
+    every channel in 0..stem.channels() {
+      every block in 0..@blocks.count() {
+        @has_block_in_file(signal, index, block, channel, offset)
+      }
+    }
+  }
 }
 
 // A master that's silent throughout is in a longer silence at every offset, and the last one

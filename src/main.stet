@@ -128,6 +128,14 @@ spec fn is_sample_exact(master: card.Card, signal: Signal, offset: Int) -> Bool 
     }
 }
 
+// A set only passes if its files hold all of the master, at one offset.
+pub proof fn a_pass_has_every_block(master: card.Card, signal: Signal, offset: Int) {
+  require is_sample_exact(master, signal, offset)
+  claim master.is_in_files(signal, offset)
+
+  card.the_files_hold_the_master(master, signal, offset)
+}
+
 fn verify(card_name: cli.File, given: Audio, raw: Format?, options: VerifyOptions) -> u8 {
   claim never uses files except [files.read]
 

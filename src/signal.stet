@@ -18,6 +18,10 @@ pub spec fn FileSignal.samples(self) -> [Residue] {
   })
 }
 
+pub spec fn FileSignal.sum(self, start: Int, channel: Int, frames: Int) -> Residue {
+  sums.window_sum(@samples(), @channels(), start * @channels() + channel, frames)
+}
+
 // The true value of one of those samples, or of the silence around them.
 pub spec fn FileSignal.level(self, at: Int) -> samples.Level {
   samples.level_at(@layout.format.encoding, @contents, @place(at))
@@ -147,6 +151,36 @@ pub proof fn a_channel_is_its_files(signal: Signal, index: Int, frame: Int, chan
 proof fn a_sample_has_its_source(signal: Signal, at: Int) {
   require 0 <= at < signal.samples().size
   claim signal.samples()[at] == sample_at(signal.source(at).0.samples(), signal.source(at).1)
+}
+
+// So each of its windows is that file's.
+pub proof fn a_window_is_its_files(
+  signal: Signal,
+  index: Int,
+  start: Int,
+  channel: Int,
+  frames: Int,
+) {
+  require 0 <= index < signal.contents.size, 0 <= channel < signal.file(index).channels()
+
+  spec stem = signal.layout.all[index]
+  claim sums.window(
+    signal.samples(),
+    signal.channels(),
+    start * signal.channels() + stem.first_channel + channel,
+    frames,
+  )
+    == sums.window(
+      signal.file(index).samples(),
+      stem.channels(),
+      start * stem.channels() + channel,
+      frames,
+    )
+
+  if frames > 0 {
+    a_window_is_its_files(signal, index, start, channel, frames - 1)
+    a_channel_is_its_files(signal, index, start + frames - 1, channel)
+  }
 }
 
 pub proof fn only_equal_levels_count_as_equal(a: Signal, b: Signal, at: Int) {

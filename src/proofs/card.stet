@@ -100,6 +100,50 @@ pub proof fn one_changed_level_is_noticed(
   }
 }
 
+// If no file ends before an exact piece does, the files themselves hold all of it.
+pub proof fn the_files_hold_the_master(made: Card, transfer: Signal, offset: Int) {
+  require made.is_exactly_in(transfer, offset)
+  require every stem in transfer.layout.all { offset + made.blocks.frames <= stem.layout.frames }
+  claim made.is_in_files(transfer, offset)
+
+  prove every index, stem in transfer.layout.all {
+    every channel in 0..stem.channels() {
+      every block in 0..made.blocks.count() {
+        made.has_block_in_file(transfer, index, block, channel, offset)
+      }
+    }
+  } by {
+    own = stem.first_channel + channel
+    prove made.has_block_in(transfer, block, own, straight(Size(own)), offset)
+    a_window_is_its_files(
+      transfer,
+      index,
+      made.blocks.start(block) + offset,
+      channel,
+      made.blocks.size,
+    )
+  }
+}
+
+// How a master's channels are divided among files makes no difference to its sums or its sound.
+pub proof fn the_same_channels_get_the_same_sums(a: Card, b: Card, one: Signal, set: Signal) {
+  require a.describes(one), b.describes(set), a.blocks.size == b.blocks.size
+  require set.is_padded(one, 0, 0)
+  claim a.channels == b.channels and a.blocks == b.blocks and a.sound == b.sound
+  claim every channel in 0..a.channels {
+    every block in 0..a.blocks.count() { a.cell(block, channel).sum == b.cell(block, channel).sum }
+  }
+
+  added_silence_is_exact(a, one, set, 0, 0)
+  there_is_one_sound(set, a.sound, 0, b.sound)
+  prove every channel in 0..a.channels {
+    every block in 0..a.blocks.count() {
+      a.has_block_in(set, block, channel, straight(Size(channel)), 0)
+        and b.has_block_in(set, block, channel, straight(Size(channel)), 0)
+    }
+  }
+}
+
 proof fn silence_is_at_both_ends(master: Signal, frames: Size) {
   claim master.sum(-frames, 0, frames) == 0 and master.sum(master.layout.frames, 0, frames) == 0
 
