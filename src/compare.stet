@@ -105,12 +105,6 @@ proof fn offsets_are_settled(
   claim every offset: Int {
     if tracks.have_offset(all_tracks, offset) { is_settled(signal, master, offset) }
   }
-
-  prove every offsets in anchors {
-    every found in offsets {
-      if found is some(offset) { is_settled(signal, master, offset) }
-    }
-  }
 }
 
 proof fn blocks_belong_where_settled(

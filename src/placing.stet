@@ -153,6 +153,8 @@ pub fn place(
   }
 
   placed = List.filled_by(master.channels, channel => by_block.map(routes => routes[channel]))
+
+  // These are the same routes, by channel. Saying so saves the prover a long search.
   prove every block, routes in by_block {
     every channel, found in routes { placed[channel][block] == found }
   }

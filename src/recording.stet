@@ -207,8 +207,6 @@ fn interleave(parts: [Residue], lanes: [Lane], edit out: [Residue]) {
   claim every at, sample in out { sample == lane_sample(parts, lanes, at) }
 
   for frame in 0..out.size / lanes.size {
-    invariant every at in 0..frame * lanes.size { out[at] == lane_sample(parts, lanes, at) }
-
     edit row = out[frame * lanes.size..][..lanes.size]
     for c, lane in lanes { row[c] = parts[lane.first + frame * lane.step] }
   }
@@ -227,7 +225,6 @@ pub fn Recording.sums_of(self, span: Span, edit buffer: Buffer) -> List<Residue>
   var totals = List.filled(@channels(), Residue(0))
   pieces = @pieces(span)
   for done, piece in pieces {
-    invariant totals.size == @channels()
     invariant every signal: Signal {
       if @holds(signal) and (old buffer).is_from(signal) {
         buffer.is_from(signal)

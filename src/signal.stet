@@ -136,13 +136,9 @@ pub proof fn a_channel_is_its_files(signal: Signal, index: Int, frame: Int, chan
     == sample_at(signal.file(index).samples(), frame * stem.channels() + channel)
 
   if 0 <= frame < signal.layout.frames {
-    prove 0 <= at < signal.samples().size
     prove at / signal.channels() == frame and at % signal.channels() == stem.first_channel + channel
-    prove signal.source(at) == (signal.file(index), frame * stem.channels() + channel)
     a_sample_has_its_source(signal, at)
-  } else if frame < 0 {
-    prove at < 0 and frame * stem.channels() + channel < 0
-  } else {
+  } else if frame >= signal.layout.frames {
     prove at >= signal.samples().size
     prove frame * stem.channels() + channel >= stem.layout.frames * stem.channels()
   }
@@ -191,7 +187,6 @@ pub proof fn only_equal_levels_count_as_equal(a: Signal, b: Signal, at: Int) {
   ((from, a_at), (to, b_at)) = (a.source(at), b.source(at))
   prove a.samples()[at] == sample_at(from.samples(), a_at)
   prove b.samples()[at] == sample_at(to.samples(), b_at)
-  prove from.layout.format.encoding is not :f64 and to.layout.format.encoding is not :f64
   files_agree_on_levels(from, a_at, to, b_at)
 }
 

@@ -44,11 +44,6 @@ pub fn Stems.new(files: [(Text, Layout)], is_set: Bool) -> Stems {
 
   var all = List<Stem>(), channels: Size = 0, frames: Size = 0
   for done, (name, layout) in files {
-    invariant all.size == done and are_in_a_row(all, channels)
-    invariant every i, stem in all {
-      (stem.name, stem.layout) == files[i] and stem.layout.frames <= frames
-    }
-
     invariant if done == 0 {
       frames == 0
     } else {

@@ -55,9 +55,6 @@ pub proof fn one_changed_sample_is_noticed(
     block = frame / made.blocks.size
     start = made.blocks.start(block)
     prove made.has_block_in(master, block, channel, straight(channel), 0)
-    prove transfer.samples().size == master.samples().size
-    prove start * made.channels + channel + (frame - start) * made.channels
-      == frame * master.channels() + channel
     sums.one_change_shows(
       transfer.samples(),
       master.samples(),
@@ -88,7 +85,6 @@ pub proof fn one_changed_level_is_noticed(
   claim not made.is_exactly_in(transfer, offset)
 
   if transfer.channels() == made.channels {
-    prove transfer.samples().size == master.samples().size
     prove every at in 0..master.samples().size {
       (sample_at(transfer.samples(), at) != master.samples()[at])
         == (at == frame * master.channels() + channel)
@@ -136,12 +132,6 @@ pub proof fn the_same_channels_get_the_same_sums(a: Card, b: Card, one: Signal, 
 
   added_silence_is_exact(a, one, set, 0, 0)
   there_is_one_sound(set, a.sound, 0, b.sound)
-  prove every channel in 0..a.channels {
-    every block in 0..a.blocks.count() {
-      a.has_block_in(set, block, channel, straight(Size(channel)), 0)
-        and b.has_block_in(set, block, channel, straight(Size(channel)), 0)
-    }
-  }
 }
 
 proof fn silence_is_at_both_ends(master: Signal, frames: Size) {

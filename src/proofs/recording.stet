@@ -52,16 +52,6 @@ proof fn a_file_adds_its_lanes(
 
   claim are_lanes_of(signal, span, parts, after)
 
-  prove every c in 0..file.channels() {
-    every frame in 0..frames {
-      frame * file.channels() + c < frames * file.channels()
-        and sample_at(parts, before.size * frames + (frame * file.channels() + c))
-          == sample_at(signal.samples(), (span.start + frame) * signal.channels() + before.size + c)
-    }
-  } by {
-    a_channel_is_its_files(signal, index, span.start + frame, c)
-  }
-
   prove every c, lane in after {
     every frame in 0..frames {
       if c >= before.size {
@@ -72,9 +62,5 @@ proof fn a_file_adds_its_lanes(
   } by {
     own = c - before.size
     a_channel_is_its_files(signal, index, span.start + frame, own)
-    prove lane.first + frame * lane.step == before.size * frames + (frame * file.channels() + own)
-    prove 0 <= frame * file.channels() + own < frames * file.channels()
-    prove sample_at(parts, before.size * frames + (frame * file.channels() + own))
-      == sample_at(file.samples(), span.start * file.channels() + (frame * file.channels() + own))
   }
 }
