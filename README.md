@@ -7,6 +7,8 @@ Build it with `stet release -o out/soundproof`, and put `out` on your PATH.
     soundproof card master.wav -o piece.card
     soundproof verify piece.card copy.wav
 
+The master or the copy may also be several files, or a folder (see Sets).
+
 It reads WAV and RF64 files with 8 to 32-bit integer samples, or 32 or 64-bit floats. For headerless samples, give `--raw`, `--channels` and `--rate`. `verify` exits with 0 if the copy is the master with at most silence around it, 1 if it differs, and 2 if it couldn't tell, as when the card is damaged.
 
 After a WAV's samples there may be whole chunks, each with a name of four printable characters and a length that fits in the file. What's then left has to be nothing, all zero bytes, or a tag that begins `ID3` or `TAG`. Anything else is stray, and may be sound that the header left out. `card` refuses such a master. Such a copy is compared as far as its header says, and differs.
@@ -45,6 +47,40 @@ If no offset is settled, as in a damaged test tone, all of the blocks are checke
 
 `verify --each-block` gives each block its own line. Blocks have 16,384 frames. `card --block N` with a smaller N locates faults more closely, and makes a larger card.
 
+## Sets
+A piece that's kept as several files, such as one for each speaker, gets one card. Give the files in order, or a folder.
+
+    soundproof card MASTER... -o CARD
+    soundproof verify CARD AUDIO...
+
+The set's channels are its files' channels, in order, and all start together. Files may differ in channel count and sample format, and `--raw`, `--channels` and `--rate` describe each. The card is the one that a single file with those channels gets, so any card checks either a set or one file.
+
+A folder stands for the files directly in it whose names end `.wav`, in any case, and don't begin with a dot. They're sorted byte by byte, but with numbers by their size, so `2.wav` comes before `10.wav`. Both commands end with a list of the files, so that you can check the order. This makes three stems, and a copy in which two are swapped and one is late:
+
+    raw='--raw s16 --channels 1 --rate 48000'
+    for name in left right centre; do head -c 192000 /dev/urandom > $name.raw; done
+    soundproof card left.raw right.raw centre.raw -o stems.card $raw
+    { head -c 960 /dev/zero; cat centre.raw; } > late.raw
+    soundproof verify stems.card right.raw left.raw late.raw $raw
+
+The last command prints:
+
+    verdict: differs
+    offset: 0 on channels 1-2
+    offset: +480 on channel 3
+    channel order: 2 1 3 (changed)
+    polarity: unchanged
+    blocks: 6 matched, 0 ambiguous, 0 unmatched
+      1-6  matched    frames 0-95999 (0:00.000-0:02.000)
+    files: 3
+      right.raw: channel 1, 96000 frames
+      left.raw: channel 2, 96000 frames
+      late.raw: channel 3, 96480 frames
+
+The list has the set's own channel numbers. A master's files must all have one rate and one length. A copy's may differ in length, and are compared as one file with silence after the shorter ones. A `file: NAME:` line says that a file is cut short, has stray bytes, has another rate, or ends before a piece that's otherwise whole. Each makes the copy differ.
+
+A set is refused if it has a file that would be refused alone, the same file twice or more than 65,535 channels. So is a folder that has no WAV files, has a link to a stem outside it, or is given with `--raw`. All of a set's files are open at once, so the system's hard limit (`ulimit -Hn`) has to allow about ten more than that.
+
 ## How it works
 Each block of each channel has a position-weighted sum modulo 2^61 - 1, which takes 8 bytes on the card. Inverting a block negates its sum. The card also says which blocks repeat within the master.
 
@@ -52,16 +88,19 @@ Each block of each channel has a position-weighted sum modulo 2^61 - 1, which ta
 
 For an hour of 8 channels at 24 bits and 48 kHz (4.1 GB, already in memory), the card is 675 KB. On four cores it takes about 2 s to make the card or to search a damaged copy, and under 1 s to pass a good one, in about 20 MB.
 
+The same hour in 8 mono files takes under twice as long. 256 mono files take 2 to 2.6 times as long as one file with their channels, and each file adds about 30 KB of memory.
+
 With very many channels, a copy that differs can take time that grows with the square of their number. It may be read once more for each group of channels that's at its own offset: five seconds of 128 channels, each delayed differently, take about 1 s. Routing 16,000 damaged tones takes about 10 s, however short they are. One case grows faster: hundreds of groups, together with hundreds of channels that hold the same loop and are damaged or moved. With 256 of each, that adds about 0.5 s for each block.
 
 ## What's proved
-These hold for the samples that a file's bytes stand for, provided that the command finishes and the file doesn't change while it's read. A copy "has" a block if it has a window with that block's sum, since that's all that a card can tell.
+These hold for the samples that a file's bytes stand for, provided that the command finishes and no file changes while it's read. They all cover sets, where the samples are those of the files side by side, with silence after the shorter ones. A copy "has" a block if it has a window with that block's sum, since that's all that a card can tell.
 
 - **Sums.** The batched sum and the rolling sum both equal the sum as it's defined, for any block size and number of channels.
 - **Samples.** Two samples count as the same exactly if they have the same value, provided that each is an integer or a 32-bit float. Widening one to a 64-bit float never changes what it counts as. At any width, two samples that differ by a factor that's a power of two never count as the same. No float but zero counts as silence, and no infinity or NaN counts as an integer sample.
 - **Cards.** Every frame of the master is in a block. A card has each block's sum, and where the sound starts and ends. It marks a block as repeating exactly if its sum, or the inverse, is at another offset in the master or the silence around it. So it marks every silent block. A card reads back as it was saved. None is saved for a master that was found to have stray bytes.
-- **Passing.** `verify` exits with 0 exactly when the copy has every block at one offset, each on its own channel and upright, with its sound starting and ending where the master's does and only silence around it, at the same rate, in a file that wasn't found to be cut short or to have stray bytes. The verdict that's printed agrees. With integers or 32-bit floats, a copy with just one sample changed in value never passes. Nor does it with 64-bit floats, unless the two are twins (see below).
-- **Leading silence.** A copy that only adds leading silence passes, its report gives that length as the offset, and it has no unmatched block, slip or reroute.
+- **Passing.** `verify` exits with 0 exactly when the copy has every block at one offset, each on its own channel and upright, with its sound starting and ending where the master's does and only silence around it, in files that all have the master's rate, last until the piece ends, and weren't found to be cut short or to have stray bytes. The verdict that's printed agrees. With integers or 32-bit floats, a copy with just one sample changed in value never passes. Nor does it with 64-bit floats, unless the two are twins (see below).
+- **Sets.** If a set passes, each file has every block of its channels within its own frames, all at one offset, so supplied silence stands in for nothing. A set only gets a card if its files have one rate and one length. That card has the same sums, and the same start and end of the sound, as that of one file with the same channels.
+- **Leading silence.** A copy that only adds leading silence, the same to each file, passes, its report gives that length as the offset, and it has no unmatched block, slip or reroute.
 - **Alignment.** The search misses no window that has one of the card's sums, and reports none that isn't there. A block settles an offset exactly if the card doesn't mark it as repeating, and the copy has it at just that offset. Unless the whole piece is there with only silence around it, every offset and slip comes from such a block, and there's no offset if there's no such block.
 - **Blocks.** Every block gets a status, and the runs that are listed cover each block once. One that isn't unmatched is matched exactly if it settles an offset or, when the whole piece is there, if the card doesn't mark all of its channels as repeating.
 - **Damage.** If a block isn't unmatched on a channel, the copy has that sound, upright or inverted, on a channel that serves no other in that block. It's at an offset that was settled or, if none was, at one offset for the whole piece. A settled offset only counts if it's the block's own, or the nearest before or after it among the channels that are taken to slip together.
@@ -69,13 +108,15 @@ These hold for the samples that a file's bytes stand for, provided that the comm
 
 ## What's only tested
 - That a header is read rightly, and that stray bytes are found. The proofs take those, the format and the position of the samples as given. So too reading a card's bytes from its file.
+- That a set's card is the same as one file's in every byte, and that its report is the same apart from the lines about files.
+- Which files the arguments stand for, in what order, and that none is there twice. The proofs start from the files that were opened.
 - That an inverted float counts as the opposite of the upright one.
 - That intact blocks of a damaged copy are found. The proofs show that damage isn't hidden, and that a block which occurs just once is found unless its channel is taken. They would allow a silent or repeating block to be listed as unmatched when it's intact.
 - In a damaged copy: the channel order, polarity and reroutes that are reported, which channels slip together, which group a silent or repeating channel goes with, that no slip is left out, the frames that a slip is put in, and that the blocks in those frames change offset just once. With no settled offset: which offset is tried, and that each channel keeps one route. In a whole copy with channels that are alike: that no more are called moved or inverted than need be.
 - The report's words, apart from its verdict and the offset of a copy that passes with leading silence.
-- Linear time, on long silence and loops.
+- Linear time, on long silence and loops. The speed and memory of sets were measured by hand.
 
-Whole comparisons are tested against a model that compares the samples themselves, on generated transfers. That a file doesn't change while it's read is checked on each run, by its size and its time of modification.
+Whole comparisons are tested against a model that compares the samples themselves, on generated transfers. That no file changes while it's read is checked on each run, by its size and its time of modification.
 
 ## What a card can't do
 - It guards against accidents, and not forgery. Two different blocks have the same sum by chance about once in 10^18.
