@@ -79,7 +79,7 @@ The last command prints:
 
 The list has the set's own channel numbers. A master's files must all have one rate and one length. A copy's may differ in length, and are compared as one file with silence after the shorter ones. A `file: NAME:` line says that a file is cut short, has stray bytes, has another rate, or ends before a piece that's otherwise whole. Each makes the copy differ.
 
-A set is refused if it has a file that would be refused alone, the same file twice or more than 65,535 channels. So is a folder that has no WAV files, has a link to a stem outside it, or is given with `--raw`. All of a set's files are open at once, so the system's hard limit (`ulimit -Hn`) has to allow about ten more than that.
+A set is refused if it has a file that would be refused alone, the same file twice or more than 65,535 channels. So is a folder that has no WAV files, has a link to a stem outside it, or is given with `--raw`. All of a set's files are open at once, so the system's hard limit (`ulimit -Hn`) has to allow for them, and about ten more.
 
 ## How it works
 Each block of each channel has a position-weighted sum modulo 2^61 - 1, which takes 8 bytes on the card. Inverting a block negates its sum. The card also says which blocks repeat within the master.
