@@ -1,8 +1,7 @@
 # Notes
 
 ## Open questions about the spec
-- **May a link in a folder lead out of it?** The command may only read what its arguments name, so such a link is refused, with its name. Giving the files themselves as arguments works.
-- **Does a set that's silent throughout pass if its files differ in length?** It doesn't. All added silence counts as leading there, so the piece ends where the longest file does, and the others end early.
+- **May a copy pass with sound on a spare channel, such as hiss or timecode?** It doesn't. The ticket on spare channels sets no condition on what they hold, but it speaks of unused tracks and doesn't name rule 1, which allows nothing but the master and silence. So a copy that would pass but for that sound differs, and keeps its `channels:` line. The rest of its report is a whole copy's.
 
 ## Rules that must always hold
 1. A copy passes only if it holds every sample of the master, on the same channel and with the same polarity, and nothing else but silence before and after. README.md gives the limits of a checksum.
@@ -17,6 +16,7 @@
 10. Every offset that's reported for a damaged copy was settled by a distinctive block.
 11. A set gets the same card, byte for byte, as one file that has the same channels.
 12. A set passes only if its files hold every sample of the master, all at one offset. The silence that's supplied after a shorter file never makes up for frames of the master.
+13. Unused tracks after a good copy's channels never change its verdict or its offset. An unused track is a silent one.
 
 ## Other rules
 - Only the samples count, and not their container. WAV, RF64 and headerless files are read. AIFF, CAF and FLAC have to be converted first.
@@ -26,7 +26,9 @@
 - Samples count by their value, so a copy that was only widened, as from 16 bits to 24 or to float, passes. Negative zero is silence, and dither isn't.
 - An infinity or a NaN counts by its sign and its payload, at either width, and never as a finite sample.
 - Cards have version 2. One of any other version is refused, with exit code 2.
-- A copy with another sample rate or number of channels differs, but is still compared. Metadata, including the speaker mask, is ignored.
+- A copy with another sample rate or too few channels differs, but is still compared. Metadata, including the speaker mask, is ignored.
+- A copy's channels after the master's last are spare. If those before them have the whole piece, on any routes, with just silence around it, the copy is reported as any whole copy is, with `spare: channels 5-8` or `spare: channel 3` in place of the `channels:` line. It passes on the same terms, provided that the spare channels are silent. Its `start` and `end` lines take no account of sound on them.
+- Any other copy with more channels, as when it's damaged or its piece was moved to later channels, is searched on all of them, has the `channels:` line, and differs.
 - A file that ends before its header says, or in the middle of a frame, is refused as a master. As a copy it's compared as far as it goes, and differs.
 - A plain WAV whose data length is 0xffffffff runs to its end. It counts as cut short if it ends in a pad byte that isn't a whole frame, and so does one with any other length that's too large. A length of 0 is no placeholder.
 - A whole chunk whose name begins `ID3` or `TAG` is a chunk, so what follows it is checked too. But a last 128 bytes that begin `TAG` are always a tag, since one with a very short title reads like a chunk.
@@ -36,7 +38,7 @@
 - If `card` or `verify` can't print its result, it says so on standard error and exits with 2. A card that was saved stays.
 - The last block overlaps the one before it, so damage in the overlap shows in both. A master that's shorter than a block is one block.
 - A block has to lie wholly inside the copy, so trimming silence from either end leaves that end's blocks unmatched.
-- If the master is silent throughout, all added silence counts as leading.
+- If the master is silent throughout, all added silence counts as leading, up to the end of the longest file that has any of the piece's channels.
 - A block that repeats in the master never settles an offset, even if the copy has just one of it. The same sound on several channels at once does settle one.
 - Between two settled offsets, the blocks are checked at the first up to some point, and at the second from there on. That's the latest point that shows the least damage, and it isn't reported. So damage there may be listed as far from its true place as the slip is long. Silence or a loop that was cut out may show only in the slip's line, as may damage that could lie in added frames.
 - Channels are taken to slip together unless one block shows them at different offsets. That doesn't count if they're the offsets just before and after a slip that could be in that block, no block beside it is lost, and the channels disagree nowhere else.
@@ -49,9 +51,12 @@
 ### Sets
 - Several files, or a folder, are a set, even if the folder has one file. Files and folders may be mixed. The set's channels are its files', in order, and all start together. Files may differ in channel count and sample format, and `--raw`, `--channels` and `--rate` describe each.
 - A folder stands for the files directly in it whose names end `.wav`, in any case, and don't begin with a dot. A folder with such a name is left out, but a pipe or a broken link is refused, so that no stem goes missing unnoticed.
+- A link in a folder that leads out of it is refused, with its name, since the command may only read what its arguments name. Giving the files themselves as arguments works.
 - Those names are sorted byte by byte, except that where both have a run of digits, the smaller number comes first, however long it is. Names that tie from start to end go by bytes alone, so the order is `01a`, `1a`, `01b`.
 - These are refused by name, with exit code 2: a file that would be refused on its own, a folder with no such files, any folder with `--raw`, the same file twice by whatever name, the file that takes a set past 65,535 channels, and a master's first file whose rate or number of frames isn't the first file's. That last is only looked for if there's none of the others.
 - A copy's files may differ in length. The set gets the report of the one file that has the same channels, with silence after the shorter ones, and then a list of its files. That list also follows `card`'s summary.
 - In that report, `file: NAME:` lines replace the `file:` and `sample rate:` lines, and each makes the copy differ. They go file by file: cut short, stray bytes, another rate, and ends early.
-- A file is only said to end early if that one file would have the whole piece, on any routes, with just silence around it. A set with another number of channels never does.
+- A file is only said to end early if that one file would have the whole piece, on any routes, with just silence around it. A set with too few channels never does.
+- A file with only spare channels may have any length, and never ends early. Its other `file:` lines still make the copy differ. If it's the longest, it gives the set its length, so it may add to the `end` line.
+- A set that's silent throughout differs if the files with the piece's channels differ in length. The piece ends where the longest of them does, and the others end early.
 - NAME is as it was given, or else the folder, one slash and the name. It's escaped as in an error message, so that it stays on one line.
