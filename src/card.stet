@@ -97,8 +97,7 @@ pub spec fn Card.has_channel_in(
 pub spec fn Card.has_room_in(self, signal: Signal, offset: Int) -> Bool {
   signal.channels() == @channels
     and 0 <= offset <= signal.layout.frames - @blocks.frames
-    and signal.is_silent(0, offset)
-    and signal.is_silent(offset + @blocks.frames, signal.layout.frames)
+    and signal.is_silent_around(@channels, offset, offset + @blocks.frames)
 }
 
 // Whether the signal is the master at this offset, as far as a card can tell: each block has its
@@ -106,7 +105,7 @@ pub spec fn Card.has_room_in(self, signal: Signal, offset: Int) -> Bool {
 // around it.
 pub spec fn Card.is_exactly_in(self, signal: Signal, offset: Int) -> Bool {
   @has_room_in(signal, offset)
-    and signal.has_sound_at(@sound, offset)
+    and signal.has_sound_at(@channels, @sound, offset)
     and every channel in 0..@channels {
       @has_channel_in(signal, channel, straight(Size(channel)), offset)
     }

@@ -344,21 +344,34 @@ fn Recording.job_sums(self, starts: [Int], window_frames: Size) -> List<List<Res
 pub fn Recording.sound(self) -> Span? {
   claim if succeeds and result is some(heard) { 0 <= heard.start < heard.end <= @frames() }
   claim every signal: Signal {
-    if succeeds and @holds(signal) { signal.has_sound(result) }
+    if succeeds and @holds(signal) { signal.has_sound(@channels(), result) }
   }
 
-  all = Span { start: 0, end: @frames() }
-  pieces = @pieces(all)
+  @sound_on(@channels(), Span { start: 0, end: @frames() })
+}
+
+// The same, for just the first few channels, which are known to be silent outside this span.
+pub fn Recording.sound_on(self, channels: Channels, within: Span) -> Span? {
+  require channels <= @channels(), 0 <= within.start <= within.end <= @frames()
+  claim if succeeds and result is some(heard) { 0 <= heard.start < heard.end <= @frames() }
+  claim every signal: Signal {
+    if succeeds and @holds(signal) and signal.is_silent_around(channels, within.start, within.end) {
+      signal.has_sound(channels, result)
+    }
+  }
+
+  pieces = @pieces(within)
   var buffer = Buffer.new(), start: Int? = none
   for done, piece in pieces {
     invariant start is none
     invariant every signal: Signal {
       if @holds(signal) {
-        buffer.is_from(signal) and signal.is_silent(0, all.reached(pieces, done))
+        buffer.is_from(signal)
+          and signal.is_silent(channels, within.start, within.reached(pieces, done))
       }
     }
 
-    @read(piece, edit buffer)
+    @read_on(channels, piece, edit buffer)
     if buffer.samples.find_where(sample => sample != 0) is some(at) {
       start = piece.start + at / @channels()
       break
@@ -368,18 +381,21 @@ pub fn Recording.sound(self) -> Span? {
   first = try start
   prove every signal: Signal {
     if @holds(signal) {
-      first >= 0 and signal.is_silent(0, first) and not signal.is_silent(first, first + 1)
+      first >= within.start
+        and signal.is_silent(channels, within.start, first)
+        and not signal.is_silent(channels, first, first + 1)
     }
   }
 
   for left, piece in reverse pieces {
     invariant every signal: Signal {
       if @holds(signal) {
-        buffer.is_from(signal) and signal.is_silent(all.reached(pieces, left), all.end)
+        buffer.is_from(signal)
+          and signal.is_silent(channels, within.reached(pieces, left), within.end)
       }
     }
 
-    @read(piece, edit buffer)
+    @read_on(channels, piece, edit buffer)
     if buffer.samples.find_last_where(sample => sample != 0) is some(at) {
       end = piece.start + at / @channels() + 1
       if end <= first { fail @changed() }
@@ -388,4 +404,31 @@ pub fn Recording.sound(self) -> Span? {
   }
 
   fail @changed()
+}
+
+// Reads interleaved frames, and mutes all but their first few channels.
+fn Recording.read_on(self, channels: Channels, span: Span, edit buffer: Buffer) {
+  require channels <= @channels(), span.start >= 0
+  claim if succeeds { buffer.samples.size == (span.end - span.start) * @channels() }
+  claim every signal: Signal {
+    if succeeds and @holds(signal) and (old buffer).is_from(signal) {
+      buffer.is_from(signal) and every at, sample in buffer.samples {
+        sample == signal.sample_on(channels, span.start * @channels() + at)
+      }
+    }
+  }
+
+  @read(span, edit buffer)
+  if channels < @channels() { mute(edit buffer.samples, @channels(), channels) }
+}
+
+fn mute(edit samples: [Residue], channels: Channels, kept: Channels) {
+  require kept <= channels, samples.size % channels == 0
+  claim every at, sample in samples {
+    sample == if at % channels < kept { (old samples)[at] } else { 0 }
+  }
+
+  for frame in 0..samples.size / channels {
+    samples[frame * channels + kept..(frame + 1) * channels].fill(0)
+  }
 }

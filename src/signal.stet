@@ -89,23 +89,40 @@ pub spec fn Signal.has_sums(self, start: Int, frames: Int, row: [Residue]) -> Bo
   row.size == @channels() and every channel, sum in row { sum == @sum(start, channel, frames) }
 }
 
-// Whether every sample is 0, on every channel, from the frame `start` to the one before `end`.
-pub spec fn Signal.is_silent(self, start: Int, end: Int) -> Bool {
-  every at in start * @channels()..end * @channels() { sample_at(@samples(), at) == 0 }
+// One of the interleaved samples, once all but the first few channels are muted.
+pub spec fn Signal.sample_on(self, channels: Int, at: Int) -> Residue {
+  opaque
+
+  claim if channels >= @channels() { result == sample_at(@samples(), at) }
+  claim result == 0 or result == sample_at(@samples(), at)
+
+  if at % @channels() < channels { sample_at(@samples(), at) } else { 0 }
 }
 
-// Whether the span runs from the first frame that isn't silent to the last, or is none if all are.
-pub spec fn Signal.has_sound(self, sound: Span?) -> Bool { @has_sound_at(sound, 0) }
+// Whether every sample is 0, on the first few channels, from the frame `start` to the one before
+// `end`.
+pub spec fn Signal.is_silent(self, channels: Int, start: Int, end: Int) -> Bool {
+  every at in start * @channels()..end * @channels() { @sample_on(channels, at) == 0 }
+}
+
+// Whether the span runs from the first frame that isn't silent on them to the last, or is none if
+// all are.
+pub spec fn Signal.has_sound(self, channels: Int, sound: Span?) -> Bool {
+  @has_sound_at(channels, sound, 0)
+}
 
 // The same, once the span is shifted by this offset.
-pub spec fn Signal.has_sound_at(self, sound: Span?, offset: Int) -> Bool {
-  heard = sound else return @is_silent(0, @layout.frames)
+pub spec fn Signal.has_sound_at(self, channels: Int, sound: Span?, offset: Int) -> Bool {
+  heard = sound else return @is_silent(channels, 0, @layout.frames)
   (start, end) = (heard.start + offset, heard.end + offset)
   0 <= start < end <= @layout.frames
-    and @is_silent(0, start)
-    and not @is_silent(start, start + 1)
-    and not @is_silent(end - 1, end)
-    and @is_silent(end, @layout.frames)
+    and @is_silent_around(channels, start, end)
+    and not @is_silent(channels, start, start + 1)
+    and not @is_silent(channels, end - 1, end)
+}
+
+pub spec fn Signal.is_silent_around(self, channels: Int, start: Int, end: Int) -> Bool {
+  @is_silent(channels, 0, start) and @is_silent(channels, end, @layout.frames)
 }
 
 // Whether this has the other's samples, with that many frames of silence before and after them.
@@ -118,8 +135,14 @@ pub spec fn Signal.is_padded(self, other: Signal, before: Int, after: Int) -> Bo
 }
 
 // The sound starts and ends in just one place.
-pub proof fn there_is_one_sound(signal: Signal, sound: Span?, offset: Int, other: Span?) {
-  require signal.has_sound_at(sound, offset), signal.has_sound(other)
+pub proof fn there_is_one_sound(
+  signal: Signal,
+  channels: Int,
+  sound: Span?,
+  offset: Int,
+  other: Span?,
+) {
+  require signal.has_sound_at(channels, sound, offset), signal.has_sound(channels, other)
   claim (sound is none) == (other is none)
   claim if sound is some(a) and other is some(b) {
     b.start == a.start + offset and b.end == a.end + offset

@@ -14,7 +14,7 @@ pub data Whole { offset: Int, routes: List<Route> }
 // sound where the master's is, and only silence around it.
 pub spec fn Whole.is_in(self, signal: Signal, master: Card) -> Bool {
   master.has_room_in(signal, @offset)
-    and signal.has_sound_at(master.sound, @offset)
+    and signal.has_sound_at(master.channels, master.sound, @offset)
     and master.counts_as_leading(signal, @offset)
     and @routes.size == master.channels
     and every c, route in @routes {
@@ -27,7 +27,10 @@ pub spec fn Whole.is_in(self, signal: Signal, master: Card) -> Bool {
 pub fn find(master: Card, audio: Recording, sound: Span?) -> Whole? {
   claim if succeeds and result is some(found) { found.routes.size == master.channels }
   claim every signal: Signal {
-    if succeeds and audio.holds(signal) and signal.has_sound(sound) and result is some(found) {
+    if succeeds
+        and audio.holds(signal)
+        and signal.has_sound(audio.channels(), sound)
+        and result is some(found) {
       found.is_in(signal, master)
     }
   }
@@ -37,7 +40,7 @@ pub fn find(master: Card, audio: Recording, sound: Span?) -> Whole? {
     every offset: Int {
       if succeeds
           and audio.holds(signal)
-          and signal.has_sound(sound)
+          and signal.has_sound(audio.channels(), sound)
           and master.is_exactly_in(signal, offset)
           and master.counts_as_leading(signal, offset) {
         result is some(found)
@@ -49,7 +52,8 @@ pub fn find(master: Card, audio: Recording, sound: Span?) -> Whole? {
 
   prove every signal: Signal {
     every offset: Int {
-      if signal.has_sound(sound) and signal.has_sound_at(master.sound, offset) {
+      if signal.has_sound(audio.channels(), sound)
+          and signal.has_sound_at(master.channels, master.sound, offset) {
         (master.sound is none) == (sound is none)
           and if master.sound is some(a) and sound is some(b) {
             b.start == a.start + offset and b.end == a.end + offset

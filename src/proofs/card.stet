@@ -131,7 +131,7 @@ pub proof fn the_same_channels_get_the_same_sums(a: Card, b: Card, one: Signal, 
   }
 
   added_silence_is_exact(a, one, set, 0, 0)
-  there_is_one_sound(set, a.sound, 0, b.sound)
+  there_is_one_sound(set, a.channels, a.sound, 0, b.sound)
 }
 
 proof fn silence_is_at_both_ends(master: Signal, frames: Size) {
