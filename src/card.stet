@@ -92,20 +92,32 @@ pub spec fn Card.has_channel_in(
   every block in 0..@blocks.count() { @has_block_in(signal, block, channel, route, offset) }
 }
 
-// Whether the signal has as many channels, room for the master at this offset, and silence around
-// it.
+// Whether the signal has enough channels, room for the master at this offset, and silence around
+// it on the channels that aren't spare.
 pub spec fn Card.has_room_in(self, signal: Signal, offset: Int) -> Bool {
-  signal.channels() == @channels
+  signal.channels() >= @channels
     and 0 <= offset <= signal.layout.frames - @blocks.frames
     and signal.is_silent_around(@channels, offset, offset + @blocks.frames)
 }
 
+// Whether the channels after the master's last are silent. Beside the master they go by their sums,
+// as a silent channel of its own would.
+pub spec fn Card.has_silent_spares_in(self, signal: Signal, offset: Int) -> Bool {
+  signal.is_silent_around(signal.channels(), offset, offset + @blocks.frames)
+    and every block in 0..@blocks.count() {
+      every spare in @channels..signal.channels() {
+        signal.sum(@blocks.start(block) + offset, spare, @blocks.size) == 0
+      }
+    }
+}
+
 // Whether the signal is the master at this offset, as far as a card can tell: each block has its
 // sum on its own channel, the sound starts and ends where it should, and there's only silence
-// around it.
+// around it and on any spare channels.
 pub spec fn Card.is_exactly_in(self, signal: Signal, offset: Int) -> Bool {
   @has_room_in(signal, offset)
     and signal.has_sound_at(@channels, @sound, offset)
+    and @has_silent_spares_in(signal, offset)
     and every channel in 0..@channels {
       @has_channel_in(signal, channel, straight(Size(channel)), offset)
     }
@@ -147,7 +159,8 @@ pub spec fn Card.counts_as_leading(self, signal: Signal, offset: Int) -> Bool {
 
 // Whether this is a card of that master.
 pub spec fn Card.describes(self, master: Signal) -> Bool {
-  @blocks.frames == master.layout.frames
+  @channels == master.channels()
+    and @blocks.frames == master.layout.frames
     and (every stem in master.layout.all {
       stem.layout.frames == @blocks.frames and stem.layout.format.rate == @rate
     })

@@ -36,16 +36,18 @@ pub data Alignment {
 }
 
 pub data Comparison {
-  is_whole: Bool,  // Every sample is there, at one offset, and only silence was added.
+  is_whole: Bool,  // Every sample is there, at one offset, with only silence around it.
+  has_spare_sound: Bool = false,  // It's whole, but a channel after the master's last isn't silent.
   alignment: Alignment?,
   routes: List<Route?>,  // where each master channel is first heard
   blocks: List<Status>,
   placed: ProofOnly<List<Routes>>,  // where each channel's intact blocks are
 }
 
-// Whether it's whole, with no channel moved or inverted.
+// Whether it's whole, with no channel moved or inverted, and no other sound.
 pub spec fn Comparison.is_exact(self, master: Card) -> Bool {
   @is_whole
+    and not @has_spare_sound
     and @alignment is not none
     and @routes.size == master.channels
     and every c, route in @routes { route == some(straight(c)) }
@@ -211,9 +213,7 @@ pub fn compare(master: Card, audio: Recording) -> Comparison {
   }
 
   sound = audio.sound()
-  if whole.find(master, audio, sound) is some(found) {
-    return of_whole(master, audio, sound, found)
-  }
+  if whole.find(master, audio, sound) is some(found) { return of_whole(master, audio, found) }
 
   starts = Span { start: 0, end: audio.frames() - master.blocks.size + 1 }
   sightings = search.find(audio, starts, master.blocks.size, master.cells.map(cell => cell.sum))
@@ -256,13 +256,14 @@ pub fn compare(master: Card, audio: Recording) -> Comparison {
   Comparison { is_whole: false, alignment, routes, blocks, placed: proof_only(placed) }
 }
 
-// The copy has nothing that the master lacks, so a block repeats in it only if the card says so.
-fn of_whole(master: Card, audio: Recording, sound: Span?, found: Whole) -> Comparison {
+// The piece's channels have nothing that the master lacks, so a block repeats on them only if the
+// card says so.
+fn of_whole(master: Card, audio: Recording, found: Whole) -> Comparison {
   alignment = Alignment {
     offsets: List.filled(master.channels, found.offset),
     settled: Span { start: 0, end: master.blocks.count() },
-    start: start_edge(found.offset, sound),
-    end: end_edge(found.offset + master.blocks.frames, audio.frames(), sound),
+    start: edge(found.offset, false),
+    end: edge(audio.frames() - found.offset - master.blocks.frames, false),
   }
 
   blocks = statuses(
@@ -275,7 +276,14 @@ fn of_whole(master: Card, audio: Recording, sound: Span?, found: Whole) -> Compa
 
   routes = found.routes.map(route => some(route))
   spec placed = found.routes.map(route => range_list(0, blocks.size).map(_ => some(route)))
-  Comparison { is_whole: true, alignment, routes, blocks, placed: proof_only(placed) }
+  Comparison {
+    is_whole: true,
+    has_spare_sound: found.has_spare_sound,
+    alignment,
+    routes,
+    blocks,
+    placed: proof_only(placed),
+  }
 }
 
 // With no settled offset, the blocks still have to be intact together, at one offset, or a loop

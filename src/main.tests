@@ -133,7 +133,7 @@ test "the right samples don't pass at the wrong rate, inverted or in a broken fi
   (file, line) = each(
     (wav_bytes(stereo(), rate: 1001), "sample rate: 1001 Hz, but the master has 1000 Hz"),
     (wav_bytes(stereo().map(channel => inverted(channel))), "polarity: inverted on channels 1-2"),
-    (wav_bytes(stereo() + [silence(100)]), "channels: 3, but the master has 2"),
+    (wav_bytes(stereo() + [noise(3, 100)]), "channels: 3, but the master has 2"),
     (copy wav_bytes(stereo().map(channel => channel + [0]))[..445], "file: cut short"),
   )
 
@@ -818,4 +818,127 @@ test "folders that are refused" with scenarios {
     expect run_command("{command} {given}") == trouble(message)
     expect read_file_bytes("other") is none
   })
+}
+
+// The rest are about spare channels. The piece has `front` and this.
+const fading = "h0b0x0d0o0f0u0a0z0j0\0\0\0\0"
+
+fn track(samples: [u8]) -> List<Int> { samples.chunks(2).map(sample => Int(sample.load_le16(0))) }
+
+// Verifies headerless files, from 1.raw on, against a card with blocks of 4 frames.
+fn verified_raw(master: [List<Int>], files: [List<List<Int>>]) -> CommandResult {
+  var outcome = CommandResult {}
+  scenarios.run(main, autostart: false, () => {
+    raw = "--raw s16 --rate 1000 --channels"
+    names = List.filled_by(files.size, i => "{i + 1}.raw")
+    write_file("master.raw", raw_bytes(master))
+    for i, name in names { write_file(name, raw_bytes(files[i])) }
+    expect run_command("card master.raw -o card --block 4 {raw} {master.size}").exit_code == 0
+    outcome = run_command("verify card {names.join(" ")} {raw} {files[0].size}")
+  })
+
+  outcome
+}
+
+fn duet() -> List<List<Int>> { [track(front), track(fading)] }
+
+test "a copy with unused tracks passes, and they're listed as spare" with scenarios {
+  four = (duet() + [silence(12), silence(12)]).map(channel => silence(2) + channel + silence(1))
+  report = """
+    verdict: sample-exact
+    spare: channels 3-4
+    offset: +2
+    start: 2 frames of silence added
+    end: 1 frame of silence added
+    channel order: 1 2
+    polarity: unchanged
+    blocks: 3 matched, 0 ambiguous, 0 unmatched
+      1-3  matched    frames 0-11 (0:00.000-0:00.012)
+    """
+
+  expect verified_raw(duet(), [four]) == CommandResult { stdout: "{report}\n" }
+}
+
+test "a tone with a spare channel gets its offset" with scenarios {
+  tone = looped(track("A0Z0"), 12)
+  report = """
+    verdict: sample-exact
+    spare: channel 2
+    offset: +3
+    start: 3 frames of silence added
+    channel order: 1
+    polarity: unchanged
+    blocks: 0 matched, 3 ambiguous, 0 unmatched
+      1-3  ambiguous  frames 0-11 (0:00.000-0:00.012)
+    """
+
+  expect verified_raw([tone], [[silence(3) + tone, silence(15)]])
+    == CommandResult { stdout: "{report}\n" }
+}
+
+test "a swapped copy is whole but differs, whatever is on its spare channel" with scenarios {
+  spare = each(silence(12), noise(1, 12), track(front))
+  report = """
+    spare: channel 3
+    offset: 0
+    channel order: 2 1 (changed)
+    polarity: unchanged
+    blocks: 3 matched, 0 ambiguous, 0 unmatched
+      1-3  matched    frames 0-11 (0:00.000-0:00.012)
+    """
+
+  expect verified_raw(duet(), [[track(fading), track(front), spare]]) == differs(report)
+}
+
+test "a damaged copy keeps its channels line" with scenarios {
+  clicked = track(front.replace("M0", "N0"))
+  report = """
+    channels: 4, but the master has 2
+    offset: 0
+    channel order: 1 2
+    polarity: unchanged
+    blocks: 2 matched, 0 ambiguous, 1 unmatched
+      1    matched    frames 0-3 (0:00.000-0:00.004)
+      2    unmatched  frames 4-7 (0:00.004-0:00.008) on channel 1
+      3    matched    frames 8-11 (0:00.008-0:00.012)
+    """
+
+  expect verified_raw(duet(), [[clicked, track(fading), silence(12), silence(12)]])
+    == differs(report)
+}
+
+test "so does one whose piece was moved to later channels" with scenarios {
+  (gap, order) = each((0, "2 3"), (1, "1 3"))
+  var channels = duet()
+  channels.insert(gap, silence(12))
+  expect verified_raw(duet(), [channels]).stdout.starts_with(
+    "verdict: differs\nchannels: 3, but the master has 2\noffset: 0\nchannel order: {order} (changed)"
+  )
+}
+
+test "one sample on a spare channel stops a pass, before, beside or after the piece"
+    with scenarios {
+  var channels =
+    (duet() + [silence(12), silence(12)]).map(channel => silence(1) + channel + silence(1))
+  channels[each(2, 3)][each(0..14)] = 1
+  report = """
+    channels: 4, but the master has 2
+    offset: +1
+    start: 1 frame of silence added
+    end: 1 frame of silence added
+    channel order: 1 2
+    polarity: unchanged
+    blocks: 3 matched, 0 ambiguous, 0 unmatched
+      1-3  matched    frames 0-11 (0:00.000-0:00.012)
+    """
+
+  expect verified_raw(duet(), [channels]) == differs(report)
+}
+
+test "spare channels don't excuse another rate" with scenarios {
+  outcome = verified(stereo(), wav_bytes(stereo() + [silence(100)], rate: 1001))
+  expect outcome.exit_code == 1
+    and outcome.stdout.starts_with(
+      "verdict: differs\nsample rate: 1001 Hz, but the master has 1000 Hz\nspare: channel 3\n"
+    )
 }

@@ -28,6 +28,11 @@ pub fn passes(master: Card, audio: Stems, found: Comparison) -> Bool {
     }
   }
 
+  is_faithful(master, audio, found) and not found.has_spare_sound
+}
+
+// Whether nothing is wrong with the piece or its files, whatever is on any spare channels.
+fn is_faithful(master: Card, audio: Stems, found: Comparison) -> Bool {
   found.is_whole
     and found.alignment is not none
     and found.routes == List.filled_by(master.channels, channel => some(straight(channel)))
@@ -94,8 +99,18 @@ fn add_format(edit out: Text, master: Card, audio: Stems, found: Comparison) {
     if early > 0 { out.add("{file}: ends {frames(early)} early\n") }
   }
 
-  if audio.channels != master.channels {
-    out.add("channels: {audio.channels}, but the master has {master.channels}\n")
+  out.add(channels_line(master, audio, found))
+}
+
+fn channels_line(master: Card, audio: Stems, found: Comparison) -> Text {
+  if audio.channels == master.channels { return "" }
+
+  // If their sound is all that stops a pass, the report has to show them as the difference.
+  are_spares_to_blame = found.has_spare_sound and is_faithful(master, audio, found)
+  if found.is_whole and not are_spares_to_blame {
+    "spare: {channel_range(master.channels, audio.channels)}\n"
+  } else {
+    "channels: {audio.channels}, but the master has {master.channels}\n"
   }
 }
 
@@ -259,8 +274,8 @@ pub fn file_list(audio: Stems) -> Text {
   if not audio.is_set { return "" }
   var lines = "files: {audio.all.size}\n"
   for stem in audio.all {
-    channels = List.filled_by(stem.channels(), c => Size(stem.first_channel + c))
-    lines.add("  {name_of(stem)}: {channel_list(channels)}, {frames(stem.layout.frames)}\n")
+    channels = channel_range(stem.first_channel, stem.end_channel())
+    lines.add("  {name_of(stem)}: {channels}, {frames(stem.layout.frames)}\n")
   }
 
   lines
@@ -297,6 +312,10 @@ fn clock(frame: Int, rate: Int) -> Text {
 
 fn only_on(channels: [Size], total: Int) -> Text {
   if channels.size == total { "" } else { " on {channel_list(channels)}" }
+}
+
+fn channel_range(first: Size, end: Int) -> Text {
+  channel_list(List.filled_by(end - first, c => Size(first + c)))
 }
 
 // The channels have to be in order.

@@ -1,6 +1,7 @@
 // Recognizes a copy that has the whole piece with only silence around it. That takes no search,
 // since the piece can only fit where its first sound lines up with the copy's. So it works even if
-// every block is silent or repeating.
+// every block is silent or repeating. Channels after the master's last are spare, and no part of
+// the piece is looked for on them.
 import ./card { Card }
 import ./recording { Recording, Span }
 import ./routing { Route, straight }
@@ -8,7 +9,7 @@ import ./signal { Signal }
 import ./sums { Residue }
 
 // `routes` has an item for each master channel.
-pub data Whole { offset: Int, routes: List<Route> }
+pub data Whole { offset: Int, routes: List<Route>, has_spare_sound: Bool = false }
 
 // Whether the signal has every block of every channel, each channel on one of its own, with its
 // sound where the master's is, and only silence around it.
@@ -16,14 +17,16 @@ pub spec fn Whole.is_in(self, signal: Signal, master: Card) -> Bool {
   master.has_room_in(signal, @offset)
     and signal.has_sound_at(master.channels, master.sound, @offset)
     and master.counts_as_leading(signal, @offset)
+    and @has_spare_sound == not master.has_silent_spares_in(signal, @offset)
     and @routes.size == master.channels
     and every c, route in @routes {
       master.has_channel_in(signal, c, route, @offset)
+        and route.channel < master.channels
         and every d in 0..c { @routes[d].channel != route.channel }
     }
 }
 
-// `sound` is the copy's.
+// `sound` is the copy's, on all of its channels.
 pub fn find(master: Card, audio: Recording, sound: Span?) -> Whole? {
   claim if succeeds and result is some(found) { found.routes.size == master.channels }
   claim every signal: Signal {
@@ -45,27 +48,42 @@ pub fn find(master: Card, audio: Recording, sound: Span?) -> Whole? {
           and master.counts_as_leading(signal, offset) {
         result is some(found)
           and found.offset == offset
+          and not found.has_spare_sound
           and every c, route in found.routes { route == straight(c) }
       }
     }
   }
 
+  if audio.channels() < master.channels { return none }
+  has_spares = audio.channels() > master.channels
+  heard = if has_spares and sound is some(all) {
+    audio.sound_on(master.channels, all)
+  } else {
+    sound
+  }
+
   prove every signal: Signal {
     every offset: Int {
-      if signal.has_sound(audio.channels(), sound)
+      if signal.has_sound(master.channels, heard)
           and signal.has_sound_at(master.channels, master.sound, offset) {
-        (master.sound is none) == (sound is none)
-          and if master.sound is some(a) and sound is some(b) {
+        (master.sound is none) == (heard is none)
+          and if master.sound is some(a) and heard is some(b) {
             b.start == a.start + offset and b.end == a.end + offset
           }
       }
     }
   }
 
-  if audio.channels() != master.channels { return none }
-  offset = try fitting_offset(master.blocks.frames, master.sound, audio.frames(), sound)
+  offset = try fitting_offset(master.blocks.frames, master.sound, audio.frames(), heard)
   rows = audio.window_sums(master.blocks.starts(offset), master.blocks.size)
-  Whole { offset, routes: try match_channels(master, rows) }
+  routes = try match_channels(master, rows)
+  Whole { offset, routes, has_spare_sound: has_spare_sound(master, offset, sound, rows) }
+}
+
+// The piece's own channels are silent around it, so any sound out there is on a spare one.
+fn has_spare_sound(master: Card, offset: Int, sound: Span?, rows: [List<Residue>]) -> Bool {
+  (sound is some(all) and (all.start < offset or all.end > offset + master.blocks.frames))
+    or rows.any(row => row[master.channels..].any(sum => sum != 0))
 }
 
 // Returns the only offset at which the copy could be the master with silence around it. If both are
@@ -128,12 +146,13 @@ fn own_route(master: Card, rows: [List<Residue>], channel: Size) -> Route? {
   if carries_all(master, rows, channel, inverse) { inverse } else { none }
 }
 
-// Gives each master channel a copy channel of its own that carries all of it.
+// Gives each master channel a copy channel of its own that carries all of it, and isn't spare.
 fn match_channels(master: Card, rows: [List<Residue>]) -> List<Route>? {
   // Every block of every channel has its sum, and no channel of the copy stands in for two.
   claim if result is some(found) {
     found.size == master.channels
       and every c in 0..found.size { holds(master, rows, c, found[c]) }
+      and every route in found { route.channel < master.channels }
       and every c in 0..found.size {
         every d in 0..c { found[c].channel != found[d].channel }
       }

@@ -85,3 +85,21 @@ test "a change to any one sample, or any sound around the piece, is noticed" {
     }
   }
 }
+
+test "a spare channel never stands in for one of the piece's" {
+  (a, b) = (noise(1, 30), noise(2, 30))
+  expect find_in([a, b], [a, silence(30), b]) is none
+  expect find_in([a, silence(30)], [a, b, silence(30)]) is none
+}
+
+test "what's on a spare channel is noticed, and moves nothing" (
+  first: Level,
+  rest: List<Level>,
+  spare: List<Level>,
+  added: u8,
+) {
+  piece = [Int(first)] + rest.map(level => Int(level))
+  other = List.filled_by(piece.size + added, at => Int(spare.get(at) else 0))
+  expect find_in([piece], [silence(added) + piece, other])
+    == Whole { offset: added, routes: [straight(0)], has_spare_sound: other.any(x => x != 0) }
+}
