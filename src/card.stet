@@ -152,9 +152,9 @@ pub spec fn Card.is_in_files(self, signal: Signal, offset: Int) -> Bool {
 }
 
 // A master that's silent throughout is in a longer silence at every offset, and the last one
-// counts.
+// counts. Files with only spare channels have no say in that.
 pub spec fn Card.counts_as_leading(self, signal: Signal, offset: Int) -> Bool {
-  @sound is not none or offset == signal.layout.frames - @blocks.frames
+  @sound is not none or offset == max(signal.layout.frames_on(@channels) - @blocks.frames, 0)
 }
 
 // Whether this is a card of that master.

@@ -124,7 +124,8 @@ spec fn is_sample_exact(master: card.Card, signal: Signal, offset: Int) -> Bool 
       stem.layout.format.rate == master.rate
         and not stem.layout.is_cut_short
         and not stem.layout.has_stray_bytes
-        and offset + master.blocks.frames <= stem.layout.frames
+        and (stem.first_channel >= master.channels
+          or offset + master.blocks.frames <= stem.layout.frames)
     }
 }
 

@@ -552,7 +552,7 @@ fn Stored.samples(self, index: Int) -> List<Int> {
 }
 
 // Saves the channels as files of 16 or 24 bits, and returns their names.
-fn write_set(storage: Storage, channels: [List<Int>]) -> Text {
+fn write_set(storage: [Stored], channels: [List<Int>]) -> Text {
   var names = List<Text>(), first = 0
   for end in 1..=storage.size {
     if end < storage.size and not storage[end].starts_file { continue }
@@ -941,4 +941,108 @@ test "spare channels don't excuse another rate" with scenarios {
     and outcome.stdout.starts_with(
       "verdict: differs\nsample rate: 1001 Hz, but the master has 1000 Hz\nspare: channel 3\n"
     )
+}
+
+test "files with only spare channels may have any length" with scenarios {
+  report = """
+    verdict: sample-exact
+    spare: channels 3-4
+    offset: 0
+    end: 2 frames of silence added
+    channel order: 1 2
+    polarity: unchanged
+    blocks: 3 matched, 0 ambiguous, 0 unmatched
+      1-3  matched    frames 0-11 (0:00.000-0:00.012)
+    files: 4
+      1.raw: channel 1, 12 frames
+      2.raw: channel 2, 12 frames
+      3.raw: channel 3, 5 frames
+      4.raw: channel 4, 14 frames
+    """
+
+  expect verified_raw(duet(), [[track(front)], [track(fading)], [silence(5)], [silence(14)]])
+    == CommandResult { stdout: "{report}\n" }
+}
+
+test "a file with one of the piece's channels still ends early" with scenarios {
+  report = """
+    file: 2.raw: ends 2 frames early
+    spare: channel 3
+    offset: 0
+    channel order: 1 2
+    polarity: unchanged
+    blocks: 3 matched, 0 ambiguous, 0 unmatched
+      1-3  matched    frames 0-11 (0:00.000-0:00.012)
+    files: 3
+      1.raw: channel 1, 12 frames
+      2.raw: channel 2, 10 frames
+      3.raw: channel 3, 5 frames
+    """
+
+  expect verified_raw(duet(), [[track(front)], [track(fading[..20])], [silence(5)]])
+    == differs(report)
+}
+
+test "it does so even if it has a spare one too" with scenarios {
+  outcome = verified_raw(duet() + [track(centre)], [duet(), [track(centre[..20]), silence(10)]])
+  expect outcome.stdout.starts_with(
+    "verdict: differs\nfile: 2.raw: ends 2 frames early\nspare: channel 4\n"
+  )
+}
+
+test "a spare file's other faults still make the copy differ" with scenarios {
+  quiet = [u8(0); 8]
+  (file, fault) = each(
+    (copy stem_wav(quiet)[..50], "cut short"),
+    (stem_wav(quiet) + [1, 2, 3], "stray bytes after its samples"),
+    (stem_wav(quiet, rate: 8192), "8192 Hz, but the master has 4096 Hz"),
+  )
+
+  with_stems(() => {
+    write_file("spare.wav", file)
+    expect run_command("card stems -o card").exit_code == 0
+    outcome = run_command("verify card stems spare.wav")
+    expect outcome.exit_code == 1
+      and outcome.stdout.starts_with(
+        "verdict: differs\nfile: spare.wav: {fault}\nspare: channel 4\noffset: 0\n"
+      )
+  })
+}
+
+test "a long spare file neither moves a silent piece nor makes up for its frames" with scenarios {
+  (first, second, start) = each(
+    (15, 15, "sample-exact\nspare: channel 3\noffset: +3\n"),
+    (15, 14, "differs\nfile: 2.raw: ends 1 frame early\nspare: channel 3\noffset: +3\n"),
+    (11, 10, "differs\nfile: 1.raw: ends 1 frame early\nfile: 2.raw: ends 2 frames early\nspare"),
+  )
+
+  files = [first, second, 40][..].map(frames => List.filled(1, silence(frames)))
+  expect verified_raw([silence(12), silence(12)], files).stdout.starts_with("verdict: {start}")
+}
+
+test "unused tracks never change a good copy's verdict or its offset" (
+  storage: Storage,
+  unused: Storage,
+  is_silent: Bool,
+  lead: Small,
+  tail: Small,
+) with scenarios {
+  master =
+    List.filled_by(storage.size, c => if is_silent { silence(30) } else { storage[c].samples(c) })
+  good = master.map(samples => silence(lead - 1) + samples + silence(tail - 1))
+  var wider = copy good, frames = good[0].size
+  for stored in unused {
+    if stored.starts_file { frames = stored.loop_frames % 64 }
+    wider.push(silence(frames))
+  }
+
+  scenarios.run(main, autostart: false, () => {
+    write_file("master.wav", wav_bytes(master))
+    expect run_command("card master.wav -o card --block 8").exit_code == 0
+    before = run_command("verify card {write_set(storage, good)}")
+    after = run_command("verify card {write_set(storage + unused, wider)}")
+    expect before.exit_code == 0 and after.exit_code == 0
+    expect after.stdout.lines()[1].starts_with("spare: channel")
+    expect after.stdout.lines()[2] == before.stdout.lines()[1]
+  })
 }

@@ -115,6 +115,26 @@ test "a copy passes exactly when only silence was put around it" (score: Score, 
   }
 }
 
+test "so does one that has spare channels, which have to stay silent" (
+  score: Score,
+  faults: Faults,
+  has_two_spares: Bool,
+) {
+  master = copy perform(score)[..if has_two_spares { 1 } else { 2 }]
+  taped = master + List.filled(3 - master.size, silence(master[0].size))
+  channels = transfer(taped, faults)
+  added = channels[0].size - master[0].size
+  lead_ins = List.filled_by(max(added + 1, 0), lead => lead).filter(lead => {
+    channels == taped.map(samples => silence(lead) + samples + silence(added - lead))
+  })
+
+  (passes, found) = verify(master, channels)
+  expect passes == not lead_ins.is_empty()
+  if lead_ins.last() is some(lead) {
+    expect found.alignment?.offsets == List.filled(master.size, lead)
+  }
+}
+
 test "only a block that fits at one offset is matched, or settles one" (
   score: Score,
   faults: Faults,

@@ -45,9 +45,10 @@ fn is_faithful(master: Card, audio: Stems, found: Comparison) -> Bool {
 }
 
 // Returns how long before the end of a whole piece this file ends. The comparison can't see that,
-// since it's given silence after a shorter file, and the master may be silent there too.
+// since it's given silence after a shorter file, and the master may be silent there too. A file
+// with only spare channels may end anywhere.
 fn frames_early(master: Card, stem: Stem, found: Comparison) -> Int {
-  if not found.is_whole { return 0 }
+  if not found.is_whole or stem.first_channel >= master.channels { return 0 }
   offset = found.alignment?.offsets.first() else panic("a whole piece has an offset")
   max(offset + master.blocks.frames - stem.layout.frames, 0)
 }

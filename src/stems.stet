@@ -59,6 +59,24 @@ pub fn Stems.new(files: [(Text, Layout)], is_set: Bool) -> Stems {
   Stems { all, channels: Channels(channels), frames, is_set }
 }
 
+// The length of the longest file that has any of the first few channels.
+pub fn Stems.frames_on(self, channels: Channels) -> Size {
+  claim any stem in @all {
+    stem.first_channel < channels and stem.layout.frames == result
+  }
+
+  claim every stem in @all {
+    if stem.first_channel < channels { stem.layout.frames <= result }
+  }
+
+  var longest = @all[0].layout.frames
+  for stem in @all {
+    if stem.first_channel < channels { longest = max(longest, stem.layout.frames) }
+  }
+
+  longest
+}
+
 // The position of the file that has this channel.
 pub spec fn Stems.owner(self, channel: Int) -> Int {
   claim 0 <= result < @all.size

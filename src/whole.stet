@@ -74,7 +74,9 @@ pub fn find(master: Card, audio: Recording, sound: Span?) -> Whole? {
     }
   }
 
-  offset = try fitting_offset(master.blocks.frames, master.sound, audio.frames(), heard)
+  // A longer file of spare channels mustn't make a silent piece look later.
+  lead = max(audio.layout.frames_on(master.channels) - master.blocks.frames, 0)
+  offset = try fitting_offset(master.blocks.frames, master.sound, audio.frames(), heard, lead)
   rows = audio.window_sums(master.blocks.starts(offset), master.blocks.size)
   routes = try match_channels(master, rows)
   Whole { offset, routes, has_spare_sound: has_spare_sound(master, offset, sound, rows) }
@@ -87,8 +89,14 @@ fn has_spare_sound(master: Card, offset: Int, sound: Span?, rows: [List<Residue>
 }
 
 // Returns the only offset at which the copy could be the master with silence around it. If both are
-// silent throughout, what was added counts as leading.
-fn fitting_offset(frames: Size, sound: Span?, copy_frames: Size, copy_sound: Span?) -> Int? {
+// silent throughout, that's taken to be `lead`.
+fn fitting_offset(
+  frames: Size,
+  sound: Span?,
+  copy_frames: Size,
+  copy_sound: Span?,
+  lead: Size,
+) -> Int? {
   // The master lies inside the copy, and all of the copy's sound lies inside the master.
   claim if result is some(offset) { 0 <= offset <= copy_frames - frames }
   claim if result is some(offset) and copy_sound is some(heard) and sound is some(made) {
@@ -106,13 +114,13 @@ fn fitting_offset(frames: Size, sound: Span?, copy_frames: Size, copy_sound: Spa
   }
 
   spec added = copy_frames - frames
-  claim if added >= 0 and sound is none and copy_sound is none { result == added }
+  claim if lead <= added and sound is none and copy_sound is none { result == lead }
   claim if added >= 0 and sound is some(made) and copy_sound is some(heard) {
     if heard.start == made.start + added and heard.end == made.end + added { result == added }
   }
 
   offset = match (sound, copy_sound) {
-    (none, none) => copy_frames - frames
+    (none, none) => lead
     (some(made), some(heard)) if made.size() == heard.size() => heard.start - made.start
     else => return none
   }
