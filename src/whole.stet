@@ -57,6 +57,7 @@ pub fn find(master: Card, audio: Recording, sound: Span?) -> Whole? {
   if audio.channels() < master.channels { return none }
   has_spares = audio.channels() > master.channels
   heard = if has_spares and sound is some(all) {
+    if not could_fit(master, audio, all) { return none }
     audio.sound_on(master.channels, all)
   } else {
     sound
@@ -80,6 +81,19 @@ pub fn find(master: Card, audio: Recording, sound: Span?) -> Whole? {
   rows = audio.window_sums(master.blocks.starts(offset), master.blocks.size)
   routes = try match_channels(master, rows)
   Whole { offset, routes, has_spare_sound: has_spare_sound(master, offset, sound, rows) }
+}
+
+// Whether the piece's channels have any sound where its first could be, and where its last could.
+// If it was moved to later channels, this saves reading all of the silence that it left.
+fn could_fit(master: Card, audio: Recording, sound: Span) -> Bool {
+  made = master.sound else return true
+  added = audio.frames() - master.blocks.frames
+  for frame in [made.start, made.end - 1] {
+    near = Span { start: max(frame, sound.start), end: min(frame + added + 1, sound.end) }
+    if near.size() <= 0 or audio.sound_on(master.channels, near) is none { return false }
+  }
+
+  true
 }
 
 // The piece's own channels are silent around it, so any sound out there is on a spare one.
