@@ -140,10 +140,10 @@ pub spec fn Card.has_block_in_file(
     and cell.sum == signal.file(index).sum(start, channel, @blocks.size)
 }
 
-// The same, of every block of every channel of every file.
+// The same, of every block of every channel of every file, apart from spare channels.
 pub spec fn Card.is_in_files(self, signal: Signal, offset: Int) -> Bool {
-  signal.channels() == @channels and every index, stem in signal.layout.all {
-    every channel in 0..stem.channels() {
+  signal.channels() >= @channels and every index, stem in signal.layout.all {
+    every channel in 0..min(stem.channels(), @channels - stem.first_channel) {
       every block in 0..@blocks.count() {
         @has_block_in_file(signal, index, block, channel, offset)
       }

@@ -6,7 +6,7 @@ import cores
 import io
 import ./layout { Channels, Format, Layout }
 import ./page { Page }
-import ./signal { Signal, a_channel_is_its_files }
+import ./signal { Signal, a_channel_is_its_files, muting_goes_by_channel }
 import ./stems { Stems, Unusable }
 import ./sums { Residue, sample_at }
 
@@ -350,13 +350,19 @@ pub fn Recording.sound(self) -> Span? {
   @sound_on(@channels(), Span { start: 0, end: @frames() })
 }
 
-// The same, for just the first few channels, which are known to be silent outside this span.
+// The same, for just the first few channels, and the frames within a span.
 pub fn Recording.sound_on(self, channels: Channels, within: Span) -> Span? {
   require channels <= @channels(), 0 <= within.start <= within.end <= @frames()
   claim if succeeds and result is some(heard) { 0 <= heard.start < heard.end <= @frames() }
   claim every signal: Signal {
     if succeeds and @holds(signal) and signal.is_silent_around(channels, within.start, within.end) {
       signal.has_sound(channels, result)
+    }
+  }
+
+  claim every signal: Signal {
+    if succeeds and @holds(signal) and result is none {
+      signal.is_silent(channels, within.start, within.end)
     }
   }
 
@@ -420,6 +426,15 @@ fn Recording.read_on(self, channels: Channels, span: Span, edit buffer: Buffer) 
 
   @read(span, edit buffer)
   if channels < @channels() { mute(edit buffer.samples, @channels(), channels) }
+  prove every signal: Signal {
+    every at, sample in buffer.samples {
+      if @holds(signal) and (old buffer).is_from(signal) {
+        sample == signal.sample_on(channels, span.start * @channels() + at)
+      }
+    }
+  } by {
+    muting_goes_by_channel(signal, channels, span.start, at)
+  }
 }
 
 fn mute(edit samples: [Residue], channels: Channels, kept: Channels) {

@@ -69,6 +69,10 @@ pub spec fn Signal.samples(self) -> [Residue] {
   })
 }
 
+pub spec fn Signal.sample(self, frame: Int, channel: Int) -> Residue {
+  sample_at(@samples(), frame * @channels() + channel)
+}
+
 // The true value of one of those samples.
 pub spec fn Signal.level(self, at: Int) -> samples.Level {
   (file, position) = @source(at)
@@ -132,6 +136,16 @@ pub spec fn Signal.is_padded(self, other: Signal, before: Int, after: Int) -> Bo
     and every at, sample in @samples() {
       sample == sample_at(other.samples(), at - before * @channels())
     }
+}
+
+pub proof fn muting_goes_by_channel(signal: Signal, channels: Int, frame: Int, at: Int) {
+  require frame >= 0, at >= 0
+
+  spec place = frame * signal.channels() + at
+  claim signal.sample_on(channels, place)
+    == if at % signal.channels() < channels { sample_at(signal.samples(), place) } else { 0 }
+
+  prove place % signal.channels() == at % signal.channels()
 }
 
 // The sound starts and ends in just one place.
@@ -202,15 +216,15 @@ pub proof fn a_window_is_its_files(
   }
 }
 
-pub proof fn only_equal_levels_count_as_equal(a: Signal, b: Signal, at: Int) {
+pub proof fn only_equal_levels_count_as_equal(a: Signal, a_at: Int, b: Signal, b_at: Int) {
   require a.has_no_doubles(), b.has_no_doubles()
-  require 0 <= at < a.samples().size, at < b.samples().size
-  claim (a.samples()[at] == b.samples()[at]) == (a.level(at) == b.level(at))
+  require 0 <= a_at < a.samples().size, 0 <= b_at < b.samples().size
+  claim (a.samples()[a_at] == b.samples()[b_at]) == (a.level(a_at) == b.level(b_at))
 
-  ((from, a_at), (to, b_at)) = (a.source(at), b.source(at))
-  prove a.samples()[at] == sample_at(from.samples(), a_at)
-  prove b.samples()[at] == sample_at(to.samples(), b_at)
-  files_agree_on_levels(from, a_at, to, b_at)
+  ((from, from_at), (to, to_at)) = (a.source(a_at), b.source(b_at))
+  prove a.samples()[a_at] == sample_at(from.samples(), from_at)
+  prove b.samples()[b_at] == sample_at(to.samples(), to_at)
+  files_agree_on_levels(from, from_at, to, to_at)
 }
 
 proof fn files_agree_on_levels(a: FileSignal, a_at: Int, b: FileSignal, b_at: Int) {

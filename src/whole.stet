@@ -64,6 +64,12 @@ pub fn find(master: Card, audio: Recording, sound: Span?) -> Whole? {
   }
 
   prove every signal: Signal {
+    if audio.holds(signal) and signal.has_sound(audio.channels(), sound) {
+      signal.has_sound(master.channels, heard)
+    }
+  }
+
+  prove every signal: Signal {
     every offset: Int {
       if signal.has_sound(master.channels, heard)
           and signal.has_sound_at(master.channels, master.sound, offset) {
@@ -86,6 +92,18 @@ pub fn find(master: Card, audio: Recording, sound: Span?) -> Whole? {
 // Whether the piece's channels have any sound where its first could be, and where its last could.
 // If it was moved to later channels, this saves reading all of the silence that it left.
 fn could_fit(master: Card, audio: Recording, sound: Span) -> Bool {
+  claim every signal: Signal {
+    every offset: Int {
+      if succeeds
+          and audio.holds(signal)
+          and signal.has_sound(audio.channels(), sound)
+          and master.has_room_in(signal, offset)
+          and signal.has_sound_at(master.channels, master.sound, offset) {
+        result
+      }
+    }
+  }
+
   made = master.sound else return true
   added = audio.frames() - master.blocks.frames
   for frame in [made.start, made.end - 1] {
@@ -98,6 +116,17 @@ fn could_fit(master: Card, audio: Recording, sound: Span) -> Bool {
 
 // The piece's own channels are silent around it, so any sound out there is on a spare one.
 fn has_spare_sound(master: Card, offset: Int, sound: Span?, rows: [List<Residue>]) -> Bool {
+  claim every signal: Signal {
+    if signal.has_sound(signal.channels(), sound)
+        and 0 <= offset <= signal.layout.frames - master.blocks.frames
+        and rows.size == master.blocks.count()
+        and every block, row in rows {
+          signal.has_sums(master.blocks.start(block) + offset, master.blocks.size, row)
+        } {
+      result == not master.has_silent_spares_in(signal, offset)
+    }
+  }
+
   (sound is some(all) and (all.start < offset or all.end > offset + master.blocks.frames))
     or rows.any(row => row[master.channels..].any(sum => sum != 0))
 }

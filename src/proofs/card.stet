@@ -32,7 +32,8 @@ pub proof fn added_silence_is_exact(
   }
 }
 
-// A copy with one sample changed is never exact. That doesn't depend on chance.
+// A copy with one sample changed is never exact, with or without spare channels. That doesn't
+// depend on chance.
 pub proof fn one_changed_sample_is_noticed(
   made: Card,
   master: Signal,
@@ -43,20 +44,32 @@ pub proof fn one_changed_sample_is_noticed(
 ) {
   require made.describes(master), transfer.layout.frames == master.layout.frames
   require frame < master.layout.frames, channel < master.channels()
-  require every at in 0..master.samples().size {
-    (sample_at(transfer.samples(), at) != master.samples()[at])
-      == (at == frame * master.channels() + channel)
+  require every at in 0..master.layout.frames {
+    (transfer.sample(at, channel) != master.sample(at, channel)) == (at == frame)
   }
 
   claim not made.is_exactly_in(transfer, offset)
 
-  if transfer.channels() == made.channels {
+  if transfer.channels() >= made.channels {
     every_frame_is_in_a_block(made.blocks, frame)
     block = frame / made.blocks.size
     start = made.blocks.start(block)
     prove made.has_block_in(master, block, channel, straight(channel), 0)
+    prove every i in 0..made.blocks.size {
+      (sample_at(
+        transfer.samples(),
+        start * transfer.channels() + channel + i * transfer.channels(),
+      ) != sample_at(master.samples(), start * made.channels + channel + i * made.channels))
+        == (i == frame - start)
+    } by {
+      prove (transfer.sample(start + i, channel) != master.sample(start + i, channel))
+        == (start + i == frame)
+    }
+
     sums.one_change_shows(
       transfer.samples(),
+      transfer.channels(),
+      start * transfer.channels() + channel,
       master.samples(),
       made.channels,
       start * made.channels + channel,
@@ -78,18 +91,24 @@ pub proof fn one_changed_level_is_noticed(
   require master.has_no_doubles(), transfer.has_no_doubles()
   require made.describes(master), transfer.layout.frames == master.layout.frames
   require frame < master.layout.frames, channel < master.channels()
-  require every at in 0..master.samples().size {
-    (transfer.level(at) != master.level(at)) == (at == frame * master.channels() + channel)
+  require every at in 0..master.layout.frames {
+    (transfer.level(at * transfer.channels() + channel)
+        != master.level(at * master.channels() + channel))
+      == (at == frame)
   }
 
   claim not made.is_exactly_in(transfer, offset)
 
-  if transfer.channels() == made.channels {
-    prove every at in 0..master.samples().size {
-      (sample_at(transfer.samples(), at) != master.samples()[at])
-        == (at == frame * master.channels() + channel)
+  if transfer.channels() >= made.channels {
+    prove every at in 0..master.layout.frames {
+      (transfer.sample(at, channel) != master.sample(at, channel)) == (at == frame)
     } by {
-      only_equal_levels_count_as_equal(master, transfer, at)
+      only_equal_levels_count_as_equal(
+        master,
+        at * master.channels() + channel,
+        transfer,
+        at * transfer.channels() + channel,
+      )
     }
 
     one_changed_sample_is_noticed(made, master, transfer, frame, channel, offset)
@@ -99,11 +118,14 @@ pub proof fn one_changed_level_is_noticed(
 // If no file ends before an exact piece does, the files themselves hold all of it.
 pub proof fn the_files_hold_the_master(made: Card, transfer: Signal, offset: Int) {
   require made.is_exactly_in(transfer, offset)
-  require every stem in transfer.layout.all { offset + made.blocks.frames <= stem.layout.frames }
+  require every stem in transfer.layout.all {
+    stem.first_channel >= made.channels or offset + made.blocks.frames <= stem.layout.frames
+  }
+
   claim made.is_in_files(transfer, offset)
 
   prove every index, stem in transfer.layout.all {
-    every channel in 0..stem.channels() {
+    every channel in 0..min(stem.channels(), made.channels - stem.first_channel) {
       every block in 0..made.blocks.count() {
         made.has_block_in_file(transfer, index, block, channel, offset)
       }

@@ -178,26 +178,30 @@ proof fn a_step_can_be_undone(sum: Residue, sample: Residue) {
 // Two windows that differ in just one sample never have the same sum.
 pub proof fn one_change_shows(
   a: [Residue],
+  a_channels: Int,
+  a_first: Int,
   b: [Residue],
-  channels: Int,
-  first: Int,
+  b_channels: Int,
+  b_first: Int,
   frames: Int,
   changed: Int,
 ) {
-  require channels > 0, frames >= 0, changed >= 0
-  require every at in first..first + frames * channels {
-    (sample_at(a, at) != sample_at(b, at)) == (at == first + changed * channels)
+  require frames >= 0, changed >= 0
+  require every frame in 0..frames {
+    (sample_at(a, a_first + frame * a_channels) != sample_at(b, b_first + frame * b_channels))
+      == (frame == changed)
   }
 
-  claim (window_sum(a, channels, first, frames) != window_sum(b, channels, first, frames))
+  claim (window_sum(a, a_channels, a_first, frames) != window_sum(b, b_channels, b_first, frames))
     == (changed < frames)
 
   if frames > 0 {
-    one_change_shows(a, b, channels, first, frames - 1, changed)
-    last = first + (frames - 1) * channels
-    reducing_first(weighted(window(a, channels, first, frames - 1)), base, sample_at(a, last))
-    reducing_first(weighted(window(b, channels, first, frames - 1)), base, sample_at(b, last))
-    a_step_can_be_undone(window_sum(a, channels, first, frames - 1), sample_at(a, last))
-    a_step_can_be_undone(window_sum(b, channels, first, frames - 1), sample_at(b, last))
+    one_change_shows(a, a_channels, a_first, b, b_channels, b_first, frames - 1, changed)
+    a_last = sample_at(a, a_first + (frames - 1) * a_channels)
+    b_last = sample_at(b, b_first + (frames - 1) * b_channels)
+    reducing_first(weighted(window(a, a_channels, a_first, frames - 1)), base, a_last)
+    reducing_first(weighted(window(b, b_channels, b_first, frames - 1)), base, b_last)
+    a_step_can_be_undone(window_sum(a, a_channels, a_first, frames - 1), a_last)
+    a_step_can_be_undone(window_sum(b, b_channels, b_first, frames - 1), b_last)
   }
 }
