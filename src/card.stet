@@ -8,6 +8,7 @@ import ./routing { Route, straight }
 import ./search
 import ./signal {
   Signal, a_window_is_its_files, only_equal_levels_count_as_equal, there_is_one_sound,
+  unused_tracks_add_no_sound,
 }
 import ./stems { Stems, Unusable }
 import ./sums { Residue, sample_at }

@@ -121,12 +121,14 @@ spec fn is_sample_exact(master: card.Card, signal: Signal, offset: Int) -> Bool 
   master.is_exactly_in(signal, offset)
     and master.counts_as_leading(signal, offset)
     and every stem in signal.layout.all {
-      stem.layout.format.rate == master.rate
-        and not stem.layout.is_cut_short
-        and not stem.layout.has_stray_bytes
+      is_flawless(master, stem.layout)
         and (stem.first_channel >= master.channels
           or offset + master.blocks.frames <= stem.layout.frames)
     }
+}
+
+spec fn is_flawless(master: card.Card, file: layout.Layout) -> Bool {
+  file.format.rate == master.rate and not file.is_cut_short and not file.has_stray_bytes
 }
 
 // A set only passes if its files hold all of the master, at one offset.
@@ -135,6 +137,54 @@ pub proof fn a_pass_has_every_block(master: card.Card, signal: Signal, offset: I
   claim master.is_in_files(signal, offset)
 
   card.the_files_hold_the_master(master, signal, offset)
+}
+
+// Unused tracks after a good copy's channels never change its verdict or its offset. They may be in
+// its last file, or in further files of any length.
+pub proof fn unused_tracks_keep_a_pass(
+  master: card.Card,
+  good: Signal,
+  wider: Signal,
+  offset: Int,
+) {
+  require is_sample_exact(master, good, offset), good.channels() == master.channels
+  require wider.adds_unused_tracks(good), wider.layout.all.size >= good.layout.all.size
+  require every i, stem in wider.layout.all {
+    is_flawless(master, stem.layout)
+      and if good.layout.all.get(i) is some(kept) {
+        stem.first_channel == kept.first_channel and stem.layout.frames == kept.layout.frames
+      } else {
+        stem.first_channel >= master.channels
+      }
+  }
+
+  claim is_sample_exact(master, wider, offset)
+
+  card.unused_tracks_leave_it_exact(master, good, wider, offset)
+  prove wider.layout.frames_on(master.channels) == good.layout.frames_on(master.channels)
+}
+
+// Joins what `compare` and `passes` each claim. Without it, proving `verify` takes minutes.
+proof fn the_verdict_follows(
+  master: card.Card,
+  signal: Signal,
+  found: compare.Comparison,
+  passes: Bool,
+) {
+  require passes == report.passes(master, signal.layout, found)
+  require if found.is_exact(master) {
+    found.alignment?.offsets.first() is some(offset)
+      and master.is_exactly_in(signal, offset)
+      and master.counts_as_leading(signal, offset)
+  }
+
+  require every offset: Int {
+    if master.is_exactly_in(signal, offset) and master.counts_as_leading(signal, offset) {
+      found.is_exact(master) and found.alignment?.offsets.first() == offset
+    }
+  }
+
+  claim passes == any offset: Int { is_sample_exact(master, signal, offset) }
 }
 
 fn verify(card_name: cli.File, given: Audio, raw: Format?, options: VerifyOptions) -> u8 {
@@ -164,8 +214,19 @@ fn verify(card_name: cli.File, given: Audio, raw: Format?, options: VerifyOption
   master = read_card(card_name)
   audio = open_audio(given, raw)
   found = audio.while_unchanged(() => compare.compare(master, audio))
+  passes = report.passes(master, audio.layout, found)
+
+  // This step keeps the proof quick.
+  prove every signal: Signal {
+    if audio.holds(signal) {
+      passes == any offset: Int { is_sample_exact(master, signal, offset) }
+    }
+  } by {
+    the_verdict_follows(master, signal, found, passes)
+  }
+
   io.write_stdout(report.text(master, audio.layout, found, options.each_block))
-  if report.passes(master, audio.layout, found) { 0 } else { exit_differs }
+  if passes { 0 } else { exit_differs }
 }
 
 fn run(options: Options) -> u8 {

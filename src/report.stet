@@ -68,6 +68,15 @@ pub fn text(master: Card, audio: Stems, found: Comparison, lists_each_block: Boo
     }
   }
 
+  // If it has spare channels, their line comes first.
+  claim every offset: Int {
+    if passes(master, audio, found) and found.shows_only(offset) {
+      result.starts_with(
+        "verdict: sample-exact\n{channels_line(master, audio, found)}offset: {signed(offset)}\n"
+      )
+    }
+  }
+
   var out = "verdict: {if passes(master, audio, found) { "sample-exact" } else { "differs" }}\n"
   add_format(edit out, master, audio, found)
   if found.alignment is some(alignment) {
@@ -86,6 +95,7 @@ pub fn text(master: Card, audio: Stems, found: Comparison, lists_each_block: Boo
 fn add_format(edit out: Text, master: Card, audio: Stems, found: Comparison) {
   claim out.starts_with(old out)
   claim if passes(master, audio, found) and audio.channels == master.channels { out == old out }
+  claim if passes(master, audio, found) { out == old out + channels_line(master, audio, found) }
 
   for stem in audio.all {
     file = if audio.is_set { "file: {name_of(stem)}" } else { "file" }

@@ -138,6 +138,54 @@ pub spec fn Signal.is_padded(self, other: Signal, before: Int, after: Int) -> Bo
     }
 }
 
+// Whether this has the other's channels and then silent ones, which may go on for longer.
+pub spec fn Signal.adds_unused_tracks(self, other: Signal) -> Bool {
+  @channels() >= other.channels()
+    and @layout.frames >= other.layout.frames
+    and every frame in 0..@layout.frames {
+      every c in 0..@channels() {
+        @sample(frame, c) == if c < other.channels() { other.sample(frame, c) } else { 0 }
+      }
+    }
+}
+
+// Those add no sound to any stretch.
+pub proof fn unused_tracks_add_no_sound(wider: Signal, other: Signal, start: Int, end: Int) {
+  require wider.adds_unused_tracks(other), 0 <= start, end <= wider.layout.frames
+
+  spec was_silent = other.is_silent(other.channels(), start, end)
+  claim wider.is_silent(other.channels(), start, end) == was_silent
+  claim wider.is_silent(wider.channels(), start, end) == was_silent
+
+  silence_goes_by_frame(other, other.channels(), start, end)
+  silence_goes_by_frame(wider, other.channels(), start, end)
+  silence_goes_by_frame(wider, wider.channels(), start, end)
+}
+
+proof fn silence_goes_by_frame(signal: Signal, channels: Int, start: Int, end: Int) {
+  require start >= 0, channels <= signal.channels()
+
+  spec are_frames_silent = every frame in start..end {
+    every c in 0..channels { signal.sample(frame, c) == 0 }
+  }
+
+  claim signal.is_silent(channels, start, end) == are_frames_silent
+
+  all = signal.channels()
+  if signal.is_silent(channels, start, end) {
+    prove every frame in start..end {
+      every c in 0..channels { signal.sample(frame, c) == 0 }
+    } by {
+      muting_goes_by_channel(signal, channels, frame, c)
+    }
+  } else if are_frames_silent {
+    prove every at in start * all..end * all { signal.sample_on(channels, at) == 0 } by {
+      muting_goes_by_channel(signal, channels, 0, at)
+      prove at % all >= channels or signal.sample(at / all, at % all) == 0
+    }
+  }
+}
+
 pub proof fn muting_goes_by_channel(signal: Signal, channels: Int, frame: Int, at: Int) {
   require frame >= 0, at >= 0
 

@@ -32,6 +32,64 @@ pub proof fn added_silence_is_exact(
   }
 }
 
+// An exact copy stays exact, at the same offset, when unused tracks are added after its channels.
+pub proof fn unused_tracks_leave_it_exact(made: Card, good: Signal, wider: Signal, offset: Int) {
+  require made.is_exactly_in(good, offset), good.channels() == made.channels
+  require wider.adds_unused_tracks(good)
+  claim made.is_exactly_in(wider, offset)
+
+  unused_tracks_add_no_sound(wider, good, 0, offset)
+  unused_tracks_add_no_sound(wider, good, offset + made.blocks.frames, wider.layout.frames)
+  if made.sound is some(sound) {
+    (start, end) = (sound.start + offset, sound.end + offset)
+    unused_tracks_add_no_sound(wider, good, 0, start)
+    unused_tracks_add_no_sound(wider, good, start, start + 1)
+    unused_tracks_add_no_sound(wider, good, end - 1, end)
+    unused_tracks_add_no_sound(wider, good, end, wider.layout.frames)
+  } else {
+    unused_tracks_add_no_sound(wider, good, 0, wider.layout.frames)
+  }
+
+  prove every block in 0..made.blocks.count() {
+    every c in 0..wider.channels() {
+      wider.sum(made.blocks.start(block) + offset, c, made.blocks.size)
+        == if c < made.channels {
+          good.sum(made.blocks.start(block) + offset, c, made.blocks.size)
+        } else {
+          0
+        }
+    }
+  } by {
+    unused_tracks_keep_the_sums(wider, good, made.blocks.start(block) + offset, c, made.blocks.size)
+  }
+}
+
+proof fn unused_tracks_keep_the_sums(
+  wider: Signal,
+  good: Signal,
+  start: Int,
+  channel: Int,
+  frames: Int,
+) {
+  require wider.adds_unused_tracks(good), 0 <= channel < wider.channels()
+  require 0 <= start, start + frames <= wider.layout.frames
+
+  spec heard =
+    sums.window(wider.samples(), wider.channels(), start * wider.channels() + channel, frames)
+  claim if channel < good.channels() {
+    heard == sums.window(good.samples(), good.channels(), start * good.channels() + channel, frames)
+  } else {
+    sums.weighted(heard) == 0
+  }
+
+  if frames > 0 {
+    unused_tracks_keep_the_sums(wider, good, start, channel, frames - 1)
+    last = start + frames - 1
+    prove wider.sample(last, channel)
+      == if channel < good.channels() { good.sample(last, channel) } else { 0 }
+  }
+}
+
 // A copy with one sample changed is never exact, with or without spare channels. That doesn't
 // depend on chance.
 pub proof fn one_changed_sample_is_noticed(
