@@ -161,6 +161,8 @@ pub proof fn unused_tracks_keep_a_pass(
   claim is_sample_exact(master, wider, offset)
 
   card.unused_tracks_leave_it_exact(master, good, wider, offset)
+
+  // So a silent piece stays where it was, however long the spare files are.
   prove wider.layout.frames_on(master.channels) == good.layout.frames_on(master.channels)
 }
 

@@ -159,7 +159,6 @@ pub proof fn unused_tracks_add_no_sound(wider: Signal, other: Signal, start: Int
 
   silence_goes_by_frame(other, other.channels(), start, end)
   silence_goes_by_frame(wider, other.channels(), start, end)
-  silence_goes_by_frame(wider, wider.channels(), start, end)
 }
 
 proof fn silence_goes_by_frame(signal: Signal, channels: Int, start: Int, end: Int) {
@@ -180,7 +179,6 @@ proof fn silence_goes_by_frame(signal: Signal, channels: Int, start: Int, end: I
     }
   } else if are_frames_silent {
     prove every at in start * all..end * all { signal.sample_on(channels, at) == 0 } by {
-      muting_goes_by_channel(signal, channels, 0, at)
       prove at % all >= channels or signal.sample(at / all, at % all) == 0
     }
   }
@@ -192,8 +190,6 @@ pub proof fn muting_goes_by_channel(signal: Signal, channels: Int, frame: Int, a
   spec place = frame * signal.channels() + at
   claim signal.sample_on(channels, place)
     == if at % signal.channels() < channels { sample_at(signal.samples(), place) } else { 0 }
-
-  prove place % signal.channels() == at % signal.channels()
 }
 
 // The sound starts and ends in just one place.
