@@ -7,7 +7,7 @@ Build it with `stet release -o out/soundproof`, and put `out` on your PATH.
     soundproof card master.wav -o piece.card
     soundproof verify piece.card copy.wav
 
-The master or the copy may also be several files, or a folder (see Sets).
+The master or the copy may also be several files, or a folder (see Sets). The copy may have unused tracks after the piece's channels (see Spare channels).
 
 It reads WAV and RF64 files with 8 to 32-bit integer samples, or 32 or 64-bit floats. For headerless samples, give `--raw`, `--channels` and `--rate`. `verify` exits with 0 if the copy is the master with at most silence around it, 1 if it differs, and 2 if it couldn't tell, as when the card is damaged.
 
@@ -81,12 +81,23 @@ The list has the set's own channel numbers. A master's files must all have one r
 
 A set is refused if it has a file that would be refused alone, the same file twice or more than 65,535 channels. So is a folder that has no WAV files, has a link to a stem outside it, or is given with `--raw`. All of a set's files are open at once, so the system's hard limit (`ulimit -Hn`) has to allow for them, and about ten more.
 
+## Spare channels
+A four-channel piece that goes through an eight-track recorder comes back with eight channels. Those after the master's last are spare. If the channels before them have the whole piece, with just silence around it, the copy is reported as any whole copy is, with one more line:
+
+    verdict: sample-exact
+    spare: channels 5-8
+    offset: +1000
+
+It gets its offset even if it's all tone, and still differs if its order, polarity or rate has changed. In a set, a file with only spare channels may have any length, and never ends early. Its other `file:` lines still count.
+
+To pass, the spare channels have to be silent, since a pass means that the copy holds nothing but the master and silence. Hiss and dither aren't silence. If sound on a spare channel is all that's wrong, the copy differs, and has a line such as `channels: 8, but the master has 4` in place of `spare:`. A copy with another number of channels also has that line if it's damaged, has too few, or has the piece on later channels.
+
 ## How it works
 Each block of each channel has a position-weighted sum modulo 2^61 - 1, which takes 8 bytes on the card. Inverting a block negates its sum. The card also says which blocks repeat within the master.
 
 `verify` first tries the one offset at which the whole piece could fit. If that fails, it rolls the sum over every offset of every channel. Blocks that turn up at just one offset settle the alignment, and the rest are checked at the offset carried from those.
 
-For an hour of 8 channels at 24 bits and 48 kHz (4.1 GB, already in memory), the card is 675 KB. On four cores it takes about 2 s to make the card or to search a damaged copy, and under 1 s to pass a good one, in about 20 MB.
+For an hour of 8 channels at 24 bits and 48 kHz (4.1 GB, already in memory), the card is 675 KB. On four cores it takes about 2 s to make the card or to search a damaged copy, and under 1 s to pass a good one, in about 20 MB. Passing takes as long if some of those channels are spare.
 
 The same hour in 8 mono files takes under twice as long. 256 mono files take 2 to 2.6 times as long as one file with their channels, and each file adds about 30 KB of memory.
 
@@ -98,9 +109,10 @@ These hold for the samples that a file's bytes stand for, provided that the comm
 - **Sums.** The batched sum and the rolling sum both equal the sum as it's defined, for any block size and number of channels.
 - **Samples.** Two samples count as the same exactly if they have the same value, provided that each is an integer or a 32-bit float. Widening one to a 64-bit float never changes what it counts as. At any width, two samples that differ by a factor that's a power of two never count as the same. No float but zero counts as silence, and no infinity or NaN counts as an integer sample.
 - **Cards.** Every frame of the master is in a block. A card has each block's sum, and where the sound starts and ends. It marks a block as repeating exactly if its sum, or the inverse, is at another offset in the master or the silence around it. So it marks every silent block. A card reads back as it was saved. None is saved for a master that was found to have stray bytes.
-- **Passing.** `verify` exits with 0 exactly when the copy has every block at one offset, each on its own channel and upright, with its sound starting and ending where the master's does and only silence around it, in files that all have the master's rate, last until the piece ends, and weren't found to be cut short or to have stray bytes. The verdict that's printed agrees. With integers or 32-bit floats, a copy with just one sample changed in value never passes. Nor does it with 64-bit floats, unless the two are twins (see below).
-- **Sets.** If a set passes, each file has every block of its channels within its own frames, all at one offset, so supplied silence stands in for nothing. A set only gets a card if its files have one rate and one length. That card has the same sums, and the same start and end of the sound, as that of one file with the same channels.
+- **Passing.** `verify` exits with 0 exactly when the copy has every block at one offset, each on its own channel and upright, with its sound starting and ending where the master's does and only silence around it, in files that all have the master's rate and weren't found to be cut short or to have stray bytes. Those with any of the piece's channels must last until it ends. Any spare channels must be silent around the piece, and have the sum of silence in each of its blocks. The verdict that's printed agrees. With integers or 32-bit floats, a copy with just one of the piece's samples changed in value never passes. Nor does it with 64-bit floats, unless the two are twins (see below).
+- **Sets.** If a set passes, each file has every block of its channels, apart from spare ones, within its own frames, all at one offset, so supplied silence stands in for nothing. A set only gets a card if its files have one rate and one length. That card has the same sums, and the same start and end of the sound, as that of one file with the same channels.
 - **Leading silence.** A copy that only adds leading silence, the same to each file, passes, its report gives that length as the offset, and it has no unmatched block, slip or reroute.
+- **Unused tracks.** A copy that passes with no spare channels still passes, at the same offset, when silent ones are added after its own. They may be in its last file, or in further files of any length that have the master's rate, aren't cut short and have no stray bytes. The whole piece is never taken to be there if any of it is only on a spare channel.
 - **Alignment.** The search misses no window that has one of the card's sums, and reports none that isn't there. A block settles an offset exactly if the card doesn't mark it as repeating, and the copy has it at just that offset. Unless the whole piece is there with only silence around it, every offset and slip comes from such a block, and there's no offset if there's no such block.
 - **Blocks.** Every block gets a status, and the runs that are listed cover each block once. One that isn't unmatched is matched exactly if it settles an offset or, when the whole piece is there, if the card doesn't mark all of its channels as repeating.
 - **Damage.** If a block isn't unmatched on a channel, the copy has that sound, upright or inverted, on a channel that serves no other in that block. It's at an offset that was settled or, if none was, at one offset for the whole piece. A settled offset only counts if it's the block's own, or the nearest before or after it among the channels that are taken to slip together.
@@ -113,7 +125,8 @@ These hold for the samples that a file's bytes stand for, provided that the comm
 - That an inverted float counts as the opposite of the upright one.
 - That intact blocks of a damaged copy are found. The proofs show that damage isn't hidden, and that a block which occurs just once is found unless its channel is taken. They would allow a silent or repeating block to be listed as unmatched when it's intact.
 - In a damaged copy: the channel order, polarity and reroutes that are reported, which channels slip together, which group a silent or repeating channel goes with, that no slip is left out, the frames that a slip is put in, and that the blocks in those frames change offset just once. With no settled offset: which offset is tried, and that each channel keeps one route. In a whole copy with channels that are alike: that no more are called moved or inverted than need be.
-- The report's words, apart from its verdict and the offset of a copy that passes with leading silence.
+- That a copy is recognized as whole if its channels were exchanged or inverted, or if it has sound on a spare one.
+- The report's words, including the `spare:` and `channels:` lines, apart from its verdict and the offset of a copy that passes.
 - Linear time, on long silence and loops. The speed and memory of sets were measured by hand.
 
 Whole comparisons are tested against a model that compares the samples themselves, on generated transfers. That no file changes while it's read is checked on each run, by its size and its time of modification.
