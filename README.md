@@ -112,7 +112,7 @@ These hold for the samples that a file's bytes stand for, provided that the comm
 - **Passing.** `verify` exits with 0 exactly when the copy has every block at one offset, each on its own channel and upright, with its sound starting and ending where the master's does and only silence around it, in files that all have the master's rate and weren't found to be cut short or to have stray bytes. Those with any of the piece's channels must last until it ends. Any spare channels must be silent around the piece, and have the sum of silence in each of its blocks. The verdict that's printed agrees. With integers or 32-bit floats, a copy with just one of the piece's samples changed in value never passes. Nor does it with 64-bit floats, unless the two are twins (see below).
 - **Sets.** If a set passes, each file has every block of its channels, apart from spare ones, within its own frames, all at one offset, so supplied silence stands in for nothing. A set only gets a card if its files have one rate and one length. That card has the same sums, and the same start and end of the sound, as that of one file with the same channels.
 - **Leading silence.** A copy that only adds leading silence, the same to each file, passes, its report gives that length as the offset, and it has no unmatched block, slip or reroute.
-- **Unused tracks.** A copy that passes with no spare channels still passes, at the same offset, when silent ones are added after its own. They may be in its last file, or in further files of any length that have the master's rate, aren't cut short and have no stray bytes. The whole piece is never taken to be there if any of it is only on a spare channel.
+- **Unused tracks.** A copy that passes with no spare channels still passes, at the same offset, when silent ones are added after its own. They may be in its last file, or in further files of any length that have the master's rate, aren't cut short and have no stray bytes.
 - **Alignment.** The search misses no window that has one of the card's sums, and reports none that isn't there. A block settles an offset exactly if the card doesn't mark it as repeating, and the copy has it at just that offset. Unless the whole piece is there with only silence around it, every offset and slip comes from such a block, and there's no offset if there's no such block.
 - **Blocks.** Every block gets a status, and the runs that are listed cover each block once. One that isn't unmatched is matched exactly if it settles an offset or, when the whole piece is there, if the card doesn't mark all of its channels as repeating.
 - **Damage.** If a block isn't unmatched on a channel, the copy has that sound, upright or inverted, on a channel that serves no other in that block. It's at an offset that was settled or, if none was, at one offset for the whole piece. A settled offset only counts if it's the block's own, or the nearest before or after it among the channels that are taken to slip together.
