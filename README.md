@@ -104,18 +104,26 @@ The same hour in 8 mono files takes under twice as long. 256 mono files take 2 t
 With very many channels, a copy that differs can take time that grows with the square of their number. It may be read once more for each group of channels that's at its own offset: five seconds of 128 channels, each delayed differently, take about 1 s. Routing 16,000 damaged tones takes about 10 s, however short they are. One case grows faster: hundreds of groups, together with hundreds of channels that hold the same loop and are damaged or moved. With 256 of each, that adds about 0.5 s for each block.
 
 ## What's proved
-These hold for the samples that a file's bytes stand for, provided that the command finishes and no file changes while it's read. They all cover sets, where the samples are those of the files side by side, with silence after the shorter ones. A copy "has" a block if it has a window with that block's sum, since that's all that a card can tell.
+These hold for one file or a set, provided that the command finishes and no file changes while it's read. A set's samples are those of its files side by side, with silence after the shorter ones. A copy "has" a block if some stretch of it has that block's sum, since that's all that a card can tell.
+
+The proofs cover what the comparison finds. Of what's then printed, they cover just the verdict, and the offset of a copy that passes.
 
 - **Sums.** The batched sum and the rolling sum both equal the sum as it's defined, for any block size and number of channels.
 - **Samples.** Two samples count as the same exactly if they have the same value, provided that each is an integer or a 32-bit float. Widening one to a 64-bit float never changes what it counts as. At any width, two samples that differ by a factor that's a power of two never count as the same. No float but zero counts as silence, and no infinity or NaN counts as an integer sample.
 - **Cards.** Every frame of the master is in a block. A card has each block's sum, and where the sound starts and ends. It marks a block as repeating exactly if its sum, or the inverse, is at another offset in the master or the silence around it. So it marks every silent block. A card reads back as it was saved. None is saved for a master that was found to have stray bytes.
-- **Passing.** `verify` exits with 0 exactly when the copy has every block at one offset, each on its own channel and upright, with its sound starting and ending where the master's does and only silence around it, in files that all have the master's rate and weren't found to be cut short or to have stray bytes. Those with any of the piece's channels must last until it ends. Any spare channels must be silent around the piece, and have the sum of silence in each of its blocks. The verdict that's printed agrees. With integers or 32-bit floats, a copy with just one of the piece's samples changed in value never passes. Nor does it with 64-bit floats, unless the two are twins (see below).
+- **Passing.** `verify` exits with 0, and says `sample-exact`, exactly when all of these hold:
+  - The copy has every block at one offset, each on its own channel and not inverted.
+  - Its sound starts and ends where the master's does, with only silence around it.
+  - Any spare channels are silent around the piece, and have the sum of silence in each of its blocks.
+  - Every file has the master's rate, and wasn't found to be cut short or to have stray bytes.
+  - Every file with any of the piece's channels lasts until the piece ends.
+- **One changed sample.** A copy with just one of the piece's samples changed in value never passes, unless a 64-bit float makes the two values twins (see What a card can't do). That's proved for a copy of the master's length. With silence added as well, it's only tested.
 - **Sets.** If a set passes, each file has every block of its channels, apart from spare ones, within its own frames, all at one offset, so supplied silence stands in for nothing. A set only gets a card if its files have one rate and one length. That card has the same sums, and the same start and end of the sound, as that of one file with the same channels.
 - **Leading silence.** A copy that only adds leading silence, the same to each file, passes, its report gives that length as the offset, and it has no unmatched block, slip or reroute.
 - **Unused tracks.** A copy that passes with no spare channels still passes, at the same offset, when silent ones are added after its own. They may be in its last file, or in further files of any length that have the master's rate, aren't cut short and have no stray bytes.
-- **Alignment.** The search misses no window that has one of the card's sums, and reports none that isn't there. A block settles an offset exactly if the card doesn't mark it as repeating, and the copy has it at just that offset. Unless the whole piece is there with only silence around it, every offset and slip comes from such a block, and there's no offset if there's no such block.
-- **Blocks.** Every block gets a status, and the runs that are listed cover each block once. One that isn't unmatched is matched exactly if it settles an offset or, when the whole piece is there, if the card doesn't mark all of its channels as repeating.
-- **Damage.** If a block isn't unmatched on a channel, the copy has that sound, upright or inverted, on a channel that serves no other in that block. It's at an offset that was settled or, if none was, at one offset for the whole piece. A settled offset only counts if it's the block's own, or the nearest before or after it among the channels that are taken to slip together.
+- **Alignment.** The search misses no stretch that has one of the card's sums, and reports none that isn't there. A block settles an offset exactly if the card doesn't mark it as repeating, and the copy has it at just that offset. Unless the whole piece is there with only silence around it, every offset that's reported, before or after a slip, was settled by some block. If no block settles one, none is reported.
+- **Blocks.** Every block gets just one status: matched, ambiguous or unmatched. One that isn't unmatched is matched if it settles an offset, and otherwise ambiguous. When the whole piece is there, it's ambiguous just if the card marks all of its channels as repeating.
+- **Damage.** If a block isn't unmatched on a channel, the copy has that sound, upright or inverted, at an offset that some block settled. If none was settled, all such blocks are at one offset. Within a block, no channel of the copy stands in for two of the master. But the sound may be on any channel, and on another in the next block, so damage can go unlisted if an extra channel has the same sound intact. The copy still differs.
 - **Files.** No WAV header or card can crash its parser, and a card with a wrong CRC is refused. `verify` only reads files, and `card` only writes by a call that refuses an existing name, and only succeeds if that call did. Neither succeeds if printing its result fails.
 
 ## What's only tested
@@ -123,10 +131,13 @@ These hold for the samples that a file's bytes stand for, provided that the comm
 - That a set's card is the same as one file's in every byte, and that its report is the same apart from the lines about files.
 - Which files the arguments stand for, in what order, and that none is there twice. The proofs start from the files that were opened.
 - That an inverted float counts as the opposite of the upright one.
-- That intact blocks of a damaged copy are found. The proofs show that damage isn't hidden, and that a block which occurs just once is found unless its channel is taken. They would allow a silent or repeating block to be listed as unmatched when it's intact.
-- In a damaged copy: the channel order, polarity and reroutes that are reported, which channels slip together, which group a silent or repeating channel goes with, that no slip is left out, the frames that a slip is put in, and that the blocks in those frames change offset just once. With no settled offset: which offset is tried, and that each channel keeps one route. In a whole copy with channels that are alike: that no more are called moved or inverted than need be.
+- That intact blocks of a damaged copy aren't listed as unmatched.
+- That each block is checked at its own offset, or the nearest settled one before or after it among the channels that slip together. That's proved of one step, but not of the whole comparison.
+- The channel order, polarity and reroutes of a copy that differs. These can be wrong if channels have the same sound, and damage is then put on the wrong one (see REVIEWS.md).
+- That each channel of a damaged copy gets the right offset, and that slips are neither left out nor made up. So too which channels slip together, which group a silent or repeating channel goes with, the frames that a slip is put in, and that the blocks in those frames change offset just once.
+- With no settled offset: which offset is tried, and that each channel keeps one route.
 - That a copy is recognized as whole if its channels were exchanged or inverted, or if it has sound on a spare one.
-- The report's words, including the `spare:` and `channels:` lines, apart from its verdict and the offset of a copy that passes.
+- The rest of what's printed, including the list of blocks and the `spare:` and `channels:` lines.
 - Linear time, on long silence and loops. The speed and memory of sets were measured by hand.
 
 Whole comparisons are tested against a model that compares the samples themselves, on generated transfers. That no file changes while it's read is checked on each run, by its size and its time of modification.
