@@ -397,6 +397,33 @@ test "a length that ends in the middle of a frame leaves a file cut short, with 
   })
 }
 
+// The ticket's pieces are at 50 Hz, with 16 bits and blocks of 4 frames.
+const solo = "A0Q0C0Z0E0M0G0T0I0W0K0B0s0D0q0H0u0L0n0R0c0V0e0Y0g0P0i0J0"
+
+test "a WAV with a second recording in it doesn't pass, and gets no card" with scenarios {
+  (master, other) = (wav_of(solo, 1, 16, 50), wav_of("h0b0x0d0o0f0u0a0", 1, 16, 50))
+  report = """
+    file: stray bytes after its samples
+    offset: 0
+    channel order: 1
+    polarity: unchanged
+    blocks: 7 matched, 0 ambiguous, 0 unmatched
+      1-7  matched    frames 0-27 (0:00.000-0:00.560)
+    """
+
+  scenarios.run(main, autostart: false, () => {
+    write_file("mono.wav", master)
+    write_file("joined.wav", concat([master, "LIST", u32(8).le_bytes(), "INFOdata", other]))
+    write_file("twice.wav", concat([other, "data", u32(16).le_bytes(), solo[..16]]))
+    expect run_command("card mono.wav -o card --block 4") == CommandResult {
+      stdout: "1 channel at 50 Hz, 28 frames in 7 blocks: the card is 108 bytes\n",
+    }
+
+    expect run_command("verify card joined.wav") == differs(report)
+    expect run_command("card twice.wav -o a --block 4") == trouble("twice.wav: {stray_message}")
+  })
+}
+
 type Printable = u8 where 0x20 <= it <= 0x7e
 type Chunks = List<([Printable; 4], List<u8>)> where it.size <= 3
 
