@@ -111,3 +111,20 @@ test "a length of 0 with sound after it is no placeholder" {
   expect parse([stereo_chunk(), chunk("data", "loud", size: 0)]).has_stray_bytes
   expect not parse([stereo_chunk(), chunk("data", "loud", size: 0xffff_ffff)]).has_stray_bytes
 }
+
+test "a second recording is stray wherever it is among the chunks" {
+  (name, samples) = (each("RIFF", "RF64", "BW64"), chunk("data", zeros(4)))
+  second = chunk(name, concat(["WAVE", stereo_chunk(), samples]))
+  var chunks: List<List<u8>> = [stereo_chunk(), chunk(name, "text"), samples, chunk("ID3 ", name)]
+  expect not parse(chunks).has_stray_bytes
+  chunks.insert(each(0..=4), second)
+  expect parse(chunks).has_stray_bytes
+}
+
+test "so is one that starts in place of a pad byte" {
+  expect is_stray(chunk("LIST", "odd")[..11] + chunk("data", zeros(32)))
+}
+
+test "a recording's name in a tag counts for nothing" {
+  expect not is_stray(concat([each("ID3", "TAG"), [u8(4)], "text", chunk("data", zeros(4))]))
+}

@@ -425,7 +425,27 @@ test "a WAV with a second recording in it doesn't pass, and gets no card" with s
 }
 
 type Printable = u8 where 0x20 <= it <= 0x7e
-type Chunks = List<([Printable; 4], List<u8>)> where it.size <= 3
+type Chunks = List<Chunk> where it.size <= 3
+type Container = riff | rf64 | bw64
+
+type Chunk =
+  | other([Printable; 4], List<u8>)
+  | quoting(Container)    // a list that has a whole WAV inside it
+  | recording(Container)  // a whole WAV
+  | samples(List<u8>)
+
+fn Chunk.parts(self) -> (List<u8>, List<u8>) {
+  match self {
+    :other(name, body) => (concat([name]), copy body)
+    :quoting(kind) => (concat(["LIST"]), concat([kind.name.upper_ascii(), bare_wav("abc")[4..]]))
+    :recording(kind) => (concat([kind.name.upper_ascii()]), copy bare_wav("abc")[8..])
+    :samples(body) => (concat(["data"]), copy body)
+  }
+}
+
+fn Chunk.is_sound(self) -> Bool {
+  ["RIFF", "RF64", "BW64", "data"].any(name => @parts().0 == name.bytes)
+}
 
 // What a file may end with, after its last whole chunk.
 table Ending     | is_stray: Bool {
@@ -463,14 +483,16 @@ test "a WAV gets a card, and passes, exactly if nothing after its samples is str
   is_rf64: Bool,
   is_odd: Bool,
   chunks: Chunks,
+  pads_sound: Bool,
   has_last_pad: Bool,
   ending: Ending,
   size: u8,
 ) with scenarios {
   bare = bare_wav(if is_odd { "ABCDE" } else { "ABCDEF" }, is_rf64)
   var file = copy bare
-  for (name, body) in chunks {
-    file.grow_to(file.size.round_up(2), 0)
+  for chunk in chunks {
+    (name, body) = chunk.parts()
+    if pads_sound or not chunk.is_sound() { file.grow_to(file.size.round_up(2), 0) }
     file.append(concat([name, u32(body.size).le_bytes(), body]))
   }
 
@@ -484,7 +506,7 @@ test "a WAV gets a card, and passes, exactly if nothing after its samples is str
     made = run_command("card take.wav -o take.card")
     passed = run_command("verify bare.card bare.wav")
     outcome = run_command("verify bare.card take.wav")
-    if ending.is_stray {
+    if ending.is_stray or chunks.any(chunk => chunk.is_sound()) {
       expect made == trouble("take.wav: {stray_message}") and read_file_bytes("take.card") is none
       rest = passed.stdout.trim_prefix("verdict: sample-exact\n").trim_end()
       expect outcome == differs("file: stray bytes after its samples\n{rest}")
