@@ -1,7 +1,7 @@
 # Notes
 
 ## Open questions about the spec
-- **May a copy pass with sound on a spare channel, such as hiss or timecode?** It doesn't. The ticket on spare channels sets no condition on what they hold, but it speaks of unused tracks and doesn't name rule 1, which allows nothing but the master and silence. So a copy that would pass but for that sound differs, and keeps its `channels:` line. The rest of its report is a whole copy's.
+- **Should a file that was joined on after a tag be found?** It isn't. A tag that follows a WAV's chunks is taken to run to the end of the file, and a recording's name inside a tag counts for nothing. So `cat tagged.wav other.wav` still passes if the first file ends in an `ID3` or `TAG` tag that isn't a chunk.
 
 ## Rules that must always hold
 1. A copy passes only if it holds every sample of the master, on the same channel and with the same polarity, and nothing else but silence before and after. README.md gives the limits of a checksum.
@@ -12,7 +12,7 @@
 6. Making a card never overwrites a file, and a damaged card is refused, so it can't be blamed on the copy.
 7. The time taken grows linearly with the length of the audio, even if it's all silence or loops. It needn't with the number of channels.
 8. With integers or 32-bit floats, a copy with one sample changed in value never passes.
-9. A WAV with stray bytes after its samples never gets a card, and never passes.
+9. A WAV with stray bytes after its samples, or a second recording among its chunks, never gets a card, and never passes.
 10. Every offset that's reported for a damaged copy was settled by a distinctive block.
 11. A set gets the same card, byte for byte, as one file that has the same channels.
 12. A set passes only if its files hold every sample of the master, all at one offset. The silence that's supplied after a shorter file never makes up for frames of the master.
@@ -27,11 +27,12 @@
 - An infinity or a NaN counts by its sign and its payload, at either width, and never as a finite sample.
 - Cards have version 2. One of any other version is refused, with exit code 2.
 - A copy with another sample rate or too few channels differs, but is still compared. Metadata, including the speaker mask, is ignored.
-- A copy's channels after the master's last are spare. If those before them have the whole piece, on any routes, with just silence around it, the copy is reported as any whole copy is, with `spare: channels 5-8` or `spare: channel 3` in place of the `channels:` line. It passes on the same terms, provided that the spare channels are silent. Its `start` and `end` lines take no account of sound on them.
+- A copy's channels after the master's last are spare. If those before them have the whole piece, on any routes, with just silence around it, the copy is reported as any whole copy is, with `spare: channels 5-8` or `spare: channel 3` in place of the `channels:` line. It passes on the same terms, provided that the spare channels are silent. If their sound, even hiss or timecode, is all that's wrong, it differs and keeps its `channels:` line. Its `start` and `end` lines take no account of sound on them.
 - Any other copy with more channels, as when it's damaged or its piece was moved to later channels, is searched on all of them, has the `channels:` line, and differs.
 - A file that ends before its header says, or in the middle of a frame, is refused as a master. As a copy it's compared as far as it goes, and differs.
 - A plain WAV whose data length is 0xffffffff runs to its end. It counts as cut short if it ends in a pad byte that isn't a whole frame, and so does one with any other length that's too large. A length of 0 is no placeholder.
 - A whole chunk whose name begins `ID3` or `TAG` is a chunk, so what follows it is checked too. But a last 128 bytes that begin `TAG` are always a tag, since one with a very short title reads like a chunk.
+- A chunk after the samples that's named `RIFF`, `RF64`, `BW64` or `data` is stray, whatever it holds, even if it starts in place of a pad byte. A whole WAV that's a chunk before the samples counts as stray too, with the same words. Those names inside another chunk or a tag count for nothing.
 - A tag may follow a WAV's last chunk with no pad byte between them.
 - A master with stray bytes is refused for those, even if it's also cut short or empty.
 - An empty master, a pipe, a file that changes while it's read, and a plain WAV over 4 GiB whose header claims to give its length are refused.

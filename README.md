@@ -11,7 +11,7 @@ The master or the copy may also be several files, or a folder (see Sets). The co
 
 It reads WAV and RF64 files with 8 to 32-bit integer samples, or 32 or 64-bit floats. For headerless samples, give `--raw`, `--channels` and `--rate`. `verify` exits with 0 if the copy is the master with at most silence around it, 1 if it differs, and 2 if it couldn't tell, as when the card is damaged.
 
-After a WAV's samples there may be whole chunks, each with a name of four printable characters and a length that fits in the file. What's then left has to be nothing, all zero bytes, or a tag that begins `ID3` or `TAG`. Anything else is stray, and may be sound that the header left out. `card` refuses such a master. Such a copy is compared as far as its header says, and differs.
+After a WAV's samples there may be whole chunks, each with a name of four printable characters and a length that fits in the file. What's then left has to be nothing, all zero bytes, or a tag that begins `ID3` or `TAG`. Anything else is stray, and may be sound that the header left out. So is a chunk named `RIFF`, `RF64`, `BW64` or `data`, which is a second recording, as when two files were joined. `card` refuses such a master. Such a copy is compared as far as its header says, and differs.
 
 ## An example
 This makes ten seconds of noise, and a copy with 1000 frames of leading silence and one frame dropped. A frame is one sample of each channel.
@@ -145,7 +145,7 @@ Whole comparisons are tested against a model that compares the samples themselve
 ## What a card can't do
 - It guards against accidents, and not forgery. Two different blocks have the same sum by chance about once in 10^18.
 - A 64-bit float has more bits than a sum does, so it has up to 15 twins that count as the same. They have its sign and are less than a factor of two from it, and it takes a change to several bytes to reach one.
-- A header that understates its length goes unnoticed if the sound beyond it is all zero bytes, is just one byte in place of the pad, or happens to read as whole chunks or to begin like a tag. Nothing inside a later chunk, or after the start of a tag, is checked. Nor can the rule tell sound from other leftovers, so a broken chunk or another kind of tag is stray too.
+- A header that understates its length goes unnoticed if the sound beyond it is all zero bytes, is just one byte in place of the pad, or happens to read as whole chunks or to begin like a tag. Nothing inside a later chunk, or after the start of a tag, is checked, so a file that was joined on after a tag goes unnoticed. Nor can the rule tell sound from other leftovers, so a broken chunk or another kind of tag is stray too.
 - A change of gain, dither or resampling leaves nothing that matches. Inverting the most negative integer sample can't be exact either, so its block is unmatched.
 - Slips with no distinctive block between them are reported as their total. One in the first or last block shows as an unmatched block and a different start or end.
 - A channel with no distinctive block near a slip is taken to keep in step with others. One that has none anywhere goes with the group of channels whose offsets leave the fewest of its blocks unmatched. It never has an offset of its own, so if no distinctive channel kept in step with it, it shares the offset and slips of one that didn't, and its intact blocks may be listed as unmatched. The same can happen to a channel that has distinctive blocks, but none that shows it apart from one that slipped or was delayed alone.

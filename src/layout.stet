@@ -12,7 +12,7 @@ pub data Layout {
   start: Size,  // in bytes
   frames: Size,  // whole frames that the file really has
   is_cut_short: Bool,  // It ends in the middle of a frame, or before its header says it does.
-  has_stray_bytes: Bool = false,  // What follows the samples may be sound that its header left out.
+  has_stray_bytes: Bool = false,  // It may have sound that its header left out.
 }
 
 pub table Problem | message: Str {
@@ -61,12 +61,9 @@ pub fn of_wav<E>(file_size: Size, read: fn(Int, Int) -> List<u8>? fails E) -> La
   }
 
   header = read(0, 12) else fail Problem.not_wav
-  is_long = header.starts_with("RF64") or header.starts_with("BW64")
-  if not (is_long or header.starts_with("RIFF")) or not header.ends_with("WAVE") {
-    fail Problem.not_wav
-  }
-
-  var format: Format? = none, long_size: u64? = none, at = 12
+  if not (is_container(header) and header.ends_with("WAVE")) { fail Problem.not_wav }
+  is_long = not header.starts_with("RIFF")
+  var format: Format? = none, long_size: u64? = none, has_other_wav = false, at = 12
   while at <= file_size - 8 {
     chunk = read(at, 8) else fail Problem.no_samples
     size = chunk.le32(4) else fail Problem.no_samples
@@ -88,11 +85,10 @@ pub fn of_wav<E>(file_size: Size, read: fn(Int, Int) -> List<u8>? fails E) -> La
       }
 
       found = of_span(format else fail Problem.bad_format, body, declared, available)
-      if declared >= available { return found }
-      return Layout {
-        ..found,
-        has_stray_bytes: not ends_cleanly(file_size, body + Size(declared), read),
-      }
+      is_clean = declared >= available or ends_cleanly(file_size, body + Size(declared), read)
+      return Layout { ..found, has_stray_bytes: has_other_wav or not is_clean }
+    } else if is_container(chunk) {
+      if read(body, 4) is some(form) and form.starts_with("WAVE") { has_other_wav = true }
     } else if chunk.le32(0) == 0 {
       break  // Don't walk through gigabytes that were reserved and never written.
     }
@@ -103,9 +99,15 @@ pub fn of_wav<E>(file_size: Size, read: fn(Int, Int) -> List<u8>? fails E) -> La
   fail Problem.no_samples
 }
 
-// Whether the data chunk is followed by whole chunks, and then by nothing but zeros or a tag.
-// Chunks start at even positions, so one that ends at an odd one has a pad byte, unless it's the
-// last.
+fn is_container(bytes: [u8]) -> Bool {
+  bytes.starts_with("RIFF") or bytes.starts_with("RF64") or bytes.starts_with("BW64")
+}
+
+fn is_recording(bytes: [u8]) -> Bool { is_container(bytes) or bytes.starts_with("data") }
+
+// Whether the data chunk is followed by whole chunks that aren't recordings, and then by nothing
+// but zeros or a tag. Chunks start at even positions, so one that ends at an odd one has a pad
+// byte, unless it's the last.
 fn ends_cleanly<E>(
   file_size: Size,
   data_end: Size,
@@ -116,6 +118,7 @@ fn ends_cleanly<E>(
     at = end + end % 2
     unpadded = read(end, min(at + 8, file_size) - end) else return false
     next = unpadded[at - end..]
+    if is_recording(next) or is_recording(unpadded) { return false }
 
     // With a very short title, such a tag would start like a chunk.
     if file_size - at == old_tag_size and next.starts_with("TAG") { return true }
