@@ -57,3 +57,5 @@ expect_exit 2 "$PROGRAM" card pipe -o other $raw
 
 expect_exit 0 "$PROGRAM" --help
 expect_text out usage
+expect_exit 2 to_full_disk "$PROGRAM" --help
+cmp err verify.err
