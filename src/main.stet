@@ -232,10 +232,6 @@ fn verify(card_name: cli.File, given: Audio, raw: Format?, options: VerifyOption
 }
 
 fn run(options: Options) -> u8 {
-  // Output that's lost always makes the command fail. A plain print would end it with 101 instead.
-  claim never uses Stdout except [io.write_stdout]
-  claim if succeeds { io.write_stdout never failed }
-
   match options.command {
     :card(master, card_options) => make_card(master, options.raw_format(), card_options)
     :verify(card_name, audio, verify_options) =>
@@ -247,6 +243,11 @@ fn main() -> u8 {
   // The verdict is the exit code, and a command that fails never looks like a verdict.
   claim every verify returned code { result == code }
   claim if verify failed _ or make_card failed _ { result == exit_trouble }
+
+  // Output that's lost always gives that code. A plain print would end the program with 101.
+  claim never uses Stdout except [io.write_stdout, cli.read]
+  claim before cli.read(prints_help: prints) { not prints }
+  claim if io.write_stdout failed _ { result == exit_trouble }
 
   // Only a pass, a card that was made, or a request such as --help gives 0.
   claim if result == 0 {
