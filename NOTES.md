@@ -36,7 +36,7 @@
 - A tag may follow a WAV's last chunk with no pad byte between them.
 - A master with stray bytes is refused for those, even if it's also cut short or empty.
 - An empty master, a pipe, a file that changes while it's read, and a plain WAV over 4 GiB whose header claims to give its length are refused.
-- If `card` or `verify` can't print its result, it says so on standard error and exits with 2. A card that was saved stays.
+- If `card`, `verify` or `--help` can't print its result, it says so on standard error and exits with 2. A card that was saved stays.
 - The last block overlaps the one before it, so damage in the overlap shows in both. A master that's shorter than a block is one block.
 - A block has to lie wholly inside the copy, so trimming silence from either end leaves that end's blocks unmatched.
 - If the master is silent throughout, all added silence counts as leading, up to the end of the longest file that has any of the piece's channels.

@@ -124,7 +124,7 @@ The proofs cover what the comparison finds. Of what's then printed, they cover j
 - **Alignment.** The search misses no stretch that has one of the card's sums, and reports none that isn't there. A block settles an offset exactly if the card doesn't mark it as repeating, and the copy has it at just that offset. Unless the whole piece is there with only silence around it, every offset that's reported, before or after a slip, was settled by some block. If no block settles one, none is reported.
 - **Blocks.** Every block gets just one status: matched, ambiguous or unmatched. One that isn't unmatched is matched if it settles an offset, and otherwise ambiguous. When the whole piece is there, it's ambiguous just if the card marks all of its channels as repeating.
 - **Damage.** If a block isn't unmatched on a channel, the copy has that sound, upright or inverted, at an offset that some block settled. If none was settled, all such blocks are at one offset. Within a block, no channel of the copy stands in for two of the master. But the sound may be on any channel, and on another in the next block, so damage can go unlisted if an extra channel has the same sound intact. The copy still differs.
-- **Files.** No WAV header or card can crash its parser, and a card with a wrong CRC is refused. `verify` only reads files, and `card` only writes by a call that refuses an existing name, and only succeeds if that call did. Neither succeeds if printing its result fails.
+- **Files.** No WAV header or card can crash its parser, and a card with a wrong CRC is refused. `verify` only reads files, and `card` only writes by a call that refuses an existing name, and only succeeds if that call did. If either, or `--help`, can't print its result, the exit code is 2.
 
 ## What's only tested
 - That a header is read rightly, and that stray bytes are found. The proofs take those, the format and the position of the samples as given. So too reading a card's bytes from its file.

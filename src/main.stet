@@ -231,7 +231,16 @@ fn verify(card_name: cli.File, given: Audio, raw: Format?, options: VerifyOption
   if passes { 0 } else { exit_differs }
 }
 
-fn run(options: Options) -> u8 {
+fn run() -> u8 {
+  options = cli.read<Options>("soundproof", prints_help: false) catch e {
+    if e.reason is not :help {
+      return io.report(exit_trouble, "soundproof: {e} (see --help)")
+    }
+
+    io.write_stdout(e.help.map(line => "{line}\n").join(""))
+    return 0
+  }
+
   match options.command {
     :card(master, card_options) => make_card(master, options.raw_format(), card_options)
     :verify(card_name, audio, verify_options) =>
@@ -254,8 +263,7 @@ fn main() -> u8 {
     verify returned 0 or make_card returned _ or cli.read failed _
   }
 
-  options = cli.read<Options>("soundproof") catch e { return cli.report(e) }
-  run(options) catch failure {
+  run() catch failure {
     message = match failure {
       io.Error(e) => "{e.unquoted()}"
       Unusable(file) => "{file.name}: {file.reason}"

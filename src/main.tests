@@ -54,6 +54,14 @@ test "masters and options that are refused" with scenarios {
   })
 }
 
+test "help is printed, and a mistake in the arguments points to it" with scenarios {
+  with_master(() => {
+    help = run_command(each("--help", "card -h", "help verify"))
+    expect help.exit_code == 0 and help.stdout.starts_with("usage: soundproof ")
+    expect run_command("--bad") == trouble("unknown option --bad (see --help)")
+  })
+}
+
 test "of two cards saved under one name at once, one is kept whole" with scenarios {
   with_master(() => check_concurrent("card master.wav -o a", "card master.wav -o a --block 20"))
 }
