@@ -883,10 +883,10 @@ const fading = "h0b0x0d0o0f0u0a0z0j0\0\0\0\0"
 fn track(samples: [u8]) -> List<Int> { samples.chunks(2).map(sample => Int(sample.load_le16(0))) }
 
 // Verifies headerless files, from 1.raw on, against a card with blocks of 4 frames.
-fn verified_raw(master: [List<Int>], files: [List<List<Int>>]) -> CommandResult {
+fn verified_raw(master: [List<Int>], files: [List<List<Int>>], rate: Int = 1000) -> CommandResult {
   var outcome = CommandResult {}
   scenarios.run(main, autostart: false, () => {
-    raw = "--raw s16 --rate 1000 --channels"
+    raw = "--raw s16 --rate {rate} --channels"
     names = List.filled_by(files.size, i => "{i + 1}.raw")
     write_file("master.raw", raw_bytes(master))
     for i, name in names { write_file(name, raw_bytes(files[i])) }
@@ -1102,4 +1102,101 @@ test "unused tracks never change a good copy's verdict or its offset" (
     expect after.stdout.lines()[1].starts_with("spare: channel")
     expect after.stdout.lines()[2] == before.stdout.lines()[1]
   })
+}
+
+// The rest are about channels that sound alike.
+fn muted(take samples: List<Int>, frames: [Size]) -> List<Int> {
+  for frame in frames { samples[frame] = 0 }
+  samples
+}
+
+fn left_take() -> List<Int> { muted(track(solo), [5]) }
+fn right_take() -> List<Int> { muted(track(solo), [14, 20]) }
+
+test "a dropout is listed, though a spare channel has that block intact" with scenarios {
+  report = """
+    channels: 2, but the master has 1
+    offset: 0
+    channel order: 1
+    polarity: unchanged
+    blocks: 6 matched, 0 ambiguous, 1 unmatched
+      1    matched    frames 0-3 (0:00.000-0:00.080)
+      2    unmatched  frames 4-7 (0:00.080-0:00.160) on channel 1
+      3-7  matched    frames 8-27 (0:00.160-0:00.560)
+    """
+
+  expect verified_raw([track(solo)], [[left_take(), right_take()]], 50) == differs(report)
+}
+
+test "so is one in a tone" with scenarios {
+  tone = looped(track("A0Z0"), 12)
+  report = """
+    channels: 2, but the master has 1
+    offset: not settled, since no distinctive block was found at just one offset
+    blocks: 0 matched, 2 ambiguous, 1 unmatched
+      1    ambiguous  frames 0-3 (0:00.000-0:00.004)
+      2    unmatched  frames 4-7 (0:00.004-0:00.008) on channel 1
+      3    ambiguous  frames 8-11 (0:00.008-0:00.012)
+    """
+
+  expect verified_raw([tone], [[muted(tone, [5]), tone]]) == differs(report)
+}
+
+test "identical stems each keep their own damage" with scenarios {
+  report = """
+    offset: 0
+    channel order: 1 2 3
+    polarity: unchanged
+    blocks: 4 matched, 0 ambiguous, 3 unmatched
+      1    matched    frames 0-3 (0:00.000-0:00.080)
+      2    unmatched  frames 4-7 (0:00.080-0:00.160) on channel 1
+      3    matched    frames 8-11 (0:00.160-0:00.240)
+      4    unmatched  frames 12-15 (0:00.240-0:00.320) on channel 2
+      5    matched    frames 16-19 (0:00.320-0:00.400)
+      6    unmatched  frames 20-23 (0:00.400-0:00.480) on channel 2
+      7    matched    frames 24-27 (0:00.480-0:00.560)
+    """
+
+  expect verified_raw(List.filled(3, track(solo)), [[left_take(), right_take(), track(solo)]], 50)
+    == differs(report)
+}
+
+test "a line-up tone is untouched by an inversion after it, or before it" with scenarios {
+  piece = looped(track("m0p0"), 8) + track(solo) + looped(track("m0p0"), 8)
+  report = """
+    offset: 0
+    channel order at first: 1 2
+    polarity at first: unchanged
+    reroute: channel 2 changes within frames 12-15 (0:00.012-0:00.016); it's then inverted on the copy's channel 2
+    blocks: 6 matched, 4 ambiguous, 1 unmatched
+      1-2    ambiguous  frames 0-7 (0:00.000-0:00.008)
+      3      matched    frames 8-11 (0:00.008-0:00.012)
+      4      unmatched  frames 12-15 (0:00.012-0:00.016) on channel 2
+      5-9    matched    frames 16-35 (0:00.016-0:00.036)
+      10-11  ambiguous  frames 36-43 (0:00.036-0:00.044)
+    """
+
+  expect verified_raw([piece, piece], [[piece, piece[..14] + inverted(piece[14..])]])
+    == differs(report)
+}
+
+test "it isn't moved by a swap of one of two identical pairs" with scenarios {
+  tone = looped(track("m0p0"), 8)
+  left = tone + track(solo[..48])
+  right = tone + track("h0b0x0d0o0f0u0a0z0j0S0l0O0r0X0m0U0k0v0B0p0E0t0H0")
+  report = """
+    offset: 0
+    channel order at first: 1 2 3 4
+    polarity at first: unchanged
+    reroute: channel 1 changes within frames 12-15 (0:00.240-0:00.320); it's then upright on the copy's channel 2
+    reroute: channel 2 changes within frames 12-15 (0:00.240-0:00.320); it's then upright on the copy's channel 1
+    blocks: 5 matched, 2 ambiguous, 1 unmatched
+      1-2  ambiguous  frames 0-7 (0:00.000-0:00.160)
+      3    matched    frames 8-11 (0:00.160-0:00.240)
+      4    unmatched  frames 12-15 (0:00.240-0:00.320) on channels 1-2
+      5-8  matched    frames 16-31 (0:00.320-0:00.640)
+    """
+
+  channels: List<List<Int>> = [left[..14] + right[14..], right[..14] + left[14..], left, right]
+  expect verified_raw([left, right, left, right], [channels], 50) == differs(report)
 }
