@@ -17,6 +17,7 @@
 11. A set gets the same card, byte for byte, as one file that has the same channels.
 12. A set passes only if its files hold every sample of the master, all at one offset. The silence that's supplied after a shorter file never makes up for frames of the master.
 13. Unused tracks after a good copy's channels never change its verdict or its offset. An unused track is a silent one.
+14. A copy whose only fault is dropouts has them listed on the channels that have them, and is never said to be moved or inverted, whichever channels sound alike. README.md gives the limits.
 
 ## Other rules
 - Only the samples count, and not their container. WAV, RF64 and headerless files are read. AIFF, CAF and FLAC have to be converted first.
@@ -45,8 +46,8 @@
 - Channels are taken to slip together unless one block shows them at different offsets. That doesn't count if they're the offsets just before and after a slip that could be in that block, no block beside it is lost, and the channels disagree nowhere else.
 - When channels have parted into groups, one that settles no offset anywhere goes with the group whose offsets leave the fewest of its blocks unmatched. A tie goes to the group with the most channels that do settle one, or the first such. If that group isn't in the tie, one that could have the channel in its own place comes first, and then the larger.
 - If channels are at different offsets, `start` and `end` go by one of them. Sound that's added just before or after another may not be mentioned.
-- Channels that are identical, or opposite, are taken to be in their own places, and so is a silent one, unless another channel has moved there. One that has moved is taken to be upright if it can be.
-- A silent or repeating channel is only followed through a move partway if a distinctive one has moved too, and another channel is intact in its old place. Otherwise it's unmatched on one side of the move.
+- Channels that are identical, or opposite, are taken to be in their own places, and so is a silent one, unless another channel has moved there. One that has moved is taken to be upright if it can be, and stays on the channel that it moved to, even if another has the same sound with less damage.
+- A silent or repeating channel is only followed through a move partway if a distinctive one has moved too, and another channel is intact in its old place. Otherwise it's unmatched on one side of the move, and a loop keeps its own place if any of its sound is there. A repeating stretch of a channel may be on the route of the distinctive blocks before it or after it, or in its own place if it comes before them all.
 - In each block, a channel of the copy serves just one of the master, even if two turn up on it at different offsets. One that's in its own place comes first, and the other is unmatched.
 
 ### Sets

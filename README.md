@@ -92,6 +92,19 @@ It gets its offset even if it's all tone, and still differs if its order, polari
 
 To pass, the spare channels have to be silent, since a pass means that the copy holds nothing but the master and silence. Hiss and dither aren't silence. If sound on a spare channel is all that's wrong, the copy differs, and has a line such as `channels: 8, but the master has 4` in place of `spare:`. A copy with another number of channels also has that line if it's damaged, has too few, or has the piece on later channels.
 
+## Channels that sound alike
+A channel stays where it was, at first upright in its own place, until the copy shows that it's somewhere else. What it lost there is unmatched.
+
+The same sound on another channel doesn't show that, if it belongs there too, or if the two have ever had it at once. So dropouts are listed on the channels that have them, in dual mono, in a line-up tone, and in a mono piece that was recorded in stereo. A swap, a move or an inversion is reported when a channel's sound is missing from its place and turns up where nothing else explains it, or when another channel takes its place.
+
+The rule has limits:
+- Identical channels that were swapped look untouched, and opposite ones look inverted.
+- A move to a channel that had been doubling it is listed as damage. But a double that's never intact in the same block as the original passes for a move, as does any channel that has the sound when none of it is in its own place.
+- An opening that fits either way, such as one tone on both of two swapped channels, goes with what follows it.
+- A loop can't show a change partway by itself. A test tone that's inverted halfway through is upright, and its second half is unmatched.
+- Silence shows no route. `channel order at first` gives where each channel is first heard, so one that enters late may be listed in another's place.
+- A dropout at the edge of a loop can leave a look-alike of the block that it destroyed (see What a card can't do).
+
 ## How it works
 Each block of each channel has a position-weighted sum modulo 2^61 - 1, which takes 8 bytes on the card. Inverting a block negates its sum. The card also says which blocks repeat within the master.
 
@@ -123,7 +136,7 @@ The proofs cover what the comparison finds. Of what's then printed, they cover j
 - **Unused tracks.** A copy that passes with no spare channels still passes, at the same offset, when silent ones are added after its own. They may be in its last file, or in further files of any length that have the master's rate, aren't cut short and have no stray bytes.
 - **Alignment.** The search misses no stretch that has one of the card's sums, and reports none that isn't there. A block settles an offset exactly if the card doesn't mark it as repeating, and the copy has it at just that offset. Unless the whole piece is there with only silence around it, every offset that's reported, before or after a slip, was settled by some block. If no block settles one, none is reported.
 - **Blocks.** Every block gets just one status: matched, ambiguous or unmatched. One that isn't unmatched is matched if it settles an offset, and otherwise ambiguous. When the whole piece is there, it's ambiguous just if the card marks all of its channels as repeating.
-- **Damage.** If a block isn't unmatched on a channel, the copy has that sound, upright or inverted, at an offset that some block settled. If none was settled, all such blocks are at one offset. Within a block, no channel of the copy stands in for two of the master. But the sound may be on any channel, and on another in the next block, so damage can go unlisted if an extra channel has the same sound intact. The copy still differs.
+- **Damage.** If a block isn't unmatched on a channel, the copy has that sound, upright or inverted, at an offset that some block settled. If none was settled, all such blocks are at one offset. Within a block, no channel of the copy stands in for two of the master. Which channel of the copy has to have it is only tested.
 - **Files.** No WAV header or card can crash its parser, and a card with a wrong CRC is refused. `verify` only reads files, and `card` only writes by a call that refuses an existing name, and only succeeds if that call did. If either, or `--help`, can't print its result, the exit code is 2.
 
 ## What's only tested
@@ -133,7 +146,7 @@ The proofs cover what the comparison finds. Of what's then printed, they cover j
 - That an inverted float counts as the opposite of the upright one.
 - That intact blocks of a damaged copy aren't listed as unmatched.
 - That each block is checked at its own offset, or the nearest settled one before or after it among the channels that slip together. That's proved of one step, but not of the whole comparison.
-- The channel order, polarity and reroutes of a copy that differs. These can be wrong if channels have the same sound, and damage is then put on the wrong one (see REVIEWS.md).
+- The channel order, polarity and reroutes of a copy that differs, and so the rule for channels that sound alike.
 - That each channel of a damaged copy gets the right offset, and that slips are neither left out nor made up. So too which channels slip together, which group a silent or repeating channel goes with, the frames that a slip is put in, and that the blocks in those frames change offset just once.
 - With no settled offset: which offset is tried, and that each channel keeps one route.
 - That a copy is recognized as whole if its channels were exchanged or inverted, or if it has sound on a spare one.

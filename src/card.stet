@@ -192,6 +192,18 @@ pub fn Card.silent_blocks(self, channel: Size) -> List<Bool> {
   List.filled_by(@blocks.count(), block => @cell(block, channel).is_silent())
 }
 
+// Returns how many channels have the sound of each block of each channel, or its inverse.
+pub fn Card.count_alike(self) -> List<List<Int>> {
+  var counts = List.filled(@channels, List<Int>())
+  for cells in @cells.chunks(@channels) {
+    var by_sound = Map<Residue, Int>()
+    for cell in cells { by_sound.increment(sums.magnitude(cell.sum)) }
+    for channel, cell in cells { counts[channel].push(by_sound[sums.magnitude(cell.sum)]) }
+  }
+
+  counts
+}
+
 // Whether there's a list for each channel, with an item for each block.
 pub spec fn Card.has_shape<T: Exact>(self, lists: [List<T>]) -> Bool {
   lists.size == @channels and every items in lists { items.size == @blocks.count() }

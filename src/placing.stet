@@ -1,7 +1,7 @@
 // Finds which channel of the copy holds each block of each master channel, if any does. A block has
 // to be at the offset that its track has there, and has to have a channel of the copy to itself. So
 // silence, a loop or a doubled channel that's intact elsewhere can't hide damage.
-part following, proofs/placing
+part following, moving, opening, proofs/placing
 
 import ./card { Card, Cell }
 import ./recording { Recording }
@@ -24,8 +24,9 @@ data Evidence {
   copy_channels: Size,
   anchors: [List<Int?>],
   certain: List<Routes>,  // the blocks that occur just once, in both the master and the copy
-  is_rerouted: Bool,  // whether some channel has those on more than one route
   is_seen: List<List<Bool>>,  // whether each block is anywhere in the copy
+  alike: List<List<Int>>,  // how many of the master's channels have each block's sound
+  fewest_alike: List<Int>,  // the least of those, for each channel
   readings: List<List<Reading>>,  // by track, and then by block
   track_of: List<Size>,
 }
@@ -94,13 +95,13 @@ pub fn place(
     }
   }
 
-  // One that occurs just once is always placed, unless another has that channel of the copy.
+  // One that occurs just once, on its own channel of the copy, is always placed.
   claim if succeeds {
     every channel, routes in result {
       every block, found in routes {
         cell = master.cell(block, channel)
         if cell.spread is :once and sightings.of(cell.sum) is some(:once(window)) {
-          found is not none or any others in result { others[block]?.channel == window.channel }
+          found is not none or window.channel != channel
         }
       }
     }
@@ -144,7 +145,7 @@ pub fn place(
     every block, routes in by_block {
       cell = master.cell(block, channel)
       if cell.spread is :once and sightings.of(cell.sum) is some(:once(window)) {
-        any other in 0..master.channels { routes[other]?.channel == window.channel }
+        routes[channel] is not none or window.channel != channel
       }
     }
   } by {
@@ -171,6 +172,7 @@ fn gather(
 ) -> Evidence {
   certain = master.by_channel((_, cell) => certain_route(cell, sightings.of(cell.sum)))
   is_seen = master.by_channel((_, cell) => sightings.of(cell.sum) is not none)
+  alike = master.count_alike()
   readings = all_tracks.map(track => read_track(master, audio, track, certain, is_seen))
   track_of = tracks.index_by_channel(all_tracks, master.channels)
   Evidence {
@@ -178,8 +180,9 @@ fn gather(
     copy_channels: audio.channels(),
     anchors,
     certain,
-    is_rerouted: certain.any(routes => not tracks.changes(routes).is_empty()),
     is_seen,
+    fewest_alike: alike.map(counts => counts.min() else panic("there's a block")),
+    alike,
     readings,
     track_of,
   }
@@ -230,84 +233,25 @@ fn read_track(
 
 // With no offset, any that the block may have will do.
 fn Evidence.fits(self, block: Size, channel: Size, route: Route, offset: Int? = none) -> Bool {
-  claim if result { @was_read(block, channel, route) }
+  claim if result { @supports(block, channel, route) }
 
+  if @certain[channel][block] is some(certain) { return route == certain }
   sum = @master.cell(block, channel).sum
   @readings[@track_of[channel]][block].rows.any(row => {
     (offset is none or offset == row.offset) and route.carries(sum, row.sums)
   })
 }
 
-// Returns the routes to try for each block of each channel, which are carried from the nearest
-// certain ones. The channels that have none choose among what's left, the best supported first.
-fn Evidence.expected_routes(self) -> List<List<List<Route>>> {
-  var expected = @certain.map(routes => tracks.carry(routes))
-  var is_taken = List.filled(@copy_channels, false), doubtful = List<Size>()
-  for channel, by_block in expected {
-    if by_block[0].first() is some(route) {
-      is_taken[route.channel] = true
-    } else {
-      doubtful.push(channel)
-    }
-  }
+// Where each channel is expected, by block.
+data Expected { wirings: List<Wiring>, is_rerouted: Bool }
 
-  var bids = doubtful.filter_map(channel => @best_bid(channel, is_taken))
-  bids.sort_by(bid => bid.rank())
-  for bid in reverse bids {
-    won = if is_taken[bid.route.channel] { @best_bid(bid.channel, is_taken) } else { some(bid) }
-    route = won?.route else continue
-    is_taken[route.channel] = true
-    for edit routes in expected[bid.channel] { routes.push(route) }
-  }
-
-  expected
-}
-
-// How many of a master channel's blocks fit on one route.
-data Bid { channel: Size, route: Route, sounding: Int, silent: Int }
-
-// Higher is better. Only sound can draw a channel from its own place, or a click in a silent
-// channel would look like a move to a spare one.
-fn Bid.rank(self) -> (Int, Bool, Int, Bool) {
-  (@sounding, @route.channel == @channel, @silent, not @route.is_inverted)
-}
-
-fn Evidence.bid(self, channel: Size, route: Route) -> Bid {
-  var bid = Bid { channel, route, sounding: 0, silent: 0 }
-  for block in 0..@master.blocks.count() {
-    if not @fits(block, channel, route) { continue }
-    if @master.cell(block, channel).is_silent() { bid.silent += 1 } else { bid.sounding += 1 }
-  }
-
-  bid
-}
-
-fn Evidence.best_bid(self, channel: Size, is_taken: [Bool]) -> Bid? {
-  var best: Bid? = none
-  if is_taken.get(channel) == false {
-    // Nothing can outrank a channel's own place if that has all of its sound that's left anywhere.
-    unmoved = @bid(channel, routing.straight(channel))
-    var sounding = 0
-    for block, is_seen in @is_seen[channel] {
-      if is_seen and not @master.cell(block, channel).is_silent() { sounding += 1 }
-    }
-
-    if unmoved.sounding == sounding { return unmoved }
-  }
-
-  for free, taken in is_taken {
-    if taken { continue }
-    for is_inverted in [false, true] {
-      bid = @bid(channel, Route { channel: free, is_inverted })
-      if not (best is some(leader) and leader.rank() >= bid.rank()) { best = bid }
-    }
-  }
-
-  best
+fn Evidence.expected_routes(self) -> Expected {
+  wirings = @wirings()
+  Expected { wirings, is_rerouted: wirings.any(wiring => wiring.usual != wirings[0].usual) }
 }
 
 // Returns the offset at which to check each block of the track that's at this index.
-fn Evidence.course(self, index: Size, track: Track, expected: [List<List<Route>>]) -> List<Int> {
+fn Evidence.course(self, index: Size, track: Track, expected: Expected) -> List<Int> {
   track.course((block, offset) => {
     offsets = List.filled_by(@readings.size, at => if at == index { some(offset) } else { none })
     routes = @place_block(block, expected, offsets)
@@ -317,64 +261,79 @@ fn Evidence.course(self, index: Size, track: Track, expected: [List<List<Route>>
 
 // Returns a route for each master channel that's intact in this block. `offsets` has each track's,
 // or none to allow any that it may have.
-fn Evidence.place_block(
-  self,
-  block: Size,
-  expected: [List<List<Route>>],
-  offsets: [Int?],
-) -> List<Route?> {
+fn Evidence.place_block(self, block: Size, expected: Expected, offsets: [Int?]) -> List<Route?> {
   claim result.size == @master.channels and routing.are_apart(result)
   claim every channel, found in result {
     if found is some(route) { @supports(block, channel, route) }
   }
 
-  claim every routes in @certain {
-    if routes.get(block) is some(some(route)) {
-      any found in result { found?.channel == route.channel }
+  claim every channel, routes in @certain {
+    if routes.get(block) is some(some(route)) and route.channel == channel {
+      result.get(channel) is some(some(_))
     }
   }
 
+  wiring = expected.wirings[block]
   var patch = Patch.new(@master.channels, @copy_channels)
 
   // Two blocks may be certain on one channel, at different offsets. The one that belongs there
   // wins.
   for channel, routes in @certain {
+    invariant every c, found in patch.routes { found is none or found?.channel == c }
+    invariant every c in 0..channel {
+      if @certain[c].get(block) is some(some(route)) and route.channel == c {
+        patch.routes.get(c) is some(some(_))
+      }
+    }
+
     if routes[block] is some(route) and route.channel == channel { patch.connect(channel, route) }
   }
 
-  for channel, routes in @certain {
-    invariant every c in channel..@certain.size {
-      patch.routes.get(c) is not some(some(_)) or @certain[c].get(block) == some(patch.routes[c])
-    }
-
-    if routes[block] is some(route) { patch.connect(channel, route) }
+  for channel in 0..@master.channels {
+    @try_route(block, channel, wiring.heard[channel], offsets, edit patch)
   }
 
   for channel in 0..@master.channels {
-    if patch.routes[channel] is not none { continue }
-    found = expected[channel][block].first_where(usual => {
-      not patch.is_taken[usual.channel]
-        and @fits(block, channel, usual, @offset_of(block, channel, offsets))
-    }) else continue
-
-    patch.connect(channel, found)
+    @try_route(block, channel, wiring.usual[channel], offsets, edit patch)
   }
 
-  // A block may turn up on any channel if it's distinctive, or another has moved into its place.
-  for channel, settled in @anchors {
-    if settled[block] is not none { @seek(block, channel, offsets, edit patch) }
+  // Silence doesn't show whether a channel has moved yet.
+  for channel in 0..@master.channels {
+    if @master.cell(block, channel).is_silent() {
+      @try_route(block, channel, wiring.next[channel], offsets, edit patch)
+    }
   }
 
-  for channel in @displaced(block, expected, offsets, patch) {
-    @seek(block, channel, offsets, edit patch)
+  displaced =
+    @displaced(block, expected, offsets, patch).filter(channel => @anchors[channel][block] is none)
+  for channel in displaced {
+    flipped = wiring.usual[channel].map(route => route.flipped())
+    @try_route(block, channel, flipped, offsets, edit patch)
   }
 
+  for channel in displaced { @seek(block, channel, offsets, edit patch) }
   patch.routes
 }
 
 // In a block that has a slip in it, a channel may settle another offset than its track has.
 fn Evidence.offset_of(self, block: Size, channel: Size, offsets: [Int?]) -> Int? {
   @anchors[channel][block] else offsets[@track_of[channel]]
+}
+
+// Gives a channel that has no route yet this one, if it's free and fits.
+fn Evidence.try_route(
+  self,
+  block: Size,
+  channel: Size,
+  tried: Route?,
+  offsets: [Int?],
+  edit patch: Patch,
+) {
+  if patch.routes[channel] is none
+      and tried is some(route)
+      and @fits(block, channel, route, @offset_of(block, channel, offsets)) {
+    patch.connect(channel, route)
+  }
 }
 
 // Gives a channel that has no route yet any free one that it fits on.
@@ -392,18 +351,18 @@ fn Evidence.seek(self, block: Size, channel: Size, offsets: [Int?], edit patch: 
 fn Evidence.displaced(
   self,
   block: Size,
-  expected: [List<List<Route>>],
+  expected: Expected,
   offsets: [Int?],
   patch: Patch,
 ) -> List<Size> {
   var waiting = List<(Size, Size)>()
   for channel, route in patch.routes {
-    if route is none and expected[channel][block].first() is some(usual) {
+    if route is none and expected.wirings[block].usual[channel] is some(usual) {
       waiting.push((channel, usual.channel))
     }
   }
 
-  if not (@is_rerouted or waiting.any(((_, home)) => patch.is_taken[home])) { return [] }
+  if not (expected.is_rerouted or waiting.any(((_, home)) => patch.is_taken[home])) { return [] }
   ousted = waiting.filter(
     ((_, home)) => patch.is_taken[home] or waiting.any(((other, _)) => {
       [false, true].any(is_inverted => {

@@ -5,6 +5,8 @@ pub data Route { channel: Size, is_inverted: Bool }
 
 pub fn straight(channel: Size) -> Route { Route { channel, is_inverted: false } }
 
+pub fn Route.flipped(self) -> Route { Route { ..self, is_inverted: not @is_inverted } }
+
 // Whether this route turns a master block's sum into the one that's heard.
 pub spec fn Route.turns(self, sum: Residue, heard: Residue) -> Bool {
   if @is_inverted { (heard + sum) % sums.modulus == 0 } else { heard == sum }
