@@ -64,6 +64,21 @@ test "a damaged tone is tried at either end of its sound" {
   expect unsettled([tone()], [tone() + tone()]) == "????"
 }
 
+test "a tone whose start is muted isn't taken for one that's late, or inverted" {
+  var damaged = looped([2, 5, -2, -5], 40)
+  damaged[..each(2, 4)].fill(0)
+  damaged[29..31].fill(0)
+  found = compared([looped([2, 5, -2, -5], 40)], [damaged])
+  expect found.routes == [some(straight(0))] and found.chart() == "X?XX"
+}
+
+test "a damaged tone that's half a period late is upright" {
+  var damaged = silence(2) + looped([2, 5, -2, -5], 40)
+  damaged[3] = 0
+  found = compared([looped([2, 5, -2, -5], 40)], [damaged + [1]])
+  expect found.routes == [some(straight(0))] and found.chart() == "X???"
+}
+
 test "a tone on one channel doesn't hide its loss from another" {
   expect compared([tone(), tone()], [tone(), silence(40)]).blocks.all(b => b == :unmatched([1]))
   expect compared([tone(), tone()], [silence(40), tone()]).blocks.all(b => b == :unmatched([0]))
