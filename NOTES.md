@@ -23,7 +23,7 @@
 - Only the samples count, and not their container. WAV, RF64 and headerless files are read. AIFF, CAF and FLAC have to be converted first.
 - Silence that's added at the end passes, and is reported, as leading silence is.
 - If every block is silent or repeating, as in a test tone, the piece as a whole may settle the offset: if it's all there, with only silence around it, it fits at just one. Such a copy doesn't count as damaged in rule 10, even if it differs by its routes, its rate, its file or sound on a spare channel. Otherwise no offset is reported.
-- If no offset is settled, every block is checked at one offset, with each channel on one route. That's 0, or where the first sounds line up, or the last if the copy's is later: the first of these that shows the least damage. It isn't reported. If none of the three is right, as on one side of a slip, intact blocks are listed as unmatched.
+- If no offset is settled, every block is checked at one offset, with each channel on one route. That's 0, or where the first sounds line up, or the last if the copy's is later: the first of these that shows the least damage. A tie goes to one with nothing moved or inverted. But a copy of the master's length stays at 0, if every channel that another offset finds has some sound in place there. It isn't reported. If none of the three is right, as on one side of a slip, intact blocks are listed as unmatched.
 - Samples count by their value, so a copy that was only widened, as from 16 bits to 24 or to float, passes. Negative zero is silence, and dither isn't.
 - An infinity or a NaN counts by its sign and its payload, at either width, and never as a finite sample.
 - Cards have version 2. One of any other version is refused, with exit code 2.

@@ -310,12 +310,16 @@ fn unaligned(
 
   offsets = trial_offsets(master.sound, sound)
   var best = tried_at(master, audio, sightings, anchors, offsets[0])
-  spec var best_offset = offsets[0]
+  var best_offset = offsets[0]
+  is_as_long = audio.frames() == master.blocks.frames
   for offset in offsets[1..] {
     trial = tried_at(master, audio, sightings, anchors, offset)
-    if trial.damage() < best.damage() {
+
+    // If nothing was added or cut, a tone whose start is muted is still where it was.
+    if is_as_long and best_offset == 0 and best.keeps_in_place(trial) { continue }
+    if trial.cost() < best.cost() {
       best = trial
-      spec best_offset = offset
+      best_offset = offset
     }
   }
 
@@ -349,6 +353,19 @@ fn tried_at(
   blocks = statuses(master, (block, channel) => placed[channel][block] is not none, (_, _) => false)
   routes = first_routes(master, placed)
   Comparison { is_whole: false, alignment: none, routes, blocks, placed: proof_only(placed) }
+}
+
+// Lower is better. Half a period's shift can pass for an inversion or a move, so a tie goes to the
+// trial that needs none.
+fn Comparison.cost(self) -> (Int, Bool) { (@damage(), routing.is_rewired(@routes)) }
+
+// Whether it has nothing moved or inverted, and finds each channel that the other does.
+fn Comparison.keeps_in_place(self, other: Comparison) -> Bool {
+  for channel, route in @routes {
+    if route is none and other.routes[channel] is not none { return false }
+  }
+
+  not routing.is_rewired(@routes)
 }
 
 // Counts each block once for each channel that it has lost.

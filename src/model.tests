@@ -620,6 +620,14 @@ fn with_dropouts(
 
 fn expect_just_dropouts(master: [List<Int>], channels: [List<Int>]) {
   (_, found) = verify(master, channels)
+
+  // With no offset, and none of a channel's sound in its place, the copy may just be late.
+  has_lost_one = List.filled_by(master.size, c => c).any(c => {
+    sounding = block_starts(master[c].size).filter(start => master[c][start] != 0)
+    sounding.size > 0 and sounding.all(at => channels[c][at..][..block] != master[c][at..][..block])
+  })
+
+  if found.alignment is none and has_lost_one { return }
   expect found.alignment?.reroutes.first() is none
   for c, samples in master {
     expect found.routes[c] is none or found.routes[c] == straight(c)
@@ -711,4 +719,29 @@ test "a swap from the start is found past any opening, and each dropout goes wit
   expect found.routes == [some(straight(1)), some(straight(0))]
   expect found.alignment?.reroutes.first() is none
   expect found.blocks == verify(master, damaged).1.blocks
+}
+
+test "a spare that doubles one channel doesn't stand in for another in a mono passage" {
+  master = sung([:first, :second], [:own, :unison])
+  var channels = master + [copy master[0]]
+  channels[1][block..].fill(0)
+  channels[0][2 * block] = each(0, master[0][2 * block])
+  expect_just_dropouts(master, channels)
+}
+
+test "tones show a swap of channels whose distinctive blocks are all alike" {
+  master = sung([:first, :second], [:unison, :ident])
+  var channels = master.reversed()
+  channels[1][..each(1, 2 * block)].fill(0)
+  (_, found) = verify(master, channels)
+  expect found.routes == [some(straight(1)), some(straight(0))]
+  expect not found.blocks.any(status => is_lost(status, 1))
+}
+
+test "a swapped channel with a dropout doesn't go back to where its twin is" {
+  master = sung([:first, :second], [:own, :unison, :ident])
+  var channels = master.reversed()
+  channels[0][block..4 * block].fill(0)
+  channels[1][..2 * block].fill(0)
+  expect verify(master, channels).1.alignment?.reroutes == []
 }

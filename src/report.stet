@@ -134,15 +134,7 @@ fn add_unsettled(edit out: Text, master: Card, audio: Stems, routes: [Route?]) {
     out.add("length: {frames(audio.frames)}, but the master has {master.blocks.frames}\n")
   }
 
-  if is_rewired(routes) { add_routes(edit out, routes, " as tried") }
-}
-
-fn is_rewired(routes: [Route?]) -> Bool {
-  for channel, found in routes {
-    if found is some(route) and route != straight(channel) { return true }
-  }
-
-  false
+  if routing.is_rewired(routes) { add_routes(edit out, routes, " as tried") }
 }
 
 fn add_offsets(edit out: Text, alignment: Alignment, blocks: [Status]) {

@@ -7,6 +7,15 @@ pub fn straight(channel: Size) -> Route { Route { channel, is_inverted: false } 
 
 pub fn Route.flipped(self) -> Route { Route { ..self, is_inverted: not @is_inverted } }
 
+// Whether any master channel that was found is moved or inverted.
+pub fn is_rewired(routes: [Route?]) -> Bool {
+  for channel, found in routes {
+    if found is some(route) and route != straight(channel) { return true }
+  }
+
+  false
+}
+
 // Whether this route turns a master block's sum into the one that's heard.
 pub spec fn Route.turns(self, sum: Residue, heard: Residue) -> Bool {
   if @is_inverted { (heard + sum) % sums.modulus == 0 } else { heard == sum }
