@@ -18,6 +18,7 @@
 12. A set passes only if its files hold every sample of the master, all at one offset. The silence that's supplied after a shorter file never makes up for frames of the master.
 13. Unused tracks after a good copy's channels never change its verdict or its offset. An unused track is a silent one.
 14. A copy whose only fault is dropouts has them listed on the channels that have them, and is never said to be moved or inverted, whichever channels sound alike. README.md gives the limits.
+15. Passing takes about as long as passing any copy of its size, however long its spare files are.
 
 ## Other rules
 - Only the samples count, and not their container. WAV, RF64 and headerless files are read. AIFF, CAF and FLAC have to be converted first.

@@ -112,9 +112,9 @@ Each block of each channel has a position-weighted sum modulo 2^61 - 1, which ta
 
 For an hour of 8 channels at 24 bits and 48 kHz (4.1 GB, already in memory), the card is 675 KB. On four cores it takes about 2 s to make the card or to search a damaged copy, and under 1 s to pass a good one, in about 20 MB. Passing takes as long if some of those channels are spare.
 
-The same hour in 8 mono files takes under twice as long. 256 mono files take 2 to 2.6 times as long as one file with their channels, and each file adds about 30 KB of memory.
+A set passes in about the time that its bytes call for, however its files differ in length. Making its card, or searching it if it's damaged, takes up to twice as long as for one file if it has 8 mono files, and up to 2.6 times with 256, and each file adds about 30 KB of memory. That search reads every channel for as long as the longest file lasts.
 
-With very many channels, a copy that differs can take time that grows with the square of their number. It may be read once more for each group of channels that's at its own offset: five seconds of 128 channels, each delayed differently, take about 1 s. Routing 16,000 damaged tones takes about 10 s, however short they are. One case grows faster: hundreds of groups, together with hundreds of channels that hold the same loop and are damaged or moved. With 256 of each, that adds about 0.5 s for each block.
+With very many channels, a copy that differs can take time that grows with the square of their number. It may be read once more for each group of channels that's at its own offset: five seconds of 128 channels, each delayed differently, take about 1 s. Routing 16,000 damaged tones takes several seconds, however short they are. One case grows faster: hundreds of groups, together with hundreds of channels that hold the same loop and are damaged or moved. With 256 of each, that adds about 0.5 s for each block.
 
 ## What's proved
 These hold for one file or a set, provided that the command finishes and no file changes while it's read. A set's samples are those of its files side by side, with silence after the shorter ones. A copy "has" a block if some stretch of it has that block's sum, since that's all that a card can tell.
@@ -127,7 +127,7 @@ The proofs cover what the comparison finds. Of what's then printed, they cover j
 - **Passing.** `verify` exits with 0, and says `sample-exact`, exactly when all of these hold:
   - The copy has every block at one offset, each on its own channel and not inverted.
   - Its sound starts and ends where the master's does, with only silence around it.
-  - Any spare channels are silent around the piece, and have the sum of silence in each of its blocks.
+  - A file with only spare channels is silent. Other spare channels are silent around the piece, and have the sum of silence in each of its blocks.
   - Every file has the master's rate, and wasn't found to be cut short or to have stray bytes.
   - Every file with any of the piece's channels lasts until the piece ends.
 - **One changed sample.** A copy with just one of the piece's samples changed in value never passes, unless a 64-bit float makes the two values twins (see What a card can't do). That's proved for a copy of the master's length. With silence added as well, it's only tested.
@@ -151,7 +151,7 @@ The proofs cover what the comparison finds. Of what's then printed, they cover j
 - With no settled offset: which offset is tried, and that each channel keeps one route.
 - That a copy is recognized as whole if its channels were exchanged or inverted, or if it has sound on a spare one.
 - The rest of what's printed, including the list of blocks and the `spare:` and `channels:` lines.
-- Linear time, on long silence and loops. The speed and memory of sets were measured by hand.
+- Linear time, on long silence and loops, and that a set passes in a time that fits its size. The other figures for sets were measured by hand.
 
 Whole comparisons are tested against a model that compares the samples themselves, on generated transfers. That no file changes while it's read is checked on each run, by its size and its time of modification.
 

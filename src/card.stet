@@ -101,12 +101,18 @@ pub spec fn Card.has_room_in(self, signal: Signal, offset: Int) -> Bool {
     and signal.is_silent_around(@channels, offset, offset + @blocks.frames)
 }
 
-// Whether the channels after the master's last are silent. Beside the master they go by their sums,
-// as a silent channel of its own would.
+// Whether the channels after the master's last are silent. Beside the master, those that share a
+// file with one of its own go by their sums, as a silent channel of its own would.
 pub spec fn Card.has_silent_spares_in(self, signal: Signal, offset: Int) -> Bool {
+  summed = signal.layout.channels_with(@channels)
   signal.is_silent_around(signal.channels(), offset, offset + @blocks.frames)
+    and signal.is_quiet(
+      Span { start: summed, end: signal.channels() },
+      offset,
+      offset + @blocks.frames,
+    )
     and every block in 0..@blocks.count() {
-      every spare in @channels..signal.channels() {
+      every spare in @channels..summed {
         signal.sum(@blocks.start(block) + offset, spare, @blocks.size) == 0
       }
     }
@@ -283,7 +289,7 @@ pub fn make(master: Recording, block_frames: Frames) -> Card {
   refuse_unfit(master.layout)
   frames = Frames(master.frames())
   blocks = Blocks { frames, size: min(block_frames, frames) }
-  rows = master.window_sums(blocks.starts(0), blocks.size)
+  rows = master.window_sums(blocks.starts(0), blocks.size, master.channels())
   channels = master.channels()
   block_sums = List.filled_by(rows.size * channels, at => rows[at / channels][at % channels])
   prove every block, row in rows {

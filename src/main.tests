@@ -1021,6 +1021,17 @@ test "files with only spare channels may have any length" with scenarios {
     == CommandResult { stdout: "{report}\n" }
 }
 
+test "one sample in a spare file stops a pass, however long the file is" with scenarios {
+  frames = each(1, 7, 14, 30)
+  var spare = silence(frames)
+  spare[each(0, frames / 2, frames - 1)] = 1
+  files = (duet().map(samples => silence(1) + samples) + [silence(0), spare]).map(
+    samples => List.filled(1, samples)
+  )
+  expect verified_raw(duet(), files).stdout
+    .starts_with("verdict: differs\nchannels: 4, but the master has 2\noffset: +1\n")
+}
+
 test "a file with one of the piece's channels still ends early" with scenarios {
   report = """
     file: 2.raw: ends 2 frames early

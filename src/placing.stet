@@ -224,7 +224,7 @@ fn read_track(
   }
 
   var readings = List.filled(master.blocks.count(), Reading {})
-  for at, row in take audio.window_sums(starts, master.blocks.size) {
+  for at, row in take audio.window_sums(starts, master.blocks.size, audio.channels()) {
     readings[blocks[at]].rows.push(Row { offset: tried[at], sums: row })
   }
 

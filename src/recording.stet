@@ -1,12 +1,15 @@
 // Reads the frames of one file, or of several as if they were one. It takes a piece at a time, so
-// that memory doesn't grow with their length.
+// that memory doesn't grow with their length. Only the search needs the files side by side. The
+// rest goes file by file, so that a long one doesn't make the others cost more.
 part proofs/recording
 
 import cores
 import io
 import ./layout { Channels, Format, Layout }
 import ./page { Page }
-import ./signal { Signal, a_channel_is_its_files, muting_goes_by_channel }
+import ./signal {
+  Signal, FileSignal, a_channel_is_its_files, a_window_is_its_files, silence_goes_by_frame,
+}
 import ./stems { Stems, Unusable }
 import ./sums { Residue, sample_at }
 
@@ -19,11 +22,20 @@ type OpenFile { file: io.File, opened: io.Stat }
 // A file to open, and what to call it.
 pub data Source { name: Text, path: Path }
 
-// A range of frames, without its end.
+// A range of frames or channels, without its end.
 pub data Span { start: Int, end: Int }
 
 pub fn Span.size(self) -> Int { @end - @start }
 pub fn Span.shifted(self, by: Int) -> Span { Span { start: @start + by, end: @end + by } }
+
+// The part of the span between these bounds. If there's none, its size isn't positive.
+pub fn Span.clipped(self, start: Int, end: Int) -> Span {
+  Span { start: max(@start, start), end: min(@end, end) }
+}
+
+fn Span.covering(self, other: Span) -> Span {
+  Span { start: min(@start, other.start), end: max(@end, other.end) }
+}
 
 // Cuts the span into parts of this size, of which the last may be shorter.
 pub fn Span.divided(self, part_size: Int) -> List<Span> {
@@ -212,68 +224,102 @@ fn interleave(parts: [Residue], lanes: [Lane], edit out: [Residue]) {
   }
 }
 
-// Returns each channel's sum over the span.
-pub fn Recording.sums_of(self, span: Span, edit buffer: Buffer) -> List<Residue> {
-  require span.size() >= 0
-  claim if succeeds { result.size == @channels() }
+// Divides a span into pieces that suit one file alone.
+fn Recording.file_pieces(self, index: Size, span: Span) -> List<Span> {
+  claim if span.start <= span.end { span.is_divided_into(result) }
+
+  span.divided(piece_samples.ceil_div(@layout.all[index].channels()))
+}
+
+// Reads one file's frames by themselves.
+fn Recording.read_file(
+  self,
+  index: Size,
+  span: Span,
+  edit page: Page,
+  edit samples: List<Residue>,
+) {
+  require index < @files.size
+  claim if succeeds {
+    samples.size == (span.end - span.start) * @layout.all[index].channels()
+  }
+
   claim every signal: Signal {
-    if succeeds and @holds(signal) and (old buffer).is_from(signal) {
-      buffer.is_from(signal) and signal.has_sums(span.start, span.end - span.start, result)
+    if succeeds and @holds(signal) and (old page).is_from(signal.file(index)) {
+      page.is_from(signal.file(index)) and every at, sample in samples {
+        sample == sample_at(
+          signal.file(index).samples(),
+          span.start * signal.file(index).channels() + at,
+        )
+      }
     }
   }
 
-  var totals = List.filled(@channels(), Residue(0))
-  pieces = @pieces(span)
+  stem = @layout.all[index]
+  samples.grow_to(span.size() * stem.channels(), 0)
+  samples.truncate(span.size() * stem.channels())
+  page.read(@files[index].file, stem.layout, span, edit samples)
+}
+
+// Returns the sum over the span of each of one file's channels.
+fn Recording.file_sums(
+  self,
+  index: Size,
+  span: Span,
+  edit page: Page,
+  edit samples: List<Residue>,
+) -> List<Residue> {
+  require index < @files.size, span.size() >= 0
+  claim if succeeds { result.size == @layout.all[index].channels() }
+  claim every signal: Signal {
+    if succeeds and @holds(signal) and (old page).is_from(signal.file(index)) {
+      page.is_from(signal.file(index))
+        and signal.file(index).has_sums(span.start, span.end - span.start, result)
+    }
+  }
+
+  channels = @layout.all[index].channels()
+  var totals = List.filled(channels, Residue(0))
+  pieces = @file_pieces(index, span)
   for done, piece in pieces {
+    invariant totals.size == channels
     invariant every signal: Signal {
-      if @holds(signal) and (old buffer).is_from(signal) {
-        buffer.is_from(signal)
-          and signal.has_sums(span.start, span.reached(pieces, done) - span.start, totals)
+      if @holds(signal) and (old page).is_from(signal.file(index)) {
+        page.is_from(signal.file(index))
+          and signal.file(index)
+            .has_sums(span.start, span.reached(pieces, done) - span.start, totals)
       }
     }
 
-    @read(piece, edit buffer)
+    @read_file(index, piece, edit page, edit samples)
     prove every signal: Signal {
-      if @holds(signal) and (old buffer).is_from(signal) {
+      if @holds(signal) and (old page).is_from(signal.file(index)) {
         every c, sum in totals {
-          sums.lengthened(sum, sums.window(buffer.samples, @channels(), c, piece.size()))
-            == signal.sum(span.start, c, piece.end - span.start)
+          sums.lengthened(sum, sums.window(samples, channels, c, piece.size()))
+            == signal.file(index).sum(span.start, c, piece.end - span.start)
         }
       }
     } by {
-      prove every c, sum in totals {
-        sums.lengthened(sum, sums.window(buffer.samples, @channels(), c, piece.size()))
-          == signal.sum(span.start, c, piece.end - span.start)
-      } by {
-        sums.windows_agree(
-          buffer.samples,
-          c,
-          signal.samples(),
-          piece.start * @channels() + c,
-          @channels(),
-          piece.size(),
-        )
-        sums.windows_join(
-          0,
-          signal.samples(),
-          @channels(),
-          span.start * @channels() + c,
-          piece.start - span.start,
-          piece.size(),
-        )
-      }
+      a_piece_lengthens_the_sums(signal.file(index), span.start, piece, samples, totals)
     }
 
-    sums.add_frames(edit totals, buffer.samples)
+    sums.add_frames(edit totals, samples)
   }
 
   totals
 }
 
-// Returns each channel's sum for the window at each of these frames, using all cores.
-pub fn Recording.window_sums(self, starts: [Int], window_frames: Size) -> List<List<Residue>> {
+// Returns the sums of the first few channels, for the window at each of these frames, using all
+// cores. Files that have none of those channels aren't read.
+pub fn Recording.window_sums(
+  self,
+  starts: [Int],
+  window_frames: Size,
+  channels: Channels,
+) -> List<List<Residue>> {
+  require channels <= @channels()
   claim if succeeds {
-    result.size == starts.size and every row in result { row.size == @channels() }
+    result.size == starts.size and every row in result { row.size == channels }
   }
 
   claim every signal: Signal {
@@ -282,12 +328,12 @@ pub fn Recording.window_sums(self, starts: [Int], window_frames: Size) -> List<L
     }
   }
 
-  windows_per_job = job_samples.ceil_div(window_frames).ceil_div(@channels())
+  windows_per_job = job_samples.ceil_div(window_frames).ceil_div(channels)
   all = Span { start: 0, end: starts.size }
   jobs = all.divided(windows_per_job)
-  parts = cores.map(jobs, job => @job_sums(starts[job.start..job.end], window_frames))
+  parts = cores.map(jobs, job => @sums_at(starts[job.start..job.end], window_frames, channels))
   prove every j, job in jobs {
-    parts[j].size == job.size() and every row in parts[j] { row.size == @channels() }
+    parts[j].size == job.size() and every row in parts[j] { row.size == channels }
   }
 
   prove every signal: Signal {
@@ -313,9 +359,16 @@ pub fn Recording.window_sums(self, starts: [Int], window_frames: Size) -> List<L
   rows
 }
 
-fn Recording.job_sums(self, starts: [Int], window_frames: Size) -> List<List<Residue>> {
+// The same, on one core.
+pub fn Recording.sums_at(
+  self,
+  starts: [Int],
+  window_frames: Size,
+  channels: Channels,
+) -> List<List<Residue>> {
+  require channels <= @channels()
   claim if succeeds {
-    result.size == starts.size and every row in result { row.size == @channels() }
+    result.size == starts.size and every row in result { row.size == channels }
   }
 
   claim every signal: Signal {
@@ -324,17 +377,48 @@ fn Recording.job_sums(self, starts: [Int], window_frames: Size) -> List<List<Res
     }
   }
 
-  var buffer = Buffer.new(), rows = List<List<Residue>>()
-  for done, start in starts {
-    invariant rows.size == done and every row in rows { row.size == @channels() }
+  var rows = List.filled(starts.size, List<Residue>()), samples = List<Residue>()
+  for index, stem in @layout.all {
+    invariant rows.size == starts.size
+    invariant every row in rows {
+      row.size == min(stems.channels_before(@layout.all, index), channels)
+    }
+
     invariant every signal: Signal {
       if @holds(signal) {
-        buffer.is_from(signal)
-          and every i, row in rows { signal.has_sums(starts[i], window_frames, row) }
+        every i, row in rows { signal.has_sums(starts[i], window_frames, row) }
       }
     }
 
-    rows.push(@sums_of(Span { start, end: start + window_frames }, edit buffer))
+    if stem.first_channel >= channels { break }
+    wanted = min(stem.end_channel(), channels) - stem.first_channel
+    var page = Page.new()
+    for done, start in starts {
+      invariant rows.size == starts.size
+      invariant every i, row in rows {
+        row.size == stem.first_channel + if i < done { wanted } else { 0 }
+      }
+
+      invariant every signal: Signal {
+        if @holds(signal) {
+          page.is_from(signal.file(index))
+            and every i, row in rows { signal.has_sums(starts[i], window_frames, row) }
+        }
+      }
+
+      found = @file_sums(index, Span { start, end: start + window_frames }, edit page, edit samples)
+      prove every signal: Signal {
+        every c, sum in found {
+          if @holds(signal) {
+            sum == signal.sum(start, stem.first_channel + c, window_frames)
+          }
+        }
+      } by {
+        a_window_is_its_files(signal, index, start, c, window_frames)
+      }
+
+      rows[done].extend(found[..wanted])
+    }
   }
 
   rows
@@ -366,84 +450,204 @@ pub fn Recording.sound_on(self, channels: Channels, within: Span) -> Span? {
     }
   }
 
-  pieces = @pieces(within)
-  var buffer = Buffer.new(), start: Int? = none
+  found = @sound_in(Span { start: 0, end: channels }, within)
+  prove every signal: Signal {
+    if @holds(signal) {
+      (if signal.is_silent_around(channels, within.start, within.end) {
+        signal.has_sound(channels, found)
+      }) and if found is none { signal.is_silent(channels, within.start, within.end) }
+    }
+  } by {
+    the_sound_is_all_within(signal, channels, within, found)
+  }
+
+  found
+}
+
+// The same, for any range of channels. It looks at the files on all cores.
+pub fn Recording.sound_in(self, channels: Span, within: Span) -> Span? {
+  require 0 <= channels.start, channels.end <= @channels(), 0 <= within.start <= within.end
+  claim if succeeds and result is some(heard) {
+    within.start <= heard.start < heard.end <= within.end
+  }
+
+  claim every signal: Signal {
+    if succeeds and @holds(signal) { signal.has_sound_in(channels, within, result) }
+  }
+
+  indexes = List.filled_by(@files.size, index => Size(index))
+  parts = cores.map(indexes, index => @file_sound(index, channels, within))
+  prove every i in 0..indexes.size {
+    if parts[i] is some(heard) { within.start <= heard.start < heard.end <= within.end }
+  }
+
+  prove every signal: Signal {
+    if @holds(signal) {
+      every i, index in indexes {
+        stem = @layout.all[index]
+        signal.has_sound_in(
+          channels.clipped(stem.first_channel, stem.end_channel()),
+          within,
+          parts[i],
+        )
+      }
+    }
+  }
+
+  var sound: Span? = none
+  for done, part in parts {
+    invariant if sound is some(heard) { within.start <= heard.start < heard.end <= within.end }
+    invariant every signal: Signal {
+      if @holds(signal) {
+        signal.has_sound_in(
+          channels.clipped(0, stems.channels_before(@layout.all, done)),
+          within,
+          sound,
+        )
+      }
+    }
+
+    spec earlier = sound
+    if part is some(heard) { sound = heard.covering(sound else heard) }
+    spec stem = @layout.all[done]
+    prove every signal: Signal {
+      if @holds(signal) {
+        signal.has_sound_in(channels.clipped(0, stem.end_channel()), within, sound)
+      }
+    } by {
+      sounds_join(
+        signal,
+        channels,
+        stem.first_channel,
+        stem.end_channel(),
+        within,
+        earlier,
+        part,
+        sound,
+      )
+    }
+  }
+
+  sound
+}
+
+// The same, for those of the channels that are in one file.
+fn Recording.file_sound(self, index: Size, channels: Span, within: Span) -> Span? {
+  require index < @files.size, 0 <= within.start <= within.end
+  claim if succeeds and result is some(heard) {
+    within.start <= heard.start < heard.end <= within.end
+  }
+
+  claim every signal: Signal {
+    if succeeds and @holds(signal) {
+      signal.has_sound_in(
+        channels.clipped(@layout.all[index].first_channel, @layout.all[index].end_channel()),
+        within,
+        result,
+      )
+    }
+  }
+
+  stem = @layout.all[index]
+  own = channels.clipped(stem.first_channel, stem.end_channel())
+  stored = within.clipped(0, stem.layout.frames)
+  prove every signal: Signal {
+    if @holds(signal) { signal.is_quiet(own, stored.end, within.end) }
+  } by {
+    silence_follows_a_file(signal, index, own, stored.end, within.end)
+  }
+
+  if own.size() <= 0 or stored.size() <= 0 { return none }
+  pieces = @file_pieces(index, stored)
+  var page = Page.new(), samples = List<Residue>(), start: Int? = none
   for done, piece in pieces {
     invariant start is none
     invariant every signal: Signal {
       if @holds(signal) {
-        buffer.is_from(signal)
-          and signal.is_silent(channels, within.start, within.reached(pieces, done))
+        page.is_from(signal.file(index))
+          and signal.is_quiet(own, stored.start, stored.reached(pieces, done))
       }
     }
 
-    @read_on(channels, piece, edit buffer)
-    if buffer.samples.find_where(sample => sample != 0) is some(at) {
-      start = piece.start + at / @channels()
-      break
-    }
+    start = @piece_sound(index, own, piece, edit page, edit samples)?.start
+    if start is not none { break }
   }
 
   first = try start
-  prove every signal: Signal {
-    if @holds(signal) {
-      first >= within.start
-        and signal.is_silent(channels, within.start, first)
-        and not signal.is_silent(channels, first, first + 1)
-    }
-  }
-
   for left, piece in reverse pieces {
     invariant every signal: Signal {
       if @holds(signal) {
-        buffer.is_from(signal)
-          and signal.is_silent(channels, within.reached(pieces, left), within.end)
+        page.is_from(signal.file(index))
+          and signal.is_quiet(own, stored.reached(pieces, left), within.end)
       }
     }
 
-    @read_on(channels, piece, edit buffer)
-    if buffer.samples.find_last_where(sample => sample != 0) is some(at) {
-      end = piece.start + at / @channels() + 1
-      if end <= first { fail @changed() }
-      return Span { start: first, end }
+    if @piece_sound(index, own, piece, edit page, edit samples) is some(heard) {
+      if heard.end <= first { fail @changed() }
+      return Span { start: first, end: heard.end }
     }
   }
 
   fail @changed()
 }
 
-// Reads interleaved frames, and mutes all but their first few channels.
-fn Recording.read_on(self, channels: Channels, span: Span, edit buffer: Buffer) {
-  require channels <= @channels(), span.start >= 0
-  claim if succeeds { buffer.samples.size == (span.end - span.start) * @channels() }
+// The same, for one piece of the file, which has all of these channels.
+fn Recording.piece_sound(
+  self,
+  index: Size,
+  channels: Span,
+  piece: Span,
+  edit page: Page,
+  edit samples: List<Residue>,
+) -> Span? {
+  require index < @files.size, piece.start <= piece.end
+  require @layout.all[index].first_channel
+    <= channels.start
+    <= channels.end
+    <= @layout.all[index].end_channel()
+  claim if succeeds and result is some(heard) {
+    piece.start <= heard.start < heard.end <= piece.end
+  }
+
   claim every signal: Signal {
-    if succeeds and @holds(signal) and (old buffer).is_from(signal) {
-      buffer.is_from(signal) and every at, sample in buffer.samples {
-        sample == signal.sample_on(channels, span.start * @channels() + at)
-      }
+    if succeeds and @holds(signal) and (old page).is_from(signal.file(index)) {
+      page.is_from(signal.file(index)) and signal.has_sound_in(channels, piece, result)
     }
   }
 
-  @read(span, edit buffer)
-  if channels < @channels() { mute(edit buffer.samples, @channels(), channels) }
+  stem = @layout.all[index]
+  @read_file(index, piece, edit page, edit samples)
+  spec read = samples
+  if channels.size() < stem.channels() {
+    mute(edit samples, stem.channels(), channels.shifted(-stem.first_channel))
+  }
+
+  found = sounding_frames(samples, stem.channels()).map(frames => frames.shifted(piece.start))
   prove every signal: Signal {
-    every at, sample in buffer.samples {
-      if @holds(signal) and (old buffer).is_from(signal) {
-        sample == signal.sample_on(channels, span.start * @channels() + at)
-      }
+    if @holds(signal) and (old page).is_from(signal.file(index)) {
+      signal.has_sound_in(channels, piece, found)
     }
   } by {
-    muting_goes_by_channel(signal, channels, span.start, at)
+    a_piece_has_its_sound(signal, index, channels, piece, read, samples, found)
   }
+
+  found
 }
 
-fn mute(edit samples: [Residue], channels: Channels, kept: Channels) {
-  require kept <= channels, samples.size % channels == 0
+fn sounding_frames(samples: [Residue], channels: Channels) -> Span? {
+  first = try samples.find_where(sample => sample != 0)
+  last = samples.find_last_where(sample => sample != 0) else panic("one was found")
+  Span { start: first / channels, end: last / channels + 1 }
+}
+
+fn mute(edit samples: [Residue], channels: Channels, kept: Span) {
+  require 0 <= kept.start <= kept.end <= channels, samples.size % channels == 0
   claim every at, sample in samples {
-    sample == if at % channels < kept { (old samples)[at] } else { 0 }
+    sample == if kept.start <= at % channels < kept.end { (old samples)[at] } else { 0 }
   }
 
   for frame in 0..samples.size / channels {
-    samples[frame * channels + kept..(frame + 1) * channels].fill(0)
+    samples[frame * channels..frame * channels + kept.start].fill(0)
+    samples[frame * channels + kept.end..(frame + 1) * channels].fill(0)
   }
 }

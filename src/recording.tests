@@ -15,7 +15,7 @@ test "frames outside the recording are silent" {
 test "a window that takes several pieces has the sum of its samples" {
   channels = [noise(1, 40_000), noise(2, 40_000)]
   starts = [0, 7, 5000]
-  found = recorded(channels).window_sums(starts, 35_000)
+  found = recorded(channels).window_sums(starts, 35_000, 2)
   for i, start in starts {
     for c, channel in channels {
       var expected: List<Residue> = [0]
@@ -49,7 +49,7 @@ test "the sound of the first few channels leaves out the rest" {
 test "a file that shrinks isn't taken for silence" {
   audio = recorded([noise(1, 100)])
   io.open_to_write("take").resize(10)
-  expect audio.window_sums([0], 100) fails io.Error { reason: :changed, .. }
+  expect audio.window_sums([0], 100, 1) fails io.Error { reason: :changed, .. }
 }
 
 test "a set has its files' channels in order, with silence after the shorter ones" {
@@ -86,4 +86,28 @@ test "reading ahead changes nothing, wherever the reads go" (spans: Spans) {
       Residue(((channels[at % 3].get(start + at / 3) else 0) * 65536).floor_mod(sums.modulus))
     })
   }
+}
+
+type Level = Int where -1 <= it <= 1
+type Files = List<(Bool, List<(Level, Level)>)> where 1 <= it.size <= 4
+
+test "a set's sound and sums are those of one file with its channels" (drawn: Files, a: u8, b: u8) {
+  files = drawn.map(((is_stereo, frames)) => {
+    both: List<List<Int>> = [frames.map(frame => Int(frame.0)), frames.map(frame => Int(frame.1))]
+    copy both[..if is_stereo { 2 } else { 1 }]
+  })
+
+  audio = recorded_set(files)
+  channels =
+    files.flat_map(file => file.map(samples => samples + silence(audio.frames() - samples.size)))
+  end = 1 + Int(a) % channels.size
+  range = Span { start: Int(b) % end, end }
+  sounding = List.filled_by(audio.frames(), frame => frame).filter(frame => {
+    channels[range.start..end].any(samples => samples[frame] != 0)
+  })
+
+  found = audio.sound_in(range, Span { start: 0, end: audio.frames() })
+  expect found?.start == sounding.first() and found.map(heard => heard.end - 1) == sounding.last()
+  expect audio.window_sums([-1, 0, 2], 3, Channels(end))
+    == recorded(channels[..end]).window_sums([-1, 0, 2], 3, Channels(end))
 }

@@ -310,8 +310,7 @@ fn find_in(audio: Recording, starts: Span, window_frames: Size, wanted: Wanted) 
 
   channels = audio.channels()
   factor = sums.leaving_weight(window_frames)
-  before = Span { start: starts.start - 1, end: starts.start - 1 + window_frames }
-  var rolling = audio.sums_of(before, edit leaving)
+  var rolling = copy audio.sums_at([starts.start - 1], window_frames, channels)[0]
   pieces = audio.pieces(starts)
   for done, piece in pieces {
     spec reached = starts.reached(pieces, done)

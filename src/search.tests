@@ -4,7 +4,7 @@ import ./takes { inverted, noise, recorded, silence }
 with Fs, Disk, FileInfo, FileControl = FakeDisk.new()
 
 fn sum_of(window: [Int]) -> Residue {
-  recorded([copy window], "window").window_sums([0], window.size)[0][0]
+  recorded([copy window], "window").window_sums([0], window.size, 1)[0][0]
 }
 
 fn look_for(window: [Int], channels: [List<Int>]) -> Sighting? {

@@ -22,6 +22,10 @@ pub spec fn FileSignal.sum(self, start: Int, channel: Int, frames: Int) -> Resid
   sums.window_sum(@samples(), @channels(), start * @channels() + channel, frames)
 }
 
+pub spec fn FileSignal.has_sums(self, start: Int, frames: Int, row: [Residue]) -> Bool {
+  row.size == @channels() and every channel, sum in row { sum == @sum(start, channel, frames) }
+}
+
 // The true value of one of those samples, or of the silence around them.
 pub spec fn FileSignal.level(self, at: Int) -> samples.Level {
   samples.level_at(@layout.format.encoding, @contents, @place(at))
@@ -88,9 +92,9 @@ pub spec fn Signal.sum(self, start: Int, channel: Int, frames: Int) -> Residue {
   sums.window_sum(@samples(), @channels(), start * @channels() + channel, frames)
 }
 
-// Whether the row has each channel's sum over the window that starts at this frame.
+// Whether the row has the sums of the first few channels, over the window at this frame.
 pub spec fn Signal.has_sums(self, start: Int, frames: Int, row: [Residue]) -> Bool {
-  row.size == @channels() and every channel, sum in row { sum == @sum(start, channel, frames) }
+  row.size <= @channels() and every channel, sum in row { sum == @sum(start, channel, frames) }
 }
 
 // One of the interleaved samples, once all but the first few channels are muted.
@@ -129,6 +133,24 @@ pub spec fn Signal.is_silent_around(self, channels: Int, start: Int, end: Int) -
   @is_silent(channels, 0, start) and @is_silent(channels, end, @layout.frames)
 }
 
+// Whether a range of channels is silent, from the frame `start` to the one before `end`.
+pub spec fn Signal.is_quiet(self, channels: Span, start: Int, end: Int) -> Bool {
+  every frame in start..end {
+    every c in channels.start..channels.end { @sample(frame, c) == 0 }
+  }
+}
+
+// Whether the span runs from the first frame within the other that isn't silent on them to the
+// last, or is none if all are.
+pub spec fn Signal.has_sound_in(self, channels: Span, within: Span, sound: Span?) -> Bool {
+  heard = sound else return @is_quiet(channels, within.start, within.end)
+  within.start <= heard.start < heard.end <= within.end
+    and @is_quiet(channels, within.start, heard.start)
+    and @is_quiet(channels, heard.end, within.end)
+    and (any c in channels.start..channels.end { @sample(heard.start, c) != 0 })
+    and any c in channels.start..channels.end { @sample(heard.end - 1, c) != 0 }
+}
+
 // Whether this has the other's samples, with that many frames of silence before and after them.
 pub spec fn Signal.is_padded(self, other: Signal, before: Int, after: Int) -> Bool {
   @channels() == other.channels()
@@ -161,7 +183,7 @@ pub proof fn unused_tracks_add_no_sound(wider: Signal, other: Signal, start: Int
   silence_goes_by_frame(wider, other.channels(), start, end)
 }
 
-proof fn silence_goes_by_frame(signal: Signal, channels: Int, start: Int, end: Int) {
+pub proof fn silence_goes_by_frame(signal: Signal, channels: Int, start: Int, end: Int) {
   require start >= 0, channels <= signal.channels()
 
   spec are_frames_silent = every frame in start..end {
@@ -184,7 +206,7 @@ proof fn silence_goes_by_frame(signal: Signal, channels: Int, start: Int, end: I
   }
 }
 
-pub proof fn muting_goes_by_channel(signal: Signal, channels: Int, frame: Int, at: Int) {
+proof fn muting_goes_by_channel(signal: Signal, channels: Int, frame: Int, at: Int) {
   require frame >= 0, at >= 0
 
   spec place = frame * signal.channels() + at

@@ -77,6 +77,16 @@ pub fn Stems.frames_on(self, channels: Channels) -> Size {
   longest
 }
 
+// Counts the channels of the files that have any of the first few.
+pub fn Stems.channels_with(self, channels: Channels) -> Channels {
+  claim min(channels, @channels) <= result <= @channels
+  claim every stem in @all {
+    (stem.first_channel < channels) == (stem.end_channel() <= result)
+  }
+
+  Channels(@all.first_where(stem => stem.end_channel() >= channels)?.end_channel() else @channels)
+}
+
 // The position of the file that has this channel.
 pub spec fn Stems.owner(self, channel: Int) -> Int {
   claim 0 <= result < @all.size

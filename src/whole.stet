@@ -84,9 +84,10 @@ pub fn find(master: Card, audio: Recording, sound: Span?) -> Whole? {
   // A longer file of spare channels mustn't make a silent piece look later.
   lead = max(audio.layout.frames_on(master.channels) - master.blocks.frames, 0)
   offset = try fitting_offset(master.blocks.frames, master.sound, audio.frames(), heard, lead)
-  rows = audio.window_sums(master.blocks.starts(offset), master.blocks.size)
+  summed = audio.layout.channels_with(master.channels)
+  rows = audio.window_sums(master.blocks.starts(offset), master.blocks.size, summed)
   routes = try match_channels(master, rows)
-  Whole { offset, routes, has_spare_sound: has_spare_sound(master, offset, sound, rows) }
+  Whole { offset, routes, has_spare_sound: has_spare_sound(master, audio, offset, sound, rows) }
 }
 
 // Whether the piece's channels have any sound where its first could be, and where its last could.
@@ -114,21 +115,34 @@ fn could_fit(master: Card, audio: Recording, sound: Span) -> Bool {
   true
 }
 
-// The piece's own channels are silent around it, so any sound out there is on a spare one.
-fn has_spare_sound(master: Card, offset: Int, sound: Span?, rows: [List<Residue>]) -> Bool {
+// The piece's own channels are silent around it, so any sound out there is on a spare one. `rows`
+// leaves out the files with only spare channels, which may be much shorter than the piece.
+fn has_spare_sound(
+  master: Card,
+  audio: Recording,
+  offset: Size,
+  sound: Span?,
+  rows: [List<Residue>],
+) -> Bool {
   claim every signal: Signal {
-    if signal.has_sound(signal.channels(), sound)
-        and 0 <= offset <= signal.layout.frames - master.blocks.frames
+    if succeeds
+        and audio.holds(signal)
+        and signal.has_sound(signal.channels(), sound)
+        and offset <= signal.layout.frames - master.blocks.frames
         and rows.size == master.blocks.count()
         and every block, row in rows {
-          signal.has_sums(master.blocks.start(block) + offset, master.blocks.size, row)
+          row.size == signal.layout.channels_with(master.channels)
+            and signal.has_sums(master.blocks.start(block) + offset, master.blocks.size, row)
         } {
       result == not master.has_silent_spares_in(signal, offset)
     }
   }
 
-  (sound is some(all) and (all.start < offset or all.end > offset + master.blocks.frames))
+  piece = Span { start: offset, end: offset + master.blocks.frames }
+  unsummed = Span { start: audio.layout.channels_with(master.channels), end: audio.channels() }
+  (sound is some(all) and (all.start < piece.start or all.end > piece.end))
     or rows.any(row => row[master.channels..].any(sum => sum != 0))
+    or audio.sound_in(unsummed, piece) is not none
 }
 
 // Returns the only offset at which the copy could be the master with silence around it. If both are

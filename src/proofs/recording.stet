@@ -1,4 +1,4 @@
-// Why interleaving the files' parts gives the samples of the set.
+// Why reading the files' parts gives the samples, the sums and the sound of the set.
 part of recording
 
 // Whether the lanes lead to the samples of the first few channels, which fill the first parts.
@@ -63,4 +63,151 @@ proof fn a_file_adds_its_lanes(
     own = c - before.size
     a_channel_is_its_files(signal, index, span.start + frame, own)
   }
+}
+
+proof fn a_piece_lengthens_the_sums(
+  file: FileSignal,
+  start: Int,
+  piece: Span,
+  samples: [Residue],
+  totals: [Residue],
+) {
+  require start <= piece.start <= piece.end, file.has_sums(start, piece.start - start, totals)
+  require samples.size == (piece.end - piece.start) * file.channels()
+  require every at, sample in samples {
+    sample == sample_at(file.samples(), piece.start * file.channels() + at)
+  }
+
+  spec frames = piece.end - piece.start
+  claim every c, sum in totals {
+    sums.lengthened(sum, sums.window(samples, file.channels(), c, frames))
+      == file.sum(start, c, piece.end - start)
+  }
+
+  channels = file.channels()
+  prove every c, sum in totals {
+    sums.lengthened(sum, sums.window(samples, channels, c, frames))
+      == file.sum(start, c, piece.end - start)
+  } by {
+    sums.windows_agree(samples, c, file.samples(), piece.start * channels + c, channels, frames)
+    sums.windows_join(
+      0,
+      file.samples(),
+      channels,
+      start * channels + c,
+      piece.start - start,
+      frames,
+    )
+  }
+}
+
+proof fn silence_follows_a_file(signal: Signal, index: Int, channels: Span, start: Int, end: Int) {
+  require 0 <= index < signal.contents.size
+
+  spec stem = signal.layout.all[index]
+
+  require stem.first_channel <= channels.start, channels.end <= stem.end_channel()
+  require start >= min(end, stem.layout.frames)
+
+  claim signal.is_quiet(channels, start, end)
+
+  prove every frame in start..end {
+    every c in channels.start..channels.end { signal.sample(frame, c) == 0 }
+  } by {
+    a_channel_is_its_files(signal, index, frame, c - stem.first_channel)
+  }
+}
+
+// `read` is a piece of one file, and `kept` is the same with all but these channels muted.
+proof fn a_piece_has_its_sound(
+  signal: Signal,
+  index: Int,
+  channels: Span,
+  piece: Span,
+  read: [Residue],
+  kept: [Residue],
+  sound: Span?,
+) {
+  require 0 <= index < signal.contents.size
+
+  spec stem = signal.layout.all[index]
+  spec width = stem.channels()
+
+  require stem.first_channel <= channels.start <= channels.end <= stem.end_channel()
+  require read.size == (piece.end - piece.start) * width, kept.size == read.size
+  require every at, sample in read {
+    sample == sample_at(signal.file(index).samples(), piece.start * width + at)
+  }
+
+  require every at, sample in kept {
+    sample
+      == if channels.start <= stem.first_channel + at % width < channels.end { read[at] } else { 0 }
+  }
+
+  require every at, sample in kept {
+    sample == 0 or (sound is some(heard) and heard.start <= piece.start + at / width < heard.end)
+  }
+
+  require if sound is some(heard) {
+    (any at, sample in kept { sample != 0 and piece.start + at / width == heard.start })
+      and any at, sample in kept { sample != 0 and piece.start + at / width == heard.end - 1 }
+  }
+
+  claim signal.has_sound_in(channels, piece, sound)
+
+  prove every at, sample in read {
+    sample == signal.sample(piece.start + at / width, stem.first_channel + at % width)
+  } by {
+    a_channel_is_its_files(signal, index, piece.start + at / width, at % width)
+  }
+
+  prove every frame in piece.start..piece.end {
+    every c in channels.start..channels.end {
+      signal.sample(frame, c) == 0 or (sound is some(heard) and heard.start <= frame < heard.end)
+    }
+  } by {
+    at = (frame - piece.start) * width + c - stem.first_channel
+    prove 0 <= at < kept.size
+      and at / width == frame - piece.start
+      and at % width == c - stem.first_channel
+    prove kept[at] == signal.sample(frame, c)
+  }
+}
+
+proof fn the_sound_is_all_within(signal: Signal, channels: Int, within: Span, sound: Span?) {
+  require 0 <= channels <= signal.channels(),
+    0 <= within.start <= within.end <= signal.layout.frames
+  require signal.has_sound_in(Span { start: 0, end: channels }, within, sound)
+  claim if signal.is_silent_around(channels, within.start, within.end) {
+    signal.has_sound(channels, sound)
+  }
+
+  claim if sound is none { signal.is_silent(channels, within.start, within.end) }
+
+  if sound is some(heard) {
+    silence_goes_by_frame(signal, channels, within.start, heard.start)
+    silence_goes_by_frame(signal, channels, heard.start, heard.start + 1)
+    silence_goes_by_frame(signal, channels, heard.end - 1, heard.end)
+    silence_goes_by_frame(signal, channels, heard.end, within.end)
+  } else {
+    silence_goes_by_frame(signal, channels, within.start, within.end)
+  }
+}
+
+// `left` is the sound of those of the channels before `middle`, and `right` of those from there on.
+proof fn sounds_join(
+  signal: Signal,
+  channels: Span,
+  middle: Size,
+  end: Int,
+  within: Span,
+  left: Span?,
+  right: Span?,
+  both: Span?,
+) {
+  require middle <= end
+  require signal.has_sound_in(channels.clipped(0, middle), within, left)
+  require signal.has_sound_in(channels.clipped(middle, end), within, right)
+  require both == if right is some(heard) { some(heard.covering(left else heard)) } else { left }
+  claim signal.has_sound_in(channels.clipped(0, end), within, both)
 }
