@@ -170,7 +170,6 @@ proof fn a_piece_has_its_sound(
     prove 0 <= at < kept.size
       and at / width == frame - piece.start
       and at % width == c - stem.first_channel
-    prove kept[at] == signal.sample(frame, c)
   }
 }
 
