@@ -114,7 +114,7 @@ For an hour of 8 channels at 24 bits and 48 kHz (4.1 GB, already in memory), the
 
 A set passes in about the time that its bytes call for, however its files differ in length. Making its card, or searching it if it's damaged, takes up to twice as long as for one file if it has 8 mono files, and up to 2.6 times with 256, and each file adds about 30 KB of memory. That search reads every channel for as long as the longest file lasts.
 
-With very many channels, a copy that differs can take time that grows with the square of their number. It may be read once more for each group of channels that's at its own offset: five seconds of 128 channels, each delayed differently, take about 1 s. Routing 16,000 damaged tones takes several seconds, however short they are. One case grows faster: hundreds of groups, together with hundreds of channels that hold the same loop and are damaged or moved. With 256 of each, that adds about 0.5 s for each block.
+With very many channels, a copy that differs can take time that grows with the square of their number. It may be read once more for each group of channels that's at its own offset: five seconds of 128 channels, each delayed differently, take about 1 s. Routing 16,000 damaged tones takes several seconds, however short they are. One case grows faster: hundreds of groups, together with hundreds of channels that hold the same loop and are damaged or moved. With 256 of each, that adds up to a second for each block.
 
 ## What's proved
 These hold for one file or a set, provided that the command finishes and no file changes while it's read. A set's samples are those of its files side by side, with silence after the shorter ones. A copy "has" a block if some stretch of it has that block's sum, since that's all that a card can tell.
