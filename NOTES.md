@@ -1,9 +1,5 @@
 # Notes
 
-## Open questions about the spec
-- **Should a file that was joined on after a tag be found?** It isn't. A tag that follows a WAV's chunks is taken to run to the end of the file, and a recording's name inside a tag counts for nothing. So `cat tagged.wav other.wav` still passes if the first file ends in an `ID3` or `TAG` tag that isn't a chunk.
-- **Should a dropout at the edge of a loop be allowed to look like a slip?** It can. If it takes a whole number of half periods from the start or end of a tone that borders on silence, the block at that edge turns up intact at another offset, perhaps inverted, and settles it. A card can't tell that from a cut, so rule 14 stops there.
-
 ## Rules that must always hold
 1. A copy passes only if it holds every sample of the master, on the same channel and with the same polarity, and nothing else but silence before and after. README.md gives the limits of a checksum.
 2. Added leading silence alone is reported as an exact sample offset, and never as damage.

@@ -158,9 +158,9 @@ Whole comparisons are tested against a model that compares the samples themselve
 ## What a card can't do
 - It guards against accidents, and not forgery. Two different blocks have the same sum by chance about once in 10^18.
 - A 64-bit float has more bits than a sum does, so it has up to 15 twins that count as the same. They have its sign and are less than a factor of two from it, and it takes a change to several bytes to reach one.
-- A header that understates its length goes unnoticed if the sound beyond it is all zero bytes, is just one byte in place of the pad, or happens to read as whole chunks or to begin like a tag. Nothing inside a later chunk, or after the start of a tag, is checked, so a file that was joined on after a tag goes unnoticed. Nor can the rule tell sound from other leftovers, so a broken chunk or another kind of tag is stray too.
+- A header that understates its length goes unnoticed if the sound beyond it is all zero bytes, is just one byte in place of the pad, or happens to read as whole chunks or to begin like a tag. Nothing inside a later chunk, or after the start of a tag, is checked, so a file that was joined on after a tag goes unnoticed: `cat tagged.wav other.wav` passes if the first ends in a tag that isn't a chunk. Nor can the rule tell sound from other leftovers, so a broken chunk or another kind of tag is stray too.
 - A change of gain, dither or resampling leaves nothing that matches. Inverting the most negative integer sample can't be exact either, so its block is unmatched.
 - Slips with no distinctive block between them are reported as their total. One in the first or last block shows as an unmatched block and a different start or end.
 - A channel with no distinctive block near a slip is taken to keep in step with others. One that has none anywhere goes with the group of channels whose offsets leave the fewest of its blocks unmatched. It never has an offset of its own, so if no distinctive channel kept in step with it, it shares the offset and slips of one that didn't, and its intact blocks may be listed as unmatched. The same can happen to a channel that has distinctive blocks, but none that shows it apart from one that slipped or was delayed alone.
 - Channels that take turns, at different delays, look like a series of slips. Of two identical channels, one that slips alone is only listed as unmatched. Channels that hold the same loop, and were both moved and parted, can be taken for each other, and then show more damage than they have.
-- Damage can leave an exact look-alike of a block that it destroyed, if that was nearly silent or at the edge of a loop. That adds a pair of slips or reroutes, or a stray offset for a lost channel, to the report of a copy that differs anyway.
+- Damage can leave an exact look-alike of a block that it destroyed, if that was nearly silent or at the edge of a loop. That adds a pair of slips or reroutes, or a stray offset for a lost channel, to the report of a copy that differs anyway. A dropout does that if it takes a whole number of half periods from the start or end of a tone that borders on silence, since a card can't tell it from a cut.
