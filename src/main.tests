@@ -1211,3 +1211,119 @@ test "it isn't moved by a swap of one of two identical pairs" with scenarios {
   channels: List<List<Int>> = [left[..14] + right[14..], right[..14] + left[14..], left, right]
   expect verified_raw([left, right, left, right], [channels], 50) == differs(report)
 }
+
+// Saves a stereo piece of 8-bit samples as master.raw, and its card as piece.card.
+fn with_8_bit_card(scene: fn()) {
+  scenarios.run(main, autostart: false, () => {
+    write_file("master.raw", piece_of_8_bits)
+    expect run_command("card master.raw -o piece.card --block 4 --raw u8 --channels 2 --rate 1000")
+      == CommandResult {
+        stdout: "2 channels at 1000 Hz, 14 frames in 4 blocks: the card is 116 bytes\n",
+      }
+
+    scene()
+  })
+}
+
+const piece_of_8_bits = "AHQBCXZDEOMFGUTAIZWJKMBLSRDN"
+
+test "a card keeps its bytes when another is made under its name" with scenarios {
+  with_8_bit_card(() => {
+    saved = read_file_bytes("piece.card")
+    write_file("right.raw", "BXDOFUAZJMLRN")
+    expect run_command("card right.raw -o piece.card --raw u8 --channels 1 --rate 1000")
+      == trouble("piece.card: it already exists")
+    expect read_file_bytes("piece.card") == saved
+  })
+}
+
+test "a file that only starts like a card is a damaged one" with scenarios {
+  with_8_bit_card(() => {
+    write_file("bad.card", "SNDPROOF" + "x".repeat(60))
+    expect run_command("verify bad.card master.raw --raw u8 --channels 2 --rate 1000")
+      == trouble("bad.card: the card is damaged")
+  })
+}
+
+test "a widened copy is found swapped and inverted, with its last block overlapping"
+    with scenarios {
+  report = """
+    offset: 0
+    channel order: 2 1 (changed)
+    polarity: inverted on channels 1-2
+    blocks: 4 matched, 0 ambiguous, 0 unmatched
+      1    matched    frames 0-3 (0:00.000-0:00.004)
+      2    matched    frames 4-7 (0:00.004-0:00.008)
+      3    matched    frames 8-11 (0:00.008-0:00.012)
+      4    matched    frames 10-13 (0:00.010-0:00.014)
+    """
+
+  with_8_bit_card(() => {
+    high_bytes = "8?>/(=<&1;:3+9?,&76)354>.-2<"
+    write_file("turned.raw", high_bytes.bytes.flat_map(byte => concat([[u8(0), byte]])))
+    expect run_command(
+      "verify piece.card turned.raw --each-block --raw s16 --channels 2 --rate 1000"
+    ) == differs(report)
+  })
+}
+
+test "a copy at another rate is still compared, and its times are the master's" with scenarios {
+  report = """
+    sample rate: 2000 Hz, but the master has 1000 Hz
+    offset: 0
+    end: 2 frames with sound added
+    channel order: 1 2
+    polarity: unchanged
+    slip: 1 frame added within frames 4-7 (0:00.004-0:00.008); the offset is then +1
+    blocks: 3 matched, 0 ambiguous, 1 unmatched
+      1    matched    frames 0-3 (0:00.000-0:00.004)
+      2    unmatched  frames 4-7 (0:00.004-0:00.008) on channels 1-2
+      3-4  matched    frames 8-13 (0:00.008-0:00.014)
+    """
+
+  with_8_bit_card(() => {
+    write_file("longer.raw", "AHQBCXZDEOMFYYGUTAIZWJKMBLSRDNPPVV")
+    expect run_command("verify piece.card longer.raw --raw u8 --channels 2 --rate 2000")
+      == differs(report)
+  })
+}
+
+test "a copy with too few channels is still compared" with scenarios {
+  report = """
+    channels: 1, but the master has 2
+    offset: -1
+    start: 1 frame missing before block 2
+    channel order: ? 1 (changed)
+    polarity: unchanged
+    blocks: 0 matched, 0 ambiguous, 4 unmatched
+      1    unmatched  frames 0-3 (0:00.000-0:00.004) on channels 1-2
+      2-4  unmatched  frames 4-13 (0:00.004-0:00.014) on channel 1
+    """
+
+  with_8_bit_card(() => {
+    write_file("right.raw", "BXDOFUAZJMLRN")
+    expect run_command("verify piece.card right.raw --raw u8 --channels 1 --rate 1000")
+      == differs(report)
+  })
+}
+
+test "a tone of the master's length, with its start muted, isn't taken for a late one"
+    with scenarios {
+  report = """
+    offset: not settled, since no distinctive block was found at just one offset
+    blocks: 0 matched, 1 ambiguous, 3 unmatched
+      1-3  unmatched  frames 0-11 (0:00.000-0:00.012) on channel 1
+      4    ambiguous  frames 12-15 (0:00.012-0:00.016)
+    """
+
+  scenarios.run(main, autostart: false, () => {
+    write_file("tone.raw", "A0Z0".repeat(8))
+    write_file("muted.raw", "\0\0\0\0A0Z0A0Z0A0\0\0\0\0Z0A0Z0A0Z0A0Z0")
+    raw = "--raw s16 --channels 1 --rate 1000"
+    expect run_command("card tone.raw -o tone.card --block 4 {raw}") == CommandResult {
+      stdout: "1 channel at 1000 Hz, 16 frames in 4 blocks: the card is 84 bytes\n",
+    }
+
+    expect run_command("verify tone.card muted.raw {raw}") == differs(report)
+  })
+}
