@@ -3,13 +3,14 @@
 part proofs/card
 
 import ./layout { Channels, Layout, Rate }
-import ./recording { Recording, Span }
+import ./recording { Recording }
 import ./routing { Route, straight }
 import ./search
 import ./signal {
   Signal, a_window_is_its_files, only_equal_levels_count_as_equal, there_is_one_sound,
   unused_tracks_add_no_sound,
 }
+import ./spans { Span }
 import ./stems { Stems, Unusable }
 import ./sums { Residue, sample_at }
 

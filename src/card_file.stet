@@ -12,7 +12,7 @@
 import crc
 import ./card { Blocks, Card, Cell, Frames, Spread }
 import ./layout { Channels, Rate }
-import ./recording { Span }
+import ./spans { Span }
 import ./sums { Residue }
 
 pub const magic = "SNDPROOF"

@@ -1,10 +1,11 @@
 // Compares a copy with its master's card.
 import ./card { Card }
 import ./placing { Routes }
-import ./recording { Recording, Span }
+import ./recording { Recording }
 import ./routing { Route, straight }
 import ./search { Sightings }
 import ./signal { Signal }
+import ./spans { Span }
 import ./tracks { Change, Track }
 import ./whole { Whole }
 

@@ -2,9 +2,9 @@
 // reads ahead, to save calls to the system.
 import io
 import ./layout { Layout }
-import ./recording { Span }
 import ./samples
 import ./signal { FileSignal }
+import ./spans { Span }
 import ./sums { Residue, sample_at }
 
 const page_size = 1 << 12

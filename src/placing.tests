@@ -1,5 +1,5 @@
 import system { FakeDisk }
-import ./recording { Span }
+import ./spans { Span }
 import ./takes { inverted, looped, noise, recorded, silence }
 
 with Fs, Disk, FileInfo, FileControl = FakeDisk.new()

@@ -3,8 +3,8 @@
 import system
 import ./card { Card }
 import ./compare { Alignment, Comparison, Edge, Status }
-import ./recording { Span }
 import ./routing { Route, straight }
+import ./spans { Span }
 import ./stems { Stem, Stems }
 
 pub fn passes(master: Card, audio: Stems, found: Comparison) -> Bool {

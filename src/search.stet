@@ -4,8 +4,9 @@ part proofs/search
 
 import cores
 import ./layout { Channels }
-import ./recording { Buffer, Recording, Span }
+import ./recording { Buffer, Recording }
 import ./signal { Signal }
+import ./spans { Span }
 import ./sums { Residue }
 
 // A window that starts at this frame of this channel, and has this sum.

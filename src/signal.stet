@@ -1,7 +1,7 @@
 // What a recording's samples are, for the claims to speak of. None of this runs.
 import ./layout { Layout }
-import ./recording { Span }
 import ./samples
+import ./spans { Span }
 import ./stems { Stems }
 import ./sums { Residue, sample_at }
 

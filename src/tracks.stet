@@ -1,9 +1,9 @@
 // Follows the offset from block to block. It's settled only by anchors, which are blocks that fit
 // at just one offset, and is carried from them across silence, loops and damage.
 import ./card { Card, Cell }
-import ./recording { Span }
 import ./search { Sighting, Sightings }
 import ./signal { Signal }
+import ./spans { Span }
 import ./sums
 
 // The frames at which a block could start, and lie wholly inside the copy.

@@ -3,9 +3,10 @@
 // every block is silent or repeating. Channels after the master's last are spare, and no part of
 // the piece is looked for on them.
 import ./card { Card }
-import ./recording { Recording, Span }
+import ./recording { Recording }
 import ./routing { Route, straight }
 import ./signal { Signal }
+import ./spans { Span }
 import ./sums { Residue }
 
 // `routes` has an item for each master channel.
