@@ -77,7 +77,7 @@ pub spec fn Card.has_block_in(
   offset: Int,
 ) -> Bool {
   start = @blocks.start(block) + offset
-  0 <= start <= signal.layout.frames - @blocks.size
+  0 <= start <= signal.stems.frames - @blocks.size
     and route.channel < signal.channels()
     and @cells.get(block * @channels + channel) is some(cell)
     and route.turns(cell.sum, signal.sum(start, route.channel, @blocks.size))
@@ -98,14 +98,14 @@ pub spec fn Card.has_channel_in(
 // it on the channels that aren't spare.
 pub spec fn Card.has_room_in(self, signal: Signal, offset: Int) -> Bool {
   signal.channels() >= @channels
-    and 0 <= offset <= signal.layout.frames - @blocks.frames
+    and 0 <= offset <= signal.stems.frames - @blocks.frames
     and signal.is_silent_around(@channels, offset, offset + @blocks.frames)
 }
 
 // Whether the channels after the master's last are silent. Beside the master, those that share a
 // file with one of its own go by their sums, as a silent channel of its own would.
 pub spec fn Card.has_silent_spares_in(self, signal: Signal, offset: Int) -> Bool {
-  summed = signal.layout.channels_with(@channels)
+  summed = signal.stems.channels_with(@channels)
   signal.is_silent_around(signal.channels(), offset, offset + @blocks.frames)
     and signal.is_quiet(
       Span { start: summed, end: signal.channels() },
@@ -141,7 +141,7 @@ pub spec fn Card.has_block_in_file(
   channel: Int,
   offset: Int,
 ) -> Bool {
-  stem = signal.layout.all.get(index) else return false
+  stem = signal.stems.all.get(index) else return false
   start = @blocks.start(block) + offset
   0 <= start <= stem.layout.frames - @blocks.size
     and @cells.get(block * @channels + stem.first_channel + channel) is some(cell)
@@ -150,7 +150,7 @@ pub spec fn Card.has_block_in_file(
 
 // The same, of every block of every channel of every file, apart from spare channels.
 pub spec fn Card.is_in_files(self, signal: Signal, offset: Int) -> Bool {
-  signal.channels() >= @channels and every index, stem in signal.layout.all {
+  signal.channels() >= @channels and every index, stem in signal.stems.all {
     every channel in 0..min(stem.channels(), @channels - stem.first_channel) {
       every block in 0..@blocks.count() {
         @has_block_in_file(signal, index, block, channel, offset)
@@ -162,14 +162,14 @@ pub spec fn Card.is_in_files(self, signal: Signal, offset: Int) -> Bool {
 // A master that's silent throughout is in a longer silence at every offset, and the last one
 // counts. Files with only spare channels have no say in that.
 pub spec fn Card.counts_as_leading(self, signal: Signal, offset: Int) -> Bool {
-  @sound is not none or offset == max(signal.layout.frames_on(@channels) - @blocks.frames, 0)
+  @sound is not none or offset == max(signal.stems.frames_on(@channels) - @blocks.frames, 0)
 }
 
 // Whether this is a card of that master.
 pub spec fn Card.describes(self, master: Signal) -> Bool {
   @channels == master.channels()
-    and @blocks.frames == master.layout.frames
-    and (every stem in master.layout.all {
+    and @blocks.frames == master.stems.frames
+    and (every stem in master.stems.all {
       stem.layout.frames == @blocks.frames and stem.layout.format.rate == @rate
     })
     and @is_exactly_in(master, 0)
@@ -267,7 +267,7 @@ fn refuse_unfit(master: Stems) {
 
 pub fn make(master: Recording, block_frames: Frames) -> Card {
   claim never uses files except [files.read]
-  claim if any stem in master.layout.all { stem.layout.has_stray_bytes } { fails Unusable }
+  claim if any stem in master.stems.all { stem.layout.has_stray_bytes } { fails Unusable }
   claim every signal: Signal {
     if succeeds and master.holds(signal) { result.describes(signal) }
   }
@@ -287,7 +287,7 @@ pub fn make(master: Recording, block_frames: Frames) -> Card {
     }
   }
 
-  refuse_unfit(master.layout)
+  refuse_unfit(master.stems)
   frames = Frames(master.frames())
   blocks = Blocks { frames, size: min(block_frames, frames) }
   rows = master.window_sums(blocks.starts(0), blocks.size, master.channels())
@@ -317,7 +317,7 @@ pub fn make(master: Recording, block_frames: Frames) -> Card {
   sightings = search.find(master, everywhere, blocks.size, block_sums)
   prove every signal: Signal {
     search.is_heard(signal, blocks.size, 0, -blocks.size)
-      and search.is_heard(signal, blocks.size, 0, signal.layout.frames)
+      and search.is_heard(signal, blocks.size, 0, signal.stems.frames)
   } by {
     silence_is_at_both_ends(signal, blocks.size)
   }
@@ -355,6 +355,6 @@ pub fn make(master: Recording, block_frames: Frames) -> Card {
     repeats_are_seen(signal, sightings, everywhere, blocks.size, block_sums[at])
   }
 
-  rate = master.layout.all[0].layout.format.rate
+  rate = master.stems.all[0].layout.format.rate
   Card { channels, rate, blocks, sound: master.sound(), cells }
 }

@@ -83,7 +83,7 @@ fn make_card(given: Audio, raw: Format?, options: CardOptions) -> u8 {
   // A master with stray bytes never gets one.
   claim before io.save_new(_, _, _) {
     every open_audio(_, _) returned master {
-      every stem in master.layout.all { not stem.layout.has_stray_bytes }
+      every stem in master.stems.all { not stem.layout.has_stray_bytes }
     }
   }
 
@@ -101,7 +101,7 @@ fn make_card(given: Audio, raw: Format?, options: CardOptions) -> u8 {
     "{made.channels.with_noun("channel", "channels")} at {made.rate} Hz, "
       + "{made.blocks.frames.with_noun("frame", "frames")} in "
       + "{made.blocks.count().with_noun("block", "blocks")}: the card is {bytes.size} bytes\n"
-      + report.file_list(master.layout)
+      + report.file_list(master.stems)
   )
 
   0
@@ -120,7 +120,7 @@ fn read_card(name: cli.File) -> card.Card {
 spec fn is_sample_exact(master: card.Card, signal: Signal, offset: Int) -> Bool {
   master.is_exactly_in(signal, offset)
     and master.counts_as_leading(signal, offset)
-    and every stem in signal.layout.all {
+    and every stem in signal.stems.all {
       is_flawless(master, stem.layout)
         and (stem.first_channel >= master.channels
           or offset + master.blocks.frames <= stem.layout.frames)
@@ -148,10 +148,10 @@ pub proof fn unused_tracks_keep_a_pass(
   offset: Int,
 ) {
   require is_sample_exact(master, good, offset), good.channels() == master.channels
-  require wider.adds_unused_tracks(good), wider.layout.all.size >= good.layout.all.size
-  require every i, stem in wider.layout.all {
+  require wider.adds_unused_tracks(good), wider.stems.all.size >= good.stems.all.size
+  require every i, stem in wider.stems.all {
     is_flawless(master, stem.layout)
-      and if good.layout.all.get(i) is some(kept) {
+      and if good.stems.all.get(i) is some(kept) {
         stem.first_channel == kept.first_channel and stem.layout.frames == kept.layout.frames
       } else {
         stem.first_channel >= master.channels
@@ -163,7 +163,7 @@ pub proof fn unused_tracks_keep_a_pass(
   card.unused_tracks_leave_it_exact(master, good, wider, offset)
 
   // So a silent piece stays where it was, however long the spare files are.
-  prove wider.layout.frames_on(master.channels) == good.layout.frames_on(master.channels)
+  prove wider.stems.frames_on(master.channels) == good.stems.frames_on(master.channels)
 }
 
 // Joins what `compare` and `passes` each claim. Without it, proving `verify` takes minutes.
@@ -173,7 +173,7 @@ proof fn the_verdict_follows(
   found: compare.Comparison,
   passes: Bool,
 ) {
-  require passes == report.passes(master, signal.layout, found)
+  require passes == report.passes(master, signal.stems, found)
   require if found.is_exact(master) {
     found.alignment?.offsets.first() is some(offset)
       and master.is_exactly_in(signal, offset)
@@ -208,15 +208,15 @@ fn verify(card_name: cli.File, given: Audio, raw: Format?, options: VerifyOption
   // What it prints is the report of the comparison that gave the verdict.
   claim if succeeds {
     any compare.compare(master, audio) returned found {
-      io.printed() == report.text(master, audio.layout, found, options.each_block).bytes
-        and (result == 0) == report.passes(master, audio.layout, found)
+      io.printed() == report.text(master, audio.stems, found, options.each_block).bytes
+        and (result == 0) == report.passes(master, audio.stems, found)
     }
   }
 
   master = read_card(card_name)
   audio = open_audio(given, raw)
   found = audio.while_unchanged(() => compare.compare(master, audio))
-  passes = report.passes(master, audio.layout, found)
+  passes = report.passes(master, audio.stems, found)
 
   // This step keeps the proof quick.
   prove every signal: Signal {
@@ -227,7 +227,7 @@ fn verify(card_name: cli.File, given: Audio, raw: Format?, options: VerifyOption
     the_verdict_follows(master, signal, found, passes)
   }
 
-  io.write_stdout(report.text(master, audio.layout, found, options.each_block))
+  io.write_stdout(report.text(master, audio.stems, found, options.each_block))
   if passes { 0 } else { exit_differs }
 }
 

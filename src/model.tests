@@ -75,7 +75,7 @@ fn verify(master: [List<Int>], channels: [List<Int>]) -> (Bool, Comparison) {
   made = card.make(recorded(master), block)
   audio = recorded(channels, "copy")
   found = compare.compare(made, audio)
-  (report.passes(made, audio.layout, found), found)
+  (report.passes(made, audio.stems, found), found)
 }
 
 fn block_starts(frames: Size) -> List<Int> {
@@ -250,7 +250,7 @@ test "a drone's report says how it differs, and if its blocks were found on othe
   made = card.make(recorded(master), block)
   audio = recorded(channels, "copy")
   found = compare.compare(made, audio)
-  text = report.text(made, audio.layout, found, false)
+  text = report.text(made, audio.stems, found, false)
   is_rewired = text.contains("(changed)") or text.contains("inverted on")
   is_damaged = text.contains("unmatched  frames") or text.contains("but the master has")
   expect text.starts_with("verdict: differs") == (is_rewired or is_damaged)

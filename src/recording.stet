@@ -14,8 +14,8 @@ import ./spans { Span }
 import ./stems { Stems, Unusable }
 import ./sums { Residue, sample_at }
 
-pub type Recording { files: List<OpenFile>, pub readonly layout: Stems }
-  where files.size == layout.all.size
+pub type Recording { files: List<OpenFile>, pub readonly stems: Stems }
+  where files.size == stems.all.size
 
 // `opened` is from before any of the file was read.
 type OpenFile { file: io.File, opened: io.Stat }
@@ -55,7 +55,7 @@ pub fn open(sources: [Source], is_set: Bool, raw: Format?) -> Recording {
     files.push(OpenFile { file, opened })
   }
 
-  Recording { files, layout: Stems(layouts, is_set) }
+  Recording { files, stems: Stems(layouts, is_set) }
 }
 
 fn read_layout(file: io.File, raw: Format?) -> Layout {
@@ -63,13 +63,13 @@ fn read_layout(file: io.File, raw: Format?) -> Layout {
   file.fail_if_changed(() => layout.of_wav(file.size(), (at, size) => file.read_exact(at, size)))
 }
 
-pub fn Recording.channels(self) -> Channels { @layout.channels }
-pub fn Recording.frames(self) -> Size { @layout.frames }
+pub fn Recording.channels(self) -> Channels { @stems.channels }
+pub fn Recording.frames(self) -> Size { @stems.frames }
 
 // Whether every read of the files so far has agreed with this signal. A proof can't know that no
 // other program writes them, so each claim about samples has this as its condition.
 pub spec fn Recording.holds(self, signal: Signal) -> Bool {
-  signal.layout == @layout
+  signal.stems == @stems
     and every i, open_file in @files { io.holds(open_file.file.name, signal.contents[i]) }
 }
 
@@ -138,15 +138,15 @@ pub fn Recording.read(self, span: Span, edit buffer: Buffer) {
   buffer.samples.truncate(span.size() * @channels())
   buffer.pages.grow_to(@files.size, Page.new())
   if @files.size == 1 {
-    buffer.pages[0].read(@files[0].file, @layout.all[0].layout, span, edit buffer.samples)
+    buffer.pages[0].read(@files[0].file, @stems.all[0].layout, span, edit buffer.samples)
     return
   }
 
   buffer.parts.grow_to(buffer.samples.size, 0)
   buffer.lanes.clear()
-  for i, stem in @layout.all {
+  for i, stem in @stems.all {
     invariant buffer.pages.size >= @files.size and buffer.parts.size >= buffer.samples.size
-    invariant buffer.lanes.size == stems.channels_before(@layout.all, i)
+    invariant buffer.lanes.size == stems.channels_before(@stems.all, i)
     invariant every signal: Signal {
       if @holds(signal) and (old buffer).is_from(signal) {
         buffer.is_from(signal) and are_lanes_of(signal, span, buffer.parts, buffer.lanes)
@@ -191,7 +191,7 @@ fn interleave(parts: [Residue], lanes: [Lane], edit out: [Residue]) {
 fn Recording.file_pieces(self, index: Size, span: Span) -> List<Span> {
   claim if span.start <= span.end { span.is_divided_into(result) }
 
-  span.divided(piece_samples.ceil_div(@layout.all[index].channels()))
+  span.divided(piece_samples.ceil_div(@stems.all[index].channels()))
 }
 
 // Reads one file's frames by themselves.
@@ -204,7 +204,7 @@ fn Recording.read_file(
 ) {
   require index < @files.size
   claim if succeeds {
-    samples.size == (span.end - span.start) * @layout.all[index].channels()
+    samples.size == (span.end - span.start) * @stems.all[index].channels()
   }
 
   claim every signal: Signal {
@@ -218,7 +218,7 @@ fn Recording.read_file(
     }
   }
 
-  stem = @layout.all[index]
+  stem = @stems.all[index]
   samples.grow_to(span.size() * stem.channels(), 0)
   samples.truncate(span.size() * stem.channels())
   page.read(@files[index].file, stem.layout, span, edit samples)
@@ -233,7 +233,7 @@ fn Recording.file_sums(
   edit samples: List<Residue>,
 ) -> List<Residue> {
   require index < @files.size, span.size() >= 0
-  claim if succeeds { result.size == @layout.all[index].channels() }
+  claim if succeeds { result.size == @stems.all[index].channels() }
   claim every signal: Signal {
     if succeeds and @holds(signal) and (old page).is_from(signal.file(index)) {
       page.is_from(signal.file(index))
@@ -241,7 +241,7 @@ fn Recording.file_sums(
     }
   }
 
-  channels = @layout.all[index].channels()
+  channels = @stems.all[index].channels()
   var totals = List.filled(channels, Residue(0))
   pieces = @file_pieces(index, span)
   for done, piece in pieces {
@@ -341,10 +341,10 @@ pub fn Recording.sums_at(
   }
 
   var rows = List.filled(starts.size, List<Residue>()), samples = List<Residue>()
-  for index, stem in @layout.all {
+  for index, stem in @stems.all {
     invariant rows.size == starts.size
     invariant every row in rows {
-      row.size == min(stems.channels_before(@layout.all, index), channels)
+      row.size == min(stems.channels_before(@stems.all, index), channels)
     }
 
     invariant every signal: Signal {
@@ -447,7 +447,7 @@ pub fn Recording.sound_in(self, channels: Span, within: Span) -> Span? {
   prove every signal: Signal {
     if @holds(signal) {
       every i, index in indexes {
-        stem = @layout.all[index]
+        stem = @stems.all[index]
         signal.has_sound_in(
           channels.clipped(stem.first_channel, stem.end_channel()),
           within,
@@ -463,7 +463,7 @@ pub fn Recording.sound_in(self, channels: Span, within: Span) -> Span? {
     invariant every signal: Signal {
       if @holds(signal) {
         signal.has_sound_in(
-          channels.clipped(0, stems.channels_before(@layout.all, done)),
+          channels.clipped(0, stems.channels_before(@stems.all, done)),
           within,
           sound,
         )
@@ -472,7 +472,7 @@ pub fn Recording.sound_in(self, channels: Span, within: Span) -> Span? {
 
     spec earlier = sound
     if part is some(heard) { sound = heard.covering(sound else heard) }
-    spec stem = @layout.all[done]
+    spec stem = @stems.all[done]
     prove every signal: Signal {
       if @holds(signal) {
         signal.has_sound_in(channels.clipped(0, stem.end_channel()), within, sound)
@@ -504,14 +504,14 @@ fn Recording.file_sound(self, index: Size, channels: Span, within: Span) -> Span
   claim every signal: Signal {
     if succeeds and @holds(signal) {
       signal.has_sound_in(
-        channels.clipped(@layout.all[index].first_channel, @layout.all[index].end_channel()),
+        channels.clipped(@stems.all[index].first_channel, @stems.all[index].end_channel()),
         within,
         result,
       )
     }
   }
 
-  stem = @layout.all[index]
+  stem = @stems.all[index]
   own = channels.clipped(stem.first_channel, stem.end_channel())
   stored = within.clipped(0, stem.layout.frames)
   prove every signal: Signal {
@@ -564,10 +564,10 @@ fn Recording.piece_sound(
   edit samples: List<Residue>,
 ) -> Span? {
   require index < @files.size, piece.start <= piece.end
-  require @layout.all[index].first_channel
+  require @stems.all[index].first_channel
     <= channels.start
     <= channels.end
-    <= @layout.all[index].end_channel()
+    <= @stems.all[index].end_channel()
   claim if succeeds and result is some(heard) {
     piece.start <= heard.start < heard.end <= piece.end
   }
@@ -578,7 +578,7 @@ fn Recording.piece_sound(
     }
   }
 
-  stem = @layout.all[index]
+  stem = @stems.all[index]
   @read_file(index, piece, edit page, edit samples)
   spec read = samples
   if channels.size() < stem.channels() {

@@ -43,21 +43,21 @@ spec fn FileSignal.place(self, at: Int) -> Int {
 }
 
 // One file or several, with the bytes of each.
-pub data Signal { layout: Stems, contents: List<List<u8>> } where contents.size == layout.all.size
+pub data Signal { stems: Stems, contents: List<List<u8>> } where contents.size == stems.all.size
 
-pub spec fn Signal.channels(self) -> Int { @layout.channels }
+pub spec fn Signal.channels(self) -> Int { @stems.channels }
 
 pub spec fn Signal.file(self, index: Int) -> FileSignal {
   require 0 <= index < @contents.size
 
-  FileSignal { layout: @layout.all[index].layout, contents: @contents[index] }
+  FileSignal { layout: @stems.all[index].layout, contents: @contents[index] }
 }
 
 // Returns the file that has one of the interleaved samples, and the sample's position in that file.
 pub spec fn Signal.source(self, at: Int) -> (FileSignal, Int) {
   (frame, channel) = (at / @channels(), at % @channels())
-  index = @layout.owner(channel)
-  stem = @layout.all[index]
+  index = @stems.owner(channel)
+  stem = @stems.all[index]
   (@file(index), frame * stem.channels() + channel - stem.first_channel)
 }
 
@@ -65,9 +65,9 @@ pub spec fn Signal.source(self, at: Int) -> (FileSignal, Int) {
 pub spec fn Signal.samples(self) -> [Residue] {
   opaque
 
-  claim result.size == @layout.frames * @channels()
+  claim result.size == @stems.frames * @channels()
 
-  range_list(0, @layout.frames * @channels()).map(at => {
+  range_list(0, @stems.frames * @channels()).map(at => {
     (file, position) = @source(at)
     sample_at(file.samples(), position)
   })
@@ -84,7 +84,7 @@ pub spec fn Signal.level(self, at: Int) -> samples.Level {
 }
 
 pub spec fn Signal.has_no_doubles(self) -> Bool {
-  every stem in @layout.all { stem.layout.format.encoding is not :f64 }
+  every stem in @stems.all { stem.layout.format.encoding is not :f64 }
 }
 
 // One channel's sum over the window that starts at this frame.
@@ -121,16 +121,16 @@ pub spec fn Signal.has_sound(self, channels: Int, sound: Span?) -> Bool {
 
 // The same, once the span is shifted by this offset.
 pub spec fn Signal.has_sound_at(self, channels: Int, sound: Span?, offset: Int) -> Bool {
-  heard = sound else return @is_silent(channels, 0, @layout.frames)
+  heard = sound else return @is_silent(channels, 0, @stems.frames)
   (start, end) = (heard.start + offset, heard.end + offset)
-  0 <= start < end <= @layout.frames
+  0 <= start < end <= @stems.frames
     and @is_silent_around(channels, start, end)
     and not @is_silent(channels, start, start + 1)
     and not @is_silent(channels, end - 1, end)
 }
 
 pub spec fn Signal.is_silent_around(self, channels: Int, start: Int, end: Int) -> Bool {
-  @is_silent(channels, 0, start) and @is_silent(channels, end, @layout.frames)
+  @is_silent(channels, 0, start) and @is_silent(channels, end, @stems.frames)
 }
 
 // Whether a range of channels is silent, from the frame `start` to the one before `end`.
@@ -154,7 +154,7 @@ pub spec fn Signal.has_sound_in(self, channels: Span, within: Span, sound: Span?
 // Whether this has the other's samples, with that many frames of silence before and after them.
 pub spec fn Signal.is_padded(self, other: Signal, before: Int, after: Int) -> Bool {
   @channels() == other.channels()
-    and @layout.frames == before + other.layout.frames + after
+    and @stems.frames == before + other.stems.frames + after
     and every at, sample in @samples() {
       sample == sample_at(other.samples(), at - before * @channels())
     }
@@ -163,8 +163,8 @@ pub spec fn Signal.is_padded(self, other: Signal, before: Int, after: Int) -> Bo
 // Whether this has the other's channels and then silent ones, which may go on for longer.
 pub spec fn Signal.adds_unused_tracks(self, other: Signal) -> Bool {
   @channels() >= other.channels()
-    and @layout.frames >= other.layout.frames
-    and every frame in 0..@layout.frames {
+    and @stems.frames >= other.stems.frames
+    and every frame in 0..@stems.frames {
       every c in 0..@channels() {
         @sample(frame, c) == if c < other.channels() { other.sample(frame, c) } else { 0 }
       }
@@ -173,7 +173,7 @@ pub spec fn Signal.adds_unused_tracks(self, other: Signal) -> Bool {
 
 // Those add no sound to any stretch.
 pub proof fn unused_tracks_add_no_sound(wider: Signal, other: Signal, start: Int, end: Int) {
-  require wider.adds_unused_tracks(other), 0 <= start, end <= wider.layout.frames
+  require wider.adds_unused_tracks(other), 0 <= start, end <= wider.stems.frames
 
   spec was_silent = other.is_silent(other.channels(), start, end)
   claim wider.is_silent(other.channels(), start, end) == was_silent
@@ -233,15 +233,15 @@ pub proof fn there_is_one_sound(
 pub proof fn a_channel_is_its_files(signal: Signal, index: Int, frame: Int, channel: Int) {
   require 0 <= index < signal.contents.size, 0 <= channel < signal.file(index).channels()
 
-  spec stem = signal.layout.all[index]
+  spec stem = signal.stems.all[index]
   spec at = frame * signal.channels() + stem.first_channel + channel
   claim sample_at(signal.samples(), at)
     == sample_at(signal.file(index).samples(), frame * stem.channels() + channel)
 
-  if 0 <= frame < signal.layout.frames {
+  if 0 <= frame < signal.stems.frames {
     prove at / signal.channels() == frame and at % signal.channels() == stem.first_channel + channel
     a_sample_has_its_source(signal, at)
-  } else if frame >= signal.layout.frames {
+  } else if frame >= signal.stems.frames {
     prove at >= signal.samples().size
     prove frame * stem.channels() + channel >= stem.layout.frames * stem.channels()
   }
@@ -262,7 +262,7 @@ pub proof fn a_window_is_its_files(
 ) {
   require 0 <= index < signal.contents.size, 0 <= channel < signal.file(index).channels()
 
-  spec stem = signal.layout.all[index]
+  spec stem = signal.stems.all[index]
   claim sums.window(
     signal.samples(),
     signal.channels(),

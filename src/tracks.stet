@@ -8,7 +8,7 @@ import ./sums
 
 // The frames at which a block could start, and lie wholly inside the copy.
 pub spec fn starts_in(signal: Signal, master: Card) -> Span {
-  Span { start: 0, end: signal.layout.frames - master.blocks.size + 1 }
+  Span { start: 0, end: signal.stems.frames - master.blocks.size + 1 }
 }
 
 // Whether one block of one channel may settle this offset. The card mustn't mark it as repeating,

@@ -83,9 +83,9 @@ pub fn find(master: Card, audio: Recording, sound: Span?) -> Whole? {
   }
 
   // A longer file of spare channels mustn't make a silent piece look later.
-  lead = max(audio.layout.frames_on(master.channels) - master.blocks.frames, 0)
+  lead = max(audio.stems.frames_on(master.channels) - master.blocks.frames, 0)
   offset = try fitting_offset(master.blocks.frames, master.sound, audio.frames(), heard, lead)
-  summed = audio.layout.channels_with(master.channels)
+  summed = audio.stems.channels_with(master.channels)
   rows = audio.window_sums(master.blocks.starts(offset), master.blocks.size, summed)
   routes = try match_channels(master, rows)
   Whole { offset, routes, has_spare_sound: has_spare_sound(master, audio, offset, sound, rows) }
@@ -129,10 +129,10 @@ fn has_spare_sound(
     if succeeds
         and audio.holds(signal)
         and signal.has_sound(signal.channels(), sound)
-        and offset <= signal.layout.frames - master.blocks.frames
+        and offset <= signal.stems.frames - master.blocks.frames
         and rows.size == master.blocks.count()
         and every block, row in rows {
-          row.size == signal.layout.channels_with(master.channels)
+          row.size == signal.stems.channels_with(master.channels)
             and signal.has_sums(master.blocks.start(block) + offset, master.blocks.size, row)
         } {
       result == not master.has_silent_spares_in(signal, offset)
@@ -140,7 +140,7 @@ fn has_spare_sound(
   }
 
   piece = Span { start: offset, end: offset + master.blocks.frames }
-  unsummed = Span { start: audio.layout.channels_with(master.channels), end: audio.channels() }
+  unsummed = Span { start: audio.stems.channels_with(master.channels), end: audio.channels() }
   (sound is some(all) and (all.start < piece.start or all.end > piece.end))
     or rows.any(row => row[master.channels..].any(sum => sum != 0))
     or audio.sound_in(unsummed, piece) is not none

@@ -44,9 +44,9 @@ pub proof fn unused_tracks_leave_it_exact(made: Card, good: Signal, wider: Signa
     unused_tracks_add_no_sound(wider, good, 0, start)
     unused_tracks_add_no_sound(wider, good, start, start + 1)
     unused_tracks_add_no_sound(wider, good, end - 1, end)
-    unused_tracks_add_no_sound(wider, good, end, wider.layout.frames)
+    unused_tracks_add_no_sound(wider, good, end, wider.stems.frames)
   } else {
-    unused_tracks_add_no_sound(wider, good, 0, wider.layout.frames)
+    unused_tracks_add_no_sound(wider, good, 0, wider.stems.frames)
   }
 
   prove every block in 0..made.blocks.count() {
@@ -71,7 +71,7 @@ proof fn unused_tracks_keep_the_sums(
   frames: Int,
 ) {
   require wider.adds_unused_tracks(good), 0 <= channel < wider.channels()
-  require 0 <= start, start + frames <= wider.layout.frames
+  require 0 <= start, start + frames <= wider.stems.frames
 
   spec heard =
     sums.window(wider.samples(), wider.channels(), start * wider.channels() + channel, frames)
@@ -99,9 +99,9 @@ pub proof fn one_changed_sample_is_noticed(
   channel: Size,
   offset: Int,
 ) {
-  require made.describes(master), transfer.layout.frames == master.layout.frames
-  require frame < master.layout.frames, channel < master.channels()
-  require every at in 0..master.layout.frames {
+  require made.describes(master), transfer.stems.frames == master.stems.frames
+  require frame < master.stems.frames, channel < master.channels()
+  require every at in 0..master.stems.frames {
     (transfer.sample(at, channel) != master.sample(at, channel)) == (at == frame)
   }
 
@@ -137,9 +137,9 @@ pub proof fn one_changed_level_is_noticed(
   offset: Int,
 ) {
   require master.has_no_doubles(), transfer.has_no_doubles()
-  require made.describes(master), transfer.layout.frames == master.layout.frames
-  require frame < master.layout.frames, channel < master.channels()
-  require every at in 0..master.layout.frames {
+  require made.describes(master), transfer.stems.frames == master.stems.frames
+  require frame < master.stems.frames, channel < master.channels()
+  require every at in 0..master.stems.frames {
     (transfer.level(at * transfer.channels() + channel)
         != master.level(at * master.channels() + channel))
       == (at == frame)
@@ -148,7 +148,7 @@ pub proof fn one_changed_level_is_noticed(
   claim not made.is_exactly_in(transfer, offset)
 
   if transfer.channels() >= made.channels {
-    prove every at in 0..master.layout.frames {
+    prove every at in 0..master.stems.frames {
       (transfer.sample(at, channel) != master.sample(at, channel)) == (at == frame)
     } by {
       only_equal_levels_count_as_equal(
@@ -166,13 +166,13 @@ pub proof fn one_changed_level_is_noticed(
 // If no file ends before an exact piece does, the files themselves hold all of it.
 pub proof fn the_files_hold_the_master(made: Card, transfer: Signal, offset: Int) {
   require made.is_exactly_in(transfer, offset)
-  require every stem in transfer.layout.all {
+  require every stem in transfer.stems.all {
     stem.first_channel >= made.channels or offset + made.blocks.frames <= stem.layout.frames
   }
 
   claim made.is_in_files(transfer, offset)
 
-  prove every index, stem in transfer.layout.all {
+  prove every index, stem in transfer.stems.all {
     every channel in 0..min(stem.channels(), made.channels - stem.first_channel) {
       every block in 0..made.blocks.count() {
         made.has_block_in_file(transfer, index, block, channel, offset)
@@ -205,13 +205,13 @@ pub proof fn the_same_channels_get_the_same_sums(a: Card, b: Card, one: Signal, 
 }
 
 proof fn silence_is_at_both_ends(master: Signal, frames: Size) {
-  claim master.sum(-frames, 0, frames) == 0 and master.sum(master.layout.frames, 0, frames) == 0
+  claim master.sum(-frames, 0, frames) == 0 and master.sum(master.stems.frames, 0, frames) == 0
 
   channels = master.channels()
 
   // One window lies wholly before the master, and the other wholly after it.
   sums.silence_sums_to_zero(master.samples(), channels, -frames * channels, frames)
-  sums.silence_sums_to_zero(master.samples(), channels, master.layout.frames * channels, frames)
+  sums.silence_sums_to_zero(master.samples(), channels, master.stems.frames * channels, frames)
 }
 
 proof fn repeats_are_seen(

@@ -13,7 +13,7 @@ spec fn are_readings_in(signal: Signal, master: Card, track: Track, readings: [R
 }
 
 spec fn is_row_at(signal: Signal, master: Card, start: Int, row: [Residue]) -> Bool {
-  0 <= start <= signal.layout.frames - master.blocks.size
+  0 <= start <= signal.stems.frames - master.blocks.size
     and signal.has_sums(start, master.blocks.size, row)
 }
 

@@ -38,7 +38,7 @@ proof fn a_file_adds_its_lanes(
   before: [Lane],
   after: [Lane],
 ) {
-  require 0 <= index < signal.contents.size, before.size == signal.layout.all[index].first_channel
+  require 0 <= index < signal.contents.size, before.size == signal.stems.all[index].first_channel
 
   spec file = signal.file(index)
   spec frames = span.end - span.start
@@ -104,7 +104,7 @@ proof fn a_piece_lengthens_the_sums(
 proof fn silence_follows_a_file(signal: Signal, index: Int, channels: Span, start: Int, end: Int) {
   require 0 <= index < signal.contents.size
 
-  spec stem = signal.layout.all[index]
+  spec stem = signal.stems.all[index]
 
   require stem.first_channel <= channels.start, channels.end <= stem.end_channel()
   require start >= min(end, stem.layout.frames)
@@ -130,7 +130,7 @@ proof fn a_piece_has_its_sound(
 ) {
   require 0 <= index < signal.contents.size
 
-  spec stem = signal.layout.all[index]
+  spec stem = signal.stems.all[index]
   spec width = stem.channels()
 
   require stem.first_channel <= channels.start <= channels.end <= stem.end_channel()
@@ -174,8 +174,7 @@ proof fn a_piece_has_its_sound(
 }
 
 proof fn the_sound_is_all_within(signal: Signal, channels: Int, within: Span, sound: Span?) {
-  require 0 <= channels <= signal.channels(),
-    0 <= within.start <= within.end <= signal.layout.frames
+  require 0 <= channels <= signal.channels(), 0 <= within.start <= within.end <= signal.stems.frames
   require signal.has_sound_in(Span { start: 0, end: channels }, within, sound)
   claim if signal.is_silent_around(channels, within.start, within.end) {
     signal.has_sound(channels, sound)
