@@ -8,9 +8,8 @@ import ./routing { Route, straight }
 import ./search
 import ./signal {
   Signal, a_window_is_its_files, only_equal_levels_count_as_equal, there_is_one_sound,
-  unused_tracks_add_no_sound,
 }
-import ./spans { Span }
+import ./spans { Span, up_to }
 import ./stems { Stems, Unusable }
 import ./sums { Residue, sample_at }
 
@@ -99,15 +98,27 @@ pub spec fn Card.has_channel_in(
 pub spec fn Card.has_room_in(self, signal: Signal, offset: Int) -> Bool {
   signal.channels() >= @channels
     and 0 <= offset <= signal.stems.frames - @blocks.frames
-    and signal.is_silent_around(@channels, offset, offset + @blocks.frames)
+    and signal.is_silent_around(up_to(@channels), offset, offset + @blocks.frames)
+}
+
+// Whether the sound on the channels that aren't spare starts and ends where the master's does.
+pub spec fn Card.has_sound_in(self, signal: Signal, offset: Int) -> Bool {
+  if not 0 <= offset <= signal.stems.frames { return false }
+  moved = if @sound is some(made) {
+    some(Span { start: made.start + offset, end: made.end + offset })
+  } else {
+    none
+  }
+
+  signal.has_sound(up_to(@channels), signal.all_frames(), moved)
 }
 
 // Whether the channels after the master's last are silent. Beside the master, those that share a
 // file with one of its own go by their sums, as a silent channel of its own would.
 pub spec fn Card.has_silent_spares_in(self, signal: Signal, offset: Int) -> Bool {
   summed = signal.stems.channels_with(@channels)
-  signal.is_silent_around(signal.channels(), offset, offset + @blocks.frames)
-    and signal.is_quiet(
+  signal.is_silent_around(signal.all_channels(), offset, offset + @blocks.frames)
+    and signal.is_silent(
       Span { start: summed, end: signal.channels() },
       offset,
       offset + @blocks.frames,
@@ -124,7 +135,7 @@ pub spec fn Card.has_silent_spares_in(self, signal: Signal, offset: Int) -> Bool
 // around it and on any spare channels.
 pub spec fn Card.is_exactly_in(self, signal: Signal, offset: Int) -> Bool {
   @has_room_in(signal, offset)
-    and signal.has_sound_at(@channels, @sound, offset)
+    and @has_sound_in(signal, offset)
     and @has_silent_spares_in(signal, offset)
     and every channel in 0..@channels {
       @has_channel_in(signal, channel, straight(Size(channel)), offset)

@@ -7,10 +7,8 @@ import cores
 import io
 import ./layout { Channels, Format, Layout }
 import ./page { Page }
-import ./signal {
-  Signal, FileSignal, a_channel_is_its_files, a_window_is_its_files, silence_goes_by_frame,
-}
-import ./spans { Span }
+import ./signal { Signal, FileSignal, a_channel_is_its_files, a_window_is_its_files }
+import ./spans { Span, up_to }
 import ./stems { Stems, Unusable }
 import ./sums { Residue, sample_at }
 

@@ -37,13 +37,14 @@ test "the sound runs from the first sample on any channel to the last" {
 test "the sound of the first few channels leaves out the rest" {
   audio = recorded([silence(5), [0, 0, 5, 0, 0], [0, -1, 0, 0, 0], [1, 0, 0, 0, 1]])
   all = Span { start: 0, end: 5 }
-  expect audio.sound_on(1, all) is none
-  expect audio.sound_on(2, all) == Span { start: 2, end: 3 }
-  expect audio.sound_on(3, all) == Span { start: 1, end: 3 }
-  expect audio.sound_on(4, all) == all
+  expect audio.sound_in(up_to(1), all) is none
+  expect audio.sound_in(up_to(2), all) == Span { start: 2, end: 3 }
+  expect audio.sound_in(up_to(3), all) == Span { start: 1, end: 3 }
+  expect audio.sound_in(up_to(4), all) == all
 
   long = recorded([silence(20_000) + [1] + silence(20_000), noise(1, 40_001)])
-  expect long.sound_on(1, Span { start: 7, end: 39_000 }) == Span { start: 20_000, end: 20_001 }
+  expect long.sound_in(up_to(1), Span { start: 7, end: 39_000 })
+    == Span { start: 20_000, end: 20_001 }
 }
 
 test "a file that shrinks isn't taken for silence" {

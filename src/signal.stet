@@ -1,7 +1,7 @@
 // What a recording's samples are, for the claims to speak of. None of this runs.
 import ./layout { Layout }
 import ./samples
-import ./spans { Span }
+import ./spans { Span, up_to }
 import ./stems { Stems }
 import ./sums { Residue, sample_at }
 
@@ -46,6 +46,8 @@ spec fn FileSignal.place(self, at: Int) -> Int {
 pub data Signal { stems: Stems, contents: List<List<u8>> } where contents.size == stems.all.size
 
 pub spec fn Signal.channels(self) -> Int { @stems.channels }
+pub spec fn Signal.all_channels(self) -> Span { up_to(@stems.channels) }
+pub spec fn Signal.all_frames(self) -> Span { up_to(@stems.frames) }
 
 pub spec fn Signal.file(self, index: Int) -> FileSignal {
   require 0 <= index < @contents.size
@@ -97,56 +99,24 @@ pub spec fn Signal.has_sums(self, start: Int, frames: Int, row: [Residue]) -> Bo
   row.size <= @channels() and every channel, sum in row { sum == @sum(start, channel, frames) }
 }
 
-// One of the interleaved samples, once all but the first few channels are muted.
-pub spec fn Signal.sample_on(self, channels: Int, at: Int) -> Residue {
-  opaque
-
-  claim if channels >= @channels() { result == sample_at(@samples(), at) }
-  claim result == 0 or result == sample_at(@samples(), at)
-
-  if at % @channels() < channels { sample_at(@samples(), at) } else { 0 }
-}
-
-// Whether every sample is 0, on the first few channels, from the frame `start` to the one before
-// `end`.
-pub spec fn Signal.is_silent(self, channels: Int, start: Int, end: Int) -> Bool {
-  every at in start * @channels()..end * @channels() { @sample_on(channels, at) == 0 }
-}
-
-// Whether the span runs from the first frame that isn't silent on them to the last, or is none if
-// all are.
-pub spec fn Signal.has_sound(self, channels: Int, sound: Span?) -> Bool {
-  @has_sound_at(channels, sound, 0)
-}
-
-// The same, once the span is shifted by this offset.
-pub spec fn Signal.has_sound_at(self, channels: Int, sound: Span?, offset: Int) -> Bool {
-  heard = sound else return @is_silent(channels, 0, @stems.frames)
-  (start, end) = (heard.start + offset, heard.end + offset)
-  0 <= start < end <= @stems.frames
-    and @is_silent_around(channels, start, end)
-    and not @is_silent(channels, start, start + 1)
-    and not @is_silent(channels, end - 1, end)
-}
-
-pub spec fn Signal.is_silent_around(self, channels: Int, start: Int, end: Int) -> Bool {
-  @is_silent(channels, 0, start) and @is_silent(channels, end, @stems.frames)
-}
-
-// Whether a range of channels is silent, from the frame `start` to the one before `end`.
-pub spec fn Signal.is_quiet(self, channels: Span, start: Int, end: Int) -> Bool {
+// Whether every sample is 0 on these channels, from the frame `start` to the one before `end`.
+pub spec fn Signal.is_silent(self, channels: Span, start: Int, end: Int) -> Bool {
   every frame in start..end {
     every c in channels.start..channels.end { @sample(frame, c) == 0 }
   }
 }
 
-// Whether the span runs from the first frame within the other that isn't silent on them to the
+pub spec fn Signal.is_silent_around(self, channels: Span, start: Int, end: Int) -> Bool {
+  @is_silent(channels, 0, start) and @is_silent(channels, end, @stems.frames)
+}
+
+// Whether `sound` runs from the first frame of `within` that isn't silent on these channels to the
 // last, or is none if all are.
-pub spec fn Signal.has_sound_in(self, channels: Span, within: Span, sound: Span?) -> Bool {
-  heard = sound else return @is_quiet(channels, within.start, within.end)
+pub spec fn Signal.has_sound(self, channels: Span, within: Span, sound: Span?) -> Bool {
+  heard = sound else return @is_silent(channels, within.start, within.end)
   within.start <= heard.start < heard.end <= within.end
-    and @is_quiet(channels, within.start, heard.start)
-    and @is_quiet(channels, heard.end, within.end)
+    and @is_silent(channels, within.start, heard.start)
+    and @is_silent(channels, heard.end, within.end)
     and (any c in channels.start..channels.end { @sample(heard.start, c) != 0 })
     and any c in channels.start..channels.end { @sample(heard.end - 1, c) != 0 }
 }
@@ -171,62 +141,10 @@ pub spec fn Signal.adds_unused_tracks(self, other: Signal) -> Bool {
     }
 }
 
-// Those add no sound to any stretch.
-pub proof fn unused_tracks_add_no_sound(wider: Signal, other: Signal, start: Int, end: Int) {
-  require wider.adds_unused_tracks(other), 0 <= start, end <= wider.stems.frames
-
-  spec was_silent = other.is_silent(other.channels(), start, end)
-  claim wider.is_silent(other.channels(), start, end) == was_silent
-  claim wider.is_silent(wider.channels(), start, end) == was_silent
-
-  silence_goes_by_frame(other, other.channels(), start, end)
-  silence_goes_by_frame(wider, other.channels(), start, end)
-}
-
-pub proof fn silence_goes_by_frame(signal: Signal, channels: Int, start: Int, end: Int) {
-  require start >= 0, channels <= signal.channels()
-
-  spec are_frames_silent = every frame in start..end {
-    every c in 0..channels { signal.sample(frame, c) == 0 }
-  }
-
-  claim signal.is_silent(channels, start, end) == are_frames_silent
-
-  all = signal.channels()
-  if signal.is_silent(channels, start, end) {
-    prove every frame in start..end {
-      every c in 0..channels { signal.sample(frame, c) == 0 }
-    } by {
-      muting_goes_by_channel(signal, channels, frame, c)
-    }
-  } else if are_frames_silent {
-    prove every at in start * all..end * all { signal.sample_on(channels, at) == 0 } by {
-      prove at % all >= channels or signal.sample(at / all, at % all) == 0
-    }
-  }
-}
-
-proof fn muting_goes_by_channel(signal: Signal, channels: Int, frame: Int, at: Int) {
-  require frame >= 0, at >= 0
-
-  spec place = frame * signal.channels() + at
-  claim signal.sample_on(channels, place)
-    == if at % signal.channels() < channels { sample_at(signal.samples(), place) } else { 0 }
-}
-
 // The sound starts and ends in just one place.
-pub proof fn there_is_one_sound(
-  signal: Signal,
-  channels: Int,
-  sound: Span?,
-  offset: Int,
-  other: Span?,
-) {
-  require signal.has_sound_at(channels, sound, offset), signal.has_sound(channels, other)
-  claim (sound is none) == (other is none)
-  claim if sound is some(a) and other is some(b) {
-    b.start == a.start + offset and b.end == a.end + offset
-  }
+pub proof fn there_is_one_sound(signal: Signal, channels: Span, within: Span, a: Span?, b: Span?) {
+  require signal.has_sound(channels, within, a), signal.has_sound(channels, within, b)
+  claim a == b
 }
 
 // A channel of a set has its own file's samples, with silence around them.

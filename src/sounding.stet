@@ -5,43 +5,16 @@ part of recording
 pub fn Recording.sound(self) -> Span? {
   claim if succeeds and result is some(heard) { 0 <= heard.start < heard.end <= @frames() }
   claim every signal: Signal {
-    if succeeds and @holds(signal) { signal.has_sound(@channels(), result) }
+    if succeeds and @holds(signal) {
+      signal.has_sound(signal.all_channels(), signal.all_frames(), result)
+    }
   }
 
-  @sound_on(@channels(), Span { start: 0, end: @frames() })
+  @sound_in(up_to(@channels()), up_to(@frames()))
 }
 
-// The same, for just the first few channels, and the frames within a span.
-pub fn Recording.sound_on(self, channels: Channels, within: Span) -> Span? {
-  require channels <= @channels(), 0 <= within.start <= within.end <= @frames()
-  claim if succeeds and result is some(heard) { 0 <= heard.start < heard.end <= @frames() }
-  claim every signal: Signal {
-    if succeeds and @holds(signal) and signal.is_silent_around(channels, within.start, within.end) {
-      signal.has_sound(channels, result)
-    }
-  }
-
-  claim every signal: Signal {
-    if succeeds and @holds(signal) and result is none {
-      signal.is_silent(channels, within.start, within.end)
-    }
-  }
-
-  found = @sound_in(Span { start: 0, end: channels }, within)
-  prove every signal: Signal {
-    if @holds(signal) {
-      (if signal.is_silent_around(channels, within.start, within.end) {
-        signal.has_sound(channels, found)
-      }) and if found is none { signal.is_silent(channels, within.start, within.end) }
-    }
-  } by {
-    the_sound_is_all_within(signal, channels, within, found)
-  }
-
-  found
-}
-
-// The same, for any range of channels. It looks at the files on all cores.
+// Returns the span of the sound on these channels, within these frames. It covers what each file
+// has, and looks at the files on all cores.
 pub fn Recording.sound_in(self, channels: Span, within: Span) -> Span? {
   require 0 <= channels.start, channels.end <= @channels(), 0 <= within.start <= within.end
   claim if succeeds and result is some(heard) {
@@ -49,7 +22,7 @@ pub fn Recording.sound_in(self, channels: Span, within: Span) -> Span? {
   }
 
   claim every signal: Signal {
-    if succeeds and @holds(signal) { signal.has_sound_in(channels, within, result) }
+    if succeeds and @holds(signal) { signal.has_sound(channels, within, result) }
   }
 
   indexes = List.filled_by(@files.size, index => Size(index))
@@ -62,11 +35,7 @@ pub fn Recording.sound_in(self, channels: Span, within: Span) -> Span? {
     if @holds(signal) {
       every i, index in indexes {
         stem = @stems.all[index]
-        signal.has_sound_in(
-          channels.clipped(stem.first_channel, stem.end_channel()),
-          within,
-          parts[i],
-        )
+        signal.has_sound(channels.clipped(stem.first_channel, stem.end_channel()), within, parts[i])
       }
     }
   }
@@ -76,7 +45,7 @@ pub fn Recording.sound_in(self, channels: Span, within: Span) -> Span? {
     invariant if sound is some(heard) { within.start <= heard.start < heard.end <= within.end }
     invariant every signal: Signal {
       if @holds(signal) {
-        signal.has_sound_in(
+        signal.has_sound(
           channels.clipped(0, stems.channels_before(@stems.all, done)),
           within,
           sound,
@@ -89,7 +58,7 @@ pub fn Recording.sound_in(self, channels: Span, within: Span) -> Span? {
     spec stem = @stems.all[done]
     prove every signal: Signal {
       if @holds(signal) {
-        signal.has_sound_in(channels.clipped(0, stem.end_channel()), within, sound)
+        signal.has_sound(channels.clipped(0, stem.end_channel()), within, sound)
       }
     } by {
       sounds_join(
@@ -108,7 +77,8 @@ pub fn Recording.sound_in(self, channels: Span, within: Span) -> Span? {
   sound
 }
 
-// The same, for those of the channels that are in one file.
+// Returns the span of the sound on those of the channels that are in one file. It reads inward from
+// each end, and stops at the first piece that has any.
 fn Recording.file_sound(self, index: Size, channels: Span, within: Span) -> Span? {
   require index < @files.size, 0 <= within.start <= within.end
   claim if succeeds and result is some(heard) {
@@ -117,7 +87,7 @@ fn Recording.file_sound(self, index: Size, channels: Span, within: Span) -> Span
 
   claim every signal: Signal {
     if succeeds and @holds(signal) {
-      signal.has_sound_in(
+      signal.has_sound(
         channels.clipped(@stems.all[index].first_channel, @stems.all[index].end_channel()),
         within,
         result,
@@ -129,7 +99,7 @@ fn Recording.file_sound(self, index: Size, channels: Span, within: Span) -> Span
   own = channels.clipped(stem.first_channel, stem.end_channel())
   stored = within.clipped(0, stem.layout.frames)
   prove every signal: Signal {
-    if @holds(signal) { signal.is_quiet(own, stored.end, within.end) }
+    if @holds(signal) { signal.is_silent(own, stored.end, within.end) }
   } by {
     silence_follows_a_file(signal, index, own, stored.end, within.end)
   }
@@ -142,7 +112,7 @@ fn Recording.file_sound(self, index: Size, channels: Span, within: Span) -> Span
     invariant every signal: Signal {
       if @holds(signal) {
         page.is_from(signal.file(index))
-          and signal.is_quiet(own, stored.start, stored.reached(pieces, done))
+          and signal.is_silent(own, stored.start, stored.reached(pieces, done))
       }
     }
 
@@ -155,7 +125,7 @@ fn Recording.file_sound(self, index: Size, channels: Span, within: Span) -> Span
     invariant every signal: Signal {
       if @holds(signal) {
         page.is_from(signal.file(index))
-          and signal.is_quiet(own, stored.reached(pieces, left), within.end)
+          and signal.is_silent(own, stored.reached(pieces, left), within.end)
       }
     }
 
@@ -168,7 +138,8 @@ fn Recording.file_sound(self, index: Size, channels: Span, within: Span) -> Span
   fail @changed()
 }
 
-// The same, for one piece of the file, which has all of these channels.
+// Reads one piece of a file, and returns the span of its sound on these channels. They all have to
+// be in that file.
 fn Recording.piece_sound(
   self,
   index: Size,
@@ -188,7 +159,7 @@ fn Recording.piece_sound(
 
   claim every signal: Signal {
     if succeeds and @holds(signal) and (old page).is_from(signal.file(index)) {
-      page.is_from(signal.file(index)) and signal.has_sound_in(channels, piece, result)
+      page.is_from(signal.file(index)) and signal.has_sound(channels, piece, result)
     }
   }
 
@@ -202,7 +173,7 @@ fn Recording.piece_sound(
   found = sounding_frames(samples, stem.channels()).map(frames => frames.shifted(piece.start))
   prove every signal: Signal {
     if @holds(signal) and (old page).is_from(signal.file(index)) {
-      signal.has_sound_in(channels, piece, found)
+      signal.has_sound(channels, piece, found)
     }
   } by {
     a_piece_has_its_sound(signal, index, channels, piece, read, samples, found)

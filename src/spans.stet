@@ -3,6 +3,8 @@
 // It includes its start, but not its end.
 pub data Span { start: Int, end: Int }
 
+pub fn up_to(end: Int) -> Span { Span { start: 0, end } }
+
 pub fn Span.size(self) -> Int { @end - @start }
 pub fn Span.shifted(self, by: Int) -> Span { Span { start: @start + by, end: @end + by } }
 

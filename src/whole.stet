@@ -6,7 +6,7 @@ import ./card { Card }
 import ./recording { Recording }
 import ./routing { Route, straight }
 import ./signal { Signal }
-import ./spans { Span }
+import ./spans { Span, up_to }
 import ./sums { Residue }
 
 // `routes` has an item for each master channel.
@@ -16,7 +16,7 @@ pub data Whole { offset: Int, routes: List<Route>, has_spare_sound: Bool = false
 // sound where the master's is, and only silence around it.
 pub spec fn Whole.is_in(self, signal: Signal, master: Card) -> Bool {
   master.has_room_in(signal, @offset)
-    and signal.has_sound_at(master.channels, master.sound, @offset)
+    and master.has_sound_in(signal, @offset)
     and master.counts_as_leading(signal, @offset)
     and @has_spare_sound == not master.has_silent_spares_in(signal, @offset)
     and @routes.size == master.channels
@@ -33,7 +33,7 @@ pub fn find(master: Card, audio: Recording, sound: Span?) -> Whole? {
   claim every signal: Signal {
     if succeeds
         and audio.holds(signal)
-        and signal.has_sound(audio.channels(), sound)
+        and signal.has_sound(signal.all_channels(), signal.all_frames(), sound)
         and result is some(found) {
       found.is_in(signal, master)
     }
@@ -44,7 +44,7 @@ pub fn find(master: Card, audio: Recording, sound: Span?) -> Whole? {
     every offset: Int {
       if succeeds
           and audio.holds(signal)
-          and signal.has_sound(audio.channels(), sound)
+          and signal.has_sound(signal.all_channels(), signal.all_frames(), sound)
           and master.is_exactly_in(signal, offset)
           and master.counts_as_leading(signal, offset) {
         result is some(found)
@@ -59,21 +59,21 @@ pub fn find(master: Card, audio: Recording, sound: Span?) -> Whole? {
   has_spares = audio.channels() > master.channels
   heard = if has_spares and sound is some(all) {
     if not could_fit(master, audio, all) { return none }
-    audio.sound_on(master.channels, all)
+    audio.sound_in(up_to(master.channels), all)
   } else {
     sound
   }
 
   prove every signal: Signal {
-    if audio.holds(signal) and signal.has_sound(audio.channels(), sound) {
-      signal.has_sound(master.channels, heard)
+    if audio.holds(signal) and signal.has_sound(signal.all_channels(), signal.all_frames(), sound) {
+      signal.has_sound(up_to(master.channels), signal.all_frames(), heard)
     }
   }
 
   prove every signal: Signal {
     every offset: Int {
-      if signal.has_sound(master.channels, heard)
-          and signal.has_sound_at(master.channels, master.sound, offset) {
+      if signal.has_sound(up_to(master.channels), signal.all_frames(), heard)
+          and master.has_sound_in(signal, offset) {
         (master.sound is none) == (heard is none)
           and if master.sound is some(a) and heard is some(b) {
             b.start == a.start + offset and b.end == a.end + offset
@@ -98,9 +98,9 @@ fn could_fit(master: Card, audio: Recording, sound: Span) -> Bool {
     every offset: Int {
       if succeeds
           and audio.holds(signal)
-          and signal.has_sound(audio.channels(), sound)
+          and signal.has_sound(signal.all_channels(), signal.all_frames(), sound)
           and master.has_room_in(signal, offset)
-          and signal.has_sound_at(master.channels, master.sound, offset) {
+          and master.has_sound_in(signal, offset) {
         result
       }
     }
@@ -110,7 +110,7 @@ fn could_fit(master: Card, audio: Recording, sound: Span) -> Bool {
   added = audio.frames() - master.blocks.frames
   for frame in [made.start, made.end - 1] {
     near = Span { start: max(frame, sound.start), end: min(frame + added + 1, sound.end) }
-    if near.size() <= 0 or audio.sound_on(master.channels, near) is none { return false }
+    if near.size() <= 0 or audio.sound_in(up_to(master.channels), near) is none { return false }
   }
 
   true
@@ -128,7 +128,7 @@ fn has_spare_sound(
   claim every signal: Signal {
     if succeeds
         and audio.holds(signal)
-        and signal.has_sound(signal.channels(), sound)
+        and signal.has_sound(signal.all_channels(), signal.all_frames(), sound)
         and offset <= signal.stems.frames - master.blocks.frames
         and rows.size == master.blocks.count()
         and every block, row in rows {

@@ -14,6 +14,12 @@ pub proof fn added_silence_is_exact(
   claim if after == 0 { made.counts_as_leading(transfer, before) }
 
   channels = made.channels
+  prove every frame in 0..transfer.stems.frames {
+    every c in 0..channels {
+      transfer.sample(frame, c) == master.sample(frame - before, c)
+    }
+  }
+
   prove every c in 0..channels {
     every block in 0..made.blocks.count() {
       made.has_block_in(transfer, block, c, straight(Size(c)), before)
@@ -37,17 +43,6 @@ pub proof fn unused_tracks_leave_it_exact(made: Card, good: Signal, wider: Signa
   require made.is_exactly_in(good, offset), good.channels() == made.channels
   require wider.adds_unused_tracks(good)
   claim made.is_exactly_in(wider, offset)
-
-  unused_tracks_add_no_sound(wider, good, 0, offset)
-  if made.sound is some(sound) {
-    (start, end) = (sound.start + offset, sound.end + offset)
-    unused_tracks_add_no_sound(wider, good, 0, start)
-    unused_tracks_add_no_sound(wider, good, start, start + 1)
-    unused_tracks_add_no_sound(wider, good, end - 1, end)
-    unused_tracks_add_no_sound(wider, good, end, wider.stems.frames)
-  } else {
-    unused_tracks_add_no_sound(wider, good, 0, wider.stems.frames)
-  }
 
   prove every block in 0..made.blocks.count() {
     every c in 0..wider.channels() {
@@ -201,7 +196,7 @@ pub proof fn the_same_channels_get_the_same_sums(a: Card, b: Card, one: Signal, 
   }
 
   added_silence_is_exact(a, one, set, 0, 0)
-  there_is_one_sound(set, a.channels, a.sound, 0, b.sound)
+  there_is_one_sound(set, up_to(a.channels), set.all_frames(), a.sound, b.sound)
 }
 
 proof fn silence_is_at_both_ends(master: Signal, frames: Size) {

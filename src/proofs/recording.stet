@@ -109,7 +109,7 @@ proof fn silence_follows_a_file(signal: Signal, index: Int, channels: Span, star
   require stem.first_channel <= channels.start, channels.end <= stem.end_channel()
   require start >= min(end, stem.layout.frames)
 
-  claim signal.is_quiet(channels, start, end)
+  claim signal.is_silent(channels, start, end)
 
   prove every frame in start..end {
     every c in channels.start..channels.end { signal.sample(frame, c) == 0 }
@@ -153,7 +153,7 @@ proof fn a_piece_has_its_sound(
       and any at, sample in kept { sample != 0 and piece.start + at / width == heard.end - 1 }
   }
 
-  claim signal.has_sound_in(channels, piece, sound)
+  claim signal.has_sound(channels, piece, sound)
 
   prove every at, sample in read {
     sample == signal.sample(piece.start + at / width, stem.first_channel + at % width)
@@ -173,25 +173,6 @@ proof fn a_piece_has_its_sound(
   }
 }
 
-proof fn the_sound_is_all_within(signal: Signal, channels: Int, within: Span, sound: Span?) {
-  require 0 <= channels <= signal.channels(), 0 <= within.start <= within.end <= signal.stems.frames
-  require signal.has_sound_in(Span { start: 0, end: channels }, within, sound)
-  claim if signal.is_silent_around(channels, within.start, within.end) {
-    signal.has_sound(channels, sound)
-  }
-
-  claim if sound is none { signal.is_silent(channels, within.start, within.end) }
-
-  if sound is some(heard) {
-    silence_goes_by_frame(signal, channels, within.start, heard.start)
-    silence_goes_by_frame(signal, channels, heard.start, heard.start + 1)
-    silence_goes_by_frame(signal, channels, heard.end - 1, heard.end)
-    silence_goes_by_frame(signal, channels, heard.end, within.end)
-  } else {
-    silence_goes_by_frame(signal, channels, within.start, within.end)
-  }
-}
-
 // `left` is the sound of those of the channels before `middle`, and `right` of those from there on.
 proof fn sounds_join(
   signal: Signal,
@@ -204,8 +185,8 @@ proof fn sounds_join(
   both: Span?,
 ) {
   require middle <= end
-  require signal.has_sound_in(channels.clipped(0, middle), within, left)
-  require signal.has_sound_in(channels.clipped(middle, end), within, right)
+  require signal.has_sound(channels.clipped(0, middle), within, left)
+  require signal.has_sound(channels.clipped(middle, end), within, right)
   require both == if right is some(heard) { some(heard.covering(left else heard)) } else { left }
-  claim signal.has_sound_in(channels.clipped(0, end), within, both)
+  claim signal.has_sound(channels.clipped(0, end), within, both)
 }
