@@ -1,4 +1,5 @@
 // Compares a copy with its master's card.
+import ./aligning { Alignment }
 import ./card { Card }
 import ./placing { Routes }
 import ./recording { Recording }
@@ -6,7 +7,7 @@ import ./routing { Route, straight }
 import ./search { Sightings }
 import ./signal { Signal }
 import ./spans { Span }
-import ./tracks { Change, Track }
+import ./tracks { Track }
 import ./whole { Whole }
 
 pub type Status =
@@ -18,29 +19,11 @@ pub spec fn Status.has_lost(self, channel: Int) -> Bool {
   self is :unmatched(channels) and any lost in channels { lost == channel }
 }
 
-// What the copy has beyond one end of the master, in frames.
-pub type Edge = flush | silence(Int) | sound(Int) | missing(Int)
-
-// Some channels' offset changed by `to - from`, somewhere within these frames of the master.
-pub data Slip { channels: List<Size>, within: Span, from: Int, to: Int }
-
-// A master channel moved to another channel of the copy, or changed its polarity.
-pub data Reroute { channel: Size, within: Span, to: Route }
-
-pub data Alignment {
-  offsets: List<Int>,  // each master channel's, before any slip
-  settled: Span,       // the blocks from the first that settled an offset to the last
-  start: Edge,
-  end: Edge,
-  slips: List<Slip> = [],
-  reroutes: List<Reroute> = [],
-}
-
 pub data Comparison {
   is_whole: Bool,  // Every sample is there, at one offset, with only silence around it.
   has_spare_sound: Bool = false,  // It's whole, but a channel after the master's last isn't silent.
   alignment: Alignment?,
-  routes: List<Route?>,  // where each master channel is first heard
+  routes: List<Route?>,  // where each master channel's sound is first found
   blocks: List<Status>,
   placed: ProofOnly<List<Routes>>,  // where each channel's intact blocks are
 }
@@ -252,21 +235,15 @@ pub fn compare(master: Card, audio: Recording) -> Comparison {
     (block, channel) => anchors[channel][block] is not none,
   )
 
-  alignment = align(master, audio, sound, regrouped, placed, blocks)
-  routes = first_routes(master, placed)
+  is_unmatched = blocks.map(block => block is :unmatched(_))
+  alignment = aligning.align(master, audio.frames(), sound, regrouped, placed, is_unmatched)
+  routes = placing.first_routes(master, placed)
   Comparison { is_whole: false, alignment, routes, blocks, placed: proof_only(placed) }
 }
 
 // The piece's channels have nothing that the master lacks, so a block repeats on them only if the
 // card says so.
 fn of_whole(master: Card, audio: Recording, found: Whole) -> Comparison {
-  alignment = Alignment {
-    offsets: List.filled(master.channels, found.offset),
-    settled: Span { start: 0, end: master.blocks.count() },
-    start: edge(found.offset, false),
-    end: edge(audio.frames() - found.offset - master.blocks.frames, false),
-  }
-
   blocks = statuses(
     master,
     (_, _) => true,
@@ -280,7 +257,7 @@ fn of_whole(master: Card, audio: Recording, found: Whole) -> Comparison {
   Comparison {
     is_whole: true,
     has_spare_sound: found.has_spare_sound,
-    alignment,
+    alignment: aligning.of_whole(master, audio.frames(), found.offset),
     routes,
     blocks,
     placed: proof_only(placed),
@@ -352,7 +329,7 @@ fn tried_at(
 
   placed = placing.place(master, audio, sightings, anchors, [tracks.steady(master, offset)])
   blocks = statuses(master, (block, channel) => placed[channel][block] is not none, (_, _) => false)
-  routes = first_routes(master, placed)
+  routes = placing.first_routes(master, placed)
   Comparison { is_whole: false, alignment: none, routes, blocks, placed: proof_only(placed) }
 }
 
@@ -386,86 +363,6 @@ fn trial_offsets(sound: Span?, copy_sound: Span?) -> List<Int> {
   offsets
 }
 
-fn align(
-  master: Card,
-  audio: Recording,
-  sound: Span?,
-  all_tracks: [Track],
-  placed: [Routes],
-  blocks: [Status],
-) -> Alignment {
-  proved require every channel in 0..master.channels { tracks.have_channel(all_tracks, channel) }
-  claim result.offsets.size == master.channels
-  claim every offset in result.offsets { tracks.have_offset(all_tracks, offset) }
-  claim every slip in result.slips {
-    tracks.have_offset(all_tracks, slip.from) and tracks.have_offset(all_tracks, slip.to)
-  }
-
-  var offsets = List.filled(master.channels, 0), slips = List<Slip>()
-  for done, track in all_tracks {
-    invariant every channel, offset in offsets {
-      if tracks.have_channel(all_tracks[..done], channel) { tracks.have_offset(all_tracks, offset) }
-    }
-
-    first_offset = track.first().offset
-    for channel in track.channels { offsets[channel] = first_offset }
-    for change in tracks.changes(track.offsets) {
-      within = between(master, blocks, change)
-      slips.push(Slip { channels: track.channels, within, from: change.from, to: change.to })
-    }
-  }
-
-  var reroutes = List<Reroute>()
-  for channel, by_block in placed {
-    for change in tracks.changes(heard_routes(master, channel, by_block)) {
-      reroutes.push(Reroute { channel, within: between(master, blocks, change), to: change.to })
-    }
-  }
-
-  slips.sort_by(slip => slip.within.start)
-  reroutes.sort_by(reroute => reroute.within.start)
-  first = all_tracks.map(track => track.first()).min_by(anchor => (anchor.block, anchor.offset))
-    else panic("there's a track")
-  last = all_tracks.map(track => track.last()).max_by(anchor => (anchor.block, anchor.offset))
-    else panic("there's a track")
-  Alignment {
-    offsets,
-    settled: Span { start: first.block, end: last.block + 1 },
-    start: start_edge(first.offset, sound),
-    end: end_edge(last.offset + master.blocks.frames, audio.frames(), sound),
-    slips,
-    reroutes,
-  }
-}
-
-fn first_routes(master: Card, placed: [Routes]) -> List<Route?> {
-  List.filled_by(placed.size, channel => {
-    heard_routes(master, channel, placed[channel]).first_where(route => route is not none) else none
-  })
-}
-
-// Leaves out the silent blocks, which say nothing about a route, unless the channel has no others.
-fn heard_routes(master: Card, channel: Size, routes: Routes) -> Routes {
-  is_silent = master.silent_blocks(channel)
-  if not is_silent.has(false) {
-    return [routes.first_where(route => route is not none) else none]
-  }
-
-  List.filled_by(routes.size, block => if is_silent[block] { none } else { routes[block] })
-}
-
-// Returns the frames in which a change happened. An unmatched block at either side counts too,
-// since the channel that was found there may have been silent when the change came.
-fn between<T>(master: Card, blocks: [Status], change: Change<T>) -> Span {
-  last = master.blocks.span(change.last_block)
-  next = master.blocks.span(change.next_block)
-  start = if blocks[change.last_block] is :unmatched(_) { last.start } else { last.end }
-  end = if blocks[change.next_block] is :unmatched(_) { next.end } else { next.start }
-
-  // The master's last block overlaps the one before it.
-  Span { start: min(start, end), end: max(start, end) }
-}
-
 // Both functions take a block and a master channel.
 fn statuses(
   master: Card,
@@ -493,19 +390,4 @@ fn statuses(
 
 fn status(take lost: List<Size>, is_settled: Bool) -> Status {
   if not lost.is_empty() { :unmatched(lost) } else if is_settled { :matched } else { :ambiguous }
-}
-
-// `start` is the frame of the copy at which the master starts.
-fn start_edge(start: Int, sound: Span?) -> Edge {
-  edge(start, sound is some(heard) and heard.start < start)
-}
-
-fn end_edge(end: Int, copy_frames: Size, sound: Span?) -> Edge {
-  edge(copy_frames - end, sound is some(heard) and heard.end > end)
-}
-
-fn edge(added: Int, has_sound: Bool) -> Edge {
-  if added == 0 { return :flush }
-  if added < 0 { return :missing(-added) }
-  if has_sound { :sound(added) } else { :silence(added) }
 }

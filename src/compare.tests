@@ -1,4 +1,5 @@
 import system { FakeDisk }
+import ./aligning { Slip }
 import ./routing { straight }
 import ./takes { inverted, looped, noise, recorded, silence }
 

@@ -163,6 +163,24 @@ pub fn place(
   placed
 }
 
+// Returns the route on which each master channel's sound is first found.
+pub fn first_routes(master: Card, placed: [Routes]) -> List<Route?> {
+  List.filled_by(placed.size, channel => {
+    sounding_routes(master, channel, placed[channel]).first_where(route => route is not none)
+      else none
+  })
+}
+
+// Leaves out the silent blocks, which say nothing about a route, unless the channel has no others.
+pub fn sounding_routes(master: Card, channel: Size, routes: Routes) -> Routes {
+  is_silent = master.silent_blocks(channel)
+  if not is_silent.has(false) {
+    return [routes.first_where(route => route is not none) else none]
+  }
+
+  List.filled_by(routes.size, block => if is_silent[block] { none } else { routes[block] })
+}
+
 fn gather(
   master: Card,
   audio: Recording,

@@ -1,8 +1,9 @@
 // Gives the verdict on a comparison, and puts it into words. Channels and blocks are numbered from
 // 1, and frames from 0. Every position is the master's.
 import system
+import ./aligning { Alignment, Edge }
 import ./card { Card }
-import ./compare { Alignment, Comparison, Edge, Status }
+import ./compare { Comparison, Status }
 import ./routing { Route, straight }
 import ./spans { Span }
 import ./stems { Stem, Stems }
