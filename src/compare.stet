@@ -1,13 +1,18 @@
-// Compares a copy with its master's card.
+// Compares a copy with its master's card. Either the whole piece is there, or the copy is searched
+// and its blocks are checked at the offsets that some of them settle. If none does, it's unsettled,
+// and they're all checked at one offset, as a trial.
+part proofs/compare
+
 import ./aligning { Alignment }
 import ./card { Card }
 import ./placing { Routes }
 import ./recording { Recording }
 import ./routing { Route, straight }
-import ./search { Sightings }
+import ./search
 import ./signal { Signal }
 import ./spans { Span }
 import ./tracks { Track }
+import ./trials { Trial }
 import ./whole { Whole }
 
 pub type Status =
@@ -58,15 +63,6 @@ spec fn is_settled(signal: Signal, master: Card, offset: Int) -> Bool {
   any block in 0..master.blocks.count() { is_settled_by(signal, master, block, offset) }
 }
 
-// Whether the copy has every block that's placed, on its route, at this offset.
-spec fn Comparison.is_intact_at(self, signal: Signal, master: Card, offset: Int) -> Bool {
-  every channel, routes in @placed {
-    every block, found in routes {
-      if found is some(route) { master.has_block_in(signal, block, channel, route, offset) }
-    }
-  }
-}
-
 spec fn is_intact_where_settled(signal: Signal, master: Card, placed: [Routes]) -> Bool {
   every channel, routes in placed {
     every block, found in routes {
@@ -78,35 +74,6 @@ spec fn is_intact_where_settled(signal: Signal, master: Card, placed: [Routes]) 
       }
     }
   }
-}
-
-proof fn offsets_are_settled(
-  signal: Signal,
-  master: Card,
-  anchors: [List<Int?>],
-  all_tracks: [Track],
-) {
-  require master.has_shape(anchors), tracks.are_anchors_in(signal, master, anchors)
-  require tracks.come_from(all_tracks, anchors)
-  claim every offset: Int {
-    if tracks.have_offset(all_tracks, offset) { is_settled(signal, master, offset) }
-  }
-}
-
-proof fn blocks_belong_where_settled(
-  signal: Signal,
-  master: Card,
-  anchors: [List<Int?>],
-  all_tracks: [Track],
-  placed: [Routes],
-) {
-  require master.has_shape(anchors), tracks.are_anchors_in(signal, master, anchors)
-  require placing.are_intact_in(signal, master, anchors, all_tracks, placed)
-  require every offset: Int {
-    if tracks.have_offset(all_tracks, offset) { is_settled(signal, master, offset) }
-  }
-
-  claim is_intact_where_settled(signal, master, placed)
 }
 
 // Whether the unmatched channels of each block are the ones that have no route of their own there.
@@ -191,7 +158,7 @@ pub fn compare(master: Card, audio: Recording) -> Comparison {
       if result.alignment is not none and not result.is_whole {
         is_intact_where_settled(signal, master, result.placed)
       } else {
-        any offset: Int { result.is_intact_at(signal, master, offset) }
+        any offset: Int { placing.are_intact_at(signal, master, result.placed, offset) }
       }
     }
   }
@@ -220,7 +187,9 @@ pub fn compare(master: Card, audio: Recording) -> Comparison {
     offsets_are_settled(signal, master, anchors, all_tracks)
   }
 
-  if all_tracks.is_empty() { return unaligned(master, audio, sound, sightings, anchors) }
+  if all_tracks.is_empty() {
+    return of_trial(master, trials.best(master, audio, sound, sightings, anchors))
+  }
 
   (regrouped, placed) = placing.regroup(master, audio, sightings, anchors, all_tracks)
   prove every signal: Signal {
@@ -264,103 +233,15 @@ fn of_whole(master: Card, audio: Recording, found: Whole) -> Comparison {
   }
 }
 
-// With no settled offset, the blocks still have to be intact together, at one offset, or a loop
-// that survives anywhere would vouch for all of them. Of the few offsets that the ends of the sound
-// suggest, this takes the first that shows the least damage. It isn't settled, and isn't reported.
-fn unaligned(
-  master: Card,
-  audio: Recording,
-  sound: Span?,
-  sightings: Sightings,
-  anchors: [List<Int?>],
-) -> Comparison {
-  proved require tracks.are_anchors_of(master, sightings, anchors)
-  proved require every offsets in anchors {
-    every offset in offsets { offset is none }
-  }
+// No block is matched, and the trial's offset isn't reported, since nothing settled it.
+fn of_trial(master: Card, trial: Trial) -> Comparison {
+  proved require placing.are_apart(master, trial.placed)
+  claim not result.is_whole and result.alignment is none and not result.blocks.has(:matched)
+  claim result.placed == trial.placed and result.lists_what_is_lost(master)
 
-  claim if succeeds { result.is_unsettled(master) }
-  claim every signal: Signal {
-    if succeeds and audio.holds(signal) and tracks.are_sightings_in(signal, master, sightings) {
-      any offset: Int { result.is_intact_at(signal, master, offset) }
-    }
-  }
-
-  offsets = trial_offsets(master.sound, sound)
-  var best = tried_at(master, audio, sightings, anchors, offsets[0])
-  var best_offset = offsets[0]
-  is_as_long = audio.frames() == master.blocks.frames
-  for offset in offsets[1..] {
-    trial = tried_at(master, audio, sightings, anchors, offset)
-
-    // If nothing was added or cut, a tone whose start is muted is still where it was.
-    if is_as_long and best_offset == 0 and best.keeps_in_place(trial) { continue }
-    if trial.cost() < best.cost() {
-      best = trial
-      best_offset = offset
-    }
-  }
-
-  best
-}
-
-spec fn Comparison.is_unsettled(self, master: Card) -> Bool {
-  not @is_whole and @alignment is none and not @blocks.has(:matched) and @lists_what_is_lost(master)
-}
-
-fn tried_at(
-  master: Card,
-  audio: Recording,
-  sightings: Sightings,
-  anchors: [List<Int?>],
-  offset: Int,
-) -> Comparison {
-  proved require tracks.are_anchors_of(master, sightings, anchors)
-  proved require every offsets in anchors {
-    every found in offsets { found is none }
-  }
-
-  claim if succeeds { result.is_unsettled(master) }
-  claim every signal: Signal {
-    if succeeds and audio.holds(signal) and tracks.are_sightings_in(signal, master, sightings) {
-      result.is_intact_at(signal, master, offset)
-    }
-  }
-
-  placed = placing.place(master, audio, sightings, anchors, [tracks.steady(master, offset)])
+  Trial { routes, placed, .. } = trial
   blocks = statuses(master, (block, channel) => placed[channel][block] is not none, (_, _) => false)
-  routes = placing.first_routes(master, placed)
   Comparison { is_whole: false, alignment: none, routes, blocks, placed: proof_only(placed) }
-}
-
-// Lower is better. Half a period's shift can pass for an inversion or a move, so a tie goes to the
-// trial that needs none.
-fn Comparison.cost(self) -> (Int, Bool) { (@damage(), routing.is_rewired(@routes)) }
-
-// Whether it has nothing moved or inverted, and finds each channel that the other does.
-fn Comparison.keeps_in_place(self, other: Comparison) -> Bool {
-  for channel, route in @routes {
-    if route is none and other.routes[channel] is not none { return false }
-  }
-
-  not routing.is_rewired(@routes)
-}
-
-// Counts each block once for each channel that it has lost.
-fn Comparison.damage(self) -> Int {
-  @blocks.sum(block => if block is :unmatched(lost) { lost.size } else { 0 })
-}
-
-// Lines up the files' starts, their first sounds and their last sounds. The last is left out if it
-// would cut off the master's start, since a loop that's too short has more likely lost its end.
-fn trial_offsets(sound: Span?, copy_sound: Span?) -> List<Int> {
-  var offsets: List<Int> = [0]
-  if sound is some(made) and copy_sound is some(heard) {
-    offsets.push_unique(heard.start - made.start)
-    if heard.end > made.end { offsets.push_unique(heard.end - made.end) }
-  }
-
-  offsets
 }
 
 // Both functions take a block and a master channel.

@@ -40,14 +40,14 @@ test "one distinctive channel is enough to match a block" {
 
 fn tone() -> List<Int> { looped([0, 9, 4, -7, 2], 40) }
 
-// Returns the chart of a copy that has to be left with no alignment.
+// Returns the chart of a copy in which no offset may be settled.
 fn unsettled(master: [List<Int>], channels: [List<Int>]) -> Text {
   found = compared(master, channels)
   expect not found.is_whole and found.alignment is none
   found.chart()
 }
 
-test "a damaged tone has no alignment" {
+test "a damaged tone settles no offset" {
   sine = looped([0, 9, 0, -9], 40)
   expect unsettled([sine], [sine[..20] + sine[21..]]) == "??XX"
 }

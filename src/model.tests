@@ -485,7 +485,7 @@ test "a cut that leaves a look-alike of the block it destroyed is reported as tw
 
 test "half a period cut from the start of a tone passes for an inverted block" {
   piece = noise(1, 8) + silence(5) + looped([0, 5, 0, -5], 11) + noise(2, 8)
-  alignment = verify([piece], [piece[..13] + piece[15..]]).1.alignment else panic("unaligned")
+  alignment = verify([piece], [piece[..13] + piece[15..]]).1.alignment else panic("unsettled")
   expect alignment.reroutes.map(reroute => reroute.to.is_inverted) == [true, false]
   expect alignment.slips.map(slip => slip.to) == [-2]
 }

@@ -76,6 +76,15 @@ pub spec fn are_intact_in(
   }
 }
 
+// Whether each block that's placed has its sum on that route, at this one offset.
+pub spec fn are_intact_at(signal: Signal, master: Card, placed: [Routes], offset: Int) -> Bool {
+  every channel, routes in placed {
+    every block, found in routes {
+      if found is some(route) { master.has_block_in(signal, block, channel, route, offset) }
+    }
+  }
+}
+
 // Returns the routes of each master channel. `anchors` is what the tracks were made from.
 pub fn place(
   master: Card,
