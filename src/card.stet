@@ -4,7 +4,7 @@ part proofs/card
 
 import ./layout { Channels, Layout, Rate }
 import ./recording { Recording }
-import ./routing { Route, straight }
+import ./routing { Route, home }
 import ./search
 import ./signal {
   Signal, a_window_is_its_files, only_equal_levels_count_as_equal, there_is_one_sound,
@@ -138,7 +138,7 @@ pub spec fn Card.is_exactly_in(self, signal: Signal, offset: Int) -> Bool {
     and @has_sound_in(signal, offset)
     and @has_silent_spares_in(signal, offset)
     and every channel in 0..@channels {
-      @has_channel_in(signal, channel, straight(Size(channel)), offset)
+      @has_channel_in(signal, channel, home(Size(channel)), offset)
     }
 }
 
@@ -189,7 +189,7 @@ pub spec fn Card.describes(self, master: Signal) -> Bool {
 // The windows that are searched run on into the silence that a transfer may add at either end.
 pub spec fn Card.marks_repeats_in(self, master: Signal) -> Bool {
   every cell in @cells {
-    (cell.spread is :at_several_offsets) == search.is_heard_twice(
+    (cell.spread is :at_several_offsets) == search.occurs_twice(
       master,
       -@blocks.size,
       @blocks.frames + 1,
@@ -327,8 +327,8 @@ pub fn make(master: Recording, block_frames: Frames) -> Card {
   everywhere = Span { start: -blocks.size, end: frames + 1 }
   sightings = search.find(master, everywhere, blocks.size, block_sums)
   prove every signal: Signal {
-    search.is_heard(signal, blocks.size, 0, -blocks.size)
-      and search.is_heard(signal, blocks.size, 0, signal.stems.frames)
+    search.occurs_at(signal, blocks.size, 0, -blocks.size)
+      and search.occurs_at(signal, blocks.size, 0, signal.stems.frames)
   } by {
     silence_is_at_both_ends(signal, blocks.size)
   }
@@ -353,7 +353,7 @@ pub fn make(master: Recording, block_frames: Frames) -> Card {
   prove every signal: Signal {
     every at, cell in cells {
       if master.holds(signal) {
-        (cell.spread is :at_several_offsets) == search.is_heard_twice(
+        (cell.spread is :at_several_offsets) == search.occurs_twice(
           signal,
           everywhere.start,
           everywhere.end,

@@ -7,7 +7,7 @@ import ./aligning { Alignment }
 import ./card { Card }
 import ./placing { Routes }
 import ./recording { Recording }
-import ./routing { Route, straight }
+import ./routing { Route, home }
 import ./search
 import ./signal { Signal }
 import ./spans { Span }
@@ -39,7 +39,7 @@ pub spec fn Comparison.is_exact(self, master: Card) -> Bool {
     and not @has_spare_sound
     and @alignment is not none
     and @routes.size == master.channels
-    and every c, route in @routes { route == some(straight(c)) }
+    and every c, route in @routes { route == some(home(c)) }
 }
 
 // Whether it gives this offset for every channel, as silence that was added, and shows no damage.
@@ -173,9 +173,9 @@ pub fn compare(master: Card, audio: Recording) -> Comparison {
   }
 
   anchors = tracks.find_anchors(master, sightings)
-  is_heard = master.cells.chunks(master.channels)
+  is_all_in_copy = master.cells.chunks(master.channels)
     .map(cells => cells.all(cell => sightings.of(cell.sum) is not none))
-  all_tracks = tracks.find(anchors, is_heard)
+  all_tracks = tracks.find(anchors, is_all_in_copy)
   prove tracks.come_from(all_tracks, anchors)
   prove every signal: Signal {
     if audio.holds(signal) {

@@ -1,6 +1,6 @@
 import system { FakeDisk }
 import ./aligning { Slip }
-import ./routing { straight }
+import ./routing { home }
 import ./takes { inverted, looped, noise, recorded, silence }
 
 with Fs, Disk, FileInfo, FileControl = FakeDisk.new()
@@ -29,7 +29,7 @@ test "added silence is an offset, and silent blocks are ambiguous" {
   piece = silence(10) + noise(1, 20) + silence(15)
   found = compared([piece], [silence(33) + piece + silence(2)])
   expect found.is_whole and found.chart() == "?mm??"
-  expect found.aligned().offsets == [33] and found.routes == [some(straight(0))]
+  expect found.aligned().offsets == [33] and found.routes == [some(home(0))]
   expect found.aligned().start == :silence(33) and found.aligned().end == :silence(2)
 }
 
@@ -70,14 +70,14 @@ test "a tone whose start is muted isn't taken for one that's late, or inverted" 
   damaged[..each(2, 4)].fill(0)
   damaged[29..31].fill(0)
   found = compared([looped([2, 5, -2, -5], 40)], [damaged])
-  expect found.routes == [some(straight(0))] and found.chart() == "X?XX"
+  expect found.routes == [some(home(0))] and found.chart() == "X?XX"
 }
 
 test "a damaged tone that's half a period late is upright" {
   var damaged = silence(2) + looped([2, 5, -2, -5], 40)
   damaged[3] = 0
   found = compared([looped([2, 5, -2, -5], 40)], [damaged + [1]])
-  expect found.routes == [some(straight(0))] and found.chart() == "X???"
+  expect found.routes == [some(home(0))] and found.chart() == "X???"
 }
 
 test "a tone on one channel doesn't hide its loss from another" {

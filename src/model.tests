@@ -3,7 +3,7 @@ import system { FakeDisk }
 import ./card
 import ./compare { Comparison, Status }
 import ./report
-import ./routing { Route, straight }
+import ./routing { Route, home }
 import ./takes { inverted, looped, noise, recorded, silence }
 
 with Fs, Disk, FileInfo, FileControl = FakeDisk.new()
@@ -196,7 +196,7 @@ fn is_intact_along(
     at = start + offset_at(start)
     for c, samples in master {
       if is_lost(found.blocks[index], c) { continue }
-      if not has_window(channels, straight(c), at, samples[start..][..block]) { return false }
+      if not has_window(channels, home(c), at, samples[start..][..block]) { return false }
     }
   }
 
@@ -270,7 +270,7 @@ fn expect_a_true_report(master: [List<Int>], channels: [List<Int>]) {
       (window, at) = (master[c][start..][..block], start + alignment.offsets[c])
 
       // The report gives a channel's route only where it sounds.
-      route = if window == silence(block) { some(straight(order[c])) } else { found.routes[c] }
+      route = if window == silence(block) { some(home(order[c])) } else { found.routes[c] }
       route is some(taken) and taken.channel == order[c] and has_window(channels, taken, at, window)
     }))
   }
@@ -525,7 +525,7 @@ type Period = Int where 1 <= it <= 9
 test "a loop goes with the group that loses the fewest of its blocks, or else with the largest" (
   fates: [Fate; 3],
   largest: Channel,
-  followed: Channel,
+  joined: Channel,
   period: Period,
   click: u8?,
   is_inverted: Bool,
@@ -533,7 +533,7 @@ test "a loop goes with the group that loses the fewest of its blocks, or else wi
   turn: u8,
 ) {
   drone = looped(noise(9, period), parted_frames)
-  var heard = fates[followed].befall(followed, drone)
+  var heard = fates[joined].befall(joined, drone)
   if click is some(at) { heard[Int(at) % heard.size] += 100 }
 
   groups = [0, 1, 2, largest]
@@ -553,18 +553,18 @@ test "a loop goes with the group that loses the fewest of its blocks, or else wi
 }
 
 // They're often the same loop, or that loop out of phase, so one can pass for another.
-type Follower { group: Channel, is_long: Bool, phase: u8 }
-type Followers = List<Follower> where it.size <= 5
+type Loop { group: Channel, is_long: Bool, phase: u8 }
+type Loops = List<Loop> where it.size <= 5
 
 test "loops that are only delayed, each with any group, lose no block" (
   delays: [u8; 3],
-  followers: Followers,
+  loops: Loops,
   turn: u8,
 ) {
-  groups = List.filled_by(3, group => group) + followers.map(follower => Int(follower.group))
-  master = List.filled_by(3, c => noise(c, parted_frames)) + followers.map(follower => {
-    phase = Int(follower.phase) % 5
-    copy looped(noise(9, if follower.is_long { 5 } else { 3 }), parted_frames + phase)[phase..]
+  groups = List.filled_by(3, group => group) + loops.map(looping => Int(looping.group))
+  master = List.filled_by(3, c => noise(c, parted_frames)) + loops.map(looping => {
+    phase = Int(looping.phase) % 5
+    copy looped(noise(9, if looping.is_long { 5 } else { 3 }), parted_frames + phase)[phase..]
   })
 
   order = List.filled_by(master.size, c => (c + turn) % master.size)
@@ -630,7 +630,7 @@ fn expect_just_dropouts(master: [List<Int>], channels: [List<Int>]) {
   if found.alignment is none and has_lost_one { return }
   expect found.alignment?.reroutes.first() is none
   for c, samples in master {
-    expect found.routes[c] is none or found.routes[c] == straight(c)
+    expect found.routes[c] is none or found.routes[c] == home(c)
     for index, start in block_starts(samples.size) {
       is_intact = channels[c][start..][..block] == samples[start..][..block]
       expect is_lost(found.blocks[index], c) == not is_intact
@@ -694,7 +694,7 @@ test "rewiring partway loses nothing, and is reported once, of just the channels
   expect listed_damage(found) == 0
   alignment = found.alignment else panic("the voices are distinctive")
   for c, samples in master {
-    expect found.routes[c] == straight(c)
+    expect found.routes[c] == home(c)
     reroutes = alignment.reroutes.filter(reroute => reroute.channel == c)
     expect reroutes.size == if channels[c] == samples { 0 } else { 1 }
     for reroute in reroutes {
@@ -716,7 +716,7 @@ test "a swap from the start is found past any opening, and each dropout goes wit
   if is_opposite { master[1] = inverted(master[1]) }
   damaged = with_dropouts(master, dropouts, 2 * before.size)
   (_, found) = verify(master, damaged.reversed())
-  expect found.routes == [some(straight(1)), some(straight(0))]
+  expect found.routes == [some(home(1)), some(home(0))]
   expect found.alignment?.reroutes.first() is none
   expect found.blocks == verify(master, damaged).1.blocks
 }
@@ -734,7 +734,7 @@ test "tones show a swap of channels whose distinctive blocks are all alike" {
   var channels = master.reversed()
   channels[1][..each(1, 2 * block)].fill(0)
   (_, found) = verify(master, channels)
-  expect found.routes == [some(straight(1)), some(straight(0))]
+  expect found.routes == [some(home(1)), some(home(0))]
   expect not found.blocks.any(status => is_lost(status, 1))
 }
 

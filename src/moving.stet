@@ -4,18 +4,18 @@ part of placing
 
 // Where the master's channels are in one block.
 data Wiring {
-  heard: List<Route?>,  // for those whose sound was found
-  usual: List<Route?>,  // where each was last heard
-  next: List<Route?>,   // where it's heard next
+  found: List<Route?>,  // for those whose sound was found
+  usual: List<Route?>,  // where each was last found
+  next: List<Route?>,   // where it's found next
 }
 
 // Goes through the blocks, in either direction.
 data Walk {
   evidence: read Evidence,
   routes: List<Route?>,
-  holders: List<Size?>,  // the master channel that was last heard on each of the copy's
+  holders: List<Size?>,  // the master channel that was last found on each of the copy's
   block: Size = 0,
-  patch: Patch,                                     // what's been heard in this block
+  patch: Patch,                                     // what's been found in this block
   doubling: Map<(Size, Size, Size), Int?> = Map(),  // what `least_alike` has returned
 }
 
@@ -66,24 +66,24 @@ fn Evidence.is_settled_on(self, channel: Size, route: Route) -> Bool {
   false
 }
 
-// Returns the channel's first distinctive block that was heard, if such blocks show where it is.
+// Returns the channel's first distinctive block that was found, if such blocks show where it is.
 // They don't if they're all on other channels of the master too, unless it's been seen to move.
 fn Evidence.first_shown(self, channel: Size, wirings: [Wiring]) -> Size? {
   blocks = List.filled_by(wirings.size, block => Size(block)).filter(block => {
-    @anchors[channel][block] is not none and wirings[block].heard[channel] is not none
+    @anchors[channel][block] is not none and wirings[block].found[channel] is not none
   })
 
   first = try blocks.first()
   is_shown = blocks.any(block => {
     @master.cell(block, channel).spread is :once
-      or wirings[block].heard[channel] != wirings[first].heard[channel]
+      or wirings[block].found[channel] != wirings[first].found[channel]
   })
 
   if is_shown { first } else { none }
 }
 
 fn Evidence.home(self, channel: Size) -> Route? {
-  if channel < @copy_channels { routing.straight(channel) } else { none }
+  if channel < @copy_channels { routing.home(channel) } else { none }
 }
 
 fn Walk.step(edit self, block: Size, next: [Route?]) -> Wiring {
@@ -100,13 +100,13 @@ fn Walk.step(edit self, block: Size, next: [Route?]) -> Wiring {
 
   @follow(distinctive, next)
   @follow(repeating, next)
-  Wiring { heard: @patch.routes, usual: @routes, next }
+  Wiring { found: @patch.routes, usual: @routes, next }
 }
 
 fn Walk.follow(edit self, channels: [Size], next: [Route?]) {
   missing = channels.filter(channel => not @fits(channel, @routes[channel]))
 
-  // One that goes where it's heard next sends on any that was there, even if that sounds alike.
+  // One that goes where it's found next sends on any that was there, even if that sounds alike.
   for channel in missing {
     if not @may_move(channel, next[channel], missing) { continue }
     var mover = some(channel)
@@ -225,7 +225,7 @@ fn Walk.least_alike(edit self, channel: Size, place: Route) -> Int? {
 
 // Whether the block isn't silent, and is somewhere in the copy.
 fn Evidence.has_sound_left(self, block: Size, channel: Size) -> Bool {
-  @is_seen[channel][block] and not @master.cell(block, channel).is_silent()
+  @is_in_copy[channel][block] and not @master.cell(block, channel).is_silent()
 }
 
 // Whether the block is on the route's channel of the copy, with either polarity.

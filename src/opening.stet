@@ -3,37 +3,37 @@
 part of placing
 
 // Where the channels seem to start. Two may share a channel of the copy, of which one is its
-// occupant.
-data Seating { routes: List<Route?>, occupants: List<Size?> }
+// holder.
+data Seating { routes: List<Route?>, holders: List<Size?> }
 
 // `walk` has come back to the start, and `first_shown` is none for the channels that it left in
 // doubt. Those choose among what's left, the best supported first.
 fn Evidence.seating(self, walk: Walk, first_shown: [Size?]) -> Seating {
   var routes: List<Route?> = List.filled(@master.channels, none)
-  var occupants: List<Size?> = List.filled(@copy_channels, none), doubtful = List<Size>()
+  var holders: List<Size?> = List.filled(@copy_channels, none), doubtful = List<Size>()
   for channel, block in first_shown {
     if block is not none and walk.routes[channel] is some(route) {
       routes[channel] = route
-      if occupants[route.channel] is none or walk.holders[route.channel] == channel {
-        occupants[route.channel] = channel
+      if holders[route.channel] is none or walk.holders[route.channel] == channel {
+        holders[route.channel] = channel
       }
     } else {
       doubtful.push(channel)
     }
   }
 
-  var is_taken = occupants.map(occupant => occupant is not none)
+  var is_taken = holders.map(holder => holder is not none)
   var bids = doubtful.filter_map(channel => @best_bid(channel, is_taken))
   bids.sort_by(bid => bid.rank())
   for bid in reverse bids {
     won = if is_taken[bid.route.channel] { @best_bid(bid.channel, is_taken) } else { some(bid) }
     route = won?.route else continue
     is_taken[route.channel] = true
-    occupants[route.channel] = bid.channel
+    holders[route.channel] = bid.channel
     routes[bid.channel] = route
   }
 
-  Seating { routes, occupants }
+  Seating { routes, holders }
 }
 
 // Returns the seating's routes, with each channel that started in its own place put back there.
@@ -45,7 +45,7 @@ fn Evidence.opening_routes(self, seating: Seating, first_shown: [Size?]) -> List
 
     // Any that seemed to be in its place must have started in its own too.
     var place = channel
-    while seating.occupants.get(place) is some(some(other))
+    while seating.holders.get(place) is some(some(other))
         and other != place
         and opening[other]?.channel == place {
       opening[other] = @home(other)
@@ -64,22 +64,22 @@ fn Evidence.opening_routes(self, seating: Seating, first_shown: [Size?]) -> List
 }
 
 // Returns a route in the channel's own place, if it started on that and not as it was seated.
-// That's so if the place has its sound by `last_block`, other than as its occupant's, or if another
-// occupies its seat.
+// That's so if the place has its sound by `last_block`, other than as its holder's, or if another
+// holds its seat.
 fn Evidence.start_at_home(self, channel: Size, last_block: Int, seating: Seating) -> Route? {
-  (home, seat) = (routing.straight(channel), seating.routes[channel])
+  (home, seat) = (routing.home(channel), seating.routes[channel])
   for route in [home, home.flipped()] {
     if seat == route { return none }
     for block in 0..=last_block {
       if not (@has_sound_left(block, channel) and @fits(block, channel, route)) { continue }
-      is_occupants = seating.occupants[channel] is some(other)
+      is_holders = seating.holders[channel] is some(other)
         and seating.routes[other] is some(held)
         and @fits(block, other, held)
-      if not is_occupants { return route }
+      if not is_holders { return route }
     }
   }
 
-  if seat is some(away) and seating.occupants[away.channel] != channel { home } else { none }
+  if seat is some(away) and seating.holders[away.channel] != channel { home } else { none }
 }
 
 // How many of a master channel's blocks fit on one route. `telling` counts the sound that shows a
@@ -120,7 +120,7 @@ fn Evidence.is_at_home(self, block: Size, channel: Size) -> Bool {
 
 fn Evidence.best_bid(self, channel: Size, is_taken: [Bool]) -> Bid? {
   if is_taken.get(channel) == false and not @is_drawn_away(channel, is_taken) {
-    return @bid(channel, routing.straight(channel))
+    return @bid(channel, routing.home(channel))
   }
 
   var best: Bid? = none
@@ -138,7 +138,7 @@ fn Evidence.best_bid(self, channel: Size, is_taken: [Bool]) -> Bid? {
 // Whether a free route has telling sound. If none does, nothing can outrank a channel's own place.
 fn Evidence.is_drawn_away(self, channel: Size, is_taken: [Bool]) -> Bool {
   for block in 0..@master.blocks.count() {
-    if not @has_sound_left(block, channel) or @fits(block, channel, routing.straight(channel)) {
+    if not @has_sound_left(block, channel) or @fits(block, channel, routing.home(channel)) {
       continue
     }
 

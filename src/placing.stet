@@ -1,7 +1,7 @@
 // Finds which channel of the copy holds each block of each master channel, if any does. A block has
 // to be at the offset that its track has there, and has to have a channel of the copy to itself. So
 // silence, a loop or a doubled channel that's intact elsewhere can't hide damage.
-part following, moving, opening, proofs/placing
+part moving, opening, regrouping, proofs/placing
 
 import ./card { Card, Cell }
 import ./recording { Recording }
@@ -24,7 +24,7 @@ data Evidence {
   copy_channels: Size,
   anchors: [List<Int?>],
   certain: List<Routes>,  // the blocks that occur just once, in both the master and the copy
-  is_seen: List<List<Bool>>,  // whether each block is anywhere in the copy
+  is_in_copy: List<List<Bool>>,  // whether each block is anywhere in the copy
   alike: List<List<Int>>,  // how many of the master's channels have each block's sound
   fewest_alike: List<Int>,  // the least of those, for each channel
   readings: List<List<Reading>>,  // by track, and then by block
@@ -198,16 +198,16 @@ fn gather(
   all_tracks: [Track],
 ) -> Evidence {
   certain = master.by_channel((_, cell) => certain_route(cell, sightings.of(cell.sum)))
-  is_seen = master.by_channel((_, cell) => sightings.of(cell.sum) is not none)
+  is_in_copy = master.by_channel((_, cell) => sightings.of(cell.sum) is not none)
   alike = master.count_alike()
-  readings = all_tracks.map(track => read_track(master, audio, track, certain, is_seen))
+  readings = all_tracks.map(track => read_track(master, audio, track, certain, is_in_copy))
   track_of = tracks.index_by_channel(all_tracks, master.channels)
   Evidence {
     master,
     copy_channels: audio.channels(),
     anchors,
     certain,
-    is_seen,
+    is_in_copy,
     fewest_alike: alike.map(counts => counts.min() else panic("there's a block")),
     alike,
     readings,
@@ -229,7 +229,7 @@ fn read_track(
   audio: Recording,
   track: Track,
   certain: [Routes],
-  is_seen: [List<Bool>],
+  is_in_copy: [List<Bool>],
 ) -> List<Reading> {
   claim every signal: Signal {
     if succeeds and audio.holds(signal) { are_readings_in(signal, master, track, result) }
@@ -239,7 +239,7 @@ fn read_track(
   for block, offsets in tracks.carry(track.offsets) {
     invariant are_windows(master, audio.frames(), track, blocks, starts, tried)
 
-    if not track.channels.any(c => is_seen[c][block] and certain[c][block] is none) { continue }
+    if not track.channels.any(c => is_in_copy[c][block] and certain[c][block] is none) { continue }
     for offset in offsets {
       window = master.blocks.span(block).shifted(offset)
       if window.start >= 0 and window.end <= audio.frames() {
@@ -317,7 +317,7 @@ fn Evidence.place_block(self, block: Size, expected: Expected, offsets: [Int?]) 
   }
 
   for channel in 0..@master.channels {
-    @try_route(block, channel, wiring.heard[channel], offsets, edit patch)
+    @try_route(block, channel, wiring.found[channel], offsets, edit patch)
   }
 
   for channel in 0..@master.channels {
@@ -389,11 +389,16 @@ fn Evidence.displaced(
     }
   }
 
-  if not (expected.is_rerouted or waiting.any(((_, home)) => patch.is_taken[home])) { return [] }
+  if not (expected.is_rerouted or waiting.any(((_, place)) => patch.is_taken[place])) { return [] }
   ousted = waiting.filter(
-    ((_, home)) => patch.is_taken[home] or waiting.any(((other, _)) => {
+    ((_, place)) => patch.is_taken[place] or waiting.any(((other, _)) => {
       [false, true].any(is_inverted => {
-        @fits(block, other, Route { channel: home, is_inverted }, @offset_of(block, other, offsets))
+        @fits(
+          block,
+          other,
+          Route { channel: place, is_inverted },
+          @offset_of(block, other, offsets),
+        )
       })
     })
   )

@@ -4,7 +4,7 @@ import system
 import ./aligning { Alignment, Edge }
 import ./card { Card }
 import ./compare { Comparison, Status }
-import ./routing { Route, straight }
+import ./routing { Route, home }
 import ./spans { Span }
 import ./stems { Stem, Stems }
 
@@ -36,7 +36,7 @@ pub fn passes(master: Card, audio: Stems, found: Comparison) -> Bool {
 fn is_faithful(master: Card, audio: Stems, found: Comparison) -> Bool {
   found.is_whole
     and found.alignment is not none
-    and found.routes == List.filled_by(master.channels, channel => some(straight(channel)))
+    and found.routes == List.filled_by(master.channels, channel => some(home(channel)))
     and audio.all.all(stem => {
       stem.layout.format.rate == master.rate
         and not stem.layout.is_cut_short

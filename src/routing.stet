@@ -1,16 +1,17 @@
-// Where a master channel ended up in the copy.
+// Where a master channel ended up in the copy. A channel of the copy is called a place.
 import ./sums { Residue }
 
 pub data Route { channel: Size, is_inverted: Bool }
 
-pub fn straight(channel: Size) -> Route { Route { channel, is_inverted: false } }
+// The route of a channel that's untouched, which is upright in its own place.
+pub fn home(channel: Size) -> Route { Route { channel, is_inverted: false } }
 
 pub fn Route.flipped(self) -> Route { Route { ..self, is_inverted: not @is_inverted } }
 
 // Whether any master channel that was found is moved or inverted.
 pub fn is_rewired(routes: [Route?]) -> Bool {
   for channel, found in routes {
-    if found is some(route) and route != straight(channel) { return true }
+    if found is some(route) and route != home(channel) { return true }
   }
 
   false

@@ -43,14 +43,14 @@ pub type Sightings { by_magnitude: Map<Residue, Sighting> = Map() }
 pub fn Sightings.of(self, sum: Residue) -> Sighting? { @by_magnitude.get(sums.magnitude(sum)) }
 
 // Whether some channel has a window at this frame whose sum has this magnitude.
-pub spec fn is_heard(signal: Signal, frames: Int, magnitude: Residue, frame: Int) -> Bool {
+pub spec fn occurs_at(signal: Signal, frames: Int, magnitude: Residue, frame: Int) -> Bool {
   any channel in 0..signal.channels() {
     sums.magnitude(signal.sum(frame, channel, frames)) == magnitude
   }
 }
 
 // Whether that's so at two different frames, from `start` to the one before `end`.
-pub spec fn is_heard_twice(
+pub spec fn occurs_twice(
   signal: Signal,
   start: Int,
   end: Int,
@@ -59,7 +59,7 @@ pub spec fn is_heard_twice(
 ) -> Bool {
   any a in start..end {
     any b in start..end {
-      a != b and is_heard(signal, frames, magnitude, a) and is_heard(signal, frames, magnitude, b)
+      a != b and occurs_at(signal, frames, magnitude, a) and occurs_at(signal, frames, magnitude, b)
     }
   }
 }
@@ -78,8 +78,8 @@ pub spec fn Sighting.is_true(
       and window.sum == signal.sum(window.frame, window.channel, frames)
       and sums.magnitude(window.sum) == magnitude
     :on_several_channels(frame) =>
-      starts.start <= frame < starts.end and is_heard(signal, frames, magnitude, frame)
-    :at_several_offsets => is_heard_twice(signal, starts.start, starts.end, frames, magnitude)
+      starts.start <= frame < starts.end and occurs_at(signal, frames, magnitude, frame)
+    :at_several_offsets => occurs_twice(signal, starts.start, starts.end, frames, magnitude)
   }
 }
 
@@ -103,7 +103,7 @@ pub spec fn Sightings.miss_none(
   magnitude: Residue,
 ) -> Bool {
   every frame in starts.start..starts.end {
-    if is_heard(signal, frames, magnitude, frame) { @allow(magnitude, frame) }
+    if occurs_at(signal, frames, magnitude, frame) { @allow(magnitude, frame) }
   }
 }
 

@@ -19,8 +19,8 @@ pub spec fn settles(signal: Signal, master: Card, block: Int, channel: Int, offs
   (frame, end) = (master.blocks.start(block) + offset, starts_in(signal, master).end)
   cell.spread is not :at_several_offsets
     and 0 <= frame < end
-    and search.is_heard(signal, size, magnitude, frame)
-    and not search.is_heard_twice(signal, 0, end, size, magnitude)
+    and search.occurs_at(signal, size, magnitude, frame)
+    and not search.occurs_twice(signal, 0, end, size, magnitude)
 }
 
 // Whether these are the results of searching all of the copy for all of the card's sums.
@@ -175,18 +175,18 @@ pub fn steady(master: Card, offset: Int) -> Track {
 
 // Divides the channels into tracks. A slip can leave its block intact, at the old offset on a
 // channel that only sounds before it, and at the new one on a channel that only sounds after it. If
-// the channels disagree nowhere else, they haven't parted. `is_heard` says whether the copy has
-// each block somewhere, on all of its channels.
-pub fn find(anchors: [List<Int?>], is_heard: [Bool]) -> List<Track> {
+// the channels disagree nowhere else, they haven't parted. `is_all_in_copy` says whether the copy
+// has each block somewhere, on all of its channels.
+pub fn find(anchors: [List<Int?>], is_all_in_copy: [Bool]) -> List<Track> {
   apart = group(anchors)
   if apart.size <= 1 { return apart }
-  together = group(without_slipped_blocks(anchors, is_heard))
+  together = group(without_slipped_blocks(anchors, is_all_in_copy))
   if together.size == 1 { together } else { apart }
 }
 
 // Leaves out each block that has both the offset before it and the one after it, unless another
 // was lost there, in which a channel more likely slipped alone.
-fn without_slipped_blocks(anchors: [List<Int?>], is_heard: [Bool]) -> List<List<Int?>> {
+fn without_slipped_blocks(anchors: [List<Int?>], is_all_in_copy: [Bool]) -> List<List<Int?>> {
   claim result.size == anchors.size
   claim every channel, offsets in result {
     every block, offset in offsets {
@@ -194,7 +194,7 @@ fn without_slipped_blocks(anchors: [List<Int?>], is_heard: [Bool]) -> List<List<
     }
   }
 
-  blocks = List.filled_by(is_heard.size, block => Size(block))
+  blocks = List.filled_by(is_all_in_copy.size, block => Size(block))
   settled = blocks.map(block => Set.of(anchors.filter_map(offsets => offsets[block])))
   anchored = blocks.filter(block => settled[block].size > 0)
   var kept = copy anchors
@@ -202,7 +202,10 @@ fn without_slipped_blocks(anchors: [List<Int?>], is_heard: [Bool]) -> List<List<
     (last, block, next) = (anchored[at - 1], anchored[at], anchored[at + 1])
     if (settled[last].size, settled[block].size, settled[next].size) != (1, 2, 1) { continue }
     if settled[block] != settled[last].union(settled[next]) { continue }
-    if is_heard[last..block].has(false) or is_heard[block + 1..next + 1].has(false) { continue }
+    if is_all_in_copy[last..block].has(false) or is_all_in_copy[block + 1..next + 1].has(false) {
+      continue
+    }
+
     for edit offsets in kept { offsets[block] = none }
   }
 

@@ -4,7 +4,7 @@
 // the piece is looked for on them.
 import ./card { Card }
 import ./recording { Recording }
-import ./routing { Route, straight }
+import ./routing { Route, home }
 import ./signal { Signal }
 import ./spans { Span, up_to }
 import ./sums { Residue }
@@ -50,7 +50,7 @@ pub fn find(master: Card, audio: Recording, sound: Span?) -> Whole? {
         result is some(found)
           and found.offset == offset
           and not found.has_spare_sound
-          and every c, route in found.routes { route == straight(c) }
+          and every c, route in found.routes { route == home(c) }
       }
     }
   }
@@ -206,8 +206,8 @@ fn carries_all(master: Card, rows: [List<Residue>], channel: Size, route: Route)
 }
 
 // Returns the route that leaves a channel in its place, upright or inverted, if that carries it.
-fn own_route(master: Card, rows: [List<Residue>], channel: Size) -> Route? {
-  if carries_all(master, rows, channel, straight(channel)) { return straight(channel) }
+fn route_at_home(master: Card, rows: [List<Residue>], channel: Size) -> Route? {
+  if carries_all(master, rows, channel, home(channel)) { return home(channel) }
   inverse = Route { channel, is_inverted: true }
   if carries_all(master, rows, channel, inverse) { inverse } else { none }
 }
@@ -225,12 +225,12 @@ fn match_channels(master: Card, rows: [List<Residue>]) -> List<Route>? {
   }
 
   // A copy with the master's own sums is accepted, with nothing moved or inverted.
-  claim if every c in 0..master.channels { holds(master, rows, c, straight(c)) } {
-    result is some(found) and every c in 0..found.size { found[c] == straight(c) }
+  claim if every c in 0..master.channels { holds(master, rows, c, home(c)) } {
+    result is some(found) and every c in 0..found.size { found[c] == home(c) }
   }
 
   // A channel that's intact stays in its place, so that identical channels never look swapped.
-  unmoved = List.filled_by(master.channels, channel => own_route(master, rows, channel))
+  unmoved = List.filled_by(master.channels, channel => route_at_home(master, rows, channel))
   is_intact = unmoved.map(route => route is not none)
   var routes = List<Route>(), is_taken = copy is_intact
   for channel, own in unmoved {

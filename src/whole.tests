@@ -16,7 +16,7 @@ type Level = Int where -1 <= it <= 1
 test "leading silence is an exact offset" (first: Level, rest: List<(Level, Level)>, added: u8) {
   master: List<List<Int>> = [[Int(first)] + rest.map(x => Int(x.0)), [0] + rest.map(x => Int(x.1))]
   expect find_in(master, master.map(channel => silence(added) + channel))
-    == Whole { offset: added, routes: [straight(0), straight(1)] }
+    == Whole { offset: added, routes: [home(0), home(1)] }
 }
 
 test "silence alone, and a tone that fits its own blocks" {
@@ -29,15 +29,15 @@ test "silence alone, and a tone that fits its own blocks" {
 
 test "swapped and inverted channels" {
   (a, b, c) = (noise(1, 30), looped([1, 2], 30), silence(30))
-  expect find_in([a, b, c], [c, inverted(a), b])?.routes == [flipped(1), straight(2), straight(0)]
-  expect find_in([a, a], [inverted(a), a])?.routes == [flipped(0), straight(1)]
+  expect find_in([a, b, c], [c, inverted(a), b])?.routes == [flipped(1), home(2), home(0)]
+  expect find_in([a, a], [inverted(a), a])?.routes == [flipped(0), home(1)]
 }
 
 test "a doubled channel isn't moved, or inverted, without need" {
   (a, b, c) = (noise(1, 30), noise(2, 30), noise(3, 30))
-  expect find_in([a, a, b], [b, inverted(a), a])?.routes == [straight(2), flipped(1), straight(0)]
+  expect find_in([a, a, b], [b, inverted(a), a])?.routes == [home(2), flipped(1), home(0)]
   expect find_in([a, inverted(a), b, c], [c, b, inverted(a), a])?.routes
-    == [straight(3), straight(2), straight(1), straight(0)]
+    == [home(3), home(2), home(1), home(0)]
 }
 
 type Voice = lead | opposite | other | rest
@@ -101,5 +101,5 @@ test "what's on a spare channel is noticed, and moves nothing" (
   piece = [Int(first)] + rest.map(level => Int(level))
   other = List.filled_by(piece.size + added, at => Int(spare.get(at) else 0))
   expect find_in([piece], [silence(added) + piece, other])
-    == Whole { offset: added, routes: [straight(0)], has_spare_sound: other.any(x => x != 0) }
+    == Whole { offset: added, routes: [home(0)], has_spare_sound: other.any(x => x != 0) }
 }

@@ -22,11 +22,11 @@ pub proof fn added_silence_is_exact(
 
   prove every c in 0..channels {
     every block in 0..made.blocks.count() {
-      made.has_block_in(transfer, block, c, straight(Size(c)), before)
+      made.has_block_in(transfer, block, c, home(Size(c)), before)
     }
   } by {
     first = made.blocks.start(block) * channels + c
-    prove made.has_block_in(master, block, c, straight(Size(c)), 0)
+    prove made.has_block_in(master, block, c, home(Size(c)), 0)
     sums.windows_agree(
       transfer.samples(),
       first + before * channels,
@@ -107,7 +107,7 @@ pub proof fn one_changed_sample_is_noticed(
     every_frame_is_in_a_block(made.blocks, frame)
     block = frame / made.blocks.size
     start = made.blocks.start(block)
-    prove made.has_block_in(master, block, channel, straight(channel), 0)
+    prove made.has_block_in(master, block, channel, home(channel), 0)
 
     sums.one_change_shows(
       transfer.samples(),
@@ -175,7 +175,7 @@ pub proof fn the_files_hold_the_master(made: Card, transfer: Signal, offset: Int
     }
   } by {
     own = stem.first_channel + channel
-    prove made.has_block_in(transfer, block, own, straight(Size(own)), offset)
+    prove made.has_block_in(transfer, block, own, home(Size(own)), offset)
     a_window_is_its_files(
       transfer,
       index,
@@ -219,5 +219,5 @@ proof fn repeats_are_seen(
   require sightings.are_true(master, starts, frames)
   require sightings.miss_none(master, starts, frames, sums.magnitude(sum))
   claim (sightings.of(sum) is some(:at_several_offsets))
-    == search.is_heard_twice(master, starts.start, starts.end, frames, sums.magnitude(sum))
+    == search.occurs_twice(master, starts.start, starts.end, frames, sums.magnitude(sum))
 }

@@ -1,9 +1,8 @@
-// Chooses a track for each follower, which is a channel that settles no offset anywhere. It goes
-// with the one that leaves the fewest of its blocks unmatched.
+// Chooses a track for each unanchored channel, which is one that settles no offset anywhere. It
+// goes with the track that leaves the fewest of its blocks unmatched.
 part of placing
 
-// How many blocks a follower loses with one track, and the least that it could on its own channel
-// of the copy.
+// How many blocks a channel loses with one track, and the least that it could at home.
 data Choice { track: Size, lost: Int, lost_at_home: Int }
 
 // Whether every channel still has a track, and none has brought an offset of its own.
@@ -14,7 +13,7 @@ pub spec fn are_regrouped(master: Card, before: [Track], after: [Track]) -> Bool
     }
 }
 
-// Returns the tracks with each follower in its best one, and the routes that those give.
+// Returns the tracks with each unanchored channel in its best one, and the routes that those give.
 pub fn regroup(
   master: Card,
   audio: Recording,
@@ -41,8 +40,8 @@ pub fn regroup(
   (better, placed_again)
 }
 
-// Returns the tracks with the followers moved, or none if none does better by moving. `placed` is
-// what the tracks give as they are, with every follower in the largest.
+// Returns the tracks with the unanchored channels moved, or none if none does better by moving.
+// `placed` is what the tracks give as they are, with all of them in the largest.
 fn better_tracks(
   master: Card,
   audio: Recording,
@@ -55,22 +54,22 @@ fn better_tracks(
 
   if all_tracks.size <= 1 { return none }
   channels = List.filled_by(master.channels, channel => Size(channel))
-  followers = channels.filter(channel => anchors[channel].all(offset => offset is none))
-  if not followers.any(channel => placed[channel].has(none)) { return none }
+  unanchored = channels.filter(channel => anchors[channel].all(offset => offset is none))
+  if not unanchored.any(channel => placed[channel].has(none)) { return none }
 
-  // The copy is read just once for each track, as if that had all of the followers.
-  open_to_all = all_tracks.map(track => Track { ..track, channels: track.channels + followers })
+  // The copy is read just once for each track, as if that had all of them.
+  open_to_all = all_tracks.map(track => Track { ..track, channels: track.channels + unanchored })
   var evidence = gather(master, audio, sightings, anchors, open_to_all)
   before = tracks.index_by_channel(all_tracks, master.channels)
   evidence.track_of = before
 
-  // A follower that moves may take back its place from one that had passed for it, so they choose
+  // A channel that moves may take back its place from one that had passed for it, so they choose
   // again until nothing new comes of it.
   var damage = Map<List<Size>, Int>()
   while not damage.has(evidence.track_of) {
-    lost = evidence.losses(all_tracks, followers)
+    lost = evidence.losses(all_tracks, unanchored)
     damage[evidence.track_of] = lost.sum()
-    evidence.move_followers(all_tracks, followers, lost)
+    evidence.move_to_best_tracks(all_tracks, unanchored, lost)
   }
 
   tried = damage.entry_list()
@@ -78,22 +77,22 @@ fn better_tracks(
   if best.key == before { none } else { tracks.reassigned(all_tracks, master.channels, best.key) }
 }
 
-// Moves each follower to its best track, if it would lose less there than it does now. In each
-// round they all try their next prospect at once, so that it seldom takes many.
-fn Evidence.move_followers(edit self, all_tracks: [Track], followers: [Size], lost: [Int]) {
+// Moves each of these channels to its best track, if it would lose less there than it does now. In
+// each round they all try their next prospect at once, so that it seldom takes many.
+fn Evidence.move_to_best_tracks(edit self, all_tracks: [Track], unanchored: [Size], lost: [Int]) {
   start = copy @track_of
-  prospects = @prospects(all_tracks, followers)
-  var best: List<Choice?> = List.filled(followers.size, none)
-  var trying = List.filled_by(followers.size, at => at)
+  prospects = @prospects(all_tracks, unanchored)
+  var best: List<Choice?> = List.filled(unanchored.size, none)
+  var trying = List.filled_by(unanchored.size, at => at)
   for round in 0..all_tracks.size {
     trying.retain(at => prospects[at][round].beats(best[at], lost[at], all_tracks))
     if trying.is_empty() { break }
-    for at in trying { @track_of[followers[at]] = prospects[at][round].track }
-    for index, count in @losses(all_tracks, trying.map(at => followers[at])) {
+    for at in trying { @track_of[unanchored[at]] = prospects[at][round].track }
+    for index, count in @losses(all_tracks, trying.map(at => unanchored[at])) {
       at = trying[index]
       found = Choice { ..prospects[at][round], lost: count }
       if found.beats(best[at], lost[at], all_tracks) { best[at] = found }
-      @track_of[followers[at]] = best[at]?.track else start[followers[at]]
+      @track_of[unanchored[at]] = best[at]?.track else start[unanchored[at]]
     }
   }
 }
@@ -108,14 +107,14 @@ fn Choice.beats(self, best: Choice?, lost_now: Int, all_tracks: [Track]) -> Bool
   if best is some(other) { @rank(all_tracks) < other.rank(all_tracks) } else { @lost < lost_now }
 }
 
-// Returns the least that each follower could lose with each track, the best first.
-fn Evidence.prospects(self, all_tracks: [Track], followers: [Size]) -> List<List<Choice>> {
-  var prospects = List.filled(followers.size, List<Choice>())
+// Returns the least that each of these channels could lose with each track, the best first.
+fn Evidence.prospects(self, all_tracks: [Track], unanchored: [Size]) -> List<List<Choice>> {
+  var prospects = List.filled(unanchored.size, List<Choice>())
   for track, readings in @readings {
-    var choices = List.filled(followers.size, Choice { track, lost: 0, lost_at_home: 0 })
+    var choices = List.filled(unanchored.size, Choice { track, lost: 0, lost_at_home: 0 })
     for block, reading in readings {
       heard = Set.of(reading.rows.flat_map(row => row.sums.map(sum => sums.magnitude(sum))))
-      for at, channel in followers {
+      for at, channel in unanchored {
         wanted = sums.magnitude(@master.cell(block, channel).sum)
         if not heard.has(wanted) { choices[at].lost += 1 }
         if not reading.has(channel, wanted) { choices[at].lost_at_home += 1 }
