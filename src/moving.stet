@@ -82,10 +82,6 @@ fn Evidence.first_shown(self, channel: Size, wirings: [Wiring]) -> Size? {
   if is_shown { first } else { none }
 }
 
-fn Evidence.home(self, channel: Size) -> Route? {
-  if channel < @copy_channels { routing.home(channel) } else { none }
-}
-
 fn Walk.step(edit self, block: Size, next: [Route?]) -> Wiring {
   @block = block
   @patch = Patch.new(@routes.size, @holders.size)
@@ -221,14 +217,4 @@ fn Walk.least_alike(edit self, channel: Size, place: Route) -> Int? {
 
   @doubling[key] = least
   least
-}
-
-// Whether the block isn't silent, and is somewhere in the copy.
-fn Evidence.has_sound_left(self, block: Size, channel: Size) -> Bool {
-  @is_in_copy[channel][block] and not @master.cell(block, channel).is_silent()
-}
-
-// Whether the block is on the route's channel of the copy, with either polarity.
-fn Evidence.is_on(self, block: Size, channel: Size, route: Route) -> Bool {
-  @fits(block, channel, route) or @fits(block, channel, route.flipped())
 }
