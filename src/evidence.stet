@@ -103,8 +103,8 @@ fn Evidence.has_sound_left(self, block: Size, channel: Size) -> Bool {
 }
 
 // Whether the block is on the route's channel of the copy, with either polarity.
-fn Evidence.is_on(self, block: Size, channel: Size, route: Route) -> Bool {
-  @fits(block, channel, route) or @fits(block, channel, route.flipped())
+fn Evidence.is_on(self, block: Size, channel: Size, route: Route, offset: Int? = none) -> Bool {
+  @fits(block, channel, route, offset) or @fits(block, channel, route.flipped(), offset)
 }
 
 // A channel has no home if the copy has too few.

@@ -14,8 +14,7 @@ data Walk {
   evidence: read Evidence,
   routes: List<Route?>,
   holders: List<Size?>,  // the master channel that was last found on each of the copy's
-  block: Size = 0,
-  patch: Patch,                                     // what's been found in this block
+  patcher: Patcher,  // for the block that it has reached
   doubling: Map<(Size, Size, Size), Int?> = Map(),  // what `least_alike` has returned
 }
 
@@ -25,7 +24,7 @@ fn Walk.new(evidence: Evidence, routes: [Route?]) -> Walk {
     if found is some(route) { holders[route.channel] = channel }
   }
 
-  Walk { evidence, routes, holders, patch: Patch.new(routes.size, holders.size) }
+  Walk { evidence, routes, holders, patcher: Patcher(evidence, 0, none) }
 }
 
 // Returns each block's wiring. A channel's start may sound like another's, so this goes to the end,
@@ -83,8 +82,7 @@ fn Evidence.first_shown(self, channel: Size, wirings: [Wiring]) -> Size? {
 }
 
 fn Walk.step(edit self, block: Size, next: [Route?]) -> Wiring {
-  @block = block
-  @patch = Patch.new(@routes.size, @holders.size)
+  @patcher = Patcher(@evidence, block, none)
   var distinctive = List<Size>(), repeating = List<Size>()
   for channel in 0..@routes.size {
     if @evidence.anchors[channel][block] is not none {
@@ -96,17 +94,19 @@ fn Walk.step(edit self, block: Size, next: [Route?]) -> Wiring {
 
   @follow(distinctive, next)
   @follow(repeating, next)
-  Wiring { found: @patch.routes, usual: @routes, next }
+  Wiring { found: @patcher.patch.routes, usual: @routes, next }
 }
 
 fn Walk.follow(edit self, channels: [Size], next: [Route?]) {
-  missing = channels.filter(channel => not @fits(channel, @routes[channel]))
+  missing = channels.filter(channel => not @patcher.fits(channel, @routes[channel]))
 
   // One that goes where it's found next sends on any that was there, even if that sounds alike.
   for channel in missing {
     if not @may_move(channel, next[channel], missing) { continue }
     var mover = some(channel)
-    while mover is some(leaving) and next[leaving] is some(route) and @can_take(leaving, route) {
+    while mover is some(leaving)
+        and next[leaving] is some(route)
+        and @patcher.can_take(leaving, route) {
       mover = @holders[route.channel]
       if mover is some(holder) and next[holder] == @routes[holder] and @is_in(holder, route) {
         break
@@ -126,8 +126,9 @@ fn Walk.follow(edit self, channels: [Size], next: [Route?]) {
 
   // A loop can't show a move by itself.
   seekers = channels.filter(channel => {
-    @patch.routes[channel] is none
-      and (@evidence.anchors[channel][@block] is not none or @is_ousted(channel))
+    not @patcher.has_route(channel)
+      and (@evidence.anchors[channel][@patcher.block] is not none
+        or @patcher.is_taken(@routes[channel]))
   })
 
   for channel in seekers {
@@ -142,58 +143,43 @@ fn Walk.follow(edit self, channels: [Size], next: [Route?]) {
   }
 
   for channel in seekers {
-    if @patch.routes[channel] is not none { continue }
-    found = @evidence.certain[channel][@block]
-      else routing.first_free(@patch.is_taken, free => @fits(channel, free))
+    found = @patcher.seek(channel)
     if @may_move(channel, found, missing) { @offer(channel, found) }
   }
 }
 
-fn Walk.fits(self, channel: Size, wanted: Route?) -> Bool {
-  wanted is some(route) and @evidence.fits(@block, channel, route)
-}
-
 // Whether the channel was on the place's channel of the copy, and still is.
 fn Walk.is_in(self, channel: Size, place: Route) -> Bool {
-  @routes[channel]?.channel == place.channel and @fits(channel, @routes[channel])
+  @routes[channel]?.channel == place.channel and @patcher.fits(channel, @routes[channel])
 }
 
-fn Walk.can_take(self, channel: Size, route: Route) -> Bool {
-  @patch.routes[channel] is none and not @patch.is_taken[route.channel] and @fits(channel, route)
-}
-
-// Puts the channel on this route, if it has none yet in this block, and it's free and fits.
+// Offers the channel this route, and remembers it if it's taken.
 fn Walk.offer(edit self, channel: Size, offered: Route?) {
-  route = offered else return
-  if not @can_take(channel, route) { return }
-  @patch.connect(channel, route)
-  @routes[channel] = route
-  @holders[route.channel] = channel
-}
-
-fn Walk.is_ousted(self, channel: Size) -> Bool {
-  @routes[channel] is some(route) and @patch.is_taken[route.channel]
+  if offered is some(route) and @patcher.offer(channel, route) {
+    @routes[channel] = route
+    @holders[route.channel] = channel
+  }
 }
 
 // A place that only doubles another is no evidence of a move, unless the channel's own now has
 // another of those that are `missing` from theirs.
 fn Walk.may_move(edit self, channel: Size, offered: Route?, missing: [Size]) -> Bool {
   to = offered else return false
-  if not @can_take(channel, to) { return false }
+  if not @patcher.can_take(channel, to) { return false }
   from = @routes[channel] else return true
-  if from.channel == to.channel or @is_ousted(channel) { return true }
-  not @is_double(channel, to) or missing.any(other => @evidence.is_on(@block, other, from))
+  if from.channel == to.channel or @patcher.is_taken(from) { return true }
+  not @is_double(channel, to) or @patcher.has_any_in(from, missing)
 }
 
 // Whether the place has ever had the channel's sound while its own did too, or likewise that of one
 // that only sounds alike for now. A passage that more of the master's channels share doesn't count.
 fn Walk.is_double(edit self, channel: Size, place: Route) -> Bool {
-  alike = @evidence.alike[channel][@block]
+  alike = @evidence.alike[channel][@patcher.block]
   if @least_alike(channel, place) is some(least) and least <= alike { return true }
   if alike == 1 { return false }
   for other, fewest in @evidence.fewest_alike {
     if fewest >= alike or @routes[other]?.channel != other { continue }
-    if not @evidence.is_on(@block, other, place) { continue }
+    if not @evidence.is_on(@patcher.block, other, place) { continue }
     if @least_alike(other, place) is some(least) and least < alike { return true }
   }
 

@@ -1,7 +1,7 @@
 // Finds which channel of the copy holds each block of each master channel, if any does. A block has
 // to be at the offset that its track has there, and has to have a channel of the copy to itself. So
 // silence, a loop or a doubled channel that's intact elsewhere can't hide damage.
-part evidence, moving, opening, regrouping, proofs/placing
+part evidence, moving, opening, patching, regrouping, proofs/placing
 
 import ./card { Card, Cell }
 import ./recording { Recording }
@@ -205,107 +205,47 @@ fn Evidence.place_block(self, block: Size, expected: Expected, offsets: [Int?]) 
   }
 
   wiring = expected.wirings[block]
-  var patch = Patch.new(@master.channels, @copy_channels)
+  var patcher = Patcher(self, block, offsets)
 
-  // Two blocks may be certain on one channel, at different offsets. The one that belongs there
-  // wins.
+  // Two blocks may be certain on one channel, at different offsets. The one that's at home wins.
   for channel, routes in @certain {
-    invariant every c, found in patch.routes { found is none or found?.channel == c }
+    invariant every c, found in patcher.patch.routes { found is none or found?.channel == c }
     invariant every c in 0..channel {
       if @certain[c].get(block) is some(some(route)) and route.channel == c {
-        patch.routes.get(c) is some(some(_))
+        patcher.patch.routes.get(c) is some(some(_))
       }
     }
 
-    if routes[block] is some(route) and route.channel == channel { patch.connect(channel, route) }
+    if routes[block]?.channel == channel { patcher.offer(channel, routes[block]) }
   }
 
-  for channel in 0..@master.channels {
-    @try_route(block, channel, wiring.found[channel], offsets, edit patch)
-  }
-
-  for channel in 0..@master.channels {
-    @try_route(block, channel, wiring.usual[channel], offsets, edit patch)
-  }
+  for channel, route in wiring.found { patcher.offer(channel, route) }
+  for channel, route in wiring.usual { patcher.offer(channel, route) }
 
   // Silence doesn't show whether a channel has moved yet.
-  for channel in 0..@master.channels {
-    if @master.cell(block, channel).is_silent() {
-      @try_route(block, channel, wiring.next[channel], offsets, edit patch)
-    }
+  for channel, route in wiring.next {
+    if @master.cell(block, channel).is_silent() { patcher.offer(channel, route) }
   }
 
-  displaced =
-    @displaced(block, expected, offsets, patch).filter(channel => @anchors[channel][block] is none)
-  for channel in displaced {
-    flipped = wiring.usual[channel].map(route => route.flipped())
-    @try_route(block, channel, flipped, offsets, edit patch)
+  displaced = patcher.displaced(wiring.usual, expected.is_rerouted)
+  for channel in displaced { patcher.offer(channel, wiring.usual[channel]?.flipped()) }
+  for channel in displaced { patcher.offer(channel, patcher.seek(channel)) }
+  patcher.patch.routes
+}
+
+// Returns the silent or repeating channels with no route yet whose usual place holds another. They
+// can't show a move by themselves, so there are none unless a distinctive channel has shown one, by
+// changing its route or by taking the place of one that's waiting.
+fn Patcher.displaced(self, usual: [Route?], is_rerouted: Bool) -> List<Size> {
+  var waiting = List<Size>()
+  for channel, route in usual {
+    if route is not none and not @has_route(channel) { waiting.push(channel) }
   }
 
-  for channel in displaced { @seek(block, channel, offsets, edit patch) }
-  patch.routes
-}
-
-// In a block that has a slip in it, a channel may settle another offset than its track has.
-fn Evidence.offset_of(self, block: Size, channel: Size, offsets: [Int?]) -> Int? {
-  @anchors[channel][block] else offsets[@track_of[channel]]
-}
-
-// Gives a channel that has no route yet this one, if it's free and fits.
-fn Evidence.try_route(
-  self,
-  block: Size,
-  channel: Size,
-  tried: Route?,
-  offsets: [Int?],
-  edit patch: Patch,
-) {
-  if patch.routes[channel] is none
-      and tried is some(route)
-      and @fits(block, channel, route, @offset_of(block, channel, offsets)) {
-    patch.connect(channel, route)
-  }
-}
-
-// Gives a channel that has no route yet any free one that it fits on.
-fn Evidence.seek(self, block: Size, channel: Size, offsets: [Int?], edit patch: Patch) {
-  if patch.routes[channel] is not none { return }
-  offset = @offset_of(block, channel, offsets)
-  found =
-    routing.first_free(patch.is_taken, free => @fits(block, channel, free, offset)) else return
-  patch.connect(channel, found)
-}
-
-// Returns the channels with no route yet whose usual place holds another. Silence and loops can't
-// show a move by themselves, so there are none unless a distinctive channel has shown one, by
-// changing its route or by taking one of those places.
-fn Evidence.displaced(
-  self,
-  block: Size,
-  expected: Expected,
-  offsets: [Int?],
-  patch: Patch,
-) -> List<Size> {
-  var waiting = List<(Size, Size)>()
-  for channel, route in patch.routes {
-    if route is none and expected.wirings[block].usual[channel] is some(usual) {
-      waiting.push((channel, usual.channel))
-    }
-  }
-
-  if not (expected.is_rerouted or waiting.any(((_, place)) => patch.is_taken[place])) { return [] }
-  ousted = waiting.filter(
-    ((_, place)) => patch.is_taken[place] or waiting.any(((other, _)) => {
-      [false, true].any(is_inverted => {
-        @fits(
-          block,
-          other,
-          Route { channel: place, is_inverted },
-          @offset_of(block, other, offsets),
-        )
-      })
-    })
-  )
-
-  ousted.map(((channel, _)) => channel)
+  if not (is_rerouted or waiting.any(channel => @is_taken(usual[channel]))) { return [] }
+  waiting.filter(channel => {
+    @evidence.anchors[channel][@block] is none
+      and usual[channel] is some(place)
+      and (@is_taken(place) or @has_any_in(place, waiting))
+  })
 }
