@@ -1,5 +1,5 @@
-// Follows each channel from block to block. It stays where it was until its sound is missing there
-// and turns up in a place that has no other reason to have it.
+// The first stage of placing, which follows each channel from block to block, to see where it's to
+// be expected. `Walk.follow` has the rule.
 part of placing
 
 // Where the master's channels are in one block.
@@ -12,7 +12,7 @@ data Wiring {
 // Goes through the blocks, in either direction.
 data Walk {
   evidence: read Evidence,
-  routes: List<Route?>,
+  routes: List<Route?>,  // where each master channel was last found
   holders: List<Size?>,  // the master channel that was last found on each of the copy's
   patcher: Patcher,  // for the block that it has reached
   doubling: Map<(Size, Size, Size), Int?> = Map(),  // what `least_alike` has returned
@@ -81,6 +81,7 @@ fn Evidence.first_shown(self, channel: Size, wirings: [Wiring]) -> Size? {
   if is_shown { first } else { none }
 }
 
+// `next` has where each channel is found next, if an earlier pass has shown that.
 fn Walk.step(edit self, block: Size, next: [Route?]) -> Wiring {
   @patcher = Patcher(@evidence, block, none)
   var distinctive = List<Size>(), repeating = List<Size>()
@@ -92,30 +93,40 @@ fn Walk.step(edit self, block: Size, next: [Route?]) -> Wiring {
     }
   }
 
+  // A loop is weaker evidence, so it only gets a place that the distinctive channels leave.
   @follow(distinctive, next)
   @follow(repeating, next)
   Wiring { found: @patcher.patch.routes, usual: @routes, next }
 }
 
+// A channel stays where it was until the copy shows that it's somewhere else. Moves that are
+// already known go first, or a channel that sounds alike would stay in their way.
 fn Walk.follow(edit self, channels: [Size], next: [Route?]) {
   missing = channels.filter(channel => not @patcher.fits(channel, @routes[channel]))
-
-  // One that goes where it's found next sends on any that was there, even if that sounds alike.
   for channel in missing {
-    if not @may_move(channel, next[channel], missing) { continue }
-    var mover = some(channel)
-    while mover is some(leaving)
-        and next[leaving] is some(route)
-        and @patcher.can_take(leaving, route) {
-      mover = @holders[route.channel]
-      if mover is some(holder) and next[holder] == @routes[holder] and @is_in(holder, route) {
-        break
-      }
-
-      @offer(leaving, route)
-    }
+    if @shows_move(channel, next[channel], missing) { @move_on(channel, next) }
   }
 
+  @stay(channels)
+  @look_elsewhere(channels.filter(channel => @may_have_left(channel)), missing)
+}
+
+// Moves the channel to where it's found next. That sends the holder of the place on to its own next
+// one, and so on, unless a holder is there to stay.
+fn Walk.move_on(edit self, channel: Size, next: [Route?]) {
+  var mover = some(channel)
+  while mover is some(leaving)
+      and next[leaving] is some(route)
+      and @patcher.can_take(leaving, route) {
+    mover = @holders[route.channel]
+    if mover is some(holder) and next[holder] == @routes[holder] and @is_in(holder, route) { break }
+    @offer(leaving, route)
+  }
+}
+
+// Keeps each channel on its route, if its sound is there. Of two that were last found in one place,
+// the holder comes first.
+fn Walk.stay(edit self, channels: [Size]) {
   for channel in channels {
     if @routes[channel] is some(route) and @holders[route.channel] == channel {
       @offer(channel, route)
@@ -123,28 +134,29 @@ fn Walk.follow(edit self, channels: [Size], next: [Route?]) {
   }
 
   for channel in channels { @offer(channel, @routes[channel]) }
+}
 
-  // A loop can't show a move by itself.
-  seekers = channels.filter(channel => {
-    not @patcher.has_route(channel)
-      and (@evidence.anchors[channel][@patcher.block] is not none
-        or @patcher.is_taken(@routes[channel]))
-  })
+// Whether to look for the channel elsewhere. A loop can't show a change by itself, so another has
+// to have taken its place.
+fn Walk.may_have_left(self, channel: Size) -> Bool {
+  is_distinctive = @evidence.anchors[channel][@patcher.block] is not none
+  not @patcher.has_route(channel) and (is_distinctive or @patcher.is_taken(@routes[channel]))
+}
 
-  for channel in seekers {
-    @offer(channel, @routes[channel].map(route => route.flipped()))
-  }
-
-  for channel in seekers {
+// Tries the smallest change first, for all of the channels: an inversion, then a return home, and
+// then a move to any free place.
+fn Walk.look_elsewhere(edit self, channels: [Size], missing: [Size]) {
+  for channel in channels { @offer(channel, @routes[channel]?.flipped()) }
+  for channel in channels {
     home = @evidence.home(channel)
-    for route in [home, home.map(own => own.flipped())] {
-      if @may_move(channel, route, missing) { @offer(channel, route) }
+    for route in [home, home?.flipped()] {
+      if @shows_move(channel, route, missing) { @offer(channel, route) }
     }
   }
 
-  for channel in seekers {
+  for channel in channels {
     found = @patcher.seek(channel)
-    if @may_move(channel, found, missing) { @offer(channel, found) }
+    if @shows_move(channel, found, missing) { @offer(channel, found) }
   }
 }
 
@@ -161,9 +173,10 @@ fn Walk.offer(edit self, channel: Size, offered: Route?) {
   }
 }
 
-// A place that only doubles another is no evidence of a move, unless the channel's own now has
-// another of those that are `missing` from theirs.
-fn Walk.may_move(edit self, channel: Size, offered: Route?, missing: [Size]) -> Bool {
+// Whether the copy shows that the channel is now on this route. Its sound has to be there, and a
+// place that only doubles the old one doesn't count, unless another channel has taken that over.
+// `missing` has the channels whose sound isn't where they were.
+fn Walk.shows_move(edit self, channel: Size, offered: Route?, missing: [Size]) -> Bool {
   to = offered else return false
   if not @patcher.can_take(channel, to) { return false }
   from = @routes[channel] else return true

@@ -1,6 +1,14 @@
 // Finds which channel of the copy holds each block of each master channel, if any does. A block has
 // to be at the offset that its track has there, and has to have a channel of the copy to itself. So
 // silence, a loop or a doubled channel that's intact elsewhere can't hide damage.
+//
+// It takes two stages, since routes and offsets depend on each other:
+//
+// 1. A channel's route depends on where it has been. So `wirings` walks through the blocks in turn,
+//    before their offsets are chosen, and allows each any that it may have. It leaves out silence.
+// 2. Between two anchors, the offset changes where that leaves the least damage. So `place_block`
+//    tries the walk's routes at one offset, silence and all. It remembers nothing, so that a block
+//    can be tried at several, and only its answers are reported.
 part evidence, moving, opening, patching, regrouping, proofs/placing
 
 import ./card { Card, Cell }
@@ -190,8 +198,8 @@ fn Evidence.course(self, index: Size, track: Track, expected: Expected) -> List<
   })
 }
 
-// Returns a route for each master channel that's intact in this block. `offsets` has each track's,
-// or none to allow any that it may have.
+// The second stage. Returns a route for each master channel that's intact in this block. `offsets`
+// has each track's, or none to allow any that it may have.
 fn Evidence.place_block(self, block: Size, expected: Expected, offsets: [Int?]) -> List<Route?> {
   claim result.size == @master.channels and routing.are_apart(result)
   claim every channel, found in result {
@@ -233,9 +241,9 @@ fn Evidence.place_block(self, block: Size, expected: Expected, offsets: [Int?]) 
   patcher.patch.routes
 }
 
-// Returns the silent or repeating channels with no route yet whose usual place holds another. They
-// can't show a move by themselves, so there are none unless a distinctive channel has shown one, by
-// changing its route or by taking the place of one that's waiting.
+// Returns the channels with no route yet, and no anchor here, whose usual place has another.
+// Silence and loops can't show a move by themselves, so there are none unless a distinctive channel
+// has shown one, by changing its route or by taking the place of one that's waiting.
 fn Patcher.displaced(self, usual: [Route?], is_rerouted: Bool) -> List<Size> {
   var waiting = List<Size>()
   for channel, route in usual {
