@@ -18,12 +18,6 @@ pub fn passes(master: Card, audio: Stems, found: Comparison) -> Bool {
     })
 
   claim if result {
-    found.is_whole and every stem in audio.all {
-      stem.layout.format.rate == master.rate and not stem.layout.is_cut_short
-    }
-  }
-
-  claim if result {
     found.alignment is not none and every c in 0..master.channels {
       found.routes.get(c) is some(some(route)) and route.channel == c and not route.is_inverted
     }

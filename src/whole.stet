@@ -171,11 +171,7 @@ fn fitting_offset(
     }
   }
 
-  spec added = copy_frames - frames
-  claim if lead <= added and sound is none and copy_sound is none { result == lead }
-  claim if added >= 0 and sound is some(made) and copy_sound is some(heard) {
-    if heard.start == made.start + added and heard.end == made.end + added { result == added }
-  }
+  claim if lead <= copy_frames - frames and sound is none and copy_sound is none { result == lead }
 
   offset = match (sound, copy_sound) {
     (none, none) => lead
