@@ -12,6 +12,7 @@ import ./signal {
 import ./spans { Span, up_to }
 import ./stems { Stems, Unusable }
 import ./sums { Residue, sample_at }
+import ./wording
 
 pub type Frames = Int where 1 <= it <= 1 << 56
 
@@ -251,8 +252,7 @@ fn mismatch_of(file: Layout, first: Layout) -> Text? {
   }
 
   if file.frames == first.frames { return none }
-  "it has {file.frames} {if file.frames == 1 { "frame" } else { "frames" }}, "
-    + "but the first file has {first.frames}"
+  "it has {wording.frames(file.frames)}, but the first file has {first.frames}"
 }
 
 // A file that's cut short has another length too, so flaws come first.

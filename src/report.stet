@@ -7,6 +7,7 @@ import ./compare { Comparison, Status }
 import ./routing { Route, home }
 import ./spans { Span }
 import ./stems { Stem, Stems }
+import ./wording { channel_list, channel_range, frames, only_on, range, signed, somewhere, stretch }
 
 pub fn passes(master: Card, audio: Stems, found: Comparison) -> Bool {
   claim result
@@ -280,56 +281,3 @@ pub fn file_list(audio: Stems) -> Text {
 }
 
 fn name_of(stem: Stem) -> Text { system.unquoted_line(stem.name).unquoted() }
-
-fn signed(offset: Int) -> Text {
-  if offset > 0 { "+{offset}" } else { "{offset}" }
-}
-
-fn frames(count: Int) -> Text {
-  if count == 1 { "1 frame" } else { "{count} frames" }
-}
-
-fn range(first: Int, last: Int) -> Text {
-  if first == last { "{first}" } else { "{first}-{last}" }
-}
-
-fn stretch(span: Span, rate: Int) -> Text {
-  "frames {range(span.start, span.end - 1)} ({clock(span.start, rate)}-{clock(span.end, rate)})"
-}
-
-fn somewhere(span: Span, rate: Int) -> Text {
-  if span.size() > 0 { return "within {stretch(span, rate)}" }
-  "at frame {span.start} ({clock(span.start, rate)})"
-}
-
-// Returns minutes, seconds and milliseconds.
-fn clock(frame: Int, rate: Int) -> Text {
-  seconds = frame / rate
-  "{seconds / 60}:{(seconds % 60).zero_pad(2)}.{(frame % rate * 1000 / rate).zero_pad(3)}"
-}
-
-fn only_on(channels: [Size], total: Int) -> Text {
-  if channels.size == total { "" } else { " on {channel_list(channels)}" }
-}
-
-fn channel_range(first: Size, end: Int) -> Text {
-  channel_list(List.filled_by(end - first, c => Size(first + c)))
-}
-
-// The channels have to be in order.
-fn channel_list(channels: [Size]) -> Text {
-  var ranges = List<Text>(), first = 0
-  for at, channel in channels {
-    if channels.get(at + 1) != channel + 1 {
-      ranges.push(range(channels[first] + 1, channel + 1))
-      first = at + 1
-    }
-  }
-
-  "{if channels.size == 1 { "channel" } else { "channels" }} {ranges.join(", ")}"
-}
-
-expect channel_list([1]) == "channel 2"
-  and channel_list([0, 1, 2, 4, 6, 7]) == "channels 1-3, 5, 7-8"
-
-expect clock(48_000 * 3725 + 47_999, 48_000) == "62:05.999"
