@@ -103,7 +103,13 @@ fn Evidence.has_sound_left(self, block: Size, channel: Size) -> Bool {
 }
 
 // Whether the block is on the route's channel of the copy, with either polarity.
-fn Evidence.is_on(self, block: Size, channel: Size, route: Route, offset: Int? = none) -> Bool {
+inline fn Evidence.is_on(
+  self,
+  block: Size,
+  channel: Size,
+  route: Route,
+  offset: Int? = none,
+) -> Bool {
   @fits(block, channel, route, offset) or @fits(block, channel, route.flipped(), offset)
 }
 

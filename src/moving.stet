@@ -102,6 +102,7 @@ fn Walk.step(edit self, block: Size, next: [Route?]) -> Wiring {
 // A channel stays where it was until the copy shows that it's somewhere else. Moves that are
 // already known go first, or a channel that sounds alike would stay in their way.
 fn Walk.follow(edit self, channels: [Size], next: [Route?]) {
+  if channels.is_empty() { return }
   missing = channels.filter(channel => not @patcher.fits(channel, @routes[channel]))
   for channel in missing {
     if @shows_move(channel, next[channel], missing) { @move_on(channel, next) }
@@ -139,8 +140,9 @@ fn Walk.stay(edit self, channels: [Size]) {
 // Whether to look for the channel elsewhere. A loop can't show a change by itself, so another has
 // to have taken its place.
 fn Walk.may_have_left(self, channel: Size) -> Bool {
+  if @patcher.has_route(channel) { return false }
   is_distinctive = @evidence.anchors[channel][@patcher.block] is not none
-  not @patcher.has_route(channel) and (is_distinctive or @patcher.is_taken(@routes[channel]))
+  is_distinctive or @patcher.is_taken(@routes[channel])
 }
 
 // Tries the smallest change first, for all of the channels: an inversion, then a return home, and
@@ -166,7 +168,7 @@ fn Walk.is_in(self, channel: Size, place: Route) -> Bool {
 }
 
 // Offers the channel this route, and remembers it if it's taken.
-fn Walk.offer(edit self, channel: Size, offered: Route?) {
+inline fn Walk.offer(edit self, channel: Size, offered: Route?) {
   if offered is some(route) and @patcher.offer(channel, route) {
     @routes[channel] = route
     @holders[route.channel] = channel

@@ -12,12 +12,12 @@ fn Patcher.new(evidence: Evidence, block: Size, offsets: [Int?]?) -> Patcher {
 }
 
 // In a block that has a slip in it, a channel may settle another offset than its track has.
-fn Patcher.offset_of(self, channel: Size) -> Int? {
+inline fn Patcher.offset_of(self, channel: Size) -> Int? {
   by_track = try @offsets
   @evidence.anchors[channel][@block] else by_track[@evidence.track_of[channel]]
 }
 
-fn Patcher.fits(self, channel: Size, wanted: Route?) -> Bool {
+inline fn Patcher.fits(self, channel: Size, wanted: Route?) -> Bool {
   wanted is some(route) and @evidence.fits(@block, channel, route, @offset_of(channel))
 }
 
@@ -33,12 +33,12 @@ fn Patcher.has_any_in(self, place: Route, channels: [Size]) -> Bool {
   channels.any(channel => @evidence.is_on(@block, channel, place, @offset_of(channel)))
 }
 
-fn Patcher.can_take(self, channel: Size, route: Route) -> Bool {
+inline fn Patcher.can_take(self, channel: Size, route: Route) -> Bool {
   not @has_route(channel) and not @is_taken(route) and @fits(channel, route)
 }
 
 // Gives a channel that has no route yet this one, if it's free and fits. Returns whether it did.
-fn Patcher.offer(edit self, channel: Size, offered: Route?) -> ignorable Bool {
+inline fn Patcher.offer(edit self, channel: Size, offered: Route?) -> ignorable Bool {
   route = offered else return false
   if not @can_take(channel, route) { return false }
   @patch.connect(channel, route)
