@@ -1,23 +1,8 @@
-fn chunk(name: Str, body: [u8], size: u32? = none) -> List<u8> {
-  concat([name, (size else u32(body.size)).le_bytes(), body, List.filled(body.size % 2, u8(0))])
-}
+import ./wavs { chunk, file_of, format_fields, zeros }
 
-fn format_fields(tag: u16, channels: u16, bits: u16) -> List<u8> {
-  frame_size = channels * bits.ceil_div(8)
-  var fields = List<u8>()
-  fields.put_le16(tag)
-  fields.put_le16(channels)
-  fields.put_le32(48_000)
-  fields.put_le32(48_000 * u32(frame_size))
-  fields.put_le16(frame_size)
-  fields.put_le16(bits)
-  fields
-}
-
-fn zeros(size: Size) -> List<u8> { List.filled(size, u8(0)) }
-
+// The file's own size is junk, since nothing should go by it.
 fn parse(chunks: [List<u8>], kind: Str = "RIFF", unread: Size = 0) -> Layout {
-  file = concat([kind, "....WAVE", chunks.flat_map(bytes => copy bytes)])
+  file = file_of(kind, chunks, size: 0x2e2e_2e2e)
   of_wav(file.size + unread, (at, size) => file.slice(at, at + size).map(bytes => copy bytes))
 }
 

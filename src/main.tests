@@ -1,7 +1,8 @@
 // These tests run the real main on a simulated machine.
 import server/scenarios { CommandResult, check_all_or_nothing, check_concurrent }
 import server/scenarios { read_file_bytes, run_command, write_file }
-import ./takes { inverted, looped, noise, raw_bytes, silence, wav_bytes, wav_of }
+import ./takes { inverted, looped, noise, raw_bytes, silence, wav_bytes }
+import ./wavs { chunk, unpadded_chunk, wav_of }
 
 fn stereo() -> List<List<Int>> { [noise(1, 100), noise(2, 100)] }
 
@@ -343,33 +344,15 @@ test "a float that one changed byte made huge is unmatched, and a widened copy p
   })
 }
 
-// Returns a file of 8-bit mono samples, which ends with the last of them.
-fn bare_wav(samples: [u8], is_rf64: Bool = false) -> List<u8> {
-  rate = u32(8000).le_bytes()
-  format = concat(["fmt ", [u8(16), 0, 0, 0, 1, 0, 1, 0], rate, rate, [u8(1), 0, 8, 0]])
-  if not is_rf64 {
-    size = u32(samples.size)
-    return concat([
-      "RIFF",
-      (36 + size).le_bytes(),
-      "WAVE",
-      format,
-      "data",
-      size.le_bytes(),
-      samples,
-    ])
-  }
-
-  (unknown, size) = ([u8(0xff); 4], u64(samples.size).le_bytes())
-  sizes = concat(["ds64", u32(28).le_bytes(), [u8(0); 8], size, size, [u8(0); 4]])
-  concat(["RF64", unknown, "WAVE", sizes, format, "data", unknown, samples])
+fn mono_wav(samples: [u8], is_rf64: Bool = false) -> List<u8> {
+  wav_of(samples, 1, 8, 8000, is_rf64)
 }
 
 const stray_message = "it has stray bytes after its samples, so it can't serve as a master"
 
 test "sound beyond the header's length gets no card and doesn't pass, but tags do" with scenarios {
-  start = bare_wav("ABCDEFGHIJKLMNOP")
-  tags = concat(["LIST", u32(4).le_bytes(), "INFOID3", [u8(4), 0, 0, 0, 0, 0, 4, 0, 0, 0, 0]])
+  start = mono_wav("ABCDEFGHIJKLMNOP")
+  tags = concat([chunk("LIST", "INFO"), "ID3", [u8(4), 0, 0, 0, 0, 0, 4, 0, 0, 0, 0]])
   report = """
     file: stray bytes after its samples
     offset: 0
@@ -421,8 +404,8 @@ test "a WAV with a second recording in it doesn't pass, and gets no card" with s
 
   scenarios.run(main, autostart: false, () => {
     write_file("mono.wav", master)
-    write_file("joined.wav", concat([master, "LIST", u32(8).le_bytes(), "INFOdata", other]))
-    write_file("twice.wav", concat([other, "data", u32(16).le_bytes(), solo[..16]]))
+    write_file("joined.wav", concat([master, chunk("LIST", "INFOdata"), other]))
+    write_file("twice.wav", concat([other, chunk("data", solo[..16])]))
     expect run_command("card mono.wav -o card --block 4") == CommandResult {
       stdout: "1 channel at 50 Hz, 28 frames in 7 blocks: the card is 108 bytes\n",
     }
@@ -445,8 +428,8 @@ type Chunk =
 fn Chunk.parts(self) -> (List<u8>, List<u8>) {
   match self {
     :other(name, body) => (concat([name]), copy body)
-    :quoting(kind) => (concat(["LIST"]), concat([kind.name.upper_ascii(), bare_wav("abc")[4..]]))
-    :recording(kind) => (concat([kind.name.upper_ascii()]), copy bare_wav("abc")[8..])
+    :quoting(kind) => (concat(["LIST"]), concat([kind.name.upper_ascii(), mono_wav("abc")[4..]]))
+    :recording(kind) => (concat([kind.name.upper_ascii()]), copy mono_wav("abc")[8..])
     :samples(body) => (concat(["data"]), copy body)
   }
 }
@@ -478,11 +461,11 @@ fn Ending.bytes(self, size: u8) -> List<u8> {
     :sound => sound
     :sound_in_zeros => concat([zeros, [u8(1)], zeros])
     :part_of_header => copy concat(["LIST", [u8(0); 4]])[..1 + size % 7]
-    :part_of_chunk => concat(["LIST", (u32(size) + 1).le_bytes(), zeros])
+    :part_of_chunk => unpadded_chunk("LIST", zeros, u32(size) + 1)
     :bad_name => {
-      var chunk = concat(["LIST", u32(size).le_bytes(), zeros])
-      chunk[size % 4] = if size % 8 < 4 { 0x1f } else { 0x7f }
-      chunk
+      var misnamed = unpadded_chunk("LIST", zeros)
+      misnamed[size % 4] = if size % 8 < 4 { 0x1f } else { 0x7f }
+      misnamed
     }
   }
 }
@@ -496,12 +479,12 @@ test "a WAV gets a card, and passes, exactly if nothing after its samples is str
   ending: Ending,
   size: u8,
 ) with scenarios {
-  bare = bare_wav(if is_odd { "ABCDE" } else { "ABCDEF" }, is_rf64)
+  bare = mono_wav(if is_odd { "ABCDE" } else { "ABCDEF" }, is_rf64)
   var file = copy bare
-  for chunk in chunks {
-    (name, body) = chunk.parts()
-    if pads_sound or not chunk.is_sound() { file.grow_to(file.size.round_up(2), 0) }
-    file.append(concat([name, u32(body.size).le_bytes(), body]))
+  for added in chunks {
+    (name, body) = added.parts()
+    if pads_sound or not added.is_sound() { file.grow_to(file.size.round_up(2), 0) }
+    file.append(unpadded_chunk(name, body))
   }
 
   // Without the pad byte, the first stray one would be taken for it.
@@ -514,7 +497,7 @@ test "a WAV gets a card, and passes, exactly if nothing after its samples is str
     made = run_command("card take.wav -o take.card")
     passed = run_command("verify bare.card bare.wav")
     outcome = run_command("verify bare.card take.wav")
-    if ending.is_stray or chunks.any(chunk => chunk.is_sound()) {
+    if ending.is_stray or chunks.any(added => added.is_sound()) {
       expect made == trouble("take.wav: {stray_message}") and read_file_bytes("take.card") is none
       rest = passed.stdout.trim_prefix("verdict: sample-exact\n").trim_end()
       expect outcome == differs("file: stray bytes after its samples\n{rest}")

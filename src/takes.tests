@@ -3,6 +3,7 @@ import io
 import random
 import ./layout { Channels, Format }
 import ./recording { Recording, Source }
+import ./wavs { wav_of }
 
 pub fn noise(seed: Int, frames: Size) -> List<Int> {
   var rng = random.new(seed)
@@ -46,17 +47,4 @@ pub fn recorded_set(files: [List<List<Int>>]) -> Recording {
 
 pub fn wav_bytes(channels: [List<Int>], rate: u32 = 1000) -> List<u8> {
   wav_of(raw_bytes(channels), u16(channels.size), 16, rate)
-}
-
-pub fn wav_of(samples: [u8], channels: u16, bits: u16, rate: u32) -> List<u8> {
-  frame_size = channels * bits / 8
-  var bytes = concat(["RIFF", u32(36 + samples.size).le_bytes(), "WAVEfmt "])
-  bytes.put_le32(16)
-  bytes.put_le16(1)
-  bytes.put_le16(channels)
-  bytes.put_le32(rate)
-  bytes.put_le32(rate * frame_size)
-  bytes.put_le16(frame_size)
-  bytes.put_le16(bits)
-  concat([bytes, "data", u32(samples.size).le_bytes(), samples])
 }
