@@ -6,8 +6,10 @@ import ./wavs { chunk, unpadded_chunk, wav_of }
 
 fn stereo() -> List<List<Int>> { [noise(1, 100), noise(2, 100)] }
 
+fn in_scene(scene: fn()) { scenarios.run(main, autostart: false, scene) }
+
 fn with_master(scene: fn()) {
-  scenarios.run(main, autostart: false, () => {
+  in_scene(() => {
     write_file("master.wav", wav_bytes(stereo()))
     scene()
   })
@@ -71,17 +73,43 @@ test "whatever fails, the card is whole or absent" with scenarios {
   with_master(() => check_all_or_nothing("card master.wav -o a"))
 }
 
-// Verifies a copy against a card with blocks of 20 frames.
-fn verified(master: [List<Int>], copy_file: [u8], options: Str = "") -> CommandResult {
+// Files to save, and the arguments that give some of them to a command.
+data Given { files: List<(Text, List<u8>)>, arguments: Text }
+
+fn Given.save(self) {
+  for (name, bytes) in @files { write_file(name, bytes) }
+}
+
+fn as_file(bytes: [u8]) -> Given {
+  Given { files: [("take.wav", copy bytes)], arguments: "take.wav" }
+}
+
+fn as_wav(channels: [List<Int>]) -> Given { as_file(wav_bytes(channels)) }
+
+fn as_raw(channels: [List<Int>], rate: Int = 1000) -> Given { as_raw_set([copy channels], rate) }
+
+// The files are named from 1.raw on, and each has to have as many channels as the first.
+fn as_raw_set(set: [List<List<Int>>], rate: Int = 1000) -> Given {
+  files = List.filled_by(set.size, i => ("{i + 1}.raw", raw_bytes(set[i])))
+  names = files.map(((name, _)) => copy name).join(" ")
+  Given { files, arguments: "{names} --raw s16 --rate {rate} --channels {set[0].size}" }
+}
+
+// Makes the master's card, and verifies the transfer against it.
+fn verified(master: Given, transfer: Given, block: Int = 4, options: Str = "") -> CommandResult {
   var outcome = CommandResult {}
-  scenarios.run(main, autostart: false, () => {
-    write_file("master.wav", wav_bytes(master))
-    write_file("copy.wav", copy_file)
-    expect run_command("card master.wav -o card --block 20").exit_code == 0
-    outcome = run_command("verify card copy.wav{options}")
+  in_scene(() => {
+    master.save()
+    expect run_command("card {master.arguments} -o card --block {block}").exit_code == 0
+    transfer.save()
+    outcome = run_command("verify card {transfer.arguments} {options}")
   })
 
   outcome
+}
+
+fn passes(report: Str) -> CommandResult {
+  CommandResult { stdout: "verdict: sample-exact\n{report}\n" }
 }
 
 fn differs(report: Str) -> CommandResult {
@@ -91,7 +119,6 @@ fn differs(report: Str) -> CommandResult {
 test "leading silence passes, with its exact offset" with scenarios {
   master = stereo().map(channel => channel + silence(30))
   report = """
-    verdict: sample-exact
     offset: +37
     start: 37 frames of silence added
     channel order: 1 2
@@ -101,14 +128,18 @@ test "leading silence passes, with its exact offset" with scenarios {
       6-7  ambiguous  frames 100-129 (0:00.100-0:00.130)
     """
 
-  expect verified(master, wav_bytes(master.map(channel => silence(37) + channel)))
-    == CommandResult { stdout: "{report}\n" }
+  expect verified(as_wav(master), as_wav(master.map(channel => silence(37) + channel)), block: 20)
+    == passes(report)
 }
 
 test "it does so for silence, a tone and a piece shorter than a block" with scenarios {
   piece = each(silence(50), looped([0, 9, 0, -9], 50), noise(1, 7))
   added = each(2, 4, 20)
-  outcome = verified([piece, piece], wav_bytes([silence(added) + piece, silence(added) + piece]))
+  outcome = verified(
+    as_wav([piece, piece]),
+    as_wav([silence(added) + piece, silence(added) + piece]),
+    block: 20,
+  )
   expect outcome.exit_code == 0 and outcome.stdout.contains(", 0 unmatched\n")
   expect outcome.stdout.starts_with(
     "verdict: sample-exact\noffset: +{added}\nstart: {added} frames of silence added\n"
@@ -117,7 +148,7 @@ test "it does so for silence, a tone and a piece shorter than a block" with scen
 
 test "channels at different offsets each get a line" with scenarios {
   [left, right] = stereo() else panic("it has two channels")
-  outcome = verified(stereo(), wav_bytes([left + silence(3), silence(3) + right]))
+  outcome = verified(as_wav(stereo()), as_wav([left + silence(3), silence(3) + right]), block: 20)
   expect outcome.stdout.starts_with(
     "verdict: differs\noffset: 0 on channel 1\noffset: +3 on channel 2\n"
   )
@@ -134,8 +165,12 @@ test "swapped and inverted channels, block by block" with scenarios {
       2    matched    frames 20-39 (0:00.020-0:00.040)
     """
 
-  expect verified([left, right], wav_bytes([inverted(right), left]), " --each-block")
-    == differs(report)
+  expect verified(
+    as_wav([left, right]),
+    as_wav([inverted(right), left]),
+    block: 20,
+    options: "--each-block",
+  ) == differs(report)
 }
 
 test "the right samples don't pass at the wrong rate, inverted or in a broken file" with scenarios {
@@ -146,7 +181,7 @@ test "the right samples don't pass at the wrong rate, inverted or in a broken fi
     (copy wav_bytes(stereo().map(channel => channel + [0]))[..445], "file: cut short"),
   )
 
-  outcome = verified(stereo(), file)
+  outcome = verified(as_wav(stereo()), as_file(file), block: 20)
   expect outcome.exit_code == 1 and outcome.stdout.lines().has(line)
 }
 
@@ -177,7 +212,7 @@ test "a slip and a dropout, after leading silence" with scenarios {
       7    matched    frames 120-139 (0:00.120-0:00.140)
     """
 
-  expect verified(master, wav_bytes(channels)) == differs(report)
+  expect verified(as_wav(master), as_wav(channels), block: 20) == differs(report)
 }
 
 test "one sample lost from the interleaved stream exchanges the channels" with scenarios {
@@ -197,7 +232,8 @@ test "one sample lost from the interleaved stream exchanges the channels" with s
       5    unmatched  frames 80-99 (0:00.080-0:00.100) on channel 2
     """
 
-  expect verified(stereo(), bytes[..244] + bytes[246..]) == differs(report)
+  expect verified(as_wav(stereo()), as_file(bytes[..244] + bytes[246..]), block: 20)
+    == differs(report)
 }
 
 test "a slip of one channel isn't blamed on a loop that didn't change" with scenarios {
@@ -216,7 +252,7 @@ test "a slip of one channel isn't blamed on a loop that didn't change" with scen
       3-4  matched    frames 8-15 (0:00.008-0:00.016)
     """
 
-  scenarios.run(main, autostart: false, () => {
+  in_scene(() => {
     write_file("master.raw", master)
     write_file("copy.raw", slipped)
     raw = "--raw s16 --channels 3 --rate 1000"
@@ -240,8 +276,11 @@ test "a slip in the first block, and a channel that's lost" with scenarios {
       2    unmatched  frames 20-39 (0:00.020-0:00.040) on channel 2
     """
 
-  expect verified([left, noise(2, 40)], wav_bytes([left[..9] + left[10..], silence(39)]))
-    == differs(report)
+  expect verified(
+    as_wav([left, noise(2, 40)]),
+    as_wav([left[..9] + left[10..], silence(39)]),
+    block: 20,
+  ) == differs(report)
 }
 
 test "a dropout in a tone is listed, with no offset" with scenarios {
@@ -254,8 +293,11 @@ test "a dropout in a tone is listed, with no offset" with scenarios {
       3-4  ambiguous  frames 40-79 (0:00.040-0:00.080)
     """
 
-  expect verified([tone, tone], wav_bytes([tone, tone[..20] + silence(20) + tone[40..]]))
-    == differs(report)
+  expect verified(
+    as_wav([tone, tone]),
+    as_wav([tone, tone[..20] + silence(20) + tone[40..]]),
+    block: 20,
+  ) == differs(report)
 }
 
 test "tones that were exchanged, inverted and made longer are reported so" with scenarios {
@@ -269,8 +311,11 @@ test "tones that were exchanged, inverted and made longer are reported so" with 
       1-2  ambiguous  frames 0-39 (0:00.000-0:00.040)
     """
 
-  expect verified([copy tone[..40], copy hum[..40]], wav_bytes([hum, inverted(tone)]))
-    == differs(report)
+  expect verified(
+    as_wav([copy tone[..40], copy hum[..40]]),
+    as_wav([hum, inverted(tone)]),
+    block: 20,
+  ) == differs(report)
 }
 
 test "an added frame, and sound after the end" with scenarios {
@@ -287,11 +332,13 @@ test "an added frame, and sound after the end" with scenarios {
       3    matched    frames 40-59 (0:00.040-0:00.060)
     """
 
-  expect verified([piece], wav_bytes([piece[..30] + [7] + piece[30..] + [0, 1]])) == differs(report)
+  expect verified(as_wav([piece]), as_wav([piece[..30] + [7] + piece[30..] + [0, 1]]), block: 20)
+    == differs(report)
 }
 
 test "silence after the end passes, and is reported" with scenarios {
-  outcome = verified(stereo(), wav_bytes(stereo().map(channel => channel + silence(3))))
+  outcome =
+    verified(as_wav(stereo()), as_wav(stereo().map(channel => channel + silence(3))), block: 20)
   expect outcome.exit_code == 0 and outcome.stdout.lines().has("end: 3 frames of silence added")
 }
 
@@ -299,8 +346,8 @@ test "a fmt chunk that's too short, has no rate or has the wrong frame size is r
     with scenarios {
   (at, bytes) = each((16, [u8(14), 0]), (24, [u8(0), 0]), (32, [u8(6), 0]))
   file = wav_bytes(stereo())
-  expect verified(stereo(), concat([file[..at], bytes, file[at + 2..]]))
-    == trouble("copy.wav: its fmt chunk is missing or damaged")
+  expect verified(as_wav(stereo()), as_file(concat([file[..at], bytes, file[at + 2..]])), block: 20)
+    == trouble("take.wav: its fmt chunk is missing or damaged")
 }
 
 test "a float that one changed byte made huge is unmatched, and a widened copy passes"
@@ -321,7 +368,6 @@ test "a float that one changed byte made huge is unmatched, and a widened copy p
     """
 
   wide_report = """
-    verdict: sample-exact
     offset: 0
     channel order: 1
     polarity: unchanged
@@ -329,7 +375,7 @@ test "a float that one changed byte made huge is unmatched, and a widened copy p
       1-2  matched    frames 0-7 (0:00.000-0:00.008)
     """
 
-  scenarios.run(main, autostart: false, () => {
+  in_scene(() => {
     write_file("master.raw", master)
     write_file("loud.raw", master.replace("CHx:", "CHxw"))
     write_file("wide.raw", wide)
@@ -339,8 +385,7 @@ test "a float that one changed byte made huge is unmatched, and a widened copy p
     }
 
     expect run_command("verify card loud.raw --raw f32 {mono}") == differs(loud_report)
-    expect run_command("verify card wide.raw --raw f64 {mono}")
-      == CommandResult { stdout: "{wide_report}\n" }
+    expect run_command("verify card wide.raw --raw f64 {mono}") == passes(wide_report)
   })
 }
 
@@ -362,7 +407,7 @@ test "sound beyond the header's length gets no card and doesn't pass, but tags d
       1-2  matched    frames 0-15 (0:00.000-0:00.002)
     """
 
-  scenarios.run(main, autostart: false, () => {
+  in_scene(() => {
     write_file("long.wav", concat([start, "QRSTUVWXYZabcdef"]))
     write_file("tagged.wav", start + tags)
     expect run_command("card long.wav -o card --block 8") == trouble("long.wav: {stray_message}")
@@ -379,7 +424,7 @@ test "a length that ends in the middle of a frame leaves a file cut short, with 
     with scenarios {
   var file = wav_bytes(stereo())
   file[40] -= 6
-  expect verified(stereo(), file).stdout.starts_with(
+  expect verified(as_wav(stereo()), as_file(file), block: 20).stdout.starts_with(
     "verdict: differs\nfile: cut short\nfile: stray bytes after its samples\noffset: 0\n"
   )
   with_master(() => {
@@ -402,7 +447,7 @@ test "a WAV with a second recording in it doesn't pass, and gets no card" with s
       1-7  matched    frames 0-27 (0:00.000-0:00.560)
     """
 
-  scenarios.run(main, autostart: false, () => {
+  in_scene(() => {
     write_file("mono.wav", master)
     write_file("joined.wav", concat([master, chunk("LIST", "INFOdata"), other]))
     write_file("twice.wav", concat([other, chunk("data", solo[..16])]))
@@ -490,7 +535,7 @@ test "a WAV gets a card, and passes, exactly if nothing after its samples is str
   // Without the pad byte, the first stray one would be taken for it.
   if has_last_pad or ending.is_stray { file.grow_to(file.size.round_up(2), 0) }
   file.append(ending.bytes(size))
-  scenarios.run(main, autostart: false, () => {
+  in_scene(() => {
     write_file("bare.wav", bare)
     write_file("take.wav", file)
     expect run_command("card bare.wav -o bare.card").exit_code == 0
@@ -522,18 +567,36 @@ fn widened(samples: [u8]) -> List<u8> {
   samples.chunks(2).list().flat_map(sample => concat([[u8(0)], sample]))
 }
 
+// The folder `stems` has a piece of three channels, and the files beside it are takes of those.
+// `arguments` picks among them.
+fn stems(arguments: Str = "stems") -> Given {
+  one = "\0\0\0\0\0\0\0\0\0\0\0\0A0h030Q0b090C0x010Z0d070E0o050M0f000G0u080T0a020I0z060W0j040"
+    + "K0m0\0\0B0l0\0\0"
+  pair = "\0\0\0\0\0\0\0\0A0h0Q0b0C0x0Z0d0E0o0M0f0G0u0T0a0I0z0W0j0K0m0B0l0"
+  files: List<(Text, List<u8>)> = [
+    ("stems/1.wav", stem_wav(front)),
+    ("stems/2.wav", stem_wav(back)),
+    ("stems/10.WAV", stem_wav(centre)),
+    ("stems/._1.wav", concat(["junk"])),
+    ("stems/notes.txt", concat(["front, back, centre\n"])),
+    ("stems/old/3.wav", stem_wav(front)),
+    ("one.wav", stem_wav(one, channels: 3)),
+    ("pair.wav", stem_wav(pair, channels: 2)),
+    ("wide.wav", stem_wav(widened("\0\0\0\0{centre}\0\0\0\0"), bits: 24)),
+    ("slipped.wav", stem_wav(front.replace("M0", ""))),
+    ("late.wav", stem_wav("\0\0\0\0{back}")),
+    ("trimmed.wav", stem_wav(centre[..20])),
+    ("fast.wav", stem_wav(front, rate: 8192)),
+    ("stray.wav", stem_wav(back) + [1, 2, 3]),
+    ("cut.wav", copy stem_wav(centre)[..67]),
+  ]
+
+  Given { files, arguments }
+}
+
 fn with_stems(scene: fn()) {
-  scenarios.run(main, autostart: false, () => {
-    write_file("stems/1.wav", stem_wav(front))
-    write_file("stems/2.wav", stem_wav(back))
-    write_file("stems/10.WAV", stem_wav(centre))
-    write_file("stems/._1.wav", "junk")
-    write_file("stems/notes.txt", "front, back, centre\n")
-    write_file("stems/old/3.wav", stem_wav(front))
-    write_file("trimmed.wav", stem_wav(centre[..20]))
-    write_file("fast.wav", stem_wav(front, rate: 8192))
-    write_file("stray.wav", stem_wav(back) + [1, 2, 3])
-    write_file("cut.wav", stem_wav(centre)[..67])
+  in_scene(() => {
+    stems().save()
     scene()
   })
 }
@@ -574,7 +637,7 @@ test "a set that can't be a master is refused, by the file's name" with scenario
 }
 
 test "a set may have 65,535 channels, and no more" with scenarios {
-  scenarios.run(main, autostart: false, () => {
+  in_scene(() => {
     for name in ["a", "b", "c", "d", "e"] { write_file(name, "") }
     raw = "--raw u8 --channels 21845 --rate 1000"
     expect run_command("card a b c -o card {raw}") == trouble("a: it has no samples")
@@ -614,7 +677,7 @@ fn write_set(storage: [Stored], channels: [List<Int>]) -> Text {
 test "a set gets the same card as one file with its channels" (storage: Storage, block: u8)
     with scenarios {
   channels = List.filled_by(storage.size, c => storage[c].samples(c))
-  scenarios.run(main, autostart: false, () => {
+  in_scene(() => {
     write_file("one.wav", wav_bytes(channels))
     option = "--block {1 + block % 32}"
     expect run_command("card one.wav -o a {option}").exit_code == 0
@@ -623,28 +686,8 @@ test "a set gets the same card as one file with its channels" (storage: Storage,
   })
 }
 
-// Verifies these files against a card of the three stems, with blocks of 4 frames.
-fn verified_set(files: Str) -> CommandResult {
-  var outcome = CommandResult {}
-  with_stems(() => {
-    one = "\0\0\0\0\0\0\0\0\0\0\0\0A0h030Q0b090C0x010Z0d070E0o050M0f000G0u080T0a020I0z060W0j040"
-      + "K0m0\0\0B0l0\0\0"
-    pair = "\0\0\0\0\0\0\0\0A0h0Q0b0C0x0Z0d0E0o0M0f0G0u0T0a0I0z0W0j0K0m0B0l0"
-    write_file("one.wav", stem_wav(one, channels: 3))
-    write_file("pair.wav", stem_wav(pair, channels: 2))
-    write_file("wide.wav", stem_wav(widened("\0\0\0\0{centre}\0\0\0\0"), bits: 24))
-    write_file("slipped.wav", stem_wav(front.replace("M0", "")))
-    write_file("late.wav", stem_wav("\0\0\0\0{back}"))
-    expect run_command("card stems -o card --block 4").exit_code == 0
-    outcome = run_command("verify card {files}")
-  })
-
-  outcome
-}
-
 test "a set's card checks one file" with scenarios {
   report = """
-    verdict: sample-exact
     offset: +2
     start: 2 frames of silence added
     channel order: 1 2 3
@@ -653,13 +696,12 @@ test "a set's card checks one file" with scenarios {
       1-3  matched    frames 0-11 (0:00.000-0:00.002)
     """
 
-  expect verified_set("one.wav") == CommandResult { stdout: "{report}\n" }
+  expect verified(stems(), stems("one.wav")) == passes(report)
 }
 
 test "a set passes, whatever its files' channel counts, formats and trailing silence"
     with scenarios {
   report = """
-    verdict: sample-exact
     offset: +2
     start: 2 frames of silence added
     end: 2 frames of silence added
@@ -672,7 +714,7 @@ test "a set passes, whatever its files' channel counts, formats and trailing sil
       wide.wav: channel 3, 16 frames
     """
 
-  expect verified_set("pair.wav wide.wav") == CommandResult { stdout: "{report}\n" }
+  expect verified(stems(), stems("pair.wav wide.wav")) == passes(report)
 }
 
 test "swapped stems are followed, though one has dropped a frame" with scenarios {
@@ -691,7 +733,7 @@ test "swapped stems are followed, though one has dropped a frame" with scenarios
       stems/10.WAV: channel 3, 12 frames
     """
 
-  expect verified_set("stems/2.wav slipped.wav stems/10.WAV") == differs(report)
+  expect verified(stems(), stems("stems/2.wav slipped.wav stems/10.WAV")) == differs(report)
 }
 
 test "a stem that's late on its own doesn't pass" with scenarios {
@@ -708,7 +750,7 @@ test "a stem that's late on its own doesn't pass" with scenarios {
       stems/10.WAV: channel 3, 12 frames
     """
 
-  expect verified_set("stems/1.wav late.wav stems/10.WAV") == differs(report)
+  expect verified(stems(), stems("stems/1.wav late.wav stems/10.WAV")) == differs(report)
 }
 
 test "supplied silence doesn't make up for the master's" with scenarios {
@@ -725,7 +767,7 @@ test "supplied silence doesn't make up for the master's" with scenarios {
       trimmed.wav: channel 3, 10 frames
     """
 
-  expect verified_set("stems/1.wav stems/2.wav trimmed.wav") == differs(report)
+  expect verified(stems(), stems("stems/1.wav stems/2.wav trimmed.wav")) == differs(report)
 }
 
 test "a set's faults are given file by file" with scenarios {
@@ -745,7 +787,7 @@ test "a set's faults are given file by file" with scenarios {
       cut.wav: channel 3, 11 frames
     """
 
-  expect verified_set("fast.wav stray.wav cut.wav") == differs(report)
+  expect verified(stems(), stems("fast.wav stray.wav cut.wav")) == differs(report)
 }
 
 test "a file ends early on any route, but only if the whole piece is there" with scenarios {
@@ -755,11 +797,11 @@ test "a file ends early on any route, but only if the whole piece is there" with
     ("stems/1.wav cut.wav", "file: cut.wav: cut short\nchannels: 2, but the master has 3\n"),
   )
 
-  expect verified_set(files).stdout.starts_with("verdict: differs\n{start}")
+  expect verified(stems(), stems(files)).stdout.starts_with("verdict: differs\n{start}")
 }
 
 test "a copy can't use one file twice" with scenarios {
-  expect verified_set("stems/1.wav stems/2.wav stems/1.wav")
+  expect verified(stems(), stems("stems/1.wav stems/2.wav stems/1.wav"))
     == trouble("stems/1.wav: it's already in the set, as stems/1.wav")
 }
 
@@ -800,7 +842,7 @@ test "a set passes exactly if each file has all of its channels, and is reported
     })
   })
 
-  scenarios.run(main, autostart: false, () => {
+  in_scene(() => {
     write_file("master.wav", wav_bytes(master))
     write_file(
       "one.wav",
@@ -834,10 +876,10 @@ test "a folder stands for its WAV files, in the order of their numbers" with sce
 }
 
 test "a folder with one file is still a set, and folders mix with files" with scenarios {
-  expect verified_set("stems/old").stdout
+  expect verified(stems(), stems("stems/old")).stdout
     .ends_with("\nfiles: 1\n  stems/old/3.wav: channel 1, 12 frames\n")
 
-  expect verified_set("stems/old stems/2.wav stems/10.WAV").exit_code == 0
+  expect verified(stems(), stems("stems/old stems/2.wav stems/10.WAV")).exit_code == 0
 }
 
 test "folders that are refused" with scenarios {
@@ -863,29 +905,14 @@ test "folders that are refused" with scenarios {
 // The rest are about spare channels. The piece has `front` and this.
 const fading = "h0b0x0d0o0f0u0a0z0j0\0\0\0\0"
 
-fn track(samples: [u8]) -> List<Int> { samples.chunks(2).map(sample => Int(sample.load_le16(0))) }
+// Reads text as 16-bit samples.
+fn samples_of(bytes: [u8]) -> List<Int> { bytes.chunks(2).map(sample => Int(sample.load_le16(0))) }
 
-// Verifies headerless files, from 1.raw on, against a card with blocks of 4 frames.
-fn verified_raw(master: [List<Int>], files: [List<List<Int>>], rate: Int = 1000) -> CommandResult {
-  var outcome = CommandResult {}
-  scenarios.run(main, autostart: false, () => {
-    raw = "--raw s16 --rate {rate} --channels"
-    names = List.filled_by(files.size, i => "{i + 1}.raw")
-    write_file("master.raw", raw_bytes(master))
-    for i, name in names { write_file(name, raw_bytes(files[i])) }
-    expect run_command("card master.raw -o card --block 4 {raw} {master.size}").exit_code == 0
-    outcome = run_command("verify card {names.join(" ")} {raw} {files[0].size}")
-  })
-
-  outcome
-}
-
-fn duet() -> List<List<Int>> { [track(front), track(fading)] }
+fn duet() -> List<List<Int>> { [samples_of(front), samples_of(fading)] }
 
 test "a copy with unused tracks passes, and they're listed as spare" with scenarios {
   four = (duet() + [silence(12), silence(12)]).map(channel => silence(2) + channel + silence(1))
   report = """
-    verdict: sample-exact
     spare: channels 3-4
     offset: +2
     start: 2 frames of silence added
@@ -896,13 +923,12 @@ test "a copy with unused tracks passes, and they're listed as spare" with scenar
       1-3  matched    frames 0-11 (0:00.000-0:00.012)
     """
 
-  expect verified_raw(duet(), [four]) == CommandResult { stdout: "{report}\n" }
+  expect verified(as_raw(duet()), as_raw(four)) == passes(report)
 }
 
 test "a tone with a spare channel gets its offset" with scenarios {
-  tone = looped(track("A0Z0"), 12)
+  tone = looped(samples_of("A0Z0"), 12)
   report = """
-    verdict: sample-exact
     spare: channel 2
     offset: +3
     start: 3 frames of silence added
@@ -912,12 +938,11 @@ test "a tone with a spare channel gets its offset" with scenarios {
       1-3  ambiguous  frames 0-11 (0:00.000-0:00.012)
     """
 
-  expect verified_raw([tone], [[silence(3) + tone, silence(15)]])
-    == CommandResult { stdout: "{report}\n" }
+  expect verified(as_raw([tone]), as_raw([silence(3) + tone, silence(15)])) == passes(report)
 }
 
 test "a swapped copy is whole but differs, whatever is on its spare channel" with scenarios {
-  spare = each(silence(12), noise(1, 12), track(front))
+  spare = each(silence(12), noise(1, 12), samples_of(front))
   report = """
     spare: channel 3
     offset: 0
@@ -927,11 +952,12 @@ test "a swapped copy is whole but differs, whatever is on its spare channel" wit
       1-3  matched    frames 0-11 (0:00.000-0:00.012)
     """
 
-  expect verified_raw(duet(), [[track(fading), track(front), spare]]) == differs(report)
+  expect verified(as_raw(duet()), as_raw([samples_of(fading), samples_of(front), spare]))
+    == differs(report)
 }
 
 test "a damaged copy keeps its channels line" with scenarios {
-  clicked = track(front.replace("M0", "N0"))
+  clicked = samples_of(front.replace("M0", "N0"))
   report = """
     channels: 4, but the master has 2
     offset: 0
@@ -943,7 +969,7 @@ test "a damaged copy keeps its channels line" with scenarios {
       3    matched    frames 8-11 (0:00.008-0:00.012)
     """
 
-  expect verified_raw(duet(), [[clicked, track(fading), silence(12), silence(12)]])
+  expect verified(as_raw(duet()), as_raw([clicked, samples_of(fading), silence(12), silence(12)]))
     == differs(report)
 }
 
@@ -951,7 +977,7 @@ test "so does one whose piece was moved to later channels" with scenarios {
   (gap, order) = each((0, "2 3"), (1, "1 3"))
   var channels = duet()
   channels.insert(gap, silence(12))
-  expect verified_raw(duet(), [channels]).stdout.starts_with(
+  expect verified(as_raw(duet()), as_raw(channels)).stdout.starts_with(
     "verdict: differs\nchannels: 3, but the master has 2\noffset: 0\nchannel order: {order} (changed)"
   )
 }
@@ -972,11 +998,12 @@ test "one sample on a spare channel stops a pass, before, beside or after the pi
       1-3  matched    frames 0-11 (0:00.000-0:00.012)
     """
 
-  expect verified_raw(duet(), [channels]) == differs(report)
+  expect verified(as_raw(duet()), as_raw(channels)) == differs(report)
 }
 
 test "spare channels don't excuse another rate" with scenarios {
-  outcome = verified(stereo(), wav_bytes(stereo() + [silence(100)], rate: 1001))
+  outcome =
+    verified(as_wav(stereo()), as_file(wav_bytes(stereo() + [silence(100)], rate: 1001)), block: 20)
   expect outcome.exit_code == 1
     and outcome.stdout.starts_with(
       "verdict: differs\nsample rate: 1001 Hz, but the master has 1000 Hz\nspare: channel 3\n"
@@ -985,7 +1012,6 @@ test "spare channels don't excuse another rate" with scenarios {
 
 test "files with only spare channels may have any length" with scenarios {
   report = """
-    verdict: sample-exact
     spare: channels 3-4
     offset: 0
     end: 2 frames of silence added
@@ -1000,8 +1026,10 @@ test "files with only spare channels may have any length" with scenarios {
       4.raw: channel 4, 14 frames
     """
 
-  expect verified_raw(duet(), [[track(front)], [track(fading)], [silence(5)], [silence(14)]])
-    == CommandResult { stdout: "{report}\n" }
+  expect verified(
+    as_raw(duet()),
+    as_raw_set([[samples_of(front)], [samples_of(fading)], [silence(5)], [silence(14)]]),
+  ) == passes(report)
 }
 
 test "one sample in a spare file stops a pass, however long the file is" with scenarios {
@@ -1011,7 +1039,7 @@ test "one sample in a spare file stops a pass, however long the file is" with sc
   files = (duet().map(samples => silence(1) + samples) + [silence(0), spare]).map(
     samples => List.filled(1, samples)
   )
-  expect verified_raw(duet(), files).stdout
+  expect verified(as_raw(duet()), as_raw_set(files)).stdout
     .starts_with("verdict: differs\nchannels: 4, but the master has 2\noffset: +1\n")
 }
 
@@ -1030,12 +1058,17 @@ test "a file with one of the piece's channels still ends early" with scenarios {
       3.raw: channel 3, 5 frames
     """
 
-  expect verified_raw(duet(), [[track(front)], [track(fading[..20])], [silence(5)]])
-    == differs(report)
+  expect verified(
+    as_raw(duet()),
+    as_raw_set([[samples_of(front)], [samples_of(fading[..20])], [silence(5)]]),
+  ) == differs(report)
 }
 
 test "it does so even if it has a spare one too" with scenarios {
-  outcome = verified_raw(duet() + [track(centre)], [duet(), [track(centre[..20]), silence(10)]])
+  outcome = verified(
+    as_raw(duet() + [samples_of(centre)]),
+    as_raw_set([duet(), [samples_of(centre[..20]), silence(10)]]),
+  )
   expect outcome.stdout.starts_with(
     "verdict: differs\nfile: 2.raw: ends 2 frames early\nspare: channel 4\n"
   )
@@ -1068,7 +1101,8 @@ test "a long spare file neither moves a silent piece nor makes up for its frames
   )
 
   files = [first, second, 40][..].map(frames => List.filled(1, silence(frames)))
-  expect verified_raw([silence(12), silence(12)], files).stdout.starts_with("verdict: {start}")
+  expect verified(as_raw([silence(12), silence(12)]), as_raw_set(files)).stdout
+    .starts_with("verdict: {start}")
 }
 
 test "unused tracks never change a good copy's verdict or its offset" (
@@ -1087,7 +1121,7 @@ test "unused tracks never change a good copy's verdict or its offset" (
     wider.push(silence(frames))
   }
 
-  scenarios.run(main, autostart: false, () => {
+  in_scene(() => {
     write_file("master.wav", wav_bytes(master))
     expect run_command("card master.wav -o card --block 8").exit_code == 0
     before = run_command("verify card {write_set(storage, good)}")
@@ -1104,8 +1138,8 @@ fn muted(take samples: List<Int>, frames: [Size]) -> List<Int> {
   samples
 }
 
-fn left_take() -> List<Int> { muted(track(solo), [5]) }
-fn right_take() -> List<Int> { muted(track(solo), [14, 20]) }
+fn left_take() -> List<Int> { muted(samples_of(solo), [5]) }
+fn right_take() -> List<Int> { muted(samples_of(solo), [14, 20]) }
 
 test "a dropout is listed, though a spare channel has that block intact" with scenarios {
   report = """
@@ -1119,11 +1153,12 @@ test "a dropout is listed, though a spare channel has that block intact" with sc
       3-7  matched    frames 8-27 (0:00.160-0:00.560)
     """
 
-  expect verified_raw([track(solo)], [[left_take(), right_take()]], 50) == differs(report)
+  expect verified(as_raw([samples_of(solo)], 50), as_raw([left_take(), right_take()], 50))
+    == differs(report)
 }
 
 test "so is one in a tone" with scenarios {
-  tone = looped(track("A0Z0"), 12)
+  tone = looped(samples_of("A0Z0"), 12)
   report = """
     channels: 2, but the master has 1
     offset: not settled, since no distinctive block was found at just one offset
@@ -1133,7 +1168,7 @@ test "so is one in a tone" with scenarios {
       3    ambiguous  frames 8-11 (0:00.008-0:00.012)
     """
 
-  expect verified_raw([tone], [[muted(tone, [5]), tone]]) == differs(report)
+  expect verified(as_raw([tone]), as_raw([muted(tone, [5]), tone])) == differs(report)
 }
 
 test "identical stems each keep their own damage" with scenarios {
@@ -1151,12 +1186,14 @@ test "identical stems each keep their own damage" with scenarios {
       7    matched    frames 24-27 (0:00.480-0:00.560)
     """
 
-  expect verified_raw(List.filled(3, track(solo)), [[left_take(), right_take(), track(solo)]], 50)
-    == differs(report)
+  expect verified(
+    as_raw(List.filled(3, samples_of(solo)), 50),
+    as_raw([left_take(), right_take(), samples_of(solo)], 50),
+  ) == differs(report)
 }
 
 test "a line-up tone is untouched by an inversion after it, or before it" with scenarios {
-  piece = looped(track("m0p0"), 8) + track(solo) + looped(track("m0p0"), 8)
+  piece = looped(samples_of("m0p0"), 8) + samples_of(solo) + looped(samples_of("m0p0"), 8)
   report = """
     offset: 0
     channel order at first: 1 2
@@ -1170,14 +1207,14 @@ test "a line-up tone is untouched by an inversion after it, or before it" with s
       10-11  ambiguous  frames 36-43 (0:00.036-0:00.044)
     """
 
-  expect verified_raw([piece, piece], [[piece, piece[..14] + inverted(piece[14..])]])
+  expect verified(as_raw([piece, piece]), as_raw([piece, piece[..14] + inverted(piece[14..])]))
     == differs(report)
 }
 
 test "it isn't moved by a swap of one of two identical pairs" with scenarios {
-  tone = looped(track("m0p0"), 8)
-  left = tone + track(solo[..48])
-  right = tone + track("h0b0x0d0o0f0u0a0z0j0S0l0O0r0X0m0U0k0v0B0p0E0t0H0")
+  tone = looped(samples_of("m0p0"), 8)
+  left = tone + samples_of(solo[..48])
+  right = tone + samples_of("h0b0x0d0o0f0u0a0z0j0S0l0O0r0X0m0U0k0v0B0p0E0t0H0")
   report = """
     offset: 0
     channel order at first: 1 2 3 4
@@ -1192,12 +1229,12 @@ test "it isn't moved by a swap of one of two identical pairs" with scenarios {
     """
 
   channels: List<List<Int>> = [left[..14] + right[14..], right[..14] + left[14..], left, right]
-  expect verified_raw([left, right, left, right], [channels], 50) == differs(report)
+  expect verified(as_raw([left, right, left, right], 50), as_raw(channels, 50)) == differs(report)
 }
 
 // Saves a stereo piece of 8-bit samples as master.raw, and its card as piece.card.
 fn with_8_bit_card(scene: fn()) {
-  scenarios.run(main, autostart: false, () => {
+  in_scene(() => {
     write_file("master.raw", piece_of_8_bits)
     expect run_command("card master.raw -o piece.card --block 4 --raw u8 --channels 2 --rate 1000")
       == CommandResult {
@@ -1299,7 +1336,7 @@ test "a tone of the master's length, with its start muted, isn't taken for a lat
       4    ambiguous  frames 12-15 (0:00.012-0:00.016)
     """
 
-  scenarios.run(main, autostart: false, () => {
+  in_scene(() => {
     write_file("tone.raw", "A0Z0".repeat(8))
     write_file("muted.raw", "\0\0\0\0A0Z0A0Z0A0\0\0\0\0Z0A0Z0A0Z0A0Z0")
     raw = "--raw s16 --channels 1 --rate 1000"
