@@ -18,13 +18,13 @@ test "silence and loops are marked as repeating" {
   expect spreads([looped([1, 2, 3], 20)]) == [:at_several_offsets, :at_several_offsets]
 }
 
-test "so is a block whose twin is off the grid, inverted or on another channel" {
+test "a block repeats even if its twin is off the grid, inverted or on another channel" {
   motif = noise(1, 10)
   expect spreads([motif + noise(2, 10), noise(3, 3) + inverted(motif) + noise(4, 7)])
     == [:at_several_offsets, :once, :once, :once]
 }
 
-test "so is a block that added silence would give a twin" {
+test "a block repeats if added silence would give it a twin" {
   expect spreads([[7] + noise(1, 9) + silence(9) + [7]]) == [:once, :at_several_offsets]
 }
 

@@ -14,7 +14,7 @@ test "a card reads back the same" {
 }
 
 // Cards are kept for years, so these bytes must never change. They were worked out separately.
-test "the format" {
+test "a card has exactly the bytes that its format gives" {
   expect codec.hex(encode(card.make(recorded([[0, 1, -2], [0, 0, 0]]), 3)))
     == "534e4450524f4f4602000200e803000003000000000000000300000000000000"
       + "0100000000000000030000000000000054ca6fe05a30700500000000000000405e71577f"

@@ -45,7 +45,7 @@ fn compared(a: Str, b: Str) -> Int {
 type Letter = Int where 0 <= it < 6
 type Spelling = List<Letter> where it.size <= 6
 
-test "the order is the one that the rule gives" (spellings: List<Spelling>) {
+test "a folder's names are in the order that the rule gives" (spellings: List<Spelling>) {
   names = in_order(spellings.map(letters => letters.map(at => "019.:a"[at..at + 1]).join("")))
   for i in 1..names.size {
     order = compared(names[i - 1], names[i])

@@ -15,7 +15,7 @@ test "other chunks are skipped, with their padding" {
     == Layout { format: stereo, start: 56, frames: 3, is_cut_short: false }
 }
 
-test "each encoding, plain and extensible" {
+test "each encoding is read, from a plain fmt chunk or an extensible one" {
   (tag, bits, encoding) = each(
     (1, 8, Encoding.u8),
     (1, 16, Encoding.s16),
@@ -53,7 +53,7 @@ test "a file that's cut short keeps its whole frames" {
   expect of_raw(stereo, 10) == Layout { format: stereo, start: 0, frames: 2, is_cut_short: true }
 }
 
-test "headers that are refused" {
+test "a header that can't be used is refused, with its reason" {
   samples = chunk("data", zeros(4))
   expect parse([], "FORM") fails Problem.not_wav
   expect parse([stereo_chunk()]) fails Problem.no_samples
@@ -106,7 +106,7 @@ test "a second recording is stray wherever it is among the chunks" {
   expect parse(chunks).has_stray_bytes
 }
 
-test "so is one that starts in place of a pad byte" {
+test "a second recording is stray if it starts in place of a pad byte" {
   expect is_stray(chunk("LIST", "odd")[..11] + chunk("data", zeros(32)))
 }
 

@@ -40,7 +40,7 @@ test "a card never replaces a file" with scenarios {
   })
 }
 
-test "masters and options that are refused" with scenarios {
+test "a master or an option that can't be used is refused, and no card is saved" with scenarios {
   with_master(() => {
     write_file("short.wav", wav_bytes(stereo())[..200])
     write_file("empty.wav", wav_bytes([[]]))
@@ -132,7 +132,8 @@ test "leading silence passes, with its exact offset" with scenarios {
     == passes(report)
 }
 
-test "it does so for silence, a tone and a piece shorter than a block" with scenarios {
+test "leading silence gets its offset before silence, a tone or a piece shorter than a block"
+    with scenarios {
   piece = each(silence(50), looped([0, 9, 0, -9], 50), noise(1, 7))
   added = each(2, 4, 20)
   outcome = verified(
@@ -154,7 +155,8 @@ test "channels at different offsets each get a line" with scenarios {
   )
 }
 
-test "swapped and inverted channels, block by block" with scenarios {
+test "swapped and inverted channels are reported, and each block can have its own line"
+    with scenarios {
   (left, right) = (noise(1, 40), noise(2, 40))
   report = """
     offset: 0
@@ -194,7 +196,7 @@ test "a bad card is trouble, and isn't blamed on the copy" with scenarios {
   })
 }
 
-test "a slip and a dropout, after leading silence" with scenarios {
+test "a slip and a dropout are both located, after leading silence" with scenarios {
   master = [noise(1, 140), noise(2, 140)]
   var channels = master.map(channel => silence(5) + channel[..30] + channel[31..])
   channels[1][90..110].fill(0)
@@ -264,7 +266,8 @@ test "a slip of one channel isn't blamed on a loop that didn't change" with scen
   })
 }
 
-test "a slip in the first block, and a channel that's lost" with scenarios {
+test "a slip in the first block shows as a missing start, and a lost channel as a question mark"
+    with scenarios {
   left = noise(1, 40)
   report = """
     offset: -1
@@ -318,7 +321,7 @@ test "tones that were exchanged, inverted and made longer are reported so" with 
   ) == differs(report)
 }
 
-test "an added frame, and sound after the end" with scenarios {
+test "an added frame is a slip, and sound after the end is reported" with scenarios {
   piece = noise(1, 60)
   report = """
     offset: 0
@@ -882,7 +885,7 @@ test "a folder with one file is still a set, and folders mix with files" with sc
   expect verified(stems(), stems("stems/old stems/2.wav stems/10.WAV")).exit_code == 0
 }
 
-test "folders that are refused" with scenarios {
+test "a folder that can't be used is refused by both commands" with scenarios {
   command = each("card -o other", "verify card")
   (given, message) = each(
     ("bare", "bare: it has no .wav files"),
@@ -973,7 +976,7 @@ test "a damaged copy keeps its channels line" with scenarios {
     == differs(report)
 }
 
-test "so does one whose piece was moved to later channels" with scenarios {
+test "a copy whose piece was moved to later channels keeps its channels line" with scenarios {
   (gap, order) = each((0, "2 3"), (1, "1 3"))
   var channels = duet()
   channels.insert(gap, silence(12))
@@ -1064,7 +1067,7 @@ test "a file with one of the piece's channels still ends early" with scenarios {
   ) == differs(report)
 }
 
-test "it does so even if it has a spare one too" with scenarios {
+test "a file with both one of the piece's channels and a spare one ends early" with scenarios {
   outcome = verified(
     as_raw(duet() + [samples_of(centre)]),
     as_raw_set([duet(), [samples_of(centre[..20]), silence(10)]]),
@@ -1157,7 +1160,7 @@ test "a dropout is listed, though a spare channel has that block intact" with sc
     == differs(report)
 }
 
-test "so is one in a tone" with scenarios {
+test "a dropout in a tone is listed, though a spare channel has the tone intact" with scenarios {
   tone = looped(samples_of("A0Z0"), 12)
   report = """
     channels: 2, but the master has 1
@@ -1211,7 +1214,7 @@ test "a line-up tone is untouched by an inversion after it, or before it" with s
     == differs(report)
 }
 
-test "it isn't moved by a swap of one of two identical pairs" with scenarios {
+test "a line-up tone isn't moved by a later swap of one of two identical pairs" with scenarios {
   tone = looped(samples_of("m0p0"), 8)
   left = tone + samples_of(solo[..48])
   right = tone + samples_of("h0b0x0d0o0f0u0a0z0j0S0l0O0r0X0m0U0k0v0B0p0E0t0H0")

@@ -285,7 +285,7 @@ test "with no slip or reroute, what isn't unmatched is where the report says, on
 }
 
 // The click passes for a block of the muted channel, so two channels are heard on the copy's third.
-test "that holds too if a click looks like a block that was lost from another channel" {
+test "a report stays true if a click looks like a block that was lost from another channel" {
   master = perform([
     (:motif, :tone, :quiet),
     (:click, :motif, :quiet),
@@ -650,7 +650,7 @@ test "dropouts are listed just where they are, and move nothing, whichever chann
 
 type Doubles = List<(u8, Bool)> where 1 <= it.size <= 2
 
-test "that holds too with spare channels that double the piece's" (
+test "dropouts are listed just where they are, though spare channels double the piece's" (
   voices: Voices,
   before: Passages,
   is_tone: Bool,

@@ -31,7 +31,7 @@ test "a click in silence or in a loop isn't hidden by the rest of it" {
   expect charts([piece], [clicked(piece, 25)]) == ["aa.aa"]
 }
 
-test "nor is a click hidden by a doubled channel, or a spare silent one" {
+test "a click isn't hidden by a doubled channel, or a spare silent one" {
   piece = noise(1, 30)
   expect charts([piece, piece], [clicked(piece, 15), piece]) == ["a.a", "bbb"]
   expect charts([piece, piece], [piece, silence(30)]) == ["aaa", "..."]

@@ -4,7 +4,7 @@ fn decoded(encoding: Encoding, bytes: [u8]) -> Residue {
   out[0]
 }
 
-test "samples worked by hand" {
+test "samples have the values that were worked out by hand" {
   expect decoded(:u8, [128]) == 0 and decoded(:u8, [129]) == 1 << 24
   expect decoded(:u8, [0]) == modulus - (1 << 31)
   expect decoded(:s16, [0x34, 0x12]) == 0x1234_0000
@@ -14,7 +14,7 @@ test "samples worked by hand" {
 }
 
 // Cards depend on these, which were worked out separately.
-test "floats that no integer file could hold" {
+test "floats that no integer file could hold have values of their own" {
   expect decoded(:f32, F32(0.001).bits().le_bytes()) == 0x0429_6257_c377_9b90
   expect decoded(:f32, F32(2.0).bits().le_bytes()) == 0x0434_0009_e377_9b90
   expect decoded(:f32, [1, 0, 0, 0]) == 0x039e_0009_e377_9b90
@@ -61,7 +61,7 @@ test "flipping any one bit of a float changes its value" (bits: u32) {
   }
 }
 
-test "so does changing any one byte of a 64-bit float" (bits: u64, byte: u8) {
+test "changing any one byte of a 64-bit float changes its value" (bits: u64, byte: u8) {
   for at in 0..8 {
     var changed = bits.le_bytes()
     changed[at] = byte

@@ -26,7 +26,7 @@ test "the sum carries over from one piece to the next" {
   expect look_for(channel[35_000..45_000], [channel])?.only_frame() == 35_000
 }
 
-test "inverted, doubled, repeated and missing windows" {
+test "the search tells inverted, doubled, repeated and missing windows apart" {
   window = noise(1, 8)
   expect look_for(window, [silence(3) + inverted(window)])
     == :once(Window { frame: 3, channel: 0, sum: sums.negate(sum_of(window)) })
@@ -40,7 +40,7 @@ test "inverted, doubled, repeated and missing windows" {
 // With so few values, windows often repeat.
 type Level = Int where -1 <= it <= 1
 
-test "it agrees with comparing the samples at every offset" (
+test "the search agrees with comparing the samples at every offset" (
   frames: List<(Level, Level)>,
   wanted: (Level, Level, Level),
 ) {

@@ -19,7 +19,7 @@ test "leading silence is an exact offset" (first: Level, rest: List<(Level, Leve
     == Whole { offset: added, routes: [home(0), home(1)] }
 }
 
-test "silence alone, and a tone that fits its own blocks" {
+test "silence or a tone is whole only if all of it is there, with no more sound" {
   expect find_in([silence(20)], [silence(27)])?.offset == 7
   expect find_in([silence(20)], [silence(19)]) is none
   tone = looped([0, 9, 0, -9], 40)
@@ -27,7 +27,7 @@ test "silence alone, and a tone that fits its own blocks" {
   expect find_in([tone], [looped([0, 9, 0, -9], 44)]) is none
 }
 
-test "swapped and inverted channels" {
+test "a whole copy's swapped and inverted channels are found" {
   (a, b, c) = (noise(1, 30), looped([1, 2], 30), silence(30))
   expect find_in([a, b, c], [c, inverted(a), b])?.routes == [flipped(1), home(2), home(0)]
   expect find_in([a, a], [inverted(a), a])?.routes == [flipped(0), home(1)]
