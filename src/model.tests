@@ -99,29 +99,10 @@ fn sole_offset(window: [Int], start: Int, master: [List<Int>], channels: [List<I
   if places(window, padded).size == 1 { at - start } else { none }
 }
 
-test "a copy passes exactly when only silence was put around it" (score: Score, faults: Faults) {
-  master = perform(score)
-  channels = transfer(master, faults)
-  added = channels[0].size - master[0].size
-  lead_ins = List.filled_by(max(added + 1, 0), lead => lead).filter(lead => {
-    channels == master.map(samples => silence(lead) + samples + silence(added - lead))
-  })
-
-  (passes, found) = verify(master, channels)
-  expect passes == not lead_ins.is_empty()
-  if lead_ins.last() is some(lead) {
-    expect found.alignment?.offsets == [lead, lead, lead]
-    expect not found.blocks.any(status => status is :unmatched(_))
-  }
-}
-
-test "so does one that has spare channels, which have to stay silent" (
-  score: Score,
-  faults: Faults,
-  has_two_spares: Bool,
-) {
-  master = copy perform(score)[..if has_two_spares { 1 } else { 2 }]
-  taped = master + List.filled(3 - master.size, silence(master[0].size))
+// The last few of the score's channels are left out, and the transfer has spare ones for them.
+fn expect_a_true_verdict(score: Score, faults: Faults, spares: Size) {
+  master = copy perform(score)[..3 - spares]
+  taped = master + List.filled(spares, silence(master[0].size))
   channels = transfer(taped, faults)
   added = channels[0].size - master[0].size
   lead_ins = List.filled_by(max(added + 1, 0), lead => lead).filter(lead => {
@@ -132,7 +113,20 @@ test "so does one that has spare channels, which have to stay silent" (
   expect passes == not lead_ins.is_empty()
   if lead_ins.last() is some(lead) {
     expect found.alignment?.offsets == List.filled(master.size, lead)
+    expect not found.blocks.any(status => status is :unmatched(_))
   }
+}
+
+test "a copy passes exactly when only silence was put around it" (score: Score, faults: Faults) {
+  expect_a_true_verdict(score, faults, spares: 0)
+}
+
+test "a copy with spare channels passes exactly when they're silent too" (
+  score: Score,
+  faults: Faults,
+  has_two: Bool,
+) {
+  expect_a_true_verdict(score, faults, spares: if has_two { 2 } else { 1 })
 }
 
 test "only a block that fits at one offset is matched, or settles one" (
