@@ -1,28 +1,12 @@
 #!/usr/bin/env python3
 # Runs the built program, $PROGRAM, on real WAV files at full size.
-import array, math, os, random, struct, subprocess, wave
-
-RATE = 48000
-
-
-def run(code, *arguments):
-    # Each of these takes a few seconds. A search that wasn't linear would take hours.
-    done = subprocess.run(
-        [os.environ["PROGRAM"], *arguments], capture_output=True, text=True, timeout=120
-    )
-    assert done.returncode == code, (arguments, done.returncode, done.stdout, done.stderr)
-    return done.stdout.splitlines()
+import array, math, random, struct
+from common import RATE, raw, run, write_wav
 
 
 def expect_lines(report, *starts):
     for start in starts:
         assert any(line.startswith(start) for line in report), (start, report)
-
-
-def write_wav(name, channels, width, samples):
-    with wave.open(name, "wb") as out:
-        out.setparams((channels, width, RATE, 0, "NONE", ""))
-        out.writeframes(samples)
 
 
 # Writes 8 channels of 24 bits, which are silent, and take no room, except for the given sounds.
@@ -115,22 +99,22 @@ expect_lines(
 
 # The most channels that a file can have, of which one sounds, and all the others get a click.
 channels = 65535
-raw = ["--raw", "u8", "--channels", str(channels), "--rate", "1000"]
+options = raw("u8", channels, 1000)
 many = bytearray(b"\x80" * (channels * 64))
 many[0 : channels * 32 : channels] = random.randbytes(32)
 open("many.raw", "wb").write(many)
-run(0, "card", "many.raw", "-o", "many.card", "--block", "8", *raw)
+run(0, "card", "many.raw", "-o", "many.card", "--block", "8", *options)
 many[channels * 40 + 1 : channels * 41] = b"\x81" * (channels - 1)
 open("many.raw", "wb").write(many)
 expect_lines(
-    run(1, "verify", "many.card", "many.raw", *raw),
+    run(1, "verify", "many.card", "many.raw", *options),
     "  6    unmatched  frames 40-47 (0:00.040-0:00.048) on channels 2-65535",
 )
 
 # The same channels all sound, and the copy is another piece.
 open("many.raw", "wb").write(random.randbytes(channels * 64))
-run(0, "card", "many.raw", "-o", "noise.card", "--block", "8", *raw)
+run(0, "card", "many.raw", "-o", "noise.card", "--block", "8", *options)
 open("many.raw", "wb").write(random.randbytes(channels * 64))
 expect_lines(
-    run(1, "verify", "noise.card", "many.raw", *raw), "blocks: 0 matched, 0 ambiguous, 8 unmatched"
+    run(1, "verify", "noise.card", "many.raw", *options), "blocks: 0 matched, 0 ambiguous, 8 unmatched"
 )

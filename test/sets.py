@@ -1,34 +1,20 @@
 #!/usr/bin/env python3
 # Runs the built program, $PROGRAM, on a set of 256 files, and on real links and pipes.
-import os, random, resource, subprocess, wave
+import os, random, resource
+from common import RATE, run, write_wav
 
-FILES, FRAMES = 256, 48000 * 5
-
-
-def run(code, *arguments):
-    done = subprocess.run(
-        [os.environ["PROGRAM"], *arguments], capture_output=True, text=True, timeout=120
-    )
-    assert done.returncode == code, (arguments, done.returncode, done.stdout, done.stderr)
-    return (done.stdout + done.stderr).splitlines()
-
-
-def write_wav(name, channels, samples):
-    with wave.open(name, "wb") as out:
-        out.setparams((channels, 1, 48000, 0, "NONE", ""))
-        out.writeframes(samples)
-
+FILES, FRAMES = 256, 5 * RATE
 
 # Some systems start a program with room for only this many open files, until it asks for more.
 resource.setrlimit(resource.RLIMIT_NOFILE, (256, resource.getrlimit(resource.RLIMIT_NOFILE)[1]))
 
 random.seed(1)
 piece = random.randbytes(FILES * FRAMES)
-write_wav("one.wav", FILES, piece)
+write_wav("one.wav", FILES, 1, piece)
 os.mkdir("stems")
 names = [f"stems/{c + 1}.wav" for c in range(FILES)]
 for c, name in enumerate(names):
-    write_wav(name, 1, piece[c::FILES])
+    write_wav(name, 1, 1, piece[c::FILES])
 
 run(0, "card", "one.wav", "-o", "one.card")
 summary = run(0, "card", "stems", "-o", "set.card")
@@ -38,7 +24,7 @@ assert summary[1:] == ["files: 256"] + [
 assert open("one.card", "rb").read() == open("set.card", "rb").read()
 assert run(0, "verify", "one.card", *names) == run(0, "verify", "set.card", "one.wav") + summary[1:]
 
-write_wav(names[99], 1, b"\x80" * 480 + piece[99::FILES])
+write_wav(names[99], 1, 1, b"\x80" * 480 + piece[99::FILES])
 report = run(1, "verify", "one.card", "stems")
 assert "offset: +480 on channel 100" in report, report
 assert "blocks: 15 matched, 0 ambiguous, 0 unmatched" in report, report

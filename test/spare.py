@@ -1,17 +1,7 @@
 #!/usr/bin/env python3
 # Runs the built program, $PROGRAM, on long and wide copies that have spare channels.
-import os, random, subprocess
-
-RATE = 48000
-
-
-def run(code, channels, *arguments):
-    raw = ["--raw", "s16", "--channels", str(channels), "--rate", str(RATE)]
-    done = subprocess.run(
-        [os.environ["PROGRAM"], *arguments, *raw], capture_output=True, text=True, timeout=120
-    )
-    assert done.returncode == code, (arguments, done.returncode, done.stdout, done.stderr)
-    return done.stdout.splitlines()
+import random
+from common import RATE, raw, run
 
 
 # The file is silent, and takes no room, except for the given samples at the start of some frames.
@@ -30,14 +20,14 @@ for channels, frames in [(8, 20 * 60 * RATE), (65535, 400)]:
     card = f"{channels}.card"
     piece = [(frame, random.randbytes(8)) for frame in [*range(100), *range(frames - 100, frames)]]
     write_raw("master.raw", 4, frames, piece)
-    run(0, 4, "card", "master.raw", "-o", card)
+    run(0, "card", "master.raw", "-o", card, *raw("s16", 4))
 
     late = [(frame + 77, samples) for frame, samples in piece]
     write_raw("copy.raw", channels, frames + 77, late)
-    report = run(0, channels, "verify", card, "copy.raw")
+    report = run(0, "verify", card, "copy.raw", *raw("s16", channels))
     assert report[1:3] == [f"spare: channels 5-{channels}", "offset: +77"], report
 
     click = (frames // 2, bytes(2 * channels - 2) + b"\1\0")
     write_raw("copy.raw", channels, frames + 77, late + [click])
-    report = run(1, channels, "verify", card, "copy.raw")
+    report = run(1, "verify", card, "copy.raw", *raw("s16", channels))
     assert report[1:3] == [f"channels: {channels}, but the master has 4", "offset: +77"], report
