@@ -196,6 +196,8 @@ pub proof fn the_same_channels_get_the_same_sums(a: Card, b: Card, one: Signal, 
   }
 
   added_silence_is_exact(a, one, set, 0, 0)
+
+  // Both cards now describe the set, so they agree on where its sound is.
   there_is_one_sound(set, up_to(a.channels), set.all_frames(), a.sound, b.sound)
 }
 
